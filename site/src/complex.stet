@@ -1,0 +1,42 @@
+// All that the manager draws and enters. The plan is worked out from this, and is never stored.
+import json { Json }
+import ./grid { Area, Spot }
+
+pub type Households = Int where 0 <= it <= 2000, "Enter 0 to 2,000 households."
+pub type Grams = Int where 0 <= it <= 20_000, "Enter 0 to 20,000 grams."
+pub type Meters = Int where 1 <= it <= 500, "Enter 1 to 500 meters."
+pub type Bins = Int where 1 <= it <= 20, "Enter 1 to 20 bins."
+
+pub data Building { name: Text, area: Area }
+
+// `grams` is a household's daily waste, if it differs from the rest of the complex.
+pub data Entrance { name: Text, households: Households, grams: Grams? = none }
+
+// Bins that are already wired for power, and so have to stay where they are.
+pub data Pin { bins: Bins, has_room: Bool = true }
+
+pub data Settings {
+  household_grams: Grams = 550,
+  window_clearance: Meters = 12,
+  truck_reach: Meters = 15,
+  most_bins: Bins = 5,
+}
+
+pub data Complex {
+  name: Text = "",
+  buildings: List<Building> = [],
+  no_bin_areas: List<Area> = [],
+  footpaths: Set<Spot> = Set(),
+  truck_roads: Set<Spot> = Set(),
+  windows: Set<Spot> = Set(),
+  entrances: Map<Spot, Entrance> = Map(),
+  pins: Map<Spot, Pin> = Map(),
+  settings: Settings = Settings {},
+}
+
+pub Complex is Json
+
+// What all of an entrance's households throw away on an ordinary weekday.
+pub fn Complex.daily_grams(self, entrance: Entrance) -> Int {
+  entrance.households * (entrance.grams else @settings.household_grams)
+}

@@ -1,0 +1,72 @@
+// The grounds are a grid of spots, five meters apart. Everything that's drawn snaps to it.
+import json { Json }
+
+pub const columns = 60
+pub const rows = 40
+pub const spacing = 5
+
+pub type Column = Int where 0 <= it < columns
+pub type Row = Int where 0 <= it < rows
+
+// x grows to the east, and y to the south.
+pub data Spot { x: Column, y: Row }
+pub Spot is Json
+
+// The spot that's nearest to these coordinates, which may be off the grid.
+pub fn Spot.new(x: Int, y: Int) -> Spot {
+  Spot { x: x.clamp(0, columns - 1), y: y.clamp(0, rows - 1) }
+}
+
+// A spot's place in reading order, from the north-west corner.
+pub fn Spot.rank(self) -> Int { @y * columns + @x }
+
+// The straight-line distance in meters, squared so that comparisons are exact.
+pub fn Spot.squared_meters_to(self, other: Spot) -> Int {
+  east = (other.x - @x) * spacing
+  south = (other.y - @y) * spacing
+  east * east + south * south
+}
+
+// A rectangle, whose edges run through spots.
+pub data Area { west: Column, north: Row, east: Column, south: Row }
+  where west <= east and north <= south
+
+pub Area is Json
+
+pub fn Area.between(a: Spot, b: Spot) -> Area {
+  Area { west: min(a.x, b.x), north: min(a.y, b.y), east: max(a.x, b.x), south: max(a.y, b.y) }
+}
+
+// An area's edges are part of it.
+pub fn Area.has(self, spot: Spot) -> Bool {
+  @west <= spot.x <= @east and @north <= spot.y <= @south
+}
+
+// Whether a straight line passes through the inside of this area. Grazing an edge doesn't count.
+pub fn Area.blocks(self, from: Spot, to: Spot) -> Bool {
+  span = Area.between(from, to)
+  if span.east <= @west or span.west >= @east { return false }
+  if span.south <= @north or span.north >= @south { return false }
+
+  // The line goes through if it has corners on both of its sides.
+  corners = [(@west, @north), (@east, @north), (@east, @south), (@west, @south)]
+  sides = corners.map(((x, y)) => (to.x - from.x) * (y - from.y) - (to.y - from.y) * (x - from.x))
+  sides.any(side => side < 0) and sides.any(side => side > 0)
+}
+
+// The spots of a line from `from` toward `to`, which snaps to the nearest of the eight compass
+// directions and stops at the edge of the grid.
+pub fn line(from: Spot, to: Spot) -> List<Spot> {
+  (across, down) = (to.x - from.x, to.y - from.y)
+  step_x = if across.abs() * 2 < down.abs() { 0 } else { across.sign() }
+  step_y = if down.abs() * 2 < across.abs() { 0 } else { down.sign() }
+
+  var spots = List<Spot>()
+  for steps in 0..=max(across.abs(), down.abs()) {
+    x = Column.of(from.x + steps * step_x) else break
+    y = Row.of(from.y + steps * step_y) else break
+    spots.push(Spot { x, y })
+  }
+
+  spots
+}

@@ -1,0 +1,92 @@
+// Where a site may be proposed.
+import ./complex { Complex }
+import ./grid { Spot }
+
+pub table Objection | text: Str {
+  near_window       | "too close to a window"
+  beyond_truck      | "beyond the truck's reach"
+  off_footpath      | "not on a footpath"
+  in_the_way        | "in a building, a doorway or the truck's lane"
+  ruled_out         | "in a no-bin area"
+}
+
+// No window is nearer than the clearance, in a straight line.
+pub spec fn is_clear_of_windows(complex: Complex, spot: Spot) -> Bool {
+  clearance = complex.settings.window_clearance
+  every window in complex.windows { squared_meters(spot, window) >= clearance * clearance }
+}
+
+// The truck can stop within its reach, with no building in between.
+pub spec fn is_in_truck_reach(complex: Complex, spot: Spot) -> Bool {
+  reach = complex.settings.truck_reach
+  any stop in complex.truck_roads {
+    squared_meters(spot, stop) <= reach * reach and is_in_sight(complex, spot, stop)
+  }
+}
+
+// The claims measure for themselves, so that they don't share a slip with the code.
+spec fn squared_meters(a: Spot, b: Spot) -> Int {
+  25 * ((a.x - b.x) * (a.x - b.x) + (a.y - b.y) * (a.y - b.y))
+}
+
+pub fn is_allowed(complex: Complex, spot: Spot) -> Bool {
+  claim if result {
+    is_clear_of_windows(complex, spot) and is_in_truck_reach(complex, spot)
+  }
+
+  claim if result { complex.footpaths.has(spot) }
+
+  Objection.all.all(objection => not applies(objection, complex, spot))
+}
+
+// All the reasons that a site can't be proposed at this spot.
+pub fn objections(complex: Complex, spot: Spot) -> List<Objection> {
+  Objection.all.filter(objection => applies(objection, complex, spot))
+}
+
+pub fn allowed_spots(complex: Complex) -> List<Spot> {
+  claim every spot: Spot { result.has(spot) == is_allowed(complex, spot) }
+
+  var spots = List<Spot>()
+  for spot in complex.footpaths {
+    if is_allowed(complex, spot) { spots.push(spot) }
+  }
+
+  spots
+}
+
+fn applies(objection: Objection, complex: Complex, spot: Spot) -> Bool {
+  match objection {
+    :near_window => is_near_window(complex, spot)
+    :beyond_truck => not can_truck_reach(complex, spot)
+    :off_footpath => not complex.footpaths.has(spot)
+    :in_the_way => is_in_the_way(complex, spot)
+    :ruled_out => complex.no_bin_areas.any(area => area.has(spot))
+  }
+}
+
+fn is_near_window(complex: Complex, spot: Spot) -> Bool {
+  claim result == not is_clear_of_windows(complex, spot)
+
+  clearance = complex.settings.window_clearance
+  complex.windows.any(window => spot.squared_meters_to(window) < clearance * clearance)
+}
+
+fn can_truck_reach(complex: Complex, spot: Spot) -> Bool {
+  claim result == is_in_truck_reach(complex, spot)
+
+  reach = complex.settings.truck_reach
+  complex.truck_roads.any(stop => {
+    spot.squared_meters_to(stop) <= reach * reach and is_in_sight(complex, spot, stop)
+  })
+}
+
+fn is_in_sight(complex: Complex, spot: Spot, stop: Spot) -> Bool {
+  not complex.buildings.any(building => building.area.blocks(spot, stop))
+}
+
+fn is_in_the_way(complex: Complex, spot: Spot) -> Bool {
+  complex.truck_roads.has(spot)
+    or complex.entrances.has(spot)
+    or complex.buildings.any(building => building.area.has(spot))
+}
