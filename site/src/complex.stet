@@ -1,11 +1,14 @@
 // All that the manager draws and enters. The plan is worked out from this, and is never stored.
 import json { Json }
+import ./calendar { Calendar, ExtraPercent, Pickups }
 import ./grid { Area, Spot }
 
 pub type Households = Int where 0 <= it <= 2000, "Enter 0 to 2,000 households."
 pub type Grams = Int where 0 <= it <= 20_000, "Enter 0 to 20,000 grams."
 pub type Meters = Int where 1 <= it <= 500, "Enter 1 to 500 meters."
 pub type Bins = Int where 1 <= it <= 20, "Enter 1 to 20 bins."
+pub type Kilograms = Int where 1 <= it <= 2000, "Enter 1 to 2,000 kilograms."
+pub type FillGoal = Int where 10 <= it <= 100, "Enter 10 to 100 percent."
 
 pub data Building { name: Text, area: Area }
 
@@ -17,9 +20,19 @@ pub data Pin { bins: Bins, has_room: Bool = true }
 
 pub data Settings {
   household_grams: Grams = 550,
+  weekend_extra: ExtraPercent = 20,
+  pickups: Pickups = [:monday, :wednesday, :friday],
   window_clearance: Meters = 12,
   truck_reach: Meters = 15,
+  bin_kilograms: Kilograms = 100,
+  fill_goal: FillGoal = 90,
   most_bins: Bins = 5,
+}
+
+pub fn Settings.bin_grams(self) -> Int { @bin_kilograms * 1000 }
+
+pub fn Settings.calendar(self) -> Calendar {
+  Calendar { pickups: @pickups, weekend_extra: @weekend_extra }
 }
 
 pub data Complex {

@@ -1,0 +1,20 @@
+// A small complex whose figures are easy to work out by hand.
+import ./complex { Complex, Entrance, Settings }
+import ./grid { Spot, line }
+
+// One footpath runs along row 10, from column 10 to column 40, with a truck road 10 m south of it.
+// Three entrances stand just north of it. A household throws away 1 kg on any day, and the truck
+// comes on Monday, Wednesday and Friday, so Sunday evening has three days' waste.
+pub fn street() -> Complex {
+  var complex = Complex {
+    name: "Test street",
+    footpaths: Set.of(line(Spot(10, 10), Spot(40, 10))),
+    truck_roads: Set.of(line(Spot(10, 12), Spot(40, 12))),
+    settings: Settings { household_grams: 1000, weekend_extra: 0, fill_goal: 100 },
+  }
+
+  complex.entrances[Spot(10, 9)] = Entrance { name: "West", households: 50 }
+  complex.entrances[Spot(16, 9)] = Entrance { name: "Middle", households: 30 }
+  complex.entrances[Spot(40, 9)] = Entrance { name: "East", households: 10, grams: 2000 }
+  complex
+}

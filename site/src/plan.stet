@@ -1,0 +1,146 @@
+// Turns proposed spots into a plan that keeps the rules, whatever was proposed.
+import ./complex { Bins, Complex }
+import ./forecast { Forecast }
+import ./grid { Spot }
+import ./network { ground_of }
+import ./siting { allowed_spots, is_allowed, is_clear_of_windows, is_in_truck_reach }
+import ./sizing { bins_for, ordinary_week, wired_bins }
+import ./survey { Survey, Trip, is_unbeaten }
+
+pub data Site { key spot: Spot, households: Int, daily_grams: Int, bins: Bins, week: Forecast }
+
+// An entrance's trip is found by its door. One that can't walk to any site has no trip.
+pub type Plan { pub readonly sites: List<Site>, pub readonly trips: Map<Spot, Trip> }
+
+pub fn Plan.new(complex: Complex, survey: Survey, proposed: [Spot]) -> Plan {
+  proved require survey.is_of(complex)
+  spec spots = result.sites.map(site => site.spot)
+
+  // No proposed site is too close to a window or beyond the truck's reach.
+  claim every site in result.sites {
+    complex.pins.has(site.spot)
+      or (is_clear_of_windows(complex, site.spot) and is_in_truck_reach(complex, site.spot))
+  }
+
+  // Every pin stays, with its bins, and no new bin goes where a site couldn't be proposed.
+  claim every spot, _ in complex.pins { spots.has(spot) }
+  claim every site in result.sites {
+    wired = wired_bins(complex, site.spot)
+    site.bins == wired or (site.bins > wired and is_allowed(complex, site.spot))
+  }
+
+  // Each entrance goes to the site that's nearest by footpath, and no site is listed twice.
+  claim every door, _ in complex.entrances {
+    goes_to_nearest(complex, door, spots, result.trips.get(door))
+  }
+
+  claim are_distinct(spots)
+
+  // An entrance only goes without a site if it can't walk to anywhere that one is allowed.
+  claim every door, _ in complex.entrances {
+    result.trips.has(door) or is_cut_off(complex, survey, door)
+  }
+
+  // Each site's figures come from just the entrances that go to it.
+  claim every site in result.sites { adds_up(complex, result.trips, site) }
+
+  chosen = spots_for(complex, survey, proposed)
+  trips = trips_to(complex, survey, chosen)
+  sites = chosen.map(spot => site_at(complex, trips, spot))
+  prove sites.map(site => site.spot) == chosen
+  Plan { sites, trips }
+}
+
+spec fn goes_to_nearest(complex: Complex, door: Spot, spots: [Spot], trip: Trip?) -> Bool {
+  is_unbeaten(trip, ground_of(complex), door, spots)
+    and if trip is some(taken) {
+      spots.has(taken.site) and taken.is_real(ground_of(complex), door)
+    }
+}
+
+spec fn are_distinct(spots: [Spot]) -> Bool {
+  every later in 0..spots.size {
+    every earlier in 0..later { spots[earlier] != spots[later] }
+  }
+}
+
+spec fn is_cut_off(complex: Complex, survey: Survey, door: Spot) -> Bool {
+  every spot: Spot {
+    if is_allowed(complex, spot) { survey.meters(door, spot) is none }
+  }
+}
+
+spec fn adds_up(complex: Complex, trips: Map<Spot, Trip>, site: Site) -> Bool {
+  doors = complex.entrances.keys().filter(door => trips.get(door)?.site == site.spot)
+  usual_grams = complex.settings.household_grams
+  site.households == doors.sum(door => complex.entrances[door].households)
+    and site.daily_grams == doors.sum(door => {
+      complex.entrances[door].households * (complex.entrances[door].grams else usual_grams)
+    })
+    and site.bins == bins_for(complex, site.spot, site.daily_grams)
+    and site.week == ordinary_week(complex.settings, site.daily_grams, site.bins)
+}
+
+// The pins, the proposals that are allowed, and one more spot for each entrance that can reach none
+// of those. They're in reading order, so a tie goes to the northern site, and then the western.
+fn spots_for(complex: Complex, survey: Survey, proposed: [Spot]) -> List<Spot> {
+  claim every spot in result { complex.pins.has(spot) or is_allowed(complex, spot) }
+  claim every spot, _ in complex.pins { result.has(spot) }
+  claim are_distinct(result)
+  claim every door, _ in complex.entrances {
+    can_reach(survey, door, result) or is_cut_off(complex, survey, door)
+  }
+
+  allowed = allowed_spots(complex)
+  var spots = complex.pins.keys() + proposed.filter(spot => allowed.has(spot))
+  doors = complex.entrances.keys()
+  for at, door in doors {
+    invariant every spot in spots { complex.pins.has(spot) or is_allowed(complex, spot) }
+    invariant every spot, _ in complex.pins { spots.has(spot) }
+    invariant every done in doors[..at] {
+      can_reach(survey, done, spots) or is_cut_off(complex, survey, done)
+    }
+
+    if can_reach(survey, door, spots) { continue }
+    if survey.nearest(door, allowed) is some(trip) { spots.push(trip.site) }
+  }
+
+  in_reading_order(spots)
+}
+
+fn can_reach(survey: Survey, door: Spot, spots: [Spot]) -> Bool {
+  spots.any(spot => survey.meters(door, spot) is not none)
+}
+
+fn in_reading_order(spots: [Spot]) -> List<Spot> {
+  claim every spot: Spot { result.has(spot) == spots.has(spot) }
+  claim are_distinct(result)
+
+  Set.of(spots.sorted_by(spot => spot.rank())).keys()
+}
+
+fn trips_to(complex: Complex, survey: Survey, spots: [Spot]) -> Map<Spot, Trip> {
+  proved require survey.is_of(complex)
+  claim every door, _ in complex.entrances {
+    goes_to_nearest(complex, door, spots, result.get(door))
+      and result.has(door) == can_reach(survey, door, spots)
+  }
+
+  var trips = Map<Spot, Trip>()
+  for door, _ in complex.entrances {
+    if survey.nearest(door, spots) is some(trip) { trips[door] = trip }
+  }
+
+  trips
+}
+
+fn site_at(complex: Complex, trips: Map<Spot, Trip>, spot: Spot) -> Site {
+  claim result.spot == spot and adds_up(complex, trips, result)
+
+  doors = complex.entrances.keys().filter(door => trips.get(door)?.site == spot)
+  households = doors.sum(door => Int(complex.entrances[door].households))
+  daily_grams = doors.sum(door => complex.daily_grams(complex.entrances[door]))
+  bins = bins_for(complex, spot, daily_grams)
+  week = ordinary_week(complex.settings, daily_grams, bins)
+  Site { spot, households, daily_grams, bins, week }
+}

@@ -1,0 +1,52 @@
+// How many bins a site gets.
+import ./calendar { a_monday }
+import ./complex { Bins, Complex, Settings }
+import ./forecast { Forecast, grams_waiting }
+import ./grid { Spot }
+import ./siting { is_allowed }
+
+// Whether new bins may be put at this spot. A pin that breaks a rule stays, but never grows.
+pub fn has_room(complex: Complex, spot: Spot) -> Bool {
+  is_allowed(complex, spot) and (complex.pins.get(spot)?.has_room else true)
+}
+
+pub fn wired_bins(complex: Complex, spot: Spot) -> Int { complex.pins.get(spot)?.bins else 0 }
+
+pub fn fewest_bins(complex: Complex, spot: Spot) -> Bins { complex.pins.get(spot)?.bins else 1 }
+
+pub fn most_bins(complex: Complex, spot: Spot) -> Bins {
+  fewest = fewest_bins(complex, spot)
+  if has_room(complex, spot) { max(fewest, complex.settings.most_bins) } else { fewest }
+}
+
+// The backlog on the fullest evening of an ordinary week.
+pub fn worst_backlog(settings: Settings) -> Int {
+  claim every day in a_monday..a_monday + 7 { settings.calendar().backlog(day) <= result }
+  claim any day in a_monday..a_monday + 7 { settings.calendar().backlog(day) == result }
+
+  calendar = settings.calendar()
+  var worst = calendar.backlog(a_monday)
+  for day in a_monday..a_monday + 7 { worst = max(worst, calendar.backlog(day)) }
+  worst
+}
+
+// The fewest bins that keep the fullest evening within the fill goal, as far as the site allows.
+pub fn bins_for(complex: Complex, spot: Spot, daily_grams: Int) -> Bins {
+  spec settings = complex.settings
+  spec peak = grams_waiting(daily_grams, worst_backlog(settings))
+  claim fewest_bins(complex, spot) <= result <= most_bins(complex, spot)
+  claim result == most_bins(complex, spot) or meets_goal(settings, peak, result)
+  claim result == fewest_bins(complex, spot) or not meets_goal(settings, peak, result - 1)
+
+  grams = grams_waiting(daily_grams, worst_backlog(complex.settings))
+  needed = (grams * 100).ceil_div(complex.settings.bin_grams() * complex.settings.fill_goal)
+  needed.clamp(fewest_bins(complex, spot), most_bins(complex, spot))
+}
+
+spec fn meets_goal(settings: Settings, grams: Int, bins: Int) -> Bool {
+  grams * 100 <= bins * (settings.bin_kilograms * 1000 * settings.fill_goal)
+}
+
+pub fn ordinary_week(settings: Settings, daily_grams: Int, bins: Bins) -> Forecast {
+  Forecast(settings.calendar(), a_monday, a_monday + 7, daily_grams, bins * settings.bin_grams())
+}
