@@ -7,6 +7,7 @@ pub type Households = Int where 0 <= it <= 2000, "Enter 0 to 2,000 households."
 pub type Grams = Int where 0 <= it <= 20_000, "Enter 0 to 20,000 grams."
 pub type Meters = Int where 1 <= it <= 500, "Enter 1 to 500 meters."
 pub type Bins = Int where 1 <= it <= 20, "Enter 1 to 20 bins."
+pub type Sites = Int where 1 <= it <= 26, "Enter 1 to 26 sites."
 pub type Kilograms = Int where 1 <= it <= 2000, "Enter 1 to 2,000 kilograms."
 pub type FillGoal = Int where 10 <= it <= 100, "Enter 10 to 100 percent."
 
@@ -27,6 +28,8 @@ pub data Settings {
   bin_kilograms: Kilograms = 100,
   fill_goal: FillGoal = 90,
   most_bins: Bins = 5,
+  most_sites: Sites = 8,
+  walk_goal: Meters = 70,
 }
 
 pub fn Settings.bin_grams(self) -> Int { @bin_kilograms * 1000 }
@@ -45,6 +48,8 @@ pub data Complex {
   entrances: Map<Spot, Entrance> = Map(),
   pins: Map<Spot, Pin> = Map(),
   settings: Settings = Settings {},
+  // The spots of earlier layouts that the manager asked to see past.
+  passed_over: List<Spot> = [],
 }
 
 pub Complex is Json

@@ -1,0 +1,104 @@
+// Looks for a good layout by adding, moving and dropping sites. It may miss the very best one.
+import ./complex { Complex }
+import ./grid { Spot }
+import ./plan { Plan }
+import ./scoring { Cost, Scorer }
+import ./siting { allowed_spots }
+import ./survey { Survey }
+
+// A drawing that allows more spots than this is thinned out, to keep the page quick.
+const most_candidates = 300
+
+pub fn best_plan(complex: Complex) -> Plan {
+  survey = Survey(complex)
+  Plan(complex, survey, propose(complex, survey))
+}
+
+fn propose(complex: Complex, survey: Survey) -> List<Spot> {
+  spots = complex.pins.keys() + free_spots(complex, survey)
+  var search = Search {
+    scorer: Scorer(Complex { ..complex, passed_over: [] }, survey, spots),
+    pinned: complex.pins.size,
+    candidates: spots.size,
+  }
+
+  var layout = search.pruned(search.grown(complex.settings.most_sites))
+
+  // A retry starts from the first layout, so it never overflows more or needs more sites.
+  if not complex.passed_over.is_empty() {
+    search.scorer = Scorer(complex, survey, spots)
+    layout = search.settled(layout)
+  }
+
+  layout.map(site => spots[site])
+}
+
+fn free_spots(complex: Complex, survey: Survey) -> List<Spot> {
+  allowed =
+    allowed_spots(complex).filter(spot => not complex.pins.has(spot)).sorted_by(spot => spot.rank())
+  if allowed.size <= most_candidates { return allowed }
+
+  var kept = Set.of(allowed.chunks(allowed.size.ceil_div(most_candidates)).map(chunk => chunk[0]))
+  for door, _ in complex.entrances {
+    if survey.nearest(door, allowed) is some(trip) { kept.add(trip.site) }
+  }
+
+  kept.keys()
+}
+
+// The first `pinned` candidates are the pins. Every layout begins with those, and they never move.
+type Search { scorer: Scorer, pinned: Int, candidates: Int }
+
+// Adds one site at a time, for as long as that helps.
+fn Search.grown(self, most_sites: Int) -> List<Int> {
+  var layout = List.filled_by(@pinned, i => i)
+  while layout.size < most_sites {
+    (site, _) = @best_addition(layout) else break
+    larger = @settled(layout + [site])
+    if @scorer.cost(larger) >= @scorer.cost(layout) { break }
+    layout = larger
+  }
+
+  layout
+}
+
+// Drops any site that the others can make up for by moving.
+fn Search.pruned(self, take layout: List<Int>) -> List<Int> {
+  for position in @pinned..layout.size {
+    smaller = @settled(without(layout, position))
+    if @scorer.cost(smaller) < @scorer.cost(layout) { return @pruned(smaller) }
+  }
+
+  layout
+}
+
+// Moves one site at a time to its best spot, until none has a better one.
+fn Search.settled(self, start: [Int]) -> List<Int> {
+  var layout = start.list(), cost = @scorer.cost(start)
+  loop {
+    cost_before = cost
+    for position in @pinned..layout.size {
+      (site, moved_cost) = @best_addition(without(layout, position)) else continue
+      if moved_cost < cost { (layout[position], cost) = (site, moved_cost) }
+    }
+
+    if cost == cost_before { return layout }
+  }
+}
+
+fn Search.best_addition(self, layout: [Int]) -> (Int, Cost)? {
+  partial = @scorer.partial(layout)
+  var best: (Int, Cost)? = none
+  for site in @pinned..@candidates {
+    if layout.has(site) { continue }
+    cost = @scorer.cost_with(partial, site)
+    if best is some((_, least)) and least <= cost { continue }
+    best = (site, cost)
+  }
+
+  best
+}
+
+fn without(layout: [Int], position: Int) -> List<Int> {
+  layout[..position] + layout[position + 1..]
+}

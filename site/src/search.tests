@@ -1,0 +1,42 @@
+import ./complex { Pin }
+import ./helpers { street }
+
+fn columns_chosen(complex: Complex) -> List<Int> {
+  best_plan(complex).sites.map(site => Int(site.spot.x))
+}
+
+test "it takes the fewest sites that meet the walking goal, and then the least walking" {
+  var complex = street()
+  complex.settings.walk_goal = 200
+  expect columns_chosen(complex) == [10]
+  complex.settings.walk_goal = 100
+  expect columns_chosen(complex) == [21]
+  complex.settings.walk_goal = 70
+  expect columns_chosen(complex) == [10, 40]
+  complex.settings.walk_goal = 5
+  expect columns_chosen(complex) == [10, 16, 40]
+}
+
+test "it adds a site rather than let one overflow, but keeps to the limit on sites" {
+  var complex = street()
+  (complex.settings.walk_goal, complex.settings.most_bins) = (200, 2)
+  expect columns_chosen(complex) == [10, 16]
+  complex.settings.most_sites = 1
+  expect columns_chosen(complex) == [10]
+}
+
+test "it plans around a pin" {
+  var complex = street()
+  complex.pins[Spot(13, 10)] = Pin { bins: 1 }
+  expect columns_chosen(complex) == [13, 40]
+}
+
+test "a retry moves away from the spots that were passed over, and still meets the goal" {
+  expect columns_chosen(Complex { ..street(), passed_over: [Spot(10, 10), Spot(40, 10)] })
+    == [13, 37]
+}
+
+test "it proposes nothing without entrances, or without a truck road" {
+  expect columns_chosen(Complex { ..street(), entrances: Map() }).is_empty()
+  expect columns_chosen(Complex { ..street(), truck_roads: Set() }).is_empty()
+}
