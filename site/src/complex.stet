@@ -29,7 +29,7 @@ pub data Settings {
   fill_goal: FillGoal = 90,
   most_bins: Bins = 5,
   most_sites: Sites = 8,
-  walk_goal: Meters = 70,
+  walk_goal: Meters = 90,
 }
 
 pub fn Settings.bin_grams(self) -> Int { @bin_kilograms * 1000 }

@@ -10,7 +10,7 @@ pub fn street() -> Complex {
     name: "Test street",
     footpaths: Set.of(line(Spot(10, 10), Spot(40, 10))),
     truck_roads: Set.of(line(Spot(10, 12), Spot(40, 12))),
-    settings: Settings { household_grams: 1000, weekend_extra: 0, fill_goal: 100 },
+    settings: Settings { household_grams: 1000, weekend_extra: 0, fill_goal: 100, walk_goal: 70 },
   }
 
   complex.entrances[Spot(10, 9)] = Entrance { name: "West", households: 50 }
