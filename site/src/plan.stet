@@ -144,3 +144,9 @@ fn site_at(complex: Complex, trips: Map<Spot, Trip>, spot: Spot) -> Site {
   week = ordinary_week(complex.settings, daily_grams, bins)
   Site { spot, households, daily_grams, bins, week }
 }
+
+// The position in `sites` of the site that this entrance goes to.
+pub fn Plan.position_for(self, door: Spot) -> Int? {
+  trip = try @trips.get(door)
+  @sites.find_where(site => site.spot == trip.site)
+}

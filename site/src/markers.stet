@@ -1,0 +1,60 @@
+// The plan as it's drawn on the map: the walks, the entrances and the sites.
+import ./complex { Complex, Entrance }
+import ./grid { Spot }
+import ./plan { Plan, Site }
+import ./shapes { polyline, unit }
+import ./words { letter }
+
+// The style sheet has this many colors for sites.
+const colors = 8
+
+pub fn color_of(position: Int) -> Int { position % colors }
+
+pub view Markers(complex: Complex, plan: Plan) {
+  for door, trip in plan.trips key door.rank() {
+    <path
+      class="route"
+      data-color={plan.position_for(door).map(color_of)}
+      d={polyline(trip.route)}
+    />
+  }
+  for door, entrance in complex.entrances key door.rank() {
+    <EntranceMarker door={door} entrance={entrance} site={plan.position_for(door)}/>
+  }
+  for position, site in plan.sites key site.spot.rank() {
+    <SiteMarker site={site} position={position}/>
+  }
+}
+
+view EntranceMarker(door: Spot, entrance: Entrance, site: Int?) {
+  goes_to = if site is some(position) { "site {letter(position)}" } else { "no site" }
+
+  <g
+    class="entrance"
+    class.stranded={site is none}
+    data-color={site.map(color_of)}
+    transform="translate({door.x * unit} {door.y * unit})"
+  >
+    <title>"Entrance {entrance.name}, to {goes_to}"</title>
+    <rect x="-7.5" y="-5.5" width="15" height="11" rx="3.5"/>
+    <text>"{entrance.households}"</text>
+  </g>
+}
+
+view SiteMarker(site: Site, position: Int) {
+  overflows = not site.week.overflows().is_empty()
+
+  <g
+    class="site"
+    class.overflowing={overflows}
+    data-color={color_of(position)}
+    transform="translate({site.spot.x * unit} {site.spot.y * unit})"
+  >
+    <title>"Site {letter(position)}, {site.bins.with_noun("bin")}"</title>
+    <circle class="halo" r="15"/>
+    <path class="bin" d="M-8 -6h16l-1.6 15q-.2 1.6 -1.8 1.6h-9.2q-1.6 0 -1.8 -1.6z"/>
+    <path class="bin" d="M-9.5 -6v-1.5q0 -2 2 -2h4v-2h7v2h4q2 0 2 2v1.5z"/>
+    <text class="letter" y="2.4">{letter(position)}</text>
+    <g class="count" transform="translate(11 9)"><circle r="5.5"/><text>"{site.bins}"</text></g>
+  </g>
+}

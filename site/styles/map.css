@@ -1,0 +1,46 @@
+:root {
+  --lawn: light-dark(#e9efdc, #1c2620);
+  --park: light-dark(#cfe2b6, #24392a);
+  --road: light-dark(#b4b8bd, #3f454c);
+  --footpath: light-dark(#fffaf0, #6b6353);
+  --footpath-edge: light-dark(#d8caa8, #2b2a24);
+  --roof: light-dark(#f7f4ee, #373b41);
+  --wall: light-dark(#a39c8f, #6d737c);
+  --window: light-dark(#4fb0e6, #6cc4f5);
+  --ink: light-dark(#2c2a26, #ecebe6);
+}
+
+.map-frame { border-radius: var(--radius); overflow: hidden; background: var(--lawn) }
+
+#map { display: block; width: 100%; background: var(--lawn); user-select: none }
+#map path { fill: none; stroke-linecap: round; stroke-linejoin: round }
+#map text { text-anchor: middle; dominant-baseline: central; font-weight: 700 }
+
+/* The grounds */
+#map .grid-dot { fill: var(--ink); opacity: 0.18 }
+#map .no-bin-area { fill: var(--park); stroke: var(--park); stroke-width: 4; stroke-linejoin: round }
+#map .tree { fill: light-dark(#aecd93, #2f4d37) }
+#map .ginkgo { fill: light-dark(#ead980, #5f5a2b) }
+#map .road { stroke: var(--road); stroke-width: 13 }
+#map .road-line { stroke: var(--lawn); stroke-width: 0.8; stroke-dasharray: 5 5 }
+#map .footpath-edge { stroke: var(--footpath-edge); stroke-width: 8 }
+#map .footpath { stroke: var(--footpath); stroke-width: 6.4 }
+#map .shadow { fill: black; opacity: 0.13; translate: 3px 3px }
+#map .roof { fill: var(--roof); stroke: var(--wall); stroke-width: 1 }
+#map .building text { fill: var(--ink); opacity: 0.6; font-size: 13px }
+#map .window { stroke: var(--window); stroke-width: 4.5; stroke-linecap: square }
+#map .scale path { stroke: var(--ink); stroke-width: 0.8 }
+#map .scale text { fill: var(--ink); font-size: 7.5px; font-weight: 400 }
+
+/* The plan */
+#map .route { stroke: light-dark(var(--site), color-mix(in oklab, var(--site), white 35%)); stroke-width: 2.6 }
+#map .entrance rect { fill: var(--site); stroke: white; stroke-width: 1 }
+#map .entrance text { fill: white; font-size: 7px }
+#map .entrance.stranded rect { fill: white; stroke: #c92a2a; stroke-width: 1.6; stroke-dasharray: 3 1.5 }
+#map .entrance.stranded text { fill: #c92a2a }
+#map .site .halo { fill: white; stroke: var(--site); stroke-width: 1.5 }
+#map .site .bin { fill: var(--site); stroke: white; stroke-width: 0.9 }
+#map .site .letter { fill: white; font-size: 10px }
+#map .site .count circle { fill: #2c2a26; stroke: white; stroke-width: 1 }
+#map .site .count text { fill: white; font-size: 7px }
+#map .site.overflowing .halo { fill: #ffe3e0; stroke: #c92a2a; stroke-width: 3 }
