@@ -1,6 +1,8 @@
 @import "stet/look";
 @import "./styles/frame.css";
 @import "./styles/map.css";
+@import "./styles/panel.css";
+@import "./styles/chart.css";
 
 @palette { color: #2f7050; gray: warm }
 

@@ -1,6 +1,8 @@
 // Places shared food waste bins around an apartment complex.
 import icons { Icon }
+import widgets/tooltips
 import ./map { MapView }
+import ./plan_panel { PlanPanel }
 
 view Page() {
   <div class="app">
@@ -9,6 +11,8 @@ view Page() {
     </header>
     <main>
       <section class="board" aria-label="Drawing"><MapView/></section>
+      <aside class="side-panel"><div class="panel"><PlanPanel/></div></aside>
     </main>
+    <tooltips.Tooltips/>
   </div>
 }

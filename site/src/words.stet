@@ -1,4 +1,6 @@
 // How figures and names are written on the page.
+import ./calendar { weekday }
+import ./forecast { Forecast }
 
 // Sites are lettered A to Z, and then AA, AB and so on.
 pub fn letter(position: Int) -> Text {
@@ -6,4 +8,30 @@ pub fn letter(position: Int) -> Text {
   if position < 26 { last } else { letter(position / 26 - 1) + last }
 }
 
+// This rounds up to a tenth, so that a small overflow isn't written as nothing.
+pub fn kilograms(grams: Int) -> Text {
+  tenths = grams.ceil_div(100)
+  fraction = if tenths % 10 == 0 { "" } else { ".{tenths % 10}" }
+  "{(tenths / 10).with_commas()}{fraction} kg"
+}
+
+pub fn listed(items: [Text]) -> Text {
+  match items {
+    [] => ""
+    [only] => only
+    else => "{items[..items.size - 1].join(", ")} and {items[items.size - 1]}"
+  }
+}
+
+pub fn weekday_name(day: Int) -> Text { weekday(day).label }
+
+// Names every day that overflows, and by how much.
+pub fn overflow_days(forecast: Forecast, day_name: fn(Int) -> Text) -> Text {
+  listed(forecast.overflows().map(evening => {
+    "{day_name(evening.day)} (by {kilograms(evening.grams - forecast.capacity)})"
+  }))
+}
+
+expect [0, 1, 93_500, 1_200_000].map(kilograms) == ["0 kg", "0.1 kg", "93.5 kg", "1,200 kg"]
+expect listed(["a", "b", "c"]) == "a, b and c"
 expect [0, 25, 26, 53].map(letter) == ["A", "Z", "AA", "BB"]

@@ -1,0 +1,76 @@
+// The plan for an ordinary week: its totals, its problems and a card for each site.
+import icons { Icon }
+import ./calendar { weekday }
+import ./chart { FillChart }
+import ./markers { color_of }
+import ./plan { Site }
+import ./project
+import ./report { Problem }
+import ./words { kilograms, letter, weekday_name }
+
+pub view PlanPanel() {
+  live totals = report.totals(project.complex, project.plan)
+  live problems = report.problems(project.complex, project.plan)
+
+  <dl class="totals">
+    <div><dt>"Sites"</dt><dd>"{project.plan.sites.size}"</dd></div>
+    <div><dt>"Bins"</dt><dd>"{@totals.bins}"</dd></div>
+    <div><dt>"Average walk"</dt><dd>{walk_text(@totals.average_walk)}</dd></div>
+    <div><dt>"Longest walk"</dt><dd>{walk_text(@totals.longest_walk)}</dd></div>
+  </dl>
+  <Verdict problems={@problems}>
+    "All {@totals.households.with_noun("household")} can walk to a site within {project.complex.settings.walk_goal} m, and nothing overflows."
+  </Verdict>
+  <ChartKey/>
+  <ul class="sites">
+    for position, site in project.plan.sites key site.spot.rank() {
+      <SiteCard site={site} position={position}/>
+    }
+  </ul>
+}
+
+fn walk_text(meters: Int?) -> Text { meters.map(it => "{it} m") else "–" }
+
+// Lists the problems, or shows its children if there are none.
+pub view Verdict(problems: [Problem], children: view()) {
+  <div class="verdict" role="status">
+    for i, problem in problems key i {
+      <p class="note {problem.severity.name}"><Icon name={icons.triangle_alert}/>{problem.text}</p>
+    }
+    if problems.is_empty() {
+      <p class="note success"><Icon name={icons.circle_check}/><span>children()</span></p>
+    }
+  </div>
+}
+
+pub view ChartKey() {
+  <p class="chart-key">
+    <span>"Percent full each evening"</span>
+    <span class="key-pickup">"morning pickup"</span>
+    <span class="key-tight">"over {project.complex.settings.fill_goal}%"</span>
+    <span class="key-over">"overflow"</span>
+  </p>
+}
+
+fn weekday_tick(day: Int) -> Text { weekday(day).short }
+
+view SiteCard(site: Site, position: Int) {
+  settings = project.complex.settings
+
+  <li class="site-card" data-color={color_of(position)}>
+    <div>
+      <h3><span class="site-letter">{letter(position)}</span>" {site.bins.with_noun("bin")}"</h3>
+      <p class="load">
+        "{site.households.with_noun("household")}, {kilograms(site.daily_grams)} a weekday"
+      </p>
+    </div>
+    <FillChart
+      aria-label="How full site {letter(position)} gets"
+      forecast={site.week}
+      calendar={settings.calendar()}
+      fill_goal={settings.fill_goal}
+      name={weekday_name}
+      tick={weekday_tick}
+    />
+  </li>
+}

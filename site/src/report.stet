@@ -1,0 +1,79 @@
+// What the page says about a plan as a whole: its totals, and all that's wrong with it.
+import ./complex { Complex }
+import ./plan { Plan }
+import ./siting { objections }
+import ./words { letter, listed, overflow_days, weekday_name }
+
+// The walks are none if nobody has a site to walk to.
+pub data Totals { bins: Int, households: Int, average_walk: Int?, longest_walk: Int? }
+
+pub fn totals(complex: Complex, plan: Plan) -> Totals {
+  households = plan.sites.sum(site => site.households)
+  walked = plan.trips.map((door, trip) => complex.entrances[door].households * trip.meters).sum()
+  Totals {
+    bins: plan.sites.sum(site => Int(site.bins)),
+    households,
+    average_walk: if households == 0 { none } else { (walked + households / 2) / households },
+    longest_walk: plan.trips.map((_, trip) => trip.meters).max(),
+  }
+}
+
+pub type Severity = danger | warning
+pub data Problem { severity: Severity, text: Text }
+
+// The worst kinds come first.
+pub fn problems(complex: Complex, plan: Plan) -> List<Problem> {
+  dangers = stranded(complex, plan) + overflows(plan)
+  warnings = misplaced_pins(complex, plan) + long_walks(complex, plan) + excess_sites(complex, plan)
+  dangers.map(text => Problem { severity: :danger, text })
+    + warnings.map(text => Problem { severity: :warning, text })
+}
+
+fn stranded(complex: Complex, plan: Plan) -> List<Text> {
+  left_out = complex.entrances.filter((door, _) => not plan.trips.has(door)).values()
+  if left_out.is_empty() { return [] }
+  names = listed(left_out.map(entrance => entrance.name))
+  households = left_out.sum(entrance => Int(entrance.households)).with_noun("household")
+  [
+    "This plan is incomplete. No footpath leads from {names} to a spot that's clear of windows and in the truck's reach, which leaves out {households}.",
+  ]
+}
+
+fn overflows(plan: Plan) -> List<Text> {
+  var found = List<Text>()
+  for position, site in plan.sites {
+    if site.week.overflows().is_empty() { continue }
+    found.push("Site {letter(position)} overflows every {overflow_days(site.week, weekday_name)}.")
+  }
+
+  found
+}
+
+fn misplaced_pins(complex: Complex, plan: Plan) -> List<Text> {
+  var found = List<Text>()
+  for position, site in plan.sites {
+    reasons = objections(complex, site.spot).map(objection => "{objection.text}")
+    if reasons.is_empty() { continue }
+    found.push(
+      "Pinned site {letter(position)} is {listed(reasons)}. It stays, but gets no more bins."
+    )
+  }
+
+  found
+}
+
+fn long_walks(complex: Complex, plan: Plan) -> List<Text> {
+  goal = complex.settings.walk_goal
+  too_far = plan.trips.filter((_, trip) => trip.meters > goal)
+  if too_far.is_empty() { return [] }
+  walks = too_far.map((door, trip) => "{complex.entrances[door].name} ({trip.meters} m)")
+  ["The walk is over your {goal} m goal from {listed(walks)}."]
+}
+
+fn excess_sites(complex: Complex, plan: Plan) -> List<Text> {
+  limit = complex.settings.most_sites
+  if plan.sites.size <= limit { return [] }
+  [
+    "Keeping every pin and reaching every entrance takes {plan.sites.size} sites, which is over your limit of {limit}.",
+  ]
+}

@@ -1,0 +1,45 @@
+import ./complex { Entrance, Pin }
+import ./grid { Spot }
+import ./helpers { street }
+import ./search { best_plan }
+
+fn said_of(complex: Complex) -> List<Text> {
+  problems(complex, best_plan(complex)).map(problem => problem.text)
+}
+
+test "the average walk is weighted by households" {
+  // 50 households walk 5 m, 30 walk 35 m and 10 walk 5 m.
+  expect totals(street(), best_plan(street()))
+    == Totals { bins: 4, households: 90, average_walk: 15, longest_walk: 35 }
+  expect said_of(street()).is_empty()
+}
+
+test "each day of an overflow is named" {
+  var complex = street()
+  (complex.settings.most_sites, complex.settings.most_bins, complex.settings.walk_goal) =
+    (1, 1, 200)
+  expect said_of(complex) == [
+    "Site A overflows every Tuesday (by 100 kg), Thursday (by 100 kg), Saturday (by 100 kg) and Sunday (by 200 kg).",
+  ]
+}
+
+test "an entrance without a footpath makes the plan incomplete" {
+  var complex = street()
+  complex.entrances[Spot(5, 5)] = Entrance { name: "Annex", households: 7 }
+  expect said_of(complex) == [
+    "This plan is incomplete. No footpath leads from Annex to a spot that's clear of windows and in the truck's reach, which leaves out 7 households.",
+  ]
+}
+
+test "misplaced pins, long walks and a broken limit are all reported" {
+  var complex = street()
+  complex.settings.most_sites = 1
+  complex.windows.add(Spot(12, 9))
+  complex.pins[Spot(12, 10)] = Pin { bins: 3 }
+  complex.pins[Spot(24, 10)] = Pin { bins: 1 }
+  expect said_of(complex) == [
+    "Pinned site A is too close to a window. It stays, but gets no more bins.",
+    "The walk is over your 70 m goal from East (85 m).",
+    "Keeping every pin and reaching every entrance takes 2 sites, which is over your limit of 1.",
+  ]
+}

@@ -1,0 +1,43 @@
+/* The column beside the map. */
+.side-panel { display: flex; flex-direction: column; min-height: 0; border-left: 1px solid var(--border); background: var(--card) }
+.panel { position: relative; display: flex; flex: 1; flex-direction: column; gap: 0.75rem; padding: 0.75rem 1rem 1.5rem; overflow-y: auto }
+.panel p, .panel h3, .panel dl, .panel dd { margin: 0 }
+
+.totals { display: flex; justify-content: space-between; gap: 1rem }
+.totals dt { color: var(--muted-foreground); font-size: 0.8rem; font-weight: 400 }
+.totals dd { font-size: 1.55rem; font-weight: 700; line-height: 1.2 }
+
+.verdict { display: grid; gap: 0.4rem }
+.note {
+  display: flex;
+  gap: 0.5rem;
+  padding: 0.5rem 0.7rem;
+  border-radius: var(--radius);
+  background: color-mix(in oklab, currentColor 9%, transparent);
+}
+.note svg { flex: none; margin-top: 0.15em }
+
+.sites { display: grid; gap: 0.5rem; margin: 0; padding: 0; list-style: none }
+.site-card {
+  display: grid;
+  grid-template-columns: minmax(0, 1fr) 12rem;
+  gap: 0.4rem 0.75rem;
+  margin: 0;
+  padding: 0.55rem 0.7rem;
+  border: 1px solid var(--border);
+  border-radius: var(--radius);
+}
+.site-card h3 { font-size: 1rem }
+.site-card p { margin-top: 0.2rem; color: var(--muted-foreground); font-size: 0.8rem; line-height: 1.35 }
+
+.site-letter {
+  display: inline-block;
+  min-width: 1.6em;
+  margin-right: 0.15em;
+  border-radius: 0.4em;
+  background: var(--site);
+  color: white;
+  font-weight: 700;
+  line-height: 1.6;
+  text-align: center;
+}
