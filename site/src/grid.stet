@@ -27,6 +27,11 @@ pub fn Spot.squared_meters_to(self, other: Spot) -> Int {
   east * east + south * south
 }
 
+// Whether this is the same spot, or one of the eight around it.
+pub fn Spot.touches(self, other: Spot) -> Bool {
+  (other.x - @x).abs() <= 1 and (other.y - @y).abs() <= 1
+}
+
 // A rectangle, whose edges run through spots.
 pub data Area { west: Column, north: Row, east: Column, south: Row }
   where west <= east and north <= south
@@ -40,6 +45,10 @@ pub fn Area.between(a: Spot, b: Spot) -> Area {
 // An area's edges are part of it.
 pub fn Area.has(self, spot: Spot) -> Bool {
   @west <= spot.x <= @east and @north <= spot.y <= @south
+}
+
+pub fn Area.covers(self, other: Area) -> Bool {
+  @west <= other.west and other.east <= @east and @north <= other.north and other.south <= @south
 }
 
 // Whether a straight line passes through the inside of this area. Grazing an edge doesn't count.
