@@ -1,18 +1,24 @@
 // Places shared food waste bins around an apartment complex.
-import icons { Icon }
+import widgets/toasts
 import widgets/tooltips
 import ./map { MapView }
 import ./plan_panel { PlanPanel }
+import ./toolbar { Toolbar }
+import ./tools
+import ./top_bar { TopBar }
 
 view Page() {
   <div class="app">
-    <header class="top">
-      <h1><Icon name={icons.soup}/>"Food Waste Bin Sites"</h1>
-    </header>
+    <TopBar/>
     <main>
-      <section class="board" aria-label="Drawing"><MapView/></section>
+      <section class="board" aria-label="Drawing">
+        <Toolbar/>
+        <MapView/>
+        <p class="hint">{tools.tool.hint}</p>
+      </section>
       <aside class="side-panel"><div class="panel"><PlanPanel/></div></aside>
     </main>
     <tooltips.Tooltips/>
+    <toasts.ToastList/>
   </div>
 }

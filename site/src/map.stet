@@ -1,19 +1,92 @@
-// The map, which can be panned and zoomed.
+// The map, which can be drawn on, panned and zoomed.
 import extra/zoomable { Zoomable }
-import ./grounds { Grounds }
+import ./grid { Area, Spot, columns, line, rows, spacing }
+import ./grounds { AreaShape, Grounds }
 import ./markers { Markers }
+import ./network { stride }
 import ./project
-import ./shapes { view_box }
+import ./shapes { polyline, unit, view_box }
+import ./tools
 
 pub view MapView() {
+  // The pointer that's making the stroke.
+  var pointer: Int? = none
+
+  fn press(event: PointerEvent) {
+    // With the Select tool, the frame around the map takes a drag for panning.
+    if tools.tool == :select or event.button != 0 { return }
+    event.stop_propagation()
+
+    // A second finger is an attempt to pinch, and not to draw.
+    if @pointer is some(other) and other != event.id { return give_up() }
+    @pointer = event.id
+    tools.point_at(spot_under(event))
+    tools.begin_stroke()
+  }
+
+  fn lift(event: PointerEvent) {
+    if @pointer != event.id { return }
+    @pointer = none
+    tools.point_at(spot_under(event))
+    tools.finish_stroke()
+  }
+
+  fn give_up() {
+    @pointer = none
+    tools.cancel_stroke()
+  }
+
   <Zoomable label="Map" class="map-frame" most={4.0}>
-    <svg id="map" viewBox={view_box} role="img" aria-label="The complex">
+    <svg
+      id="map"
+      class.drawing={tools.tool != :select}
+      viewBox={view_box}
+      role="img"
+      aria-label="The complex"
+      on.pointerdown={press(event)}
+      on.pointermove={tools.point_at(spot_under(event))}
+      on.pointerup={lift(event)}
+      on.pointercancel={give_up()}
+      on.pointerleave={if tools.anchor is none { tools.point_at(none) }}
+    >
       <Grounds complex={project.complex}/>
       <Markers complex={project.complex} plan={project.plan}/>
       <g class="scale" transform="translate(10 388)">
         <path d="M0 -2v3h100v-3"/>
         <text x="113">"50 m"</text>
       </g>
+      if tools.cursor is some(cursor) { <Stroke from={tools.anchor else cursor} to={cursor}/> }
     </svg>
   </Zoomable>
+}
+
+fn spot_under(event: PointerEvent) -> Spot {
+  Spot(
+    (event.x / event.width * F64(columns)).to_int_clamped(0, columns),
+    (event.y / event.height * F64(rows)).to_int_clamped(0, rows),
+  )
+}
+
+// Shows what letting go would draw, and how large it is.
+view Stroke(from: Spot, to: Spot) {
+  <g class="stroke" class.erasing={tools.tool == :erase}>
+    if from != to and tools.tool.gesture == :line {
+      spots = line(from, to)
+      end = spots.last() else from
+      <path d={polyline(spots)}/>
+      <Measure at={end} text="{(spots.size - 1) * stride(from, end)} m"/>
+    } else if from != to and tools.tool.gesture == :box {
+      <AreaShape area={Area.between(from, to)}/>
+      <Measure
+        at={to}
+        text="{(to.x - from.x).abs() * spacing} × {(to.y - from.y).abs() * spacing} m"
+      />
+    } else {
+      <circle cx={to.x * unit} cy={to.y * unit} r="4"/>
+    }
+  </g>
+}
+
+view Measure(at: Spot, text: Str) {
+  <text x={(at.x * unit).clamp(25, columns * unit - 35)} y={max(at.y * unit - 12, 4)}>{text}</text>
 }

@@ -15,3 +15,24 @@
 .app > main { display: grid; grid-template-columns: minmax(0, 1fr) 27rem }
 
 .board { display: flex; flex-direction: column; gap: 0.6rem; padding: 0.75rem 1rem; overflow-y: auto }
+.board > * { flex: none }
+.top .end { margin-left: auto }
+
+.tools { display: flex; gap: 2px; padding: 3px; border: 1px solid var(--border); border-radius: calc(var(--radius) + 3px); background: var(--card); overflow-x: auto }
+.tools button {
+  display: flex;
+  flex: 1 0 auto;
+  flex-direction: column;
+  align-items: center;
+  gap: 1px;
+  width: auto;
+  padding: 0.3rem 0.6rem;
+  border-radius: var(--radius);
+  font-size: 0.78rem;
+  white-space: nowrap;
+}
+.tools svg { width: 1.15rem; height: 1.15rem }
+.tools button:hover { background: var(--muted) }
+.tools button[aria-pressed="true"] { background: var(--primary); color: var(--primary-foreground) }
+
+.hint { margin: 0; color: var(--muted-foreground) }

@@ -44,3 +44,12 @@
 #map .site .count circle { fill: #2c2a26; stroke: white; stroke-width: 1 }
 #map .site .count text { fill: white; font-size: 7px }
 #map .site.overflowing .halo { fill: #ffe3e0; stroke: #c92a2a; stroke-width: 3 }
+
+/* The stroke that's being made */
+#map.drawing { cursor: crosshair; touch-action: none }
+#map .stroke { --pen: var(--primary-text); pointer-events: none }
+#map .stroke.erasing { --pen: var(--overflow) }
+#map .stroke path { stroke: var(--pen); stroke-width: 6; opacity: 0.6 }
+#map .stroke :is(rect, circle) { fill: var(--pen); fill-opacity: 0.2; stroke: var(--pen); stroke-width: 1.2 }
+#map .stroke text { fill: var(--ink); stroke: var(--lawn); stroke-width: 3; paint-order: stroke; font-size: 9px }
+#map:not(.drawing, :focus-visible) .stroke { display: none }

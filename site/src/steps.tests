@@ -1,0 +1,35 @@
+// What a person does on the page, for the page tests to share.
+import json
+import test_tabs { BrowserTab, css, open_blank_tab }
+import ./complex { Complex }
+
+pub fn open_with(complex: Complex) -> BrowserTab {
+  tab = open_blank_tab()
+  tab.store(:local, "complex", json.encode(complex))
+  tab.visit("/")
+  tab
+}
+
+pub fn point(tab: BrowserTab, x: Int, y: Int) {
+  tab.point_at(css("#map"), F64(x * 10), F64(y * 10))
+}
+
+pub fn click_spot(tab: BrowserTab, x: Int, y: Int) { drag(tab, x, y, x, y) }
+
+pub fn drag(tab: BrowserTab, x: Int, y: Int, to_x: Int, to_y: Int) {
+  point(tab, x, y)
+  tab.pointer_down()
+  point(tab, to_x, to_y)
+  tab.pointer_up()
+}
+
+// The sites, the bins, the average walk and the longest walk.
+pub fn totals(tab: BrowserTab) -> List<Text> { tab.texts(css(".totals dd")) }
+
+pub fn notes(tab: BrowserTab) -> List<Text> { tab.texts(css(".verdict .note")) }
+
+pub fn drawn(tab: BrowserTab, selector: Str) -> Text? { tab.attribute(css("#map {selector}"), "d") }
+
+pub fn site_position(tab: BrowserTab, letter: Str) -> Text? {
+  tab.attribute(css("#map .site", showing: letter), "transform")
+}

@@ -1,0 +1,66 @@
+// The tool that's in hand, and the stroke that's being made with it.
+import widgets/toasts
+import ./drawing
+import ./grid { Area, Spot, line }
+import ./project
+
+// How a tool is used: by a click, by dragging a line, or by dragging a box.
+pub type Gesture = click | line | box
+
+pub table Tool | label: Str    | shortcut: Str | gesture: Gesture | hint: Str {
+  select       | "Select"      | "v"           | :click           | "Click an entrance, a site or a building to see or change it. Pick a tool to draw."
+  building     | "Building"    | "b"           | :box             | "Drag from one corner of a building to the other."
+  footpath     | "Footpath"    | "f"           | :line            | "Drag along a footpath. Footpaths join wherever they touch."
+  entrance     | "Entrance"    | "e"           | :click           | "Click a door, and make sure that a footpath touches it."
+  window       | "Windows"     | "w"           | :line            | "Click a ground-floor window, or drag along a wall of them."
+  truck_road   | "Truck road"  | "t"           | :line            | "Drag along a road that the truck can use. People only cross it on a footpath."
+  no_bin_area  | "No-bin area" | "n"           | :box             | "Drag a box over a playground, or anywhere else that no site should go."
+  pin          | "Pin"         | "p"           | :click           | "Click a footpath where bins are already wired for power."
+  erase        | "Erase"       | "x"           | :box             | "Click to erase one thing, or drag a box to erase all that's inside it."
+}
+
+pub var tool = Tool.select
+
+// The spot that the pointer or the keyboard is on, and where the stroke began if there is one.
+pub var cursor: Spot? = none
+pub var anchor: Spot? = none
+
+pub fn choose(chosen: Tool) { (@tool, @anchor) = (chosen, none) }
+
+pub fn point_at(spot: Spot?) { @cursor = spot }
+
+pub fn begin_stroke() { @anchor = @cursor }
+
+pub fn cancel_stroke() { @anchor = none }
+
+pub fn finish_stroke() {
+  from = replace(edit @anchor, none) else return
+  to = @cursor else return
+  area = Area.between(from, to)
+  match @tool {
+    :select => {}
+    :building => draw_building(area)
+    :footpath => project.change(it => it.footpaths.extend(line(from, to)))
+    :entrance => project.change(it => drawing.add_entrance(edit it, to))
+    :window => project.change(it => it.windows.extend(line(from, to)))
+    :truck_road => project.change(it => it.truck_roads.extend(line(from, to)))
+    :no_bin_area => project.change(it => it.no_bin_areas.push_unique(area))
+    :pin => place_pin(to)
+    :erase if from == to => project.change(it => drawing.erase_top(edit it, to))
+    :erase => project.change(it => drawing.erase_inside(edit it, area))
+  }
+}
+
+fn draw_building(area: Area) {
+  var is_drawn = false
+  project.change(it => is_drawn = drawing.add_building(edit it, area))
+  if not is_drawn { toasts.show("Drag across and down to draw a building.") }
+}
+
+fn place_pin(near: Spot) {
+  var pinned: Spot? = none
+  project.change(it => pinned = drawing.add_pin(edit it, near))
+  if pinned is none {
+    toasts.show("A pin has to be on a footpath, so that people can reach it.")
+  }
+}
