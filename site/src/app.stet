@@ -2,7 +2,7 @@
 import widgets/toasts
 import widgets/tooltips
 import ./map { MapView }
-import ./plan_panel { PlanPanel }
+import ./side_panel { SidePanel }
 import ./toolbar { Toolbar }
 import ./tools
 import ./top_bar { TopBar }
@@ -16,7 +16,7 @@ view Page() {
         <MapView/>
         <p class="hint">{tools.tool.hint}</p>
       </section>
-      <aside class="side-panel"><div class="panel"><PlanPanel/></div></aside>
+      <SidePanel/>
     </main>
     <tooltips.Tooltips/>
     <toasts.ToastList/>

@@ -1,4 +1,4 @@
-// The plan for an ordinary week: its totals, its problems and a card for each site.
+// The plan for an ordinary week: its problems, and a card for each site.
 import icons { Icon }
 import ./calendar { weekday }
 import ./chart { FillChart }
@@ -8,18 +8,11 @@ import ./project
 import ./report { Problem }
 import ./words { kilograms, letter, weekday_name }
 
-pub view PlanPanel() {
-  live totals = report.totals(project.complex, project.plan)
-  live problems = report.problems(project.complex, project.plan)
+pub view PlanPanel(problems: [Problem]) {
+  households = project.plan.sites.sum(site => site.households)
 
-  <dl class="totals">
-    <div><dt>"Sites"</dt><dd>"{project.plan.sites.size}"</dd></div>
-    <div><dt>"Bins"</dt><dd>"{@totals.bins}"</dd></div>
-    <div><dt>"Average walk"</dt><dd>{walk_text(@totals.average_walk)}</dd></div>
-    <div><dt>"Longest walk"</dt><dd>{walk_text(@totals.longest_walk)}</dd></div>
-  </dl>
-  <Verdict problems={@problems}>
-    "All {@totals.households.with_noun("household")} can walk to a site within {project.complex.settings.walk_goal} m, and nothing overflows."
+  <Verdict problems={problems}>
+    "All {households.with_noun("household")} can walk to a site within {project.complex.settings.walk_goal} m, and nothing overflows."
   </Verdict>
   <ChartKey/>
   <ul class="sites">
@@ -28,8 +21,6 @@ pub view PlanPanel() {
     }
   </ul>
 }
-
-fn walk_text(meters: Int?) -> Text { meters.map(it => "{it} m") else "–" }
 
 // Lists the problems, or shows its children if there are none.
 pub view Verdict(problems: [Problem], children: view()) {

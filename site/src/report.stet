@@ -5,14 +5,13 @@ import ./siting { objections }
 import ./words { letter, listed, overflow_days, weekday_name }
 
 // The walks are none if nobody has a site to walk to.
-pub data Totals { bins: Int, households: Int, average_walk: Int?, longest_walk: Int? }
+pub data Totals { bins: Int, average_walk: Int?, longest_walk: Int? }
 
 pub fn totals(complex: Complex, plan: Plan) -> Totals {
   households = plan.sites.sum(site => site.households)
   walked = plan.trips.map((door, trip) => complex.entrances[door].households * trip.meters).sum()
   Totals {
     bins: plan.sites.sum(site => Int(site.bins)),
-    households,
     average_walk: if households == 0 { none } else { (walked + households / 2) / households },
     longest_walk: plan.trips.map((_, trip) => trip.meters).max(),
   }

@@ -10,7 +10,7 @@ fn said_of(complex: Complex) -> List<Text> {
 test "the average walk is weighted by households" {
   // 50 households walk 5 m, 30 walk 35 m and 10 walk 5 m.
   expect totals(street(), best_plan(street()))
-    == Totals { bins: 4, households: 90, average_walk: 15, longest_walk: 35 }
+    == Totals { bins: 4, average_walk: 15, longest_walk: 35 }
   expect said_of(street()).is_empty()
 }
 

@@ -33,3 +33,8 @@ pub fn drawn(tab: BrowserTab, selector: Str) -> Text? { tab.attribute(css("#map 
 pub fn site_position(tab: BrowserTab, letter: Str) -> Text? {
   tab.attribute(css("#map .site", showing: letter), "transform")
 }
+
+pub fn enter(tab: BrowserTab, field: Str, text: Str) {
+  tab.type(field, text)
+  tab.press("enter")
+}

@@ -3,9 +3,9 @@
 .panel { position: relative; display: flex; flex: 1; flex-direction: column; gap: 0.75rem; padding: 0.75rem 1rem 1.5rem; overflow-y: auto }
 .panel p, .panel h3, .panel dl, .panel dd { margin: 0 }
 
-.totals { display: flex; justify-content: space-between; gap: 1rem }
+.totals { display: flex; justify-content: space-between; gap: 1rem; margin: 0; padding: 0.75rem 1rem 0.4rem }
 .totals dt { color: var(--muted-foreground); font-size: 0.8rem; font-weight: 400 }
-.totals dd { font-size: 1.55rem; font-weight: 700; line-height: 1.2 }
+.totals dd { margin: 0; font-size: 1.55rem; font-weight: 700; line-height: 1.2 }
 
 .verdict { display: grid; gap: 0.4rem }
 .note {
@@ -41,3 +41,19 @@
   line-height: 1.6;
   text-align: center;
 }
+
+.side-panel [role="tablist"] { flex: none; margin: 0; padding-inline: 1rem }
+
+/* Settings */
+.fields { display: grid; gap: 0.4rem }
+.fields h3 { font-size: 0.95rem }
+.fields + .fields { padding-top: 0.75rem; border-top: 1px solid var(--border) }
+.field { display: flex; align-items: center; justify-content: space-between; gap: 0.6rem; font-weight: 400 }
+.field .input { flex: none; width: 7rem }
+.field .input input { min-width: 0; text-align: right }
+.field .unit { flex: none; min-width: 1.9em }
+input:invalid { color: var(--overflow) }
+
+.days { display: flex; gap: 3px }
+.days button { flex: 1; min-width: 0; padding-inline: 0 }
+.days button[aria-pressed="true"] { background: var(--primary); color: var(--primary-foreground) }

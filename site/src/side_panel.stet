@@ -1,0 +1,54 @@
+// The column beside the map. The totals stay in sight on every tab, to show what a change does.
+import widgets/tabs
+import ./plan_panel { PlanPanel }
+import ./project
+import ./report
+import ./settings_panel { SettingsPanel }
+
+pub table Topic | label: Str {
+  plan          | "Plan"
+  settings      | "Settings"
+}
+
+pub var topic = Topic.plan
+
+pub view SidePanel() {
+  live problems = report.problems(project.complex, project.plan)
+
+  <aside class="side-panel">
+    <Totals/>
+    <tabs.Tabs
+      id="topics"
+      aria-label="Topics"
+      items={Topic.all}
+      selected={@topic}
+      on.select={@topic = value}
+    >
+      view label(tab) {
+        {tab.label}
+        if tab == :plan and not @problems.is_empty() {
+          <span class="badge danger">{@problems.size.with_noun("problem")}</span>
+        }
+      }
+    </tabs.Tabs>
+    <tabs.Panel id="topics" class="panel" key={@topic}>
+      match @topic {
+        :plan => <PlanPanel problems={@problems}/>
+        :settings => <SettingsPanel/>
+      }
+    </tabs.Panel>
+  </aside>
+}
+
+view Totals() {
+  live totals = report.totals(project.complex, project.plan)
+
+  <dl class="totals">
+    <div><dt>"Sites"</dt><dd>"{project.plan.sites.size}"</dd></div>
+    <div><dt>"Bins"</dt><dd>"{@totals.bins}"</dd></div>
+    <div><dt>"Average walk"</dt><dd>{walk_text(@totals.average_walk)}</dd></div>
+    <div><dt>"Longest walk"</dt><dd>{walk_text(@totals.longest_walk)}</dd></div>
+  </dl>
+}
+
+fn walk_text(meters: Int?) -> Text { meters.map(it => "{it} m") else "–" }
