@@ -1,7 +1,9 @@
 // Places shared food waste bins around an apartment complex.
 import widgets/toasts
 import widgets/tooltips
+import ./inspector { Inspector }
 import ./map { MapView }
+import ./selection
 import ./side_panel { SidePanel }
 import ./toolbar { Toolbar }
 import ./tools
@@ -15,6 +17,7 @@ view Page() {
         <Toolbar/>
         <MapView/>
         <p class="hint">{tools.tool.hint}</p>
+        if selection.thing is some(thing) { <Inspector key={thing} thing={thing}/> }
       </section>
       <SidePanel/>
     </main>

@@ -5,6 +5,7 @@ import ./grounds { AreaShape, Grounds }
 import ./markers { Markers }
 import ./network { stride }
 import ./project
+import ./selection
 import ./shapes { polyline, unit, view_box }
 import ./tools
 
@@ -13,8 +14,13 @@ pub view MapView() {
   var pointer: Int? = none
 
   fn press(event: PointerEvent) {
-    // With the Select tool, the frame around the map takes a drag for panning.
-    if tools.tool == :select or event.button != 0 { return }
+    if event.button != 0 { return }
+
+    // A finger doesn't take the focus from a field, so an entry under the map would be lost.
+    if event.touch and selection.thing is not none { Window.focus("map") }
+
+    // With the Select tool, the frame around the map takes the rest of the gesture for panning.
+    if tools.tool == :select { return select_at(spot_under(event)) }
     event.stop_propagation()
 
     // A second finger is an attempt to pinch, and not to draw.
@@ -41,6 +47,7 @@ pub view MapView() {
       id="map"
       class.drawing={tools.tool != :select}
       viewBox={view_box}
+      tabindex="0"
       role="img"
       aria-label="The complex"
       on.pointerdown={press(event)}
@@ -50,7 +57,8 @@ pub view MapView() {
       on.pointerleave={if tools.anchor is none { tools.point_at(none) }}
     >
       <Grounds complex={project.complex}/>
-      <Markers complex={project.complex} plan={project.plan}/>
+      if selection.thing is some(:building(area)) { <AreaShape area={area} class="outline"/> }
+      <Markers complex={project.complex} plan={project.plan} selected={selection.thing}/>
       <g class="scale" transform="translate(10 388)">
         <path d="M0 -2v3h100v-3"/>
         <text x="113">"50 m"</text>
@@ -58,6 +66,14 @@ pub view MapView() {
       if tools.cursor is some(cursor) { <Stroke from={tools.anchor else cursor} to={cursor}/> }
     </svg>
   </Zoomable>
+}
+
+// This waits, so that a field that has just lost the focus is saved before it's taken away.
+action select_at(spot: Spot) {
+  restart if running
+
+  await next_draw()
+  selection.select_at(spot)
 }
 
 fn spot_under(event: PointerEvent) -> Spot {

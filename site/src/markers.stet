@@ -2,6 +2,7 @@
 import ./complex { Complex, Entrance }
 import ./grid { Spot }
 import ./plan { Plan, Site }
+import ./selection { Thing, involves }
 import ./shapes { polyline, unit }
 import ./words { letter }
 
@@ -10,27 +11,34 @@ const colors = 8
 
 pub fn color_of(position: Int) -> Int { position % colors }
 
-pub view Markers(complex: Complex, plan: Plan) {
+pub view Markers(complex: Complex, plan: Plan, selected: Thing?) {
   for door, trip in plan.trips key door.rank() {
     <path
       class="route"
+      class.faded={not involves(selected, door, trip.site)}
       data-color={plan.position_for(door).map(color_of)}
       d={polyline(trip.route)}
     />
   }
   for door, entrance in complex.entrances key door.rank() {
-    <EntranceMarker door={door} entrance={entrance} site={plan.position_for(door)}/>
+    <EntranceMarker
+      door={door}
+      entrance={entrance}
+      site={plan.position_for(door)}
+      is_selected={selected == :entrance(door)}
+    />
   }
   for position, site in plan.sites key site.spot.rank() {
-    <SiteMarker site={site} position={position}/>
+    <SiteMarker site={site} position={position} is_selected={selected == :site(site.spot)}/>
   }
 }
 
-view EntranceMarker(door: Spot, entrance: Entrance, site: Int?) {
+view EntranceMarker(door: Spot, entrance: Entrance, site: Int?, is_selected: Bool) {
   goes_to = if site is some(position) { "site {letter(position)}" } else { "no site" }
 
   <g
     class="entrance"
+    class.selected={is_selected}
     class.stranded={site is none}
     data-color={site.map(color_of)}
     transform="translate({door.x * unit} {door.y * unit})"
@@ -41,11 +49,12 @@ view EntranceMarker(door: Spot, entrance: Entrance, site: Int?) {
   </g>
 }
 
-view SiteMarker(site: Site, position: Int) {
+view SiteMarker(site: Site, position: Int, is_selected: Bool) {
   overflows = not site.week.overflows().is_empty()
 
   <g
     class="site"
+    class.selected={is_selected}
     class.overflowing={overflows}
     data-color={color_of(position)}
     transform="translate({site.spot.x * unit} {site.spot.y * unit})"
@@ -57,4 +66,9 @@ view SiteMarker(site: Site, position: Int) {
     <text class="letter" y="2.4">{letter(position)}</text>
     <g class="count" transform="translate(11 9)"><circle r="5.5"/><text>"{site.bins}"</text></g>
   </g>
+}
+
+// A site's letter in its color, for use off the map.
+pub view SiteLetter(position: Int) {
+  <span class="site-letter" data-color={color_of(position)}>{letter(position)}</span>
 }

@@ -146,7 +146,6 @@ fn site_at(complex: Complex, trips: Map<Spot, Trip>, spot: Spot) -> Site {
 }
 
 // The position in `sites` of the site that this entrance goes to.
-pub fn Plan.position_for(self, door: Spot) -> Int? {
-  trip = try @trips.get(door)
-  @sites.find_where(site => site.spot == trip.site)
-}
+pub fn Plan.position_for(self, door: Spot) -> Int? { @position_of((try @trips.get(door)).site) }
+
+pub fn Plan.position_of(self, spot: Spot) -> Int? { @sites.find_where(site => site.spot == spot) }

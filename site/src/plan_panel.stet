@@ -2,9 +2,10 @@
 import icons { Icon }
 import ./calendar { weekday }
 import ./chart { FillChart }
-import ./markers { color_of }
+import ./markers { SiteLetter, color_of }
 import ./plan { Site }
 import ./project
+import ./selection
 import ./report { Problem }
 import ./words { kilograms, letter, weekday_name }
 
@@ -48,9 +49,13 @@ fn weekday_tick(day: Int) -> Text { weekday(day).short }
 view SiteCard(site: Site, position: Int) {
   settings = project.complex.settings
 
-  <li class="site-card" data-color={color_of(position)}>
+  <li
+    class="site-card"
+    class.selected={selection.thing == :site(site.spot)}
+    data-color={color_of(position)}
+  >
     <div>
-      <h3><span class="site-letter">{letter(position)}</span>" {site.bins.with_noun("bin")}"</h3>
+      <h3><SiteLetter position={position}/>" {site.bins.with_noun("bin")}"</h3>
       <p class="load">
         "{site.households.with_noun("household")}, {kilograms(site.daily_grams)} a weekday"
       </p>

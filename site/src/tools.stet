@@ -3,6 +3,7 @@ import widgets/toasts
 import ./drawing
 import ./grid { Area, Spot, line }
 import ./project
+import ./selection
 
 // How a tool is used: by a click, by dragging a line, or by dragging a box.
 pub type Gesture = click | line | box
@@ -25,7 +26,10 @@ pub var tool = Tool.select
 pub var cursor: Spot? = none
 pub var anchor: Spot? = none
 
-pub fn choose(chosen: Tool) { (@tool, @anchor) = (chosen, none) }
+pub fn choose(chosen: Tool) {
+  (@tool, @anchor) = (chosen, none)
+  selection.select(none)
+}
 
 pub fn point_at(spot: Spot?) { @cursor = spot }
 
@@ -38,10 +42,10 @@ pub fn finish_stroke() {
   to = @cursor else return
   area = Area.between(from, to)
   match @tool {
-    :select => {}
+    :select => selection.select_at(to)
     :building => draw_building(area)
     :footpath => project.change(it => it.footpaths.extend(line(from, to)))
-    :entrance => project.change(it => drawing.add_entrance(edit it, to))
+    :entrance => place_entrance(to)
     :window => project.change(it => it.windows.extend(line(from, to)))
     :truck_road => project.change(it => it.truck_roads.extend(line(from, to)))
     :no_bin_area => project.change(it => it.no_bin_areas.push_unique(area))
@@ -55,6 +59,11 @@ fn draw_building(area: Area) {
   var is_drawn = false
   project.change(it => is_drawn = drawing.add_building(edit it, area))
   if not is_drawn { toasts.show("Drag across and down to draw a building.") }
+}
+
+fn place_entrance(door: Spot) {
+  project.change(it => drawing.add_entrance(edit it, door))
+  selection.select(:entrance(door))
 }
 
 fn place_pin(near: Spot) {

@@ -36,3 +36,17 @@
 .tools button[aria-pressed="true"] { background: var(--primary); color: var(--primary-foreground) }
 
 .hint { margin: 0; color: var(--muted-foreground) }
+
+.inspector {
+  display: flex;
+  flex-wrap: wrap;
+  align-items: end;
+  gap: 0.5rem 0.75rem;
+  padding: 0.5rem 0.75rem 0.6rem;
+  border: 1px solid var(--border);
+  border-radius: var(--radius);
+  background: var(--card);
+}
+.inspector label:not(:has([type="checkbox"])) { gap: 0.1rem; width: 7.5rem; font-size: 0.78rem }
+.inspector label:has([type="checkbox"]) { padding-bottom: 0.45rem }
+.inspector .about { flex: 1 1 9rem; align-self: center; margin: 0 }

@@ -53,3 +53,10 @@
 #map .stroke :is(rect, circle) { fill: var(--pen); fill-opacity: 0.2; stroke: var(--pen); stroke-width: 1.2 }
 #map .stroke text { fill: var(--ink); stroke: var(--lawn); stroke-width: 3; paint-order: stroke; font-size: 9px }
 #map:not(.drawing, :focus-visible) .stroke { display: none }
+
+/* The selection */
+#map :is(.entrance, .site, .building) { cursor: pointer }
+#map.drawing * { cursor: inherit }
+#map .route.faded { opacity: 0.12 }
+#map .outline { fill: none; stroke: var(--ink); stroke-width: 1.6 }
+#map .selected { filter: drop-shadow(0 0 1px var(--ink)) drop-shadow(0 0 3px var(--site, red)) }

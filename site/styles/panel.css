@@ -27,6 +27,7 @@
   border: 1px solid var(--border);
   border-radius: var(--radius);
 }
+.site-card.selected { border-color: var(--site); box-shadow: 0 0 0 1px var(--site) }
 .site-card h3 { font-size: 1rem }
 .site-card p { margin-top: 0.2rem; color: var(--muted-foreground); font-size: 0.8rem; line-height: 1.35 }
 
