@@ -1,5 +1,6 @@
 // The column beside the map. The totals stay in sight on every tab, to show what a change does.
 import widgets/tabs
+import ./entrances_panel { EntrancesPanel }
 import ./plan_panel { PlanPanel }
 import ./project
 import ./report
@@ -7,6 +8,7 @@ import ./settings_panel { SettingsPanel }
 
 pub table Topic | label: Str {
   plan          | "Plan"
+  entrances | "Entrances"
   settings      | "Settings"
 }
 
@@ -34,6 +36,7 @@ pub view SidePanel() {
     <tabs.Panel id="topics" class="panel" key={@topic}>
       match @topic {
         :plan => <PlanPanel problems={@problems}/>
+        :entrances => <EntrancesPanel/>
         :settings => <SettingsPanel/>
       }
     </tabs.Panel>

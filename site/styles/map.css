@@ -13,6 +13,7 @@
 .map-frame { border-radius: var(--radius); overflow: hidden; background: var(--lawn) }
 
 #map { display: block; width: 100%; background: var(--lawn); user-select: none }
+#map:focus:not(:focus-visible) { outline: none }
 #map path { fill: none; stroke-linecap: round; stroke-linejoin: round }
 #map text { text-anchor: middle; dominant-baseline: central; font-weight: 700 }
 

@@ -52,9 +52,14 @@
 .field { display: flex; align-items: center; justify-content: space-between; gap: 0.6rem; font-weight: 400 }
 .field .input { flex: none; width: 7rem }
 .field .input input { min-width: 0; text-align: right }
-.field .unit { flex: none; min-width: 1.9em }
+.field .unit { flex: none; width: 2.3em }
 input:invalid { color: var(--overflow) }
 
 .days { display: flex; gap: 3px }
 .days button { flex: 1; min-width: 0; padding-inline: 0 }
 .days button[aria-pressed="true"] { background: var(--primary); color: var(--primary-foreground) }
+
+/* Entrances */
+.entrances { --background: var(--card); min-height: 0 }
+.entrances :is(th, td) { padding: 0.2rem 0.4rem }
+.entrances input { width: 4rem; min-height: 0; padding: 0.2rem 0.4rem; text-align: right }
