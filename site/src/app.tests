@@ -13,7 +13,7 @@ test "the sample's totals and its first site's chart match a count by hand" {
   expect tab.texts(css(".totals dd")) == ["6", "22", "52 m", "80 m"]
 
   // Site A has all of 101, and the first entrance of 102. Its bins hold 400 kg.
-  expect tab.texts(css(".site-card h3"))[0] == "A 4 bins"
+  expect tab.texts(css(".site-card h3 .plain"))[0] == "A 4 bins"
   expect tab.texts(css(".site-card .load"))[0] == "170 households, 93.5 kg a weekday"
   expect tab.texts(css(".site-card:first-child .percent"))
     == ["24", "47", "24", "47", "24", "52", "80"]

@@ -4,6 +4,7 @@ import ./complex { Building, Entrance }
 import ./drawing
 import ./entrance_fields { GramsInput, HouseholdsInput, change_entrance }
 import ./grid { Spot }
+import ./layouts { change_pin }
 import ./markers { SiteLetter }
 import ./plan { Site }
 import ./project
@@ -91,6 +92,27 @@ view SiteDetails(site: Site, position: Int) {
       " The nearest window is {meters} m away."
     }
   </p>
+  if complex.pins.get(site.spot) is some(pin) {
+    <label>
+      "Wired bins"
+      <input
+        inputmode="numeric"
+        value={pin.bins}
+        on.change={change_pin(site.spot, it => it.bins = value)}
+      />
+    </label>
+    <label>
+      <input
+        type="checkbox"
+        checked={pin.has_room}
+        on.change={change_pin(site.spot, it => it.has_room = checked)}
+      />
+      "Room for more"
+    </label>
+    <button on.click={layouts.unpin(site.spot)}>"Unpin"</button>
+  } else {
+    <button on.click={layouts.pin(site)}>"Pin here"</button>
+  }
 }
 
 // This rounds down, so that a site that's too close never seems far enough.

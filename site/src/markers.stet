@@ -29,7 +29,12 @@ pub view Markers(complex: Complex, plan: Plan, selected: Thing?) {
     />
   }
   for position, site in plan.sites key site.spot.rank() {
-    <SiteMarker site={site} position={position} is_selected={selected == :site(site.spot)}/>
+    <SiteMarker
+      site={site}
+      position={position}
+      is_pinned={complex.pins.has(site.spot)}
+      is_selected={selected == :site(site.spot)}
+    />
   }
 }
 
@@ -49,7 +54,7 @@ view EntranceMarker(door: Spot, entrance: Entrance, site: Int?, is_selected: Boo
   </g>
 }
 
-view SiteMarker(site: Site, position: Int, is_selected: Bool) {
+view SiteMarker(site: Site, position: Int, is_pinned: Bool, is_selected: Bool) {
   overflows = not site.week.overflows().is_empty()
 
   <g
@@ -65,6 +70,12 @@ view SiteMarker(site: Site, position: Int, is_selected: Bool) {
     <path class="bin" d="M-9.5 -6v-1.5q0 -2 2 -2h4v-2h7v2h4q2 0 2 2v1.5z"/>
     <text class="letter" y="2.4">{letter(position)}</text>
     <g class="count" transform="translate(11 9)"><circle r="5.5"/><text>"{site.bins}"</text></g>
+    if is_pinned {
+      <g class="plug" transform="translate(-11 9)">
+        <circle r="5.5"/>
+        <path d="M1 -4l-3.6 4.7h2.4l-.8 3.3l3.6 -4.7h-2.4z"/>
+      </g>
+    }
   </g>
 }
 

@@ -2,12 +2,13 @@
 import icons { Icon }
 import ./calendar { weekday }
 import ./chart { FillChart }
+import ./layouts
 import ./markers { SiteLetter, color_of }
 import ./plan { Site }
 import ./project
 import ./selection
 import ./report { Problem }
-import ./words { kilograms, letter, weekday_name }
+import ./words { kilograms, letter, overflow_days, weekday_name }
 
 pub view PlanPanel(problems: [Problem]) {
   households = project.plan.sites.sum(site => site.households)
@@ -15,6 +16,15 @@ pub view PlanPanel(problems: [Problem]) {
   <Verdict problems={problems}>
     "All {households.with_noun("household")} can walk to a site within {project.complex.settings.walk_goal} m, and nothing overflows."
   </Verdict>
+  if project.plan.sites.is_empty() { return }
+  <div class="row">
+    <button class="primary" on.click={layouts.retry()}>
+      <Icon name={icons.shuffle}/>"Try another layout"
+    </button>
+    if not project.complex.passed_over.is_empty() {
+      <button class="ghost" on.click={layouts.back_to_first()}>"Back to the first"</button>
+    }
+  </div>
   <ChartKey/>
   <ul class="sites">
     for position, site in project.plan.sites key site.spot.rank() {
@@ -48,6 +58,7 @@ fn weekday_tick(day: Int) -> Text { weekday(day).short }
 
 view SiteCard(site: Site, position: Int) {
   settings = project.complex.settings
+  name = "site {letter(position)}"
 
   <li
     class="site-card"
@@ -55,18 +66,46 @@ view SiteCard(site: Site, position: Int) {
     data-color={color_of(position)}
   >
     <div>
-      <h3><SiteLetter position={position}/>" {site.bins.with_noun("bin")}"</h3>
+      <h3>
+        <button
+          class="plain"
+          aria-label="Select {name}"
+          on.click={selection.select(:site(site.spot))}
+        >
+          <SiteLetter position={position}/>
+          " {site.bins.with_noun("bin")}"
+        </button>
+        if project.complex.pins.has(site.spot) {
+          <button
+            class="small pinned"
+            aria-label="Unpin {name}"
+            on.click={layouts.unpin(site.spot)}
+          >
+            <Icon name={icons.plug_zap}/>"Unpin"
+          </button>
+        } else {
+          <button class="small ghost" aria-label="Pin {name}" on.click={layouts.pin(site)}>
+            <Icon name={icons.plug_zap}/>"Pin"
+          </button>
+        }
+      </h3>
       <p class="load">
         "{site.households.with_noun("household")}, {kilograms(site.daily_grams)} a weekday"
       </p>
+      if project.complex.pins.get(site.spot) is some(pin) {
+        <p class="wired">"{pin.bins} wired, {site.bins - pin.bins} new"</p>
+      }
     </div>
     <FillChart
-      aria-label="How full site {letter(position)} gets"
+      aria-label="How full {name} gets"
       forecast={site.week}
       calendar={settings.calendar()}
       fill_goal={settings.fill_goal}
       name={weekday_name}
       tick={weekday_tick}
     />
+    if not site.week.overflows().is_empty() {
+      <p class="overflow">"Overflows {overflow_days(site.week, weekday_name)}"</p>
+    }
   </li>
 }

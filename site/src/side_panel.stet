@@ -8,7 +8,7 @@ import ./settings_panel { SettingsPanel }
 
 pub table Topic | label: Str {
   plan          | "Plan"
-  entrances | "Entrances"
+  entrances     | "Entrances"
   settings      | "Settings"
 }
 

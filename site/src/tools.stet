@@ -3,7 +3,7 @@ import widgets/toasts
 import ./drawing
 import ./grid { Area, Spot, line }
 import ./project
-import ./selection
+import ./selection { Thing }
 
 // How a tool is used: by a click, by dragging a line, or by dragging a box.
 pub type Gesture = click | line | box
@@ -69,6 +69,7 @@ fn place_entrance(door: Spot) {
 fn place_pin(near: Spot) {
   var pinned: Spot? = none
   project.change(it => pinned = drawing.add_pin(edit it, near))
+  selection.select(pinned.map(spot => Thing.site(spot)))
   if pinned is none {
     toasts.show("A pin has to be on a footpath, so that people can reach it.")
   }

@@ -44,6 +44,8 @@
 #map .site .letter { fill: white; font-size: 10px }
 #map .site .count circle { fill: #2c2a26; stroke: white; stroke-width: 1 }
 #map .site .count text { fill: white; font-size: 7px }
+#map .site .plug circle { fill: #ffd43b; stroke: white; stroke-width: 1 }
+#map .site .plug path { fill: #2c2a26 }
 #map .site.overflowing .halo { fill: #ffe3e0; stroke: #c92a2a; stroke-width: 3 }
 
 /* The stroke that's being made */

@@ -28,8 +28,11 @@
   border-radius: var(--radius);
 }
 .site-card.selected { border-color: var(--site); box-shadow: 0 0 0 1px var(--site) }
-.site-card h3 { font-size: 1rem }
+.site-card h3 { display: flex; align-items: center; justify-content: space-between; font-size: 1rem }
+.site-card h3 .plain { width: auto; font: inherit; white-space: nowrap }
+.site-card h3 .pinned { background: #ffd43b; color: #2c2a26 }
 .site-card p { margin-top: 0.2rem; color: var(--muted-foreground); font-size: 0.8rem; line-height: 1.35 }
+.site-card .overflow { grid-column: 1 / -1; margin: 0; color: var(--overflow); font-weight: 600 }
 
 .site-letter {
   display: inline-block;

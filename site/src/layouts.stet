@@ -1,0 +1,42 @@
+// Pinning sites, and asking for another layout around the pins.
+import widgets/toasts
+import ./complex { Complex, Pin }
+import ./drawing
+import ./grid { Spot }
+import ./plan { Plan, Site }
+import ./project
+import ./search { best_plan }
+import ./selection
+
+// Older spots are forgotten, so that a long run of retries comes round to them again.
+const most_passed_over = 60
+
+pub fn pin(site: Site) {
+  project.change(it => it.pins[site.spot] = Pin { bins: site.bins })
+  selection.select(:site(site.spot))
+}
+
+pub fn unpin(spot: Spot) { project.change(it => drawing.unpin(edit it, spot)) }
+
+pub fn change_pin(spot: Spot, change: fn(edit Pin)) {
+  project.change(it => if edit it.pins.get(spot) is some(pinned) { change(edit pinned) })
+}
+
+pub fn retry() {
+  current = proposed_spots(project.complex, project.plan)
+  passed_over = (project.complex.passed_over + current).last_items(most_passed_over).list()
+  next = Complex { ..project.complex, passed_over }
+  if proposed_spots(next, best_plan(next)) == current {
+    return toasts.show(
+      "No other layout was found that does as well. Try unpinning a site, or allowing a longer walk."
+    )
+  }
+
+  project.change(it => it.passed_over = passed_over)
+}
+
+pub fn back_to_first() { project.change(it => it.passed_over.clear()) }
+
+fn proposed_spots(complex: Complex, plan: Plan) -> List<Spot> {
+  plan.sites.map(site => site.spot).filter(spot => not complex.pins.has(spot))
+}

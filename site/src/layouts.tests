@@ -1,0 +1,51 @@
+import test_tabs { css }
+import ./helpers { street }
+import ./steps { click_spot, enter, notes, open_with, site_position, totals }
+
+with test_tabs
+
+test "a pinned site stays through a retry, while the others move" {
+  tab = open_with(street())
+  tab.click("Pin site A")
+  expect tab.texts(css(".wired")) == ["3 wired, 0 new"] and tab.count(css("#map .plug")) == 1
+  tab.click("Try another layout")
+  expect site_position(tab, "A") == "translate(100 100)"
+  expect site_position(tab, "B") == "translate(370 100)"
+  tab.click("Back to the first")
+  expect site_position(tab, "B") == "translate(400 100)"
+  tab.click("Unpin site A")
+  expect tab.count(css(".wired")) == 0 and tab.count(css("#map .plug")) == 0
+}
+
+test "a retry says so when there's nothing else to offer" {
+  var complex = street()
+  complex.settings.walk_goal = 5
+  tab = open_with(complex)
+  tab.click("Try another layout")
+  expect tab.has_text(css(".toast"), "No other layout was found") and tab.is_disabled("Undo")
+}
+
+test "a pin gets new bins beside its wired ones, unless it has no room" {
+  var complex = street()
+  complex.settings.most_sites = 2
+  tab = open_with(complex)
+  tab.click("Pin site B")
+  tab.click("Pin")
+  click_spot(tab, 13, 10)
+  expect tab.texts(css(".wired")) == ["1 wired, 2 new", "1 wired, 0 new"]
+  enter(tab, "Wired bins", "2")
+  tab.click("Room for more")
+  expect totals(tab)[..2] == ["2", "3"]
+  expect notes(tab) == ["Site A overflows every Sunday (by 40 kg)."]
+  expect tab.texts(css(".site-card .overflow")) == ["Overflows Sunday (by 40 kg)"]
+}
+
+test "a window that's drawn beside a pin is reported, and the pin stops growing" {
+  tab = open_with(street())
+  tab.click("Pin")
+  click_spot(tab, 13, 10)
+  tab.click("Windows")
+  click_spot(tab, 13, 8)
+  expect notes(tab).has("Pinned site B is too close to a window. It stays, but gets no more bins.")
+  expect tab.texts(css(".wired")) == ["1 wired, 0 new"]
+}
