@@ -1,5 +1,6 @@
 // All that the manager draws and enters. The plan is worked out from this, and is never stored.
 import json { Json }
+import time
 import ./calendar { Calendar, ExtraPercent, Pickups }
 import ./grid { Area, Spot }
 
@@ -10,6 +11,9 @@ pub type Bins = Int where 1 <= it <= 20, "Enter 1 to 20 bins."
 pub type Sites = Int where 1 <= it <= 26, "Enter 1 to 26 sites."
 pub type Kilograms = Int where 1 <= it <= 2000, "Enter 1 to 2,000 kilograms."
 pub type FillGoal = Int where 10 <= it <= 100, "Enter 10 to 100 percent."
+pub type SpareBins = Int where 0 <= it <= 500, "Enter 0 to 500 bins."
+pub type SeasonDays = Int where 1 <= it <= 42, "Enter 1 to 42 days."
+pub type SeasonStart = time.Date where 2000 <= it.year <= 2999, "Enter a year from 2000 to 2999."
 
 pub data Building { name: Text, area: Area }
 
@@ -38,6 +42,15 @@ pub fn Settings.calendar(self) -> Calendar {
   Calendar { pickups: @pickups, weekend_extra: @weekend_extra }
 }
 
+// The kimchi-making season, and the temporary bins that can be borrowed for it.
+pub data Season {
+  start: SeasonStart,
+  days: SeasonDays = 14,
+  extra: ExtraPercent = 60,
+  spare_bins: SpareBins = 8,
+  most_at_a_site: Bins = 2,
+}
+
 pub data Complex {
   name: Text = "",
   buildings: List<Building> = [],
@@ -48,6 +61,7 @@ pub data Complex {
   entrances: Map<Spot, Entrance> = Map(),
   pins: Map<Spot, Pin> = Map(),
   settings: Settings = Settings {},
+  season: Season? = none,
   // The spots of earlier layouts that the manager asked to see past.
   passed_over: List<Spot> = [],
 }

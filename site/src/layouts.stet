@@ -24,7 +24,9 @@ pub fn change_pin(spot: Spot, change: fn(edit Pin)) {
 
 pub fn retry() {
   current = proposed_spots(project.complex, project.plan)
-  passed_over = (project.complex.passed_over + current).last_items(most_passed_over).list()
+  var seen = copy project.complex.passed_over
+  seen.extend(current)
+  passed_over = seen.last_items(most_passed_over).list()
   next = Complex { ..project.complex, passed_over }
   if proposed_spots(next, best_plan(next)) == current {
     return toasts.show(

@@ -54,7 +54,7 @@ fn Search.grown(self, most_sites: Int) -> List<Int> {
   var layout = List.filled_by(@pinned, i => i)
   while layout.size < most_sites {
     (site, _) = @best_addition(layout) else break
-    larger = @settled(layout + [site])
+    larger = @settled(copy layout + [site])
     if @scorer.cost(larger) >= @scorer.cost(layout) { break }
     layout = larger
   }

@@ -1,0 +1,105 @@
+// Temporary extra bins for gimjang, the kimchi-making season. They stand at the sites that are
+// already planned, so nobody's walk changes.
+import time
+import ./calendar { Calendar, Day, Rush }
+import ./complex { Complex, Season, SeasonStart }
+import ./forecast { Forecast }
+import ./plan { Site }
+import ./siting { is_clear_of_windows, is_in_truck_reach }
+import ./sizing { has_room }
+
+// The coming season is taken to start on the third Saturday of November.
+pub fn coming_season(today: time.Date) -> Season {
+  year = if today.month == 12 { today.year + 1 } else { today.year }
+  earliest = time.Date { year: year.clamp(2000, 2999), month: 11, day: 15 }
+  saturday = earliest.with_day(15 + (5 - Int(calendar.weekday(earliest.day_number()))).floor_mod(7))
+  Season { start: SeasonStart.of(saturday) else panic("the year was clamped") }
+}
+
+pub fn first_day(season: Season) -> Day { season.start.day_number() }
+
+pub fn last_day(season: Season) -> Day { first_day(season) + season.days - 1 }
+
+pub fn calendar_for(complex: Complex, season: Season) -> Calendar {
+  rush = Rush { first_day: first_day(season), last_day: last_day(season), extra: season.extra }
+  Calendar { ..complex.settings.calendar(), rush }
+}
+
+// The season's waste is still there after its last day, so the extras stay until the next pickup.
+pub fn removal_day(complex: Complex, season: Season) -> Day {
+  calendar_for(complex, season).next_pickup(last_day(season))
+}
+
+pub fn forecast_with(complex: Complex, season: Season, site: Site, extras: Int) -> Forecast {
+  capacity = (site.bins + extras) * complex.settings.bin_grams()
+  until = removal_day(complex, season)
+  Forecast(calendar_for(complex, season), first_day(season), until, site.daily_grams, capacity)
+}
+
+// How far a site would overflow at its worst, and how many extras it can use against that.
+data Need { grams: Int, bins: Size }
+
+fn need_of(complex: Complex, season: Season, site: Site) -> Need {
+  claim result.bins <= season.most_at_a_site
+  claim result.bins == 0 or has_room(complex, site.spot)
+
+  forecast = forecast_with(complex, season, site, 0)
+  grams = max(forecast.peak().grams - forecast.capacity, 0)
+  room = if has_room(complex, site.spot) { season.most_at_a_site } else { 0 }
+  Need { grams, bins: min(grams.ceil_div(complex.settings.bin_grams()), room) }
+}
+
+// The spare bins that it would take to give every site all that it can use.
+pub fn extras_wanted(complex: Complex, season: Season, sites: [Site]) -> Int {
+  sites.sum(site => Int(need_of(complex, season, site).bins))
+}
+
+// The number of extra bins for each of the sites.
+pub fn extras_for(complex: Complex, season: Season, sites: [Site]) -> List<Int> {
+  claim result.size == sites.size and result.sum() <= season.spare_bins
+  claim every extras in result { 0 <= extras <= season.most_at_a_site }
+  claim every i, site in sites {
+    result[i] == 0
+      or (is_clear_of_windows(complex, site.spot) and is_in_truck_reach(complex, site.spot))
+  }
+
+  needs = sites.map(site => need_of(complex, season, site))
+  share_out(needs, complex.settings.bin_grams(), season.spare_bins)
+}
+
+// Each spare bin in turn goes to the site that would still overflow the most.
+fn share_out(needs: [Need], bin_grams: Int, spares: Size) -> List<Int> {
+  claim result.size == needs.size and result.sum() <= spares
+  claim every i, need in needs { 0 <= result[i] <= need.bins }
+
+  // No spare is held back while a site could use it.
+  claim result.sum() == spares or every i, need in needs { result[i] == need.bins }
+
+  var given = List.filled(needs.size, 0)
+  for used in 0..spares {
+    invariant given.size == needs.size and given.sum() == used
+    invariant every i, need in needs { 0 <= given[i] <= need.bins }
+
+    given[neediest(needs, given, bin_grams) else break] += 1
+  }
+
+  given
+}
+
+fn neediest(needs: [Need], given: [Int], bin_grams: Int) -> Int? {
+  require given.size == needs.size
+  claim if result is some(i) { 0 <= i < needs.size and given[i] < needs[i].bins }
+  claim if result is none {
+    every i, need in needs { given[i] >= need.bins }
+  }
+
+  var worst: (Int, Int)? = none
+  for i, need in needs {
+    if given[i] >= need.bins { continue }
+    grams = need.grams - given[i] * bin_grams
+    if worst is some((_, most)) and most >= grams { continue }
+    worst = (i, grams)
+  }
+
+  (try worst).0
+}

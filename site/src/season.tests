@@ -1,0 +1,63 @@
+import ./complex { Pin }
+import ./grid { Spot }
+import ./helpers { street }
+import ./search { best_plan }
+
+fn date(year: Int, month: Int, day: Int) -> time.Date {
+  time.Date.of(year, month, day) else panic("no such date")
+}
+
+// Three times the usual waste, from a Monday to a Friday.
+const rush_week = Season {
+  start: time.Date { year: 2027, month: 11, day: 22 },
+  days: 5,
+  extra: 200,
+  most_at_a_site: 3,
+}
+
+fn extras(complex: Complex, season: Season) -> List<Int> {
+  extras_for(complex, season, best_plan(complex).sites)
+}
+
+expect coming_season(date(2027, 1, 8)).start == date(2027, 11, 20)
+expect coming_season(date(2027, 12, 20)).start == date(2028, 11, 18)
+
+test "the forecast runs on to the first pickup after the season" {
+  site = best_plan(street()).sites[0]
+  forecast = forecast_with(street(), rush_week, site, 1)
+  expect forecast.evenings.map(evening => evening.grams / 1000)
+    == [240, 480, 240, 480, 240, 320, 400]
+  expect forecast.capacity == 400_000
+  expect removal_day(street(), rush_week) == date(2027, 11, 29).day_number()
+}
+
+test "scarce bins go first where the overflow would be worst" {
+  // Site A would be 180 kg over, and site B 20 kg.
+  expect extras(street(), rush_week) == [2, 1]
+  expect extras(street(), Season { ..rush_week, spare_bins: 2 }) == [2, 0]
+  expect extras(street(), Season { ..rush_week, spare_bins: 0 }) == [0, 0]
+  expect extras(street(), Season { ..rush_week, spare_bins: 2, most_at_a_site: 1 }) == [1, 1]
+}
+
+test "no extra goes to a pin that has no room, or that's by a window" {
+  var complex = street()
+  complex.pins[Spot(10, 10)] = Pin { bins: 3, has_room: false }
+  complex.pins[Spot(40, 10)] = Pin { bins: 1 }
+  complex.windows.add(Spot(41, 9))
+  expect extras(complex, rush_week) == [0, 0]
+}
+
+test "a site only overflows if it can't have another bin, and never has one too many" (
+  season: Season,
+) {
+  sites = best_plan(street()).sites
+  given = extras_for(street(), season, sites)
+  for i, site in sites {
+    if not forecast_with(street(), season, site, given[i]).overflows().is_empty() {
+      expect given[i] == season.most_at_a_site or given.sum() == season.spare_bins
+    }
+
+    expect given[i] == 0
+      or not forecast_with(street(), season, site, given[i] - 1).overflows().is_empty()
+  }
+}
