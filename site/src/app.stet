@@ -15,7 +15,7 @@ view Page() {
     <main>
       <section class="board" aria-label="Drawing">
         <Toolbar/>
-        <MapView/>
+        <MapView shows_season={side_panel.topic == :season}/>
         <p class="hint">{tools.tool.hint}</p>
         if selection.thing is some(thing) { <Inspector key={thing} thing={thing}/> }
       </section>

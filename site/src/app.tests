@@ -18,6 +18,7 @@ test "the sample's totals and its first site's chart match a count by hand" {
   expect tab.texts(css(".site-card:first-child .percent"))
     == ["24", "47", "24", "47", "24", "52", "80"]
   expect tab.texts(css(".site-card:first-child .pickup .tick")) == ["Mon", "Wed", "Fri"]
-  expect tab.texts(css(".note"))
-    == ["All 898 households can walk to a site within 90 m, and nothing overflows."]
+  expect tab.texts(css(".note")) == [
+    "All 898 households can walk to a site within 90 m, and nothing overflows in an ordinary week.",
+  ]
 }

@@ -35,6 +35,7 @@ pub fn retry() {
   }
 
   project.change(it => it.passed_over = passed_over)
+  selection.select(none)
 }
 
 pub fn back_to_first() { project.change(it => it.passed_over.clear()) }

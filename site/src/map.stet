@@ -9,7 +9,7 @@ import ./selection
 import ./shapes { polyline, unit, view_box }
 import ./tools
 
-pub view MapView() {
+pub view MapView(shows_season: Bool) {
   // The pointer that's making the stroke.
   var pointer: Int? = none
 
@@ -58,7 +58,12 @@ pub view MapView() {
     >
       <Grounds complex={project.complex}/>
       if selection.thing is some(:building(area)) { <AreaShape area={area} class="outline"/> }
-      <Markers complex={project.complex} plan={project.plan} selected={selection.thing}/>
+      <Markers
+        complex={project.complex}
+        plan={project.plan}
+        outlook={if shows_season { project.outlook } else { none }}
+        selected={selection.thing}
+      />
       <g class="scale" transform="translate(10 388)">
         <path d="M0 -2v3h100v-3"/>
         <text x="113">"50 m"</text>

@@ -1,6 +1,7 @@
 // The plan as it's drawn on the map: the walks, the entrances and the sites.
 import ./complex { Complex, Entrance }
 import ./grid { Spot }
+import ./outlook { Outlook }
 import ./plan { Plan, Site }
 import ./selection { Thing, involves }
 import ./shapes { polyline, unit }
@@ -11,7 +12,8 @@ const colors = 8
 
 pub fn color_of(position: Int) -> Int { position % colors }
 
-pub view Markers(complex: Complex, plan: Plan, selected: Thing?) {
+// With an outlook, the sites are shown as they'll be in the season.
+pub view Markers(complex: Complex, plan: Plan, outlook: Outlook?, selected: Thing?) {
   for door, trip in plan.trips key door.rank() {
     <path
       class="route"
@@ -29,9 +31,12 @@ pub view Markers(complex: Complex, plan: Plan, selected: Thing?) {
     />
   }
   for position, site in plan.sites key site.spot.rank() {
+    seasonal = outlook?.sites.get(position)
     <SiteMarker
       site={site}
       position={position}
+      extras={seasonal?.extras else 0}
+      overflows={not (seasonal?.forecast else site.week).overflows().is_empty()}
       is_pinned={complex.pins.has(site.spot)}
       is_selected={selected == :site(site.spot)}
     />
@@ -54,9 +59,14 @@ view EntranceMarker(door: Spot, entrance: Entrance, site: Int?, is_selected: Boo
   </g>
 }
 
-view SiteMarker(site: Site, position: Int, is_pinned: Bool, is_selected: Bool) {
-  overflows = not site.week.overflows().is_empty()
-
+view SiteMarker(
+  site: Site,
+  position: Int,
+  extras: Int,
+  overflows: Bool,
+  is_pinned: Bool,
+  is_selected: Bool,
+) {
   <g
     class="site"
     class.selected={is_selected}
@@ -70,6 +80,12 @@ view SiteMarker(site: Site, position: Int, is_pinned: Bool, is_selected: Bool) {
     <path class="bin" d="M-9.5 -6v-1.5q0 -2 2 -2h4v-2h7v2h4q2 0 2 2v1.5z"/>
     <text class="letter" y="2.4">{letter(position)}</text>
     <g class="count" transform="translate(11 9)"><circle r="5.5"/><text>"{site.bins}"</text></g>
+    if extras > 0 {
+      <g class="extras" transform="translate(14 -9)">
+        <rect x="-8" y="-5.5" width="16" height="11" rx="5.5"/>
+        <text>"+{extras}"</text>
+      </g>
+    }
     if is_pinned {
       <g class="plug" transform="translate(-11 9)">
         <circle r="5.5"/>

@@ -14,7 +14,7 @@ pub view PlanPanel(problems: [Problem]) {
   households = project.plan.sites.sum(site => site.households)
 
   <Verdict problems={problems}>
-    "All {households.with_noun("household")} can walk to a site within {project.complex.settings.walk_goal} m, and nothing overflows."
+    "All {households.with_noun("household")} can walk to a site within {project.complex.settings.walk_goal} m, and nothing overflows in an ordinary week."
   </Verdict>
   if project.plan.sites.is_empty() { return }
   <div class="row">

@@ -3,6 +3,7 @@
 import storage
 import extra/undo
 import ./complex { Complex }
+import ./outlook { Outlook }
 import ./sample { sample }
 import ./search { best_plan }
 
@@ -15,6 +16,7 @@ pub live complex = @store.value
 
 // The plan is worked out again after every change, so it's never out of date.
 pub live plan = best_plan(@complex)
+pub live outlook = @complex.season.map(season => Outlook(@complex, season, @plan))
 
 pub live can_undo = @history.can_undo()
 pub live can_redo = @history.can_redo()

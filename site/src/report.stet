@@ -28,7 +28,7 @@ pub fn problems(complex: Complex, plan: Plan) -> List<Problem> {
     + warnings.map(text => Problem { severity: :warning, text })
 }
 
-fn stranded(complex: Complex, plan: Plan) -> List<Text> {
+pub fn stranded(complex: Complex, plan: Plan) -> List<Text> {
   left_out = complex.entrances.filter((door, _) => not plan.trips.has(door)).values()
   if left_out.is_empty() { return [] }
   names = listed(left_out.map(entrance => entrance.name))

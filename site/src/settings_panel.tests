@@ -16,7 +16,7 @@ test "the limits on walks, sites and bins each change the plan" {
   expect totals(tab)[..2] == ["1", "5"]
   enter(tab, "Most sites", "1")
   enter(tab, "Most bins at one site", "2")
-  expect totals(tab)[..2] == ["1", "2"] and tab.is_visible("1 problem")
+  expect totals(tab)[..2] == ["1", "2"] and tab.texts(css("[role=tab] .badge")) == ["1"]
   tab.click(css("[role=tab]", showing: "Plan"))
   expect notes(tab) == ["Site A overflows every Sunday (by 100 kg)."]
   expect tab.texts(css(".chart .over .tick")) == ["Sun"]

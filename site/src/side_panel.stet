@@ -4,10 +4,12 @@ import ./entrances_panel { EntrancesPanel }
 import ./plan_panel { PlanPanel }
 import ./project
 import ./report
+import ./season_panel { SeasonPanel }
 import ./settings_panel { SettingsPanel }
 
 pub table Topic | label: Str {
   plan          | "Plan"
+  season        | "Kimchi season"
   entrances     | "Entrances"
   settings      | "Settings"
 }
@@ -28,14 +30,21 @@ pub view SidePanel() {
     >
       view label(tab) {
         {tab.label}
-        if tab == :plan and not @problems.is_empty() {
-          <span class="badge danger">{@problems.size.with_noun("problem")}</span>
+        count = match tab {
+          :plan => @problems.size
+          :season => project.outlook?.problems.size else 0
+          else => 0
+        }
+        if count > 0 {
+          " "
+          <span class="badge danger" aria-label={count.with_noun("problem")}>"{count}"</span>
         }
       }
     </tabs.Tabs>
     <tabs.Panel id="topics" class="panel" key={@topic}>
       match @topic {
         :plan => <PlanPanel problems={@problems}/>
+        :season => <SeasonPanel/>
         :entrances => <EntrancesPanel/>
         :settings => <SettingsPanel/>
       }

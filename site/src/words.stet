@@ -1,4 +1,5 @@
 // How figures and names are written on the page.
+import time
 import ./calendar { weekday }
 import ./forecast { Forecast }
 
@@ -24,6 +25,15 @@ pub fn listed(items: [Text]) -> Text {
 }
 
 pub fn weekday_name(day: Int) -> Text { weekday(day).label }
+
+const months = ["Jan", "Feb", "Mar", "Apr", "May", "Jun", "Jul", "Aug", "Sep", "Oct", "Nov", "Dec"]
+
+pub fn date_name(day: Int) -> Text {
+  date = time.Date.from_day_number(day)
+  "{weekday(day).short} {months[date.month - 1]} {date.day}"
+}
+
+pub fn day_of_month(day: Int) -> Text { "{time.Date.from_day_number(day).day}" }
 
 // Names every day that overflows, and by how much.
 pub fn overflow_days(forecast: Forecast, day_name: fn(Int) -> Text) -> Text {

@@ -18,3 +18,9 @@
 .chart-key .key-pickup::before { border-bottom: 2px solid var(--foreground) }
 .chart-key .key-tight::before { background: var(--tight) }
 .chart-key .key-over::before { background: var(--overflow) }
+
+/* A long season has no room for every number, so it keeps one date in seven. */
+.chart.dense { gap: 1px }
+.chart.dense .percent { display: none }
+.chart.dense .tick { display: flex; justify-content: center; min-width: 0 }
+.chart.dense li:not(:nth-child(7n + 1)) .tick { color: transparent }

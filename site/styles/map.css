@@ -46,6 +46,8 @@
 #map .site .count text { fill: white; font-size: 7px }
 #map .site .plug circle { fill: #ffd43b; stroke: white; stroke-width: 1 }
 #map .site .plug path { fill: #2c2a26 }
+#map .extras rect { fill: #c2410c; stroke: white; stroke-width: 1 }
+#map .extras text { fill: white; font-size: 7.5px }
 #map .site.overflowing .halo { fill: #ffe3e0; stroke: #c92a2a; stroke-width: 3 }
 
 /* The stroke that's being made */

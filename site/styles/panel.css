@@ -66,3 +66,11 @@ input:invalid { color: var(--overflow) }
 .entrances { --background: var(--card); min-height: 0 }
 .entrances :is(th, td) { padding: 0.2rem 0.4rem }
 .entrances input { width: 4rem; min-height: 0; padding: 0.2rem 0.4rem; text-align: right }
+
+/* The kimchi season */
+.invitation { display: grid; justify-items: center; gap: 0.75rem; padding: 2.5rem 1.5rem; text-align: center }
+.invitation svg { width: 3.5rem; height: 3.5rem; color: var(--primary-text); stroke-width: 1.3 }
+.field [type="date"] { width: 10rem }
+.site-card.seasonal { grid-template-columns: minmax(0, 1fr) }
+.site-card .extras { color: light-dark(#c2410c, #ff9d66) }
+.site-card h3 small { color: var(--muted-foreground); font-size: 0.78rem; font-weight: 400 }

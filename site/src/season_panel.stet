@@ -1,0 +1,170 @@
+// The kimchi-making season: its figures, its extra bins and a chart for each site.
+import icons { Icon }
+import locale
+import time
+import ./chart { FillChart }
+import ./complex { Season, SeasonStart }
+import ./field { Field }
+import ./markers { SiteLetter, color_of }
+import ./outlook { Outlook, SiteOutlook }
+import ./plan_panel { ChartKey, Verdict }
+import ./project
+import ./season { calendar_for, coming_season, first_day, removal_day }
+import ./words { date_name, day_of_month, letter }
+
+// A chart with more days than this has no room for a number on each.
+const most_labeled_days = 18
+
+fn set(change: fn(edit Season)) {
+  project.change(it => if edit it.season is some(season) { change(edit season) })
+}
+
+pub view SeasonPanel() {
+  if project.complex.season is some(season) and project.outlook is some(outlook) {
+    <SeasonFields season={season}/>
+    if project.plan.sites.is_empty() {
+      <p class="muted">"Once the plan has sites, their extra bins will be shown here."</p>
+    } else {
+      <SeasonPlan season={season} outlook={outlook}/>
+    }
+    <button class="ghost" on.click={project.change(it => it.season = none)}>
+      "Remove the season"
+    </button>
+  } else {
+    <Invitation/>
+  }
+}
+
+view Invitation() {
+  fn begin() {
+    now = Clock.now()
+    season = coming_season(locale.local_date(now) else time.date(now))
+    project.change(it => it.season = season)
+  }
+
+  <div class="invitation">
+    <Icon name={icons.leafy_green}/>
+    <h3>"Ready for gimjang?"</h3>
+    <p>
+      "In late autumn, households salt a winter's worth of cabbage, and the trimmings fill the bins. See which sites would overflow, and where to put temporary bins."
+    </p>
+    <button class="primary" on.click={begin()}>"Plan the season"</button>
+  </div>
+}
+
+view SeasonFields(season: Season) {
+  <section class="fields">
+    <StartField start={season.start}/>
+    <Field label="Length" unit="days">
+      <input inputmode="numeric" value={season.days} on.change={set(it => it.days = value)}/>
+    </Field>
+    <Field label="Extra waste each day" unit="%">
+      <input inputmode="numeric" value={season.extra} on.change={set(it => it.extra = value)}/>
+    </Field>
+    <Field label="Spare bins to borrow" unit="bins">
+      <input
+        inputmode="numeric"
+        value={season.spare_bins}
+        on.change={set(it => it.spare_bins = value)}
+      />
+    </Field>
+    <Field label="Most extras at one site" unit="bins">
+      <input
+        inputmode="numeric"
+        value={season.most_at_a_site}
+        on.change={set(it => it.most_at_a_site = value)}
+      />
+    </Field>
+  </section>
+}
+
+// A date field changes with each key, so its date is only taken after a pause, or when it's left.
+view StartField(start: time.Date) {
+  var typed: time.Date? = start
+
+  task follow_undo {
+    restart on start
+
+    @typed = start
+  }
+
+  fn save() {
+    date = SeasonStart.of(@typed else return) else return
+    set(it => it.start = date)
+  }
+
+  action save_soon() {
+    restart if running
+
+    await sleep(700ms)
+    save()
+  }
+
+  fn leave() {
+    save_soon.stop()
+    save()
+    @typed = project.complex.season?.start
+  }
+
+  <label class="field">
+    "First day"
+    <input
+      type="date"
+      min="2000-01-01"
+      max="2999-12-31"
+      value={edit @typed}
+      on.change={save_soon()}
+      on.blur={leave()}
+    />
+  </label>
+}
+
+view SeasonPlan(season: Season, outlook: Outlook) {
+  extras = outlook.extras()
+
+  <Verdict problems={outlook.problems}>
+    if extras == 0 {
+      "Nothing overflows, even without extra bins."
+    } else {
+      "With the extra bins, nothing overflows."
+    }
+  </Verdict>
+  if extras > 0 {
+    <p class="schedule">
+      "Put out "
+      <strong>{extras.with_noun("extra bin")}</strong>
+      " on {date_name(first_day(season))}, until the pickup on {date_name(removal_day(project.complex, season))}."
+    </p>
+  }
+  <ChartKey/>
+  <ul class="sites">
+    for position, site in outlook.sites key position {
+      <SeasonCard season={season} site={site} position={position}/>
+    }
+  </ul>
+}
+
+view SeasonCard(season: Season, site: SiteOutlook, position: Int) {
+  bins = project.plan.sites.get(position)?.bins else return
+  peak = site.forecast.peak()
+
+  <li class="site-card seasonal" data-color={color_of(position)}>
+    <h3>
+      <span>
+        <SiteLetter position={position}/>
+        " {bins.with_noun("bin")}"
+        if site.extras > 0 { <span class="extras">" + {site.extras} extra"</span> }
+      </span>
+      <small>"Peaks at {site.forecast.percent_full(peak)}% on {date_name(peak.day)}"</small>
+    </h3>
+    <FillChart
+      aria-label="How full site {letter(position)} gets in the season"
+      class.dense={site.forecast.evenings.size > most_labeled_days}
+      forecast={site.forecast}
+      calendar={calendar_for(project.complex, season)}
+      fill_goal={project.complex.settings.fill_goal}
+      name={date_name}
+      tick={day_of_month}
+    />
+  </li>
+}

@@ -1,0 +1,67 @@
+import test_tabs { BrowserTab, css, open_tab, wait }
+import ./helpers { street }
+import ./steps { enter, notes, open_with }
+
+with test_tabs
+
+// Three times the usual waste, from Monday, November 22 to the Friday.
+fn open_season() -> BrowserTab {
+  tab = open_with(street())
+  tab.click("Kimchi season")
+  tab.click("Plan the season")
+  tab.type("First day", "2027-11-22")
+  enter(tab, "Length", "5")
+  enter(tab, "Extra waste each day", "200")
+  tab
+}
+
+test "the sample gets through the coming season with six extra bins" {
+  tab = open_tab("/")
+  tab.click("Kimchi season")
+  tab.click("Plan the season")
+  expect tab.texts(css(".schedule"))
+    == ["Put out 6 extra bins on Sat Nov 20, until the pickup on Mon Dec 6."]
+  expect notes(tab) == ["With the extra bins, nothing overflows."]
+  expect tab.texts(css("#map .extras")) == ["+1", "+2", "+1", "+1", "+1"]
+  tab.click("Plan")
+  expect tab.count(css("#map .extras")) == 0
+}
+
+test "each site's chart counts its extras, through to the pickup after the season" {
+  tab = open_season()
+  expect tab.texts(css(".site-card h3 > span")) == ["A 3 bins + 2 extra", "B 1 bin + 1 extra"]
+  expect tab.texts(css(".site-card h3 small"))[0] == "Peaks at 96% on Tue Nov 23"
+  expect tab.texts(css(".site-card:first-child .percent"))
+    == ["48", "96", "48", "96", "48", "64", "80"]
+  expect tab.texts(css(".site-card:first-child .tick"))
+    == ["22", "23", "24", "25", "26", "27", "28"]
+}
+
+test "what still overflows is shown with its dates, and with the reason" {
+  tab = open_season()
+  enter(tab, "Spare bins to borrow", "2")
+  expect notes(tab) == [
+    "Site B overflows on Tue Nov 23 (by 20 kg) and Thu Nov 25 (by 20 kg). You're 1 spare bin short in all.",
+  ]
+  expect tab.texts(css("#map .overflowing .letter")) == ["B"]
+  enter(tab, "Most extras at one site", "1")
+  expect notes(tab) == [
+    "Site A overflows on Tue Nov 23 (by 80 kg) and Thu Nov 25 (by 80 kg). It has as many extras as one site may.",
+  ]
+  tab.click("Plan")
+  expect tab.texts(css("[role=tab]"))[1] == "Kimchi season 1"
+}
+
+test "the first day follows Undo, ignores a stray year, and the season can be removed" {
+  tab = open_season()
+  tab.type("First day", "2027-12-01")
+  wait(1s)
+  expect tab.has_text(css(".schedule"), "on Wed Dec 1, until the pickup on Mon Dec 6.")
+  tab.click("Undo")
+  expect tab.value("First day") == "2027-11-22"
+  tab.type("First day", "0002-11-22")
+  tab.focus("Length")
+  expect tab.value("First day") == "2027-11-22"
+  tab.click("Remove the season")
+  expect tab.is_visible("Plan the season")
+}
