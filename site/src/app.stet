@@ -1,8 +1,10 @@
 // Places shared food waste bins around an apartment complex.
+import widgets/dialog
 import widgets/toasts
 import widgets/tooltips
 import ./inspector { Inspector }
 import ./map { MapView }
+import ./project
 import ./selection
 import ./side_panel { SidePanel }
 import ./toolbar { Toolbar }
@@ -14,6 +16,9 @@ view Page() {
     <TopBar/>
     <main>
       <section class="board" aria-label="Drawing">
+        if project.storage_trouble is some(trouble) {
+          <p class="note danger" role="alert">{trouble}</p>
+        }
         <Toolbar/>
         <MapView shows_season={side_panel.topic == :season}/>
         <p class="hint">{tools.tool.hint}</p>
@@ -21,6 +26,7 @@ view Page() {
       </section>
       <SidePanel/>
     </main>
+    <dialog.ConfirmDialog/>
     <tooltips.Tooltips/>
     <toasts.ToastList/>
   </div>

@@ -31,7 +31,7 @@ pub view Markers(complex: Complex, plan: Plan, outlook: Outlook?, selected: Thin
     />
   }
   for position, site in plan.sites key site.spot.rank() {
-    seasonal = outlook?.sites.get(position)
+    seasonal = copy outlook?.sites.get(position)
     <SiteMarker
       site={site}
       position={position}

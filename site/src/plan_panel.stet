@@ -4,6 +4,7 @@ import ./calendar { weekday }
 import ./chart { FillChart }
 import ./layouts
 import ./markers { SiteLetter, color_of }
+import ./next_steps { NextSteps }
 import ./plan { Site }
 import ./project
 import ./selection
@@ -13,6 +14,8 @@ import ./words { kilograms, letter, overflow_days, weekday_name }
 pub view PlanPanel(problems: [Problem]) {
   households = project.plan.sites.sum(site => site.households)
 
+  <NextSteps complex={project.complex}/>
+  if project.complex.entrances.is_empty() { return }
   <Verdict problems={problems}>
     "All {households.with_noun("household")} can walk to a site within {project.complex.settings.walk_goal} m, and nothing overflows in an ordinary week."
   </Verdict>

@@ -10,9 +10,18 @@ import ./search { best_plan }
 var history = undo.History<Complex>.new(max_steps: 200)
 
 // Undo would erase another tab's work, so it starts over when one saves.
-live store = storage.slot("complex", sample(), on.outside_change: @history.clear())
+live store =
+  storage.slot("complex", sample(), shows_notice: false, on.outside_change: @history.clear())
 
 pub live complex = @store.value
+
+pub live storage_trouble: Text? = if @store.has_failed {
+  "This browser couldn't keep your changes. Save them to a file before you leave."
+} else if @store.is_unreadable {
+  "The drawing that this browser kept can't be read, so this is the sample."
+} else {
+  none
+}
 
 // The plan is worked out again after every change, so it's never out of date.
 pub live plan = best_plan(@complex)

@@ -1,4 +1,4 @@
-// The row of tools above the map, which doubles as its legend.
+// The row of tools above the map.
 import icons { Icon }
 import ./tools { Tool }
 
@@ -19,7 +19,7 @@ pub view Toolbar() {
   </div>
 }
 
-view ToolIcon(tool: Tool) {
+pub view ToolIcon(tool: Tool) {
   match tool {
     :select => <Icon name={icons.mouse_pointer_2}/>
     :building => <Icon name={icons.building}/>

@@ -11,12 +11,14 @@
 
 .top h1 { display: flex; align-items: center; gap: 0.5rem; margin: 0; font-size: 1.15rem; white-space: nowrap }
 .top h1 svg { color: var(--primary-text) }
+.top .commands { display: flex; margin-left: auto }
+.top .complex-name { width: 16rem; min-width: 0; margin-left: 0.75rem; background: none }
+.top .complex-name:not(:hover, :focus, :placeholder-shown) { border-color: transparent; box-shadow: none }
 
 .app > main { display: grid; grid-template-columns: minmax(0, 1fr) 27rem }
 
 .board { display: flex; flex-direction: column; gap: 0.6rem; padding: 0.75rem 1rem; overflow-y: auto }
 .board > * { flex: none }
-.top .end { margin-left: auto }
 
 .tools { display: flex; gap: 2px; padding: 3px; border: 1px solid var(--border); border-radius: calc(var(--radius) + 3px); background: var(--card); overflow-x: auto }
 .tools button {

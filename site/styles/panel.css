@@ -11,6 +11,7 @@
 .note {
   display: flex;
   gap: 0.5rem;
+  margin: 0;
   padding: 0.5rem 0.7rem;
   border-radius: var(--radius);
   background: color-mix(in oklab, currentColor 9%, transparent);
@@ -74,3 +75,11 @@ input:invalid { color: var(--overflow) }
 .site-card.seasonal { grid-template-columns: minmax(0, 1fr) }
 .site-card .extras { color: light-dark(#c2410c, #ff9d66) }
 .site-card h3 small { color: var(--muted-foreground); font-size: 0.78rem; font-weight: 400 }
+
+/* What's still to draw */
+.next-steps { display: grid; gap: 0.4rem }
+.next-steps h3 { font-size: 0.95rem }
+.next-steps button { display: flex; align-items: center; gap: 0.75rem; padding: 0.5rem 0.75rem; border: 1px dashed var(--input); border-radius: var(--radius); text-align: left }
+.next-steps button:hover { background: var(--muted) }
+.next-steps svg { flex: none; width: 1.3rem; height: 1.3rem; color: var(--primary-text) }
+.next-steps small { display: block; color: var(--muted-foreground) }

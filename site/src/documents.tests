@@ -1,0 +1,71 @@
+import test_tabs { css, open_blank_tab, open_tab }
+import ./helpers { street }
+import ./steps { click_spot, enter, notes, open_with, totals }
+
+with test_tabs
+
+test "a blank drawing lists what's still to draw, and claims nothing" {
+  tab = open_tab("/")
+  tab.click("New")
+  tab.click("Blank drawing")
+  expect totals(tab) == ["0", "0", "–", "–"] and notes(tab).is_empty()
+  expect tab.count(css(".next-steps button")) == 4
+  tab.click("Place the entrances")
+  click_spot(tab, 5, 5)
+  expect tab.texts(css(".next-steps strong"))
+    == ["Draw the footpaths", "Draw the truck's roads", "Mark the windows"]
+}
+
+test "work is only replaced after asking, and Undo brings it back" {
+  tab = open_with(street())
+  for answer in ["Cancel", "Replace"] {
+    expect tab.value("Name of the complex") == "Test street"
+    tab.click("New")
+    tab.click("Sample complex")
+    tab.click(answer)
+  }
+
+  expect totals(tab)[0] == "6"
+  tab.click("Undo")
+  expect totals(tab)[0] == "2"
+}
+
+test "a saved file opens in another browser, with its pins" {
+  tab = open_with(street())
+  enter(tab, "Name of the complex", "Maple Court")
+  tab.click("Pin site B")
+  tab.click("Save")
+  file = tab.downloads()[0]
+  expect file.name == "Maple Court.json"
+
+  other = open_tab("/", browser: "office")
+  other.add_file(file.name, "application/json", file.body)
+  other.type(css("[type=file]"), file.name)
+  expect totals(other) == ["2", "4", "15 m", "35 m"] and other.is_visible("Unpin site B")
+}
+
+test "a file that isn't a drawing changes nothing" {
+  text = each("", "\{}", `{"bin_sites_complex": {"windows": [{"x": 60, "y": 0}]}}`)
+  tab = open_tab("/")
+  tab.add_file("other.json", "application/json", text.bytes)
+  tab.type(css("[type=file]"), "other.json")
+  expect tab.is_visible("That isn't a drawing that this page saved.") and tab.is_disabled("Undo")
+}
+
+test "a saved drawing that's damaged is reported" {
+  tab = open_blank_tab()
+  tab.store(:local, "complex", "[1,")
+  tab.visit("/")
+  expect tab.is_visible("The drawing that this browser kept can't be read, so this is the sample.")
+}
+
+test "drawing goes on when the browser's storage is full" {
+  tab = open_with(street())
+  tab.set_storage_full(true)
+  tab.click("Pin site A")
+  tab.click("Pin site B")
+  expect tab.count(css(".wired")) == 2
+  expect tab.is_visible(
+    "This browser couldn't keep your changes. Save them to a file before you leave."
+  )
+}
