@@ -3,6 +3,7 @@ import widgets/dialog
 import widgets/toasts
 import widgets/tooltips
 import ./inspector { Inspector }
+import ./legend { Legend }
 import ./map { MapView }
 import ./project
 import ./selection
@@ -22,7 +23,7 @@ view Page() {
         <Toolbar/>
         <MapView shows_season={side_panel.topic == :season}/>
         <p class="hint">{tools.tool.hint}</p>
-        if selection.thing is some(thing) { <Inspector key={thing} thing={thing}/> }
+        if selection.thing is some(thing) { <Inspector key={thing} thing={thing}/> } else { <Legend/> }
       </section>
       <SidePanel/>
     </main>

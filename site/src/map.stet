@@ -2,6 +2,7 @@
 import extra/zoomable { Zoomable }
 import ./grid { Area, Spot, columns, line, rows, spacing }
 import ./grounds { AreaShape, Grounds }
+import ./legend { Overlay }
 import ./markers { Markers }
 import ./network { stride }
 import ./project
@@ -57,6 +58,7 @@ pub view MapView(shows_season: Bool) {
       on.pointerleave={if tools.anchor is none { tools.point_at(none) }}
     >
       <Grounds complex={project.complex}/>
+      if legend.shows_overlay { <Overlay complex={project.complex}/> }
       if selection.thing is some(:building(area)) { <AreaShape area={area} class="outline"/> }
       <Markers
         complex={project.complex}

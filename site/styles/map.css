@@ -7,6 +7,7 @@
   --roof: light-dark(#f7f4ee, #373b41);
   --wall: light-dark(#a39c8f, #6d737c);
   --window: light-dark(#4fb0e6, #6cc4f5);
+  --allowed: light-dark(#2fb35a, #57d982);
   --ink: light-dark(#2c2a26, #ecebe6);
 }
 
@@ -65,3 +66,21 @@
 #map .route.faded { opacity: 0.12 }
 #map .outline { fill: none; stroke: var(--ink); stroke-width: 1.6 }
 #map .selected { filter: drop-shadow(0 0 1px var(--ink)) drop-shadow(0 0 3px var(--site, red)) }
+
+/* Where sites may go */
+#map .clearance { stroke: var(--window); opacity: 0.25 }
+#map .allowed { stroke: var(--allowed); stroke-width: 6 }
+
+/* The key */
+.legend { display: flex; flex-wrap: wrap; align-items: start; gap: 0.5rem 1rem; font-size: 0.78rem }
+.legend ul { display: flex; flex: 1 1 20rem; flex-wrap: wrap; gap: 0.3rem 0.9rem; margin: 0; padding: 0; color: var(--muted-foreground) }
+.legend label { font-size: inherit }
+.legend li { display: flex; align-items: center; gap: 0.35rem; margin: 0 }
+.legend li::before { content: ""; width: 0.85rem; height: 0.85rem; border-radius: 50% }
+.legend .key-footpath::before { width: 1.2rem; height: 0.5rem; border: 1px solid var(--footpath-edge); border-radius: 3px; background: var(--footpath) }
+.legend .key-road::before { width: 1.2rem; height: 0.7rem; border-radius: 3px; background: var(--road) }
+.legend .key-window::before { width: 0.45rem; height: 0.45rem; border-radius: 0; background: var(--window) }
+.legend .key-entrance::before { width: 1.1rem; border-radius: 4px; background: #1f74c4 }
+.legend .key-site::before { border: 2px solid #1f74c4; background: white }
+.legend .key-clearance::before { background: var(--window); opacity: 0.35 }
+.legend .key-allowed::before { width: 0.55rem; height: 0.55rem; background: var(--allowed) }

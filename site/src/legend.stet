@@ -1,0 +1,47 @@
+// The key to the map, and the overlay that shows why sites go where they do.
+import ./complex { Complex }
+import ./grid { spacing }
+import ./shapes { dots, unit }
+import ./siting { allowed_spots }
+import ./tools
+
+var is_overlay_on = false
+
+// Whoever is placing a pin needs to see the rules.
+pub live shows_overlay = @is_overlay_on or tools.tool == :pin
+
+pub view Legend() {
+  <div class="legend">
+    <ul aria-label="Key to the map">
+      <li class="key-footpath">"Footpath"</li>
+      <li class="key-road">"Truck road"</li>
+      <li class="key-window">"Window"</li>
+      <li class="key-entrance">"Entrance and its households"</li>
+      <li class="key-site">"Site and its bins"</li>
+      if @shows_overlay {
+        <li class="key-clearance">"Too close to a window"</li>
+        <li class="key-allowed">"A site may go here"</li>
+      }
+    </ul>
+    <label>
+      <input
+        type="checkbox"
+        role="switch"
+        checked={@shows_overlay}
+        disabled={tools.tool == :pin}
+        on.change={@is_overlay_on = checked}
+      />
+      "Show where sites may go"
+    </label>
+  </div>
+}
+
+pub view Overlay(complex: Complex) {
+  live allowed = allowed_spots(complex)
+
+  // A dot is as wide as its stroke, so each window's is a circle with the clearance as its radius.
+  width = 2 * complex.settings.window_clearance * unit / spacing
+
+  <path class="clearance" d={dots(complex.windows.keys())} stroke-width={width}/>
+  <path class="allowed" d={dots(@allowed)}/>
+}

@@ -1,0 +1,17 @@
+import test_tabs { css }
+import ./grid { Spot, line }
+import ./helpers { street }
+import ./steps { drawn, open_with }
+
+with test_tabs
+
+test "the overlay shows the clearance round each window, and the spots that are left" {
+  var complex = street()
+  complex.truck_roads = Set.of([Spot(12, 13)] + line(Spot(30, 13), Spot(32, 13)))
+  complex.windows.add(Spot(28, 10))
+  tab = open_with(complex)
+  expect tab.count(css("#map .allowed")) == 0
+  tab.click("Show where sites may go")
+  expect drawn(tab, ".allowed") == "M120 100h0M310 100h0M320 100h0"
+  expect tab.attribute(css("#map .clearance"), "stroke-width") == "48"
+}
