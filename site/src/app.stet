@@ -3,6 +3,7 @@ import widgets/dialog
 import widgets/toasts
 import widgets/tooltips
 import ./inspector { Inspector }
+import ./keys
 import ./legend { Legend }
 import ./map { MapView }
 import ./project
@@ -13,7 +14,7 @@ import ./tools
 import ./top_bar { TopBar }
 
 view Page() {
-  <div class="app">
+  <div class="app" on.keydown={keys.press_on_page(event)}>
     <TopBar/>
     <main>
       <section class="board" aria-label="Drawing">

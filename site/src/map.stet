@@ -2,6 +2,7 @@
 import extra/zoomable { Zoomable }
 import ./grid { Area, Spot, columns, line, rows, spacing }
 import ./grounds { AreaShape, Grounds }
+import ./keys
 import ./legend { Overlay }
 import ./markers { Markers }
 import ./network { stride }
@@ -49,8 +50,9 @@ pub view MapView(shows_season: Bool) {
       class.drawing={tools.tool != :select}
       viewBox={view_box}
       tabindex="0"
-      role="img"
+      role="application"
       aria-label="The complex"
+      on.keydown={keys.press_on_map(event)}
       on.pointerdown={press(event)}
       on.pointermove={tools.point_at(spot_under(event))}
       on.pointerup={lift(event)}

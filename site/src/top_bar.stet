@@ -3,9 +3,12 @@ import icons { Icon }
 import uploads
 import widgets/menus
 import ./documents
+import ./help { Help }
 import ./project
 
 pub view TopBar() {
+  var shows_help = false
+
   <header class="top">
     <h1><Icon name={icons.soup}/>"Food Waste Bin Sites"</h1>
     <input
@@ -19,7 +22,11 @@ pub view TopBar() {
     <div class="commands">
       <UndoButtons/>
       <FileButtons/>
+      <button class="ghost icon" aria-label="Help" data-tip="How it works" on.click={@shows_help = true}>
+        <Icon name={icons.info}/>
+      </button>
     </div>
+    if @shows_help { <Help on.close={@shows_help = false}/> }
   </header>
 }
 

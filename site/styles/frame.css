@@ -52,3 +52,7 @@
 .inspector label:not(:has([type="checkbox"])) { gap: 0.1rem; width: 7.5rem; font-size: 0.78rem }
 .inspector label:has([type="checkbox"]) { padding-bottom: 0.45rem }
 .inspector .about { flex: 1 1 9rem; align-self: center; margin: 0 }
+
+dialog.help { width: 40rem }
+.help h2 { outline: none }
+.help .shortcuts { font-size: 0.85rem }
