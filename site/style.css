@@ -3,6 +3,7 @@
 @import "./styles/map.css";
 @import "./styles/panel.css";
 @import "./styles/chart.css";
+@import "./styles/sizes.css";
 
 @palette { color: #2f7050; gray: warm }
 

@@ -7,6 +7,7 @@ import ./keys
 import ./legend { Legend }
 import ./map { MapView }
 import ./project
+import ./sample { sample }
 import ./selection
 import ./side_panel { SidePanel }
 import ./toolbar { Toolbar }
@@ -14,6 +15,8 @@ import ./tools
 import ./top_bar { TopBar }
 
 view Page() {
+  live is_sample = project.complex == sample()
+
   <div class="app" on.keydown={keys.press_on_page(event)}>
     <TopBar/>
     <main>
@@ -24,7 +27,12 @@ view Page() {
         <Toolbar/>
         <MapView shows_season={side_panel.topic == :season}/>
         <p class="hint">{tools.tool.hint}</p>
-        if selection.thing is some(thing) { <Inspector key={thing} thing={thing}/> } else { <Legend/> }
+        if selection.thing is some(thing) {
+          <Inspector key={thing} thing={thing}/>
+        } else {
+          <Legend/>
+          if @is_sample { <Welcome/> }
+        }
       </section>
       <SidePanel/>
     </main>
@@ -32,4 +40,11 @@ view Page() {
     <tooltips.Tooltips/>
     <toasts.ToastList/>
   </div>
+}
+
+view Welcome() {
+  <p class="welcome wide-only">
+    <strong>"This complex is a sample."</strong>
+    " Draw a short cut or a window and watch the bins move, or start your own under New."
+  </p>
 }

@@ -6,6 +6,9 @@ test "the first visit shows the sample, with a walk from each entrance" {
   tab = open_tab("/")
   expect tab.count(css("#map .entrance")) == 24 and tab.count(css("#map .route")) == 24
   expect tab.texts(css("#map .site .letter")) == ["A", "B", "C", "D", "E", "F"]
+  expect tab.is_visible("This complex is a sample.")
+  tab.click("Try another layout")
+  expect not tab.is_visible("This complex is a sample.")
 }
 
 test "the sample's totals and its first site's chart match a count by hand" {
@@ -21,4 +24,37 @@ test "the sample's totals and its first site's chart match a count by hand" {
   expect tab.texts(css(".note")) == [
     "All 898 households can walk to a site within 90 m, and nothing overflows in an ordinary week.",
   ]
+}
+
+test "every tab fits a phone" {
+  tab = open_tab("/")
+  tab.resize(360, 740)
+  tab.click("Kimchi season")
+  tab.click("Plan the season")
+  for topic in ["Kimchi season", "Plan", "Entrances", "Settings"] {
+    tab.click(topic)
+    expect not tab.overflows_horizontally(css("html"))
+      and not tab.overflows_horizontally(css(".panel"))
+  }
+}
+
+test "the map and the strip under it fit a low, wide window" {
+  tab = open_tab("/")
+  tab.resize(1500, 700)
+  tab.click("Pin site A")
+  strip = tab.bounding_box(css(".inspector"))
+  expect strip.y + strip.height <= 700.0
+}
+
+test "a printout has the map and every site, and no tools" {
+  tab = open_tab("/")
+  expect tab.is_visible("Footpath") and tab.is_visible(css(".tools"))
+  tab.set_printing(true)
+  expect tab.is_visible(css("#map")) and not tab.is_visible(css(".tools"))
+  expect tab.texts(css(".site-card .load")).size == 6
+}
+
+test "clicking and typing at random never breaks the page" {
+  set_time_limit(120s)
+  open_tab("/").run_random_steps(60)
 }

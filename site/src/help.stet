@@ -6,7 +6,9 @@ import ./keys { commands }
 pub view Help(on.close) {
   <dialog.Dialog class="help" aria-label="How it works" on.close={on.close()}>
     <h2 tabindex="-1" autofocus>"How it works"</h2>
-    <p>"Draw your complex on the map, where the dots are 5 m apart. The plan follows every change."</p>
+    <p>
+      "Draw your complex on the map, where the dots are 5 m apart. The plan follows every change."
+    </p>
     <ul>
       <li>
         <strong>"Everyone uses the nearest site"</strong>
@@ -30,7 +32,9 @@ pub view Help(on.close) {
       </li>
     </ul>
     <h3>"Keys"</h3>
-    <p>"On the map, the arrows move a cursor, faster with Shift. Enter marks a spot, or each end of a line or a box."</p>
+    <p>
+      "On the map, the arrows move a cursor, faster with Shift. Enter marks a spot, or each end of a line or a box."
+    </p>
     <shortcuts.Sheet commands={commands}/>
     <button on.click={on.close()}>"Close"</button>
   </dialog.Dialog>

@@ -9,7 +9,7 @@ pub type Shortcut = tool(Tool) | undo | redo | back_out
 pub const commands: List<Command<Shortcut>> = Tool.all.map(tool_command) + [
   Command { id: Shortcut.undo, label: "Undo", keys: "mod+z" },
   Command { id: Shortcut.redo, label: "Redo", keys: "mod+shift+z" },
-  Command { id: Shortcut.back_out, label: "Cancel, or go back to Select", keys: "escape" },
+  Command { id: Shortcut.back_out, label: "Cancel", keys: "escape" },
 ]
 
 fn tool_command(tool: Tool) -> Command<Shortcut> {

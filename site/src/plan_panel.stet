@@ -93,7 +93,8 @@ view SiteCard(site: Site, position: Int) {
         }
       </h3>
       <p class="load">
-        "{site.households.with_noun("household")}, {kilograms(site.daily_grams)} a weekday"
+        "{site.households.with_noun("household")}, "
+        <span>"{kilograms(site.daily_grams)} a weekday"</span>
       </p>
       if project.complex.pins.get(site.spot) is some(pin) {
         <p class="wired">"{pin.bins} wired, {site.bins - pin.bins} new"</p>

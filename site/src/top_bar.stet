@@ -22,7 +22,12 @@ pub view TopBar() {
     <div class="commands">
       <UndoButtons/>
       <FileButtons/>
-      <button class="ghost icon" aria-label="Help" data-tip="How it works" on.click={@shows_help = true}>
+      <button
+        class="ghost icon"
+        aria-label="Help"
+        data-tip="How it works"
+        on.click={@shows_help = true}
+      >
         <Icon name={icons.info}/>
       </button>
     </div>
@@ -71,5 +76,8 @@ view FileButtons() {
   </uploads.FileButton>
   <button class="ghost" aria-label="Save" on.click={documents.save()}>
     <Icon name={icons.download}/><span class="wide-only">"Save"</span>
+  </button>
+  <button class="ghost print" aria-label="Print" on.click={Window.print()}>
+    <Icon name={icons.printer}/><span class="wide-only">"Print"</span>
   </button>
 }

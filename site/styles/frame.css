@@ -38,6 +38,7 @@
 .tools button[aria-pressed="true"] { background: var(--primary); color: var(--primary-foreground) }
 
 .hint { margin: 0; color: var(--muted-foreground) }
+.welcome { margin: 0; padding: 0.5rem 0.75rem; border-left: 3px solid var(--primary); background: var(--card) }
 
 .inspector {
   display: flex;
@@ -55,4 +56,4 @@
 
 dialog.help { width: 40rem }
 .help h2 { outline: none }
-.help .shortcuts { font-size: 0.85rem }
+.help .shortcuts { display: grid; grid-template-columns: repeat(auto-fit, minmax(10.5rem, 1fr)); gap: 0 1.25rem; font-size: 0.85rem }

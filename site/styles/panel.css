@@ -29,7 +29,8 @@
   border-radius: var(--radius);
 }
 .site-card.selected { border-color: var(--site); box-shadow: 0 0 0 1px var(--site) }
-.site-card h3 { display: flex; align-items: center; justify-content: space-between; font-size: 1rem }
+.site-card .load span { display: block }
+.site-card h3 { display: flex; flex-wrap: wrap; align-items: center; justify-content: space-between; font-size: 1rem }
 .site-card h3 .plain { width: auto; font: inherit; white-space: nowrap }
 .site-card h3 .pinned { background: #ffd43b; color: #2c2a26 }
 .site-card p { margin-top: 0.2rem; color: var(--muted-foreground); font-size: 0.8rem; line-height: 1.35 }
@@ -79,7 +80,7 @@ input:invalid { color: var(--overflow) }
 /* What's still to draw */
 .next-steps { display: grid; gap: 0.4rem }
 .next-steps h3 { font-size: 0.95rem }
-.next-steps button { display: flex; align-items: center; gap: 0.75rem; padding: 0.5rem 0.75rem; border: 1px dashed var(--input); border-radius: var(--radius); text-align: left }
+.next-steps button { display: flex; align-items: center; justify-content: start; gap: 0.75rem; padding: 0.5rem 0.75rem; border: 1px dashed var(--input); border-radius: var(--radius); text-align: left }
 .next-steps button:hover { background: var(--muted) }
 .next-steps svg { flex: none; width: 1.3rem; height: 1.3rem; color: var(--primary-text) }
 .next-steps small { display: block; color: var(--muted-foreground) }
