@@ -9,6 +9,10 @@ import ./survey { Survey }
 // A drawing that allows more spots than this is thinned out, to keep the page quick.
 const most_candidates = 300
 
+// The moves that are tried for one site, times the entrances, come to about this budget.
+const move_budget = 3600
+const fewest_moves = 24
+
 pub fn best_plan(complex: Complex) -> Plan {
   survey = Survey(complex)
   Plan(complex, survey, propose(complex, survey))
@@ -19,7 +23,7 @@ fn propose(complex: Complex, survey: Survey) -> List<Spot> {
   var search = Search {
     scorer: Scorer(Complex { ..complex, passed_over: [] }, survey, spots),
     pinned: complex.pins.size,
-    candidates: spots.size,
+    moves: nearby_moves(complex, spots),
   }
 
   var layout = search.pruned(search.grown(complex.settings.most_sites))
@@ -46,14 +50,28 @@ fn free_spots(complex: Complex, survey: Survey) -> List<Spot> {
   kept.keys()
 }
 
+// For each spot, the free spots that a site there may move to in one step. Scoring a move takes
+// longer with more entrances, so a large complex only tries the nearest few.
+fn nearby_moves(complex: Complex, spots: [Spot]) -> List<List<Int>> {
+  free = List.filled_by(spots.size - complex.pins.size, i => complex.pins.size + i)
+  tried = max(fewest_moves, move_budget / max(complex.entrances.size, 1))
+  spots.map(from => {
+    var nearest = copy free
+    nearest.sort_by_int(site => from.squared_meters_to(spots[site]))
+    nearest.truncate(tried)
+    nearest
+  })
+}
+
 // The first `pinned` candidates are the pins. Every layout begins with those, and they never move.
-type Search { scorer: Scorer, pinned: Int, candidates: Int }
+type Search { scorer: Scorer, pinned: Int, moves: List<List<Int>> }
 
 // Adds one site at a time, for as long as that helps.
 fn Search.grown(self, most_sites: Int) -> List<Int> {
   var layout = List.filled_by(@pinned, i => i)
+  free = List.filled_by(@moves.size - @pinned, i => @pinned + i)
   while layout.size < most_sites {
-    (site, _) = @best_addition(layout) else break
+    (site, _) = @best_addition(layout, free) else break
     larger = @settled(copy layout + [site])
     if @scorer.cost(larger) >= @scorer.cost(layout) { break }
     layout = larger
@@ -78,7 +96,8 @@ fn Search.settled(self, start: [Int]) -> List<Int> {
   loop {
     cost_before = cost
     for position in @pinned..layout.size {
-      (site, moved_cost) = @best_addition(without(layout, position)) else continue
+      (site, moved_cost) =
+        @best_addition(without(layout, position), @moves[layout[position]]) else continue
       if moved_cost < cost { (layout[position], cost) = (site, moved_cost) }
     }
 
@@ -86,10 +105,10 @@ fn Search.settled(self, start: [Int]) -> List<Int> {
   }
 }
 
-fn Search.best_addition(self, layout: [Int]) -> (Int, Cost)? {
+fn Search.best_addition(self, layout: [Int], options: [Int]) -> (Int, Cost)? {
   partial = @scorer.partial(layout)
   var best: (Int, Cost)? = none
-  for site in @pinned..@candidates {
+  for site in options {
     if layout.has(site) { continue }
     cost = @scorer.cost_with(partial, site)
     if best is some((_, least)) and least <= cost { continue }

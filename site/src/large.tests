@@ -1,0 +1,35 @@
+// A complex that fills the map, to check that the page stays usable at that size.
+import test_tabs { css }
+import ./complex { Complex, Entrance, Settings }
+import ./grid { Spot, columns, line, rows }
+import ./steps { open_with }
+
+// Ten streets of twelve entrances each, joined by six lanes.
+fn crowded() -> Complex {
+  var complex = Complex {
+    settings: Settings { most_sites: 26, walk_goal: 45, window_clearance: 6 },
+  }
+
+  for x in 4..columns by 10 {
+    complex.footpaths.extend(line(Spot(x, 0), Spot(x, rows - 1)))
+  }
+
+  for y in 0..rows by 4 {
+    complex.footpaths.extend(line(Spot(0, y + 1), Spot(columns - 1, y + 1)))
+    complex.truck_roads.extend(line(Spot(0, y + 3), Spot(columns - 1, y + 3)))
+    for x in 2..columns by 5 {
+      complex.entrances[Spot(x, y)] = Entrance { name: "{y}-{x}", households: 20 + (x + y) % 21 }
+      complex.windows.add(Spot(x + 1, y))
+    }
+  }
+
+  complex
+}
+
+test "120 entrances all get a site, and none overflows" with test_tabs {
+  set_time_limit(120s)
+  tab = open_with(crowded())
+  expect tab.count(css("#map .route")) == 120 and tab.count(css("#map .overflowing")) == 0
+  tab.click("Try another layout")
+  expect tab.count(css("#map .route")) == 120 and tab.count(css("#map .overflowing")) == 0
+}
