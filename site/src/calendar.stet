@@ -90,6 +90,14 @@ pub proof fn weeks_repeat(calendar: Calendar, day: Day) {
   claim calendar.backlog(day + 7) == calendar.backlog(day)
 }
 
+// Before a rush, and from the first pickup after it, the days are ordinary ones. So a forecast of
+// the days in between misses no overflow that the rush causes.
+pub proof fn rush_ends_at_a_pickup(calendar: Calendar, rush: Rush, pickup: Day, day: Day) {
+  require calendar.rush == rush and pickup > rush.last_day and calendar.is_pickup(pickup)
+  require day < rush.first_day or day >= pickup
+  claim calendar.backlog(day) == Calendar { ..calendar, rush: none }.backlog(day)
+}
+
 // The first pickup after this day.
 pub fn Calendar.next_pickup(self, day: Int) -> Int {
   claim result > day and @is_pickup(result)

@@ -37,9 +37,7 @@ pub fn Plan.new(complex: Complex, survey: Survey, proposed: [Spot]) -> Plan {
   claim are_distinct(spots)
 
   // An entrance only goes without a site if it can't walk to anywhere that one is allowed.
-  claim every door, _ in complex.entrances {
-    result.trips.has(door) or is_cut_off(complex, survey, door)
-  }
+  claim every door, _ in complex.entrances { result.trips.has(door) or is_cut_off(complex, door) }
 
   // Each site's figures come from just the entrances that go to it.
   claim every site in result.sites { adds_up(complex, result.trips, site) }
@@ -64,10 +62,8 @@ spec fn are_distinct(spots: [Spot]) -> Bool {
   }
 }
 
-spec fn is_cut_off(complex: Complex, survey: Survey, door: Spot) -> Bool {
-  every spot: Spot {
-    if is_allowed(complex, spot) { survey.meters(door, spot) is none }
-  }
+spec fn is_cut_off(complex: Complex, door: Spot) -> Bool {
+  is_unbeaten(none, ground_of(complex), door, allowed_spots(complex))
 }
 
 spec fn adds_up(complex: Complex, trips: Map<Spot, Trip>, site: Site) -> Bool {
@@ -84,11 +80,12 @@ spec fn adds_up(complex: Complex, trips: Map<Spot, Trip>, site: Site) -> Bool {
 // The pins, the proposals that are allowed, and one more spot for each entrance that can reach none
 // of those. They're in reading order, so a tie goes to the northern site, and then the western.
 fn spots_for(complex: Complex, survey: Survey, proposed: [Spot]) -> List<Spot> {
+  proved require survey.is_of(complex)
   claim every spot in result { complex.pins.has(spot) or is_allowed(complex, spot) }
   claim every spot, _ in complex.pins { result.has(spot) }
   claim are_distinct(result)
   claim every door, _ in complex.entrances {
-    can_reach(survey, door, result) or is_cut_off(complex, survey, door)
+    can_reach(survey, door, result) or is_cut_off(complex, door)
   }
 
   allowed = allowed_spots(complex)
@@ -98,7 +95,7 @@ fn spots_for(complex: Complex, survey: Survey, proposed: [Spot]) -> List<Spot> {
     invariant every spot in spots { complex.pins.has(spot) or is_allowed(complex, spot) }
     invariant every spot, _ in complex.pins { spots.has(spot) }
     invariant every done in doors[..at] {
-      can_reach(survey, done, spots) or is_cut_off(complex, survey, done)
+      can_reach(survey, done, spots) or is_cut_off(complex, done)
     }
 
     if can_reach(survey, door, spots) { continue }

@@ -24,6 +24,12 @@ pub spec fn is_in_truck_reach(complex: Complex, spot: Spot) -> Bool {
   }
 }
 
+spec fn is_free_footpath(complex: Complex, spot: Spot) -> Bool {
+  complex.footpaths.has(spot)
+    and not is_in_the_way(complex, spot)
+    and every area in complex.no_bin_areas { not area.has(spot) }
+}
+
 // The claims measure for themselves, so that they don't share a slip with the code.
 spec fn squared_meters(a: Spot, b: Spot) -> Int {
   25 * ((a.x - b.x) * (a.x - b.x) + (a.y - b.y) * (a.y - b.y))
@@ -34,7 +40,11 @@ pub fn is_allowed(complex: Complex, spot: Spot) -> Bool {
     is_clear_of_windows(complex, spot) and is_in_truck_reach(complex, spot)
   }
 
-  claim if result { complex.footpaths.has(spot) }
+  // Nothing is refused without one of the reasons that the manager is told.
+  claim result
+    == (is_clear_of_windows(complex, spot)
+      and is_in_truck_reach(complex, spot)
+      and is_free_footpath(complex, spot))
 
   Objection.all.all(objection => not applies(objection, complex, spot))
 }
