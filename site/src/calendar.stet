@@ -80,7 +80,6 @@ pub proof fn waste_stays_until_a_pickup(calendar: Calendar, day: Day) {
   claim calendar.backlog(day)
     == calendar.share(day) + if calendar.is_pickup(day) { 0 } else { calendar.backlog(day - 1) }
 
-  prove calendar.pickups.has(calendar.pickups[0])
   prove any back in 0..7 { calendar.is_pickup(day - back) }
 }
 

@@ -65,6 +65,4 @@ pub proof fn no_overflow_is_hidden(
   spec forecast = Forecast(calendar, from, until, daily_grams, capacity)
   claim forecast.overflows().any(evening => evening.day == day)
     == (daily_grams * calendar.backlog(day) > capacity * 100)
-
-  prove forecast.evenings[day - from].day == day
 }

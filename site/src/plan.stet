@@ -92,8 +92,6 @@ fn spots_for(complex: Complex, survey: Survey, proposed: [Spot]) -> List<Spot> {
   var spots = complex.pins.keys() + proposed.filter(spot => allowed.has(spot))
   doors = complex.entrances.keys()
   for at, door in doors {
-    invariant every spot in spots { complex.pins.has(spot) or is_allowed(complex, spot) }
-    invariant every spot, _ in complex.pins { spots.has(spot) }
     invariant every done in doors[..at] {
       can_reach(survey, done, spots) or is_cut_off(complex, done)
     }

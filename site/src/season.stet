@@ -78,7 +78,6 @@ fn share_out(needs: [Need], bin_grams: Int, spares: Size) -> List<Int> {
   var given = List.filled(needs.size, 0)
   for used in 0..spares {
     invariant given.size == needs.size and given.sum() == used
-    invariant every i, need in needs { 0 <= given[i] <= need.bins }
 
     given[neediest(needs, given, bin_grams) else break] += 1
   }

@@ -140,6 +140,7 @@ proof fn bounds_every_walk(walks: Walks, ground: Set<Spot>, walk: [Spot]) {
     <= length(walk) + walks.signposts[walk[walk.size - 1]].meters
 
   if walk.size > 1 {
+    // Links go both ways, so the last spot, which is settled, bounds the one before it.
     prove are_linked(ground, walk[walk.size - 1], walk[walk.size - 2])
     bounds_every_walk(walks, ground, walk[..walk.size - 1])
   }
