@@ -33,11 +33,13 @@ test "a pin gets new bins beside its wired ones, unless it has no room" {
   tab.click("Pin")
   click_spot(tab, 13, 10)
   expect tab.texts(css(".wired")) == ["1 wired, 2 new", "1 wired, 0 new"]
+  expect tab.count(css(".advice")) == 0
   enter(tab, "Wired bins", "2")
   tab.click("Room for more")
   expect totals(tab)[..2] == ["2", "3"]
   expect notes(tab) == ["Site A overflows every Sunday (by 40 kg)."]
   expect tab.texts(css(".site-card .overflow")) == ["Overflows Sunday (by 40 kg)"]
+  expect tab.count(css(".advice")) == 1
 }
 
 test "a window that's drawn beside a pin is reported, and the pin stops growing" {

@@ -20,6 +20,9 @@ pub view PlanPanel(problems: [Problem]) {
     "All {households.with_noun("household")} can walk to a site within {project.complex.settings.walk_goal} m, and nothing overflows in an ordinary week."
   </Verdict>
   if project.plan.sites.is_empty() { return }
+  if project.plan.sites.any(site => not site.week.overflows().is_empty()) {
+    <p class="advice muted">"More pickup days, more sites or more bins at a site may help. They're all in Settings."</p>
+  }
   <div class="row">
     <button class="primary" on.click={layouts.retry()}>
       <Icon name={icons.shuffle}/>"Try another layout"
