@@ -21,7 +21,9 @@ pub view PlanPanel(problems: [Problem]) {
   </Verdict>
   if project.plan.sites.is_empty() { return }
   if project.plan.sites.any(site => not site.week.overflows().is_empty()) {
-    <p class="advice muted">"More pickup days, more sites or more bins at a site may help. They're all in Settings."</p>
+    <p class="advice muted">
+      "More pickup days, more sites or more bins at a site may help. They're all in Settings."
+    </p>
   }
   <div class="row">
     <button class="primary" on.click={layouts.retry()}>
