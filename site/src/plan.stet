@@ -14,39 +14,56 @@ pub type Plan { pub readonly sites: List<Site>, pub readonly trips: Map<Spot, Tr
 
 pub fn Plan.new(complex: Complex, survey: Survey, proposed: [Spot]) -> Plan {
   proved require survey.is_of(complex)
-  spec spots = result.sites.map(site => site.spot)
+  claim result.keeps_rules(complex)
 
-  // No proposed site is too close to a window or beyond the truck's reach.
-  claim every site in result.sites {
-    complex.pins.has(site.spot)
-      or (is_clear_of_windows(complex, site.spot) and is_in_truck_reach(complex, site.spot))
-  }
-
-  // Every pin stays, with its bins, and no new bin goes where a site couldn't be proposed.
-  claim every spot, _ in complex.pins { spots.has(spot) }
-  claim every site in result.sites {
-    wired = wired_bins(complex, site.spot)
-    site.bins == wired or (site.bins > wired and is_allowed(complex, site.spot))
-  }
-
-  // Each entrance goes to the site that's nearest by footpath, and no site is listed twice.
-  claim every door, _ in complex.entrances {
-    goes_to_nearest(complex, door, spots, result.trips.get(door))
-  }
-
-  claim are_distinct(spots)
-
-  // An entrance only goes without a site if it can't walk to anywhere that one is allowed.
-  claim every door, _ in complex.entrances { result.trips.has(door) or is_cut_off(complex, door) }
-
-  // Each site's figures come from just the entrances that go to it.
-  claim every site in result.sites { adds_up(complex, result.trips, site) }
+  // A proposal is only dropped if it isn't allowed.
+  claim every spot in proposed { result.spots().has(spot) or not is_allowed(complex, spot) }
 
   chosen = spots_for(complex, survey, proposed)
   trips = trips_to(complex, survey, chosen)
   sites = chosen.map(spot => site_at(complex, trips, spot))
   prove sites.map(site => site.spot) == chosen
   Plan { sites, trips }
+}
+
+// Whatever gives the page a plan claims this, so a rule that's added here covers them all.
+pub spec fn Plan.keeps_rules(self, complex: Complex) -> Bool {
+  @is_well_sited(complex)
+    and @keeps_pins(complex)
+    and @sends_each_to_nearest(complex)
+    and @counts_each_once(complex)
+}
+
+pub spec fn Plan.spots(self) -> List<Spot> { @sites.map(site => site.spot) }
+
+// No proposed site is too close to a window or beyond the truck's reach.
+spec fn Plan.is_well_sited(self, complex: Complex) -> Bool {
+  every site in @sites {
+    complex.pins.has(site.spot)
+      or (is_clear_of_windows(complex, site.spot) and is_in_truck_reach(complex, site.spot))
+  }
+}
+
+// Every pin stays, with its bins, and no new bin goes where a site couldn't be proposed.
+spec fn Plan.keeps_pins(self, complex: Complex) -> Bool {
+  (every spot, _ in complex.pins { @spots().has(spot) }) and every site in @sites {
+    wired = wired_bins(complex, site.spot)
+    site.bins == wired or (site.bins > wired and is_allowed(complex, site.spot))
+  }
+}
+
+// Each entrance goes to the site that's nearest by footpath. It only goes without a site if it
+// can't walk to anywhere that one is allowed.
+spec fn Plan.sends_each_to_nearest(self, complex: Complex) -> Bool {
+  every door, _ in complex.entrances {
+    goes_to_nearest(complex, door, @spots(), @trips.get(door))
+      and (@trips.has(door) or is_cut_off(complex, door))
+  }
+}
+
+// No site is listed twice, and each one's figures come from just the entrances that go to it.
+spec fn Plan.counts_each_once(self, complex: Complex) -> Bool {
+  are_distinct(@spots()) and every site in @sites { adds_up(complex, @trips, site) }
 }
 
 spec fn goes_to_nearest(complex: Complex, door: Spot, spots: [Spot], trip: Trip?) -> Bool {
@@ -83,6 +100,7 @@ fn spots_for(complex: Complex, survey: Survey, proposed: [Spot]) -> List<Spot> {
   proved require survey.is_of(complex)
   claim every spot in result { complex.pins.has(spot) or is_allowed(complex, spot) }
   claim every spot, _ in complex.pins { result.has(spot) }
+  claim every spot in proposed { result.has(spot) or not is_allowed(complex, spot) }
   claim are_distinct(result)
   claim every door, _ in complex.entrances {
     can_reach(survey, door, result) or is_cut_off(complex, door)

@@ -14,6 +14,8 @@ const move_budget = 3600
 const fewest_moves = 24
 
 pub fn best_plan(complex: Complex) -> Plan {
+  claim result.keeps_rules(complex)
+
   survey = Survey(complex)
   Plan(complex, survey, propose(complex, survey))
 }
