@@ -3,9 +3,11 @@ import ./complex { Bins, Complex }
 import ./forecast { Forecast }
 import ./grid { Spot }
 import ./network { ground_of }
-import ./siting { allowed_spots, is_allowed, is_clear_of_windows, is_in_truck_reach }
-import ./sizing { bins_for, ordinary_week, wired_bins }
+import ./siting { allowed_spots, is_allowed, suits_a_site }
+import ./sizing { bins_for, may_grow, ordinary_week }
 import ./survey { Survey, Trip, is_unbeaten }
+
+part proofs/plan
 
 pub data Site { key spot: Spot, households: Int, daily_grams: Int, bins: Bins, week: Forecast }
 
@@ -36,19 +38,19 @@ pub spec fn Plan.keeps_rules(self, complex: Complex) -> Bool {
 
 pub spec fn Plan.spots(self) -> List<Spot> { @sites.map(site => site.spot) }
 
-// No proposed site is too close to a window or beyond the truck's reach.
+// No proposed site is too close to a window, beyond the truck's reach or off a free footpath.
 spec fn Plan.is_well_sited(self, complex: Complex) -> Bool {
   every site in @sites {
-    complex.pins.has(site.spot)
-      or (is_clear_of_windows(complex, site.spot) and is_in_truck_reach(complex, site.spot))
+    complex.pins.has(site.spot) or suits_a_site(complex, site.spot)
   }
 }
 
-// Every pin stays, with its bins, and no new bin goes where a site couldn't be proposed.
+// Every pin stays, with its bins. New bins only go where there's room, and within the limit.
 spec fn Plan.keeps_pins(self, complex: Complex) -> Bool {
   (every spot, _ in complex.pins { @spots().has(spot) }) and every site in @sites {
-    wired = wired_bins(complex, site.spot)
-    site.bins == wired or (site.bins > wired and is_allowed(complex, site.spot))
+    wired = complex.pins.get(site.spot)?.bins else 0
+    site.bins == wired
+      or (wired < site.bins <= complex.settings.most_bins and may_grow(complex, site.spot))
   }
 }
 
@@ -63,7 +65,24 @@ spec fn Plan.sends_each_to_nearest(self, complex: Complex) -> Bool {
 
 // No site is listed twice, and each one's figures come from just the entrances that go to it.
 spec fn Plan.counts_each_once(self, complex: Complex) -> Bool {
-  are_distinct(@spots()) and every site in @sites { adds_up(complex, @trips, site) }
+  are_distinct(@spots())
+    and (every door, _ in @trips { complex.entrances.has(door) })
+    and every site in @sites { adds_up(complex, @trips, site) }
+}
+
+// However the entrances are shared among the sites, nobody's waste is lost or counted twice.
+pub proof fn no_waste_goes_missing(complex: Complex, plan: Plan) {
+  require plan.keeps_rules(complex)
+
+  spec served = complex.entrances.keys().filter(door => plan.trips.has(door))
+  claim plan.sites.sum(site => site.daily_grams) == served.sum(door => grams_from(complex, door))
+
+  loads_add_up(complex, plan)
+}
+
+spec fn grams_from(complex: Complex, door: Spot) -> Int {
+  entrance = complex.entrances.get(door) else return 0
+  entrance.households * (entrance.grams else complex.settings.household_grams)
 }
 
 spec fn goes_to_nearest(complex: Complex, door: Spot, spots: [Spot], trip: Trip?) -> Bool {
@@ -85,11 +104,8 @@ spec fn is_cut_off(complex: Complex, door: Spot) -> Bool {
 
 spec fn adds_up(complex: Complex, trips: Map<Spot, Trip>, site: Site) -> Bool {
   doors = complex.entrances.keys().filter(door => trips.get(door)?.site == site.spot)
-  usual_grams = complex.settings.household_grams
   site.households == doors.sum(door => complex.entrances[door].households)
-    and site.daily_grams == doors.sum(door => {
-      complex.entrances[door].households * (complex.entrances[door].grams else usual_grams)
-    })
+    and site.daily_grams == doors.sum(door => grams_from(complex, door))
     and site.bins == bins_for(complex, site.spot, site.daily_grams)
     and site.week == ordinary_week(complex.settings, site.daily_grams, site.bins)
 }
@@ -138,6 +154,8 @@ fn trips_to(complex: Complex, survey: Survey, spots: [Spot]) -> Map<Spot, Trip> 
     goes_to_nearest(complex, door, spots, result.get(door))
       and result.has(door) == can_reach(survey, door, spots)
   }
+
+  claim every door, _ in result { complex.entrances.has(door) }
 
   var trips = Map<Spot, Trip>()
   for door, _ in complex.entrances {

@@ -1,6 +1,6 @@
 // Where a site may be proposed.
 import ./complex { Complex }
-import ./grid { Spot }
+import ./grid { Area, Spot }
 
 pub table Objection | text: Str {
   near_window       | "too close to a window"
@@ -8,6 +8,12 @@ pub table Objection | text: Str {
   off_footpath      | "not on a footpath"
   in_the_way        | "in a building, a doorway or the truck's lane"
   ruled_out         | "in a no-bin area"
+}
+
+pub spec fn suits_a_site(complex: Complex, spot: Spot) -> Bool {
+  is_clear_of_windows(complex, spot)
+    and is_in_truck_reach(complex, spot)
+    and is_free_footpath(complex, spot)
 }
 
 // No window is nearer than the clearance, in a straight line.
@@ -26,8 +32,14 @@ pub spec fn is_in_truck_reach(complex: Complex, spot: Spot) -> Bool {
 
 spec fn is_free_footpath(complex: Complex, spot: Spot) -> Bool {
   complex.footpaths.has(spot)
-    and not is_in_the_way(complex, spot)
-    and every area in complex.no_bin_areas { not area.has(spot) }
+    and not complex.truck_roads.has(spot)
+    and not complex.entrances.has(spot)
+    and (every building in complex.buildings { is_outside(building.area, spot) })
+    and every area in complex.no_bin_areas { is_outside(area, spot) }
+}
+
+spec fn is_outside(area: Area, spot: Spot) -> Bool {
+  spot.x < area.west or spot.x > area.east or spot.y < area.north or spot.y > area.south
 }
 
 // The claims measure for themselves, so that they don't share a slip with the code.
@@ -41,16 +53,17 @@ pub fn is_allowed(complex: Complex, spot: Spot) -> Bool {
   }
 
   // Nothing is refused without one of the reasons that the manager is told.
-  claim result
-    == (is_clear_of_windows(complex, spot)
-      and is_in_truck_reach(complex, spot)
-      and is_free_footpath(complex, spot))
+  claim result == suits_a_site(complex, spot)
 
   Objection.all.all(objection => not applies(objection, complex, spot))
 }
 
 // All the reasons that a site can't be proposed at this spot.
 pub fn objections(complex: Complex, spot: Spot) -> List<Objection> {
+  claim result.is_empty() == suits_a_site(complex, spot)
+  claim result.has(:near_window) == not is_clear_of_windows(complex, spot)
+  claim result.has(:beyond_truck) == not is_in_truck_reach(complex, spot)
+
   Objection.all.filter(objection => applies(objection, complex, spot))
 }
 

@@ -1,5 +1,5 @@
 import ./complex { Building, Entrance }
-import ./grid { Area, line }
+import ./grid { line }
 
 // A footpath along row 5, with a truck road ten meters south of its western end.
 fn street() -> Complex {

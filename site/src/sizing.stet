@@ -3,18 +3,26 @@ import ./calendar { a_monday }
 import ./complex { Bins, Complex, Settings }
 import ./forecast { Forecast, grams_waiting }
 import ./grid { Spot }
-import ./siting { is_allowed }
+import ./siting { is_allowed, suits_a_site }
 
 // Whether new bins may be put at this spot. A pin that breaks a rule stays, but never grows.
-pub fn has_room(complex: Complex, spot: Spot) -> Bool {
-  is_allowed(complex, spot) and (complex.pins.get(spot)?.has_room else true)
+pub spec fn may_grow(complex: Complex, spot: Spot) -> Bool {
+  suits_a_site(complex, spot) and if complex.pins.get(spot) is some(pin) { pin.has_room }
 }
 
-pub fn wired_bins(complex: Complex, spot: Spot) -> Int { complex.pins.get(spot)?.bins else 0 }
+pub fn has_room(complex: Complex, spot: Spot) -> Bool {
+  claim result == may_grow(complex, spot)
+
+  is_allowed(complex, spot) and (complex.pins.get(spot)?.has_room else true)
+}
 
 pub fn fewest_bins(complex: Complex, spot: Spot) -> Bins { complex.pins.get(spot)?.bins else 1 }
 
 pub fn most_bins(complex: Complex, spot: Spot) -> Bins {
+  spec wired = complex.pins.get(spot)?.bins else 1
+  claim result
+    == if may_grow(complex, spot) { max(wired, complex.settings.most_bins) } else { wired }
+
   fewest = fewest_bins(complex, spot)
   if has_room(complex, spot) { max(fewest, complex.settings.most_bins) } else { fewest }
 }
