@@ -20,6 +20,12 @@ pub fn Spot.new(x: Int, y: Int) -> Spot {
 // A spot's place in reading order, from the north-west corner.
 pub fn Spot.rank(self) -> Int { @y * columns + @x }
 
+pub spec fn are_in_reading_order(spots: [Spot]) -> Bool {
+  every later in 0..spots.size {
+    every earlier in 0..later { spots[earlier].rank() < spots[later].rank() }
+  }
+}
+
 // The straight-line distance in meters, squared so that comparisons are exact.
 pub fn Spot.squared_meters_to(self, other: Spot) -> Int {
   east = (other.x - @x) * spacing

@@ -1,11 +1,11 @@
 // Turns proposed spots into a plan that keeps the rules, whatever was proposed.
 import ./complex { Bins, Complex }
 import ./forecast { Forecast }
-import ./grid { Spot }
+import ./grid { Spot, are_in_reading_order }
 import ./network { ground_of }
 import ./siting { allowed_spots, is_allowed, suits_a_site }
 import ./sizing { bins_for, may_grow, ordinary_week }
-import ./survey { Survey, Trip, is_unbeaten }
+import ./survey { Survey, Trip, is_unbeaten, wins_ties }
 
 part proofs/plan
 
@@ -33,6 +33,7 @@ pub spec fn Plan.keeps_rules(self, complex: Complex) -> Bool {
   @is_well_sited(complex)
     and @keeps_pins(complex)
     and @sends_each_to_nearest(complex)
+    and @breaks_ties_by_letter(complex)
     and @counts_each_once(complex)
 }
 
@@ -61,6 +62,12 @@ spec fn Plan.sends_each_to_nearest(self, complex: Complex) -> Bool {
     goes_to_nearest(complex, door, @spots(), @trips.get(door))
       and (@trips.has(door) or is_cut_off(complex, door))
   }
+}
+
+// The sites are lettered in reading order, and a tie goes to the earlier letter.
+spec fn Plan.breaks_ties_by_letter(self, complex: Complex) -> Bool {
+  are_in_reading_order(@spots())
+    and every door, trip in @trips { wins_ties(trip, ground_of(complex), door, @spots()) }
 }
 
 // No site is listed twice, and each one's figures come from just the entrances that go to it.
@@ -117,7 +124,7 @@ fn spots_for(complex: Complex, survey: Survey, proposed: [Spot]) -> List<Spot> {
   claim every spot in result { complex.pins.has(spot) or is_allowed(complex, spot) }
   claim every spot, _ in complex.pins { result.has(spot) }
   claim every spot in proposed { result.has(spot) or not is_allowed(complex, spot) }
-  claim are_distinct(result)
+  claim are_distinct(result) and are_in_reading_order(result)
   claim every door, _ in complex.entrances {
     can_reach(survey, door, result) or is_cut_off(complex, door)
   }
@@ -143,19 +150,21 @@ fn can_reach(survey: Survey, door: Spot, spots: [Spot]) -> Bool {
 
 fn in_reading_order(spots: [Spot]) -> List<Spot> {
   claim every spot: Spot { result.has(spot) == spots.has(spot) }
-  claim are_distinct(result)
+  claim are_distinct(result) and are_in_reading_order(result)
 
-  Set.of(spots.sorted_by(spot => spot.rank())).keys()
+  Set.of(spots).keys().sorted_by(spot => spot.rank())
 }
 
 fn trips_to(complex: Complex, survey: Survey, spots: [Spot]) -> Map<Spot, Trip> {
-  proved require survey.is_of(complex)
+  proved require survey.is_of(complex) and are_in_reading_order(spots)
   claim every door, _ in complex.entrances {
     goes_to_nearest(complex, door, spots, result.get(door))
       and result.has(door) == can_reach(survey, door, spots)
   }
 
-  claim every door, _ in result { complex.entrances.has(door) }
+  claim every door, trip in result {
+    complex.entrances.has(door) and wins_ties(trip, ground_of(complex), door, spots)
+  }
 
   var trips = Map<Spot, Trip>()
   for door, _ in complex.entrances {

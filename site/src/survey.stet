@@ -1,6 +1,6 @@
 // Measures a complex once, and says which site each entrance will use.
 import ./complex { Complex }
-import ./grid { Spot }
+import ./grid { Spot, are_in_reading_order }
 import ./network { Network, ground_of, is_walk, length }
 import ./walks { Walks, no_walk_is_shorter }
 
@@ -35,12 +35,18 @@ pub fn Survey.nearest(self, door: Spot, sites: [Spot]) -> Trip? {
   claim if result is some(trip) { sites.has(trip.site) and trip.is_real(@network.ground, door) }
   claim if @has_door(door) { is_unbeaten(result, @network.ground, door, sites) }
   claim (result is none) == every site in sites { @meters(door, site) is none }
+  claim if result is some(trip) and are_in_reading_order(sites) {
+    wins_ties(trip, @network.ground, door, sites)
+  }
 
   walks = try @walks.get(door)
   found = closest(walks, sites)
   prove every walk: List<Spot> {
     if leads_to_site(@network.ground, door, sites, walk) {
-      found is some((_, meters)) and meters <= length(walk)
+      found is some((_, meters))
+        and meters <= length(walk)
+        and walks.meters_from(walk[0]) is some(shortest)
+        and shortest <= length(walk)
     }
   } by {
     no_walk_is_shorter(walks, @network.ground, walk)
@@ -56,6 +62,12 @@ fn closest(walks: Walks, sites: [Spot]) -> (Spot, Int)? {
   claim if result is some((site, meters)) { sites.has(site) and walks.meters_from(site) == meters }
   claim every site in sites {
     if walks.meters_from(site) is some(meters) { result is some((_, least)) and least <= meters }
+  }
+
+  claim if result is some((chosen, meters)) and are_in_reading_order(sites) {
+    every site in sites {
+      walks.meters_from(site) != meters or chosen.rank() <= site.rank()
+    }
   }
 
   var best: (Spot, Int)? = none
@@ -82,6 +94,15 @@ pub spec fn is_unbeaten(trip: Trip?, ground: Set<Spot>, door: Spot, sites: [Spot
   every walk: List<Spot> {
     if leads_to_site(ground, door, sites, walk) {
       trip is some(taken) and taken.meters <= length(walk)
+    }
+  }
+}
+
+// Any walk that's as short as the trip leads to the same site, or to a later one in reading order.
+pub spec fn wins_ties(trip: Trip, ground: Set<Spot>, door: Spot, sites: [Spot]) -> Bool {
+  every walk: List<Spot> {
+    if leads_to_site(ground, door, sites, walk) and length(walk) == trip.meters {
+      trip.site.rank() <= walk[0].rank()
     }
   }
 }
