@@ -1,41 +1,10 @@
 // Compares whole plans with a slow, plain model that shares none of their code.
-import ./calendar { Pickups, Weekday }
-import ./complex { Complex, Entrance, Pin, Settings }
-import ./grid { Spot, line }
+import time
+import ./complex { Complex, Season, Settings }
+import ./drawings { Sketch, busy, drawn }
+import ./grid { Area, Spot }
 import ./search { best_plan }
-
-// Everything is drawn in one small corner, so that things often touch.
-type Near = Int where 0 <= it <= 7
-type Few = Int where 1 <= it <= 4
-type Crowd = Int where 0 <= it <= 120
-
-type Mark =
-  | footpath(Near, Near, Near, Near)
-  | window(Near, Near)
-  | entrance(Near, Near, Crowd)
-  | pin(Near, Near, Few, Bool)
-
-fn drawn(marks: [Mark], pickups: Pickups, most_sites: Few) -> Complex {
-  var complex = Complex {
-    footpaths: Set.of(line(Spot(0, 5), Spot(7, 5)) + line(Spot(1, 0), Spot(1, 5))),
-    truck_roads: Set.of(line(Spot(0, 7), Spot(7, 7))),
-    settings: Settings { pickups, most_sites, most_bins: 2, walk_goal: 15, window_clearance: 8 },
-  }
-
-  for mark in marks {
-    match mark {
-      :footpath(x, y, to_x, to_y) => complex.footpaths.extend(line(Spot(x, y), Spot(to_x, to_y)))
-      :window(x, y) => complex.windows.add(Spot(x, y))
-      :entrance(x, y, households) => complex.entrances[Spot(x, y)] = Entrance {
-        name: "",
-        households,
-      }
-      :pin(x, y, bins, has_room) => complex.pins[Spot(x, y)] = Pin { bins, has_room }
-    }
-  }
-
-  complex
-}
+import ./siting { allowed_spots }
 
 // Tries every pair of spots, over and over, until no walk gets shorter.
 fn walks_from(complex: Complex, door: Spot) -> Map<Spot, Int> {
@@ -60,42 +29,136 @@ fn walks_from(complex: Complex, door: Spot) -> Map<Spot, Int> {
   }
 }
 
-// Fills the bins day by day for two weeks, and gives the second week's evenings.
-fn evenings(pickups: Pickups, households: Int) -> List<Int> {
-  var grams = 0, seen = List<Int>()
-  for day in 0..14 {
-    if pickups.has(Weekday.all[day % 7]) { grams = 0 }
-    grams += households * if day % 7 >= 5 { 660 } else { 550 }
-    if day >= 7 { seen.push(grams) }
+fn meters_apart(a: Spot, b: Spot) -> F64 {
+  F64((5 * (a.x - b.x)).pow(2) + (5 * (a.y - b.y)).pow(2)).sqrt()
+}
+
+fn holds(area: Area, spot: Spot) -> Bool {
+  area.west <= spot.x <= area.east and area.north <= spot.y <= area.south
+}
+
+// Creeps along the line, in steps that are small enough to miss no square, and looks for a point
+// that has the same building on every side of it.
+fn goes_indoors(complex: Complex, from: Spot, to: Spot) -> Bool {
+  steps = 2 * max((to.x - from.x).abs(), 1) * max((to.y - from.y).abs(), 1)
+  for step in 1..steps by 2 {
+    along = F64(step) / F64(steps)
+    x = F64(from.x) + along * F64(to.x - from.x)
+    y = F64(from.y) + along * F64(to.y - from.y)
+    around = [(x - 0.001, y - 0.001), (x + 0.001, y + 0.001)]
+    if complex.buildings.any(building => around.all(point => is_under(building.area, point))) {
+      return true
+    }
+  }
+
+  false
+}
+
+fn is_under(roof: Area, point: (F64, F64)) -> Bool {
+  F64(roof.west) < point.0 < F64(roof.east) and F64(roof.north) < point.1 < F64(roof.south)
+}
+
+fn suits(complex: Complex, spot: Spot) -> Bool {
+  if not complex.footpaths.has(spot) { return false }
+  if complex.truck_roads.has(spot) or complex.entrances.has(spot) { return false }
+  if complex.buildings.any(building => holds(building.area, spot)) { return false }
+  if complex.no_bin_areas.any(area => holds(area, spot)) { return false }
+  (clearance, reach) = (F64(complex.settings.window_clearance), F64(complex.settings.truck_reach))
+  complex.windows.all(window => meters_apart(spot, window) >= clearance)
+    and complex.truck_roads.any(
+      stop => meters_apart(spot, stop) <= reach and not goes_indoors(complex, spot, stop)
+    )
+}
+
+fn can_grow(complex: Complex, spot: Spot) -> Bool {
+  suits(complex, spot) and complex.pins.get(spot)?.has_room != false
+}
+
+fn is_collected(settings: Settings, date: time.Date) -> Bool {
+  settings.pickups.any(pickup => Int(pickup) + 1 == date.weekday())
+}
+
+fn later(date: time.Date, days: Int) -> time.Date {
+  date.plus_days(days) else panic("no such date")
+}
+
+// Fills the bins day by day, from two weeks earlier, and gives the grams on each of these evenings.
+fn evenings(
+  settings: Settings,
+  season: Season?,
+  daily_grams: Int,
+  dates: [time.Date],
+) -> List<Int> {
+  var hundredths = 0, seen = List<Int>()
+  for date in later(dates[0], -14).through(dates[dates.size - 1]) {
+    if is_collected(settings, date) { hundredths = 0 }
+    hundredths += daily_grams * 100
+    if date.weekday() >= 6 { hundredths += daily_grams * settings.weekend_extra }
+    if season is some(kimchi) and kimchi.start <= date < later(kimchi.start, kimchi.days) {
+      hundredths += daily_grams * kimchi.extra
+    }
+
+    if dates.has(date) { seen.push((hundredths + 99) / 100) }
   }
 
   seen
 }
 
-test "a plan agrees with the model" (marks: List<Mark>, pickups: Pickups, most_sites: Few) {
-  complex = drawn(marks, pickups, most_sites)
-  plan = best_plan(complex)
+fn week_of(settings: Settings, daily_grams: Int) -> List<Int> {
+  monday = time.Date { year: 2027, month: 1, day: 4 }
+  evenings(settings, none, daily_grams, monday.through(later(monday, 6)))
+}
 
-  var served = Map<Spot, Int>()
+// Adds one bin at a time.
+fn bins_at(complex: Complex, spot: Spot, daily_grams: Int) -> Int {
+  settings = complex.settings
+  week = week_of(settings, daily_grams)
+  var bins: Int = complex.pins.get(spot)?.bins else 1
+  while can_grow(complex, spot) and bins < settings.most_bins {
+    if week.all(grams => grams <= bins * settings.bin_kilograms * 10 * settings.fill_goal) { break }
+    bins += 1
+  }
+
+  bins
+}
+
+fn check_plan(complex: Complex) {
+  plan = best_plan(complex)
+  spots = plan.sites.map(site => site.spot)
+  suitable = complex.footpaths.keys().filter(spot => suits(complex, spot))
+  expect Set.of(allowed_spots(complex)) == Set.of(suitable)
+  expect spots.all(spot => complex.pins.has(spot) or suitable.has(spot))
+  expect complex.pins.all((spot, _) => spots.has(spot))
+
+  var households = Map<Spot, Int>(), grams = Map<Spot, Int>()
   for door, entrance in complex.entrances {
     meters = walks_from(complex, door)
-    in_reach = plan.sites.map(site => site.spot).filter(spot => meters.has(spot))
-    nearest = in_reach.min_by(spot => (meters[spot], spot.y, spot.x))
+    nearest = spots.filter(spot => meters.has(spot)).min_by(spot => (meters[spot], spot.y, spot.x))
     expect plan.trips.get(door)?.site == nearest
     if nearest is some(spot) {
       expect plan.trips[door].meters == meters[spot]
-      served.get_or_insert(spot, 0) += entrance.households
+      households.get_or_insert(spot, 0) += entrance.households
+      grams.get_or_insert(spot, 0) += entrance.households
+        * (entrance.grams else complex.settings.household_grams)
+    } else {
+      expect not suitable.any(spot => meters.has(spot))
     }
   }
 
   for site in plan.sites {
-    expect site.households == (served.get(site.spot) else 0)
-    expected = evenings(pickups, site.households)
+    expect site.households == (households.get(site.spot) else 0)
+    expect site.daily_grams == (grams.get(site.spot) else 0)
+    expect site.bins == bins_at(complex, site.spot, site.daily_grams)
+    expected = week_of(complex.settings, site.daily_grams)
     expect site.week.evenings.map(evening => evening.grams) == expected
     expect site.week.overflows().map(evening => evening.grams)
-      == expected.filter(grams => grams > site.bins * 100_000)
+      == expected.filter(waiting => waiting > site.bins * complex.settings.bin_kilograms * 1000)
 
     // A proposed site is never left without anyone to use it.
-    expect complex.pins.has(site.spot) or served.has(site.spot)
+    expect complex.pins.has(site.spot) or households.has(site.spot)
   }
 }
+
+test "a plan agrees with the model" (sketch: Sketch) { check_plan(drawn(sketch)) }
+
+test "a busy drawing's plan agrees with the model" (seed: u32) { check_plan(busy(seed)) }

@@ -1,0 +1,103 @@
+// Generated drawings, for the tests that compare with a model. Everything is drawn in one small
+// corner, so that things often touch.
+import random { Rng }
+import time
+import ./calendar { Pickups, Weekday }
+import ./complex { Building, Complex, Entrance, Grams, Households, Pin, Season, Settings }
+import ./grid { Area, Spot, line }
+
+type Near = Int where 0 <= it <= 7
+type Few = Int where 1 <= it <= 4
+
+pub type Mark =
+  | footpath(Near, Near, Near, Near)
+  | truck_road(Near, Near, Near, Near)
+  | building(Near, Near, Few, Few)
+  | no_bin_area(Near, Near, Near, Near)
+  | window(Near, Near)
+  | entrance(Near, Near, Households, Grams?)
+  | pin(Near, Near, Few, Bool)
+  | passed_over(Near, Near)
+
+// Stet generates these, so they have extreme figures, and a failure is shrunk.
+pub data Sketch { marks: List<Mark>, has_main_road: Bool, settings: Settings, season: Season? }
+
+pub fn drawn(sketch: Sketch) -> Complex {
+  var complex = Complex {
+    footpaths: Set.of(line(Spot(0, 5), Spot(7, 5)) + line(Spot(1, 0), Spot(1, 5))),
+    settings: sketch.settings,
+    season: sketch.season,
+  }
+
+  if sketch.has_main_road { complex.truck_roads.extend(line(Spot(0, 7), Spot(7, 7))) }
+  for mark in sketch.marks { add(edit complex, mark) }
+  complex
+}
+
+fn add(edit complex: Complex, mark: Mark) {
+  match mark {
+    :footpath(x, y, to_x, to_y) => complex.footpaths.extend(line(Spot(x, y), Spot(to_x, to_y)))
+    :truck_road(x, y, to_x, to_y) => complex.truck_roads.extend(line(Spot(x, y), Spot(to_x, to_y)))
+    :building(x, y, width, depth) => {
+      area = Area.between(Spot(x, y), Spot(x + width, y + depth))
+      complex.buildings.push(Building { name: "", area })
+    }
+    :no_bin_area(x, y, to_x, to_y) => complex.no_bin_areas.push(Area.between(Spot(x, y), Spot(to_x, to_y)))
+    :window(x, y) => complex.windows.add(Spot(x, y))
+    :entrance(x, y, households, grams) => {
+      complex.entrances[Spot(x, y)] = Entrance { name: "Door {x}-{y}", households, grams }
+    }
+    :pin(x, y, bins, has_room) => complex.pins[Spot(x, y)] = Pin { bins, has_room }
+    :passed_over(x, y) => complex.passed_over.push(Spot(x, y))
+  }
+}
+
+// A Sketch is mostly too bare for two sites to overflow at once, or to compete for a spare bin.
+// These have many entrances and likely figures.
+pub fn busy(seed: u32) -> Complex {
+  var dice = random.new(seed), marks = List<Mark>()
+  for _ in 0..dice.between(12, 24) { marks.push(any_mark(edit dice)) }
+  (settings, season) = (any_settings(edit dice), any_season(edit dice))
+  drawn(Sketch { marks, has_main_road: dice.chance(0.7), settings, season })
+}
+
+fn any_mark(edit dice: Rng) -> Mark {
+  (x, y, to_x, to_y) = (dice.below(8), dice.below(8), dice.below(8), dice.below(8))
+  match dice.below(20) {
+    0..=4 => :footpath(x, y, to_x, to_y)
+    5 => :truck_road(x, y, to_x, to_y)
+    6..=7 => :building(x, y, dice.between(1, 3), 1)
+    8 => :no_bin_area(x, y, to_x, y)
+    9..=10 => :window(x, y)
+    11 => :pin(x, 5, dice.between(1, 4), dice.chance(0.5))
+    12 => :passed_over(x, 5)
+    13..=14 => :entrance(x, y, dice.between(0, 120), dice.between(0, 1500))
+    else => :entrance(x, y, dice.between(0, 120), none)
+  }
+}
+
+fn any_settings(edit dice: Rng) -> Settings {
+  days = Weekday.all.filter(_ => dice.chance(0.5))
+  Settings {
+    household_grams: dice.between(300, 900),
+    weekend_extra: dice.between(0, 100),
+    pickups: Pickups.of(days) else [:thursday],
+    window_clearance: dice.between(5, 12),
+    truck_reach: dice.between(10, 30),
+    bin_kilograms: dice.between(30, 150),
+    fill_goal: dice.between(50, 100),
+    most_bins: dice.between(1, 4),
+    most_sites: dice.between(1, 5),
+    walk_goal: dice.between(5, 40),
+  }
+}
+
+fn any_season(edit dice: Rng) -> Season {
+  Season {
+    start: time.Date { year: 2027, month: dice.between(11, 12), day: dice.between(1, 30) },
+    days: dice.between(1, 21),
+    extra: dice.between(0, 200),
+    spare_bins: dice.between(0, 6),
+    most_at_a_site: dice.between(1, 4),
+  }
+}
