@@ -69,6 +69,30 @@ pub fn Area.blocks(self, from: Spot, to: Spot) -> Bool {
   sides.any(side => side < 0) and sides.any(side => side > 0)
 }
 
+// If any point of a line is inside an area, the area blocks it. The point is `part` of `parts` of
+// the way along.
+pub proof fn blocks_what_enters(area: Area, from: Spot, to: Spot, part: Int, parts: Int) {
+  spec x = from.x * parts + (to.x - from.x) * part
+  spec y = from.y * parts + (to.y - from.y) * part
+  require from != to and 0 <= part <= parts
+  require area.west * parts < x < area.east * parts and area.north * parts < y < area.south * parts
+  claim area.blocks(from, to)
+}
+
+// Whether a straight line runs along a wall that this area shares with one to its east or south.
+// The line only grazes each of them, but there's no gap between the two.
+pub fn Area.blocks_with(self, other: Area, from: Spot, to: Spot) -> Bool {
+  if from.x == @east and to.x == @east and other.west == @east {
+    return max(min(from.y, to.y), max(@north, other.north)) < min(max(from.y, to.y), min(@south, other.south))
+  }
+
+  if from.y == @south and to.y == @south and other.north == @south {
+    return max(min(from.x, to.x), max(@west, other.west)) < min(max(from.x, to.x), min(@east, other.east))
+  }
+
+  false
+}
+
 // The spots of a line from `from` toward `to`, which snaps to the nearest of the eight compass
 // directions and stops at the edge of the grid.
 pub fn line(from: Spot, to: Spot) -> List<Spot> {

@@ -38,7 +38,7 @@ fn holds(area: Area, spot: Spot) -> Bool {
 }
 
 // Creeps along the line, in steps that are small enough to miss no square, and looks for a point
-// that has the same building on every side of it.
+// that has a roof on both sides of it.
 fn goes_indoors(complex: Complex, from: Spot, to: Spot) -> Bool {
   steps = 2 * max((to.x - from.x).abs(), 1) * max((to.y - from.y).abs(), 1)
   for step in 1..steps by 2 {
@@ -46,7 +46,7 @@ fn goes_indoors(complex: Complex, from: Spot, to: Spot) -> Bool {
     x = F64(from.x) + along * F64(to.x - from.x)
     y = F64(from.y) + along * F64(to.y - from.y)
     around = [(x - 0.001, y - 0.001), (x + 0.001, y + 0.001)]
-    if complex.buildings.any(building => around.all(point => is_under(building.area, point))) {
+    if around.all(point => complex.buildings.any(building => is_under(building.area, point))) {
       return true
     }
   }

@@ -26,7 +26,14 @@ pub spec fn is_clear_of_windows(complex: Complex, spot: Spot) -> Bool {
 pub spec fn is_in_truck_reach(complex: Complex, spot: Spot) -> Bool {
   reach = complex.settings.truck_reach
   any stop in complex.truck_roads {
-    squared_meters(spot, stop) <= reach * reach and is_in_sight(complex, spot, stop)
+    squared_meters(spot, stop) <= reach * reach and has_clear_line(complex, spot, stop)
+  }
+}
+
+spec fn has_clear_line(complex: Complex, spot: Spot, stop: Spot) -> Bool {
+  every building in complex.buildings {
+    not building.area.blocks(spot, stop)
+      and every other in complex.buildings { not building.area.blocks_with(other.area, spot, stop) }
   }
 }
 
@@ -105,7 +112,18 @@ fn can_truck_reach(complex: Complex, spot: Spot) -> Bool {
 }
 
 fn is_in_sight(complex: Complex, spot: Spot, stop: Spot) -> Bool {
-  not complex.buildings.any(building => building.area.blocks(spot, stop))
+  claim result == has_clear_line(complex, spot, stop)
+
+  for building in complex.buildings {
+    area = building.area
+    if area.blocks(spot, stop) { return false }
+
+    // Few lines start in line with a wall, so this seldom has to look for a neighbor.
+    if spot.x != area.east and spot.y != area.south { continue }
+    if complex.buildings.any(other => area.blocks_with(other.area, spot, stop)) { return false }
+  }
+
+  true
 }
 
 fn is_in_the_way(complex: Complex, spot: Spot) -> Bool {

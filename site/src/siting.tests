@@ -36,6 +36,30 @@ test "the truck doesn't reach through a building" {
   expect objections(complex, Spot(2, 5)) == [:beyond_truck]
 }
 
+test "the truck doesn't reach along the wall that two buildings share" {
+  // The wall runs north to south, and then west to east.
+  (spot, stop, wing, other_wing) = each(
+    (
+      Spot(2, 5),
+      Spot(2, 8),
+      Area.between(Spot(0, 6), Spot(2, 7)),
+      Area.between(Spot(2, 6), Spot(5, 7)),
+    ),
+    (
+      Spot(5, 2),
+      Spot(8, 2),
+      Area.between(Spot(6, 2), Spot(7, 5)),
+      Area.between(Spot(6, 0), Spot(7, 2)),
+    ),
+  )
+
+  var complex = Complex { footpaths: Set.of([spot]), truck_roads: Set.of([stop]) }
+  complex.buildings.push(Building { name: "101", area: wing })
+  expect is_allowed(complex, spot)
+  complex.buildings.push(Building { name: "102", area: other_wing })
+  expect objections(complex, spot) == [:beyond_truck]
+}
+
 test "a site needs a free piece of footpath" {
   var complex = street()
   complex.truck_roads.add(Spot(0, 5))
