@@ -3,6 +3,7 @@ import json { Json }
 import time
 import ./calendar { Calendar, ExtraPercent, Pickups }
 import ./grid { Area, Spot }
+import ./waste { is_true_calendar }
 
 pub type Households = Int where 0 <= it <= 2000, "Enter 0 to 2,000 households."
 pub type Grams = Int where 0 <= it <= 20_000, "Enter 0 to 20,000 grams."
@@ -39,6 +40,8 @@ pub data Settings {
 pub fn Settings.bin_grams(self) -> Int { @bin_kilograms * 1000 }
 
 pub fn Settings.calendar(self) -> Calendar {
+  claim is_true_calendar(result, self, none)
+
   Calendar { pickups: @pickups, weekend_extra: @weekend_extra }
 }
 

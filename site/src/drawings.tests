@@ -42,7 +42,8 @@ fn add(edit complex: Complex, mark: Mark) {
       area = Area.between(Spot(x, y), Spot(x + width, y + depth))
       complex.buildings.push(Building { name: "", area })
     }
-    :no_bin_area(x, y, to_x, to_y) => complex.no_bin_areas.push(Area.between(Spot(x, y), Spot(to_x, to_y)))
+    :no_bin_area(x, y, to_x, to_y) =>
+      complex.no_bin_areas.push(Area.between(Spot(x, y), Spot(to_x, to_y)))
     :window(x, y) => complex.windows.add(Spot(x, y))
     :entrance(x, y, households, grams) => {
       complex.entrances[Spot(x, y)] = Entrance { name: "Door {x}-{y}", households, grams }

@@ -74,8 +74,10 @@ pub fn Area.blocks(self, from: Spot, to: Spot) -> Bool {
 pub proof fn blocks_what_enters(area: Area, from: Spot, to: Spot, part: Int, parts: Int) {
   spec x = from.x * parts + (to.x - from.x) * part
   spec y = from.y * parts + (to.y - from.y) * part
+
   require from != to and 0 <= part <= parts
   require area.west * parts < x < area.east * parts and area.north * parts < y < area.south * parts
+
   claim area.blocks(from, to)
 }
 
@@ -83,11 +85,13 @@ pub proof fn blocks_what_enters(area: Area, from: Spot, to: Spot, part: Int, par
 // The line only grazes each of them, but there's no gap between the two.
 pub fn Area.blocks_with(self, other: Area, from: Spot, to: Spot) -> Bool {
   if from.x == @east and to.x == @east and other.west == @east {
-    return max(min(from.y, to.y), max(@north, other.north)) < min(max(from.y, to.y), min(@south, other.south))
+    return max(min(from.y, to.y), max(@north, other.north))
+      < min(max(from.y, to.y), min(@south, other.south))
   }
 
   if from.y == @south and to.y == @south and other.north == @south {
-    return max(min(from.x, to.x), max(@west, other.west)) < min(max(from.x, to.x), min(@east, other.east))
+    return max(min(from.x, to.x), max(@west, other.west))
+      < min(max(from.x, to.x), min(@east, other.east))
   }
 
   false

@@ -6,6 +6,7 @@ import ./network { ground_of }
 import ./siting { allowed_spots, is_allowed, suits_a_site }
 import ./sizing { bins_for, may_grow, ordinary_week }
 import ./survey { Survey, Trip, is_unbeaten, wins_ties }
+import ./waste { is_true_week }
 
 part proofs/plan
 
@@ -114,7 +115,7 @@ spec fn adds_up(complex: Complex, trips: Map<Spot, Trip>, site: Site) -> Bool {
   site.households == doors.sum(door => complex.entrances[door].households)
     and site.daily_grams == doors.sum(door => grams_from(complex, door))
     and site.bins == bins_for(complex, site.spot, site.daily_grams)
-    and site.week == ordinary_week(complex.settings, site.daily_grams, site.bins)
+    and is_true_week(site.week, complex.settings, site.daily_grams, site.bins)
 }
 
 // The pins, the proposals that are allowed, and one more spot for each entrance that can reach none

@@ -7,6 +7,7 @@ import ./forecast { Forecast }
 import ./plan { Site }
 import ./siting { is_clear_of_windows, is_in_truck_reach }
 import ./sizing { has_room }
+import ./waste { is_first_pickup_from, is_true_calendar, is_true_season }
 
 // The coming season is taken to start on the third Saturday of November.
 pub fn coming_season(today: time.Date) -> Season {
@@ -21,16 +22,22 @@ pub fn first_day(season: Season) -> Day { season.start.day_number() }
 pub fn last_day(season: Season) -> Day { first_day(season) + season.days - 1 }
 
 pub fn calendar_for(complex: Complex, season: Season) -> Calendar {
+  claim is_true_calendar(result, complex.settings, season)
+
   rush = Rush { first_day: first_day(season), last_day: last_day(season), extra: season.extra }
   Calendar { ..complex.settings.calendar(), rush }
 }
 
 // The season's waste is still there after its last day, so the extras stay until the next pickup.
 pub fn removal_day(complex: Complex, season: Season) -> Day {
+  claim is_first_pickup_from(complex.settings, season.start.day_number() + season.days, result)
+
   calendar_for(complex, season).next_pickup(last_day(season))
 }
 
 pub fn forecast_with(complex: Complex, season: Season, site: Site, extras: Int) -> Forecast {
+  claim is_true_season(result, complex.settings, season, site.daily_grams, site.bins + extras)
+
   capacity = (site.bins + extras) * complex.settings.bin_grams()
   until = removal_day(complex, season)
   Forecast(calendar_for(complex, season), first_day(season), until, site.daily_grams, capacity)

@@ -31,6 +31,17 @@ test "the forecast runs on to the first pickup after the season" {
   expect removal_day(street(), rush_week) == date(2027, 11, 29).day_number()
 }
 
+test "the weekend's extra is added to the season's, and earlier waste is still in the bins" {
+  var complex = street()
+  (complex.settings.weekend_extra, complex.settings.pickups) = (50, [:tuesday])
+  site = best_plan(street()).sites[0]
+
+  // A weekday brings 80 kg, and Tuesday to Friday are waiting when this starts on a Saturday.
+  forecast =
+    forecast_with(complex, Season { ..rush_week, start: date(2027, 11, 20), days: 1 }, site, 0)
+  expect forecast.evenings.map(evening => evening.grams / 1000) == [600, 720, 800]
+}
+
 test "scarce bins go first where the overflow would be worst" {
   // Site A would be 180 kg over, and site B 20 kg.
   expect extras(street(), rush_week) == [2, 1]

@@ -4,6 +4,7 @@ import ./complex { Bins, Complex, Settings }
 import ./forecast { Forecast, grams_waiting }
 import ./grid { Spot }
 import ./siting { is_allowed, suits_a_site }
+import ./waste { is_true_week, waiting }
 
 // Whether new bins may be put at this spot. A pin that breaks a rule stays, but never grows.
 pub spec fn may_grow(complex: Complex, spot: Spot) -> Bool {
@@ -29,8 +30,8 @@ pub fn most_bins(complex: Complex, spot: Spot) -> Bins {
 
 // The backlog on the fullest evening of an ordinary week.
 pub fn worst_backlog(settings: Settings) -> Int {
-  claim every day in a_monday..a_monday + 7 { settings.calendar().backlog(day) <= result }
-  claim any day in a_monday..a_monday + 7 { settings.calendar().backlog(day) == result }
+  claim every day in a_monday..a_monday + 7 { waiting(settings, none, day) <= result }
+  claim any day in a_monday..a_monday + 7 { waiting(settings, none, day) == result }
 
   calendar = settings.calendar()
   var worst = calendar.backlog(a_monday)
@@ -56,5 +57,7 @@ spec fn meets_goal(settings: Settings, grams: Int, bins: Int) -> Bool {
 }
 
 pub fn ordinary_week(settings: Settings, daily_grams: Int, bins: Bins) -> Forecast {
+  claim is_true_week(result, settings, daily_grams, bins)
+
   Forecast(settings.calendar(), a_monday, a_monday + 7, daily_grams, bins * settings.bin_grams())
 }

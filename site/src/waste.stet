@@ -1,0 +1,85 @@
+// What the manager's figures mean for the bins. The claims about forecasts are stated in these
+// terms, which use nothing of the calendar's code, so that they don't share a slip with it.
+import ./calendar { Calendar, Day }
+import ./complex { Season, Settings }
+import ./forecast { Forecast }
+
+// Day 0, January 1, 1970, was a Thursday.
+pub spec fn days_after_monday(day: Int) -> Int { (day + 3).floor_mod(7) }
+
+pub spec fn truck_comes(settings: Settings, day: Int) -> Bool {
+  any pickup in settings.pickups { Int(pickup) == days_after_monday(day) }
+}
+
+// What's thrown away on this day, in percent of an ordinary weekday's waste.
+pub spec fn thrown_away(settings: Settings, season: Season?, day: Int) -> Int {
+  weekend = if days_after_monday(day) >= 5 { settings.weekend_extra } else { 0 }
+  kimchi = season else return 100 + weekend
+  start = kimchi.start.day_number()
+  100 + weekend + if start <= day < start + kimchi.days { kimchi.extra } else { 0 }
+}
+
+// What's in the bins on this day's evening: all that's been thrown away since the truck last came,
+// which was at most six mornings ago.
+pub spec fn waiting(settings: Settings, season: Season?, day: Int) -> Int {
+  waiting_within(settings, season, day, 6)
+}
+
+pub spec fn waiting_within(settings: Settings, season: Season?, day: Int, days_back: Int) -> Int {
+  decreases days_back
+
+  today = thrown_away(settings, season, day)
+  if days_back <= 0 or truck_comes(settings, day) { return today }
+  today + waiting_within(settings, season, day - 1, days_back - 1)
+}
+
+// The calendar gives the right backlog on every day.
+pub spec fn is_true_calendar(calendar: Calendar, settings: Settings, season: Season?) -> Bool {
+  every day: Day { calendar.backlog(day) == waiting(settings, season, day) }
+}
+
+// An ordinary week runs from a Monday to a Sunday. Day 4 was the first Monday.
+pub spec fn is_true_week(
+  forecast: Forecast,
+  settings: Settings,
+  daily_grams: Int,
+  bins: Int,
+) -> Bool {
+  forecast.evenings.size == 7 and is_true_forecast(forecast, settings, none, 4, daily_grams, bins)
+}
+
+// A season's forecast runs from its first day to the eve of the first pickup after its last.
+pub spec fn is_true_season(
+  forecast: Forecast,
+  settings: Settings,
+  season: Season,
+  daily_grams: Int,
+  bins: Int,
+) -> Bool {
+  start = season.start.day_number()
+  is_first_pickup_from(settings, start + season.days, start + forecast.evenings.size)
+    and is_true_forecast(forecast, settings, season, start, daily_grams, bins)
+}
+
+pub spec fn is_first_pickup_from(settings: Settings, from: Int, pickup: Int) -> Bool {
+  pickup >= from
+    and truck_comes(settings, pickup)
+    and every day in from..pickup { not truck_comes(settings, day) }
+}
+
+// The forecast is of this waste in this many bins, with an evening for each day from `from` on.
+// Its grams are rounded up.
+spec fn is_true_forecast(
+  forecast: Forecast,
+  settings: Settings,
+  season: Season?,
+  from: Int,
+  daily_grams: Int,
+  bins: Int,
+) -> Bool {
+  forecast.capacity == bins * settings.bin_kilograms * 1000
+    and every i, evening in forecast.evenings {
+      evening.day == from + i
+        and evening.grams == (daily_grams * waiting(settings, season, from + i)).ceil_div(100)
+    }
+}
