@@ -40,6 +40,8 @@ pub fn Forecast.overflows(self) -> List<Evening> {
 
 // The first of the fullest evenings.
 pub fn Forecast.peak(self) -> Evening {
+  claim @evenings.has(result) and every evening in @evenings { evening.grams <= result.grams }
+
   @evenings.min_by(evening => -evening.grams) else panic("a forecast has at least one day")
 }
 

@@ -3,6 +3,8 @@ import time
 import ./complex { Complex, Season, Settings }
 import ./drawings { Sketch, busy, drawn }
 import ./grid { Area, Spot }
+import ./outlook { Outlook }
+import ./plan { Site }
 import ./search { best_plan }
 import ./siting { allowed_spots }
 
@@ -122,6 +124,37 @@ fn bins_at(complex: Complex, spot: Spot, daily_grams: Int) -> Int {
   bins
 }
 
+// From the season's first day until the truck has taken the last of its waste.
+fn season_dates(settings: Settings, season: Season) -> List<time.Date> {
+  var pickup = later(season.start, season.days)
+  while not is_collected(settings, pickup) { pickup = later(pickup, 1) }
+  season.start.through(later(pickup, -1))
+}
+
+fn season_of(settings: Settings, season: Season, site: Site) -> List<Int> {
+  evenings(settings, season, site.daily_grams, season_dates(settings, season))
+}
+
+// Hands out one spare at a time, to the worst overflow, and in a tie to the earlier site.
+fn extras_at(complex: Complex, season: Season, sites: [Site], spares: Int) -> List<Int> {
+  bin = complex.settings.bin_kilograms * 1000
+  var extras = List.filled(sites.size, 0)
+  var over =
+    sites.map(site => (season_of(complex.settings, season, site).max() else 0) - site.bins * bin)
+  for _ in 0..spares {
+    takers = List
+      .filled_by(sites.size, i => i)
+      .filter(
+        i => over[i] > 0 and extras[i] < season.most_at_a_site and can_grow(complex, sites[i].spot)
+      )
+    worst = takers.min_by(i => (-over[i], i)) else break
+    extras[worst] += 1
+    over[worst] -= bin
+  }
+
+  extras
+}
+
 fn check_plan(complex: Complex) {
   plan = best_plan(complex)
   spots = plan.sites.map(site => site.spot)
@@ -159,6 +192,26 @@ fn check_plan(complex: Complex) {
   }
 }
 
+fn check_season(complex: Complex) {
+  season = complex.season else return
+  plan = best_plan(complex)
+  outlook = Outlook(complex, season, plan)
+  extras = extras_at(complex, season, plan.sites, season.spare_bins)
+  expect outlook.sites.map(site => site.extras) == extras
+  for i, site in plan.sites {
+    forecast = outlook.sites[i].forecast
+    expect forecast.capacity == (site.bins + extras[i]) * complex.settings.bin_kilograms * 1000
+    expect forecast.evenings.map(evening => time.Date.from_day_number(evening.day))
+      == season_dates(complex.settings, season)
+    expect forecast.evenings.map(evening => evening.grams)
+      == season_of(complex.settings, season, site)
+  }
+}
+
 test "a plan agrees with the model" (sketch: Sketch) { check_plan(drawn(sketch)) }
 
 test "a busy drawing's plan agrees with the model" (seed: u32) { check_plan(busy(seed)) }
+
+test "a season agrees with the model" (sketch: Sketch) { check_season(drawn(sketch)) }
+
+test "a busy drawing's season agrees with the model" (seed: u32) { check_season(busy(seed)) }

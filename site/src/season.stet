@@ -5,9 +5,8 @@ import ./calendar { Calendar, Day, Rush }
 import ./complex { Complex, Season, SeasonStart }
 import ./forecast { Forecast }
 import ./plan { Site }
-import ./siting { is_clear_of_windows, is_in_truck_reach }
-import ./sizing { has_room }
-import ./waste { is_first_pickup_from, is_true_calendar, is_true_season }
+import ./sizing { has_room, may_grow }
+import ./waste { is_first_pickup_from, is_true_calendar, is_true_season, spills_in_season }
 
 // The coming season is taken to start on the third Saturday of November.
 pub fn coming_season(today: time.Date) -> Season {
@@ -43,12 +42,24 @@ pub fn forecast_with(complex: Complex, season: Season, site: Site, extras: Int) 
   Forecast(calendar_for(complex, season), first_day(season), until, site.daily_grams, capacity)
 }
 
+spec fn overflows_with(complex: Complex, season: Season, site: Site, extras: Int) -> Bool {
+  spills_in_season(complex.settings, season, site.daily_grams, site.bins + extras)
+}
+
+spec fn is_at_limit(complex: Complex, season: Season, site: Site, extras: Int) -> Bool {
+  extras == season.most_at_a_site or not may_grow(complex, site.spot)
+}
+
 // How far a site would overflow at its worst, and how many extras it can use against that.
 data Need { grams: Int, bins: Size }
 
 fn need_of(complex: Complex, season: Season, site: Site) -> Need {
   claim result.bins <= season.most_at_a_site
-  claim result.bins == 0 or has_room(complex, site.spot)
+  claim result.bins == 0 or may_grow(complex, site.spot)
+  claim every extras in 0..result.bins { overflows_with(complex, season, site, extras) }
+  claim if overflows_with(complex, season, site, result.bins) {
+    is_at_limit(complex, season, site, result.bins)
+  }
 
   forecast = forecast_with(complex, season, site, 0)
   grams = max(forecast.peak().grams - forecast.capacity, 0)
@@ -63,15 +74,28 @@ pub fn extras_wanted(complex: Complex, season: Season, sites: [Site]) -> Int {
 
 // The number of extra bins for each of the sites.
 pub fn extras_for(complex: Complex, season: Season, sites: [Site]) -> List<Int> {
-  claim result.size == sites.size and result.sum() <= season.spare_bins
-  claim every extras in result { 0 <= extras <= season.most_at_a_site }
-  claim every i, site in sites {
-    result[i] == 0
-      or (is_clear_of_windows(complex, site.spot) and is_in_truck_reach(complex, site.spot))
-  }
+  claim are_well_placed(complex, season, sites, result)
 
   needs = sites.map(site => need_of(complex, season, site))
   share_out(needs, complex.settings.bin_grams(), season.spare_bins)
+}
+
+pub spec fn are_well_placed(
+  complex: Complex,
+  season: Season,
+  sites: [Site],
+  extras: [Int],
+) -> Bool {
+  extras.size == sites.size and extras.sum() <= season.spare_bins and every i, site in sites {
+    0 <= extras[i] <= season.most_at_a_site
+      // An extra only goes where new bins may, and where the site would overflow without it.
+      and (extras[i] == 0
+        or (may_grow(complex, site.spot) and overflows_with(complex, season, site, extras[i] - 1)))
+      // No spare is held back from a site that overflows and could take it.
+      and if overflows_with(complex, season, site, extras[i]) {
+        is_at_limit(complex, season, site, extras[i]) or extras.sum() == season.spare_bins
+      }
+  }
 }
 
 // Each spare bin in turn goes to the site that would still overflow the most.

@@ -33,6 +33,34 @@ pub spec fn waiting_within(settings: Settings, season: Season?, day: Int, days_b
   today + waiting_within(settings, season, day - 1, days_back - 1)
 }
 
+// More is waiting on this day's evening than this many bins hold.
+pub spec fn spills(
+  settings: Settings,
+  season: Season?,
+  daily_grams: Int,
+  bins: Int,
+  day: Int,
+) -> Bool {
+  daily_grams * waiting(settings, season, day) > bins * settings.bin_kilograms * 1000 * 100
+}
+
+// Whether any of the season's waste is in the bins on this day's evening.
+pub spec fn has_season_waste(settings: Settings, season: Season, day: Int) -> Bool {
+  start = season.start.day_number()
+  day >= start and every since in start + season.days..day + 1 { not truck_comes(settings, since) }
+}
+
+pub spec fn spills_in_season(
+  settings: Settings,
+  season: Season,
+  daily_grams: Int,
+  bins: Int,
+) -> Bool {
+  any day: Day {
+    has_season_waste(settings, season, day) and spills(settings, season, daily_grams, bins, day)
+  }
+}
+
 // The calendar gives the right backlog on every day.
 pub spec fn is_true_calendar(calendar: Calendar, settings: Settings, season: Season?) -> Bool {
   every day: Day { calendar.backlog(day) == waiting(settings, season, day) }
