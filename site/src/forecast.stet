@@ -4,7 +4,7 @@ import ./calendar { Calendar, Day }
 pub data Evening { key day: Day, grams: Int }
 
 // `capacity` is the grams that all of the site's bins hold together.
-pub data Forecast { capacity: Int, evenings: List<Evening> }
+pub data Forecast { capacity: Size, evenings: List<Evening> }
 
 // The grams that are waiting on an evening. They're rounded up, so no overflow is rounded away.
 pub fn grams_waiting(daily_grams: Int, backlog: Int) -> Int {
@@ -17,7 +17,7 @@ pub fn Forecast.new(
   from: Day,
   until: Day,
   daily_grams: Int,
-  capacity: Int,
+  capacity: Size,
 ) -> Forecast {
   require from <= until
   claim result.capacity == capacity and result.evenings.size == until - from
@@ -34,7 +34,13 @@ pub fn Forecast.new(
   Forecast { capacity, evenings }
 }
 
+pub spec fn Forecast.never_overflows(self) -> Bool {
+  every evening in @evenings { evening.grams <= @capacity }
+}
+
 pub fn Forecast.overflows(self) -> List<Evening> {
+  claim result.is_empty() == @never_overflows()
+
   @evenings.filter(evening => evening.grams > @capacity)
 }
 
@@ -59,7 +65,7 @@ pub proof fn no_overflow_is_hidden(
   from: Day,
   until: Day,
   daily_grams: Int,
-  capacity: Int,
+  capacity: Size,
   day: Day,
 ) {
   require from <= day < until

@@ -3,7 +3,7 @@ import ./calendar { Rush, Weekday, a_monday, weekday }
 
 const three_a_week = Calendar { pickups: [:monday, :wednesday, :friday], weekend_extra: 20 }
 
-fn week(calendar: Calendar, capacity: Int) -> Forecast {
+fn week(calendar: Calendar, capacity: Size) -> Forecast {
   Forecast(calendar, a_monday, a_monday + 7, 1000, capacity)
 }
 

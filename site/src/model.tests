@@ -1,12 +1,14 @@
-// Compares whole plans with a slow, plain model that shares none of their code.
+// Compares whole plans with a slow, plain model that shares none of their code but the letters.
 import time
 import ./complex { Complex, Season, Settings }
 import ./drawings { Sketch, busy, drawn }
 import ./grid { Area, Spot }
 import ./outlook { Outlook }
 import ./plan { Site }
+import ./report { Problem, problems }
 import ./search { best_plan }
 import ./siting { allowed_spots }
+import ./words { letter }
 
 // Tries every pair of spots, over and over, until no walk gets shorter.
 fn walks_from(complex: Complex, door: Spot) -> Map<Spot, Int> {
@@ -155,6 +157,39 @@ fn extras_at(complex: Complex, season: Season, sites: [Site], spares: Int) -> Li
   extras
 }
 
+// Lists the days that overflow as a warning does, or is none if there aren't any.
+fn days_over(days: [Text], grams: [Int], capacity: Int) -> Text? {
+  var over = List<Text>()
+  for i, day in days {
+    if grams[i] <= capacity { continue }
+    tenths = (grams[i] - capacity + 99) / 100
+    amount = "{(tenths / 10).with_commas()}.{tenths % 10} kg".replace(".0 ", " ")
+    over.push("{day} (by {amount})")
+  }
+
+  last = try over.pop()
+  if over.is_empty() { last } else { "{over.join(", ")} and {last}" }
+}
+
+const weekdays: List<Text> = [
+  "Monday", "Tuesday", "Wednesday", "Thursday", "Friday", "Saturday", "Sunday",
+]
+
+pub fn week_warnings(complex: Complex, sites: [Site]) -> List<Text> {
+  var warnings = List<Text>()
+  for i, site in sites {
+    capacity = site.bins * complex.settings.bin_kilograms * 1000
+    days = days_over(weekdays, week_of(complex.settings, site.daily_grams), capacity) else continue
+    warnings.push("Site {letter(i)} overflows every {days}.")
+  }
+
+  warnings
+}
+
+fn about_sites(shown: [Problem]) -> List<Text> {
+  shown.map(problem => problem.text).filter(text => text.starts_with("Site "))
+}
+
 fn check_plan(complex: Complex) {
   plan = best_plan(complex)
   spots = plan.sites.map(site => site.spot)
@@ -190,6 +225,8 @@ fn check_plan(complex: Complex) {
     // A proposed site is never left without anyone to use it.
     expect complex.pins.has(site.spot) or households.has(site.spot)
   }
+
+  expect about_sites(problems(complex, plan)) == week_warnings(complex, plan.sites)
 }
 
 fn check_season(complex: Complex) {

@@ -1,7 +1,8 @@
 // What the page says about a plan as a whole: its totals, and all that's wrong with it.
 import ./complex { Complex }
 import ./plan { Plan }
-import ./siting { objections }
+import ./siting { objections, suits_a_site }
+import ./warnings { is_all_well, leaves_out, reports_overflows, reports_stranded, warns_of }
 import ./words { letter, listed, overflow_days, weekday_name }
 
 // The walks are none if nobody has a site to walk to.
@@ -22,6 +23,20 @@ pub data Problem { severity: Severity, text: Text }
 
 // The worst kinds come first.
 pub fn problems(complex: Complex, plan: Plan) -> List<Problem> {
+  claim every position, site in plan.sites {
+    reports_overflows(result, position, site.week, weekday_name)
+  }
+
+  claim reports_stranded(result, complex, plan)
+  claim every position, site in plan.sites {
+    suits_a_site(complex, site.spot) or any problem in result {
+      problem.text.starts_with("Pinned site {letter(position)} is ")
+    }
+  }
+
+  // With no problems, the page says that all is well.
+  claim result.is_empty() == is_all_well(complex, plan)
+
   dangers = stranded(complex, plan) + overflows(plan)
   warnings = misplaced_pins(complex, plan) + long_walks(complex, plan) + excess_sites(complex, plan)
   dangers.map(text => Problem { severity: :danger, text })
@@ -29,9 +44,18 @@ pub fn problems(complex: Complex, plan: Plan) -> List<Problem> {
 }
 
 pub fn stranded(complex: Complex, plan: Plan) -> List<Text> {
+  claim result.is_empty() == every door, _ in complex.entrances { plan.trips.has(door) }
+  claim every door, entrance in complex.entrances {
+    plan.trips.has(door) or any text in result { leaves_out(text, entrance.name) }
+  }
+
   left_out = complex.entrances.filter((door, _) => not plan.trips.has(door)).values()
   if left_out.is_empty() { return [] }
   names = listed(left_out.map(entrance => entrance.name))
+  prove every door, entrance in complex.entrances {
+    plan.trips.has(door) or names.contains(entrance.name)
+  }
+
   households = left_out.sum(entrance => Int(entrance.households)).with_noun("household")
   [
     "This plan is incomplete. No footpath leads from {names} to a spot that's clear of windows and in the truck's reach, which leaves out {households}.",
@@ -39,8 +63,19 @@ pub fn stranded(complex: Complex, plan: Plan) -> List<Text> {
 }
 
 fn overflows(plan: Plan) -> List<Text> {
+  claim result.is_empty() == every site in plan.sites { site.week.never_overflows() }
+  claim every position, site in plan.sites {
+    site.week.never_overflows()
+      or any text in result { warns_of(text, position, site.week, weekday_name) }
+  }
+
   var found = List<Text>()
   for position, site in plan.sites {
+    invariant every done in 0..position {
+      plan.sites[done].week.never_overflows()
+        or any text in found { warns_of(text, done, plan.sites[done].week, weekday_name) }
+    }
+
     if site.week.overflows().is_empty() { continue }
     found.push("Site {letter(position)} overflows every {overflow_days(site.week, weekday_name)}.")
   }
@@ -49,6 +84,12 @@ fn overflows(plan: Plan) -> List<Text> {
 }
 
 fn misplaced_pins(complex: Complex, plan: Plan) -> List<Text> {
+  claim result.is_empty() == every site in plan.sites { suits_a_site(complex, site.spot) }
+  claim every position, site in plan.sites {
+    suits_a_site(complex, site.spot)
+      or any text in result { text.starts_with("Pinned site {letter(position)} is ") }
+  }
+
   var found = List<Text>()
   for position, site in plan.sites {
     reasons = objections(complex, site.spot).map(objection => "{objection.text}")

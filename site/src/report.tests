@@ -23,6 +23,18 @@ test "each day of an overflow is named" {
   ]
 }
 
+test "each site that overflows has its own warning, with one that doesn't between them" {
+  var complex = street()
+  (complex.settings.most_sites, complex.settings.bin_kilograms) = (3, 50)
+  complex.pins[Spot(10, 10)] = Pin { bins: 1, has_room: false }
+  complex.pins[Spot(16, 10)] = Pin { bins: 2, has_room: false }
+  complex.pins[Spot(40, 10)] = Pin { bins: 1, has_room: false }
+  expect said_of(complex) == [
+    "Site A overflows every Tuesday (by 50 kg), Thursday (by 50 kg), Saturday (by 50 kg) and Sunday (by 100 kg).",
+    "Site C overflows every Sunday (by 10 kg).",
+  ]
+}
+
 test "an entrance without a footpath makes the plan incomplete" {
   var complex = street()
   complex.entrances[Spot(5, 5)] = Entrance { name: "Annex", households: 7 }

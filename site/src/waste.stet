@@ -33,6 +33,18 @@ pub spec fn waiting_within(settings: Settings, season: Season?, day: Int, days_b
   today + waiting_within(settings, season, day - 1, days_back - 1)
 }
 
+// Outside the season, all Mondays are alike, and so on.
+pub proof fn same_weekday_is_alike(settings: Settings, day: Int, other: Int, days_back: Int) {
+  require days_after_monday(day) == days_after_monday(other)
+  decreases days_back
+  claim waiting_within(settings, none, day, days_back)
+    == waiting_within(settings, none, other, days_back)
+
+  if days_back > 0 {
+    same_weekday_is_alike(settings, day - 1, other - 1, days_back - 1)
+  }
+}
+
 // More is waiting on this day's evening than this many bins hold.
 pub spec fn spills(
   settings: Settings,

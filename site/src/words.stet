@@ -17,6 +17,8 @@ pub fn kilograms(grams: Int) -> Text {
 }
 
 pub fn listed(items: [Text]) -> Text {
+  claim every item in items { result.contains(item) }
+
   match items {
     [] => ""
     [only] => only
@@ -37,9 +39,25 @@ pub fn day_of_month(day: Int) -> Text { "{time.Date.from_day_number(day).day}" }
 
 // Names every day that overflows, and by how much.
 pub fn overflow_days(forecast: Forecast, day_name: fn(Int) -> Text) -> Text {
+  claim names_each_overflow(result, forecast, day_name)
+
   listed(forecast.overflows().map(evening => {
     "{day_name(evening.day)} (by {kilograms(evening.grams - forecast.capacity)})"
   }))
+}
+
+pub spec fn names_each_overflow(text: [u8], forecast: Forecast, day_name: fn(Int) -> Text) -> Bool {
+  every evening in forecast.evenings {
+    if evening.grams > forecast.capacity {
+      text.contains("{day_name(evening.day)} (by {kilograms(evening.grams - forecast.capacity)})")
+    }
+  }
+}
+
+pub proof fn names_the_day(text: [u8], forecast: Forecast, day_name: fn(Int) -> Text, at: Int) {
+  require 0 <= at < forecast.evenings.size and forecast.evenings[at].grams > forecast.capacity
+  require names_each_overflow(text, forecast, day_name)
+  claim text.contains(day_name(forecast.evenings[at].day))
 }
 
 expect [0, 1, 93_500, 1_200_000].map(kilograms) == ["0 kg", "0.1 kg", "93.5 kg", "1,200 kg"]

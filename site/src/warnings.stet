@@ -1,0 +1,88 @@
+// What the page's warnings have to say. The claims in report and outlook are stated in these terms.
+import ./calendar { Day }
+import ./complex { Complex }
+import ./forecast { Forecast }
+import ./plan { Plan }
+import ./report { Problem, problems }
+import ./siting { suits_a_site }
+import ./waste { days_after_monday, same_weekday_is_alike, spills }
+import ./words { letter, names_each_overflow, names_the_day, weekday_name }
+
+pub spec fn is_all_well(complex: Complex, plan: Plan) -> Bool {
+  (every door, _ in complex.entrances { plan.trips.has(door) })
+    and (every _, trip in plan.trips { trip.meters <= complex.settings.walk_goal })
+    and (every site in plan.sites {
+      site.week.never_overflows() and suits_a_site(complex, site.spot)
+    })
+    and plan.sites.size <= complex.settings.most_sites
+}
+
+// Each entrance that has no site is named in a danger.
+pub spec fn reports_stranded(shown: [Problem], complex: Complex, plan: Plan) -> Bool {
+  every door, entrance in complex.entrances {
+    plan.trips.has(door) or any problem in shown {
+      problem.severity == :danger and leaves_out(problem.text, entrance.name)
+    }
+  }
+}
+
+pub spec fn leaves_out(text: [u8], name: [u8]) -> Bool {
+  text.starts_with("This plan is incomplete.") and text.contains(name)
+}
+
+pub spec fn reports_overflows(
+  shown: [Problem],
+  position: Int,
+  forecast: Forecast,
+  day_name: fn(Int) -> Text,
+) -> Bool {
+  forecast.never_overflows() or any problem in shown {
+    problem.severity == :danger and warns_of(problem.text, position, forecast, day_name)
+  }
+}
+
+spec fn is_about(text: [u8], position: Int) -> Bool {
+  text.starts_with("Site {letter(position)} overflows ")
+}
+
+// The text says that the site at this position overflows, and gives each day and amount.
+pub spec fn warns_of(
+  text: [u8],
+  position: Int,
+  forecast: Forecast,
+  day_name: fn(Int) -> Text,
+) -> Bool {
+  is_about(text, position) and names_each_overflow(text, forecast, day_name)
+}
+
+// From the manager's figures to the words: if a site would overflow on any day outside the season,
+// a warning names that site and that day of the week.
+pub proof fn every_overflow_is_reported(complex: Complex, plan: Plan, position: Int, day: Day) {
+  require plan.keeps_rules(complex) and 0 <= position < plan.sites.size
+
+  spec site = plan.sites[position]
+
+  require spills(complex.settings, none, site.daily_grams, site.bins, day)
+
+  claim if problems(complex, plan) returns shown { names_day(shown, position, weekday_name(day)) }
+
+  spec evening = site.week.evenings[days_after_monday(day)]
+  same_weekday_is_alike(complex.settings, day, evening.day, 6)
+  prove evening.grams > site.week.capacity and weekday_name(evening.day) == weekday_name(day)
+  if problems(complex, plan) returns shown {
+    prove reports_overflows(shown, position, site.week, weekday_name)
+    prove every problem in shown {
+      if names_each_overflow(problem.text, site.week, weekday_name) {
+        problem.text.contains(weekday_name(evening.day))
+      }
+    } by {
+      names_the_day(problem.text, site.week, weekday_name, days_after_monday(day))
+    }
+  }
+}
+
+spec fn names_day(shown: [Problem], position: Int, day: [u8]) -> Bool {
+  any problem in shown {
+    is_about(problem.text, position) and problem.text.contains(day)
+  }
+}
