@@ -186,6 +186,29 @@ pub fn week_warnings(complex: Complex, sites: [Site]) -> List<Text> {
   warnings
 }
 
+pub fn season_warnings(complex: Complex, season: Season, sites: [Site]) -> List<Text> {
+  extras = extras_at(complex, season, sites, season.spare_bins)
+  missing = extras_at(complex, season, sites, 9999).sum() - season.spare_bins
+  dates = season_dates(complex.settings, season).map(date => {
+    "{weekdays[date.weekday() - 1][..3]} {time.month_names[date.month - 1][..3]} {date.day}"
+  })
+
+  var warnings = List<Text>()
+  for i, site in sites {
+    capacity = (site.bins + extras[i]) * complex.settings.bin_kilograms * 1000
+    days = days_over(dates, season_of(complex.settings, season, site), capacity) else continue
+    why = match (can_grow(complex, site.spot), extras[i] < season.most_at_a_site) {
+      (false, _) => "It's pinned where it can't have extras."
+      (true, false) => "It has as many extras as one site may."
+      (true, true) => "You're {missing.with_noun("spare bin")} short in all."
+    }
+
+    warnings.push("Site {letter(i)} overflows on {days}. {why}")
+  }
+
+  warnings
+}
+
 fn about_sites(shown: [Problem]) -> List<Text> {
   shown.map(problem => problem.text).filter(text => text.starts_with("Site "))
 }
@@ -235,6 +258,7 @@ fn check_season(complex: Complex) {
   outlook = Outlook(complex, season, plan)
   extras = extras_at(complex, season, plan.sites, season.spare_bins)
   expect outlook.sites.map(site => site.extras) == extras
+  expect about_sites(outlook.problems) == season_warnings(complex, season, plan.sites)
   for i, site in plan.sites {
     forecast = outlook.sites[i].forecast
     expect forecast.capacity == (site.bins + extras[i]) * complex.settings.bin_kilograms * 1000

@@ -1,10 +1,12 @@
 // What the page says about the season: each site's extras, and what still overflows.
 import ./complex { Complex, Season }
 import ./forecast { Forecast }
-import ./plan { Plan }
+import ./plan { Plan, Site }
 import ./report { Problem, stranded }
-import ./season { extras_for, extras_wanted, forecast_with }
+import ./season { are_well_placed, extras_for, extras_wanted, forecast_with }
 import ./sizing { has_room }
+import ./warnings { reports_overflows, reports_stranded }
+import ./waste { is_true_season }
 import ./words { date_name, letter, overflow_days }
 
 pub data SiteOutlook { extras: Int, forecast: Forecast }
@@ -13,10 +15,32 @@ pub data SiteOutlook { extras: Int, forecast: Forecast }
 pub data Outlook { sites: List<SiteOutlook>, problems: List<Problem> }
 
 pub fn Outlook.new(complex: Complex, season: Season, plan: Plan) -> Outlook {
+  claim are_well_placed(complex, season, plan.sites, result.sites.map(site => site.extras))
+
+  // Each site's forecast counts its own waste, bins and extras, and each overflow has its date.
+  claim result.sites.size == plan.sites.size and every position, site in result.sites {
+    site.is_of(complex, season, plan.sites[position])
+      and reports_overflows(result.problems, position, site.forecast, date_name)
+  }
+
+  claim reports_stranded(result.problems, complex, plan)
+
+  // With no problems, the page says that nothing overflows.
+  claim result.problems.is_empty() == is_clear(complex, plan, result.sites)
+
   extras = extras_for(complex, season, plan.sites)
   var sites = List<SiteOutlook>()
   var problems = stranded(complex, plan).map(text => Problem { severity: :danger, text })
   for position, site in plan.sites {
+    invariant sites.size == position and every done, seen in sites {
+      seen.extras == extras[done]
+        and seen.is_of(complex, season, plan.sites[done])
+        and reports_overflows(problems, done, seen.forecast, date_name)
+    }
+
+    invariant reports_stranded(problems, complex, plan)
+    invariant problems.is_empty() == is_clear(complex, plan, sites)
+
     forecast = forecast_with(complex, season, site, extras[position])
     if not forecast.overflows().is_empty() {
       why = if not has_room(complex, site.spot) {
@@ -35,7 +59,17 @@ pub fn Outlook.new(complex: Complex, season: Season, plan: Plan) -> Outlook {
     sites.push(SiteOutlook { extras: extras[position], forecast })
   }
 
+  prove sites.map(site => site.extras) == extras
   Outlook { sites, problems }
+}
+
+spec fn SiteOutlook.is_of(self, complex: Complex, season: Season, site: Site) -> Bool {
+  is_true_season(@forecast, complex.settings, season, site.daily_grams, site.bins + @extras)
+}
+
+spec fn is_clear(complex: Complex, plan: Plan, sites: [SiteOutlook]) -> Bool {
+  (every door, _ in complex.entrances { plan.trips.has(door) })
+    and every site in sites { site.forecast.never_overflows() }
 }
 
 pub fn Outlook.extras(self) -> Int { @sites.sum(site => site.extras) }

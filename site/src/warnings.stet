@@ -1,12 +1,13 @@
 // What the page's warnings have to say. The claims in report and outlook are stated in these terms.
 import ./calendar { Day }
-import ./complex { Complex }
+import ./complex { Complex, Season }
 import ./forecast { Forecast }
+import ./outlook { Outlook }
 import ./plan { Plan }
 import ./report { Problem, problems }
 import ./siting { suits_a_site }
-import ./waste { days_after_monday, same_weekday_is_alike, spills }
-import ./words { letter, names_each_overflow, names_the_day, weekday_name }
+import ./waste { days_after_monday, has_season_waste, same_weekday_is_alike, spills }
+import ./words { date_name, letter, names_each_overflow, names_the_day, weekday_name }
 
 pub spec fn is_all_well(complex: Complex, plan: Plan) -> Bool {
   (every door, _ in complex.entrances { plan.trips.has(door) })
@@ -77,6 +78,48 @@ pub proof fn every_overflow_is_reported(complex: Complex, plan: Plan, position: 
       }
     } by {
       names_the_day(problem.text, site.week, weekday_name, days_after_monday(day))
+    }
+  }
+}
+
+// Likewise, if a site and its extras would overflow on any day that has some of the season's waste,
+// a warning names that site and that date.
+pub proof fn every_season_overflow_is_reported(
+  complex: Complex,
+  season: Season,
+  plan: Plan,
+  position: Int,
+  day: Day,
+) {
+  require 0 <= position < plan.sites.size and has_season_waste(complex.settings, season, day)
+
+  spec site = plan.sites[position]
+  claim if Outlook(complex, season, plan) returns outlook {
+    bins = site.bins + outlook.sites[position].extras
+    if spills(complex.settings, season, site.daily_grams, bins, day) {
+      names_day(outlook.problems, position, date_name(day))
+    }
+  }
+
+  if Outlook(complex, season, plan) returns outlook {
+    spec forecast = outlook.sites[position].forecast
+    spec at = day - season.start.day_number()
+    prove 0 <= at < forecast.evenings.size and forecast.evenings[at].day == day
+    if spills(
+      complex.settings,
+      season,
+      site.daily_grams,
+      site.bins + outlook.sites[position].extras,
+      day,
+    ) {
+      prove forecast.evenings[at].grams > forecast.capacity
+      prove every problem in outlook.problems {
+        if names_each_overflow(problem.text, forecast, date_name) {
+          problem.text.contains(date_name(day))
+        }
+      } by {
+        names_the_day(problem.text, forecast, date_name, at)
+      }
     }
   }
 }
