@@ -27,8 +27,15 @@ type Demand { households: Int, peak_waste: Int }
 
 // A site is known by its position among the spots that the scorer was made with.
 pub type Scorer { candidates: List<Candidate>, demands: List<Demand>, walk_goal: Int }
+  claim every candidate in @candidates { candidate.meters.size == @demands.size }
 
 pub fn Scorer.new(complex: Complex, survey: Survey, spots: [Spot]) -> Scorer {
+  claim result.candidates.size == spots.size and every site, spot in spots {
+    result.candidates[site].rank == spot.rank()
+      and result.candidates[site].meters
+        == complex.entrances.map((door, _) => survey.meters(door, spot) else out_of_reach)
+  }
+
   backlog = worst_backlog(complex.settings)
 
   // An empty entrance counts as one household, so that its walk isn't ignored.
@@ -61,10 +68,20 @@ fn Choice.loses_to(self, meters: Int, rank: Int) -> Bool {
 pub type Partial { layout: List<Int>, choices: List<Choice> }
 
 pub fn Scorer.partial(self, layout: [Int]) -> Partial {
+  claim result.layout == layout and result.choices.size == @demands.size
+  claim every i, choice in result.choices { @is_nearest(layout, i, choice) }
+
   var choices = List.filled(@demands.size, Choice {})
   for position, site in layout {
+    invariant choices.size == @demands.size
+      and every i, choice in choices { @is_nearest(layout[..position], i, choice) }
+
     candidate = @candidates[site]
     for i, meters in candidate.meters {
+      invariant choices.size == @demands.size and every other, choice in choices {
+        @is_nearest(layout[..if other < i { position + 1 } else { position }], other, choice)
+      }
+
       if choices[i].loses_to(meters, candidate.rank) {
         choices[i] = Choice { position, meters, rank: candidate.rank }
       }
@@ -72,6 +89,20 @@ pub fn Scorer.partial(self, layout: [Int]) -> Partial {
   }
 
   Partial { layout, choices }
+}
+
+// The plan's rule: no site is nearer to this entrance, and none that's as near is earlier in
+// reading order.
+spec fn Scorer.is_nearest(self, layout: [Int], entrance: Int, choice: Choice) -> Bool {
+  (choice == Choice {}
+      or (0 <= choice.position < layout.size
+        and @walk_to(layout[choice.position], entrance) == (choice.meters, choice.rank)))
+    and every site in layout { (choice.meters, choice.rank) <= @walk_to(site, entrance) }
+}
+
+spec fn Scorer.walk_to(self, site: Int, entrance: Int) -> (Int, Int) {
+  candidate = @candidates.get(site) else return (out_of_reach, 0)
+  (candidate.meters.get(entrance) else out_of_reach, candidate.rank)
 }
 
 // The cost of a partial layout once this site is added to it.
