@@ -108,7 +108,7 @@ fn evenings(
   seen
 }
 
-fn week_of(settings: Settings, daily_grams: Int) -> List<Int> {
+pub fn week_of(settings: Settings, daily_grams: Int) -> List<Int> {
   monday = time.Date { year: 2027, month: 1, day: 4 }
   evenings(settings, none, daily_grams, monday.through(later(monday, 6)))
 }
@@ -133,12 +133,12 @@ fn season_dates(settings: Settings, season: Season) -> List<time.Date> {
   season.start.through(later(pickup, -1))
 }
 
-fn season_of(settings: Settings, season: Season, site: Site) -> List<Int> {
+pub fn season_of(settings: Settings, season: Season, site: Site) -> List<Int> {
   evenings(settings, season, site.daily_grams, season_dates(settings, season))
 }
 
 // Hands out one spare at a time, to the worst overflow, and in a tie to the earlier site.
-fn extras_at(complex: Complex, season: Season, sites: [Site], spares: Int) -> List<Int> {
+pub fn extras_at(complex: Complex, season: Season, sites: [Site], spares: Int) -> List<Int> {
   bin = complex.settings.bin_kilograms * 1000
   var extras = List.filled(sites.size, 0)
   var over =

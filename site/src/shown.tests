@@ -1,0 +1,106 @@
+// No claim covers a view, so these read the plan back from the page, and compare it with the model.
+import test_tabs { BrowserTab, css }
+import ./complex { Complex }
+import ./drawings { busy }
+import ./model { extras_at, season_of, season_warnings, week_of, week_warnings }
+import ./search { best_plan }
+import ./steps { notes, open_with, site_position }
+import ./words { letter }
+
+with test_tabs
+
+// The first drawings in which some sites overflow and some don't, even with the season's extras.
+fn troubled(count: Int) -> List<Complex> {
+  var found = List<Complex>(), seed: u32 = 0
+  while found.size < count {
+    complex = busy(seed)
+    seed += 1
+    season = complex.season else continue
+    sites = best_plan(complex).sites
+    if 2 <= week_warnings(complex, sites).size < sites.size
+        and 2 <= season_warnings(complex, season, sites).size < sites.size
+        and extras_at(complex, season, sites, season.spare_bins).sum() > 0 {
+      found.push(complex)
+    }
+  }
+
+  found
+}
+
+fn overflow_notes(tab: BrowserTab) -> List<Text> {
+  notes(tab).filter(note => note.starts_with("Site "))
+}
+
+// Checks a site's chart, and whether the map marks it.
+fn check_fill(tab: BrowserTab, position: Int, evenings: [Int], capacity: Int) {
+  card = ".site-card:nth-child({position + 1})"
+  percents = evenings.map(grams => (grams * 100 + capacity - 1) / capacity)
+  expect tab.count(css("{card} .chart li")) == evenings.size
+  for i, percent in percents {
+    bar = "{card} .chart li:nth-child({i + 1})"
+    expect (tab.attribute(css(bar), "aria-label") else "").ends_with(", {percent}% full")
+    expect (tab.count(css("{bar}.over")) == 1) == (evenings[i] > capacity)
+  }
+
+  is_marked = tab.texts(css("#map .overflowing .letter")).has(letter(position))
+  expect is_marked == evenings.any(grams => grams > capacity)
+}
+
+test "the Plan tab and the map show every site where it is, and every overflow" {
+  set_time_limit(120s)
+  complex = troubled(3)[each(0..3)]
+  sites = best_plan(complex).sites
+  tab = open_with(complex)
+  warnings = week_warnings(complex, sites)
+  expect overflow_notes(tab) == warnings
+  expect tab.texts(css(".site-card .overflow")) == warnings.map(warning => {
+    "Overflows {warning["Site A overflows every ".size..warning.size - 1]}"
+  })
+
+  for i, site in sites {
+    expect site_position(tab, letter(i)) == "translate({site.spot.x * 10} {site.spot.y * 10})"
+    capacity = site.bins * complex.settings.bin_kilograms * 1000
+    check_fill(tab, i, week_of(complex.settings, site.daily_grams), capacity)
+  }
+}
+
+test "the season's tab and the map show every extra, and every overflow" {
+  set_time_limit(120s)
+  complex = troubled(3)[each(0..3)]
+  season = complex.season else panic("it has one")
+  sites = best_plan(complex).sites
+  extras = extras_at(complex, season, sites, season.spare_bins)
+  tab = open_with(complex)
+  tab.click(css("[role=tab]:nth-child(2)"))
+  expect overflow_notes(tab) == season_warnings(complex, season, sites)
+  expect tab.texts(css("#map .extras")) == extras.filter(n => n > 0).map(n => "+{n}")
+  for i, site in sites {
+    capacity = (site.bins + extras[i]) * complex.settings.bin_kilograms * 1000
+    check_fill(tab, i, season_of(complex.settings, season, site), capacity)
+  }
+}
+
+test "the Entrances tab gives each entrance the plan's site and walk" {
+  set_time_limit(120s)
+  complex = troubled(3)[each(0..3)]
+  plan = best_plan(complex)
+  tab = open_with(complex)
+  tab.click("Entrances")
+  for door, entrance in complex.entrances {
+    row = tab.texts(css("tbody tr", showing: entrance.name))[0]
+    ending = if plan.trips.get(door) is some(trip) {
+      "{letter(plan.sites.count(site => site.spot.rank() < trip.site.rank()))} {trip.meters} m"
+    } else {
+      "None"
+    }
+
+    expect row == "{entrance.name} {ending}"
+  }
+}
+
+test "every warning can still be seen on a phone, and on paper" {
+  complex = troubled(1)[0]
+  tab = open_with(complex)
+  if each(true, false) { tab.resize(360, 740) } else { tab.set_printing(true) }
+  expect week_warnings(complex, best_plan(complex).sites).all(warning => tab.is_visible(warning))
+}
