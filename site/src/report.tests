@@ -14,6 +14,24 @@ test "the average walk is weighted by households" {
   expect said_of(street()).is_empty()
 }
 
+test "the average walk is rounded to the nearest meter" {
+  // With 31 households at Middle it's 15.2 m, and with 33 it's 15.6 m.
+  (households, meters) = each((31, 15), (33, 16))
+  var complex = street()
+  complex.entrances[Spot(16, 9)].households = households
+  expect totals(complex, best_plan(complex)).average_walk == meters
+}
+
+test "a walk that's exactly the goal isn't reported, and a misplaced pin after a good one is" {
+  var complex = street()
+  (complex.settings.most_sites, complex.settings.walk_goal) = (2, 35)
+  complex.pins[Spot(10, 10)] = Pin { bins: 3 }
+  complex.pins[Spot(40, 10)] = Pin { bins: 1 }
+  complex.windows.add(Spot(41, 9))
+  expect said_of(complex)
+    == ["Pinned site B is too close to a window. It stays, but gets no more bins."]
+}
+
 test "each day of an overflow is named" {
   var complex = street()
   (complex.settings.most_sites, complex.settings.most_bins, complex.settings.walk_goal) =

@@ -1,4 +1,4 @@
-import ./complex { Pin }
+import ./complex { Entrance, Pin }
 import ./helpers { street }
 
 fn columns_chosen(complex: Complex) -> List<Int> {
@@ -23,6 +23,18 @@ test "it adds a site rather than let one overflow, but keeps to the limit on sit
   expect columns_chosen(complex) == [10, 16]
   complex.settings.most_sites = 1
   expect columns_chosen(complex) == [10]
+}
+
+test "it drops a site that later ones have made needless" {
+  var complex = Complex { ..street(), entrances: Map() }
+  for x in [36, 26, 14, 22] {
+    complex.entrances[Spot(x, 9)] = Entrance { name: "{x}", households: 10 }
+  }
+
+  // Adding one site at a time takes three to meet this goal, but one for each pair will do.
+  complex.settings.walk_goal = 30
+  [west, east] = columns_chosen(complex) else panic("there should be two sites")
+  expect 17 <= west <= 19 and east == 31
 }
 
 test "it plans around a pin" {

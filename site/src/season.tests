@@ -50,6 +50,14 @@ test "scarce bins go first where the overflow would be worst" {
   expect extras(street(), Season { ..rush_week, spare_bins: 2, most_at_a_site: 1 }) == [1, 1]
 }
 
+test "the last spare goes to the earlier of two sites that need it equally" {
+  var complex = street()
+  complex.entrances.retain((_, entrance) => entrance.name != "Middle")
+  complex.entrances[Spot(10, 9)].households = 20
+  expect extras(complex, rush_week) == [1, 1]
+  expect extras(complex, Season { ..rush_week, spare_bins: 1 }) == [1, 0]
+}
+
 test "no extra goes to a pin that has no room, or that's by a window" {
   var complex = street()
   complex.pins[Spot(10, 10)] = Pin { bins: 3, has_room: false }
