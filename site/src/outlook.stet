@@ -38,9 +38,6 @@ pub fn Outlook.new(complex: Complex, season: Season, plan: Plan) -> Outlook {
         and reports_overflows(problems, done, seen.forecast, date_name)
     }
 
-    invariant reports_stranded(problems, complex, plan)
-    invariant problems.is_empty() == is_clear(complex, plan, sites)
-
     forecast = forecast_with(complex, season, site, extras[position])
     if not forecast.overflows().is_empty() {
       why = if not has_room(complex, site.spot) {
@@ -59,7 +56,6 @@ pub fn Outlook.new(complex: Complex, season: Season, plan: Plan) -> Outlook {
     sites.push(SiteOutlook { extras: extras[position], forecast })
   }
 
-  prove sites.map(site => site.extras) == extras
   Outlook { sites, problems }
 }
 

@@ -142,7 +142,13 @@ fn spots_for(complex: Complex, survey: Survey, proposed: [Spot]) -> List<Spot> {
     if survey.nearest(door, allowed) is some(trip) { spots.push(trip.site) }
   }
 
-  in_reading_order(spots)
+  // Putting them in order loses none, so it strands nobody.
+  ordered = in_reading_order(spots)
+  prove every door: Spot {
+    can_reach(survey, door, ordered) == can_reach(survey, door, spots)
+  }
+
+  ordered
 }
 
 fn can_reach(survey: Survey, door: Spot, spots: [Spot]) -> Bool {

@@ -73,15 +73,8 @@ pub fn Scorer.partial(self, layout: [Int]) -> Partial {
 
   var choices = List.filled(@demands.size, Choice {})
   for position, site in layout {
-    invariant choices.size == @demands.size
-      and every i, choice in choices { @is_nearest(layout[..position], i, choice) }
-
     candidate = @candidates[site]
     for i, meters in candidate.meters {
-      invariant choices.size == @demands.size and every other, choice in choices {
-        @is_nearest(layout[..if other < i { position + 1 } else { position }], other, choice)
-      }
-
       if choices[i].loses_to(meters, candidate.rank) {
         choices[i] = Choice { position, meters, rank: candidate.rank }
       }

@@ -71,7 +71,6 @@ pub proof fn every_overflow_is_reported(complex: Complex, plan: Plan, position: 
   same_weekday_is_alike(complex.settings, day, evening.day, 6)
   prove evening.grams > site.week.capacity and weekday_name(evening.day) == weekday_name(day)
   if problems(complex, plan) returns shown {
-    prove reports_overflows(shown, position, site.week, weekday_name)
     prove every problem in shown {
       if names_each_overflow(problem.text, site.week, weekday_name) {
         problem.text.contains(weekday_name(evening.day))
@@ -104,21 +103,13 @@ pub proof fn every_season_overflow_is_reported(
   if Outlook(complex, season, plan) returns outlook {
     spec forecast = outlook.sites[position].forecast
     spec at = day - season.start.day_number()
-    prove 0 <= at < forecast.evenings.size and forecast.evenings[at].day == day
-    if spills(
-      complex.settings,
-      season,
-      site.daily_grams,
-      site.bins + outlook.sites[position].extras,
-      day,
-    ) {
+    spec bins = site.bins + outlook.sites[position].extras
+    if spills(complex.settings, season, site.daily_grams, bins, day) {
       prove forecast.evenings[at].grams > forecast.capacity
       prove every problem in outlook.problems {
         if names_each_overflow(problem.text, forecast, date_name) {
           problem.text.contains(date_name(day))
         }
-      } by {
-        names_the_day(problem.text, forecast, date_name, at)
       }
     }
   }

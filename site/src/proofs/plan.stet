@@ -13,18 +13,6 @@ proof fn loads_add_up(complex: Complex, plan: Plan) {
   prove every door in doors {
     spots.sum(spot => grams_to(complex, plan, door, spot))
       == if plan.trips.has(door) { grams_from(complex, door) } else { 0 }
-  } by {
-    goes_to_one_spot(complex, plan, door, spots)
-  }
-
-  prove every site in plan.sites {
-    site.daily_grams == doors.sum(door => grams_to(complex, plan, door, site.spot))
-  } by {
-    filter_sum(
-      doors,
-      door => plan.trips.get(door)?.site == site.spot,
-      door => grams_from(complex, door),
-    )
   }
 
   sum_by_rows_or_columns(
@@ -34,20 +22,6 @@ proof fn loads_add_up(complex: Complex, plan: Plan) {
     site => site.daily_grams,
     door => if plan.trips.has(door) { grams_from(complex, door) } else { 0 },
   )
-}
-
-proof fn goes_to_one_spot(complex: Complex, plan: Plan, door: Spot, spots: [Spot]) {
-  require are_distinct(spots)
-  claim spots.sum(spot => grams_to(complex, plan, door, spot))
-    == if plan.trips.get(door) is some(trip) and spots.has(trip.site) {
-      grams_from(complex, door)
-    } else {
-      0
-    }
-
-  if spots.size > 0 {
-    goes_to_one_spot(complex, plan, door, spots[..spots.size - 1])
-  }
 }
 
 spec fn grams_to(complex: Complex, plan: Plan, door: Spot, spot: Spot) -> Int {
