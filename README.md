@@ -30,29 +30,37 @@ The brief leaves some things open, and this is how they're settled.
 - **A pin that breaks a rule** stays, since its bins exist and people will use them. It's reported, and gets no new or temporary bins.
 - **In a tie,** an entrance goes to the site with the earlier letter.
 - **The map** is about 300 by 200 m, with spots 5 m apart, and a diagonal step counts as 7 m. People walk on footpaths and through entrances, and not on truck roads. A footpath that's drawn through a building is a passage.
-- **Windows and the truck** are measured in a straight line, and exactly the set distance is allowed. The truck doesn't reach through a building, and is assumed to be able to get to any truck road.
+- **Windows and the truck** are measured in a straight line, and exactly the set distance is allowed. The truck doesn't reach through a building, or along a wall that two buildings share. It may graze an outer wall or a corner, even where two corners meet, and is assumed to be able to get to any truck road.
 - **A site stands on a footpath,** and not in a building, a doorway, a truck road or a no-bin area.
 - **The truck comes in the morning** and takes everything, even what has overflowed. It never misses a pickup day. The weekend's and the season's extra percentages are added together.
 - **A layout is judged** by its overflow, then by walks over the goal, then by its number of sites, and then by the total walk. A retry puts being different ahead of the total walk.
-- **Temporary bins** stand at the planned sites, only where those would overflow, and stay until the first pickup after the season.
+- **Temporary bins** stand at the planned sites, only where those would overflow, and stay until the first pickup after the season. Each spare in turn goes to the site that would overflow the most, and in a tie to the earlier letter.
 
 ## What's proved
 
-These hold for every drawing, whatever the search proposes, for any call that returns.
+These hold for every drawing, whatever the search proposes. They're claimed of `best_plan`, `problems` and `Outlook.new`, which are the functions that the page calls.
 
-- **Nearest site** (plan, survey, walks). An entrance's route runs along the footpaths to a site of the plan, and is as long as it says. No walk to any site is shorter. An entrance has no site only if no walk leads to a site or to a spot where one is allowed.
-- **Counted once** (plan). No site is listed twice, and a site's households and waste are the sums over just the entrances that go to it.
-- **Windows and the truck** (plan, siting). Every site that isn't pinned is at least the clearance from every window, and within the reach of a truck road. Every pin stays with its wired bins, and gets more only where a site could be proposed.
-- **Bin counts** (sizing). A site has the fewest bins that keep an ordinary week within the fill goal, between its wired bins and its limit.
-- **Overflow** (forecast, calendar). A forecast lists exactly those of its days on which more waste is waiting than the bins hold. Waste builds up until a pickup, every ordinary week is the same, and the season changes no day before its start or after the next pickup.
-- **Temporary bins** (season). They never exceed the spares or the limit for a site, and never go too close to a window or beyond the truck's reach.
+- **Nearest site** (plan, survey, walks). An entrance's route runs along the footpaths to a site of the plan, and is as long as it says. No walk to any site is shorter, and a tie goes to the earlier letter. An entrance has no site only if no walk leads to a site or to a spot where one is allowed.
+- **Counted once** (plan). No site is listed twice, and a site's households and waste are the sums over just the entrances that go to it. The sites' waste adds up to that of all the entrances that have a site.
+- **Where sites stand** (plan, siting, grid). Every site that isn't pinned is at least the clearance from every window, and within the reach of a truck road by a line that enters no building. It's on a footpath, and not in a building, a doorway, a truck road or a no-bin area. Every pin stays with its wired bins, and gets more only if it has room and a site could be proposed there.
+- **Bin counts** (plan, sizing). A site has the fewest bins that keep an ordinary week within the fill goal, between its wired bins and its limit.
+- **Forecasts** (waste, sizing, season). Each evening has all that was thrown away since the last pickup, by the figures that you entered, against what the site's bins and extras hold. A week runs from Monday to Sunday, and every ordinary week is the same. The season runs from its first day until the pickup after its last, and changes no other day.
+- **Overflow warnings** (report, outlook, warnings). Every site that would overflow has a warning with its letter, each day and each amount. That's a weekday for an ordinary week, and a date for the season.
+- **Other warnings** (report, outlook). Every entrance without a site is named, and so is every pin that breaks a rule. The plan has no warnings exactly when there's none of those, no overflow, no walk over the goal and no site over the limit. The season has none exactly when every entrance has a site and nothing overflows in it.
+- **Temporary bins** (season, outlook). They never exceed the spares or the limit for a site, and only go where new bins may. A site would overflow with one fewer than it gets. One that still overflows can't take another, or else the spares have run out.
+
+## Where the proofs stop
+
+- **At the views.** No claim says that the page passes your current drawing to those functions, or draws what they return.
+- **At calls that return.** No claim rules out a panic or an endless search. Indexes and arithmetic that the compiler can't prove safe are checked at run time.
+- **At the definitions that the claims share with the code.** Those are which spots are linked and how far apart, a spot's place in reading order, whether a line runs along a shared wall, and how a letter, a day and an amount are spelled. A building is proved to block every line that enters it, but not to let every other line by.
+- **At the search.** Its scorer's record of each entrance's site is proved to follow the nearest-site rule, with ties. Nothing else about it is, so a poor layout would meet every claim.
 
 ## What's only tested
 
-- The definitions that the claims share with the code: which spots are linked and how far apart, whether a building is in the truck's way, a day's weekday and its share of waste, and a site's limit on bins. So are the days and the capacity that each forecast is given. Whole plans are also compared with a slow, plain model on generated drawings.
-- How ties are broken, how many temporary bins a site needs, and which site gets a scarce one.
-- How good a layout is. The search adds, moves and drops sites, and may miss the best layout, including one that would avoid an overflow.
-- All that the page shows and does: the map, the charts, the totals and messages, drawing, undo, saving and files.
+- Those shared definitions, which site gets a scarce spare, the reason that a warning gives, and that no site is wrongly warned about beside one that's rightly so. Plans, seasons and their overflow warnings are compared with a slow, plain model (model.tests), on generated drawings that have every kind of mark and setting. They cover about 40 by 40 m.
+- That the search scores a layout by the loads and walks that its plan will have, that moving or dropping one site doesn't improve a small drawing's plan, that a retry is no worse, and that the limit on sites is only broken for a pin or to reach an entrance (scoring.tests). The search may still miss the best layout, including one that would avoid an overflow.
+- All that the page shows and does: the map, the charts, the totals, drawing, undo, saving and files. For drawings in which several sites overflow, the warnings, charts and marks are read back and compared with the model (shown.tests).
 
 With 120 entrances, a change takes about 0.4 s to plan, and the page waits for it.
 
@@ -64,6 +72,7 @@ It's all in site/src, with the styles in site/styles.
 |-|-|
 | What's drawn | grid, complex, drawing, sample |
 | The rules | siting, network, walks, survey, calendar, forecast, sizing, plan, season |
+| What the claims are stated in | waste, warnings, proofs/ |
 | The search, which only proposes | search, scoring |
 | What's said about a plan | report, outlook, words |
 | The page's state | project, tools, selection, layouts, documents, keys |
