@@ -38,7 +38,7 @@ The brief leaves some things open, and this is how they're settled.
 
 ## What's proved
 
-These hold for every drawing, whatever the search proposes. They're claimed of `best_plan`, `problems` and `Outlook.new`, which are the functions that the page calls.
+These hold for every drawing, whatever the search proposes. They follow from the claims on `best_plan`, `problems` and `Outlook.new`, which are the functions that the page calls.
 
 - **Nearest site** (plan, survey, walks). An entrance's route runs along the footpaths to a site of the plan, and is as long as it says. No walk to any site is shorter, and a tie goes to the earlier letter. An entrance has no site only if no walk leads to a site or to a spot where one is allowed.
 - **Counted once** (plan). No site is listed twice, and a site's households and waste are the sums over just the entrances that go to it. The sites' waste adds up to that of all the entrances that have a site.
@@ -46,7 +46,7 @@ These hold for every drawing, whatever the search proposes. They're claimed of `
 - **Bin counts** (plan, sizing). A site has the fewest bins that keep an ordinary week within the fill goal, between its wired bins and its limit.
 - **Forecasts** (waste, sizing, season). Each evening has all that was thrown away since the last pickup, by the figures that you entered, against what the site's bins and extras hold. A week runs from Monday to Sunday, and every ordinary week is the same. The season runs from its first day until the pickup after its last, and changes no other day.
 - **Overflow warnings** (report, outlook, warnings). Every site that would overflow has a warning with its letter, each day and each amount. That's a weekday for an ordinary week, and a date for the season.
-- **Other warnings** (report, outlook). Every entrance without a site is named, and so is every pin that breaks a rule. The plan has no warnings exactly when there's none of those, no overflow, no walk over the goal and no site over the limit. The season has none exactly when every entrance has a site and nothing overflows in it.
+- **Other warnings** (report, outlook). Every entrance without a site is named, and so is every pin that breaks a rule. The plan has no warnings exactly when there's none of those, no overflow, no walk over the goal, and no more sites than the limit. The season has none exactly when every entrance has a site and nothing overflows in it.
 - **Temporary bins** (season, outlook). They never exceed the spares or the limit for a site, and only go where new bins may. A site would overflow with one fewer than it gets. One that still overflows can't take another, or else the spares have run out.
 
 ## Where the proofs stop
@@ -59,7 +59,7 @@ These hold for every drawing, whatever the search proposes. They're claimed of `
 ## What's only tested
 
 - Those shared definitions, which site gets a scarce spare, the reason that a warning gives, and that no site is wrongly warned about beside one that's rightly so. Plans, seasons and their overflow warnings are compared with a slow, plain model (model.tests), on generated drawings that have every kind of mark and setting. They cover about 40 by 40 m.
-- That the search scores a layout by the loads and walks that its plan will have, that moving or dropping one site doesn't improve a small drawing's plan, that a retry is no worse, and that the limit on sites is only broken for a pin or to reach an entrance (scoring.tests). The search may still miss the best layout, including one that would avoid an overflow.
+- That the search scores a layout by the loads and walks that its plan will have, that moving or dropping one site doesn't improve a small drawing's plan, that a retry never overflows more or needs more sites, and that the limit on sites is only broken for a pin or to reach an entrance (scoring.tests). The search may still miss the best layout, including one that would avoid an overflow.
 - All that the page shows and does: the map, the charts, the totals, drawing, undo, saving and files. For drawings in which several sites overflow, the warnings, charts and marks are read back and compared with the model (shown.tests).
 
 With 120 entrances, a change takes about 0.4 s to plan, and the page waits for it.
