@@ -20,3 +20,20 @@ test "an entrance has no trip if no footpath leads to a site" {
   expect horseshoe().nearest(Spot(0, 0), [Spot(9, 9)]) is none
   expect horseshoe().nearest(Spot(0, 0), []) is none
 }
+
+test "widening a diagonal footpath, or putting doors on it, doesn't send anyone elsewhere" {
+  // The site down the diagonal is 70 m from the door, and the one along the top is 75 m.
+  door = Spot(20, 0)
+  var complex = Complex { footpaths: Set.of(line(door, Spot(30, 10)) + line(door, Spot(5, 0))) }
+  complex.entrances[door] = Entrance { name: "A", households: 1 }
+  if each(true, false) {
+    complex.footpaths.extend(line(Spot(21, 0), Spot(31, 10)))
+  } else {
+    for beside in [Spot(24, 3), Spot(28, 7)] {
+      complex.entrances[beside] = Entrance { name: "B", households: 1 }
+    }
+  }
+
+  trip = Survey(complex).nearest(door, [Spot(5, 0), Spot(30, 10)]) else panic("no trip")
+  expect trip.site == Spot(30, 10) and trip.meters == 70
+}
