@@ -22,6 +22,18 @@ pub fn are_linked(ground: Set<Spot>, a: Spot, b: Spot) -> Bool {
   not ground.has(Spot { x: a.x, y: b.y }) and not ground.has(Spot { x: b.x, y: a.y })
 }
 
+// Whatever is drawn beside it, a diagonal footpath of four spots or more is walked straight.
+pub proof fn diagonals_stay_straight(ground: Set<Spot>, a: Spot, b: Spot, c: Spot, d: Spot) {
+  spec east = b.x - a.x
+  spec south = b.y - a.y
+
+  require east.abs() == 1 and south.abs() == 1
+  require c.x == b.x + east and c.y == b.y + south and d.x == c.x + east and d.y == c.y + south
+  require ground.has(a) and ground.has(b) and ground.has(c) and ground.has(d)
+
+  claim are_linked(ground, a, b) and are_linked(ground, b, c) and are_linked(ground, c, d)
+}
+
 // The length of a link in meters. A diagonal's 7.07 is rounded.
 pub fn stride(a: Spot, b: Spot) -> Int {
   if a.x == b.x or a.y == b.y { grid.spacing } else { 7 }

@@ -1,4 +1,6 @@
+import random
 import ./complex { Entrance }
+import ./drawings { busy }
 import ./grid { line }
 
 // A U of footpath, with an entrance at the top of its western arm.
@@ -36,4 +38,18 @@ test "widening a diagonal footpath, or putting doors on it, doesn't send anyone 
 
   trip = Survey(complex).nearest(door, [Spot(5, 0), Spot(30, 10)]) else panic("no trip")
   expect trip.site == Spot(30, 10) and trip.meters == 70
+}
+
+test "a straight footpath is as long as it was drawn, whatever is around it" (seed: u32) {
+  var complex = busy(seed), dice = random.new(seed)
+  door = Spot(dice.below(8), dice.below(8))
+  spots = line(door, Spot(dice.below(8), dice.below(8)))
+  end = spots[spots.size - 1]
+  is_diagonal = door.x != end.x and door.y != end.y
+
+  // A shorter diagonal can't be told from a jog in a footpath.
+  if is_diagonal and spots.size < 4 { return }
+  complex.footpaths.extend(spots)
+  complex.entrances[door] = Entrance { name: "A", households: 1 }
+  expect Survey(complex).meters(door, end) == (spots.size - 1) * if is_diagonal { 7 } else { 5 }
 }
