@@ -29,7 +29,7 @@ The brief leaves some things open, and this is how they're settled.
 - **An entrance with no footpath to any allowed spot or pin** can't be counted anywhere. It's marked, and the plan is called incomplete. If one can be served by going over the limit on sites, the page does that and says so.
 - **A pin that breaks a rule** stays, since its bins exist and people will use them. It's reported, and gets no new or temporary bins.
 - **In a tie,** an entrance goes to the site with the earlier letter.
-- **The map** is about 300 by 200 m, with spots 5 m apart, and a diagonal step counts as 7 m. People walk on footpaths and through entrances, and not on truck roads. A footpath that's drawn through a building is a passage.
+- **The map** is about 300 by 200 m, with spots 5 m apart, and a diagonal step counts as 7 m. People walk on footpaths and through entrances, and not on truck roads. They go round a square corner, unless a diagonal of four spots or more runs across it. A footpath that's drawn through a building is a passage.
 - **Windows and the truck** are measured in a straight line, and exactly the set distance is allowed. The truck doesn't reach through a building, or along a wall that two buildings share. It may graze an outer wall or a corner, even where two corners meet, and is assumed to be able to get to any truck road.
 - **A site stands on a footpath,** and not in a building, a doorway, a truck road or a no-bin area.
 - **The truck comes in the morning** and takes everything, even what has overflowed. It never misses a pickup day. The weekend's and the season's extra percentages are added together.

@@ -22,6 +22,7 @@ fn walks_from(complex: Complex, door: Spot) -> Map<Spot, Int> {
         step = match ((from.x - to.x).abs(), (from.y - to.y).abs()) {
           (0, 1) | (1, 0) => 5
           (1, 1) if not corners.any(corner => ground.has(corner)) => 7
+          (1, 1) if is_on_long_diagonal(ground, from, to) => 7
           else => continue
         }
 
@@ -31,6 +32,14 @@ fn walks_from(complex: Complex, door: Spot) -> Map<Spot, Int> {
 
     if meters == before { return meters }
   }
+}
+
+// Whether some four spots in a row include these two.
+fn is_on_long_diagonal(ground: Set<Spot>, from: Spot, to: Spot) -> Bool {
+  [-2, -1, 0].any(first => [first, first + 1, first + 2, first + 3].all(steps => {
+    place = (from.x + steps * (to.x - from.x), from.y + steps * (to.y - from.y))
+    ground.any(spot => (Int(spot.x), Int(spot.y)) == place)
+  }))
 }
 
 fn meters_apart(a: Spot, b: Spot) -> F64 {

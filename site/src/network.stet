@@ -13,13 +13,26 @@ pub fn ground_of(complex: Complex) -> Set<Spot> {
   ground
 }
 
-// Two spots of the ground are linked if they touch. They only link diagonally where there's no
-// square corner to go round, so that nobody cuts across the grass.
+// Two spots of the ground are linked if they touch. Where there's a square corner to go round,
+// they only link diagonally if a footpath runs that way, so that nobody cuts across the grass.
 pub fn are_linked(ground: Set<Spot>, a: Spot, b: Spot) -> Bool {
   if a == b or (a.x - b.x).abs() > 1 or (a.y - b.y).abs() > 1 { return false }
   if not ground.has(a) or not ground.has(b) { return false }
   if a.x == b.x or a.y == b.y { return true }
-  not ground.has(Spot { x: a.x, y: b.y }) and not ground.has(Spot { x: b.x, y: a.y })
+  has_corner = ground.has(Spot { x: a.x, y: b.y }) or ground.has(Spot { x: b.x, y: a.y })
+  not has_corner or spots_beyond(ground, a, b) + spots_beyond(ground, b, a) >= 2
+}
+
+// How many more spots of the ground follow in line after the step from a to b, up to two. It takes
+// four in all to make a diagonal, since a path across two that are 10 m apart puts three in line.
+fn spots_beyond(ground: Set<Spot>, a: Spot, b: Spot) -> Int {
+  (east, south) = (b.x - a.x, b.y - a.y)
+  if not has_spot(ground, b.x + east, b.y + south) { return 0 }
+  if has_spot(ground, b.x + 2 * east, b.y + 2 * south) { 2 } else { 1 }
+}
+
+fn has_spot(ground: Set<Spot>, x: Int, y: Int) -> Bool {
+  ground.has(Spot { x: Column.of(x) else return false, y: Row.of(y) else return false })
 }
 
 // Whatever is drawn beside it, a diagonal footpath of four spots or more is walked straight.

@@ -11,13 +11,17 @@ test "a walk goes round a corner, and doesn't cut it" {
   expect walks.route_from(network, Spot(2, 1)) == [Spot(2, 1), Spot(2, 0), Spot(1, 0), Spot(0, 0)]
 }
 
+test "a walk doesn't cut the corners of a path across two footpaths" {
+  network =
+    network_of([(Spot(0, 0), Spot(6, 0)), (Spot(0, 2), Spot(6, 2)), (Spot(3, 0), Spot(3, 2))])
+  expect Walks(network, Spot(0, 0)).meters_from(Spot(6, 2)) == 40
+}
+
 test "a diagonal footpath is a short cut" {
   sides = [(Spot(0, 0), Spot(6, 0)), (Spot(6, 0), Spot(6, 6))]
   expect Walks(network_of(sides), Spot(0, 0)).meters_from(Spot(6, 6)) == 60
-
-  // The diagonal meets each side at a square corner, which is 10 m, and has four steps of 7 m.
   network = network_of(sides + [(Spot(0, 0), Spot(6, 6))])
-  expect Walks(network, Spot(0, 0)).meters_from(Spot(6, 6)) == 48
+  expect Walks(network, Spot(0, 0)).meters_from(Spot(6, 6)) == 42
 }
 
 test "diagonal footpaths join where they cross between spots" {
