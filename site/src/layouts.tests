@@ -1,5 +1,6 @@
 import test_tabs { css }
 import ./helpers { street }
+import ./sample { sample }
 import ./steps { click_spot, enter, notes, open_with, site_position, totals }
 
 with test_tabs
@@ -15,6 +16,19 @@ test "a pinned site stays through a retry, while the others move" {
   expect site_position(tab, "B") == "translate(400 100)"
   tab.click("Unpin site A")
   expect tab.count(css(".wired")) == 0 and tab.count(css("#map .plug")) == 0
+}
+
+test "pinning a site of a good plan leaves it a good plan" {
+  (grams, most_sites, pin) = each((1000, 8, "Pin site B"), (650, 6, "Pin site C"))
+  var complex = sample()
+  (complex.settings.household_grams, complex.settings.most_sites) = (grams, most_sites)
+  tab = open_with(complex)
+  all_well = notes(tab)
+  expect all_well[0].starts_with("All 898 households can walk")
+  tab.click(pin)
+  expect notes(tab) == all_well
+  tab.reload()
+  expect notes(tab) == all_well and tab.count(css("#map .plug")) == 1
 }
 
 test "a retry says so when there's nothing else to offer" {
