@@ -1,7 +1,11 @@
-import test_tabs { css }
+import json
+import random
+import test_tabs { BrowserTab, css }
 import ./helpers { street }
 import ./sample { sample }
+import ./scoring { Cost, cost_of }
 import ./steps { click_spot, enter, notes, open_with, site_position, totals }
+import ./words { letter }
 
 with test_tabs
 
@@ -19,16 +23,54 @@ test "a pinned site stays through a retry, while the others move" {
 }
 
 test "pinning a site of a good plan leaves it a good plan" {
-  (grams, most_sites, pin) = each((1000, 8, "Pin site B"), (650, 6, "Pin site C"))
+  (grams, most_sites, site) = each((1000, 8, 1), (650, 6, 2))
   var complex = sample()
   (complex.settings.household_grams, complex.settings.most_sites) = (grams, most_sites)
   tab = open_with(complex)
   all_well = notes(tab)
   expect all_well[0].starts_with("All 898 households can walk")
-  tab.click(pin)
+  if each(true, false) {
+    tab.click("Pin site {letter(site)}")
+  } else {
+    spot = best_plan(complex).sites[site].spot
+    tab.click("Pin")
+    click_spot(tab, spot.x, spot.y)
+  }
+
   expect notes(tab) == all_well
   tab.reload()
   expect notes(tab) == all_well and tab.count(css("#map .plug")) == 1
+}
+
+fn saved_in(tab: BrowserTab) -> Complex {
+  json.try_decode<Complex>(tab.stored(:local, "complex") else "") else panic("nothing is saved")
+}
+
+// A retry may trade the total walk for being different, so this leaves those two out.
+fn trouble(complex: Complex, plan: Plan) -> Cost {
+  Cost { ..cost_of(complex, plan), repeats: 0, walking: 0 }
+}
+
+test "pinning or unpinning a site where it stands never makes the plan worse" {
+  set_time_limit(120s)
+  var dice = random.new(each(0..8)), complex = sample()
+  complex.settings.household_grams = dice.between(700, 1100)
+  complex.settings.most_sites = dice.between(5, 8)
+  tab = open_with(complex)
+  if dice.chance(0.3) { tab.click("Try another layout") }
+  complex = saved_in(tab)
+  var plan = best_plan(complex)
+  for _ in 0..5 {
+    before = trouble(complex, plan)
+    position = dice.below(plan.sites.size)
+    was_pinned = complex.pins.has(plan.sites[position].spot)
+    tab.click(
+      if was_pinned { "Unpin site {letter(position)}" } else { "Pin site {letter(position)}" }
+    )
+    complex = saved_in(tab)
+    plan = best_plan(complex)
+    expect trouble(complex, plan) <= before
+  }
 }
 
 test "a retry says so when there's nothing else to offer" {

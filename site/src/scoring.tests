@@ -8,7 +8,7 @@ import ./search { best_plan }
 import ./siting { allowed_spots }
 
 // Reads the cost off a finished plan.
-fn cost_of(complex: Complex, plan: Plan) -> Cost {
+pub fn cost_of(complex: Complex, plan: Plan) -> Cost {
   var cost = Cost {
     sites: plan.sites.size,
     stranded_entrances: complex.entrances.size - plan.trips.size,
