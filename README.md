@@ -34,6 +34,7 @@ The brief leaves some things open, and this is how they're settled.
 - **A site stands on a footpath,** and not in a building, a doorway, a truck road or a no-bin area.
 - **The truck comes in the morning** and takes everything, even what has overflowed. It never misses a pickup day. The weekend's and the season's extra percentages are added together.
 - **A layout is judged** by its overflow, then by walks over the goal, then by its number of sites, and then by the total walk. A retry puts being different ahead of the total walk.
+- **Pinning a proposed site** never brings more overflow, walks over the goal or sites, taken in that order. The other sites may still move.
 - **Temporary bins** stand at the planned sites, only where those would overflow, and stay until the first pickup after the season. Each spare in turn goes to the site that would overflow the most, and in a tie to the earlier letter.
 
 ## What's proved

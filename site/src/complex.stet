@@ -67,6 +67,8 @@ pub data Complex {
   season: Season? = none,
   // The spots of earlier layouts that the manager asked to see past.
   passed_over: List<Spot> = [],
+  // The layout that was showing when a pin was last added or taken off, for the search to try too.
+  kept_layout: List<Spot> = [],
 }
 
 pub Complex is Json

@@ -18,6 +18,7 @@ pub type Mark =
   | entrance(Near, Near, Households, Grams?)
   | pin(Near, Near, Few, Bool)
   | passed_over(Near, Near)
+  | kept(Near, Near)
 
 // Stet generates these, so they have extreme figures, and a failure is shrunk.
 pub data Sketch { marks: List<Mark>, has_main_road: Bool, settings: Settings, season: Season? }
@@ -50,6 +51,7 @@ fn add(edit complex: Complex, mark: Mark) {
     }
     :pin(x, y, bins, has_room) => complex.pins[Spot(x, y)] = Pin { bins, has_room }
     :passed_over(x, y) => complex.passed_over.push(Spot(x, y))
+    :kept(x, y) => complex.kept_layout.push(Spot(x, y))
   }
 }
 
@@ -59,7 +61,9 @@ pub fn busy(seed: u32) -> Complex {
   var dice = random.new(seed), marks = List<Mark>()
   for _ in 0..dice.between(12, 24) { marks.push(any_mark(edit dice)) }
   (settings, season) = (any_settings(edit dice), any_season(edit dice))
-  drawn(Sketch { marks, has_main_road: dice.chance(0.7), settings, season })
+  has_main_road = dice.chance(0.7)
+  for _ in 0..dice.below(4) { marks.push(:kept(dice.below(8), 5)) }
+  drawn(Sketch { marks, has_main_road, settings, season })
 }
 
 fn any_mark(edit dice: Rng) -> Mark {

@@ -11,12 +11,23 @@ import ./selection
 // Older spots are forgotten, so that a long run of retries comes round to them again.
 const most_passed_over = 60
 
+// Adds or removes a pin, and keeps the layout that's showing, so that the plan gets no worse for
+// it.
+pub fn change_pins(change: fn(edit Complex)) {
+  showing = project.plan.sites.map(site => site.spot)
+  project.change(it => {
+    pinned = it.pins.size
+    change(edit it)
+    if it.pins.size != pinned { it.kept_layout = copy showing }
+  })
+}
+
 pub fn pin(site: Site) {
-  project.change(it => it.pins[site.spot] = Pin { bins: site.bins })
+  change_pins(it => it.pins[site.spot] = Pin { bins: site.bins })
   selection.select(:site(site.spot))
 }
 
-pub fn unpin(spot: Spot) { project.change(it => drawing.unpin(edit it, spot)) }
+pub fn unpin(spot: Spot) { change_pins(it => drawing.unpin(edit it, spot)) }
 
 pub fn change_pin(spot: Spot, change: fn(edit Pin)) {
   project.change(it => if edit it.pins.get(spot) is some(pinned) { change(edit pinned) })

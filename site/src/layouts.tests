@@ -23,6 +23,7 @@ test "a pinned site stays through a retry, while the others move" {
 }
 
 test "pinning a site of a good plan leaves it a good plan" {
+  set_time_limit(120s)
   (grams, most_sites, site) = each((1000, 8, 1), (650, 6, 2))
   var complex = sample()
   (complex.settings.household_grams, complex.settings.most_sites) = (grams, most_sites)

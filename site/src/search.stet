@@ -30,6 +30,16 @@ fn propose(complex: Complex, survey: Survey) -> List<Spot> {
 
   var layout = search.pruned(search.grown(complex.settings.most_sites))
 
+  // A pin changes the path that the search takes, so it may not find the last layout again.
+  if not complex.kept_layout.is_empty() {
+    kept = List
+      .filled_by(spots.size, i => i)
+      .filter(site => site < search.pinned or complex.kept_layout.has(spots[site]))
+    if kept.size <= max(complex.settings.most_sites, layout.size) {
+      layout = search.better_of(layout, kept)
+    }
+  }
+
   // A retry starts from the first layout, so it never overflows more or needs more sites.
   if not complex.passed_over.is_empty() {
     search.scorer = Scorer(complex, survey, spots)
@@ -49,6 +59,7 @@ fn free_spots(complex: Complex, survey: Survey) -> List<Spot> {
     if survey.nearest(door, allowed) is some(trip) { kept.add(trip.site) }
   }
 
+  kept.extend(complex.kept_layout.filter(spot => allowed.has(spot)))
   kept.keys()
 }
 
@@ -90,6 +101,12 @@ fn Search.pruned(self, take layout: List<Int>) -> List<Int> {
   }
 
   layout
+}
+
+// The rival only wins if it's better once it has settled.
+fn Search.better_of(self, take layout: List<Int>, rival: [Int]) -> List<Int> {
+  settled = @settled(rival)
+  if @scorer.cost(settled) < @scorer.cost(layout) { @pruned(settled) } else { layout }
 }
 
 // Moves one site at a time to its best spot, until none has a better one.
