@@ -1,4 +1,5 @@
 import ./complex { Entrance, Pin }
+import ./grid { line }
 import ./helpers { street }
 
 fn columns_chosen(complex: Complex) -> List<Int> {
@@ -41,6 +42,17 @@ test "it plans around a pin" {
   var complex = street()
   complex.pins[Spot(13, 10)] = Pin { bins: 1 }
   expect columns_chosen(complex) == [13, 40]
+}
+
+test "a site that's over the limit is placed as well as any other" {
+  var complex = street()
+  (complex.settings.most_sites, complex.settings.walk_goal) = (1, 100)
+  complex.footpaths.extend(line(Spot(10, 14), Spot(14, 14)))
+  complex.entrances[Spot(12, 15)] = Entrance { name: "Annex", households: 7 }
+  complex.pins[Spot(12, 14)] = Pin { bins: 1 }
+
+  // The annex's pin uses up the limit. From column 10, East would walk 155 m.
+  expect columns_chosen(complex) == [21, 12]
 }
 
 test "a retry moves away from the spots that were passed over, and still meets the goal" {
