@@ -50,12 +50,8 @@ test "any layout costs what its plan does" (seed: u32) {
   expect scorer.cost(layout) == cost_of(complex, plan)
 }
 
-test "no plan is better for moving or dropping one site" (seed: u32) {
-  complex = Complex { ..busy(seed), passed_over: [] }
+fn check_moves(complex: Complex) {
   (survey, best) = (Survey(complex), best_plan(complex))
-
-  // Sites that are added over the limit, to reach everyone, aren't the search's.
-  if best.sites.size > complex.settings.most_sites { return }
   spots = best.sites.map(site => site.spot)
   for moved in spots.filter(spot => not complex.pins.has(spot)) {
     others = spots.filter(spot => spot != moved)
@@ -66,6 +62,17 @@ test "no plan is better for moving or dropping one site" (seed: u32) {
       expect other.sites.size > spots.size or cost_of(complex, other) >= cost_of(complex, best)
     }
   }
+}
+
+test "no plan is better for moving or dropping one site" (seed: u32) {
+  check_moves(Complex { ..busy(seed), passed_over: [] })
+}
+
+test "nor is one that a gap in the footpaths takes over the limit" (seed: u32) {
+  var complex = Complex { ..busy(seed), passed_over: [] }
+  complex.footpaths.retain(spot => spot.x != 3)
+  complex.settings.most_sites = 1
+  check_moves(complex)
 }
 
 test "a retry never overflows more than the first layout, or needs more sites" (seed: u32) {
