@@ -33,3 +33,10 @@ test "120 entrances all get a site, and none overflows" with test_tabs {
   tab.click("Try another layout")
   expect tab.count(css("#map .route")) == 120 and tab.count(css("#map .overflowing")) == 0
 }
+
+test "120 entrances whose footpaths aren't joined yet each get a site" with test_tabs {
+  set_time_limit(120s)
+  var complex = crowded()
+  complex.footpaths = Set.of(complex.entrances.keys().map(door => Spot(door.x - 1, door.y + 1)))
+  expect open_with(complex).count(css("#map .site")) == 120
+}

@@ -79,7 +79,8 @@ fn nearby_moves(complex: Complex, spots: [Spot]) -> List<List<Int>> {
 // The first `pinned` candidates are the pins. Every layout begins with those, and they never move.
 type Search { scorer: Scorer, pinned: Int, moves: List<List<Int>> }
 
-// Adds one site at a time, for as long as that helps.
+// Adds one site at a time, for as long as that helps. It only goes over the limit to reach an
+// entrance that has no site.
 fn Search.grown(self, most_sites: Int) -> List<Int> {
   var layout = List.filled_by(@pinned, i => i)
   free = List.filled_by(@moves.size - @pinned, i => @pinned + i)
@@ -90,12 +91,19 @@ fn Search.grown(self, most_sites: Int) -> List<Int> {
     layout = larger
   }
 
+  // Each of these is alone on its footpaths, so it gives the others no reason to move.
+  while @best_addition(layout, free) is some((site, cost))
+      and cost.stranded_entrances < @stranded(layout) {
+    layout.push(site)
+  }
+
   layout
 }
 
 // Drops any site that the others can make up for by moving.
 fn Search.pruned(self, take layout: List<Int>) -> List<Int> {
   for position in @pinned..layout.size {
+    if @stranded(without(layout, position)) > @stranded(layout) { continue }
     smaller = @settled(without(layout, position))
     if @scorer.cost(smaller) < @scorer.cost(layout) { return @pruned(smaller) }
   }
@@ -136,6 +144,8 @@ fn Search.best_addition(self, layout: [Int], options: [Int]) -> (Int, Cost)? {
 
   best
 }
+
+fn Search.stranded(self, layout: [Int]) -> Int { @scorer.cost(layout).stranded_entrances }
 
 fn without(layout: [Int], position: Int) -> List<Int> {
   layout[..position] + layout[position + 1..]
