@@ -60,6 +60,17 @@ test "the truck doesn't reach along the wall that two buildings share" {
   expect objections(complex, spot) == [:beyond_truck]
 }
 
+test "the truck doesn't reach between two buildings that meet at a corner" {
+  // They meet at (4, 4). The line crosses that on a slant, and then runs along their walls.
+  (spot, stop) = each((Spot(5, 3), Spot(3, 5)), (Spot(4, 1), Spot(4, 7)), (Spot(7, 4), Spot(1, 4)))
+  var complex = Complex { footpaths: Set.of([spot]), truck_roads: Set.of([stop]) }
+  complex.settings.truck_reach = 30
+  complex.buildings.push(Building { name: "101", area: Area.between(Spot(2, 2), Spot(4, 4)) })
+  expect is_allowed(complex, spot)
+  complex.buildings.push(Building { name: "102", area: Area.between(Spot(4, 4), Spot(6, 6)) })
+  expect objections(complex, spot) == [:beyond_truck]
+}
+
 test "a site needs a free piece of footpath" {
   var complex = street()
   complex.truck_roads.add(Spot(0, 5))
