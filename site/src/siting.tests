@@ -1,3 +1,4 @@
+import random
 import ./complex { Building, Entrance }
 import ./grid { line }
 
@@ -69,6 +70,50 @@ test "the truck doesn't reach between two buildings that meet at a corner" {
   expect is_allowed(complex, spot)
   complex.buildings.push(Building { name: "102", area: Area.between(Spot(4, 4), Spot(6, 6)) })
   expect objections(complex, spot) == [:beyond_truck]
+}
+
+// The squares between the spots are named by their north-west corners.
+fn is_open(complex: Complex, x: Int, y: Int) -> Bool {
+  0 <= x < 8 and 0 <= y < 8 and not complex.buildings.any(building => {
+    building.area.west <= x < building.area.east and building.area.north <= y < building.area.south
+  })
+}
+
+fn squares_around(spot: Spot) -> List<(Int, Int)> {
+  [(spot.x - 1, spot.y - 1), (spot.x, spot.y - 1), (spot.x - 1, spot.y), (spot.x, spot.y)]
+}
+
+// Whether a bin can get there by any way at all, going from side to side of the open squares.
+fn can_wheel(complex: Complex, from: Spot, to: Spot) -> Bool {
+  var waiting = squares_around(from), seen = Set<(Int, Int)>()
+  while waiting.pop() is some((x, y)) {
+    if seen.has((x, y)) or not is_open(complex, x, y) { continue }
+    seen.add((x, y))
+    waiting.extend([(x - 1, y), (x + 1, y), (x, y - 1), (x, y + 1)])
+  }
+
+  squares_around(to).any(square => seen.has(square))
+}
+
+test "no site is allowed where buildings shut it off from the truck" (seed: u32) {
+  var dice = random.new(seed)
+  stop = Spot(dice.between(1, 7), dice.between(1, 7))
+  var complex = Complex { truck_roads: Set.of([stop]) }
+  complex.settings.truck_reach = 100
+  for y in 1..8 { complex.footpaths.extend(line(Spot(1, y), Spot(7, y))) }
+  for _ in 0..dice.between(6, 12) {
+    corner = Spot(dice.below(8), dice.below(8))
+    (width, depth) = if dice.chance(0.5) {
+      (dice.between(1, 4), 1)
+    } else {
+      (1, dice.between(1, 4))
+    }
+
+    area = Area.between(corner, Spot(corner.x + width, corner.y + depth))
+    complex.buildings.push(Building { name: "", area })
+  }
+
+  expect allowed_spots(complex).all(spot => can_wheel(complex, spot, stop))
 }
 
 test "a site needs a free piece of footpath" {
