@@ -30,7 +30,7 @@ The brief leaves some things open, and this is how they're settled.
 - **A pin that breaks a rule** stays, since its bins exist and people will use them. It's reported, and gets no new or temporary bins.
 - **In a tie,** an entrance goes to the site with the earlier letter.
 - **The map** is about 300 by 200 m, with spots 5 m apart, and a diagonal step counts as 7 m. People walk on footpaths and through entrances, and not on truck roads. They go round a square corner, unless a diagonal of four spots or more runs across it. A footpath that's drawn through a building is a passage.
-- **Windows and the truck** are measured in a straight line, and exactly the set distance is allowed. The truck doesn't reach through a building, or along a wall that two buildings share. It may graze an outer wall or a corner, even where two corners meet, and is assumed to be able to get to any truck road.
+- **Windows and the truck** are measured in a straight line, and exactly the set distance is allowed. The truck doesn't reach through a building, or between two that share a wall or a corner. It may graze an outer wall or a corner, and is assumed to be able to get to any truck road.
 - **A site stands on a footpath,** and not in a building, a doorway, a truck road or a no-bin area.
 - **The truck comes in the morning** and takes everything, even what has overflowed. It never misses a pickup day. The weekend's and the season's extra percentages are added together.
 - **A layout is judged** by its overflow, then by walks over the goal, then by its number of sites, and then by the total walk. A retry puts being different ahead of the total walk.
@@ -54,7 +54,7 @@ These hold for every drawing, whatever the search proposes. They follow from the
 
 - **At the views.** No claim says that the page passes your current drawing to those functions, or draws what they return.
 - **At calls that return.** No claim rules out a panic or an endless search. Indexes and arithmetic that the compiler can't prove safe are checked at run time.
-- **At the definitions that the claims share with the code.** Those are which spots are linked and how far apart, a spot's place in reading order, whether a line runs along a shared wall, and how a letter, a day and an amount are spelled. A building is proved to block every line that enters it, but not to let every other line by.
+- **At the definitions that the claims share with the code.** Those are which spots are linked and how far apart, a spot's place in reading order, whether a line passes between buildings that touch, and how a letter, a day and an amount are spelled. A building is proved to block every line that enters it, but not to let every other line by.
 - **At the search.** Its scorer's record of each entrance's site is proved to follow the nearest-site rule, with ties. Nothing else about it is, so a poor layout would meet every claim.
 
 ## What's only tested

@@ -53,6 +53,10 @@ pub fn Area.has(self, spot: Spot) -> Bool {
   @west <= spot.x <= @east and @north <= spot.y <= @south
 }
 
+pub fn Area.touches(self, other: Area) -> Bool {
+  @west <= other.east and other.west <= @east and @north <= other.south and other.north <= @south
+}
+
 pub fn Area.covers(self, other: Area) -> Bool {
   @west <= other.west and other.east <= @east and @north <= other.north and other.south <= @south
 }
@@ -81,9 +85,17 @@ pub proof fn blocks_what_enters(area: Area, from: Spot, to: Spot, part: Int, par
   claim area.blocks(from, to)
 }
 
-// Whether a straight line runs along a wall that this area shares with one to its east or south.
-// The line only grazes each of them, but there's no gap between the two.
+// Whether a straight line crosses a corner or runs along a wall that this area shares with one to
+// its east or south. The line only grazes each of them, but there's no gap between the two.
 pub fn Area.blocks_with(self, other: Area, from: Spot, to: Spot) -> Bool {
+  if other.west == @east and other.north == @south {
+    return crosses(from, to, Spot { x: @east, y: @south })
+  }
+
+  if other.west == @east and other.south == @north {
+    return crosses(from, to, Spot { x: @east, y: @north })
+  }
+
   if from.x == @east and to.x == @east and other.west == @east {
     return max(min(from.y, to.y), max(@north, other.north))
       < min(max(from.y, to.y), min(@south, other.south))
@@ -95,6 +107,14 @@ pub fn Area.blocks_with(self, other: Area, from: Spot, to: Spot) -> Bool {
   }
 
   false
+}
+
+// Whether a spot is on a straight line, and isn't one of its ends.
+fn crosses(from: Spot, to: Spot, spot: Spot) -> Bool {
+  spot != from
+    and spot != to
+    and Area.between(from, to).has(spot)
+    and (to.x - from.x) * (spot.y - from.y) == (to.y - from.y) * (spot.x - from.x)
 }
 
 // The spots of a line from `from` toward `to`, which snaps to the nearest of the eight compass

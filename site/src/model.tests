@@ -50,17 +50,19 @@ fn holds(area: Area, spot: Spot) -> Bool {
   area.west <= spot.x <= area.east and area.north <= spot.y <= area.south
 }
 
-// Creeps along the line, in steps that are small enough to miss no square, and looks for a point
-// that has a roof on both sides of it.
+// Creeps along the line, in steps that are small enough to miss no square or spot, and looks for a
+// point that has a roof on both sides of it.
 fn goes_indoors(complex: Complex, from: Spot, to: Spot) -> Bool {
   steps = 2 * max((to.x - from.x).abs(), 1) * max((to.y - from.y).abs(), 1)
-  for step in 1..steps by 2 {
+  for step in 1..steps {
     along = F64(step) / F64(steps)
     x = F64(from.x) + along * F64(to.x - from.x)
     y = F64(from.y) + along * F64(to.y - from.y)
-    around = [(x - 0.001, y - 0.001), (x + 0.001, y + 0.001)]
-    if around.all(point => complex.buildings.any(building => is_under(building.area, point))) {
-      return true
+    for slant in [0.001, -0.001] {
+      around = [(x - 0.001, y - slant), (x + 0.001, y + slant)]
+      if around.all(point => complex.buildings.any(building => is_under(building.area, point))) {
+        return true
+      }
     }
   }
 

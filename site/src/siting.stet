@@ -114,12 +114,13 @@ fn can_truck_reach(complex: Complex, spot: Spot) -> Bool {
 fn is_in_sight(complex: Complex, spot: Spot, stop: Spot) -> Bool {
   claim result == has_clear_line(complex, spot, stop)
 
+  span = Area.between(spot, stop)
   for building in complex.buildings {
     area = building.area
     if area.blocks(spot, stop) { return false }
 
-    // Few lines start in line with a wall, so this seldom has to look for a neighbor.
-    if spot.x != area.east and spot.y != area.south { continue }
+    // A line comes near few of the buildings, so this seldom has to look for a neighbor.
+    if not area.touches(span) { continue }
     if complex.buildings.any(other => area.blocks_with(other.area, spot, stop)) { return false }
   }
 
