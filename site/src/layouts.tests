@@ -108,3 +108,11 @@ test "a window that's drawn beside a pin is reported, and the pin stops growing"
   expect notes(tab).has("Pinned site B is too close to a window. It stays, but gets no more bins.")
   expect tab.texts(css(".wired")) == ["1 wired, 0 new"]
 }
+
+test "a misplaced pin is reported before there are any entrances" {
+  tab = open_with(Complex { ..street(), entrances: Map(), truck_roads: Set() })
+  expect notes(tab).is_empty()
+  tab.click("Pin")
+  click_spot(tab, 13, 10)
+  expect notes(tab) == ["Pinned site A is beyond the truck's reach. It stays, but gets no more bins."]
+}

@@ -65,3 +65,14 @@ test "the first day follows Undo, ignores a stray year, and the season can be re
   tab.click("Remove the season")
   expect tab.is_visible("Plan the season")
 }
+
+test "the season says who is left out, even if there are no sites at all" {
+  var complex = street()
+  complex.truck_roads.clear()
+  tab = open_with(complex)
+  left_out = notes(tab)
+  expect left_out[0].starts_with("This plan is incomplete.")
+  tab.click("Kimchi season")
+  tab.click("Plan the season")
+  expect notes(tab) == left_out
+}
