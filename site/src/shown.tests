@@ -1,8 +1,11 @@
 // No claim covers a view, so these read the plan back from the page, and compare it with the model.
 import test_tabs { BrowserTab, css }
-import ./complex { Complex }
+import ./complex { Complex, Pin }
 import ./drawings { busy }
+import ./grid { Spot }
 import ./model { extras_at, season_of, season_warnings, week_of, week_warnings }
+import ./outlook { Outlook }
+import ./report { Problem, problems }
 import ./search { best_plan }
 import ./steps { notes, open_with, site_position }
 import ./words { letter }
@@ -96,6 +99,35 @@ test "the Entrances tab gives each entrance the plan's site and walk" {
 
     expect row == "{entrance.name} {ending}"
   }
+}
+
+// A tab lists all of its problems, and its badge counts them.
+fn check_warnings(tab: BrowserTab, tab_number: Int, expected: [Problem]) {
+  button = "[role=tab]:nth-child({tab_number})"
+  tab.click(css(button))
+  expect tab.texts(css(".verdict .note:not(.success)")) == expected.map(problem => problem.text)
+  expect tab.texts(css("{button} .badge")).join("")
+    == if expected.is_empty() { "" } else { "{expected.size}" }
+}
+
+test "every warning is shown, whatever the drawing still lacks" {
+  set_time_limit(120s)
+  var complex = copy troubled(1)[0]
+  complex.pins[Spot(1, 0)] = Pin { bins: 1 }
+  complex.windows.add(Spot(1, 0))
+  if each(true, false) { complex.entrances.clear() }
+  if each(true, false) { complex.pins.clear() }
+  match each("footpaths", "truck roads", "nothing") {
+    "footpaths" => complex.footpaths.clear()
+    "truck roads" => complex.truck_roads.clear()
+    else => {}
+  }
+
+  season = complex.season else panic("it has one")
+  plan = best_plan(complex)
+  tab = open_with(complex)
+  check_warnings(tab, 1, problems(complex, plan))
+  check_warnings(tab, 2, Outlook(complex, season, plan).problems)
 }
 
 test "every warning can still be seen on a phone, and on paper" {
