@@ -13,13 +13,13 @@ import ./words { kilograms, letter, overflow_days, weekday_name }
 
 pub view PlanPanel(problems: [Problem]) {
   households = project.plan.sites.sum(site => site.households)
+  has_plan = not project.complex.entrances.is_empty() and not project.plan.sites.is_empty()
 
   <NextSteps complex={project.complex}/>
-  if project.complex.entrances.is_empty() { return }
-  <Verdict problems={problems}>
+  <Verdict problems={problems} has_plan={has_plan}>
     "All {households.with_noun("household")} can walk to a site within {project.complex.settings.walk_goal} m, and nothing overflows in an ordinary week."
   </Verdict>
-  if project.plan.sites.is_empty() { return }
+  if not has_plan { return }
   if project.plan.sites.any(site => not site.week.overflows().is_empty()) {
     <p class="advice muted">
       "More pickup days, more sites or more bins at a site may help. They're all in Settings."
@@ -41,13 +41,13 @@ pub view PlanPanel(problems: [Problem]) {
   </ul>
 }
 
-// Lists the problems, or shows its children if there are none.
-pub view Verdict(problems: [Problem], children: view()) {
+// Lists the problems, or shows its children if there's a plan and it has none.
+pub view Verdict(problems: [Problem], has_plan: Bool, children: view()) {
   <div class="verdict" role="status">
     for i, problem in problems key i {
       <p class="note {problem.severity.name}"><Icon name={icons.triangle_alert}/>{problem.text}</p>
     }
-    if problems.is_empty() {
+    if has_plan and problems.is_empty() {
       <p class="note success"><Icon name={icons.circle_check}/><span>children()</span></p>
     }
   </div>

@@ -22,6 +22,13 @@ fn set(change: fn(edit Season)) {
 pub view SeasonPanel() {
   if project.complex.season is some(season) and project.outlook is some(outlook) {
     <SeasonFields season={season}/>
+    <Verdict problems={outlook.problems} has_plan={not project.plan.sites.is_empty()}>
+      if outlook.extras() == 0 {
+        "Nothing overflows, even without extra bins."
+      } else {
+        "With the extra bins, nothing overflows."
+      }
+    </Verdict>
     if project.plan.sites.is_empty() {
       <p class="muted">"Once the plan has sites, their extra bins will be shown here."</p>
     } else {
@@ -122,13 +129,6 @@ view StartField(start: time.Date) {
 view SeasonPlan(season: Season, outlook: Outlook) {
   extras = outlook.extras()
 
-  <Verdict problems={outlook.problems}>
-    if extras == 0 {
-      "Nothing overflows, even without extra bins."
-    } else {
-      "With the extra bins, nothing overflows."
-    }
-  </Verdict>
   if extras > 0 {
     <p class="schedule">
       "Put out "
