@@ -61,6 +61,13 @@ test "an entrance without a footpath makes the plan incomplete" {
   ]
 }
 
+test "entrances whose only footpath is on the truck's road are told so" {
+  [said] =
+    said_of(Complex { ..street(), truck_roads: street().footpaths }) else panic("one warning")
+  expect said.contains("the truck's lane")
+  expect not said.contains("to a spot that's clear of windows and in the truck's reach")
+}
+
 test "misplaced pins, long walks and a broken limit are all reported" {
   var complex = street()
   complex.settings.most_sites = 1
