@@ -1,7 +1,7 @@
 // What the page says about a plan as a whole: its totals, and all that's wrong with it.
 import ./complex { Complex }
 import ./plan { Plan }
-import ./siting { objections, suits_a_site }
+import ./siting { Objection, objections, suits_a_site }
 import ./warnings { is_all_well, leaves_out, reports_overflows, reports_stranded, warns_of }
 import ./words { letter, listed, overflow_days, weekday_name }
 
@@ -47,6 +47,11 @@ pub fn stranded(complex: Complex, plan: Plan) -> List<Text> {
   claim result.is_empty() == every door, _ in complex.entrances { plan.trips.has(door) }
   claim every door, entrance in complex.entrances {
     plan.trips.has(door) or any text in result { leaves_out(text, entrance.name) }
+  }
+
+  // Any of the rules may be what leaves an entrance out, so none may go unmentioned.
+  claim every text in result {
+    every objection in Objection.all { text.contains(objection.text) }
   }
 
   left_out = complex.entrances.filter((door, _) => not plan.trips.has(door)).values()
