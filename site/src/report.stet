@@ -62,8 +62,9 @@ pub fn stranded(complex: Complex, plan: Plan) -> List<Text> {
   }
 
   households = left_out.sum(entrance => Int(entrance.households)).with_noun("household")
+  rules = Objection.all.map(objection => "{objection.text}").join(", or ")
   [
-    "This plan is incomplete. No footpath leads from {names} to a spot that's clear of windows and in the truck's reach, which leaves out {households}.",
+    "This plan is incomplete. No footpath leads from {names} to a spot where a site may go, which leaves out {households}. A spot won't do if it's {rules}.",
   ]
 }
 

@@ -57,7 +57,7 @@ test "an entrance without a footpath makes the plan incomplete" {
   var complex = street()
   complex.entrances[Spot(5, 5)] = Entrance { name: "Annex", households: 7 }
   expect said_of(complex) == [
-    "This plan is incomplete. No footpath leads from Annex to a spot that's clear of windows and in the truck's reach, which leaves out 7 households.",
+    "This plan is incomplete. No footpath leads from Annex to a spot where a site may go, which leaves out 7 households. A spot won't do if it's too close to a window, or beyond the truck's reach, or not on a footpath, or in a building, a doorway or the truck's lane, or in a no-bin area.",
   ]
 }
 
