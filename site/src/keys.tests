@@ -1,4 +1,4 @@
-import test_tabs { css }
+import test_tabs { css, role, wait }
 import ./helpers { street }
 import ./steps { click_spot, drawn, open_with, point }
 
@@ -34,6 +34,16 @@ test "typing a name doesn't change the tool" {
   tab.press("enter")
   expect tab.texts(css(".tools [aria-pressed=true]")) == ["Select"]
   expect tab.value("Entrance name") == "few"
+}
+
+test "a chart's figures can be read with the keys alone" {
+  tab = open_with(street())
+  tab.focus("Pin site A")
+  for key in ["tab", "right"] { tab.press(key) }
+  wait(1s)
+  expect tab.texts(role(:tooltip)) == ["Tuesday: 160 kg, 54% full"]
+  tab.press("tab")
+  expect tab.is_focused("Select site B")
 }
 
 test "the help lists the keys" {
