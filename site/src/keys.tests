@@ -1,4 +1,6 @@
-import test_tabs { css, role, wait }
+import test_tabs { BrowserTab, css, role, wait }
+import time
+import ./complex { Complex, Season }
 import ./helpers { street }
 import ./steps { click_spot, drawn, open_with, point }
 
@@ -44,6 +46,36 @@ test "a chart's figures can be read with the keys alone" {
   expect tab.texts(role(:tooltip)) == ["Tuesday: 160 kg, 54% full"]
   tab.press("tab")
   expect tab.is_focused("Select site B")
+}
+
+fn focused_tip(tab: BrowserTab) -> Text? {
+  if tab.count(css("[data-tip]:focus")) == 0 { return none }
+  tab.attribute(css(":focus"), "data-tip")
+}
+
+test "Tab and the arrows reach everything that has a tooltip" {
+  set_time_limit(120s)
+  tab = open_with(Complex {
+    ..street(),
+    season: Season { start: time.Date { year: 2027, month: 11, day: 20 }, days: 20 },
+  })
+
+  tab.click(each("Plan", "Kimchi season", "Entrances", "Settings"))
+  tab.focus("Name of the complex")
+  var reached = 0
+  for _ in 0..60 {
+    tab.press("tab")
+    if tab.count(css(":focus")) == 0 or tab.is_focused("Name of the complex") { break }
+    var seen = Set<Text>()
+    while focused_tip(tab) is some(tip) and not seen.has(tip) {
+      seen.add(tip)
+      tab.press("right")
+    }
+
+    reached += seen.size
+  }
+
+  expect reached == tab.count(css("[data-tip]:not(:disabled)"))
 }
 
 test "the help lists the keys" {
