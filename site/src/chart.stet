@@ -1,9 +1,12 @@
 // A bar for each evening, against a line for what the site's bins hold.
+import page
+import widgets/list_keys
 import ./calendar { Calendar }
 import ./forecast { Forecast }
 import ./words { kilograms }
 
-// A day's `name` is for its tooltip, and its `tick` goes under its bar.
+// A day's `name` is for its tooltip, and its `tick` goes under its bar. A chart is one stop for
+// Tab, and the arrows go from bar to bar, which shows their tooltips.
 pub view FillChart(
   forecast: Forecast,
   calendar: Calendar,
@@ -12,17 +15,33 @@ pub view FillChart(
   tick: fn(Int) -> Text,
   ...ol,
 ) {
+  var id = page.uuid()
+  var last_focused = 0
+
+  fn press(event: KeyEvent, position: Size) {
+    move = list_keys.move_for(event.key, :row) else return
+    event.prevent_default()
+    if list_keys.item_after(move, position, forecast.evenings.size, :stop, _ => true) is some(next) {
+      Window.focus("bar-{@id}-{next}")
+    }
+  }
+
+  tab_stop = min(@last_focused, forecast.evenings.size - 1)
   top = max(forecast.percent_full(forecast.peak()), 100)
   <ol class="chart" ...>
-    for evening in forecast.evenings {
+    for position, evening in forecast.evenings {
       percent = forecast.percent_full(evening)
       summary = "{name(evening.day)}: {kilograms(evening.grams)}, {percent}% full"
       <li
+        id="bar-{@id}-{position}"
+        tabindex={if position == tab_stop { 0 } else { -1 }}
         class.tight={fill_goal < percent <= 100}
         class.over={percent > 100}
         class.pickup={calendar.is_pickup(evening.day)}
         aria-label={summary}
         data-tip={summary}
+        on.focus={@last_focused = position}
+        on.keydown={press(event, position)}
       >
         <span class="percent">"{percent}"</span>
         <span class="track">

@@ -65,7 +65,7 @@ test "Tab and the arrows reach everything that has a tooltip" {
   var reached = 0
   for _ in 0..60 {
     tab.press("tab")
-    if tab.count(css(":focus")) == 0 or tab.is_focused("Name of the complex") { break }
+    if tab.count(css(".app:focus-within")) == 0 or tab.is_focused("Name of the complex") { break }
     var seen = Set<Text>()
     while focused_tip(tab) is some(tip) and not seen.has(tip) {
       seen.add(tip)
