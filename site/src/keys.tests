@@ -18,6 +18,23 @@ test "windows can be drawn, undone and redone with the keys alone" {
   expect drawn(tab, ".window") == "M300 190h0M310 190h0M320 190h0"
 }
 
+fn shows_cursor(tab: BrowserTab) -> Bool {
+  (cursor, frame) = (tab.bounding_box(css(".stroke circle")), tab.bounding_box(css(".map-frame")))
+  frame.x <= cursor.x
+    and cursor.x + cursor.width <= frame.x + frame.width
+    and frame.y <= cursor.y
+    and cursor.y + cursor.height <= frame.y + frame.height
+}
+
+test "a zoomed map follows the keyboard's cursor" {
+  tab = open_with(street())
+  tab.click("Zoom in")
+  tab.focus("The complex")
+  for _ in 0..5 { tab.press("shift+right") }
+  wait(1s)
+  expect shows_cursor(tab)
+}
+
 test "Escape or another tool cancels a stroke that's under way" {
   tab = open_with(street())
   tab.press("f")
