@@ -1,4 +1,5 @@
-import test_tabs { BrowserTab, css, role, wait }
+import random
+import test_tabs { BrowserTab, becomes_true, css, role, wait }
 import time
 import ./complex { Complex, Season }
 import ./helpers { street }
@@ -33,6 +34,25 @@ test "a zoomed map follows the keyboard's cursor" {
   for _ in 0..5 { tab.press("shift+right") }
   wait(1s)
   expect shows_cursor(tab)
+}
+
+test "the cursor is in sight after any arrow, at any zoom and on a phone" {
+  set_time_limit(120s)
+  zooms = each(0..3)
+  tab = open_with(street())
+  if each(true, false) { tab.resize(360, 740) }
+  for _ in 0..zooms { tab.click("Zoom in") }
+  tab.focus("The complex")
+  var dice = random.new(zooms), arrows: List<Text> = ["left", "right", "up", "down"]
+  dice.shuffle(edit arrows)
+
+  // Each run is long enough to cross the map.
+  for arrow in arrows {
+    for _ in 0..14 {
+      tab.press(if dice.chance(0.9) { "shift+{arrow}" } else { arrow })
+      expect becomes_true(1s, () => shows_cursor(tab))
+    }
+  }
 }
 
 test "Escape or another tool cancels a stroke that's under way" {
