@@ -1,5 +1,5 @@
 // The map, which can be drawn on, panned and zoomed.
-import extra/zoomable { Zoomable }
+import extra/zoomable { Zoom, Zoomable }
 import ./grid { Area, Spot, columns, line, rows, spacing }
 import ./grounds { AreaShape, Grounds }
 import ./keys
@@ -14,6 +14,14 @@ import ./tools
 pub view MapView(shows_season: Bool) {
   // The pointer that's making the stroke.
   var pointer: Int? = none
+  var zoom = Zoom.new()
+
+  // The arrows move the cursor and don't pan, so the frame has to follow it.
+  fn press_key(event: KeyEvent) {
+    before = copy tools.cursor
+    keys.press_on_map(event)
+    if tools.cursor is some(cursor) and cursor != before { @zoom = panned_to(@zoom, cursor) }
+  }
 
   fn press(event: PointerEvent) {
     if event.button != 0 { return }
@@ -44,7 +52,7 @@ pub view MapView(shows_season: Bool) {
     tools.cancel_stroke()
   }
 
-  <Zoomable label="Map" class="map-frame" most={4.0}>
+  <Zoomable label="Map" class="map-frame" most={4.0} zoom={edit @zoom}>
     <svg
       id="map"
       class.drawing={tools.tool != :select}
@@ -52,7 +60,7 @@ pub view MapView(shows_season: Bool) {
       tabindex="0"
       role="application"
       aria-label="The complex"
-      on.keydown={keys.press_on_map(event)}
+      on.keydown={press_key(event)}
       on.pointerdown={press(event)}
       on.pointermove={tools.point_at(spot_under(event))}
       on.pointerup={lift(event)}
@@ -83,6 +91,17 @@ action select_at(spot: Spot) {
 
   await next_draw()
   selection.select_at(spot)
+}
+
+// Pans no further than it takes to have this spot well inside the frame.
+fn panned_to(zoom: Zoom, spot: Spot) -> Zoom {
+  (x, y) = ((F64(spot.x) + 0.5) / F64(columns), (F64(spot.y) + 0.5) / F64(rows))
+  slack = 0.4 / zoom.scale
+  Zoom.new(
+    scale: zoom.scale,
+    x: zoom.x.clamp(x - slack, x + slack),
+    y: zoom.y.clamp(y - slack, y + slack),
+  )
 }
 
 fn spot_under(event: PointerEvent) -> Spot {
