@@ -9,6 +9,15 @@ It's written in Stet, whose pages are experimental. It has only been tried in Ch
     stet test           # runs the tests, some of them in Chromium
     stet release        # writes the site to site/dist
 
+## Questions for the owner
+
+- **Does someone wheel a pinned bin to the truck, if it's out of reach?** The page assumes so. It warns about the pin, but forecasts it as emptied on every pickup day, and the season's tab can say that nothing overflows. The alternative is to show it as never emptied.
+- **Should a truck road have to lead out of the complex?** Now any piece of road counts, even one stray click. The alternative is to mark a gate, and count only the roads that join it.
+- **Is a quick search good enough?** It missed a layout with no overflow in 12 of about 3,000 small generated drawings. At 850 g a household, the sample gets two long walks that another layout would avoid, and a retry doesn't find that one. What's wrong is always shown. The alternative is a slower "search harder" button.
+- **May temporary bins take a site past "Most bins at one site"?** Now they may, since they have a limit of their own.
+- **Should a printout always have the whole map?** Now it has just the part that's zoomed in on.
+- **Should the page ask before it's closed in the middle of an entry?** A figure or a name counts once you press Enter or leave its field, so a reload before that loses it.
+
 ## Using it
 
 1. Start from the sample, or choose **New**. Draw the buildings, entrances, footpaths, ground-floor windows and truck roads. The plan follows every change.
@@ -48,20 +57,21 @@ These hold for every drawing, whatever the search proposes. They follow from the
 - **Forecasts** (waste, sizing, season). Each evening has all that was thrown away since the last pickup, by the figures that you entered, against what the site's bins and extras hold. A week runs from Monday to Sunday, and every ordinary week is the same. The season runs from its first day until the pickup after its last, and changes no other day.
 - **Overflow warnings** (report, outlook, warnings). Every site that would overflow has a warning with its letter, each day and each amount. That's a weekday for an ordinary week, and a date for the season.
 - **Other warnings** (report, outlook). Every entrance without a site is named, and so is every pin that breaks a rule. The plan has no warnings exactly when there's none of those, no overflow, no walk over the goal, and no more sites than the limit. The season has none exactly when every entrance has a site and nothing overflows in it.
-- **Temporary bins** (season, outlook). They never exceed the spares or the limit for a site, and only go where new bins may. A site would overflow with one fewer than it gets. One that still overflows can't take another, or else the spares have run out.
+- **Temporary bins** (season, outlook). They never exceed the spares or the limit on extras at one site, and only go where new bins may. A site would overflow with one fewer than it gets. One that still overflows can't take another, or else the spares have run out.
 
 ## Where the proofs stop
 
 - **At the views.** No claim says that the page passes your current drawing to those functions, or draws what they return.
 - **At calls that return.** No claim rules out a panic or an endless search. Indexes and arithmetic that the compiler can't prove safe are checked at run time.
-- **At the definitions that the claims share with the code.** Those are which spots are linked and how far apart, a spot's place in reading order, whether a line passes between buildings that touch, and how a letter, a day and an amount are spelled. A building is proved to block every line that enters it, but not to let every other line by.
+- **At the definitions that the claims share with the code.** Those are which spots are linked and how far apart, a spot's place in reading order, whether a line passes between buildings that touch, and how a letter, a day and an amount are spelled. A diagonal of four spots or more is proved to stay linked, whatever is beside it. A building is proved to block every line that enters it, but not to let every other line by.
 - **At the search.** Its scorer's record of each entrance's site is proved to follow the nearest-site rule, with ties. Nothing else about it is, so a poor layout would meet every claim.
 
 ## What's only tested
 
 - Those shared definitions, which site gets a scarce spare, the reason that a warning gives, and that no site is wrongly warned about beside one that's rightly so. Plans, seasons and their overflow warnings are compared with a slow, plain model (model.tests), on generated drawings that have every kind of mark and setting. They cover about 40 by 40 m.
-- That the search scores a layout by the loads and walks that its plan will have, that moving or dropping one site doesn't improve a small drawing's plan, that a retry never overflows more or needs more sites, and that the limit on sites is only broken for a pin or to reach an entrance (scoring.tests). The search may still miss the best layout, including one that would avoid an overflow.
-- All that the page shows and does: the map, the charts, the totals, drawing, undo, saving and files. For drawings in which several sites overflow, the warnings, charts and marks are read back and compared with the model (shown.tests).
+- That a straight footpath is as long as it was drawn, unless it's a diagonal of under four spots (survey.tests), and that no site is allowed where buildings shut it off from the truck (siting.tests).
+- That the search scores a layout by the loads and walks that its plan will have, that moving or dropping one site doesn't improve a small drawing's plan, that a retry never overflows more or needs more sites, and that the limit on sites is only broken for a pin or to reach an entrance (scoring.tests). That a pin doesn't worsen the plan is tested on the sample, with varied figures (layouts.tests). The search may still miss the best layout, including one that would avoid an overflow.
+- All that the page shows and does: the map, the charts, the totals, drawing, the keyboard, undo, saving and files. For drawings in which several sites overflow, the warnings, charts and marks are read back and compared with the model (shown.tests).
 
 With 120 entrances, a change takes about 0.4 s to plan, and the page waits for it.
 
