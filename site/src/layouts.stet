@@ -11,9 +11,8 @@ import ./selection
 // Older spots are forgotten, so that a long run of retries comes round to them again.
 const most_passed_over = 60
 
-// Adds or removes a pin, and keeps the layout that's showing, so that the plan gets no worse for
-// it.
-pub fn change_pins(change: fn(edit Complex)) {
+// If this change adds or removes a pin, the layout that's showing is kept for the search to try.
+pub fn change_keeping_layout(change: fn(edit Complex)) {
   showing = project.plan.sites.map(site => site.spot)
   project.change(it => {
     pinned = it.pins.size
@@ -23,11 +22,11 @@ pub fn change_pins(change: fn(edit Complex)) {
 }
 
 pub fn pin(site: Site) {
-  change_pins(it => it.pins[site.spot] = Pin { bins: site.bins })
+  change_keeping_layout(it => it.pins[site.spot] = Pin { bins: site.bins })
   selection.select(:site(site.spot))
 }
 
-pub fn unpin(spot: Spot) { change_pins(it => drawing.unpin(edit it, spot)) }
+pub fn unpin(spot: Spot) { change_keeping_layout(it => drawing.unpin(edit it, spot)) }
 
 pub fn change_pin(spot: Spot, change: fn(edit Pin)) {
   project.change(it => if edit it.pins.get(spot) is some(pinned) { change(edit pinned) })

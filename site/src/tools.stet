@@ -51,7 +51,7 @@ pub fn finish_stroke() {
     :truck_road => project.change(it => it.truck_roads.extend(line(from, to)))
     :no_bin_area => project.change(it => it.no_bin_areas.push_unique(area))
     :pin => place_pin(to)
-    :erase if from == to => layouts.change_pins(it => drawing.erase_top(edit it, to))
+    :erase if from == to => layouts.change_keeping_layout(it => drawing.erase_top(edit it, to))
     :erase => project.change(it => drawing.erase_inside(edit it, area))
   }
 }
@@ -69,7 +69,7 @@ fn place_entrance(door: Spot) {
 
 fn place_pin(near: Spot) {
   var pinned: Spot? = none
-  layouts.change_pins(it => pinned = drawing.add_pin(edit it, near))
+  layouts.change_keeping_layout(it => pinned = drawing.add_pin(edit it, near))
   selection.select(pinned.map(spot => Thing.site(spot)))
   if pinned is none {
     toasts.show("A pin has to be on a footpath, so that people can reach it.")
