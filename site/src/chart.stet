@@ -21,7 +21,8 @@ pub view FillChart(
   fn press(event: KeyEvent, position: Size) {
     move = list_keys.move_for(event.key, :row) else return
     event.prevent_default()
-    if list_keys.item_after(move, position, forecast.evenings.size, :stop, _ => true) is some(next) {
+    if list_keys.item_after(move, position, forecast.evenings.size, :stop, _ => true)
+        is some(next) {
       Window.focus("bar-{@id}-{next}")
     }
   }

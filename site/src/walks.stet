@@ -55,7 +55,16 @@ pub fn Walks.new(network: Network, door: Spot) -> Walks {
         waiting.has(other) or is_settled(network.ground, signposts, other)
       }
 
-      if waiting.swap_remove(spot) { settle(network, door, spot, edit signposts, edit waiting) }
+      if not waiting.swap_remove(spot) { continue }
+      spec before = signposts
+      settle(network, door, spot, edit signposts, edit waiting)
+
+      // A spot whose own signpost didn't change stays settled, since no other walk got longer.
+      prove every other, post in before {
+        if is_settled(network.ground, before, other) and signposts.get(other) == post {
+          is_settled(network.ground, signposts, other)
+        }
+      }
     }
   }
 
