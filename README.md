@@ -9,14 +9,14 @@ It's written in Stet, whose pages are experimental. It has only been tried in Ch
     stet test           # runs the tests, some of them in Chromium
     stet release        # writes the site to site/dist
 
-## Questions for the owner
+## What the owner has decided
 
-- **Does someone wheel a pinned bin to the truck, if it's out of reach?** The page assumes so. It warns about the pin, but forecasts it as emptied on every pickup day, and the season's tab can say that nothing overflows. The alternative is to show it as never emptied.
-- **Should a truck road have to lead out of the complex?** Now any piece of road counts, even one stray click. The alternative is to mark a gate, and count only the roads that join it.
-- **Is a quick search good enough?** It missed a layout with no overflow in 12 of about 3,000 small generated drawings. At 850 g a household, the sample gets two long walks that another layout would avoid, and a retry doesn't find that one. What's wrong is always shown. The alternative is a slower "search harder" button.
-- **May temporary bins take a site past "Most bins at one site"?** Now they may, since they have a limit of their own.
-- **Should a printout always have the whole map?** Now it has just the part that's zoomed in on.
-- **Should the page ask before it's closed in the middle of an entry?** A figure or a name counts once you press Enter or leave its field, so a reload before that loses it.
+- **The truck comes in at a gate,** and only uses the road that's joined to one.
+- **A pin beyond the truck's reach is forecast as emptied,** since a caretaker wheels its bins out. The Plan tab and the Kimchi season tab both name it, and say that the forecast depends on that.
+- **There's one quick search,** and no "search harder" button. It needn't always find the best layout.
+- **Temporary bins may take a site past "Most bins at one site",** since they have a limit of their own.
+- **A printout always has the whole map,** and leaves the screen's zoom as it was.
+- **The page doesn't ask before it's closed in the middle of an entry.** A figure or a name counts once you press Enter or leave its field.
 
 ## Using it
 
@@ -39,12 +39,16 @@ The brief leaves some things open, and this is how they're settled.
 - **A pin that breaks a rule** stays, since its bins exist and people will use them. It's reported, and gets no new or temporary bins.
 - **In a tie,** an entrance goes to the site with the earlier letter.
 - **The map** is about 300 by 200 m, with spots 5 m apart, and a diagonal step counts as 7 m. People walk on footpaths and through entrances, and not on truck roads. They go round a square corner, unless a diagonal of four spots or more runs across it. A footpath that's drawn through a building is a passage.
-- **Windows and the truck** are measured in a straight line, and exactly the set distance is allowed. The truck doesn't reach through a building, or between two that share a wall or a corner. It may graze an outer wall or a corner, and is assumed to be able to get to any truck road.
+- **Windows and the truck** are measured in a straight line, and exactly the set distance is allowed. The truck doesn't reach through a building, or between two that share a wall or a corner. It may graze an outer wall or a corner.
+- **Spots of truck road that touch** at a side or a corner make one piece, and only the pieces with a gate count for the truck's reach. With no gate at all, only the piece with the most spots counts, and in a tie the one that starts first in reading order. The rest is cut off: it's marked on the map, the Plan tab warns of it, and no site stands on it.
+- **A gate** is on a spot of truck road, and goes when that spot does. A click of the eraser takes the gate first.
 - **A site stands on a footpath,** and not in a building, a doorway, a truck road or a no-bin area.
 - **The truck comes in the morning** and takes everything, even what has overflowed. It never misses a pickup day. The weekend's and the season's extra percentages are added together.
 - **A layout is judged** by its overflow, then by walks over the goal, then by its number of sites, and then by the total walk. A retry puts being different ahead of the total walk.
 - **Pinning a proposed site** never brings more overflow, walks over the goal or sites, taken in that order. The other sites may still move.
 - **Temporary bins** stand at the planned sites, only where those would overflow, and stay until the first pickup after the season. Each spare in turn goes to the site that would overflow the most, and in a tie to the earlier letter.
+- **When the season overflows,** its tab gives the fewest spares in all, and the lowest "Most extras at one site", that would end every overflow at the sites that can take extras. It names any overflowing site that can take none, and gives no figures if only those overflow.
+- **A figure that's refused** changes nothing, and gets a notice with its field's name and range.
 
 ## What's proved
 
