@@ -1,4 +1,4 @@
-import test_tabs { css, open_tab }
+import test_tabs { BoundingBox, css, open_tab, wait }
 
 with test_tabs
 
@@ -52,6 +52,23 @@ test "a printout has the map and every site, and no tools" {
   tab.set_printing(true)
   expect tab.is_visible(css("#map")) and not tab.is_visible(css(".tools"))
   expect tab.texts(css(".site-card .load")).size == 6
+}
+
+fn is_inside(inner: BoundingBox, outer: BoundingBox) -> Bool {
+  outer.x <= inner.x
+    and inner.x + inner.width <= outer.x + outer.width
+    and outer.y <= inner.y
+    and inner.y + inner.height <= outer.y + outer.height
+}
+
+test "a printout of a zoomed map has all eight buildings and every site" {
+  tab = open_tab("/")
+  for _ in 0..2 { tab.click("Zoom in") }
+  wait(1s)
+  tab.set_printing(true)
+  frame = tab.bounding_box(css(".map-frame"))
+  expect tab.bounding_boxes(css("#map .roof")).count(roof => is_inside(roof, frame)) == 8
+  expect tab.bounding_boxes(css("#map .site")).count(site => is_inside(site, frame)) == 6
 }
 
 test "clicking and typing at random never breaks the page" {
