@@ -71,6 +71,25 @@ test "a printout of a zoomed map has all eight buildings and every site" {
   expect tab.bounding_boxes(css("#map .site")).count(site => is_inside(site, frame)) == 6
 }
 
+test "the whole map is printed however it's zoomed and panned, and the screen stays as it was" {
+  set_time_limit(120s)
+  tab = open_tab("/")
+  if each(true, false) { tab.resize(360, 740) }
+  for _ in 0..each(0..3) { tab.click("Zoom in") }
+  tab.focus("The complex")
+  for _ in 0..4 {
+    for arrow in ["shift+right", "shift+up"] { tab.press(arrow) }
+  }
+
+  wait(1s)
+  on_screen = tab.bounding_box(css("#map"))
+  tab.set_printing(true)
+  expect is_inside(tab.bounding_box(css("#map")), tab.bounding_box(css(".map-frame")))
+  wait(1s)
+  tab.set_printing(false)
+  expect tab.bounding_box(css("#map")) == on_screen
+}
+
 test "clicking and typing at random never breaks the page" {
   set_time_limit(120s)
   open_tab("/").run_random_steps(60)
