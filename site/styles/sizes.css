@@ -28,13 +28,14 @@
   .map-frame { padding-bottom: 3rem }
 }
 
-/* A printout has the map and the open tab, without their controls. */
+/* A printout has the whole map and the open tab, without their controls. */
 @media print {
   :root { print-color-adjust: exact }
   .app, .app > main, .side-panel { display: block; height: auto; border: 0 }
   .board, .panel { overflow: visible }
   .commands, .tools, .hint, .inspector, .legend label, .next-steps, .stroke, .map-frame button,
   .panel button:is(.primary, .ghost, .pinned), [role="tab"][aria-selected="false"] { display: none !important }
+  .map-frame .zoomable-picture { translate: none !important; scale: none !important; transition: none !important }
   #map .route.faded { opacity: 1 }
   .sites { grid-template-columns: 1fr 1fr }
   .site-card { grid-template-columns: minmax(0, 1fr) 10.5rem; break-inside: avoid }
