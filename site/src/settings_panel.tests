@@ -1,7 +1,7 @@
-import test_tabs { css }
+import test_tabs { css, open_tab }
 import ./grid { Spot }
 import ./helpers { street }
-import ./steps { enter, notes, open_with, site_position, totals }
+import ./steps { enter, notes, notices, open_with, site_position, totals }
 
 with test_tabs
 
@@ -63,4 +63,13 @@ test "a bad number is refused, and the last pickup day can't be turned off" {
   for day in ["Wednesday", "Friday"] { tab.click(day) }
   expect tab.is_visible("The truck has to come at least once a week.")
   expect tab.texts(css(".days [aria-pressed=true]")) == ["Fri"]
+}
+
+test "a bad entry for Most sites gets a notice with its name and range, and changes nothing" {
+  tab = open_tab("/")
+  tab.click("Settings")
+  enter(tab, "Most sites", each("0", "27", "ten", ""))
+  expect notices(tab) == ["Most sites: Enter a whole number from 1 to 26."]
+  expect totals(tab) == ["6", "22", "52 m", "80 m"] and tab.is_disabled("Undo")
+  expect tab.value("Most sites") == "8"
 }

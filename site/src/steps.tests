@@ -28,6 +28,9 @@ pub fn totals(tab: BrowserTab) -> List<Text> { tab.texts(css(".totals dd")) }
 
 pub fn notes(tab: BrowserTab) -> List<Text> { tab.texts(css(".verdict .note")) }
 
+// The page's own toasts, and the notices that Stet shows by itself.
+pub fn notices(tab: BrowserTab) -> List<Text> { tab.texts(css(".toast > :not(button), #notices")) }
+
 pub fn drawn(tab: BrowserTab, selector: Str) -> Text? { tab.attribute(css("#map {selector}"), "d") }
 
 pub fn site_position(tab: BrowserTab, letter: Str) -> Text? {
