@@ -53,11 +53,11 @@ view Cell(row: Row, field: Str) {
   match field {
     "name" => <button class="link" on.click={selection.select(:entrance(door))}>{row.name}</button>
     "households" => <HouseholdsInput
-      aria-label="Households at {row.name}"
+      label="Households at {row.name}"
       door={door}
       entrance={entrance}
     />
-    "grams" => <GramsInput aria-label="Grams at {row.name}" door={door} entrance={entrance}/>
+    "grams" => <GramsInput label="Grams at {row.name}" door={door} entrance={entrance}/>
     "site" => if row.site is some(position) {
       <SiteLetter position={position}/>
     } else {

@@ -79,12 +79,12 @@ test "every figure takes the range that its notice gives, and nothing else" {
   }
 }
 
-test "the first day gets a notice too, once it's left" {
+test "the first day gets a notice too, once it's entered or left" {
   tab = open_at(:season)
   tab.type("First day", each("", "1999-12-31", "3000-01-01"))
   wait(1s)
   expect notices(tab).is_empty()
-  tab.focus("Length")
+  if each(true, false) { tab.focus("Length") } else { tab.press("enter") }
   expect notices(tab) == ["First day: Enter a date in the years 2000 to 2999."]
   expect tab.value("First day") == "2027-11-20" and tab.is_disabled("Undo")
 }

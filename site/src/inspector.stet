@@ -3,6 +3,7 @@ import unicode
 import ./complex { Building, Entrance }
 import ./drawing
 import ./entrance_fields { GramsInput, HouseholdsInput, change_entrance }
+import ./field { FigureInput }
 import ./grid { Spot }
 import ./layouts { change_pin }
 import ./markers { SiteLetter }
@@ -36,8 +37,10 @@ view EntranceDetails(door: Spot, entrance: Entrance) {
     name={entrance.name}
     on.rename={change_entrance(door, it => it.name = value)}
   />
-  <label>"Households" <HouseholdsInput door={door} entrance={entrance}/></label>
-  <label>"Grams each a day" <GramsInput door={door} entrance={entrance}/></label>
+  <label>"Households" <HouseholdsInput label="Households" door={door} entrance={entrance}/></label>
+  <label>
+    "Grams each a day" <GramsInput label="Grams each a day" door={door} entrance={entrance}/>
+  </label>
   <p class="about">
     if project.plan.position_for(door) is some(position) {
       "Walks {project.plan.trips[door].meters} m to "
@@ -95,10 +98,11 @@ view SiteDetails(site: Site, position: Int) {
   if complex.pins.get(site.spot) is some(pin) {
     <label>
       "Wired bins"
-      <input
-        inputmode="numeric"
-        value={pin.bins}
-        on.change={change_pin(site.spot, it => it.bins = value)}
+      <FigureInput
+        label="Wired bins"
+        range={:bins}
+        figure={pin.bins}
+        on.enter={change_pin(site.spot, it => it.bins = value)}
       />
     </label>
     <label>

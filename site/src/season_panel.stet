@@ -4,7 +4,7 @@ import locale
 import time
 import ./chart { FillChart }
 import ./complex { Season, SeasonStart }
-import ./field { Field }
+import ./field { Field, refuse }
 import ./markers { SiteLetter, color_of }
 import ./outlook { Outlook, SiteOutlook }
 import ./plan_panel { ChartKey, Verdict }
@@ -62,26 +62,34 @@ view Invitation() {
 view SeasonFields(season: Season) {
   <section class="fields">
     <StartField start={season.start}/>
-    <Field label="Length" unit="days">
-      <input inputmode="numeric" value={season.days} on.change={set(it => it.days = value)}/>
-    </Field>
-    <Field label="Extra waste each day" unit="%">
-      <input inputmode="numeric" value={season.extra} on.change={set(it => it.extra = value)}/>
-    </Field>
-    <Field label="Spare bins to borrow" unit="bins">
-      <input
-        inputmode="numeric"
-        value={season.spare_bins}
-        on.change={set(it => it.spare_bins = value)}
-      />
-    </Field>
-    <Field label="Most extras at one site" unit="bins">
-      <input
-        inputmode="numeric"
-        value={season.most_at_a_site}
-        on.change={set(it => it.most_at_a_site = value)}
-      />
-    </Field>
+    <Field
+      label="Length"
+      unit="days"
+      range={:season_days}
+      figure={season.days}
+      on.enter={set(it => it.days = value)}
+    />
+    <Field
+      label="Extra waste each day"
+      unit="%"
+      range={:extra_percent}
+      figure={season.extra}
+      on.enter={set(it => it.extra = value)}
+    />
+    <Field
+      label="Spare bins to borrow"
+      unit="bins"
+      range={:spare_bins}
+      figure={season.spare_bins}
+      on.enter={set(it => it.spare_bins = value)}
+    />
+    <Field
+      label="Most extras at one site"
+      unit="bins"
+      range={:bins}
+      figure={season.most_at_a_site}
+      on.enter={set(it => it.most_at_a_site = value)}
+    />
   </section>
 }
 
@@ -95,8 +103,10 @@ view StartField(start: time.Date) {
     @typed = start
   }
 
+  live allowed = if @typed is some(date) { SeasonStart.of(date) } else { none }
+
   fn save() {
-    date = SeasonStart.of(@typed else return) else return
+    date = @allowed else return
     set(it => it.start = date)
   }
 
@@ -110,6 +120,7 @@ view StartField(start: time.Date) {
   fn leave() {
     save_soon.stop()
     save()
+    if @allowed is none { refuse("First day", "a date in the years 2000 to 2999") }
     @typed = project.complex.season?.start
   }
 
@@ -122,6 +133,7 @@ view StartField(start: time.Date) {
       value={edit @typed}
       on.change={save_soon()}
       on.blur={leave()}
+      on.keydown.enter={leave()}
     />
   </label>
 }

@@ -12,76 +12,76 @@ pub view SettingsPanel() {
 
   <section class="fields">
     <h3>"Waste and pickups"</h3>
-    <Field label="Daily waste of a household" unit="g">
-      <input
-        inputmode="numeric"
-        value={@settings.household_grams}
-        on.change={set(it => it.household_grams = value)}
-      />
-    </Field>
-    <Field label="Extra at weekends" unit="%">
-      <input
-        inputmode="numeric"
-        value={@settings.weekend_extra}
-        on.change={set(it => it.weekend_extra = value)}
-      />
-    </Field>
+    <Field
+      label="Daily waste of a household"
+      unit="g"
+      range={:grams}
+      figure={@settings.household_grams}
+      on.enter={set(it => it.household_grams = value)}
+    />
+    <Field
+      label="Extra at weekends"
+      unit="%"
+      range={:extra_percent}
+      figure={@settings.weekend_extra}
+      on.enter={set(it => it.weekend_extra = value)}
+    />
     <PickupDays pickups={@settings.pickups}/>
   </section>
   <section class="fields">
     <h3>"Where sites may go"</h3>
-    <Field label="Distance from any window, at least" unit="m">
-      <input
-        inputmode="numeric"
-        value={@settings.window_clearance}
-        on.change={set(it => it.window_clearance = value)}
-      />
-    </Field>
-    <Field label="Distance from a truck road, at most" unit="m">
-      <input
-        inputmode="numeric"
-        value={@settings.truck_reach}
-        on.change={set(it => it.truck_reach = value)}
-      />
-    </Field>
-    <Field label="Longest walk to aim for" unit="m">
-      <input
-        inputmode="numeric"
-        value={@settings.walk_goal}
-        on.change={set(it => it.walk_goal = value)}
-      />
-    </Field>
-    <Field label="Most sites" unit="sites">
-      <input
-        inputmode="numeric"
-        value={@settings.most_sites}
-        on.change={set(it => it.most_sites = value)}
-      />
-    </Field>
+    <Field
+      label="Distance from any window, at least"
+      unit="m"
+      range={:meters}
+      figure={@settings.window_clearance}
+      on.enter={set(it => it.window_clearance = value)}
+    />
+    <Field
+      label="Distance from a truck road, at most"
+      unit="m"
+      range={:meters}
+      figure={@settings.truck_reach}
+      on.enter={set(it => it.truck_reach = value)}
+    />
+    <Field
+      label="Longest walk to aim for"
+      unit="m"
+      range={:meters}
+      figure={@settings.walk_goal}
+      on.enter={set(it => it.walk_goal = value)}
+    />
+    <Field
+      label="Most sites"
+      unit="sites"
+      range={:sites}
+      figure={@settings.most_sites}
+      on.enter={set(it => it.most_sites = value)}
+    />
   </section>
   <section class="fields">
     <h3>"Bins"</h3>
-    <Field label="One bin holds" unit="kg">
-      <input
-        inputmode="numeric"
-        value={@settings.bin_kilograms}
-        on.change={set(it => it.bin_kilograms = value)}
-      />
-    </Field>
-    <Field label="Add a bin when a site fills past" unit="%">
-      <input
-        inputmode="numeric"
-        value={@settings.fill_goal}
-        on.change={set(it => it.fill_goal = value)}
-      />
-    </Field>
-    <Field label="Most bins at one site" unit="bins">
-      <input
-        inputmode="numeric"
-        value={@settings.most_bins}
-        on.change={set(it => it.most_bins = value)}
-      />
-    </Field>
+    <Field
+      label="One bin holds"
+      unit="kg"
+      range={:kilograms}
+      figure={@settings.bin_kilograms}
+      on.enter={set(it => it.bin_kilograms = value)}
+    />
+    <Field
+      label="Add a bin when a site fills past"
+      unit="%"
+      range={:fill_goal}
+      figure={@settings.fill_goal}
+      on.enter={set(it => it.fill_goal = value)}
+    />
+    <Field
+      label="Most bins at one site"
+      unit="bins"
+      range={:bins}
+      figure={@settings.most_bins}
+      on.enter={set(it => it.most_bins = value)}
+    />
   </section>
 }
 
