@@ -73,6 +73,26 @@ fn is_under(roof: Area, point: (F64, F64)) -> Bool {
   F64(roof.west) < point.0 < F64(roof.east) and F64(roof.north) < point.1 < F64(roof.south)
 }
 
+// Each spot of road takes the earliest name among those that it touches, until none changes. So a
+// piece ends up named after its first spot in reading order.
+pub fn usable_roads(complex: Complex) -> List<Spot> {
+  roads = complex.truck_roads.keys()
+  var names = Map.of(roads, spot => (spot, (spot.y, spot.x)))
+  loop {
+    before = copy names
+    for spot in roads {
+      for other in roads.filter(other => meters_apart(spot, other) < 8.0) {
+        if before[other] < names[spot] { names[spot] = before[other] }
+      }
+    }
+
+    if names == before { break }
+  }
+
+  largest = names.values().min_by(name => (-names.values().count(other => other == name), name))
+  roads.filter(spot => names[spot] == largest)
+}
+
 fn suits(complex: Complex, spot: Spot) -> Bool {
   if not complex.footpaths.has(spot) { return false }
   if complex.truck_roads.has(spot) or complex.entrances.has(spot) { return false }
@@ -80,9 +100,8 @@ fn suits(complex: Complex, spot: Spot) -> Bool {
   if complex.no_bin_areas.any(area => holds(area, spot)) { return false }
   (clearance, reach) = (F64(complex.settings.window_clearance), F64(complex.settings.truck_reach))
   complex.windows.all(window => meters_apart(spot, window) >= clearance)
-    and complex.truck_roads.any(
-      stop => meters_apart(spot, stop) <= reach and not goes_indoors(complex, spot, stop)
-    )
+    and usable_roads(complex)
+      .any(stop => meters_apart(spot, stop) <= reach and not goes_indoors(complex, spot, stop))
 }
 
 fn can_grow(complex: Complex, spot: Spot) -> Bool {
