@@ -14,6 +14,7 @@ fn crowded() -> Complex {
     complex.footpaths.extend(line(Spot(x, 0), Spot(x, rows - 1)))
   }
 
+  complex.truck_roads.extend(line(Spot(0, 3), Spot(0, rows - 1)))
   for y in 0..rows by 4 {
     complex.footpaths.extend(line(Spot(0, y + 1), Spot(columns - 1, y + 1)))
     complex.truck_roads.extend(line(Spot(0, y + 3), Spot(columns - 1, y + 3)))

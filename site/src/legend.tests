@@ -8,6 +8,7 @@ with test_tabs
 test "the overlay shows the clearance round each window, and the spots that are left" {
   var complex = street()
   complex.truck_roads = Set.of([Spot(12, 13)] + line(Spot(30, 13), Spot(32, 13)))
+  complex.truck_roads.extend(line(Spot(12, 14), Spot(30, 14)))
   complex.windows.add(Spot(28, 10))
   tab = open_with(complex)
   expect tab.count(css("#map .allowed")) == 0

@@ -3,6 +3,7 @@ import ./complex { Complex, Season }
 import ./forecast { Forecast }
 import ./plan { Plan, Site }
 import ./report { Problem, stranded }
+import ./roads { truck_stops }
 import ./season { are_well_placed, extras_for, extras_wanted, forecast_with }
 import ./sizing { has_room }
 import ./warnings { reports_overflows, reports_stranded }
@@ -28,6 +29,7 @@ pub fn Outlook.new(complex: Complex, season: Season, plan: Plan) -> Outlook {
   // With no problems, the page says that nothing overflows.
   claim result.problems.is_empty() == is_clear(complex, plan, result.sites)
 
+  stops = truck_stops(complex)
   extras = extras_for(complex, season, plan.sites)
   var sites = List<SiteOutlook>()
   var problems = stranded(complex, plan).map(text => Problem { severity: :danger, text })
@@ -40,7 +42,7 @@ pub fn Outlook.new(complex: Complex, season: Season, plan: Plan) -> Outlook {
 
     forecast = forecast_with(complex, season, site, extras[position])
     if not forecast.overflows().is_empty() {
-      why = if not has_room(complex, site.spot) {
+      why = if not has_room(complex, stops, site.spot) {
         "It's pinned where it can't have extras."
       } else if extras[position] == season.most_at_a_site {
         "It has as many extras as one site may."

@@ -3,7 +3,8 @@ import ./complex { Bins, Complex }
 import ./forecast { Forecast }
 import ./grid { Spot, are_in_reading_order }
 import ./network { ground_of }
-import ./siting { allowed_spots, is_allowed, suits_a_site }
+import ./roads { are_truck_stops, truck_stops }
+import ./siting { allowed_spots, suits_a_site }
 import ./sizing { bins_for, may_grow, ordinary_week }
 import ./survey { Survey, Trip, is_unbeaten, wins_ties }
 import ./waste { is_true_week }
@@ -20,11 +21,12 @@ pub fn Plan.new(complex: Complex, survey: Survey, proposed: [Spot]) -> Plan {
   claim result.keeps_rules(complex)
 
   // A proposal is only dropped if it isn't allowed.
-  claim every spot in proposed { result.spots().has(spot) or not is_allowed(complex, spot) }
+  claim every spot in proposed { result.spots().has(spot) or not suits_a_site(complex, spot) }
 
   chosen = spots_for(complex, survey, proposed)
   trips = trips_to(complex, survey, chosen)
-  sites = chosen.map(spot => site_at(complex, trips, spot))
+  stops = truck_stops(complex)
+  sites = chosen.map(spot => site_at(complex, stops, trips, spot))
   prove sites.map(site => site.spot) == chosen
   Plan { sites, trips }
 }
@@ -114,7 +116,7 @@ spec fn adds_up(complex: Complex, trips: Map<Spot, Trip>, site: Site) -> Bool {
   doors = complex.entrances.keys().filter(door => trips.get(door)?.site == site.spot)
   site.households == doors.sum(door => complex.entrances[door].households)
     and site.daily_grams == doors.sum(door => grams_from(complex, door))
-    and site.bins == bins_for(complex, site.spot, site.daily_grams)
+    and site.bins == bins_for(complex, truck_stops(complex), site.spot, site.daily_grams)
     and is_true_week(site.week, complex.settings, site.daily_grams, site.bins)
 }
 
@@ -122,9 +124,9 @@ spec fn adds_up(complex: Complex, trips: Map<Spot, Trip>, site: Site) -> Bool {
 // of those. They're in reading order, so a tie goes to the northern site, and then the western.
 fn spots_for(complex: Complex, survey: Survey, proposed: [Spot]) -> List<Spot> {
   proved require survey.is_of(complex)
-  claim every spot in result { complex.pins.has(spot) or is_allowed(complex, spot) }
+  claim every spot in result { complex.pins.has(spot) or suits_a_site(complex, spot) }
   claim every spot, _ in complex.pins { result.has(spot) }
-  claim every spot in proposed { result.has(spot) or not is_allowed(complex, spot) }
+  claim every spot in proposed { result.has(spot) or not suits_a_site(complex, spot) }
   claim are_distinct(result) and are_in_reading_order(result)
   claim every door, _ in complex.entrances {
     can_reach(survey, door, result) or is_cut_off(complex, door)
@@ -181,13 +183,14 @@ fn trips_to(complex: Complex, survey: Survey, spots: [Spot]) -> Map<Spot, Trip> 
   trips
 }
 
-fn site_at(complex: Complex, trips: Map<Spot, Trip>, spot: Spot) -> Site {
+fn site_at(complex: Complex, stops: Set<Spot>, trips: Map<Spot, Trip>, spot: Spot) -> Site {
+  proved require are_truck_stops(complex, stops)
   claim result.spot == spot and adds_up(complex, trips, result)
 
   doors = complex.entrances.keys().filter(door => trips.get(door)?.site == spot)
   households = doors.sum(door => Int(complex.entrances[door].households))
   daily_grams = doors.sum(door => complex.daily_grams(complex.entrances[door]))
-  bins = bins_for(complex, spot, daily_grams)
+  bins = bins_for(complex, stops, spot, daily_grams)
   week = ordinary_week(complex.settings, daily_grams, bins)
   Site { spot, households, daily_grams, bins, week }
 }

@@ -1,6 +1,7 @@
 // What the page says about a plan as a whole: its totals, and all that's wrong with it.
 import ./complex { Complex }
 import ./plan { Plan }
+import ./roads { truck_stops }
 import ./siting { Objection, objections, suits_a_site }
 import ./warnings { is_all_well, leaves_out, reports_overflows, reports_stranded, warns_of }
 import ./words { letter, listed, overflow_days, weekday_name }
@@ -96,9 +97,10 @@ fn misplaced_pins(complex: Complex, plan: Plan) -> List<Text> {
       or any text in result { text.starts_with("Pinned site {letter(position)} is ") }
   }
 
+  stops = truck_stops(complex)
   var found = List<Text>()
   for position, site in plan.sites {
-    reasons = objections(complex, site.spot).map(objection => "{objection.text}")
+    reasons = objections(complex, stops, site.spot).map(objection => "{objection.text}")
     if reasons.is_empty() { continue }
     found.push(
       "Pinned site {letter(position)} is {listed(reasons)}. It stays, but gets no more bins."

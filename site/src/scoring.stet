@@ -1,6 +1,7 @@
 // Scores a layout quickly, for the search to compare many. Nothing here is trusted by the plan.
 import ./complex { Complex }
 import ./grid { Spot }
+import ./roads { truck_stops }
 import ./sizing { most_bins, worst_backlog }
 import ./survey { Survey }
 
@@ -44,9 +45,10 @@ pub fn Scorer.new(complex: Complex, survey: Survey, spots: [Spot]) -> Scorer {
     peak_waste: complex.daily_grams(entrance) * backlog,
   })
 
+  stops = truck_stops(complex)
   candidates = spots.map(spot => Candidate {
     rank: spot.rank(),
-    capacity: most_bins(complex, spot) * complex.settings.bin_grams() * 100,
+    capacity: most_bins(complex, stops, spot) * complex.settings.bin_grams() * 100,
     repeats: complex.passed_over.count(
       other => spot.squared_meters_to(other) <= repeat_radius.pow(2)
     ),

@@ -4,7 +4,9 @@ import time
 import ./calendar { Calendar, Day, Rush }
 import ./complex { Complex, Season, SeasonStart }
 import ./forecast { Forecast }
+import ./grid { Spot }
 import ./plan { Site }
+import ./roads { are_truck_stops, truck_stops }
 import ./sizing { has_room, may_grow }
 import ./waste { is_first_pickup_from, is_true_calendar, is_true_season, spills_in_season }
 
@@ -53,7 +55,8 @@ spec fn is_at_limit(complex: Complex, season: Season, site: Site, extras: Int) -
 // How far a site would overflow at its worst, and how many extras it can use against that.
 data Need { grams: Int, bins: Size }
 
-fn need_of(complex: Complex, season: Season, site: Site) -> Need {
+fn need_of(complex: Complex, stops: Set<Spot>, season: Season, site: Site) -> Need {
+  proved require are_truck_stops(complex, stops)
   claim result.bins <= season.most_at_a_site
   claim result.bins == 0 or may_grow(complex, site.spot)
   claim every extras in 0..result.bins { overflows_with(complex, season, site, extras) }
@@ -63,20 +66,22 @@ fn need_of(complex: Complex, season: Season, site: Site) -> Need {
 
   forecast = forecast_with(complex, season, site, 0)
   grams = max(forecast.peak().grams - forecast.capacity, 0)
-  room = if has_room(complex, site.spot) { season.most_at_a_site } else { 0 }
+  room = if has_room(complex, stops, site.spot) { season.most_at_a_site } else { 0 }
   Need { grams, bins: min(grams.ceil_div(complex.settings.bin_grams()), room) }
 }
 
 // The spare bins that it would take to give every site all that it can use.
 pub fn extras_wanted(complex: Complex, season: Season, sites: [Site]) -> Int {
-  sites.sum(site => Int(need_of(complex, season, site).bins))
+  stops = truck_stops(complex)
+  sites.sum(site => Int(need_of(complex, stops, season, site).bins))
 }
 
 // The number of extra bins for each of the sites.
 pub fn extras_for(complex: Complex, season: Season, sites: [Site]) -> List<Int> {
   claim are_well_placed(complex, season, sites, result)
 
-  needs = sites.map(site => need_of(complex, season, site))
+  stops = truck_stops(complex)
+  needs = sites.map(site => need_of(complex, stops, season, site))
   share_out(needs, complex.settings.bin_grams(), season.spare_bins)
 }
 

@@ -1,6 +1,7 @@
 // Where a site may be proposed.
 import ./complex { Complex }
 import ./grid { Area, Spot }
+import ./roads { are_truck_stops, truck_stops }
 
 pub table Objection | text: Str {
   near_window       | "too close to a window"
@@ -22,10 +23,10 @@ pub spec fn is_clear_of_windows(complex: Complex, spot: Spot) -> Bool {
   every window in complex.windows { squared_meters(spot, window) >= clearance * clearance }
 }
 
-// The truck can stop within its reach, with no building in between.
+// The truck can get to a stop within its reach, with no building in between.
 pub spec fn is_in_truck_reach(complex: Complex, spot: Spot) -> Bool {
   reach = complex.settings.truck_reach
-  any stop in complex.truck_roads {
+  any stop in truck_stops(complex) {
     squared_meters(spot, stop) <= reach * reach and has_clear_line(complex, spot, stop)
   }
 }
@@ -54,7 +55,8 @@ spec fn squared_meters(a: Spot, b: Spot) -> Int {
   25 * ((a.x - b.x) * (a.x - b.x) + (a.y - b.y) * (a.y - b.y))
 }
 
-pub fn is_allowed(complex: Complex, spot: Spot) -> Bool {
+pub fn is_allowed(complex: Complex, stops: Set<Spot>, spot: Spot) -> Bool {
+  proved require are_truck_stops(complex, stops)
   claim if result {
     is_clear_of_windows(complex, spot) and is_in_truck_reach(complex, spot)
   }
@@ -62,33 +64,37 @@ pub fn is_allowed(complex: Complex, spot: Spot) -> Bool {
   // Nothing is refused without one of the reasons that the manager is told.
   claim result == suits_a_site(complex, spot)
 
-  Objection.all.all(objection => not applies(objection, complex, spot))
+  Objection.all.all(objection => not applies(objection, complex, stops, spot))
 }
 
 // All the reasons that a site can't be proposed at this spot.
-pub fn objections(complex: Complex, spot: Spot) -> List<Objection> {
+pub fn objections(complex: Complex, stops: Set<Spot>, spot: Spot) -> List<Objection> {
+  proved require are_truck_stops(complex, stops)
   claim result.is_empty() == suits_a_site(complex, spot)
   claim result.has(:near_window) == not is_clear_of_windows(complex, spot)
   claim result.has(:beyond_truck) == not is_in_truck_reach(complex, spot)
 
-  Objection.all.filter(objection => applies(objection, complex, spot))
+  Objection.all.filter(objection => applies(objection, complex, stops, spot))
 }
 
 pub fn allowed_spots(complex: Complex) -> List<Spot> {
-  claim every spot: Spot { result.has(spot) == is_allowed(complex, spot) }
+  claim every spot: Spot { result.has(spot) == suits_a_site(complex, spot) }
 
+  stops = truck_stops(complex)
   var spots = List<Spot>()
   for spot in complex.footpaths {
-    if is_allowed(complex, spot) { spots.push(spot) }
+    if is_allowed(complex, stops, spot) { spots.push(spot) }
   }
 
   spots
 }
 
-fn applies(objection: Objection, complex: Complex, spot: Spot) -> Bool {
+fn applies(objection: Objection, complex: Complex, stops: Set<Spot>, spot: Spot) -> Bool {
+  proved require are_truck_stops(complex, stops)
+
   match objection {
     :near_window => is_near_window(complex, spot)
-    :beyond_truck => not can_truck_reach(complex, spot)
+    :beyond_truck => not can_truck_reach(complex, stops, spot)
     :off_footpath => not complex.footpaths.has(spot)
     :in_the_way => is_in_the_way(complex, spot)
     :ruled_out => complex.no_bin_areas.any(area => area.has(spot))
@@ -102,11 +108,12 @@ fn is_near_window(complex: Complex, spot: Spot) -> Bool {
   complex.windows.any(window => spot.squared_meters_to(window) < clearance * clearance)
 }
 
-fn can_truck_reach(complex: Complex, spot: Spot) -> Bool {
+fn can_truck_reach(complex: Complex, stops: Set<Spot>, spot: Spot) -> Bool {
+  proved require are_truck_stops(complex, stops)
   claim result == is_in_truck_reach(complex, spot)
 
   reach = complex.settings.truck_reach
-  complex.truck_roads.any(stop => {
+  stops.any(stop => {
     spot.squared_meters_to(stop) <= reach * reach and is_in_sight(complex, spot, stop)
   })
 }

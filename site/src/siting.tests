@@ -23,18 +23,18 @@ test "a site may be exactly the clearance from a window, and no nearer" {
   var complex = street()
   complex.windows.add(Spot(2, 3))
   complex.settings.window_clearance = 10
-  expect is_allowed(complex, Spot(2, 5))
+  expect is_allowed(complex, truck_stops(complex), Spot(2, 5))
   complex.settings.window_clearance = 11
-  expect objections(complex, Spot(2, 5)) == [:near_window]
+  expect objections(complex, truck_stops(complex), Spot(2, 5)) == [:near_window]
 }
 
 test "the truck doesn't reach through a building" {
   var complex = street()
   complex.settings.truck_reach = 30
   complex.truck_roads = Set.of([Spot(2, 9)])
-  expect is_allowed(complex, Spot(2, 5))
+  expect is_allowed(complex, truck_stops(complex), Spot(2, 5))
   complex.buildings.push(Building { name: "101", area: Area.between(Spot(0, 6), Spot(5, 8)) })
-  expect objections(complex, Spot(2, 5)) == [:beyond_truck]
+  expect objections(complex, truck_stops(complex), Spot(2, 5)) == [:beyond_truck]
 }
 
 test "the truck doesn't reach along the wall that two buildings share" {
@@ -56,9 +56,9 @@ test "the truck doesn't reach along the wall that two buildings share" {
 
   var complex = Complex { footpaths: Set.of([spot]), truck_roads: Set.of([stop]) }
   complex.buildings.push(Building { name: "101", area: wing })
-  expect is_allowed(complex, spot)
+  expect is_allowed(complex, truck_stops(complex), spot)
   complex.buildings.push(Building { name: "102", area: other_wing })
-  expect objections(complex, spot) == [:beyond_truck]
+  expect objections(complex, truck_stops(complex), spot) == [:beyond_truck]
 }
 
 test "the truck doesn't reach between two buildings that meet at a corner" {
@@ -67,9 +67,9 @@ test "the truck doesn't reach between two buildings that meet at a corner" {
   var complex = Complex { footpaths: Set.of([spot]), truck_roads: Set.of([stop]) }
   complex.settings.truck_reach = 30
   complex.buildings.push(Building { name: "101", area: Area.between(Spot(2, 2), Spot(4, 4)) })
-  expect is_allowed(complex, spot)
+  expect is_allowed(complex, truck_stops(complex), spot)
   complex.buildings.push(Building { name: "102", area: Area.between(Spot(4, 4), Spot(6, 6)) })
-  expect objections(complex, spot) == [:beyond_truck]
+  expect objections(complex, truck_stops(complex), spot) == [:beyond_truck]
 }
 
 // The squares between the spots are named by their north-west corners.
@@ -123,6 +123,6 @@ test "a site needs a free piece of footpath" {
   complex.buildings.push(Building { name: "101", area: Area.between(Spot(2, 2), Spot(3, 5)) })
   complex.no_bin_areas.push(Area.between(Spot(4, 5), Spot(4, 5)))
   expect allowed_spots(complex) == [Spot(5, 5)]
-  expect objections(complex, Spot(4, 5)) == [:ruled_out]
-  expect objections(complex, Spot(1, 6)) == [:off_footpath]
+  expect objections(complex, truck_stops(complex), Spot(4, 5)) == [:ruled_out]
+  expect objections(complex, truck_stops(complex), Spot(1, 6)) == [:off_footpath]
 }

@@ -3,6 +3,7 @@ import ./calendar { a_monday }
 import ./complex { Bins, Complex, Settings }
 import ./forecast { Forecast, grams_waiting }
 import ./grid { Spot }
+import ./roads { are_truck_stops }
 import ./siting { is_allowed, suits_a_site }
 import ./waste { is_true_week, waiting }
 
@@ -11,21 +12,23 @@ pub spec fn may_grow(complex: Complex, spot: Spot) -> Bool {
   suits_a_site(complex, spot) and if complex.pins.get(spot) is some(pin) { pin.has_room }
 }
 
-pub fn has_room(complex: Complex, spot: Spot) -> Bool {
+pub fn has_room(complex: Complex, stops: Set<Spot>, spot: Spot) -> Bool {
+  proved require are_truck_stops(complex, stops)
   claim result == may_grow(complex, spot)
 
-  is_allowed(complex, spot) and (complex.pins.get(spot)?.has_room else true)
+  is_allowed(complex, stops, spot) and (complex.pins.get(spot)?.has_room else true)
 }
 
 pub fn fewest_bins(complex: Complex, spot: Spot) -> Bins { complex.pins.get(spot)?.bins else 1 }
 
-pub fn most_bins(complex: Complex, spot: Spot) -> Bins {
+pub fn most_bins(complex: Complex, stops: Set<Spot>, spot: Spot) -> Bins {
+  proved require are_truck_stops(complex, stops)
   spec wired = complex.pins.get(spot)?.bins else 1
   claim result
     == if may_grow(complex, spot) { max(wired, complex.settings.most_bins) } else { wired }
 
   fewest = fewest_bins(complex, spot)
-  if has_room(complex, spot) { max(fewest, complex.settings.most_bins) } else { fewest }
+  if has_room(complex, stops, spot) { max(fewest, complex.settings.most_bins) } else { fewest }
 }
 
 // The backlog on the fullest evening of an ordinary week.
@@ -40,16 +43,17 @@ pub fn worst_backlog(settings: Settings) -> Int {
 }
 
 // The fewest bins that keep the fullest evening within the fill goal, as far as the site allows.
-pub fn bins_for(complex: Complex, spot: Spot, daily_grams: Int) -> Bins {
+pub fn bins_for(complex: Complex, stops: Set<Spot>, spot: Spot, daily_grams: Int) -> Bins {
+  proved require are_truck_stops(complex, stops)
   spec settings = complex.settings
   spec peak = grams_waiting(daily_grams, worst_backlog(settings))
-  claim fewest_bins(complex, spot) <= result <= most_bins(complex, spot)
-  claim result == most_bins(complex, spot) or meets_goal(settings, peak, result)
+  claim fewest_bins(complex, spot) <= result <= most_bins(complex, stops, spot)
+  claim result == most_bins(complex, stops, spot) or meets_goal(settings, peak, result)
   claim result == fewest_bins(complex, spot) or not meets_goal(settings, peak, result - 1)
 
   grams = grams_waiting(daily_grams, worst_backlog(complex.settings))
   needed = (grams * 100).ceil_div(complex.settings.bin_grams() * complex.settings.fill_goal)
-  needed.clamp(fewest_bins(complex, spot), most_bins(complex, spot))
+  needed.clamp(fewest_bins(complex, spot), most_bins(complex, stops, spot))
 }
 
 spec fn meets_goal(settings: Settings, grams: Int, bins: Int) -> Bool {
