@@ -60,6 +60,8 @@ pub data Complex {
   no_bin_areas: List<Area> = [],
   footpaths: Set<Spot> = Set(),
   truck_roads: Set<Spot> = Set(),
+  // The spots of truck road where the truck comes in.
+  gates: Set<Spot> = Set(),
   windows: Set<Spot> = Set(),
   entrances: Map<Spot, Entrance> = Map(),
   pins: Map<Spot, Pin> = Map(),

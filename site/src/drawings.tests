@@ -12,6 +12,7 @@ type Few = Int where 1 <= it <= 4
 pub type Mark =
   | footpath(Near, Near, Near, Near)
   | truck_road(Near, Near, Near, Near)
+  | gate(Near, Near)
   | building(Near, Near, Few, Few)
   | no_bin_area(Near, Near, Near, Near)
   | window(Near, Near)
@@ -39,6 +40,7 @@ fn add(edit complex: Complex, mark: Mark) {
   match mark {
     :footpath(x, y, to_x, to_y) => complex.footpaths.extend(line(Spot(x, y), Spot(to_x, to_y)))
     :truck_road(x, y, to_x, to_y) => complex.truck_roads.extend(line(Spot(x, y), Spot(to_x, to_y)))
+    :gate(x, y) => complex.gates.add(Spot(x, y))
     :building(x, y, width, depth) => {
       area = Area.between(Spot(x, y), Spot(x + width, y + depth))
       complex.buildings.push(Building { name: "", area })
@@ -63,7 +65,9 @@ pub fn busy(seed: u32) -> Complex {
   (settings, season) = (any_settings(edit dice), any_season(edit dice))
   has_main_road = dice.chance(0.7)
   for _ in 0..dice.below(4) { marks.push(:kept(dice.below(8), 5)) }
-  drawn(Sketch { marks, has_main_road, settings, season })
+  var complex = drawn(Sketch { marks, has_main_road, settings, season })
+  complex.gates.extend(dice.sample(complex.truck_roads.keys(), dice.below(3)))
+  complex
 }
 
 fn any_mark(edit dice: Rng) -> Mark {

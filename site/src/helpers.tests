@@ -1,4 +1,4 @@
-// A small complex whose figures are easy to work out by hand.
+// Small complexes whose figures are easy to work out by hand.
 import ./complex { Complex, Entrance, Settings }
 import ./grid { Spot, line }
 
@@ -16,5 +16,17 @@ pub fn street() -> Complex {
   complex.entrances[Spot(10, 9)] = Entrance { name: "West", households: 50 }
   complex.entrances[Spot(16, 9)] = Entrance { name: "Middle", households: 30 }
   complex.entrances[Spot(40, 9)] = Entrance { name: "East", households: 10, grams: 2000 }
+  complex
+}
+
+// Each end of a long footpath has an entrance, and a truck road of its own. The western is longer.
+pub fn two_roads() -> Complex {
+  var complex = Complex {
+    footpaths: Set.of(line(Spot(5, 10), Spot(45, 10))),
+    truck_roads: Set.of(line(Spot(0, 13), Spot(10, 13)) + line(Spot(43, 13), Spot(47, 13))),
+  }
+
+  complex.entrances[Spot(5, 9)] = Entrance { name: "West", households: 50 }
+  complex.entrances[Spot(45, 9)] = Entrance { name: "East", households: 50 }
   complex
 }

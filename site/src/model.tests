@@ -75,7 +75,7 @@ fn is_under(roof: Area, point: (F64, F64)) -> Bool {
 
 // Each spot of road takes the earliest name among those that it touches, until none changes. So a
 // piece ends up named after its first spot in reading order.
-pub fn usable_roads(complex: Complex) -> List<Spot> {
+fn usable_roads(complex: Complex) -> List<Spot> {
   roads = complex.truck_roads.keys()
   var names = Map.of(roads, spot => (spot, (spot.y, spot.x)))
   loop {
@@ -89,6 +89,8 @@ pub fn usable_roads(complex: Complex) -> List<Spot> {
     if names == before { break }
   }
 
+  gated = roads.filter(spot => complex.gates.has(spot)).map(gate => names[gate])
+  if not gated.is_empty() { return roads.filter(spot => gated.has(names[spot])) }
   largest = names.values().min_by(name => (-names.values().count(other => other == name), name))
   roads.filter(spot => names[spot] == largest)
 }

@@ -3,7 +3,12 @@ import ./complex { Complex }
 import ./grid { Column, Row, Spot }
 
 // The spots of road where the truck can stop.
-pub fn truck_stops(complex: Complex) -> Set<Spot> { largest_piece(complex.truck_roads) }
+pub fn truck_stops(complex: Complex) -> Set<Spot> {
+  // Only a file that was edited by hand can have a gate that's off the road.
+  gates = complex.gates.keys().filter(gate => complex.truck_roads.has(gate))
+  if gates.is_empty() { return largest_piece(complex.truck_roads) }
+  pieces_at(complex.truck_roads, gates)
+}
 
 // These take too long to find again for each spot, so they're passed round.
 pub spec fn are_truck_stops(complex: Complex, stops: Set<Spot>) -> Bool {
@@ -15,7 +20,7 @@ fn largest_piece(roads: Set<Spot>) -> Set<Spot> {
   var seen = Set<Spot>(), largest = Set<Spot>()
   for start in roads.keys().sorted_by(spot => spot.rank()) {
     if seen.has(start) { continue }
-    piece = piece_at(roads, start)
+    piece = pieces_at(roads, [start])
     seen.extend(piece.keys())
     if piece.size > largest.size { largest = piece }
   }
@@ -24,17 +29,17 @@ fn largest_piece(roads: Set<Spot>) -> Set<Spot> {
 }
 
 // Spots of road that touch at a side or a corner make one piece.
-fn piece_at(roads: Set<Spot>, start: Spot) -> Set<Spot> {
-  var piece = Set.of([start]), waiting: List<Spot> = [start]
+fn pieces_at(roads: Set<Spot>, starts: [Spot]) -> Set<Spot> {
+  var found = Set.of(starts), waiting = starts.list()
   while waiting.pop() is some(spot) {
     for other in roads_around(roads, spot) {
-      if piece.has(other) { continue }
-      piece.add(other)
+      if found.has(other) { continue }
+      found.add(other)
       waiting.push(other)
     }
   }
 
-  piece
+  found
 }
 
 fn roads_around(roads: Set<Spot>, spot: Spot) -> List<Spot> {

@@ -1,5 +1,6 @@
 import ./complex { Pin }
 import ./grid { line }
+import ./helpers { two_roads }
 import ./report { problems }
 import ./sample { sample }
 import ./search { best_plan }
@@ -12,8 +13,10 @@ pub fn with_stray_road() -> Complex {
   complex
 }
 
-test "a stray click of road doesn't bring a site to it" {
-  expect best_plan(with_stray_road()).position_of(Spot(8, 21)) is none
+test "a stray click of road doesn't bring a site to it, with the sample's gate or without" {
+  var complex = with_stray_road()
+  if each(true, false) { complex.gates.clear() }
+  expect best_plan(complex).position_of(Spot(8, 21)) is none
 }
 
 test "a pin that only the stray road reaches is beyond the truck's reach, and gets no bins" {
@@ -32,4 +35,20 @@ test "the largest piece counts, corners join, and a tie goes to the first in rea
   complex.truck_roads.add(Spot(3, 3))
   expect truck_stops(complex) == Set.of(flat + [Spot(3, 3)])
   expect truck_stops(Complex {}).is_empty()
+}
+
+// The sites' columns, and West's and East's walks.
+fn plan_with(gates: [Spot]) -> (List<Int>, List<Int>) {
+  plan = best_plan(Complex { ..two_roads(), gates: Set.of(gates) })
+  expect plan.sites.all(site => site.spot.y == 10)
+  (plan.sites.map(site => Int(site.spot.x)), plan.trips.values().map(trip => trip.meters))
+}
+
+test "once there's a gate, just the pieces with one count" {
+  expect plan_with([]) == ([10], [30, 180])
+  expect plan_with([Spot(47, 13)]) == ([43], [195, 15])
+  expect plan_with([Spot(0, 13), Spot(47, 13)]) == ([5, 45], [5, 5])
+
+  // A gate that's off the road lets no truck in, even if it touches one.
+  expect plan_with([Spot(48, 13)]) == plan_with([])
 }

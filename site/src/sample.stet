@@ -7,6 +7,7 @@ pub fn sample() -> Complex {
     name: "Eunhaeng Village",
     no_bin_areas: [Area.between(Spot(25, 14), Spot(36, 24))],
     truck_roads: lines([(0, 37, 59, 37), (20, 37, 20, 11), (6, 11, 54, 11), (41, 11, 41, 22)]),
+    gates: Set.of([Spot(0, 37)]),
     footpaths: lines([
       (3, 8, 57, 8), (3, 21, 23, 21), (38, 21, 57, 21), (3, 34, 57, 34),
       (17, 8, 17, 34), (23, 8, 23, 26), (38, 8, 38, 26), (39, 26, 39, 34), (23, 26, 39, 26),

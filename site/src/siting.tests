@@ -126,3 +126,9 @@ test "a site needs a free piece of footpath" {
   expect objections(complex, truck_stops(complex), Spot(4, 5)) == [:ruled_out]
   expect objections(complex, truck_stops(complex), Spot(1, 6)) == [:off_footpath]
 }
+
+test "no site stands on road that's cut off" {
+  var complex = street()
+  complex.truck_roads.add(Spot(2, 5))
+  expect objections(complex, truck_stops(complex), Spot(2, 5)) == [:in_the_way]
+}
