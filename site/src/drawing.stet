@@ -35,6 +35,21 @@ pub fn building_at(complex: Complex, spot: Spot) -> Building? {
   complex.buildings.last_where(building => building.area.has(spot))
 }
 
+// Returns false if the spot isn't on a truck road.
+pub fn add_gate(edit complex: Complex, spot: Spot) -> Bool {
+  claim result == complex.truck_roads.has(spot)
+  claim if result { complex.gates.has(spot) } else { identical(complex, old complex) }
+  claim if has_gates_on_roads(old complex) { has_gates_on_roads(complex) }
+
+  if not complex.truck_roads.has(spot) { return false }
+  complex.gates.add(spot)
+  true
+}
+
+spec fn has_gates_on_roads(complex: Complex) -> Bool {
+  every gate in complex.gates { complex.truck_roads.has(gate) }
+}
+
 // Pins a bin on the footpath at or beside this spot, and returns where. It's none if there isn't
 // one.
 pub fn add_pin(edit complex: Complex, near: Spot) -> Spot? {
@@ -49,6 +64,8 @@ pub fn nearest_touching(spots: [Spot], near: Spot) -> Spot? {
 
 // Erases just the thing that's on top, so that a crossing can lose its footpath and keep its road.
 pub fn erase_top(edit complex: Complex, spot: Spot) {
+  claim if has_gates_on_roads(old complex) { has_gates_on_roads(complex) }
+
   if complex.entrances.has(spot) { return remove_entrance(edit complex, spot) }
 
   // A pin's marker also covers the spots around it.
@@ -56,6 +73,7 @@ pub fn erase_top(edit complex: Complex, spot: Spot) {
     return unpin(edit complex, pinned)
   }
 
+  if complex.gates.swap_remove(spot) { return }
   if complex.windows.swap_remove(spot) or complex.footpaths.swap_remove(spot) { return }
   if building_at(complex, spot) is some(building) {
     return remove_building(edit complex, building.area)
@@ -69,8 +87,11 @@ pub fn erase_top(edit complex: Complex, spot: Spot) {
 
 // A building or a no-bin area only goes if all of it is inside.
 pub fn erase_inside(edit complex: Complex, area: Area) {
+  claim if has_gates_on_roads(old complex) { has_gates_on_roads(complex) }
+
   complex.footpaths.retain(spot => not area.has(spot))
   complex.truck_roads.retain(spot => not area.has(spot))
+  complex.gates.retain(spot => not area.has(spot))
   complex.windows.retain(spot => not area.has(spot))
   complex.entrances.retain((door, _) => not area.has(door))
   complex.pins.retain((spot, _) => not area.has(spot))

@@ -49,3 +49,13 @@ test "a box erases what's inside it, but not a building that it only overlaps" {
   erase_inside(edit complex, block)
   expect complex.buildings.is_empty() and complex.truck_roads.size == 31
 }
+
+test "the eraser takes a gate before its road, and a box takes both" {
+  var complex = street()
+  expect add_gate(edit complex, Spot(20, 12)) and not add_gate(edit complex, Spot(20, 13))
+  erase_top(edit complex, Spot(20, 12))
+  expect complex == street()
+  expect add_gate(edit complex, Spot(20, 12)) and add_gate(edit complex, Spot(30, 12))
+  erase_inside(edit complex, Area.between(Spot(19, 12), Spot(21, 12)))
+  expect complex.gates.keys() == [Spot(30, 12)]
+}

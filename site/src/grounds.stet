@@ -38,6 +38,13 @@ pub view Grounds(complex: Complex) {
   <path class="footpath-edge" d={@footpaths}/>
   <path class="footpath" d={@footpaths}/>
   <path class="window" d={shapes.dots(complex.windows.keys())}/>
+  for gate in complex.gates key gate.rank() {
+    <g class="gate" transform="translate({gate.x * unit} {gate.y * unit})">
+      <title>"Truck gate"</title>
+      <rect x="-5" y="-8" width="10" height="16" rx="2.5"/>
+      <text>"G"</text>
+    </g>
+  }
 }
 
 // An area that's only a line or a spot still needs some size to be seen.

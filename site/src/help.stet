@@ -19,6 +19,10 @@ pub view Help(on.close) {
         " Both are measured in a straight line, and the truck can't reach through a building."
       </li>
       <li>
+        <strong>"The truck only uses roads that join a gate."</strong>
+        " If you've marked no gate, it uses the largest piece of road."
+      </li>
+      <li>
         <strong>"The truck empties everything in the morning."</strong>
         " Each bar shows a site on that day's evening, when it's fullest."
       </li>

@@ -15,6 +15,7 @@ pub view Legend() {
     <ul aria-label="Key to the map">
       <li class="key-footpath">"Footpath"</li>
       <li class="key-road">"Truck road"</li>
+      <li class="key-gate">"Truck gate"</li>
       <li class="key-window">"Window"</li>
       <li class="key-entrance">"Entrance and its households"</li>
       <li class="key-site">"Site and its bins"</li>

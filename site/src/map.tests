@@ -1,6 +1,6 @@
-import test_tabs { css, open_tab }
+import test_tabs { BrowserTab, css, open_tab }
 import ./complex { Complex }
-import ./helpers { street }
+import ./helpers { street, two_roads }
 import ./steps { click_spot, drag, drawn, notes, open_with, point, site_position, totals }
 
 with test_tabs
@@ -66,6 +66,9 @@ test "a stroke that changes nothing says why, and isn't a step to undo" {
   tab.click("Pin")
   click_spot(tab, 5, 5)
   expect tab.is_visible("A pin has to be on a footpath, so that people can reach it.")
+  tab.click("Truck gate")
+  click_spot(tab, 20, 13)
+  expect tab.is_visible("A gate has to be on a truck road, where the truck comes in.")
   tab.click("Footpath")
   drag(tab, 12, 10, 20, 10)
   expect tab.is_disabled("Undo")
@@ -93,4 +96,37 @@ test "two tabs add to the same drawing, and neither can undo the other's work" {
   expect drawn(second, ".window") == "M20 20h0M10 10h0" and second.is_disabled("Undo")
   first.click("Undo")
   expect drawn(first, ".window") == "M20 20h0" and first.is_disabled("Undo")
+}
+
+fn check_both_gates(tab: BrowserTab) {
+  expect tab.count(css("#map .gate")) == 2
+  expect site_position(tab, "A") == "translate(50 100)"
+  expect site_position(tab, "B") == "translate(450 100)"
+  expect tab.texts(css("#map .site .count")) == ["2", "2"]
+  expect tab.count(css(".note")) == 1 and tab.count(css(".note.success")) == 1
+}
+
+test "gates are marked, erased, undone, kept and saved like any other mark" {
+  tab = open_with(two_roads())
+  tab.click("Truck gate")
+  click_spot(tab, 47, 13)
+  expect tab.attribute(css("#map .gate"), "transform") == "translate(470 130)"
+  click_spot(tab, 0, 13)
+  check_both_gates(tab)
+  tab.reload()
+  check_both_gates(tab)
+
+  tab.click("Erase")
+  drag(tab, 47, 12, 48, 14)
+  expect tab.count(css("#map .gate")) == 1 and totals(tab)[0] == "1"
+  expect site_position(tab, "A") == "translate(100 100)"
+  tab.click("Undo")
+  check_both_gates(tab)
+
+  tab.click("Save")
+  file = tab.downloads()[0]
+  other = open_tab("/", browser: "office")
+  other.add_file(file.name, "application/json", file.body)
+  other.type(css("[type=file]"), file.name)
+  check_both_gates(other)
 }

@@ -27,6 +27,7 @@ pub view ToolIcon(tool: Tool) {
     :entrance => <Icon name={icons.door_open}/>
     :window => <Icon name={icons.grid_2x2}/>
     :truck_road => <Icon name={icons.truck}/>
+    :gate => <Icon name={icons.log_in}/>
     :no_bin_area => <Icon name={icons.trees}/>
     :pin => <Icon name={icons.plug_zap}/>
     :erase => <Icon name={icons.eraser}/>

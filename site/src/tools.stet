@@ -16,6 +16,7 @@ pub table Tool | label: Str    | shortcut: Str | gesture: Gesture | hint: Str {
   entrance     | "Entrance"    | "e"           | :click           | "Click a door, and make sure that a footpath touches it."
   window       | "Windows"     | "w"           | :line            | "Click a ground-floor window, or drag along a wall of them."
   truck_road   | "Truck road"  | "t"           | :line            | "Drag along a road that the truck can use. People only cross it on a footpath."
+  gate         | "Truck gate"  | "g"           | :click           | "Click a truck road where the truck comes in. It can only use roads that join a gate."
   no_bin_area  | "No-bin area" | "n"           | :box             | "Drag a box over a playground, or anywhere else that no site should go."
   pin          | "Pin"         | "p"           | :click           | "Click a footpath where bins are already wired for power."
   erase        | "Erase"       | "x"           | :box             | "Click to erase one thing, or drag a box to erase all that's inside it."
@@ -49,6 +50,7 @@ pub fn finish_stroke() {
     :entrance => place_entrance(to)
     :window => project.change(it => it.windows.extend(line(from, to)))
     :truck_road => project.change(it => it.truck_roads.extend(line(from, to)))
+    :gate => place_gate(to)
     :no_bin_area => project.change(it => it.no_bin_areas.push_unique(area))
     :pin => place_pin(to)
     :erase if from == to => layouts.change_keeping_layout(it => drawing.erase_top(edit it, to))
@@ -65,6 +67,12 @@ fn draw_building(area: Area) {
 fn place_entrance(door: Spot) {
   project.change(it => drawing.add_entrance(edit it, door))
   selection.select(:entrance(door))
+}
+
+fn place_gate(spot: Spot) {
+  var is_placed = false
+  project.change(it => is_placed = drawing.add_gate(edit it, spot))
+  if not is_placed { toasts.show("A gate has to be on a truck road, where the truck comes in.") }
 }
 
 fn place_pin(near: Spot) {

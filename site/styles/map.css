@@ -31,6 +31,8 @@
 #map .roof { fill: var(--roof); stroke: var(--wall); stroke-width: 1 }
 #map .building text { fill: var(--ink); opacity: 0.6; font-size: 13px }
 #map .window { stroke: var(--window); stroke-width: 4.5; stroke-linecap: square }
+#map .gate rect { fill: var(--ink); stroke: var(--lawn); stroke-width: 0.8 }
+#map .gate text { fill: var(--lawn); font-size: 8px }
 #map .scale path { stroke: var(--ink); stroke-width: 0.8 }
 #map .scale text { fill: var(--ink); font-size: 7.5px; font-weight: 400 }
 
@@ -79,6 +81,7 @@
 .legend li::before { content: ""; width: 0.85rem; height: 0.85rem; border-radius: 50% }
 .legend .key-footpath::before { width: 1.2rem; height: 0.5rem; border: 1px solid var(--footpath-edge); border-radius: 3px; background: var(--footpath) }
 .legend .key-road::before { width: 1.2rem; height: 0.7rem; border-radius: 3px; background: var(--road) }
+.legend .key-gate::before { width: 0.6rem; border-radius: 2px; background: var(--ink) }
 .legend .key-window::before { width: 0.45rem; height: 0.45rem; border-radius: 0; background: var(--window) }
 .legend .key-entrance::before { width: 1.1rem; border-radius: 4px; background: #1f74c4 }
 .legend .key-site::before { border: 2px solid #1f74c4; background: white }
