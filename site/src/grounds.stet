@@ -2,10 +2,12 @@
 import ./complex { Complex }
 import ./grid { Area }
 import ./network { ground_of }
+import ./roads { cut_off_roads, truck_stops }
 import ./shapes { links, unit }
 
 pub view Grounds(complex: Complex) {
-  live roads = links(complex.truck_roads)
+  live joined = links(truck_stops(complex))
+  live cut_off = links(cut_off_roads(complex))
   live footpaths = links(ground_of(complex))
 
   <defs>
@@ -17,14 +19,24 @@ pub view Grounds(complex: Complex) {
       <circle class="tree ginkgo" cx="32" cy="28" r="5"/>
       <circle class="tree" cx="35" cy="7" r="2.5"/>
     </pattern>
+    <pattern
+      id="stripes"
+      width="4"
+      height="4"
+      patternUnits="userSpaceOnUse"
+      patternTransform="rotate(45)"
+    >
+      <rect class="stripe-gap" width="4" height="4"/>
+      <rect class="stripe" width="1.6" height="4"/>
+    </pattern>
   </defs>
   <rect x="-5" y="-5" width="100%" height="100%" fill="url(#grid)"/>
   for i, area in complex.no_bin_areas key i {
     <AreaShape area={area} class="no-bin-area"/>
     <AreaShape area={area} fill="url(#trees)"/>
   }
-  <path class="road" d={@roads}/>
-  <path class="road-line" d={@roads}/>
+  <path class="road" d={@joined}/>
+  <path class="road-line" d={@joined}/>
   for i, building in complex.buildings key i {
     area = building.area
     <g class="building">
@@ -35,6 +47,8 @@ pub view Grounds(complex: Complex) {
       </text>
     </g>
   }
+  // This goes over the buildings, so that a stray spot under one can be found.
+  <path class="cut-off" d={@cut_off} stroke="url(#stripes)"/>
   <path class="footpath-edge" d={@footpaths}/>
   <path class="footpath" d={@footpaths}/>
   <path class="window" d={shapes.dots(complex.windows.keys())}/>

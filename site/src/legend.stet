@@ -1,6 +1,8 @@
 // The key to the map, and the overlay that shows why sites go where they do.
 import ./complex { Complex }
 import ./grid { spacing }
+import ./project
+import ./roads { cut_off_roads }
 import ./shapes { dots, unit }
 import ./siting { allowed_spots }
 import ./tools
@@ -11,10 +13,13 @@ var is_overlay_on = false
 pub live shows_overlay = @is_overlay_on or tools.tool == :pin
 
 pub view Legend() {
+  live has_cut_off_road = not cut_off_roads(project.complex).is_empty()
+
   <div class="legend">
     <ul aria-label="Key to the map">
       <li class="key-footpath">"Footpath"</li>
       <li class="key-road">"Truck road"</li>
+      if @has_cut_off_road { <li class="key-cut-off">"Road that's cut off"</li> }
       <li class="key-gate">"Truck gate"</li>
       <li class="key-window">"Window"</li>
       <li class="key-entrance">"Entrance and its households"</li>

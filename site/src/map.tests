@@ -1,6 +1,7 @@
 import test_tabs { BrowserTab, css, open_tab }
 import ./complex { Complex }
 import ./helpers { street, two_roads }
+import ./roads { with_stray_road }
 import ./steps { click_spot, drag, drawn, notes, open_with, point, site_position, totals }
 
 with test_tabs
@@ -129,4 +130,29 @@ test "gates are marked, erased, undone, kept and saved like any other mark" {
   other.add_file(file.name, "application/json", file.body)
   other.type(css("[type=file]"), file.name)
   check_both_gates(other)
+}
+
+const cut_off_warning = "Some truck road is cut off, so the truck can't use it. It's striped on the map. Join it to the rest with the Truck road tool, or put a Truck gate on each piece where the truck comes in. If it's a stray mark, erase it."
+
+test "road that's cut off is striped and warned of, until it's joined" {
+  var complex = with_stray_road()
+  if each(true, false) { complex.gates.clear() }
+  tab = open_with(complex)
+  expect drawn(tab, ".cut-off") == "M80 230h0" and tab.is_visible("Road that's cut off")
+  expect notes(tab).has(cut_off_warning)
+  tab.click("Truck road")
+  drag(tab, 9, 24, 19, 24)
+  expect drawn(tab, ".cut-off") == "" and not tab.is_visible("Road that's cut off")
+  expect not notes(tab).has(cut_off_warning)
+}
+
+test "a gate on the shorter road cuts off the longer" {
+  tab = open_with(two_roads())
+  (west, east) = (drawn(tab, ".road") else "", drawn(tab, ".cut-off") else "")
+  expect west.starts_with("M0 130L10 130") and east.starts_with("M430 130L440 130")
+  expect notes(tab) == [cut_off_warning, "The walk is over your 90 m goal from East (180 m)."]
+  tab.click("Truck gate")
+  click_spot(tab, 47, 13)
+  expect drawn(tab, ".cut-off") == west and site_position(tab, "A") == "translate(430 100)"
+  expect notes(tab) == [cut_off_warning, "The walk is over your 90 m goal from West (195 m)."]
 }

@@ -281,7 +281,10 @@ fn check_plan(complex: Complex) {
     expect complex.pins.has(site.spot) or households.has(site.spot)
   }
 
-  expect about_sites(problems(complex, plan)) == week_warnings(complex, plan.sites)
+  shown = problems(complex, plan)
+  expect about_sites(shown) == week_warnings(complex, plan.sites)
+  expect shown.any(problem => problem.text.starts_with("Some truck road is cut off"))
+    == (usable_roads(complex).size < complex.truck_roads.size)
 }
 
 fn check_season(complex: Complex) {

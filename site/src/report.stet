@@ -1,9 +1,11 @@
 // What the page says about a plan as a whole: its totals, and all that's wrong with it.
 import ./complex { Complex }
 import ./plan { Plan }
-import ./roads { truck_stops }
+import ./roads { cut_off_roads, truck_stops }
 import ./siting { Objection, objections, suits_a_site }
-import ./warnings { is_all_well, leaves_out, reports_overflows, reports_stranded, warns_of }
+import ./warnings {
+  has_cut_off_road, is_all_well, leaves_out, reports_overflows, reports_stranded, warns_of,
+}
 import ./words { letter, listed, overflow_days, weekday_name }
 
 // The walks are none if nobody has a site to walk to.
@@ -35,11 +37,18 @@ pub fn problems(complex: Complex, plan: Plan) -> List<Problem> {
     }
   }
 
+  claim if has_cut_off_road(complex) {
+    any problem in result { problem.text.starts_with("Some truck road is cut off") }
+  }
+
   // With no problems, the page says that all is well.
   claim result.is_empty() == is_all_well(complex, plan)
 
   dangers = stranded(complex, plan) + overflows(plan)
-  warnings = misplaced_pins(complex, plan) + long_walks(complex, plan) + excess_sites(complex, plan)
+  warnings = stray_roads(complex)
+    + misplaced_pins(complex, plan)
+    + long_walks(complex, plan)
+    + excess_sites(complex, plan)
   dangers.map(text => Problem { severity: :danger, text })
     + warnings.map(text => Problem { severity: :warning, text })
 }
@@ -88,6 +97,16 @@ fn overflows(plan: Plan) -> List<Text> {
   }
 
   found
+}
+
+fn stray_roads(complex: Complex) -> List<Text> {
+  claim result.is_empty() == not has_cut_off_road(complex)
+  claim every text in result { text.starts_with("Some truck road is cut off") }
+
+  if cut_off_roads(complex).is_empty() { return [] }
+  [
+    "Some truck road is cut off, so the truck can't use it. It's striped on the map. Join it to the rest with the Truck road tool, or put a Truck gate on each piece where the truck comes in. If it's a stray mark, erase it.",
+  ]
 }
 
 fn misplaced_pins(complex: Complex, plan: Plan) -> List<Text> {

@@ -10,6 +10,17 @@ pub fn truck_stops(complex: Complex) -> Set<Spot> {
   pieces_at(complex.truck_roads, gates)
 }
 
+pub fn cut_off_roads(complex: Complex) -> Set<Spot> {
+  claim every spot: Spot {
+    result.has(spot) == (complex.truck_roads.has(spot) and not truck_stops(complex).has(spot))
+  }
+
+  stops = truck_stops(complex)
+  var cut_off = copy complex.truck_roads
+  cut_off.retain(spot => not stops.has(spot))
+  cut_off
+}
+
 // These take too long to find again for each spot, so they're passed round.
 pub spec fn are_truck_stops(complex: Complex, stops: Set<Spot>) -> Bool {
   every spot: Spot { stops.has(spot) == truck_stops(complex).has(spot) }

@@ -25,6 +25,9 @@
 #map .ginkgo { fill: light-dark(#ead980, #5f5a2b) }
 #map .road { stroke: var(--road); stroke-width: 13 }
 #map .road-line { stroke: var(--lawn); stroke-width: 0.8; stroke-dasharray: 5 5 }
+#map .cut-off { stroke-width: 13 }
+#map .stripe { fill: var(--overflow) }
+#map .stripe-gap { fill: var(--roof) }
 #map .footpath-edge { stroke: var(--footpath-edge); stroke-width: 8 }
 #map .footpath { stroke: var(--footpath); stroke-width: 6.4 }
 #map .shadow { fill: black; opacity: 0.13; translate: 3px 3px }
@@ -81,6 +84,7 @@
 .legend li::before { content: ""; width: 0.85rem; height: 0.85rem; border-radius: 50% }
 .legend .key-footpath::before { width: 1.2rem; height: 0.5rem; border: 1px solid var(--footpath-edge); border-radius: 3px; background: var(--footpath) }
 .legend .key-road::before { width: 1.2rem; height: 0.7rem; border-radius: 3px; background: var(--road) }
+.legend .key-cut-off::before { width: 1.2rem; height: 0.7rem; border-radius: 3px; background: repeating-linear-gradient(135deg, var(--overflow) 0 2px, var(--roof) 2px 5px) }
 .legend .key-gate::before { width: 0.6rem; border-radius: 2px; background: var(--ink) }
 .legend .key-window::before { width: 0.45rem; height: 0.45rem; border-radius: 0; background: var(--window) }
 .legend .key-entrance::before { width: 1.1rem; border-radius: 4px; background: #1f74c4 }
