@@ -56,7 +56,7 @@ pub view Grounds(complex: Complex) {
     <g class="gate" transform="translate({gate.x * unit} {gate.y * unit})">
       <title>"Truck gate"</title>
       <rect x="-5" y="-8" width="10" height="16" rx="2.5"/>
-      <text>"G"</text>
+      <path d="M-2.5 -5v10M2.5 -5v10M-2.5 -2h5M-2.5 2h5"/>
     </g>
   }
 }

@@ -35,7 +35,7 @@
 #map .building text { fill: var(--ink); opacity: 0.6; font-size: 13px }
 #map .window { stroke: var(--window); stroke-width: 4.5; stroke-linecap: square }
 #map .gate rect { fill: var(--ink); stroke: var(--lawn); stroke-width: 0.8 }
-#map .gate text { fill: var(--lawn); font-size: 8px }
+#map .gate path { stroke: var(--lawn); stroke-width: 1 }
 #map .scale path { stroke: var(--ink); stroke-width: 0.8 }
 #map .scale text { fill: var(--ink); font-size: 7.5px; font-weight: 400 }
 
