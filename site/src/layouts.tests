@@ -114,6 +114,7 @@ test "a misplaced pin is reported before there are any entrances" {
   expect notes(tab).is_empty()
   tab.click("Pin")
   click_spot(tab, 13, 10)
-  expect notes(tab)
-    == ["Pinned site A is beyond the truck's reach. It stays, but gets no more bins."]
+  expect notes(tab) == [
+    "Pinned site A is beyond the truck's reach. It stays, but gets no more bins. Its forecast holds only if someone takes its bins to the truck on each pickup day.",
+  ]
 }

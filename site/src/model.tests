@@ -53,6 +53,7 @@ fn holds(area: Area, spot: Spot) -> Bool {
 // Creeps along the line, in steps that are small enough to miss no square or spot, and looks for a
 // point that has a roof on both sides of it.
 fn goes_indoors(complex: Complex, from: Spot, to: Spot) -> Bool {
+  if from == to { return false }
   steps = 2 * max((to.x - from.x).abs(), 1) * max((to.y - from.y).abs(), 1)
   for step in 1..steps {
     along = F64(step) / F64(steps)
@@ -100,10 +101,15 @@ fn suits(complex: Complex, spot: Spot) -> Bool {
   if complex.truck_roads.has(spot) or complex.entrances.has(spot) { return false }
   if complex.buildings.any(building => holds(building.area, spot)) { return false }
   if complex.no_bin_areas.any(area => holds(area, spot)) { return false }
-  (clearance, reach) = (F64(complex.settings.window_clearance), F64(complex.settings.truck_reach))
+  clearance = F64(complex.settings.window_clearance)
   complex.windows.all(window => meters_apart(spot, window) >= clearance)
-    and usable_roads(complex)
-      .any(stop => meters_apart(spot, stop) <= reach and not goes_indoors(complex, spot, stop))
+    and is_reached(complex, spot)
+}
+
+fn is_reached(complex: Complex, spot: Spot) -> Bool {
+  reach = F64(complex.settings.truck_reach)
+  usable_roads(complex)
+    .any(stop => meters_apart(spot, stop) <= reach and not goes_indoors(complex, spot, stop))
 }
 
 fn can_grow(complex: Complex, spot: Spot) -> Bool {
@@ -245,6 +251,16 @@ fn about_sites(shown: [Problem]) -> List<Text> {
   shown.map(problem => problem.text).filter(text => text.starts_with("Site "))
 }
 
+// Just the sites that the truck can't reach are said to need their bins taken to it.
+fn check_wheeling(complex: Complex, sites: [Site], shown: [Problem]) {
+  for i, site in sites {
+    expect shown.count(problem => {
+      problem.text.starts_with("Pinned site {letter(i)} ")
+        and problem.text.contains("takes its bins to the truck on each pickup day")
+    }) == if is_reached(complex, site.spot) { 0 } else { 1 }
+  }
+}
+
 fn check_plan(complex: Complex) {
   plan = best_plan(complex)
   spots = plan.sites.map(site => site.spot)
@@ -282,6 +298,7 @@ fn check_plan(complex: Complex) {
   }
 
   shown = problems(complex, plan)
+  check_wheeling(complex, plan.sites, shown)
   expect about_sites(shown) == week_warnings(complex, plan.sites)
   expect shown.any(problem => problem.text.starts_with("Some truck road is cut off"))
     == (usable_roads(complex).size < complex.truck_roads.size)
@@ -291,6 +308,7 @@ fn check_season(complex: Complex) {
   season = complex.season else return
   plan = best_plan(complex)
   outlook = Outlook(complex, season, plan)
+  check_wheeling(complex, plan.sites, outlook.problems)
   extras = extras_at(complex, season, plan.sites, season.spare_bins)
   expect outlook.sites.map(site => site.extras) == extras
   expect about_sites(outlook.problems) == season_warnings(complex, season, plan.sites)

@@ -2,11 +2,12 @@
 import ./complex { Complex, Season }
 import ./forecast { Forecast }
 import ./plan { Plan, Site }
-import ./report { Problem, stranded }
+import ./report { Problem, pins_to_wheel, stranded }
 import ./roads { truck_stops }
 import ./season { are_well_placed, extras_for, extras_wanted, forecast_with }
+import ./siting { is_in_truck_reach }
 import ./sizing { has_room }
-import ./warnings { reports_overflows, reports_stranded }
+import ./warnings { reports_overflows, reports_stranded, reports_wheeling }
 import ./waste { is_true_season }
 import ./words { date_name, letter, overflow_days }
 
@@ -26,8 +27,13 @@ pub fn Outlook.new(complex: Complex, season: Season, plan: Plan) -> Outlook {
 
   claim reports_stranded(result.problems, complex, plan)
 
-  // With no problems, the page says that nothing overflows.
-  claim result.problems.is_empty() == is_clear(complex, plan, result.sites)
+  claim reports_wheeling(result.problems, complex, plan)
+
+  // With no dangers, the page says that nothing overflows.
+  claim result.has_danger() == not is_clear(complex, plan, result.sites)
+  claim result.problems.is_empty()
+    == (is_clear(complex, plan, result.sites)
+      and every site in plan.sites { is_in_truck_reach(complex, site.spot) })
 
   stops = truck_stops(complex)
   extras = extras_for(complex, season, plan.sites)
@@ -58,6 +64,7 @@ pub fn Outlook.new(complex: Complex, season: Season, plan: Plan) -> Outlook {
     sites.push(SiteOutlook { extras: extras[position], forecast })
   }
 
+  problems += pins_to_wheel(complex, plan).map(text => Problem { severity: :warning, text })
   Outlook { sites, problems }
 }
 
@@ -71,3 +78,5 @@ spec fn is_clear(complex: Complex, plan: Plan, sites: [SiteOutlook]) -> Bool {
 }
 
 pub fn Outlook.extras(self) -> Int { @sites.sum(site => site.extras) }
+
+pub fn Outlook.has_danger(self) -> Bool { @problems.any(problem => problem.severity == :danger) }

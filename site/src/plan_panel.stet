@@ -16,7 +16,7 @@ pub view PlanPanel(problems: [Problem]) {
   has_plan = not project.complex.entrances.is_empty() and not project.plan.sites.is_empty()
 
   <NextSteps complex={project.complex}/>
-  <Verdict problems={problems} has_plan={has_plan}>
+  <Verdict problems={problems} is_clear={has_plan and problems.is_empty()}>
     "All {households.with_noun("household")} can walk to a site within {project.complex.settings.walk_goal} m, and nothing overflows in an ordinary week."
   </Verdict>
   if not has_plan { return }
@@ -41,13 +41,13 @@ pub view PlanPanel(problems: [Problem]) {
   </ul>
 }
 
-// Lists the problems, or shows its children if there's a plan and it has none.
-pub view Verdict(problems: [Problem], has_plan: Bool, children: view()) {
+// Lists the problems. Its children are the all-clear.
+pub view Verdict(problems: [Problem], is_clear: Bool, children: view()) {
   <div class="verdict" role="status">
     for i, problem in problems key i {
       <p class="note {problem.severity.name}"><Icon name={icons.triangle_alert}/>{problem.text}</p>
     }
-    if has_plan and problems.is_empty() {
+    if is_clear {
       <p class="note success"><Icon name={icons.circle_check}/><span>children()</span></p>
     }
   </div>

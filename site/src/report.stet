@@ -2,9 +2,10 @@
 import ./complex { Complex }
 import ./plan { Plan }
 import ./roads { cut_off_roads, truck_stops }
-import ./siting { Objection, objections, suits_a_site }
+import ./siting { Objection, is_in_truck_reach, objections, suits_a_site }
 import ./warnings {
-  has_cut_off_road, is_all_well, leaves_out, reports_overflows, reports_stranded, warns_of,
+  has_cut_off_road, is_all_well, leaves_out, reports_overflows, reports_stranded, reports_wheeling,
+  says_to_wheel, warns_of,
 }
 import ./words { letter, listed, overflow_days, weekday_name }
 
@@ -20,6 +21,10 @@ pub fn totals(complex: Complex, plan: Plan) -> Totals {
     longest_walk: plan.trips.map((_, trip) => trip.meters).max(),
   }
 }
+
+// A pin beyond the truck's reach is forecast as emptied, since a caretaker wheels its bins out.
+const wheeling_condition =
+  "Its forecast holds only if someone takes its bins to the truck on each pickup day."
 
 pub type Severity = danger | warning
 pub data Problem { severity: Severity, text: Text }
@@ -40,6 +45,8 @@ pub fn problems(complex: Complex, plan: Plan) -> List<Problem> {
   claim if has_cut_off_road(complex) {
     any problem in result { problem.text.starts_with("Some truck road is cut off") }
   }
+
+  claim reports_wheeling(result, complex, plan)
 
   // With no problems, the page says that all is well.
   claim result.is_empty() == is_all_well(complex, plan)
@@ -116,14 +123,35 @@ fn misplaced_pins(complex: Complex, plan: Plan) -> List<Text> {
       or any text in result { text.starts_with("Pinned site {letter(position)} is ") }
   }
 
+  claim every position, site in plan.sites {
+    is_in_truck_reach(complex, site.spot) or any text in result { says_to_wheel(text, position) }
+  }
+
   stops = truck_stops(complex)
   var found = List<Text>()
   for position, site in plan.sites {
-    reasons = objections(complex, stops, site.spot).map(objection => "{objection.text}")
-    if reasons.is_empty() { continue }
-    found.push(
-      "Pinned site {letter(position)} is {listed(reasons)}. It stays, but gets no more bins."
-    )
+    broken = objections(complex, stops, site.spot)
+    if broken.is_empty() { continue }
+    reasons = listed(broken.map(objection => "{objection.text}"))
+    text = "Pinned site {letter(position)} is {reasons}. It stays, but gets no more bins."
+    found.push(if broken.has(:beyond_truck) { "{text} {wheeling_condition}" } else { text })
+  }
+
+  found
+}
+
+// The season's tab leaves a pin's other faults to the Plan tab, since they don't affect a forecast.
+pub fn pins_to_wheel(complex: Complex, plan: Plan) -> List<Text> {
+  claim result.is_empty() == every site in plan.sites { is_in_truck_reach(complex, site.spot) }
+  claim every position, site in plan.sites {
+    is_in_truck_reach(complex, site.spot) or any text in result { says_to_wheel(text, position) }
+  }
+
+  stops = truck_stops(complex)
+  var found = List<Text>()
+  for position, site in plan.sites {
+    if not objections(complex, stops, site.spot).has(:beyond_truck) { continue }
+    found.push("Pinned site {letter(position)} is beyond the truck's reach. {wheeling_condition}")
   }
 
   found

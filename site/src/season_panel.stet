@@ -22,7 +22,10 @@ fn set(change: fn(edit Season)) {
 pub view SeasonPanel() {
   if project.complex.season is some(season) and project.outlook is some(outlook) {
     <SeasonFields season={season}/>
-    <Verdict problems={outlook.problems} has_plan={not project.plan.sites.is_empty()}>
+    <Verdict
+      problems={outlook.problems}
+      is_clear={not project.plan.sites.is_empty() and not outlook.has_danger()}
+    >
       if outlook.extras() == 0 {
         "Nothing overflows, even without extra bins."
       } else {

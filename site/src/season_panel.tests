@@ -1,6 +1,10 @@
 import test_tabs { BrowserTab, css, open_tab, wait }
+import time
+import ./complex { Complex, Pin, Season }
+import ./grid { Spot }
 import ./helpers { street }
-import ./steps { enter, notes, open_with }
+import ./sample { sample }
+import ./steps { enter, notes, open_with, site_position }
 
 with test_tabs
 
@@ -75,4 +79,27 @@ test "the season says who is left out, even if there are no sites at all" {
   tab.click("Kimchi season")
   tab.click("Plan the season")
   expect notes(tab) == left_out
+}
+
+fn sample_in_season(extra: Int) -> Complex {
+  Complex {
+    ..sample(),
+    season: Season { start: time.Date { year: 2027, month: 11, day: 20 }, extra },
+  }
+}
+
+test "both tabs say that a pin beyond the truck's reach has to be wheeled out" {
+  var complex = sample_in_season(60)
+  complex.settings.window_clearance = 5
+  complex.pins[Spot(50, 21)] = Pin { bins: 5 }
+  tab = open_with(complex)
+  condition = "Its forecast holds only if someone takes its bins to the truck on each pickup day."
+  expect site_position(tab, "D") == "translate(500 210)"
+  expect notes(tab)
+    == ["Pinned site D is beyond the truck's reach. It stays, but gets no more bins. {condition}"]
+  tab.click(css("[role=tab]", showing: "Kimchi season"))
+  expect notes(tab) == [
+    "Pinned site D is beyond the truck's reach. {condition}",
+    "With the extra bins, nothing overflows.",
+  ]
 }

@@ -6,7 +6,7 @@ import ./outlook { Outlook }
 import ./plan { Plan }
 import ./report { Problem, problems }
 import ./roads { truck_stops }
-import ./siting { suits_a_site }
+import ./siting { is_in_truck_reach, suits_a_site }
 import ./waste { days_after_monday, has_season_waste, same_weekday_is_alike, spills }
 import ./words { date_name, letter, names_each_overflow, names_the_day, weekday_name }
 
@@ -35,6 +35,19 @@ pub spec fn reports_stranded(shown: [Problem], complex: Complex, plan: Plan) -> 
 
 pub spec fn leaves_out(text: [u8], name: [u8]) -> Bool {
   text.starts_with("This plan is incomplete.") and text.contains(name)
+}
+
+// Each site that the truck can't reach is named, with what its forecast depends on.
+pub spec fn reports_wheeling(shown: [Problem], complex: Complex, plan: Plan) -> Bool {
+  every position, site in plan.sites {
+    is_in_truck_reach(complex, site.spot)
+      or any problem in shown { says_to_wheel(problem.text, position) }
+  }
+}
+
+pub spec fn says_to_wheel(text: [u8], position: Int) -> Bool {
+  text.starts_with("Pinned site {letter(position)} is ")
+    and text.ends_with("Its forecast holds only if someone takes its bins to the truck on each pickup day.")
 }
 
 pub spec fn reports_overflows(
