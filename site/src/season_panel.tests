@@ -103,3 +103,18 @@ test "both tabs say that a pin beyond the truck's reach has to be wheeled out" {
     "With the extra bins, nothing overflows.",
   ]
 }
+
+test "the season gives the spares and the limit that end every overflow" {
+  (extra, spares, limit) = each((200, 26, 7), (100, 13, 4))
+  tab = open_with(sample_in_season(extra))
+  tab.click(css("[role=tab]", showing: "Kimchi season"))
+  expect notes(tab)[0]
+    == "To end every overflow, it takes {spares} spare bins in all, and a limit of {limit} for “Most extras at one site”."
+  expect notes(tab)[1..].all(note => note.starts_with("Site ") and not note.contains("in all"))
+  enter(tab, "Spare bins to borrow", "{spares}")
+  enter(tab, "Most extras at one site", "{limit}")
+  expect notes(tab) == ["With the extra bins, nothing overflows."]
+  if extra == 200 {
+    expect tab.texts(css("#map .extras")) == ["+5", "+7", "+3", "+4", "+3", "+4"]
+  }
+}
