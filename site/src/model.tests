@@ -112,7 +112,7 @@ fn is_reached(complex: Complex, spot: Spot) -> Bool {
     .any(stop => meters_apart(spot, stop) <= reach and not goes_indoors(complex, spot, stop))
 }
 
-fn can_grow(complex: Complex, spot: Spot) -> Bool {
+pub fn can_grow(complex: Complex, spot: Spot) -> Bool {
   suits(complex, spot) and complex.pins.get(spot)?.has_room != false
 }
 
