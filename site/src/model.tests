@@ -226,7 +226,6 @@ pub fn week_warnings(complex: Complex, sites: [Site]) -> List<Text> {
 
 pub fn season_warnings(complex: Complex, season: Season, sites: [Site]) -> List<Text> {
   extras = extras_at(complex, season, sites, season.spare_bins)
-  missing = extras_at(complex, season, sites, 9999).sum() - season.spare_bins
   dates = season_dates(complex.settings, season).map(date => {
     "{weekdays[date.weekday() - 1][..3]} {time.month_names[date.month - 1][..3]} {date.day}"
   })
@@ -238,7 +237,7 @@ pub fn season_warnings(complex: Complex, season: Season, sites: [Site]) -> List<
     why = match (can_grow(complex, site.spot), extras[i] < season.most_at_a_site) {
       (false, _) => "It's pinned where it can't have extras."
       (true, false) => "It has as many extras as one site may."
-      (true, true) => "You're {missing.with_noun("spare bin")} short in all."
+      (true, true) => "The spare bins have run out."
     }
 
     warnings.push("Site {letter(i)} overflows on {days}. {why}")

@@ -1,15 +1,16 @@
 // What the page says about the season: each site's extras, and what still overflows.
 import ./complex { Complex, Season }
+import ./figures { Range }
 import ./forecast { Forecast }
 import ./plan { Plan, Site }
 import ./report { Problem, pins_to_wheel, stranded }
 import ./roads { truck_stops }
-import ./season { are_well_placed, extras_for, extras_wanted, forecast_with }
+import ./season { Remedy, are_well_placed, extras_for, forecast_with }
 import ./siting { is_in_truck_reach }
 import ./sizing { has_room }
 import ./warnings { reports_overflows, reports_stranded, reports_wheeling }
 import ./waste { is_true_season }
-import ./words { date_name, letter, overflow_days }
+import ./words { date_name, letter, listed, overflow_days }
 
 pub data SiteOutlook { extras: Int, forecast: Forecast }
 
@@ -35,37 +36,70 @@ pub fn Outlook.new(complex: Complex, season: Season, plan: Plan) -> Outlook {
     == (is_clear(complex, plan, result.sites)
       and every site in plan.sites { is_in_truck_reach(complex, site.spot) })
 
-  stops = truck_stops(complex)
   extras = extras_for(complex, season, plan.sites)
-  var sites = List<SiteOutlook>()
-  var problems = stranded(complex, plan).map(text => Problem { severity: :danger, text })
+  stops = truck_stops(complex)
+  var sites = List<SiteOutlook>(), overflows = List<Problem>()
+  var is_any_short = false, without_room = List<Text>()
   for position, site in plan.sites {
     invariant sites.size == position and every done, seen in sites {
       seen.extras == extras[done]
         and seen.is_of(complex, season, plan.sites[done])
-        and reports_overflows(problems, done, seen.forecast, date_name)
+        and reports_overflows(overflows, done, seen.forecast, date_name)
     }
 
     forecast = forecast_with(complex, season, site, extras[position])
     if not forecast.overflows().is_empty() {
-      why = if not has_room(complex, stops, site.spot) {
+      can_take_extras = has_room(complex, stops, site.spot)
+      if can_take_extras { is_any_short = true } else { without_room.push(letter(position)) }
+      why = if not can_take_extras {
         "It's pinned where it can't have extras."
       } else if extras[position] == season.most_at_a_site {
         "It has as many extras as one site may."
       } else {
-        missing = extras_wanted(complex, season, plan.sites) - season.spare_bins
-        "You're {missing.with_noun("spare bin")} short in all."
+        "The spare bins have run out."
       }
 
       text = "Site {letter(position)} overflows on {overflow_days(forecast, date_name)}. {why}"
-      problems.push(Problem { severity: :danger, text })
+      overflows.push(Problem { severity: :danger, text })
     }
 
     sites.push(SiteOutlook { extras: extras[position], forecast })
   }
 
+  var problems = stranded(complex, plan).map(text => Problem { severity: :danger, text })
+  if not overflows.is_empty() {
+    remedy = if is_any_short { Remedy(complex, season, plan.sites) } else { none }
+    problems.push(Problem { severity: :advice, text: advice(remedy, without_room) })
+  }
+
+  problems += overflows
   problems += pins_to_wheel(complex, plan).map(text => Problem { severity: :warning, text })
   Outlook { sites, problems }
+}
+
+// What would end the overflows. `without_room` has the letters of the sites where extras can't.
+fn advice(remedy: Remedy?, without_room: [Text]) -> Text {
+  var sentences = List<Text>()
+  if remedy is some(needed) {
+    scope = if without_room.is_empty() { "" } else { " at the sites that can take extras" }
+    sentences.push("To end every overflow{scope}, it takes {figures_of(needed)}.")
+    if not Range.spare_bins.has(needed.spare_bins) or not Range.bins.has(needed.most_at_a_site) {
+      sentences.push(
+        "That's more than this page allows, which is {Range.spare_bins.most} spares and a limit of {Range.bins.most}. More pickup days, more sites or larger bins may help."
+      )
+    }
+  }
+
+  if not without_room.is_empty() {
+    noun = if without_room.size == 1 { "site" } else { "sites" }
+    sentences.push("No extras can go to {noun} {listed(without_room)}, so spares won't help there.")
+  }
+
+  sentences.join(" ")
+}
+
+fn figures_of(remedy: Remedy) -> Text {
+  "{remedy.spare_bins.with_noun("spare bin")} in all, and a limit of {remedy.most_at_a_site.with_commas()} for “Most extras at one site”"
 }
 
 spec fn SiteOutlook.is_of(self, complex: Complex, season: Season, site: Site) -> Bool {

@@ -1,6 +1,9 @@
 // These follow the season's advice as the manager would, by the figures in its words.
-import ./complex { Bins, SpareBins }
+import time
+import ./complex { Bins, Pin, SpareBins }
 import ./drawings { busy }
+import ./grid { Spot }
+import ./helpers { street }
 import ./model { can_grow }
 import ./search { best_plan }
 
@@ -47,4 +50,30 @@ test "the season's figures end every overflow that extras can, and one less of e
   expect not is_short(complex, advised, plan)
   expect is_short(complex, Season { ..advised, spare_bins: spares - 1 }, plan)
   expect limit == 1 or is_short(complex, Season { ..advised, most_at_a_site: limit - 1 }, plan)
+}
+
+// Site A would need two extras for this, and site B one. There are none to borrow.
+fn advice_with(complex: Complex) -> Text {
+  start = time.Date { year: 2027, month: 11, day: 22 }
+  season = Season { start, days: 5, extra: 200, spare_bins: 0 }
+  Outlook(complex, season, best_plan(complex)).problems[0].text
+}
+
+test "a site that can take no extras is named, and left out of the figures" {
+  var complex = street()
+  complex.pins[Spot(40, 10)] = Pin { bins: 1, has_room: false }
+  expect advice_with(complex)
+    == "To end every overflow at the sites that can take extras, it takes 2 spare bins in all, and a limit of 2 for “Most extras at one site”. No extras can go to site B, so spares won't help there."
+  complex.settings.most_sites = 2
+  complex.pins[Spot(10, 10)] = Pin { bins: 3, has_room: false }
+  expect advice_with(complex) == "No extras can go to sites A and B, so spares won't help there."
+}
+
+test "figures that are too large to enter are given all the same, with a word about that" {
+  var complex = street()
+  (complex.settings.bin_kilograms, complex.settings.most_sites) = (10, 1)
+
+  // The one site has five bins, and 600 kg at its worst.
+  expect advice_with(complex)
+    == "To end every overflow, it takes 55 spare bins in all, and a limit of 55 for “Most extras at one site”. That's more than this page allows, which is 500 spares and a limit of 20. More pickup days, more sites or larger bins may help."
 }

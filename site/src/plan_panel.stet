@@ -45,7 +45,8 @@ pub view PlanPanel(problems: [Problem]) {
 pub view Verdict(problems: [Problem], is_clear: Bool, children: view()) {
   <div class="verdict" role="status">
     for i, problem in problems key i {
-      <p class="note {problem.severity.name}"><Icon name={icons.triangle_alert}/>{problem.text}</p>
+      icon = if problem.severity == :advice { icons.lightbulb } else { icons.triangle_alert }
+      <p class="note {problem.severity.name}"><Icon name={icon}/>{problem.text}</p>
     }
     if is_clear {
       <p class="note success"><Icon name={icons.circle_check}/><span>children()</span></p>

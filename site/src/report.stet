@@ -26,8 +26,11 @@ pub fn totals(complex: Complex, plan: Plan) -> Totals {
 const wheeling_condition =
   "Its forecast holds only if someone takes its bins to the truck on each pickup day."
 
-pub type Severity = danger | warning
+// Advice is shown among the problems, but isn't counted as one.
+pub type Severity = danger | warning | advice
 pub data Problem { severity: Severity, text: Text }
+
+pub fn count_of(shown: [Problem]) -> Int { shown.count(problem => problem.severity != :advice) }
 
 // The worst kinds come first.
 pub fn problems(complex: Complex, plan: Plan) -> List<Problem> {

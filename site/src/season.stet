@@ -55,25 +55,33 @@ spec fn is_at_limit(complex: Complex, season: Season, site: Site, extras: Int) -
 // How far a site would overflow at its worst, and how many extras it can use against that.
 data Need { grams: Int, bins: Size }
 
+// This leaves out the limit on extras at one site.
 fn need_of(complex: Complex, stops: Set<Spot>, season: Season, site: Site) -> Need {
   proved require are_truck_stops(complex, stops)
-  claim result.bins <= season.most_at_a_site
   claim result.bins == 0 or may_grow(complex, site.spot)
   claim every extras in 0..result.bins { overflows_with(complex, season, site, extras) }
-  claim if overflows_with(complex, season, site, result.bins) {
-    is_at_limit(complex, season, site, result.bins)
+  claim every extras: Size {
+    extras < result.bins or not is_short(complex, season, site, extras)
   }
 
   forecast = forecast_with(complex, season, site, 0)
   grams = max(forecast.peak().grams - forecast.capacity, 0)
-  room = if has_room(complex, stops, site.spot) { season.most_at_a_site } else { 0 }
-  Need { grams, bins: min(grams.ceil_div(complex.settings.bin_grams()), room) }
+  if not has_room(complex, stops, site.spot) { return Need { grams, bins: 0 } }
+  Need { grams, bins: grams.ceil_div(complex.settings.bin_grams()) }
 }
 
-// The spare bins that it would take to give every site all that it can use.
-pub fn extras_wanted(complex: Complex, season: Season, sites: [Site]) -> Int {
+// The site can take extras, and overflows with this many.
+pub spec fn is_short(complex: Complex, season: Season, site: Site, extras: Int) -> Bool {
+  may_grow(complex, site.spot) and overflows_with(complex, season, site, extras)
+}
+
+// The fewest spares and the lowest limit that end every overflow at the sites that can take extras.
+pub data Remedy { spare_bins: Int, most_at_a_site: Int }
+
+pub fn Remedy.new(complex: Complex, season: Season, sites: [Site]) -> Remedy {
   stops = truck_stops(complex)
-  sites.sum(site => Int(need_of(complex, stops, season, site).bins))
+  bins = sites.map(site => Int(need_of(complex, stops, season, site).bins))
+  Remedy { spare_bins: bins.sum(), most_at_a_site: bins.max() else 0 }
 }
 
 // The number of extra bins for each of the sites.
@@ -81,7 +89,11 @@ pub fn extras_for(complex: Complex, season: Season, sites: [Site]) -> List<Int> 
   claim are_well_placed(complex, season, sites, result)
 
   stops = truck_stops(complex)
-  needs = sites.map(site => need_of(complex, stops, season, site))
+  needs = sites.map(site => {
+    need = need_of(complex, stops, season, site)
+    Need { ..need, bins: min(need.bins, season.most_at_a_site) }
+  })
+
   share_out(needs, complex.settings.bin_grams(), season.spare_bins)
 }
 

@@ -43,13 +43,16 @@ test "each site's chart counts its extras, through to the pickup after the seaso
 
 test "what still overflows is shown with its dates, and with the reason" {
   tab = open_season()
+  advice = "To end every overflow, it takes 3 spare bins in all, and a limit of 2 for “Most extras at one site”."
   enter(tab, "Spare bins to borrow", "2")
   expect notes(tab) == [
-    "Site B overflows on Tue Nov 23 (by 20 kg) and Thu Nov 25 (by 20 kg). You're 1 spare bin short in all.",
+    advice,
+    "Site B overflows on Tue Nov 23 (by 20 kg) and Thu Nov 25 (by 20 kg). The spare bins have run out.",
   ]
   expect tab.texts(css("#map .overflowing .letter")) == ["B"]
   enter(tab, "Most extras at one site", "1")
   expect notes(tab) == [
+    advice,
     "Site A overflows on Tue Nov 23 (by 80 kg) and Thu Nov 25 (by 80 kg). It has as many extras as one site may.",
   ]
   tab.click("Plan")

@@ -101,13 +101,13 @@ test "the Entrances tab gives each entrance the plan's site and walk" {
   }
 }
 
-// A tab lists all of its problems, and its badge counts them.
+// A tab lists all of its problems, and its badge counts them. Advice isn't one.
 fn check_warnings(tab: BrowserTab, tab_number: Int, expected: [Problem]) {
   button = "[role=tab]:nth-child({tab_number})"
   tab.click(css(button))
   expect tab.texts(css(".verdict .note:not(.success)")) == expected.map(problem => problem.text)
-  expect tab.texts(css("{button} .badge")).join("")
-    == if expected.is_empty() { "" } else { "{expected.size}" }
+  count = tab.count(css(".verdict .note:is(.danger, .warning)"))
+  expect tab.texts(css("{button} .badge")).join("") == if count == 0 { "" } else { "{count}" }
 }
 
 test "every warning is shown, whatever the drawing still lacks" {

@@ -31,8 +31,8 @@ pub view SidePanel() {
       view label(tab) {
         {tab.label}
         count = match tab {
-          :plan => @problems.size
-          :season => project.outlook?.problems.size else 0
+          :plan => report.count_of(@problems)
+          :season => project.outlook.map(outlook => report.count_of(outlook.problems)) else 0
           else => 0
         }
         if count > 0 {
