@@ -1,6 +1,8 @@
-import ./complex { Entrance, Pin }
+import ./complex { Entrance, Pin, Settings }
 import ./grid { line }
 import ./helpers { street }
+import ./report { problems }
+import ./sample { sample }
 
 fn columns_chosen(complex: Complex) -> List<Int> {
   best_plan(complex).sites.map(site => Int(site.spot.x))
@@ -63,4 +65,30 @@ test "a retry moves away from the spots that were passed over, and still meets t
 test "it proposes nothing without entrances, or without a truck road" {
   expect columns_chosen(Complex { ..street(), entrances: Map() }).is_empty()
   expect columns_chosen(Complex { ..street(), truck_roads: Set() }).is_empty()
+}
+
+test "it adds three sites at once, where one or two would only overflow more" {
+  var complex = Complex {
+    footpaths: Set.of(line(Spot(10, 10), Spot(18, 10)) + line(Spot(14, 10), Spot(14, 22))),
+    truck_roads: Set.of(line(Spot(0, 12), Spot(20, 12)) + line(Spot(16, 12), Spot(16, 22))),
+    settings: Settings { most_bins: 2 },
+  }
+
+  for x in [10, 14, 18] {
+    complex.entrances[Spot(x, 9)] = Entrance { name: "{x}", households: 100 }
+  }
+
+  complex.pins[Spot(14, 22)] = Pin { bins: 5 }
+  plan = best_plan(complex)
+  expect plan.sites.map(site => site.spot)
+    == [Spot(10, 10), Spot(14, 10), Spot(18, 10), Spot(14, 22)]
+  expect plan.sites[..3].all(site => site.bins == 2 and site.week.evenings[6].grams == 187_000)
+  expect problems(complex, plan).is_empty()
+}
+
+test "it moves several sites at once, where that saves a long walk" {
+  var complex = sample()
+  complex.settings.household_grams = 850
+  plan = best_plan(complex)
+  expect problems(complex, plan).is_empty() and plan.sites.size <= 7
 }
