@@ -110,3 +110,23 @@ fn any_season(edit dice: Rng) -> Season {
     most_at_a_site: dice.between(1, 4),
   }
 }
+
+// A street of large entrances, with a lane to wired bins that often hold more than a new site may.
+// One new site then draws too many of them, so it takes several at once to end an overflow.
+pub fn pinned_lane(seed: u32) -> Complex {
+  var dice = random.new(seed)
+  (east, end) = (dice.between(6, 12), Spot(dice.between(1, 5), dice.between(4, 11)))
+  var complex = Complex {
+    footpaths: Set.of(line(Spot(0, 1), Spot(east, 1)) + line(Spot(end.x, 1), end)),
+    truck_roads: Set.of(line(Spot(0, 3), Spot(east, 3)) + line(Spot(end.x + 2, 3), Spot(end.x + 2, end.y))),
+    settings: Settings { most_bins: dice.between(1, 3), most_sites: dice.between(3, 6), walk_goal: dice.between(20, 90) },
+  }
+
+  complex.pins[end] = Pin { bins: dice.between(3, 8) }
+  for _ in 0..dice.between(3, 7) {
+    x = dice.between(0, east)
+    complex.entrances[Spot(x, 0)] = Entrance { name: "Door {x}", households: dice.between(30, 110) }
+  }
+
+  complex
+}
