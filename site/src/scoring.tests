@@ -50,6 +50,21 @@ test "any layout costs what its plan does" (seed: u32) {
   expect scorer.cost(layout) == cost_of(complex, plan)
 }
 
+test "the best site to add is the one that trying each would find" (seed: u32) {
+  complex = busy(seed)
+  spots = Set.of(complex.pins.keys() + allowed_spots(complex)).keys()
+  scorer = Scorer(complex, Survey(complex), spots)
+  var dice = random.new(seed)
+  sites = List.filled_by(spots.size, i => i)
+  layout = dice.sample(sites, dice.below(5))
+  used = sites.filter(site => scorer.partial(copy layout + [site]).choices.any(choice => {
+    choice.position == layout.size and choice.meters != out_of_reach
+  }))
+
+  best = used.map(site => (site, scorer.cost(copy layout + [site]))).min_by(((_, cost)) => cost)
+  expect scorer.prospect(layout) == Prospect { cost: scorer.cost(layout), addition: best }
+}
+
 fn check_moves(complex: Complex) {
   (survey, best) = (Survey(complex), best_plan(complex))
   spots = best.sites.map(site => site.spot)

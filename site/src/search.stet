@@ -2,16 +2,12 @@
 import ./complex { Complex }
 import ./grid { Spot }
 import ./plan { Plan }
-import ./scoring { Cost, Scorer }
+import ./scoring { Scorer }
 import ./siting { allowed_spots }
 import ./survey { Survey }
 
 // A drawing that allows more spots than this is thinned out, to keep the page quick.
 const most_candidates = 300
-
-// The moves that are tried for one site, times the entrances, come to about this budget.
-const move_budget = 3600
-const fewest_moves = 24
 
 pub fn best_plan(complex: Complex) -> Plan {
   claim result.keeps_rules(complex)
@@ -25,7 +21,6 @@ fn propose(complex: Complex, survey: Survey) -> List<Spot> {
   var search = Search {
     scorer: Scorer(Complex { ..complex, passed_over: [] }, survey, spots),
     pinned: complex.pins.size,
-    moves: nearby_moves(complex, spots),
   }
 
   var layout = search.pruned(search.grown(complex.settings.most_sites))
@@ -63,36 +58,22 @@ fn free_spots(complex: Complex, survey: Survey) -> List<Spot> {
   kept.keys()
 }
 
-// For each spot, the free spots that a site there may move to in one step. Scoring a move takes
-// longer with more entrances, so a large complex only tries the nearest few.
-fn nearby_moves(complex: Complex, spots: [Spot]) -> List<List<Int>> {
-  free = List.filled_by(spots.size - complex.pins.size, i => complex.pins.size + i)
-  tried = max(fewest_moves, move_budget / max(complex.entrances.size, 1))
-  spots.map(from => {
-    var nearest = copy free
-    nearest.sort_by_int(site => from.squared_meters_to(spots[site]))
-    nearest.truncate(tried)
-    nearest
-  })
-}
-
 // The first `pinned` candidates are the pins. Every layout begins with those, and they never move.
-type Search { scorer: Scorer, pinned: Int, moves: List<List<Int>> }
+type Search { scorer: Scorer, pinned: Int }
 
 // Adds one site at a time, for as long as that helps. It only goes over the limit to reach an
 // entrance that has no site.
 fn Search.grown(self, most_sites: Int) -> List<Int> {
   var layout = List.filled_by(@pinned, i => i)
-  free = List.filled_by(@moves.size - @pinned, i => @pinned + i)
   while layout.size < most_sites {
-    (site, _) = @best_addition(layout, free) else break
+    (site, _) = @scorer.prospect(layout).addition else break
     larger = @settled(copy layout + [site])
     if @scorer.cost(larger) >= @scorer.cost(layout) { break }
     layout = larger
   }
 
   // Each of these is alone on its footpaths, so it gives the others no reason to move.
-  while @best_addition(layout, free) is some((site, cost))
+  while @scorer.prospect(layout).addition is some((site, cost))
       and cost.stranded_entrances < @stranded(layout) {
     layout.push(site)
   }
@@ -117,32 +98,25 @@ fn Search.better_of(self, take layout: List<Int>, rival: [Int]) -> List<Int> {
   if @scorer.cost(settled) < @scorer.cost(layout) { @pruned(settled) } else { layout }
 }
 
-// Moves one site at a time to its best spot, until none has a better one.
+// Moves each site in turn to its best spot, or drops it, until none of that helps.
 fn Search.settled(self, start: [Int]) -> List<Int> {
-  var layout = start.list(), cost = @scorer.cost(start)
-  loop {
-    cost_before = cost
-    for position in @pinned..layout.size {
-      (site, moved_cost) =
-        @best_addition(without(layout, position), @moves[layout[position]]) else continue
-      if moved_cost < cost { (layout[position], cost) = (site, moved_cost) }
+  var layout = start.list(), cost = @scorer.cost(start), position = @pinned, in_place = 0
+  while in_place < layout.size - @pinned {
+    if position == layout.size { position = @pinned }
+    rest = @scorer.prospect(without(layout, position))
+    if rest.addition is some((site, moved)) and moved < min(cost, rest.cost) {
+      (layout[position], cost, in_place) = (site, moved, 1)
+      position += 1
+    } else if rest.cost < cost {
+      layout.remove(position)
+      (cost, in_place) = (rest.cost, 0)
+    } else {
+      in_place += 1
+      position += 1
     }
-
-    if cost == cost_before { return layout }
-  }
-}
-
-fn Search.best_addition(self, layout: [Int], options: [Int]) -> (Int, Cost)? {
-  partial = @scorer.partial(layout)
-  var best: (Int, Cost)? = none
-  for site in options {
-    if layout.has(site) { continue }
-    cost = @scorer.cost_with(partial, site)
-    if best is some((_, least)) and least <= cost { continue }
-    best = (site, cost)
   }
 
-  best
+  layout
 }
 
 fn Search.stranded(self, layout: [Int]) -> Int { @scorer.cost(layout).stranded_entrances }
