@@ -118,8 +118,14 @@ pub fn pinned_lane(seed: u32) -> Complex {
   (east, end) = (dice.between(6, 12), Spot(dice.between(1, 5), dice.between(4, 11)))
   var complex = Complex {
     footpaths: Set.of(line(Spot(0, 1), Spot(east, 1)) + line(Spot(end.x, 1), end)),
-    truck_roads: Set.of(line(Spot(0, 3), Spot(east, 3)) + line(Spot(end.x + 2, 3), Spot(end.x + 2, end.y))),
-    settings: Settings { most_bins: dice.between(1, 3), most_sites: dice.between(3, 6), walk_goal: dice.between(20, 90) },
+    truck_roads: Set.of(
+      line(Spot(0, 3), Spot(east, 3)) + line(Spot(end.x + 2, 3), Spot(end.x + 2, end.y))
+    ),
+    settings: Settings {
+      most_bins: dice.between(1, 3),
+      most_sites: dice.between(3, 6),
+      walk_goal: dice.between(20, 90),
+    },
   }
 
   complex.pins[end] = Pin { bins: dice.between(3, 8) }

@@ -47,6 +47,7 @@ pub view Grounds(complex: Complex) {
       </text>
     </g>
   }
+
   // This goes over the buildings, so that a stray spot under one can be found.
   <path class="cut-off" d={@cut_off} stroke="url(#stripes)"/>
   <path class="footpath-edge" d={@footpaths}/>

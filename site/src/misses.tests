@@ -1,4 +1,4 @@
-// Compares the search with trying every layout. README.md gives what this finds in more drawings.
+// Compares the search with trying every layout. README.md gives these figures.
 import ./complex { Complex }
 import ./drawings { busy, pinned_lane }
 import ./scoring { Cost, Scorer, cost_of }
@@ -51,12 +51,12 @@ fn misses(drawing: fn(u32) -> Complex, count: u32) -> List<(u32, Miss)> {
 }
 
 // The search may miss now and then, so these keep to the same drawings.
-test "no layout beats the plan in 300 busy drawings" {
+test "a better layout exists for just 2 of 3,000 busy drawings, and it overflows too" {
   set_time_limit(120s)
-  expect misses(busy, 300) == []
+  expect misses(busy, 3000) == [(419, :more_overflow), (1126, :more_overflow)]
 }
 
-test "nor in 60 whose pin is at the end of a lane" {
+test "none exists for 1,000 drawings whose pin is at the end of a lane" {
   set_time_limit(120s)
-  expect misses(pinned_lane, 60) == []
+  expect misses(pinned_lane, 1000) == []
 }

@@ -70,6 +70,8 @@ fn nearest_first(candidates: [Candidate], entrance: Int) -> List<Int> {
   sites
 }
 
+pub fn Scorer.sites_near(self, entrance: Int) -> [Int] { @demands[entrance].nearest_first }
+
 // Where an entrance goes so far: the position of its site in the layout, and what wins it there.
 type Choice { position: Int = 0, meters: Int = out_of_reach, rank: Int = 0 }
 

@@ -72,7 +72,9 @@ fn place_entrance(door: Spot) {
 fn place_gate(spot: Spot) {
   var is_placed = false
   project.change(it => is_placed = drawing.add_gate(edit it, spot))
-  if not is_placed { toasts.show("A gate has to be on a truck road, where the truck comes in.") }
+  if not is_placed {
+    toasts.show("A gate has to be on a truck road, where the truck comes in.")
+  }
 }
 
 fn place_pin(near: Spot) {

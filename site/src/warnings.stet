@@ -47,7 +47,9 @@ pub spec fn reports_wheeling(shown: [Problem], complex: Complex, plan: Plan) -> 
 
 pub spec fn says_to_wheel(text: [u8], position: Int) -> Bool {
   text.starts_with("Pinned site {letter(position)} is ")
-    and text.ends_with("Its forecast holds only if someone takes its bins to the truck on each pickup day.")
+    and text.ends_with(
+      "Its forecast holds only if someone takes its bins to the truck on each pickup day."
+    )
 }
 
 pub spec fn reports_overflows(
