@@ -7,7 +7,7 @@ import ./report { Problem, pins_to_wheel, stranded }
 import ./roads { truck_stops }
 import ./season { Remedy, are_well_placed, extras_for, forecast_with }
 import ./siting { is_in_truck_reach }
-import ./sizing { has_room }
+import ./sizing { has_room, may_grow }
 import ./warnings { reports_overflows, reports_stranded, reports_wheeling }
 import ./waste { is_true_season }
 import ./words { date_name, letter, listed, overflow_days }
@@ -30,6 +30,15 @@ pub fn Outlook.new(complex: Complex, season: Season, plan: Plan) -> Outlook {
 
   claim reports_wheeling(result.problems, complex, plan)
 
+  // If a site that can take extras overflows, the figures that would end that are given.
+  claim every position, site in result.sites {
+    if may_grow(complex, plan.sites[position].spot) and not site.forecast.never_overflows() {
+      any problem in result.problems {
+        problem.text.contains(figures_of(Remedy(complex, season, plan.sites)))
+      }
+    }
+  }
+
   // With no dangers, the page says that nothing overflows.
   claim result.has_danger() == not is_clear(complex, plan, result.sites)
   claim result.problems.is_empty()
@@ -45,6 +54,9 @@ pub fn Outlook.new(complex: Complex, season: Season, plan: Plan) -> Outlook {
       seen.extras == extras[done]
         and seen.is_of(complex, season, plan.sites[done])
         and reports_overflows(overflows, done, seen.forecast, date_name)
+        and (is_any_short
+          or seen.forecast.never_overflows()
+          or not may_grow(complex, plan.sites[done].spot))
     }
 
     forecast = forecast_with(complex, season, site, extras[position])
@@ -79,6 +91,8 @@ pub fn Outlook.new(complex: Complex, season: Season, plan: Plan) -> Outlook {
 
 // What would end the overflows. `without_room` has the letters of the sites where extras can't.
 fn advice(remedy: Remedy?, without_room: [Text]) -> Text {
+  claim if remedy is some(needed) { result.contains(figures_of(needed)) }
+
   var sentences = List<Text>()
   if remedy is some(needed) {
     scope = if without_room.is_empty() { "" } else { " at the sites that can take extras" }

@@ -2,8 +2,63 @@
 import ./complex { Complex }
 import ./grid { Column, Row, Spot }
 
-// The spots of road where the truck can stop.
+part proofs/roads
+
+// The truck can drive to this spot from where it comes in.
+pub spec fn truck_gets_to(complex: Complex, stop: Spot) -> Bool {
+  roads = complex.truck_roads
+  if any gate in complex.gates { roads.has(gate) } {
+    return any gate in complex.gates { are_joined(roads, gate, stop) }
+  }
+
+  any start in roads {
+    starts_largest_piece(roads, start) and are_joined(roads, start, stop)
+  }
+}
+
+// Spots of road that touch at a side or a corner make one piece.
+spec fn are_joined(roads: Set<Spot>, from: Spot, to: Spot) -> Bool {
+  any steps: Steps { can_drive(roads, from, to, steps.count) }
+}
+
+// A plain Int would stop at 64 bits, which the proofs would have to rule out.
+spec data Steps { count: Int }
+
+spec fn can_drive(roads: Set<Spot>, from: Spot, to: Spot, steps: Int) -> Bool {
+  decreases steps
+
+  if not roads.has(from) or not roads.has(to) { return false }
+  if steps <= 0 { return from == to }
+  any last: Spot {
+    are_adjacent(last, to) and can_drive(roads, from, last, steps - 1)
+  }
+}
+
+spec fn are_adjacent(a: Spot, b: Spot) -> Bool { -1 <= a.x - b.x <= 1 and -1 <= a.y - b.y <= 1 }
+
+// No spot is in a larger piece than this one, or earlier in reading order and in one that's as
+// large.
+spec fn starts_largest_piece(roads: Set<Spot>, start: Spot) -> Bool {
+  every other in roads { outranks(roads, start, other) }
+}
+
+spec fn outranks(roads: Set<Spot>, spot: Spot, other: Spot) -> Bool {
+  piece_size(roads, other) < piece_size(roads, spot)
+    or (piece_size(roads, other) == piece_size(roads, spot) and spot.rank() <= other.rank())
+}
+
+spec fn piece_size(roads: Set<Spot>, spot: Spot) -> Int {
+  roads.keys().count(other => are_joined(roads, spot, other))
+}
+
+// The stops take too long to find again for each spot, so they're passed round.
+pub spec fn are_truck_stops(complex: Complex, stops: Set<Spot>) -> Bool {
+  every spot: Spot { stops.has(spot) == truck_gets_to(complex, spot) }
+}
+
 pub fn truck_stops(complex: Complex) -> Set<Spot> {
+  claim are_truck_stops(complex, result)
+
   // Only a file that was edited by hand can have a gate that's off the road.
   gates = complex.gates.keys().filter(gate => complex.truck_roads.has(gate))
   if gates.is_empty() { return largest_piece(complex.truck_roads) }
@@ -12,7 +67,7 @@ pub fn truck_stops(complex: Complex) -> Set<Spot> {
 
 pub fn cut_off_roads(complex: Complex) -> Set<Spot> {
   claim every spot: Spot {
-    result.has(spot) == (complex.truck_roads.has(spot) and not truck_stops(complex).has(spot))
+    result.has(spot) == (complex.truck_roads.has(spot) and not truck_gets_to(complex, spot))
   }
 
   stops = truck_stops(complex)
@@ -21,39 +76,85 @@ pub fn cut_off_roads(complex: Complex) -> Set<Spot> {
   cut_off
 }
 
-// These take too long to find again for each spot, so they're passed round.
-pub spec fn are_truck_stops(complex: Complex, stops: Set<Spot>) -> Bool {
-  every spot: Spot { stops.has(spot) == truck_stops(complex).has(spot) }
-}
-
-// A tie goes to the piece that starts first in reading order.
 fn largest_piece(roads: Set<Spot>) -> Set<Spot> {
-  var seen = Set<Spot>(), largest = Set<Spot>()
-  for start in roads.keys().sorted_by(spot => spot.rank()) {
-    if seen.has(start) { continue }
-    piece = pieces_at(roads, [start])
-    seen.extend(piece.keys())
-    if piece.size > largest.size { largest = piece }
-  }
-
-  largest
-}
-
-// Spots of road that touch at a side or a corner make one piece.
-fn pieces_at(roads: Set<Spot>, starts: [Spot]) -> Set<Spot> {
-  var found = Set.of(starts), waiting = starts.list()
-  while waiting.pop() is some(spot) {
-    for other in roads_around(roads, spot) {
-      if found.has(other) { continue }
-      found.add(other)
-      waiting.push(other)
+  claim every spot: Spot {
+    result.has(spot) == any start in roads {
+      starts_largest_piece(roads, start) and are_joined(roads, start, spot)
     }
   }
 
+  sizes = piece_sizes(roads)
+  start = roads.keys().min_by(spot => (-sizes[spot], spot.rank())) else return Set()
+  prove starts_largest_piece(roads, start)
+  prove every other in roads {
+    if starts_largest_piece(roads, other) { other == start }
+  }
+
+  pieces_at(roads, [start])
+}
+
+// The size of the piece that each spot is in.
+fn piece_sizes(roads: Set<Spot>) -> Map<Spot, Int> {
+  claim every spot in roads { result.get(spot) == piece_size(roads, spot) }
+
+  var sizes = Map<Spot, Int>()
+  for start in roads {
+    invariant every spot, size in sizes { size == piece_size(roads, spot) }
+    invariant every spot in roads { _rest.has(spot) or sizes.has(spot) }
+
+    if sizes.has(start) { continue }
+    piece = pieces_at(roads, [start])
+    proof piece_is_one_size(roads, start, piece)
+    for spot in piece { sizes[spot] = piece.size }
+  }
+
+  sizes
+}
+
+// All of the pieces that these spots are in.
+fn pieces_at(roads: Set<Spot>, starts: [Spot]) -> Set<Spot> {
+  proved require every start in starts { roads.has(start) }
+  claim every spot: Spot { result.has(spot) == is_joined_to(roads, starts, spot) }
+
+  var found = Set.of(starts), waiting = starts.list()
+  prove every start in starts { are_joined(roads, start, start) } by { joins_itself(roads, start) }
+  while waiting.pop() is some(spot) {
+    invariant every start in starts { found.has(start) }
+    invariant every other in waiting { found.has(other) }
+    invariant every other in found { is_joined_to(roads, starts, other) }
+    invariant every other in found { waiting.has(other) or has_all_around(roads, found, other) }
+
+    proof joins_all_around(roads, starts, spot)
+    spread(roads, spot, edit found, edit waiting)
+  }
+
+  proof holds_whole_pieces(roads, starts, found)
   found
 }
 
+// Adds the road round this spot to what's been found, and has what's new wait for its own turn.
+fn spread(roads: Set<Spot>, spot: Spot, edit found: Set<Spot>, edit waiting: List<Spot>) {
+  claim every other: Spot {
+    found.has(other) == ((old found).has(other) or (roads.has(other) and are_adjacent(spot, other)))
+  }
+
+  claim every other: Spot {
+    waiting.has(other)
+      == ((old waiting).has(other) or (found.has(other) and not (old found).has(other)))
+  }
+
+  for other in roads_around(roads, spot) {
+    if found.has(other) { continue }
+    found.add(other)
+    waiting.push(other)
+  }
+}
+
 fn roads_around(roads: Set<Spot>, spot: Spot) -> List<Spot> {
+  claim every other: Spot {
+    result.has(other) == (roads.has(other) and are_adjacent(spot, other))
+  }
+
   var around = List<Spot>()
   for x in spot.x - 1..spot.x + 2 {
     for y in spot.y - 1..spot.y + 2 {

@@ -8,7 +8,10 @@ import ./grid { Spot }
 import ./plan { Site }
 import ./roads { are_truck_stops, truck_stops }
 import ./sizing { has_room, may_grow }
-import ./waste { is_first_pickup_from, is_true_calendar, is_true_season, spills_in_season }
+import ./waste {
+  is_first_pickup_from, is_true_calendar, is_true_season, spills_in_season, bins_change_no_waste,
+  waiting,
+}
 
 // The coming season is taken to start on the third Saturday of November.
 pub fn coming_season(today: time.Date) -> Season {
@@ -79,9 +82,68 @@ pub spec fn is_short(complex: Complex, season: Season, site: Site, extras: Int) 
 pub data Remedy { spare_bins: Int, most_at_a_site: Int }
 
 pub fn Remedy.new(complex: Complex, season: Season, sites: [Site]) -> Remedy {
+  wanted = extras_wanted(complex, season, sites)
+  Remedy { spare_bins: wanted.sum(), most_at_a_site: wanted.max() else 0 }
+}
+
+fn extras_wanted(complex: Complex, season: Season, sites: [Site]) -> List<Int> {
+  claim result.size == sites.size and every i, site in sites {
+    result[i] >= 0 and every extras: Size {
+      is_short(complex, season, site, extras) == (extras < result[i])
+    }
+  }
+
   stops = truck_stops(complex)
-  bins = sites.map(site => Int(need_of(complex, stops, season, site).bins))
-  Remedy { spare_bins: bins.sum(), most_at_a_site: bins.max() else 0 }
+  sites.map(site => Int(need_of(complex, stops, season, site).bins))
+}
+
+// Entering these figures, or larger ones, ends every overflow at the sites that can take extras.
+// Entering less of either doesn't.
+pub proof fn remedy_is_exact(
+  complex: Complex,
+  season: Season,
+  sites: [Site],
+  entered: Season,
+  extras: [Int],
+) {
+  require entered
+    == Season { ..season, spare_bins: entered.spare_bins, most_at_a_site: entered.most_at_a_site }
+  require are_well_placed(complex, entered, sites, extras)
+  claim if Remedy(complex, season, sites) returns remedy {
+    (entered.spare_bins >= remedy.spare_bins and entered.most_at_a_site >= remedy.most_at_a_site)
+      == every i, site in sites { not is_short(complex, entered, site, extras[i]) }
+  }
+
+  spec wanted = extras_wanted(complex, season, sites)
+  prove every day: Int {
+    waiting(complex.settings, entered, day) == waiting(complex.settings, season, day)
+  } by {
+    bins_change_no_waste(complex.settings, season, entered, day, 6)
+  }
+
+  prove every site in sites {
+    every bins: Int {
+      overflows_with(complex, entered, site, bins) == overflows_with(complex, season, site, bins)
+    }
+  }
+
+  prove every i, site in sites {
+    extras[i] <= wanted[i]
+      and is_short(complex, entered, site, extras[i]) == (extras[i] < wanted[i])
+  }
+
+  sums_differ_if_items_do(extras, wanted)
+}
+
+proof fn sums_differ_if_items_do(less: [Int], more: [Int]) {
+  require less.size == more.size and every i in 0..less.size { less[i] <= more[i] }
+  decreases less.size
+  claim less.sum() <= more.sum()
+  claim (less.sum() == more.sum()) == every i in 0..less.size { less[i] == more[i] }
+
+  if less.size > 0 {
+    sums_differ_if_items_do(less[..less.size - 1], more[..more.size - 1])
+  }
 }
 
 // The number of extra bins for each of the sites.

@@ -1,7 +1,7 @@
 // Where a site may be proposed.
 import ./complex { Complex }
 import ./grid { Area, Spot }
-import ./roads { are_truck_stops, truck_stops }
+import ./roads { are_truck_stops, truck_gets_to, truck_stops }
 
 pub table Objection | text: Str {
   near_window       | "too close to a window"
@@ -26,8 +26,10 @@ pub spec fn is_clear_of_windows(complex: Complex, spot: Spot) -> Bool {
 // The truck can get to a stop within its reach, with no building in between.
 pub spec fn is_in_truck_reach(complex: Complex, spot: Spot) -> Bool {
   reach = complex.settings.truck_reach
-  any stop in truck_stops(complex) {
-    squared_meters(spot, stop) <= reach * reach and has_clear_line(complex, spot, stop)
+  any stop: Spot {
+    truck_gets_to(complex, stop)
+      and squared_meters(spot, stop) <= reach * reach
+      and has_clear_line(complex, spot, stop)
   }
 }
 

@@ -5,7 +5,7 @@ import ./forecast { Forecast }
 import ./outlook { Outlook }
 import ./plan { Plan }
 import ./report { Problem, problems }
-import ./roads { truck_stops }
+import ./roads { truck_gets_to }
 import ./siting { is_in_truck_reach, suits_a_site }
 import ./waste { days_after_monday, has_season_waste, same_weekday_is_alike, spills }
 import ./words { date_name, letter, names_each_overflow, names_the_day, weekday_name }
@@ -21,7 +21,7 @@ pub spec fn is_all_well(complex: Complex, plan: Plan) -> Bool {
 }
 
 pub spec fn has_cut_off_road(complex: Complex) -> Bool {
-  any spot in complex.truck_roads { not truck_stops(complex).has(spot) }
+  any spot in complex.truck_roads { not truck_gets_to(complex, spot) }
 }
 
 // Each entrance that has no site is named in a danger.
