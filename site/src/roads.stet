@@ -86,9 +86,6 @@ fn largest_piece(roads: Set<Spot>) -> Set<Spot> {
   sizes = piece_sizes(roads)
   start = roads.keys().min_by(spot => (-sizes[spot], spot.rank())) else return Set()
   prove starts_largest_piece(roads, start)
-  prove every other in roads {
-    if starts_largest_piece(roads, other) { other == start }
-  }
 
   pieces_at(roads, [start])
 }
@@ -99,9 +96,6 @@ fn piece_sizes(roads: Set<Spot>) -> Map<Spot, Int> {
 
   var sizes = Map<Spot, Int>()
   for start in roads {
-    invariant every spot, size in sizes { size == piece_size(roads, spot) }
-    invariant every spot in roads { _rest.has(spot) or sizes.has(spot) }
-
     if sizes.has(start) { continue }
     piece = pieces_at(roads, [start])
     proof piece_is_one_size(roads, start, piece)

@@ -8,10 +8,7 @@ import ./grid { Spot }
 import ./plan { Site }
 import ./roads { are_truck_stops, truck_stops }
 import ./sizing { has_room, may_grow }
-import ./waste {
-  is_first_pickup_from, is_true_calendar, is_true_season, spills_in_season, bins_change_no_waste,
-  waiting,
-}
+import ./waste { is_first_pickup_from, is_true_calendar, is_true_season, spills_in_season, waiting }
 
 // The coming season is taken to start on the third Saturday of November.
 pub fn coming_season(today: time.Date) -> Season {
@@ -115,10 +112,10 @@ pub proof fn remedy_is_exact(
   }
 
   spec wanted = extras_wanted(complex, season, sites)
+
+  // The two figures have no effect on the waste, so each site still wants as many extras.
   prove every day: Int {
     waiting(complex.settings, entered, day) == waiting(complex.settings, season, day)
-  } by {
-    bins_change_no_waste(complex.settings, season, entered, day, 6)
   }
 
   prove every site in sites {

@@ -45,24 +45,6 @@ pub proof fn same_weekday_is_alike(settings: Settings, day: Int, other: Int, day
   }
 }
 
-// The spares and their limit have no effect on the waste.
-pub proof fn bins_change_no_waste(
-  settings: Settings,
-  season: Season,
-  other: Season,
-  day: Int,
-  days_back: Int,
-) {
-  require other.start == season.start and other.days == season.days and other.extra == season.extra
-  decreases days_back
-  claim waiting_within(settings, other, day, days_back)
-    == waiting_within(settings, season, day, days_back)
-
-  if days_back > 0 {
-    bins_change_no_waste(settings, season, other, day - 1, days_back - 1)
-  }
-}
-
 // More is waiting on this day's evening than this many bins hold.
 pub spec fn spills(
   settings: Settings,

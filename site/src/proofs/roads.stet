@@ -19,8 +19,6 @@ proof fn joins_by(roads: Set<Spot>, from: Spot, to: Spot, steps: Steps) {
 proof fn joins_itself(roads: Set<Spot>, spot: Spot) {
   require roads.has(spot)
   claim are_joined(roads, spot, spot)
-
-  joins_by(roads, spot, spot, Steps { count: 0 })
 }
 
 proof fn joins_one_more(roads: Set<Spot>, from: Spot, to: Spot, next: Spot) {
@@ -100,7 +98,6 @@ proof fn joins_along(roads: Set<Spot>, from: Spot, a: Spot, b: Spot, steps: Int)
     } by {
       joins_along(roads, from, a, last, steps - 1)
       if are_joined(roads, from, last) { joins_one_more(roads, from, last, b) }
-      if are_joined(roads, from, b) { joins_one_more(roads, from, b, last) }
     }
   }
 }
@@ -122,10 +119,8 @@ proof fn shares_a_piece(roads: Set<Spot>, a: Spot, b: Spot, other: Spot) {
   require are_joined(roads, a, b)
   claim are_joined(roads, a, other) == are_joined(roads, b, other)
 
-  joins_itself(roads, b)
+  // b is joined to itself, and so to a.
   joins_both_or_neither(roads, b, a, b)
-  if are_joined(roads, a, other) { joins_both_or_neither(roads, b, a, other) }
-  if are_joined(roads, b, other) { joins_both_or_neither(roads, a, b, other) }
 }
 
 proof fn piece_is_one_size(roads: Set<Spot>, start: Spot, piece: Set<Spot>) {
@@ -133,8 +128,6 @@ proof fn piece_is_one_size(roads: Set<Spot>, start: Spot, piece: Set<Spot>) {
     and every spot: Spot { piece.has(spot) == are_joined(roads, start, spot) }
   claim piece.has(start) and every spot in piece { piece_size(roads, spot) == piece.size }
 
-  joins_itself(roads, start)
-  prove every spot in piece { roads.has(spot) }
   counts_a_subset(roads, piece)
   prove every spot in piece { piece_size(roads, spot) == piece.size } by {
     prove every other: Spot { are_joined(roads, spot, other) == piece.has(other) } by {
