@@ -46,6 +46,12 @@ test "the map and the strip under it fit a low, wide window" {
   expect strip.y + strip.height <= 700.0
 }
 
+test "all the tools fit a small laptop's window" {
+  tab = open_tab("/")
+  tab.resize(1024, 700)
+  expect not tab.overflows_horizontally(css(".tools"))
+}
+
 test "a printout has the map and every site, and no tools" {
   tab = open_tab("/")
   expect tab.is_visible("Footpath") and tab.is_visible(css(".tools"))

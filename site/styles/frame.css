@@ -28,7 +28,7 @@
   align-items: center;
   gap: 1px;
   width: auto;
-  padding: 0.3rem 0.6rem;
+  padding: 0.3rem 0.15rem;
   border-radius: var(--radius);
   font-size: 0.78rem;
   white-space: nowrap;
