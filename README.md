@@ -9,21 +9,25 @@ It's written in Stet, whose pages are experimental. It has only been tried in Ch
     stet test           # runs the tests, some of them in Chromium
     stet release        # writes the site to site/dist
 
+## A question for the owner
+
+- **Should the season's fields go higher than 500 spares and 20 extras at one site?** A very heavy season, or very small bins, can take more. The page then gives the true figures, and says that they're more than it allows, so they can't be entered. The alternative is to raise those two ranges.
+
 ## What the owner has decided
 
 - **The truck comes in at a gate,** and only uses the road that's joined to one.
 - **A pin beyond the truck's reach is forecast as emptied,** since a caretaker wheels its bins out. The Plan tab and the Kimchi season tab both name it, and say that the forecast depends on that.
-- **There's one quick search,** and no "search harder" button. It needn't always find the best layout.
+- **There's one quick search,** and no "search harder" button. It needn't always find the best layout, and how often it misses is given below.
 - **Temporary bins may take a site past "Most bins at one site",** since they have a limit of their own.
 - **A printout always has the whole map,** and leaves the screen's zoom as it was.
 - **The page doesn't ask before it's closed in the middle of an entry.** A figure or a name counts once you press Enter or leave its field.
 
 ## Using it
 
-1. Start from the sample, or choose **New**. Draw the buildings, entrances, footpaths, ground-floor windows and truck roads. The plan follows every change.
+1. Start from the sample, or choose **New**. Draw the buildings, entrances, footpaths, ground-floor windows and truck roads, and mark a **Truck gate** where the truck comes in. The plan follows every change.
 2. Enter the households under **Entrances**, and the waste, pickup days and limits under **Settings**. The figures that it starts with are guesses, so put in your own.
 3. **Pin** the bins that are already wired for power, and **Try another layout** around them.
-4. Under **Kimchi season**, see where temporary bins should go, and what would still overflow.
+4. Under **Kimchi season**, see where temporary bins should go, what would still overflow, and how many spares would end that.
 
 **Save** and **Open** keep a drawing in a file, and **Print** gives the map and the open tab. The ⓘ button lists the keys.
 
@@ -41,43 +45,61 @@ The brief leaves some things open, and this is how they're settled.
 - **The map** is about 300 by 200 m, with spots 5 m apart, and a diagonal step counts as 7 m. People walk on footpaths and through entrances, and not on truck roads. They go round a square corner, unless a diagonal of four spots or more runs across it. A footpath that's drawn through a building is a passage.
 - **Windows and the truck** are measured in a straight line, and exactly the set distance is allowed. The truck doesn't reach through a building, or between two that share a wall or a corner. It may graze an outer wall or a corner.
 - **Spots of truck road that touch** at a side or a corner make one piece, and only the pieces with a gate count for the truck's reach. With no gate at all, only the piece with the most spots counts, and in a tie the one that starts first in reading order. The rest is cut off: it's marked on the map, the Plan tab warns of it, and no site stands on it.
-- **A gate** is on a spot of truck road, and goes when that spot does. A click of the eraser takes the gate first.
+- **A gate** is on a spot of truck road, and goes when that spot does. A click of the eraser takes the gate first. One that's off the road, in a file that was edited by hand, isn't counted.
 - **A site stands on a footpath,** and not in a building, a doorway, a truck road or a no-bin area.
 - **The truck comes in the morning** and takes everything, even what has overflowed. It never misses a pickup day. The weekend's and the season's extra percentages are added together.
 - **A layout is judged** by its overflow, then by walks over the goal, then by its number of sites, and then by the total walk. A retry puts being different ahead of the total walk.
 - **Pinning a proposed site** never brings more overflow, walks over the goal or sites, taken in that order. The other sites may still move.
 - **Temporary bins** stand at the planned sites, only where those would overflow, and stay until the first pickup after the season. Each spare in turn goes to the site that would overflow the most, and in a tie to the earlier letter.
-- **When the season overflows,** its tab gives the fewest spares in all, and the lowest "Most extras at one site", that would end every overflow at the sites that can take extras. It names any overflowing site that can take none, and gives no figures if only those overflow.
+- **When the season overflows,** its tab gives the fewest spares in all, and the lowest "Most extras at one site", that would end every overflow at the sites that can take extras. It names any overflowing site that can take none, and gives no figures if only those overflow. The tab's badge doesn't count this as a problem.
 - **A figure that's refused** changes nothing, and gets a notice with its field's name and range.
 
 ## What's proved
 
-These hold for every drawing, whatever the search proposes. They follow from the claims on `best_plan`, `problems` and `Outlook.new`, which are the functions that the page calls.
+These hold for every drawing, whatever the search proposes. They follow from the claims on `best_plan`, `problems`, `Outlook.new` and the others that the page calls.
 
 - **Nearest site** (plan, survey, walks). An entrance's route runs along the footpaths to a site of the plan, and is as long as it says. No walk to any site is shorter, and a tie goes to the earlier letter. An entrance has no site only if no walk leads to a site or to a spot where one is allowed.
 - **Counted once** (plan). No site is listed twice, and a site's households and waste are the sums over just the entrances that go to it. The sites' waste adds up to that of all the entrances that have a site.
-- **Where sites stand** (plan, siting, grid). Every site that isn't pinned is at least the clearance from every window, and within the reach of a truck road by a line that enters no building. It's on a footpath, and not in a building, a doorway, a truck road or a no-bin area. Every pin stays with its wired bins, and gets more only if it has room and a site could be proposed there.
+- **Which roads count** (roads, drawing). They're just the spots that the truck can drive to from a gate, or with no gate, those of the largest piece, with the tie as above. Marking a gate and erasing never leave a gate off the road.
+- **Where sites stand** (plan, siting, grid). Every site that isn't pinned is at least the clearance from every window, and within the reach of a road that counts, by a line that enters no building. It's on a footpath, and not in a building, a doorway, a truck road or a no-bin area. Every pin stays with its wired bins, and gets more only if it has room and a site could be proposed there.
 - **Bin counts** (plan, sizing). A site has the fewest bins that keep an ordinary week within the fill goal, between its wired bins and its limit.
 - **Forecasts** (waste, sizing, season). Each evening has all that was thrown away since the last pickup, by the figures that you entered, against what the site's bins and extras hold. A week runs from Monday to Sunday, and every ordinary week is the same. The season runs from its first day until the pickup after its last, and changes no other day.
 - **Overflow warnings** (report, outlook, warnings). Every site that would overflow has a warning with its letter, each day and each amount. That's a weekday for an ordinary week, and a date for the season.
-- **Other warnings** (report, outlook). Every entrance without a site is named, and so is every pin that breaks a rule. The plan has no warnings exactly when there's none of those, no overflow, no walk over the goal, and no more sites than the limit. The season has none exactly when every entrance has a site and nothing overflows in it.
+- **Other warnings** (report, outlook). Every entrance without a site is named, and so is every pin that breaks a rule. Both tabs' warnings name each pin beyond the truck's reach, and say that someone has to take its bins to the truck. The plan warns if any road is cut off. It has no warnings exactly when there's none of those, no overflow, no walk over the goal, and no more sites than the limit. The season is called clear exactly when every entrance has a site and nothing overflows in it, and it then has no warning unless a pin is beyond the truck's reach.
 - **Temporary bins** (season, outlook). They never exceed the spares or the limit on extras at one site, and only go where new bins may. A site would overflow with one fewer than it gets. One that still overflows can't take another, or else the spares have run out.
+- **The season's two figures** (season, outlook). They're given whenever a site that can take extras overflows. Entering them, where the fields allow it, ends every overflow at such sites, and entering less of either doesn't.
+- **Ranges** (figures). Each range that a notice can give for a number is exactly what a drawing can hold. That each field uses its own range is only tested.
 
 ## Where the proofs stop
 
 - **At the views.** No claim says that the page passes your current drawing to those functions, or draws what they return.
 - **At calls that return.** No claim rules out a panic or an endless search. Indexes and arithmetic that the compiler can't prove safe are checked at run time.
-- **At the definitions that the claims share with the code.** Those are which spots are linked and how far apart, a spot's place in reading order, whether a line passes between buildings that touch, and how a letter, a day and an amount are spelled. A diagonal of four spots or more is proved to stay linked, whatever is beside it. A building is proved to block every line that enters it, but not to let every other line by.
+- **At the definitions that the claims share with the code.** Those are which spots are linked and how far apart, a spot's place in reading order, whether a line passes between buildings that touch, and how a letter, a day, an amount and the season's two figures are spelled. A diagonal of four spots or more is proved to stay linked, whatever is beside it. A building is proved to block every line that enters it, but not to let every other line by.
 - **At the search.** Its scorer's record of each entrance's site is proved to follow the nearest-site rule, with ties. Nothing else about it is, so a poor layout would meet every claim.
 
 ## What's only tested
 
 - Those shared definitions, which site gets a scarce spare, the reason that a warning gives, and that no site is wrongly warned about beside one that's rightly so. Plans, seasons and their overflow warnings are compared with a slow, plain model (model.tests), on generated drawings that have every kind of mark and setting. They cover about 40 by 40 m.
+- That the season's figures are said just once, that there are none if only sites without room overflow, and that those sites are named (outlook.tests).
 - That a straight footpath is as long as it was drawn, unless it's a diagonal of under four spots (survey.tests), and that no site is allowed where buildings shut it off from the truck (siting.tests).
-- That the search scores a layout by the loads and walks that its plan will have, that moving or dropping one site doesn't improve a small drawing's plan, that a retry never overflows more or needs more sites, and that the limit on sites is only broken for a pin or to reach an entrance (scoring.tests). That a pin doesn't worsen the plan is tested on the sample, with varied figures (layouts.tests). The search may still miss the best layout, including one that would avoid an overflow.
-- All that the page shows and does: the map, the charts, the totals, drawing, the keyboard, undo, saving and files. For drawings in which several sites overflow, the warnings, charts and marks are read back and compared with the model (shown.tests).
+- That the search scores a layout by the loads and walks that its plan will have, that moving or dropping one site doesn't improve a small drawing's plan, that a retry never overflows more or needs more sites, and that the limit on sites is only broken for a pin or to reach an entrance (scoring.tests). That a pin doesn't worsen the plan is tested on the sample, with varied figures (layouts.tests).
+- All that the page shows and does: the map, the charts, the totals, drawing, the notices, printing, the keyboard, undo, saving and files. For drawings in which several sites overflow, the warnings, charts and marks are read back and compared with the model (shown.tests).
 
-With 120 entrances, a change takes about 0.4 s to plan, and the page waits for it.
+## How good the search is
+
+It adds, moves and drops one site at a time, and then shakes up a few at a time, up to 50 times. The same drawing always gets the same plan. It can miss the best layout, and whatever is then wrong is still shown. Here, a better layout has less overflow, less walking over the goal, or fewer sites.
+
+| Drawings | Compared with | A better layout exists | It would avoid an overflow |
+|-|-|-|-|
+| 3,000 small, generated ones | Every layout | 2 | 0 |
+| 1,000 small ones with a large pin down a lane | Every layout | 0 | 0 |
+| The sample, from 400 to 1,500 g in 111 steps | 2,000 shakes | 0 | 0 |
+| The sample, with 500 mixes of waste, clearance, walking goal and limit | 2,000 shakes | 14 | 3 |
+| The sample, with 300 mixes of fewer bins at a site, more sites and pins | 2,000 shakes | 25 | 0 |
+
+misses.tests repeats the first two rows. The others were measured once, and may be too low, since the longer search can miss too. Larger drawings get fewer shakes, and their misses haven't been measured.
+
+The page waits for the plan. A change takes about 0.02 s in the sample, 0.2 s with 120 entrances, and 1.4 s with 600.
 
 ## The code
 
@@ -86,7 +108,7 @@ It's all in site/src, with the styles in site/styles.
 | Part | Files |
 |-|-|
 | What's drawn | grid, complex, drawing, sample |
-| The rules | siting, network, walks, survey, calendar, forecast, sizing, plan, season |
+| The rules | roads, figures, siting, network, walks, survey, calendar, forecast, sizing, plan, season |
 | What the claims are stated in | waste, warnings, proofs/ |
 | The search, which only proposes | search, scoring |
 | What's said about a plan | report, outlook, words |
