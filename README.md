@@ -9,16 +9,13 @@ It's written in Stet, whose pages are experimental. It has only been tried in Ch
     stet test           # runs the tests, some of them in Chromium
     stet release        # writes the site to site/dist
 
-## A question for the owner
-
-- **Should the season's fields go higher than 500 spares and 20 extras at one site?** A very heavy season, or very small bins, can take more. The page then gives the true figures, and says that they're more than it allows, so they can't be entered. The alternative is to raise those two ranges.
-
 ## What the owner has decided
 
 - **The truck comes in at a gate,** and only uses the road that's joined to one.
-- **A pin beyond the truck's reach is forecast as emptied,** since a caretaker wheels its bins out. The Plan tab and the Kimchi season tab both name it, and say that the forecast depends on that.
+- **A pin beyond the truck's reach is forecast as emptied,** since a caretaker wheels its bins out. The Plan tab and the Busy periods tab both name it, and say that the forecast depends on that.
 - **There's one quick search,** and no "search harder" button. It needn't always find the best layout, and how often it misses is given below.
 - **Temporary bins may take a site past "Most bins at one site",** since they have a limit of their own.
+- **The ranges stay at 500 spares and 20 extras at one site.** If a period takes more, the page gives the true figures, and says that they're more than it allows.
 - **A printout always has the whole map,** and leaves the screen's zoom as it was.
 - **The page doesn't ask before it's closed in the middle of an entry.** A figure or a name counts once you press Enter or leave its field.
 
@@ -27,7 +24,7 @@ It's written in Stet, whose pages are experimental. It has only been tried in Ch
 1. Start from the sample, or choose **New**. Draw the buildings, entrances, footpaths, ground-floor windows and truck roads, and mark a **Truck gate** where the truck comes in. The plan follows every change.
 2. Enter the households under **Entrances**, and the waste, pickup days and limits under **Settings**. The figures that it starts with are guesses, so put in your own.
 3. **Pin** the bins that are already wired for power, and **Try another layout** around them.
-4. Under **Kimchi season**, see where temporary bins should go, what would still overflow, and how many spares would end that.
+4. Under **Busy periods**, plan the kimchi season or add a holiday, and mark on its calendar when the truck stays away or comes extra. See where temporary bins should go, what would still overflow, and how many spares or which further pickups would end that.
 
 **Save** and **Open** keep a drawing in a file, and **Print** gives the map and the open tab. The ⓘ button lists the keys.
 
@@ -35,7 +32,10 @@ It's written in Stet, whose pages are experimental. It has only been tried in Ch
 
 - Every entrance is counted at exactly one site, the nearest by footpath, even when another has more room.
 - No proposed site is too close to a window, or beyond the truck's reach.
-- Any expected overflow is shown with its day.
+- Any expected overflow is shown with its day, and in a busy period with its date and amount.
+- Each evening holds everything thrown away since the truck really last came.
+- Booking the suggested pickups ends every overflow in that period, no fewer would, and none falls on a "No truck" date. The page says that pickups can't do it only when that's so.
+- No period or mark changes the ordinary plan or another period's forecast, and an older drawing gets the same forecasts as before.
 
 The brief leaves some things open, and this is how they're settled.
 
@@ -47,12 +47,22 @@ The brief leaves some things open, and this is how they're settled.
 - **Spots of truck road that touch** at a side or a corner make one piece, and only the pieces with a gate count for the truck's reach. With no gate at all, only the piece with the most spots counts, and in a tie the one that starts first in reading order. The rest is cut off: it's marked on the map, the Plan tab warns of it, and no site stands on it.
 - **A gate** is on a spot of truck road, and goes when that spot does. A click of the eraser takes the gate first. One that's off the road, in a file that was edited by hand, isn't counted.
 - **A site stands on a footpath,** and not in a building, a doorway, a truck road or a no-bin area.
-- **The truck comes in the morning** and takes everything, even what has overflowed. It never misses a pickup day. The weekend's and the season's extra percentages are added together.
+- **The truck comes in the morning** and takes everything, even what has overflowed. It only misses a pickup day that's marked "No truck". The weekend's and a period's extra percentages are added together.
 - **A layout is judged** by its overflow, then by walks over the goal, then by its number of sites, and then by the total walk. A retry puts being different ahead of the total walk.
 - **Pinning a proposed site** never brings more overflow, walks over the goal or sites, taken in that order. The other sites may still move.
-- **Temporary bins** stand at the planned sites, only where those would overflow, and stay until the first pickup after the season. Each spare in turn goes to the site that would overflow the most, and in a tie to the earlier letter.
-- **When the season overflows,** its tab gives the fewest spares in all, and the lowest "Most extras at one site", that would end every overflow at the sites that can take extras. It names any overflowing site that can take none, and gives no figures if only those overflow. The tab's badge doesn't count this as a problem.
 - **A figure that's refused** changes nothing, and gets a notice with its field's name and range.
+
+### Busy periods
+
+- **There are up to eight,** each with a name, its own figures and its own spares. An older drawing's season opens as "Kimchi season". They're listed by first day, and the panel, the map and the printout show the one that's chosen, which is the earliest until you choose. The tab's badge counts every period's overflowing sites, and each other problem once. Advice isn't a problem.
+- **At least seven days lie between two periods.** A change that breaks this is refused, naming the other period, and a file that breaks it doesn't open.
+- **A new period** lasts three days, and starts on the first free date from today. The kimchi season starts on the third Saturday of November, or the first free date after it. Its button is there until a period has that name.
+- **A period's span** runs from its first day to the evening before the first usual pickup after its last day. Marks never change it.
+- **A date in the span has one mark at most.** On "No truck", nothing is collected, and the waste stays, including what has overflowed. An "Extra pickup" goes on a date without a usual one, and empties every site in the morning. It adds nothing if that has become a usual day. A chart shows a pickup as missed only on a usual day.
+- **A mark stays with its date and its period.** Outside the span, it's listed as not counted and can be cleared, and it counts again if the span returns.
+- **Temporary bins** stand at the planned sites, only where those would overflow, and stay to the end of the span. Each spare in turn goes to the site that would overflow the most, and in a tie to the earlier letter.
+- **When a period overflows,** one line names the sites, and each one's dates and amounts are with its chart. The tab gives the fewest spares in all, and the lowest "Most extras at one site", that would end every overflow at the sites that can take extras. It names any overflowing site that can take none, and gives no figures if only those overflow.
+- **It also gives the fewest further pickups** that would end every overflow at every site, with the spares and the limit as entered, shared out afresh. They're on unmarked dates in the span without a usual pickup. Among equally few, the first is as late as it can be, then the second, and so on. If a pickup on every such date wouldn't do, it suggests none, and gives the first date that would then still overflow.
 
 ## What's proved
 
