@@ -25,7 +25,7 @@ view Page() {
           <p class="note danger" role="alert">{trouble}</p>
         }
         <Toolbar/>
-        <MapView shows_season={side_panel.topic == :season}/>
+        <MapView shows_period={side_panel.topic == :period}/>
         <p class="hint">{tools.tool.hint}</p>
         if selection.thing is some(thing) {
           <Inspector key={thing} thing={thing}/>

@@ -13,8 +13,8 @@ pub type Sites = Int where 1 <= it <= 26, "Enter 1 to 26 sites."
 pub type Kilograms = Int where 1 <= it <= 2000, "Enter 1 to 2,000 kilograms."
 pub type FillGoal = Int where 10 <= it <= 100, "Enter 10 to 100 percent."
 pub type SpareBins = Int where 0 <= it <= 500, "Enter 0 to 500 bins."
-pub type SeasonDays = Int where 1 <= it <= 42, "Enter 1 to 42 days."
-pub type SeasonStart = time.Date where 2000 <= it.year <= 2999, "Enter a year from 2000 to 2999."
+pub type PeriodDays = Int where 1 <= it <= 42, "Enter 1 to 42 days."
+pub type PeriodStart = time.Date where 2000 <= it.year <= 2999, "Enter a year from 2000 to 2999."
 
 pub data Building { name: Text, area: Area }
 
@@ -45,10 +45,10 @@ pub fn Settings.calendar(self) -> Calendar {
   Calendar { pickups: @pickups, weekend_extra: @weekend_extra }
 }
 
-// The kimchi-making season, and the temporary bins that can be borrowed for it.
-pub data Season {
-  start: SeasonStart,
-  days: SeasonDays = 14,
+// A busy period, such as the kimchi-making season, and the temporary bins that can be borrowed.
+pub data Period {
+  start: PeriodStart,
+  days: PeriodDays = 14,
   extra: ExtraPercent = 60,
   spare_bins: SpareBins = 8,
   most_at_a_site: Bins = 2,
@@ -66,7 +66,7 @@ pub data Complex {
   entrances: Map<Spot, Entrance> = Map(),
   pins: Map<Spot, Pin> = Map(),
   settings: Settings = Settings {},
-  season: Season? = none,
+  season: Period? = none,
   // The spots of earlier layouts that the manager asked to see past.
   passed_over: List<Spot> = [],
   // The layout that was showing when a pin was last added or taken off, for the search to try too.

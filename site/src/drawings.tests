@@ -3,7 +3,7 @@
 import random { Rng }
 import time
 import ./calendar { Pickups, Weekday }
-import ./complex { Building, Complex, Entrance, Grams, Households, Pin, Season, Settings }
+import ./complex { Building, Complex, Entrance, Grams, Households, Pin, Period, Settings }
 import ./grid { Area, Spot, line }
 
 type Near = Int where 0 <= it <= 7
@@ -22,13 +22,13 @@ pub type Mark =
   | kept(Near, Near)
 
 // Stet generates these, so they have extreme figures, and a failure is shrunk.
-pub data Sketch { marks: List<Mark>, has_main_road: Bool, settings: Settings, season: Season? }
+pub data Sketch { marks: List<Mark>, has_main_road: Bool, settings: Settings, period: Period? }
 
 pub fn drawn(sketch: Sketch) -> Complex {
   var complex = Complex {
     footpaths: Set.of(line(Spot(0, 5), Spot(7, 5)) + line(Spot(1, 0), Spot(1, 5))),
     settings: sketch.settings,
-    season: sketch.season,
+    season: sketch.period,
   }
 
   if sketch.has_main_road { complex.truck_roads.extend(line(Spot(0, 7), Spot(7, 7))) }
@@ -62,10 +62,10 @@ fn add(edit complex: Complex, mark: Mark) {
 pub fn busy(seed: u32) -> Complex {
   var dice = random.new(seed), marks = List<Mark>()
   for _ in 0..dice.between(12, 24) { marks.push(any_mark(edit dice)) }
-  (settings, season) = (any_settings(edit dice), any_season(edit dice))
+  (settings, period) = (any_settings(edit dice), any_period(edit dice))
   has_main_road = dice.chance(0.7)
   for _ in 0..dice.below(4) { marks.push(:kept(dice.below(8), 5)) }
-  var complex = drawn(Sketch { marks, has_main_road, settings, season })
+  var complex = drawn(Sketch { marks, has_main_road, settings, period })
   complex.gates.extend(dice.sample(complex.truck_roads.keys(), dice.below(3)))
   complex
 }
@@ -101,8 +101,8 @@ fn any_settings(edit dice: Rng) -> Settings {
   }
 }
 
-fn any_season(edit dice: Rng) -> Season {
-  Season {
+fn any_period(edit dice: Rng) -> Period {
+  Period {
     start: time.Date { year: 2027, month: dice.between(11, 12), day: dice.between(1, 30) },
     days: dice.between(1, 21),
     extra: dice.between(0, 200),

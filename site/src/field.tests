@@ -1,24 +1,24 @@
 // Every figure on the page is tried at both ends of its range, and with what isn't a number.
 import test_tabs { BrowserTab, css, wait }
 import time
-import ./complex { Pin, Season }
+import ./complex { Pin, Period }
 import ./grid { Spot }
 import ./helpers { street }
 import ./steps { click_spot, enter, notices, open_with }
 
 with test_tabs
 
-type Place = settings | season | entrances | entrance | pin
+type Place = settings | period | entrances | entrance | pin
 
 fn open_at(place: Place) -> BrowserTab {
   var complex = street()
   complex.entrances.retain((_, entrance) => entrance.name == "West")
   complex.pins[Spot(20, 10)] = Pin { bins: 2 }
-  complex.season = Season { start: time.Date { year: 2027, month: 11, day: 20 } }
+  complex.season = Period { start: time.Date { year: 2027, month: 11, day: 20 } }
   tab = open_with(complex)
   match place {
     :settings => tab.click("Settings")
-    :season => tab.click("Kimchi season")
+    :period => tab.click("Kimchi season")
     :entrances => tab.click("Entrances")
     :entrance => click_spot(tab, 10, 9)
     :pin => click_spot(tab, 20, 10)
@@ -41,7 +41,7 @@ fn figures_at(place: Place) -> List<(Text, Int, Int)> {
       ("Add a bin when a site fills past", 10, 100),
       ("Most bins at one site", 1, 20),
     ]
-    :season => [
+    :period => [
       ("Length", 1, 42),
       ("Extra waste each day", 0, 1000),
       ("Spare bins to borrow", 0, 500),
@@ -80,7 +80,7 @@ test "every figure takes the range that its notice gives, and nothing else" {
 }
 
 test "the first day gets a notice too, once it's entered or left" {
-  tab = open_at(:season)
+  tab = open_at(:period)
   tab.type("First day", each("", "1999-12-31", "3000-01-01"))
   wait(1s)
   expect notices(tab).is_empty()

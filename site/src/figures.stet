@@ -2,7 +2,7 @@
 import unicode
 import ./calendar { ExtraPercent }
 import ./complex {
-  Bins, FillGoal, Grams, Households, Kilograms, Meters, SeasonDays, Sites, SpareBins,
+  Bins, FillGoal, Grams, Households, Kilograms, Meters, PeriodDays, Sites, SpareBins,
 }
 
 pub table Range | least: Int | most: Int {
@@ -15,7 +15,7 @@ pub table Range | least: Int | most: Int {
   fill_goal     | 10         | 100
   extra_percent | 0          | 1000
   spare_bins    | 0          | 500
-  season_days   | 1          | 42
+  period_days   | 1          | 42
 }
 
 // Whether a drawing can hold this figure.
@@ -30,7 +30,7 @@ spec fn fits(range: Range, number: Int) -> Bool {
     :fill_goal => FillGoal.of(number) is not none
     :extra_percent => ExtraPercent.of(number) is not none
     :spare_bins => SpareBins.of(number) is not none
-    :season_days => SeasonDays.of(number) is not none
+    :period_days => PeriodDays.of(number) is not none
   }
 }
 

@@ -1,7 +1,7 @@
 import random
 import test_tabs { BrowserTab, becomes_true, css, role, wait }
 import time
-import ./complex { Complex, Season }
+import ./complex { Complex, Period }
 import ./helpers { street }
 import ./steps { click_spot, drawn, open_with, point }
 
@@ -94,7 +94,7 @@ test "Tab and the arrows reach everything that has a tooltip" {
   set_time_limit(120s)
   tab = open_with(Complex {
     ..street(),
-    season: Season { start: time.Date { year: 2027, month: 11, day: 20 }, days: 20 },
+    season: Period { start: time.Date { year: 2027, month: 11, day: 20 }, days: 20 },
   })
 
   tab.click(each("Plan", "Kimchi season", "Entrances", "Settings"))

@@ -11,7 +11,7 @@ import ./selection
 import ./shapes { polyline, unit, view_box }
 import ./tools
 
-pub view MapView(shows_season: Bool) {
+pub view MapView(shows_period: Bool) {
   // The pointer that's making the stroke.
   var pointer: Int? = none
   var zoom = Zoom.new()
@@ -73,7 +73,7 @@ pub view MapView(shows_season: Bool) {
       <Markers
         complex={project.complex}
         plan={project.plan}
-        outlook={if shows_season { project.outlook } else { none }}
+        outlook={if shows_period { project.outlook } else { none }}
         selected={selection.thing}
       />
       <g class="scale" transform="translate(10 388)">

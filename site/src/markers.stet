@@ -12,7 +12,7 @@ const colors = 8
 
 pub fn color_of(position: Int) -> Int { position % colors }
 
-// With an outlook, the sites are shown as they'll be in the season.
+// With an outlook, the sites are shown as they'll be in the period.
 pub view Markers(complex: Complex, plan: Plan, outlook: Outlook?, selected: Thing?) {
   for door, trip in plan.trips key door.rank() {
     <path
@@ -31,12 +31,12 @@ pub view Markers(complex: Complex, plan: Plan, outlook: Outlook?, selected: Thin
     />
   }
   for position, site in plan.sites key site.spot.rank() {
-    seasonal = copy outlook?.sites.get(position)
+    in_period = copy outlook?.sites.get(position)
     <SiteMarker
       site={site}
       position={position}
-      extras={seasonal?.extras else 0}
-      overflows={not (seasonal?.forecast else site.week).overflows().is_empty()}
+      extras={in_period?.extras else 0}
+      overflows={not (in_period?.forecast else site.week).overflows().is_empty()}
       is_pinned={complex.pins.has(site.spot)}
       is_selected={selected == :site(site.spot)}
     />

@@ -1,6 +1,6 @@
 // Compares whole plans with a slow, plain model that shares none of their code but the letters.
 import time
-import ./complex { Complex, Season, Settings }
+import ./complex { Complex, Period, Settings }
 import ./drawings { Sketch, busy, drawn }
 import ./grid { Area, Spot }
 import ./outlook { Outlook }
@@ -127,7 +127,7 @@ fn later(date: time.Date, days: Int) -> time.Date {
 // Fills the bins day by day, from two weeks earlier, and gives the grams on each of these evenings.
 fn evenings(
   settings: Settings,
-  season: Season?,
+  period: Period?,
   daily_grams: Int,
   dates: [time.Date],
 ) -> List<Int> {
@@ -136,8 +136,8 @@ fn evenings(
     if is_collected(settings, date) { hundredths = 0 }
     hundredths += daily_grams * 100
     if date.weekday() >= 6 { hundredths += daily_grams * settings.weekend_extra }
-    if season is some(kimchi) and kimchi.start <= date < later(kimchi.start, kimchi.days) {
-      hundredths += daily_grams * kimchi.extra
+    if period is some(rush) and rush.start <= date < later(rush.start, rush.days) {
+      hundredths += daily_grams * rush.extra
     }
 
     if dates.has(date) { seen.push((hundredths + 99) / 100) }
@@ -164,28 +164,28 @@ fn bins_at(complex: Complex, spot: Spot, daily_grams: Int) -> Int {
   bins
 }
 
-// From the season's first day until the truck has taken the last of its waste.
-fn season_dates(settings: Settings, season: Season) -> List<time.Date> {
-  var pickup = later(season.start, season.days)
+// From the period's first day until the truck has taken the last of its waste.
+fn period_dates(settings: Settings, period: Period) -> List<time.Date> {
+  var pickup = later(period.start, period.days)
   while not is_collected(settings, pickup) { pickup = later(pickup, 1) }
-  season.start.through(later(pickup, -1))
+  period.start.through(later(pickup, -1))
 }
 
-pub fn season_of(settings: Settings, season: Season, site: Site) -> List<Int> {
-  evenings(settings, season, site.daily_grams, season_dates(settings, season))
+pub fn period_of(settings: Settings, period: Period, site: Site) -> List<Int> {
+  evenings(settings, period, site.daily_grams, period_dates(settings, period))
 }
 
 // Hands out one spare at a time, to the worst overflow, and in a tie to the earlier site.
-pub fn extras_at(complex: Complex, season: Season, sites: [Site], spares: Int) -> List<Int> {
+pub fn extras_at(complex: Complex, period: Period, sites: [Site], spares: Int) -> List<Int> {
   bin = complex.settings.bin_kilograms * 1000
   var extras = List.filled(sites.size, 0)
   var over =
-    sites.map(site => (season_of(complex.settings, season, site).max() else 0) - site.bins * bin)
+    sites.map(site => (period_of(complex.settings, period, site).max() else 0) - site.bins * bin)
   for _ in 0..spares {
     takers = List
       .filled_by(sites.size, i => i)
       .filter(
-        i => over[i] > 0 and extras[i] < season.most_at_a_site and can_grow(complex, sites[i].spot)
+        i => over[i] > 0 and extras[i] < period.most_at_a_site and can_grow(complex, sites[i].spot)
       )
     worst = takers.min_by(i => (-over[i], i)) else break
     extras[worst] += 1
@@ -224,17 +224,17 @@ pub fn week_warnings(complex: Complex, sites: [Site]) -> List<Text> {
   warnings
 }
 
-pub fn season_warnings(complex: Complex, season: Season, sites: [Site]) -> List<Text> {
-  extras = extras_at(complex, season, sites, season.spare_bins)
-  dates = season_dates(complex.settings, season).map(date => {
+pub fn period_warnings(complex: Complex, period: Period, sites: [Site]) -> List<Text> {
+  extras = extras_at(complex, period, sites, period.spare_bins)
+  dates = period_dates(complex.settings, period).map(date => {
     "{weekdays[date.weekday() - 1][..3]} {time.month_names[date.month - 1][..3]} {date.day}"
   })
 
   var warnings = List<Text>()
   for i, site in sites {
     capacity = (site.bins + extras[i]) * complex.settings.bin_kilograms * 1000
-    days = days_over(dates, season_of(complex.settings, season, site), capacity) else continue
-    why = match (can_grow(complex, site.spot), extras[i] < season.most_at_a_site) {
+    days = days_over(dates, period_of(complex.settings, period, site), capacity) else continue
+    why = match (can_grow(complex, site.spot), extras[i] < period.most_at_a_site) {
       (false, _) => "It's pinned where it can't have extras."
       (true, false) => "It has as many extras as one site may."
       (true, true) => "The spare bins have run out."
@@ -303,21 +303,21 @@ fn check_plan(complex: Complex) {
     == (usable_roads(complex).size < complex.truck_roads.size)
 }
 
-fn check_season(complex: Complex) {
-  season = complex.season else return
+fn check_period(complex: Complex) {
+  period = complex.season else return
   plan = best_plan(complex)
-  outlook = Outlook(complex, season, plan)
+  outlook = Outlook(complex, period, plan)
   check_wheeling(complex, plan.sites, outlook.problems)
-  extras = extras_at(complex, season, plan.sites, season.spare_bins)
+  extras = extras_at(complex, period, plan.sites, period.spare_bins)
   expect outlook.sites.map(site => site.extras) == extras
-  expect about_sites(outlook.problems) == season_warnings(complex, season, plan.sites)
+  expect about_sites(outlook.problems) == period_warnings(complex, period, plan.sites)
   for i, site in plan.sites {
     forecast = outlook.sites[i].forecast
     expect forecast.capacity == (site.bins + extras[i]) * complex.settings.bin_kilograms * 1000
     expect forecast.evenings.map(evening => time.Date.from_day_number(evening.day))
-      == season_dates(complex.settings, season)
+      == period_dates(complex.settings, period)
     expect forecast.evenings.map(evening => evening.grams)
-      == season_of(complex.settings, season, site)
+      == period_of(complex.settings, period, site)
   }
 }
 
@@ -325,6 +325,6 @@ test "a plan agrees with the model" (sketch: Sketch) { check_plan(drawn(sketch))
 
 test "a busy drawing's plan agrees with the model" (seed: u32) { check_plan(busy(seed)) }
 
-test "a season agrees with the model" (sketch: Sketch) { check_season(drawn(sketch)) }
+test "a period agrees with the model" (sketch: Sketch) { check_period(drawn(sketch)) }
 
-test "a busy drawing's season agrees with the model" (seed: u32) { check_season(busy(seed)) }
+test "a busy drawing's period agrees with the model" (seed: u32) { check_period(busy(seed)) }

@@ -1,4 +1,4 @@
-// These follow the season's advice as the manager would, by the figures in its words.
+// These follow the period's advice as the manager would, by the figures in its words.
 import time
 import ./complex { Bins, Pin, SpareBins }
 import ./drawings { busy }
@@ -18,23 +18,23 @@ fn figures_in(outlook: Outlook) -> List<List<Int>> {
 }
 
 // Whether a site that can take extras overflows.
-fn is_short(complex: Complex, season: Season, plan: Plan) -> Bool {
-  sites = Outlook(complex, season, plan).sites
+fn is_short(complex: Complex, period: Period, plan: Plan) -> Bool {
+  sites = Outlook(complex, period, plan).sites
   positions = List.filled_by(sites.size, i => i)
   positions.any(
     i => can_grow(complex, plan.sites[i].spot) and not sites[i].forecast.overflows().is_empty()
   )
 }
 
-test "the season's figures end every overflow that extras can, and one less of either doesn't" (
+test "the period's figures end every overflow that extras can, and one less of either doesn't" (
   seed: u32,
 ) {
   complex = busy(seed)
-  season = complex.season else panic("it has one")
+  period = complex.season else panic("it has one")
   plan = best_plan(complex)
-  outlook = Outlook(complex, season, plan)
+  outlook = Outlook(complex, period, plan)
   figures = figures_in(outlook)
-  if not is_short(complex, season, plan) {
+  if not is_short(complex, period, plan) {
     expect figures.is_empty()
     return
   }
@@ -46,17 +46,17 @@ test "the season's figures end every overflow that extras can, and one less of e
     != outlook.problems.any(problem => problem.text.contains("more than this page allows"))
   if not can_be_entered { return }
 
-  advised = Season { ..season, spare_bins: spares, most_at_a_site: limit }
+  advised = Period { ..period, spare_bins: spares, most_at_a_site: limit }
   expect not is_short(complex, advised, plan)
-  expect is_short(complex, Season { ..advised, spare_bins: spares - 1 }, plan)
-  expect limit == 1 or is_short(complex, Season { ..advised, most_at_a_site: limit - 1 }, plan)
+  expect is_short(complex, Period { ..advised, spare_bins: spares - 1 }, plan)
+  expect limit == 1 or is_short(complex, Period { ..advised, most_at_a_site: limit - 1 }, plan)
 }
 
 // Site A would need two extras for this, and site B one. There are none to borrow.
 fn advice_with(complex: Complex) -> Text {
   start = time.Date { year: 2027, month: 11, day: 22 }
-  season = Season { start, days: 5, extra: 200, spare_bins: 0 }
-  Outlook(complex, season, best_plan(complex)).problems[0].text
+  period = Period { start, days: 5, extra: 200, spare_bins: 0 }
+  Outlook(complex, period, best_plan(complex)).problems[0].text
 }
 
 test "a site that can take no extras is named, and left out of the figures" {

@@ -25,7 +25,7 @@ pub live storage_trouble: Text? = if @store.has_failed {
 
 // The plan is worked out again after every change, so it's never out of date.
 pub live plan = best_plan(@complex)
-pub live outlook = @complex.season.map(season => Outlook(@complex, season, @plan))
+pub live outlook = @complex.season.map(period => Outlook(@complex, period, @plan))
 
 pub live can_undo = @history.can_undo()
 pub live can_redo = @history.can_redo()

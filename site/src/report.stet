@@ -143,7 +143,7 @@ fn misplaced_pins(complex: Complex, plan: Plan) -> List<Text> {
   found
 }
 
-// The season's tab leaves a pin's other faults to the Plan tab, since they don't affect a forecast.
+// The period's tab leaves a pin's other faults to the Plan tab, since they don't affect a forecast.
 pub fn pins_to_wheel(complex: Complex, plan: Plan) -> List<Text> {
   claim result.is_empty() == every site in plan.sites { is_in_truck_reach(complex, site.spot) }
   claim every position, site in plan.sites {

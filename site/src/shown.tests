@@ -3,7 +3,7 @@ import test_tabs { BrowserTab, css }
 import ./complex { Complex, Pin }
 import ./drawings { busy }
 import ./grid { Spot }
-import ./model { extras_at, season_of, season_warnings, week_of, week_warnings }
+import ./model { extras_at, period_of, period_warnings, week_of, week_warnings }
 import ./outlook { Outlook }
 import ./report { Problem, problems }
 import ./search { best_plan }
@@ -12,17 +12,17 @@ import ./words { letter }
 
 with test_tabs
 
-// The first drawings in which some sites overflow and some don't, even with the season's extras.
+// The first drawings in which some sites overflow and some don't, even with the period's extras.
 fn troubled(count: Int) -> List<Complex> {
   var found = List<Complex>(), seed: u32 = 0
   while found.size < count {
     complex = busy(seed)
     seed += 1
-    season = complex.season else continue
+    period = complex.season else continue
     sites = best_plan(complex).sites
     if 2 <= week_warnings(complex, sites).size < sites.size
-        and 2 <= season_warnings(complex, season, sites).size < sites.size
-        and extras_at(complex, season, sites, season.spare_bins).sum() > 0 {
+        and 2 <= period_warnings(complex, period, sites).size < sites.size
+        and extras_at(complex, period, sites, period.spare_bins).sum() > 0 {
       found.push(complex)
     }
   }
@@ -67,19 +67,19 @@ test "the Plan tab and the map show every site where it is, and every overflow" 
   }
 }
 
-test "the season's tab and the map show every extra, and every overflow" {
+test "the period's tab and the map show every extra, and every overflow" {
   set_time_limit(120s)
   complex = troubled(3)[each(0..3)]
-  season = complex.season else panic("it has one")
+  period = complex.season else panic("it has one")
   sites = best_plan(complex).sites
-  extras = extras_at(complex, season, sites, season.spare_bins)
+  extras = extras_at(complex, period, sites, period.spare_bins)
   tab = open_with(complex)
   tab.click(css("[role=tab]:nth-child(2)"))
-  expect overflow_notes(tab) == season_warnings(complex, season, sites)
+  expect overflow_notes(tab) == period_warnings(complex, period, sites)
   expect tab.texts(css("#map .extras")) == extras.filter(n => n > 0).map(n => "+{n}")
   for i, site in sites {
     capacity = (site.bins + extras[i]) * complex.settings.bin_kilograms * 1000
-    check_fill(tab, i, season_of(complex.settings, season, site), capacity)
+    check_fill(tab, i, period_of(complex.settings, period, site), capacity)
   }
 }
 
@@ -123,11 +123,11 @@ test "every warning is shown, whatever the drawing still lacks" {
     else => {}
   }
 
-  season = complex.season else panic("it has one")
+  period = complex.season else panic("it has one")
   plan = best_plan(complex)
   tab = open_with(complex)
   check_warnings(tab, 1, problems(complex, plan))
-  check_warnings(tab, 2, Outlook(complex, season, plan).problems)
+  check_warnings(tab, 2, Outlook(complex, period, plan).problems)
 }
 
 test "every warning can still be seen on a phone, and on paper" {

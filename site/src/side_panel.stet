@@ -4,12 +4,12 @@ import ./entrances_panel { EntrancesPanel }
 import ./plan_panel { PlanPanel }
 import ./project
 import ./report
-import ./season_panel { SeasonPanel }
+import ./period_panel { PeriodPanel }
 import ./settings_panel { SettingsPanel }
 
 pub table Topic | label: Str {
   plan          | "Plan"
-  season        | "Kimchi season"
+  period        | "Kimchi season"
   entrances     | "Entrances"
   settings      | "Settings"
 }
@@ -32,7 +32,7 @@ pub view SidePanel() {
         {tab.label}
         count = match tab {
           :plan => report.count_of(@problems)
-          :season => project.outlook.map(outlook => report.count_of(outlook.problems)) else 0
+          :period => project.outlook.map(outlook => report.count_of(outlook.problems)) else 0
           else => 0
         }
         if count > 0 {
@@ -44,7 +44,7 @@ pub view SidePanel() {
     <tabs.Panel id="topics" class="panel" key={@topic}>
       match @topic {
         :plan => <PlanPanel problems={@problems}/>
-        :season => <SeasonPanel/>
+        :period => <PeriodPanel/>
         :entrances => <EntrancesPanel/>
         :settings => <SettingsPanel/>
       }

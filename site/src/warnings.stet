@@ -1,13 +1,13 @@
 // What the page's warnings have to say. The claims in report and outlook are stated in these terms.
 import ./calendar { Day }
-import ./complex { Complex, Season }
+import ./complex { Complex, Period }
 import ./forecast { Forecast }
 import ./outlook { Outlook }
 import ./plan { Plan }
 import ./report { Problem, problems }
 import ./roads { truck_gets_to }
 import ./siting { is_in_truck_reach, suits_a_site }
-import ./waste { days_after_monday, has_season_waste, same_weekday_is_alike, spills }
+import ./waste { days_after_monday, has_period_waste, same_weekday_is_alike, spills }
 import ./words { date_name, letter, names_each_overflow, names_the_day, weekday_name }
 
 pub spec fn is_all_well(complex: Complex, plan: Plan) -> Bool {
@@ -77,7 +77,7 @@ pub spec fn warns_of(
   is_about(text, position) and names_each_overflow(text, forecast, day_name)
 }
 
-// From the manager's figures to the words: if a site would overflow on any day outside the season,
+// From the manager's figures to the words: if a site would overflow on any day outside a period,
 // a warning names that site and that day of the week.
 pub proof fn every_overflow_is_reported(complex: Complex, plan: Plan, position: Int, day: Day) {
   require plan.keeps_rules(complex) and 0 <= position < plan.sites.size
@@ -102,30 +102,30 @@ pub proof fn every_overflow_is_reported(complex: Complex, plan: Plan, position: 
   }
 }
 
-// Likewise, if a site and its extras would overflow on any day that has some of the season's waste,
+// Likewise, if a site and its extras would overflow on any day that has some of the period's waste,
 // a warning names that site and that date.
-pub proof fn every_season_overflow_is_reported(
+pub proof fn every_period_overflow_is_reported(
   complex: Complex,
-  season: Season,
+  period: Period,
   plan: Plan,
   position: Int,
   day: Day,
 ) {
-  require 0 <= position < plan.sites.size and has_season_waste(complex.settings, season, day)
+  require 0 <= position < plan.sites.size and has_period_waste(complex.settings, period, day)
 
   spec site = plan.sites[position]
-  claim if Outlook(complex, season, plan) returns outlook {
+  claim if Outlook(complex, period, plan) returns outlook {
     bins = site.bins + outlook.sites[position].extras
-    if spills(complex.settings, season, site.daily_grams, bins, day) {
+    if spills(complex.settings, period, site.daily_grams, bins, day) {
       names_day(outlook.problems, position, date_name(day))
     }
   }
 
-  if Outlook(complex, season, plan) returns outlook {
+  if Outlook(complex, period, plan) returns outlook {
     spec forecast = outlook.sites[position].forecast
-    spec at = day - season.start.day_number()
+    spec at = day - period.start.day_number()
     spec bins = site.bins + outlook.sites[position].extras
-    if spills(complex.settings, season, site.daily_grams, bins, day) {
+    if spills(complex.settings, period, site.daily_grams, bins, day) {
       prove forecast.evenings[at].grams > forecast.capacity
       prove every problem in outlook.problems {
         if names_each_overflow(problem.text, forecast, date_name) {

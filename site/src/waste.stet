@@ -1,7 +1,7 @@
 // What the manager's figures mean for the bins. The claims about forecasts are stated in these
 // terms, which use nothing of the calendar's code, so that they don't share a slip with it.
 import ./calendar { Calendar, Day }
-import ./complex { Season, Settings }
+import ./complex { Period, Settings }
 import ./forecast { Forecast }
 
 // Day 0, January 1, 1970, was a Thursday.
@@ -12,28 +12,28 @@ pub spec fn truck_comes(settings: Settings, day: Int) -> Bool {
 }
 
 // What's thrown away on this day, in percent of an ordinary weekday's waste.
-pub spec fn thrown_away(settings: Settings, season: Season?, day: Int) -> Int {
+pub spec fn thrown_away(settings: Settings, period: Period?, day: Int) -> Int {
   weekend = if days_after_monday(day) >= 5 { settings.weekend_extra } else { 0 }
-  kimchi = season else return 100 + weekend
-  start = kimchi.start.day_number()
-  100 + weekend + if start <= day < start + kimchi.days { kimchi.extra } else { 0 }
+  busy = period else return 100 + weekend
+  start = busy.start.day_number()
+  100 + weekend + if start <= day < start + busy.days { busy.extra } else { 0 }
 }
 
 // What's in the bins on this day's evening: all that's been thrown away since the truck last came,
 // which was at most six mornings ago.
-pub spec fn waiting(settings: Settings, season: Season?, day: Int) -> Int {
-  waiting_within(settings, season, day, 6)
+pub spec fn waiting(settings: Settings, period: Period?, day: Int) -> Int {
+  waiting_within(settings, period, day, 6)
 }
 
-pub spec fn waiting_within(settings: Settings, season: Season?, day: Int, days_back: Int) -> Int {
+pub spec fn waiting_within(settings: Settings, period: Period?, day: Int, days_back: Int) -> Int {
   decreases days_back
 
-  today = thrown_away(settings, season, day)
+  today = thrown_away(settings, period, day)
   if days_back <= 0 or truck_comes(settings, day) { return today }
-  today + waiting_within(settings, season, day - 1, days_back - 1)
+  today + waiting_within(settings, period, day - 1, days_back - 1)
 }
 
-// Outside the season, all Mondays are alike, and so on.
+// Outside a period, all Mondays are alike, and so on.
 pub proof fn same_weekday_is_alike(settings: Settings, day: Int, other: Int, days_back: Int) {
   require days_after_monday(day) == days_after_monday(other)
   decreases days_back
@@ -48,34 +48,34 @@ pub proof fn same_weekday_is_alike(settings: Settings, day: Int, other: Int, day
 // More is waiting on this day's evening than this many bins hold.
 pub spec fn spills(
   settings: Settings,
-  season: Season?,
+  period: Period?,
   daily_grams: Int,
   bins: Int,
   day: Int,
 ) -> Bool {
-  daily_grams * waiting(settings, season, day) > bins * settings.bin_kilograms * 1000 * 100
+  daily_grams * waiting(settings, period, day) > bins * settings.bin_kilograms * 1000 * 100
 }
 
-// Whether any of the season's waste is in the bins on this day's evening.
-pub spec fn has_season_waste(settings: Settings, season: Season, day: Int) -> Bool {
-  start = season.start.day_number()
-  day >= start and every since in start + season.days..day + 1 { not truck_comes(settings, since) }
+// Whether any of the period's waste is in the bins on this day's evening.
+pub spec fn has_period_waste(settings: Settings, period: Period, day: Int) -> Bool {
+  start = period.start.day_number()
+  day >= start and every since in start + period.days..day + 1 { not truck_comes(settings, since) }
 }
 
-pub spec fn spills_in_season(
+pub spec fn spills_in_period(
   settings: Settings,
-  season: Season,
+  period: Period,
   daily_grams: Int,
   bins: Int,
 ) -> Bool {
   any day: Day {
-    has_season_waste(settings, season, day) and spills(settings, season, daily_grams, bins, day)
+    has_period_waste(settings, period, day) and spills(settings, period, daily_grams, bins, day)
   }
 }
 
 // The calendar gives the right backlog on every day.
-pub spec fn is_true_calendar(calendar: Calendar, settings: Settings, season: Season?) -> Bool {
-  every day: Day { calendar.backlog(day) == waiting(settings, season, day) }
+pub spec fn is_true_calendar(calendar: Calendar, settings: Settings, period: Period?) -> Bool {
+  every day: Day { calendar.backlog(day) == waiting(settings, period, day) }
 }
 
 // An ordinary week runs from a Monday to a Sunday. Day 4 was the first Monday.
@@ -88,17 +88,17 @@ pub spec fn is_true_week(
   forecast.evenings.size == 7 and is_true_forecast(forecast, settings, none, 4, daily_grams, bins)
 }
 
-// A season's forecast runs from its first day to the eve of the first pickup after its last.
-pub spec fn is_true_season(
+// A period's forecast runs from its first day to the eve of the first pickup after its last.
+pub spec fn is_true_period(
   forecast: Forecast,
   settings: Settings,
-  season: Season,
+  period: Period,
   daily_grams: Int,
   bins: Int,
 ) -> Bool {
-  start = season.start.day_number()
-  is_first_pickup_from(settings, start + season.days, start + forecast.evenings.size)
-    and is_true_forecast(forecast, settings, season, start, daily_grams, bins)
+  start = period.start.day_number()
+  is_first_pickup_from(settings, start + period.days, start + forecast.evenings.size)
+    and is_true_forecast(forecast, settings, period, start, daily_grams, bins)
 }
 
 pub spec fn is_first_pickup_from(settings: Settings, from: Int, pickup: Int) -> Bool {
@@ -112,7 +112,7 @@ pub spec fn is_first_pickup_from(settings: Settings, from: Int, pickup: Int) -> 
 spec fn is_true_forecast(
   forecast: Forecast,
   settings: Settings,
-  season: Season?,
+  period: Period?,
   from: Int,
   daily_grams: Int,
   bins: Int,
@@ -120,6 +120,6 @@ spec fn is_true_forecast(
   forecast.capacity == bins * settings.bin_kilograms * 1000
     and every i, evening in forecast.evenings {
       evening.day == from + i
-        and evening.grams == (daily_grams * waiting(settings, season, from + i)).ceil_div(100)
+        and evening.grams == (daily_grams * waiting(settings, period, from + i)).ceil_div(100)
     }
 }

@@ -19,7 +19,7 @@
 .chart-key .key-tight::before { background: var(--tight) }
 .chart-key .key-over::before { background: var(--overflow) }
 
-/* A long season has no room for every number, so it keeps one date in seven. */
+/* A long period has no room for every number, so it keeps one date in seven. */
 .chart.dense { gap: 1px }
 .chart.dense .percent { display: none }
 .chart.dense .tick { display: flex; justify-content: center; min-width: 0 }

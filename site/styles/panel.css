@@ -73,7 +73,7 @@ input:invalid { color: var(--overflow) }
 .invitation { display: grid; justify-items: center; gap: 0.75rem; padding: 2.5rem 1.5rem; text-align: center }
 .invitation svg { width: 3.5rem; height: 3.5rem; color: var(--primary-text); stroke-width: 1.3 }
 .field [type="date"] { width: 10rem }
-.site-card.seasonal { grid-template-columns: minmax(0, 1fr) }
+.site-card.in-period { grid-template-columns: minmax(0, 1fr) }
 .site-card .extras { color: light-dark(#c2410c, #ff9d66) }
 .site-card h3 small { color: var(--muted-foreground); font-size: 0.78rem; font-weight: 400 }
 

@@ -8,21 +8,21 @@ fn date(year: Int, month: Int, day: Int) -> time.Date {
 }
 
 // Three times the usual waste, from a Monday to a Friday.
-const rush_week = Season {
+const rush_week = Period {
   start: time.Date { year: 2027, month: 11, day: 22 },
   days: 5,
   extra: 200,
   most_at_a_site: 3,
 }
 
-fn extras(complex: Complex, season: Season) -> List<Int> {
-  extras_for(complex, season, best_plan(complex).sites)
+fn extras(complex: Complex, period: Period) -> List<Int> {
+  extras_for(complex, period, best_plan(complex).sites)
 }
 
 expect coming_season(date(2027, 1, 8)).start == date(2027, 11, 20)
 expect coming_season(date(2027, 12, 20)).start == date(2028, 11, 18)
 
-test "the forecast runs on to the first pickup after the season" {
+test "the forecast runs on to the first pickup after the period" {
   site = best_plan(street()).sites[0]
   forecast = forecast_with(street(), rush_week, site, 1)
   expect forecast.evenings.map(evening => evening.grams / 1000)
@@ -31,23 +31,23 @@ test "the forecast runs on to the first pickup after the season" {
   expect removal_day(street(), rush_week) == date(2027, 11, 29).day_number()
 }
 
-test "the weekend's extra is added to the season's, and earlier waste is still in the bins" {
+test "the weekend's extra is added to the period's, and earlier waste is still in the bins" {
   var complex = street()
   (complex.settings.weekend_extra, complex.settings.pickups) = (50, [:tuesday])
   site = best_plan(street()).sites[0]
 
   // A weekday brings 80 kg, and Tuesday to Friday are waiting when this starts on a Saturday.
   forecast =
-    forecast_with(complex, Season { ..rush_week, start: date(2027, 11, 20), days: 1 }, site, 0)
+    forecast_with(complex, Period { ..rush_week, start: date(2027, 11, 20), days: 1 }, site, 0)
   expect forecast.evenings.map(evening => evening.grams / 1000) == [600, 720, 800]
 }
 
 test "scarce bins go first where the overflow would be worst" {
   // Site A would be 180 kg over, and site B 20 kg.
   expect extras(street(), rush_week) == [2, 1]
-  expect extras(street(), Season { ..rush_week, spare_bins: 2 }) == [2, 0]
-  expect extras(street(), Season { ..rush_week, spare_bins: 0 }) == [0, 0]
-  expect extras(street(), Season { ..rush_week, spare_bins: 2, most_at_a_site: 1 }) == [1, 1]
+  expect extras(street(), Period { ..rush_week, spare_bins: 2 }) == [2, 0]
+  expect extras(street(), Period { ..rush_week, spare_bins: 0 }) == [0, 0]
+  expect extras(street(), Period { ..rush_week, spare_bins: 2, most_at_a_site: 1 }) == [1, 1]
 }
 
 test "the last spare goes to the earlier of two sites that need it equally" {
@@ -55,7 +55,7 @@ test "the last spare goes to the earlier of two sites that need it equally" {
   complex.entrances.retain((_, entrance) => entrance.name != "Middle")
   complex.entrances[Spot(10, 9)].households = 20
   expect extras(complex, rush_week) == [1, 1]
-  expect extras(complex, Season { ..rush_week, spare_bins: 1 }) == [1, 0]
+  expect extras(complex, Period { ..rush_week, spare_bins: 1 }) == [1, 0]
 }
 
 test "no extra goes to a pin that has no room, or that's by a window" {
@@ -67,16 +67,16 @@ test "no extra goes to a pin that has no room, or that's by a window" {
 }
 
 test "a site only overflows if it can't have another bin, and never has one too many" (
-  season: Season,
+  period: Period,
 ) {
   sites = best_plan(street()).sites
-  given = extras_for(street(), season, sites)
+  given = extras_for(street(), period, sites)
   for i, site in sites {
-    if not forecast_with(street(), season, site, given[i]).overflows().is_empty() {
-      expect given[i] == season.most_at_a_site or given.sum() == season.spare_bins
+    if not forecast_with(street(), period, site, given[i]).overflows().is_empty() {
+      expect given[i] == period.most_at_a_site or given.sum() == period.spare_bins
     }
 
     expect given[i] == 0
-      or not forecast_with(street(), season, site, given[i] - 1).overflows().is_empty()
+      or not forecast_with(street(), period, site, given[i] - 1).overflows().is_empty()
   }
 }

@@ -1,27 +1,27 @@
-// The kimchi-making season: its figures, its extra bins and a chart for each site.
+// A busy period: its figures, its extra bins and a chart for each site.
 import icons { Icon }
 import locale
 import time
 import ./chart { FillChart }
-import ./complex { Season, SeasonStart }
+import ./complex { Period, PeriodStart }
 import ./field { Field, refuse }
 import ./markers { SiteLetter, color_of }
 import ./outlook { Outlook, SiteOutlook }
 import ./plan_panel { ChartKey, Verdict }
 import ./project
-import ./season { calendar_for, coming_season, first_day, removal_day }
+import ./period { calendar_for, coming_season, first_day, removal_day }
 import ./words { date_name, day_of_month, letter }
 
 // A chart with more days than this has no room for a number on each.
 const most_labeled_days = 18
 
-fn set(change: fn(edit Season)) {
-  project.change(it => if edit it.season is some(season) { change(edit season) })
+fn set(change: fn(edit Period)) {
+  project.change(it => if edit it.season is some(period) { change(edit period) })
 }
 
-pub view SeasonPanel() {
-  if project.complex.season is some(season) and project.outlook is some(outlook) {
-    <SeasonFields season={season}/>
+pub view PeriodPanel() {
+  if project.complex.season is some(period) and project.outlook is some(outlook) {
+    <PeriodFields period={period}/>
     <Verdict
       problems={outlook.problems}
       is_clear={not project.plan.sites.is_empty() and not outlook.has_danger()}
@@ -35,7 +35,7 @@ pub view SeasonPanel() {
     if project.plan.sites.is_empty() {
       <p class="muted">"Once the plan has sites, their extra bins will be shown here."</p>
     } else {
-      <SeasonPlan season={season} outlook={outlook}/>
+      <PeriodPlan period={period} outlook={outlook}/>
     }
     <button class="ghost" on.click={project.change(it => it.season = none)}>
       "Remove the season"
@@ -48,8 +48,8 @@ pub view SeasonPanel() {
 view Invitation() {
   fn begin() {
     now = Clock.now()
-    season = coming_season(locale.local_date(now) else time.date(now))
-    project.change(it => it.season = season)
+    period = coming_season(locale.local_date(now) else time.date(now))
+    project.change(it => it.season = period)
   }
 
   <div class="invitation">
@@ -62,35 +62,35 @@ view Invitation() {
   </div>
 }
 
-view SeasonFields(season: Season) {
+view PeriodFields(period: Period) {
   <section class="fields">
-    <StartField start={season.start}/>
+    <StartField start={period.start}/>
     <Field
       label="Length"
       unit="days"
-      range={:season_days}
-      figure={season.days}
+      range={:period_days}
+      figure={period.days}
       on.enter={set(it => it.days = value)}
     />
     <Field
       label="Extra waste each day"
       unit="%"
       range={:extra_percent}
-      figure={season.extra}
+      figure={period.extra}
       on.enter={set(it => it.extra = value)}
     />
     <Field
       label="Spare bins to borrow"
       unit="bins"
       range={:spare_bins}
-      figure={season.spare_bins}
+      figure={period.spare_bins}
       on.enter={set(it => it.spare_bins = value)}
     />
     <Field
       label="Most extras at one site"
       unit="bins"
       range={:bins}
-      figure={season.most_at_a_site}
+      figure={period.most_at_a_site}
       on.enter={set(it => it.most_at_a_site = value)}
     />
   </section>
@@ -106,7 +106,7 @@ view StartField(start: time.Date) {
     @typed = start
   }
 
-  live allowed = if @typed is some(date) { SeasonStart.of(date) } else { none }
+  live allowed = if @typed is some(date) { PeriodStart.of(date) } else { none }
 
   fn save() {
     date = @allowed else return
@@ -141,29 +141,29 @@ view StartField(start: time.Date) {
   </label>
 }
 
-view SeasonPlan(season: Season, outlook: Outlook) {
+view PeriodPlan(period: Period, outlook: Outlook) {
   extras = outlook.extras()
 
   if extras > 0 {
     <p class="schedule">
       "Put out "
       <strong>{extras.with_noun("extra bin")}</strong>
-      " on {date_name(first_day(season))}, until the pickup on {date_name(removal_day(project.complex, season))}."
+      " on {date_name(first_day(period))}, until the pickup on {date_name(removal_day(project.complex, period))}."
     </p>
   }
   <ChartKey/>
   <ul class="sites">
     for position, site in outlook.sites key position {
-      <SeasonCard season={season} site={site} position={position}/>
+      <PeriodCard period={period} site={site} position={position}/>
     }
   </ul>
 }
 
-view SeasonCard(season: Season, site: SiteOutlook, position: Int) {
+view PeriodCard(period: Period, site: SiteOutlook, position: Int) {
   bins = project.plan.sites.get(position)?.bins else return
   peak = site.forecast.peak()
 
-  <li class="site-card seasonal" data-color={color_of(position)}>
+  <li class="site-card in-period" data-color={color_of(position)}>
     <h3>
       <span>
         <SiteLetter position={position}/>
@@ -176,7 +176,7 @@ view SeasonCard(season: Season, site: SiteOutlook, position: Int) {
       aria-label="How full site {letter(position)} gets in the season"
       class.dense={site.forecast.evenings.size > most_labeled_days}
       forecast={site.forecast}
-      calendar={calendar_for(project.complex, season)}
+      calendar={calendar_for(project.complex, period)}
       fill_goal={project.complex.settings.fill_goal}
       name={date_name}
       tick={day_of_month}

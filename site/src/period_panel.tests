@@ -1,6 +1,6 @@
 import test_tabs { BrowserTab, css, open_tab, wait }
 import time
-import ./complex { Complex, Pin, Season }
+import ./complex { Complex, Pin, Period }
 import ./grid { Spot }
 import ./helpers { street }
 import ./sample { sample }
@@ -31,7 +31,7 @@ test "the sample gets through the coming season with six extra bins" {
   expect tab.count(css("#map .extras")) == 0
 }
 
-test "each site's chart counts its extras, through to the pickup after the season" {
+test "each site's chart counts its extras, through to the pickup after the period" {
   tab = open_season()
   expect tab.texts(css(".site-card h3 > span")) == ["A 3 bins + 2 extra", "B 1 bin + 1 extra"]
   expect tab.texts(css(".site-card h3 small"))[0] == "Peaks at 96% on Tue Nov 23"
@@ -59,7 +59,7 @@ test "what still overflows is shown with its dates, and with the reason" {
   expect tab.texts(css("[role=tab]"))[1] == "Kimchi season 1"
 }
 
-test "the first day follows Undo, ignores a stray year, and the season can be removed" {
+test "the first day follows Undo, ignores a stray year, and the period can be removed" {
   tab = open_season()
   tab.type("First day", "2027-12-01")
   wait(1s)
@@ -73,7 +73,7 @@ test "the first day follows Undo, ignores a stray year, and the season can be re
   expect tab.is_visible("Plan the season")
 }
 
-test "the season says who is left out, even if there are no sites at all" {
+test "the period says who is left out, even if there are no sites at all" {
   var complex = street()
   complex.truck_roads.clear()
   tab = open_with(complex)
@@ -87,7 +87,7 @@ test "the season says who is left out, even if there are no sites at all" {
 fn sample_in_season(extra: Int) -> Complex {
   Complex {
     ..sample(),
-    season: Season { start: time.Date { year: 2027, month: 11, day: 20 }, extra },
+    season: Period { start: time.Date { year: 2027, month: 11, day: 20 }, extra },
   }
 }
 
@@ -107,7 +107,7 @@ test "both tabs say that a pin beyond the truck's reach has to be wheeled out" {
   ]
 }
 
-test "the season gives the spares and the limit that end every overflow" {
+test "the period gives the spares and the limit that end every overflow" {
   (extra, spares, limit) = each((200, 26, 7), (100, 13, 4))
   tab = open_with(sample_in_season(extra))
   tab.click(css("[role=tab]", showing: "Kimchi season"))

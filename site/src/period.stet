@@ -1,126 +1,126 @@
-// Temporary extra bins for gimjang, the kimchi-making season. They stand at the sites that are
-// already planned, so nobody's walk changes.
+// Temporary extra bins for a busy period. They stand at the sites that are already planned, so
+// nobody's walk changes.
 import time
 import ./calendar { Calendar, Day, Rush }
-import ./complex { Complex, Season, SeasonStart }
+import ./complex { Complex, Period, PeriodStart }
 import ./forecast { Forecast }
 import ./grid { Spot }
 import ./plan { Site }
 import ./roads { are_truck_stops, truck_stops }
 import ./sizing { has_room, may_grow }
-import ./waste { is_first_pickup_from, is_true_calendar, is_true_season, spills_in_season, waiting }
+import ./waste { is_first_pickup_from, is_true_calendar, is_true_period, spills_in_period, waiting }
 
 // The coming season is taken to start on the third Saturday of November.
-pub fn coming_season(today: time.Date) -> Season {
+pub fn coming_season(today: time.Date) -> Period {
   year = if today.month == 12 { today.year + 1 } else { today.year }
   earliest = time.Date { year: year.clamp(2000, 2999), month: 11, day: 15 }
   saturday = earliest.with_day(15 + (5 - Int(calendar.weekday(earliest.day_number()))).floor_mod(7))
-  Season { start: SeasonStart.of(saturday) else panic("the year was clamped") }
+  Period { start: PeriodStart.of(saturday) else panic("the year was clamped") }
 }
 
-pub fn first_day(season: Season) -> Day { season.start.day_number() }
+pub fn first_day(period: Period) -> Day { period.start.day_number() }
 
-pub fn last_day(season: Season) -> Day { first_day(season) + season.days - 1 }
+pub fn last_day(period: Period) -> Day { first_day(period) + period.days - 1 }
 
-pub fn calendar_for(complex: Complex, season: Season) -> Calendar {
-  claim is_true_calendar(result, complex.settings, season)
+pub fn calendar_for(complex: Complex, period: Period) -> Calendar {
+  claim is_true_calendar(result, complex.settings, period)
 
-  rush = Rush { first_day: first_day(season), last_day: last_day(season), extra: season.extra }
+  rush = Rush { first_day: first_day(period), last_day: last_day(period), extra: period.extra }
   Calendar { ..complex.settings.calendar(), rush }
 }
 
-// The season's waste is still there after its last day, so the extras stay until the next pickup.
-pub fn removal_day(complex: Complex, season: Season) -> Day {
-  claim is_first_pickup_from(complex.settings, season.start.day_number() + season.days, result)
+// The period's waste is still there after its last day, so the extras stay until the next pickup.
+pub fn removal_day(complex: Complex, period: Period) -> Day {
+  claim is_first_pickup_from(complex.settings, period.start.day_number() + period.days, result)
 
-  calendar_for(complex, season).next_pickup(last_day(season))
+  calendar_for(complex, period).next_pickup(last_day(period))
 }
 
-pub fn forecast_with(complex: Complex, season: Season, site: Site, extras: Int) -> Forecast {
-  claim is_true_season(result, complex.settings, season, site.daily_grams, site.bins + extras)
+pub fn forecast_with(complex: Complex, period: Period, site: Site, extras: Int) -> Forecast {
+  claim is_true_period(result, complex.settings, period, site.daily_grams, site.bins + extras)
 
   capacity = (site.bins + extras) * complex.settings.bin_grams()
-  until = removal_day(complex, season)
-  Forecast(calendar_for(complex, season), first_day(season), until, site.daily_grams, capacity)
+  until = removal_day(complex, period)
+  Forecast(calendar_for(complex, period), first_day(period), until, site.daily_grams, capacity)
 }
 
-spec fn overflows_with(complex: Complex, season: Season, site: Site, extras: Int) -> Bool {
-  spills_in_season(complex.settings, season, site.daily_grams, site.bins + extras)
+spec fn overflows_with(complex: Complex, period: Period, site: Site, extras: Int) -> Bool {
+  spills_in_period(complex.settings, period, site.daily_grams, site.bins + extras)
 }
 
-spec fn is_at_limit(complex: Complex, season: Season, site: Site, extras: Int) -> Bool {
-  extras == season.most_at_a_site or not may_grow(complex, site.spot)
+spec fn is_at_limit(complex: Complex, period: Period, site: Site, extras: Int) -> Bool {
+  extras == period.most_at_a_site or not may_grow(complex, site.spot)
 }
 
 // How far a site would overflow at its worst, and how many extras it can use against that.
 data Need { grams: Int, bins: Size }
 
 // This leaves out the limit on extras at one site.
-fn need_of(complex: Complex, stops: Set<Spot>, season: Season, site: Site) -> Need {
+fn need_of(complex: Complex, stops: Set<Spot>, period: Period, site: Site) -> Need {
   proved require are_truck_stops(complex, stops)
   claim result.bins == 0 or may_grow(complex, site.spot)
-  claim every extras in 0..result.bins { overflows_with(complex, season, site, extras) }
+  claim every extras in 0..result.bins { overflows_with(complex, period, site, extras) }
   claim every extras: Size {
-    extras < result.bins or not is_short(complex, season, site, extras)
+    extras < result.bins or not is_short(complex, period, site, extras)
   }
 
-  forecast = forecast_with(complex, season, site, 0)
+  forecast = forecast_with(complex, period, site, 0)
   grams = max(forecast.peak().grams - forecast.capacity, 0)
   if not has_room(complex, stops, site.spot) { return Need { grams, bins: 0 } }
   Need { grams, bins: grams.ceil_div(complex.settings.bin_grams()) }
 }
 
 // The site can take extras, and overflows with this many.
-pub spec fn is_short(complex: Complex, season: Season, site: Site, extras: Int) -> Bool {
-  may_grow(complex, site.spot) and overflows_with(complex, season, site, extras)
+pub spec fn is_short(complex: Complex, period: Period, site: Site, extras: Int) -> Bool {
+  may_grow(complex, site.spot) and overflows_with(complex, period, site, extras)
 }
 
 // The fewest spares and the lowest limit that end every overflow at the sites that can take extras.
 pub data Remedy { spare_bins: Int, most_at_a_site: Int }
 
-pub fn Remedy.new(complex: Complex, season: Season, sites: [Site]) -> Remedy {
-  wanted = extras_wanted(complex, season, sites)
+pub fn Remedy.new(complex: Complex, period: Period, sites: [Site]) -> Remedy {
+  wanted = extras_wanted(complex, period, sites)
   Remedy { spare_bins: wanted.sum(), most_at_a_site: wanted.max() else 0 }
 }
 
-fn extras_wanted(complex: Complex, season: Season, sites: [Site]) -> List<Int> {
+fn extras_wanted(complex: Complex, period: Period, sites: [Site]) -> List<Int> {
   claim result.size == sites.size and every i, site in sites {
     result[i] >= 0 and every extras: Size {
-      is_short(complex, season, site, extras) == (extras < result[i])
+      is_short(complex, period, site, extras) == (extras < result[i])
     }
   }
 
   stops = truck_stops(complex)
-  sites.map(site => Int(need_of(complex, stops, season, site).bins))
+  sites.map(site => Int(need_of(complex, stops, period, site).bins))
 }
 
 // Entering these figures, or larger ones, ends every overflow at the sites that can take extras.
 // Entering less of either doesn't.
 pub proof fn remedy_is_exact(
   complex: Complex,
-  season: Season,
+  period: Period,
   sites: [Site],
-  entered: Season,
+  entered: Period,
   extras: [Int],
 ) {
   require entered
-    == Season { ..season, spare_bins: entered.spare_bins, most_at_a_site: entered.most_at_a_site }
+    == Period { ..period, spare_bins: entered.spare_bins, most_at_a_site: entered.most_at_a_site }
   require are_well_placed(complex, entered, sites, extras)
-  claim if Remedy(complex, season, sites) returns remedy {
+  claim if Remedy(complex, period, sites) returns remedy {
     (entered.spare_bins >= remedy.spare_bins and entered.most_at_a_site >= remedy.most_at_a_site)
       == every i, site in sites { not is_short(complex, entered, site, extras[i]) }
   }
 
-  spec wanted = extras_wanted(complex, season, sites)
+  spec wanted = extras_wanted(complex, period, sites)
 
   // The two figures have no effect on the waste, so each site still wants as many extras.
   prove every day: Int {
-    waiting(complex.settings, entered, day) == waiting(complex.settings, season, day)
+    waiting(complex.settings, entered, day) == waiting(complex.settings, period, day)
   }
 
   prove every site in sites {
     every bins: Int {
-      overflows_with(complex, entered, site, bins) == overflows_with(complex, season, site, bins)
+      overflows_with(complex, entered, site, bins) == overflows_with(complex, period, site, bins)
     }
   }
 
@@ -144,32 +144,32 @@ proof fn sums_differ_if_items_do(less: [Int], more: [Int]) {
 }
 
 // The number of extra bins for each of the sites.
-pub fn extras_for(complex: Complex, season: Season, sites: [Site]) -> List<Int> {
-  claim are_well_placed(complex, season, sites, result)
+pub fn extras_for(complex: Complex, period: Period, sites: [Site]) -> List<Int> {
+  claim are_well_placed(complex, period, sites, result)
 
   stops = truck_stops(complex)
   needs = sites.map(site => {
-    need = need_of(complex, stops, season, site)
-    Need { ..need, bins: min(need.bins, season.most_at_a_site) }
+    need = need_of(complex, stops, period, site)
+    Need { ..need, bins: min(need.bins, period.most_at_a_site) }
   })
 
-  share_out(needs, complex.settings.bin_grams(), season.spare_bins)
+  share_out(needs, complex.settings.bin_grams(), period.spare_bins)
 }
 
 pub spec fn are_well_placed(
   complex: Complex,
-  season: Season,
+  period: Period,
   sites: [Site],
   extras: [Int],
 ) -> Bool {
-  extras.size == sites.size and extras.sum() <= season.spare_bins and every i, site in sites {
-    0 <= extras[i] <= season.most_at_a_site
+  extras.size == sites.size and extras.sum() <= period.spare_bins and every i, site in sites {
+    0 <= extras[i] <= period.most_at_a_site
       // An extra only goes where new bins may, and where the site would overflow without it.
       and (extras[i] == 0
-        or (may_grow(complex, site.spot) and overflows_with(complex, season, site, extras[i] - 1)))
+        or (may_grow(complex, site.spot) and overflows_with(complex, period, site, extras[i] - 1)))
       // No spare is held back from a site that overflows and could take it.
-      and if overflows_with(complex, season, site, extras[i]) {
-        is_at_limit(complex, season, site, extras[i]) or extras.sum() == season.spare_bins
+      and if overflows_with(complex, period, site, extras[i]) {
+        is_at_limit(complex, period, site, extras[i]) or extras.sum() == period.spare_bins
       }
   }
 }
