@@ -246,8 +246,16 @@ pub fn period_warnings(complex: Complex, period: Period, sites: [Site]) -> List<
   warnings
 }
 
+// The one line that names the sites of these warnings, if there are any.
+pub fn summary_of(warnings: [Text]) -> List<Text> {
+  var letters = warnings.map(warning => "{warning.words().list()[1]}")
+  last = letters.pop() else return []
+  if letters.is_empty() { return ["Site {last} overflows."] }
+  ["Sites {letters.join(", ")} and {last} overflow."]
+}
+
 fn about_sites(shown: [Problem]) -> List<Text> {
-  shown.map(problem => problem.text).filter(text => text.starts_with("Site "))
+  shown.map(problem => problem.text).filter(text => text.starts_with("Site"))
 }
 
 // Just the sites that the truck can't reach are said to need their bins taken to it.
@@ -310,7 +318,9 @@ fn check_period(complex: Complex) {
   check_wheeling(complex, plan.sites, outlook.problems)
   extras = extras_at(complex, period, plan.sites, period.spare_bins)
   expect outlook.sites.map(site => site.extras) == extras
-  expect about_sites(outlook.problems) == period_warnings(complex, period, plan.sites)
+  warnings = period_warnings(complex, period, plan.sites)
+  expect outlook.sites.filter_map(site => copy site.warning) == warnings
+  expect about_sites(outlook.problems) == summary_of(warnings)
   for i, site in plan.sites {
     forecast = outlook.sites[i].forecast
     expect forecast.capacity == (site.bins + extras[i]) * complex.settings.bin_kilograms * 1000

@@ -2,17 +2,19 @@
 import ./complex { Complex, Period }
 import ./figures { Range }
 import ./forecast { Forecast }
+import ./grid { Spot }
 import ./plan { Plan, Site }
 import ./report { Problem, pins_to_wheel, stranded }
-import ./roads { truck_stops }
+import ./roads { are_truck_stops, truck_stops }
 import ./period { Remedy, are_well_placed, extras_for, forecast_with }
 import ./siting { is_in_truck_reach }
 import ./sizing { has_room, may_grow }
-import ./warnings { reports_overflows, reports_stranded, reports_wheeling }
+import ./warnings { reports_stranded, reports_wheeling, warns_of }
 import ./waste { is_true_period }
 import ./words { date_name, letter, listed, overflow_days }
 
-pub data SiteOutlook { extras: Int, forecast: Forecast }
+// A site that overflows has a `warning` with its dates and amounts, which goes with its chart.
+pub data SiteOutlook { extras: Int, forecast: Forecast, warning: Text? }
 
 // `sites` is in the same order as the plan's.
 pub data Outlook { sites: List<SiteOutlook>, problems: List<Problem> }
@@ -22,8 +24,13 @@ pub fn Outlook.new(complex: Complex, period: Period, plan: Plan) -> Outlook {
 
   // Each site's forecast counts its own waste, bins and extras, and each overflow has its date.
   claim result.sites.size == plan.sites.size and every position, site in result.sites {
-    site.is_of(complex, period, plan.sites[position])
-      and reports_overflows(result.problems, position, site.forecast, date_name)
+    site.is_of(complex, period, plan.sites[position]) and site.warns_of_overflows(position)
+  }
+
+  claim every position, site in result.sites {
+    site.forecast.never_overflows() or any problem in result.problems {
+      problem.severity == :danger and problem.text.contains(letter(position))
+    }
   }
 
   claim reports_stranded(result.problems, complex, plan)
@@ -47,46 +54,58 @@ pub fn Outlook.new(complex: Complex, period: Period, plan: Plan) -> Outlook {
 
   extras = extras_for(complex, period, plan.sites)
   stops = truck_stops(complex)
-  var sites = List<SiteOutlook>(), overflows = List<Problem>()
-  var is_any_short = false, without_room = List<Text>()
-  for position, site in plan.sites {
-    invariant sites.size == position and every done, seen in sites {
-      seen.extras == extras[done]
-        and seen.is_of(complex, period, plan.sites[done])
-        and reports_overflows(overflows, done, seen.forecast, date_name)
-        and (is_any_short
-          or seen.forecast.never_overflows()
-          or not may_grow(complex, plan.sites[done].spot))
-    }
+  sites = List.filled_by(plan.sites.size, position => {
+    SiteOutlook(complex, stops, period, plan.sites[position], position, extras[position])
+  })
 
-    forecast = forecast_with(complex, period, site, extras[position])
-    if not forecast.overflows().is_empty() {
-      can_take_extras = has_room(complex, stops, site.spot)
-      if can_take_extras { is_any_short = true } else { without_room.push(letter(position)) }
-      why = if not can_take_extras {
-        "It's pinned where it can't have extras."
-      } else if extras[position] == period.most_at_a_site {
-        "It has as many extras as one site may."
-      } else {
-        "The spare bins have run out."
-      }
-
-      text = "Site {letter(position)} overflows on {overflow_days(forecast, date_name)}. {why}"
-      overflows.push(Problem { severity: :danger, text })
-    }
-
-    sites.push(SiteOutlook { extras: extras[position], forecast })
-  }
-
+  overflowing = List.filled_by(sites.size, i => i).filter(i => sites[i].warning is not none)
   var problems = stranded(complex, plan).map(text => Problem { severity: :danger, text })
-  if not overflows.is_empty() {
-    remedy = if is_any_short { Remedy(complex, period, plan.sites) } else { none }
-    problems.push(Problem { severity: :advice, text: advice(remedy, without_room) })
+  if not overflowing.is_empty() {
+    problems.push(Problem { severity: :danger, text: overflow_line(overflowing) })
   }
 
-  problems += overflows
   problems += pins_to_wheel(complex, plan).map(text => Problem { severity: :warning, text })
+  if not overflowing.is_empty() {
+    without_room = overflowing.filter(i => not has_room(complex, stops, plan.sites[i].spot))
+    is_any_short = overflowing.any(i => has_room(complex, stops, plan.sites[i].spot))
+    remedy = if is_any_short { Remedy(complex, period, plan.sites) } else { none }
+    problems.push(Problem { severity: :advice, text: advice(remedy, without_room.map(letter)) })
+  }
+
   Outlook { sites, problems }
+}
+
+fn SiteOutlook.new(
+  complex: Complex,
+  stops: Set<Spot>,
+  period: Period,
+  site: Site,
+  position: Int,
+  extras: Int,
+) -> SiteOutlook {
+  proved require are_truck_stops(complex, stops)
+  claim result.extras == extras and result.is_of(complex, period, site)
+  claim result.warns_of_overflows(position)
+
+  forecast = forecast_with(complex, period, site, extras)
+  if forecast.overflows().is_empty() { return SiteOutlook { extras, forecast, warning: none } }
+  why = if not has_room(complex, stops, site.spot) {
+    "It's pinned where it can't have extras."
+  } else if extras == period.most_at_a_site {
+    "It has as many extras as one site may."
+  } else {
+    "The spare bins have run out."
+  }
+
+  warning = "Site {letter(position)} overflows on {overflow_days(forecast, date_name)}. {why}"
+  SiteOutlook { extras, forecast, warning }
+}
+
+fn overflow_line(positions: [Int]) -> Text {
+  claim every position in positions { result.contains(letter(position)) }
+
+  letters = listed(positions.map(letter))
+  if positions.size == 1 { "Site {letters} overflows." } else { "Sites {letters} overflow." }
 }
 
 // What would end the overflows. `without_room` has the letters of the sites where extras can't.
@@ -120,6 +139,11 @@ spec fn SiteOutlook.is_of(self, complex: Complex, period: Period, site: Site) ->
   is_true_period(@forecast, complex.settings, period, site.daily_grams, site.bins + @extras)
 }
 
+spec fn SiteOutlook.warns_of_overflows(self, position: Int) -> Bool {
+  text = @warning else return @forecast.never_overflows()
+  not @forecast.never_overflows() and warns_of(text, position, @forecast, date_name)
+}
+
 spec fn is_clear(complex: Complex, plan: Plan, sites: [SiteOutlook]) -> Bool {
   (every door, _ in complex.entrances { plan.trips.has(door) })
     and every site in sites { site.forecast.never_overflows() }
@@ -128,3 +152,10 @@ spec fn is_clear(complex: Complex, plan: Plan, sites: [SiteOutlook]) -> Bool {
 pub fn Outlook.extras(self) -> Int { @sites.sum(site => site.extras) }
 
 pub fn Outlook.has_danger(self) -> Bool { @problems.any(problem => problem.severity == :danger) }
+
+pub fn Outlook.overflowing_sites(self) -> Int { @sites.count(site => site.warning is not none) }
+
+// Each overflowing site is a problem of its own, though one line names them all.
+pub fn problem_count(complex: Complex, plan: Plan, outlook: Outlook) -> Int {
+  stranded(complex, plan).size + pins_to_wheel(complex, plan).size + outlook.overflowing_sites()
+}

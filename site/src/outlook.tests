@@ -56,7 +56,7 @@ test "the period's figures end every overflow that extras can, and one less of e
 fn advice_with(complex: Complex) -> Text {
   start = time.Date { year: 2027, month: 11, day: 22 }
   period = Period { start, days: 5, extra: 200, spare_bins: 0 }
-  Outlook(complex, period, best_plan(complex)).problems[0].text
+  Outlook(complex, period, best_plan(complex)).problems[1].text
 }
 
 test "a site that can take no extras is named, and left out of the figures" {

@@ -181,5 +181,6 @@ view PeriodCard(period: Period, site: SiteOutlook, position: Int) {
       name={date_name}
       tick={day_of_month}
     />
+    if site.warning is some(warning) { <p class="overflow">{warning}</p> }
   </li>
 }

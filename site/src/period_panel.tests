@@ -4,7 +4,7 @@ import ./complex { Complex, Pin, Period }
 import ./grid { Spot }
 import ./helpers { street }
 import ./sample { sample }
-import ./steps { enter, notes, open_with, site_position }
+import ./steps { enter, notes, open_with, overflows, site_position }
 
 with test_tabs
 
@@ -45,14 +45,14 @@ test "what still overflows is shown with its dates, and with the reason" {
   tab = open_season()
   advice = "To end every overflow, it takes 3 spare bins in all, and a limit of 2 for “Most extras at one site”."
   enter(tab, "Spare bins to borrow", "2")
-  expect notes(tab) == [
-    advice,
+  expect notes(tab) == ["Site B overflows.", advice]
+  expect overflows(tab) == [
     "Site B overflows on Tue Nov 23 (by 20 kg) and Thu Nov 25 (by 20 kg). The spare bins have run out.",
   ]
   expect tab.texts(css("#map .overflowing .letter")) == ["B"]
   enter(tab, "Most extras at one site", "1")
-  expect notes(tab) == [
-    advice,
+  expect notes(tab) == ["Site A overflows.", advice]
+  expect overflows(tab) == [
     "Site A overflows on Tue Nov 23 (by 80 kg) and Thu Nov 25 (by 80 kg). It has as many extras as one site may.",
   ]
   tab.click("Plan")
@@ -108,12 +108,15 @@ test "both tabs say that a pin beyond the truck's reach has to be wheeled out" {
 }
 
 test "the period gives the spares and the limit that end every overflow" {
-  (extra, spares, limit) = each((200, 26, 7), (100, 13, 4))
+  (extra, sites, spares, limit) =
+    each((200, "A, B, C, D, E and F", 26, 7), (100, "B, C, E and F", 13, 4))
   tab = open_with(sample_in_season(extra))
   tab.click(css("[role=tab]", showing: "Kimchi season"))
-  expect notes(tab)[0]
-    == "To end every overflow, it takes {spares} spare bins in all, and a limit of {limit} for “Most extras at one site”."
-  expect notes(tab)[1..].all(note => note.starts_with("Site ") and not note.contains("in all"))
+  expect notes(tab) == [
+    "Sites {sites} overflow.",
+    "To end every overflow, it takes {spares} spare bins in all, and a limit of {limit} for “Most extras at one site”.",
+  ]
+  expect overflows(tab).all(note => note.starts_with("Site ") and not note.contains("in all"))
   enter(tab, "Spare bins to borrow", "{spares}")
   enter(tab, "Most extras at one site", "{limit}")
   expect notes(tab) == ["With the extra bins, nothing overflows."]

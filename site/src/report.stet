@@ -30,8 +30,6 @@ const wheeling_condition =
 pub type Severity = danger | warning | advice
 pub data Problem { severity: Severity, text: Text }
 
-pub fn count_of(shown: [Problem]) -> Int { shown.count(problem => problem.severity != :advice) }
-
 // The worst kinds come first.
 pub fn problems(complex: Complex, plan: Plan) -> List<Problem> {
   claim every position, site in plan.sites {

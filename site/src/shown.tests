@@ -3,7 +3,7 @@ import test_tabs { BrowserTab, css }
 import ./complex { Complex, Pin }
 import ./drawings { busy }
 import ./grid { Spot }
-import ./model { extras_at, period_of, period_warnings, week_of, week_warnings }
+import ./model { extras_at, period_of, period_warnings, summary_of, week_of, week_warnings }
 import ./outlook { Outlook }
 import ./report { Problem, problems }
 import ./search { best_plan }
@@ -31,7 +31,7 @@ fn troubled(count: Int) -> List<Complex> {
 }
 
 fn overflow_notes(tab: BrowserTab) -> List<Text> {
-  notes(tab).filter(note => note.starts_with("Site "))
+  notes(tab).filter(note => note.starts_with("Site"))
 }
 
 // Checks a site's chart, and whether the map marks it.
@@ -75,10 +75,13 @@ test "the period's tab and the map show every extra, and every overflow" {
   extras = extras_at(complex, period, sites, period.spare_bins)
   tab = open_with(complex)
   tab.click(css("[role=tab]:nth-child(2)"))
-  expect overflow_notes(tab) == period_warnings(complex, period, sites)
+  warnings = period_warnings(complex, period, sites)
+  expect overflow_notes(tab) == summary_of(warnings)
   expect tab.texts(css("#map .extras")) == extras.filter(n => n > 0).map(n => "+{n}")
   for i, site in sites {
     capacity = (site.bins + extras[i]) * complex.settings.bin_kilograms * 1000
+    expect tab.texts(css(".site-card:nth-child({i + 1}) .overflow"))
+      == warnings.filter(warning => warning.starts_with("Site {letter(i)} "))
     check_fill(tab, i, period_of(complex.settings, period, site), capacity)
   }
 }
@@ -101,12 +104,15 @@ test "the Entrances tab gives each entrance the plan's site and walk" {
   }
 }
 
-// A tab lists all of its problems, and its badge counts them. Advice isn't one.
+// A tab lists all of its problems, and its badge counts them, with one for each site that
+// overflows. Advice isn't one.
 fn check_warnings(tab: BrowserTab, tab_number: Int, expected: [Problem]) {
   button = "[role=tab]:nth-child({tab_number})"
   tab.click(css(button))
   expect tab.texts(css(".verdict .note:not(.success)")) == expected.map(problem => problem.text)
   count = tab.count(css(".verdict .note:is(.danger, .warning)"))
+    - overflow_notes(tab).size
+    + tab.count(css("#map .overflowing"))
   expect tab.texts(css("{button} .badge")).join("") == if count == 0 { "" } else { "{count}" }
 }
 

@@ -1,6 +1,7 @@
 // The column beside the map. The totals stay in sight on every tab, to show what a change does.
 import widgets/tabs
 import ./entrances_panel { EntrancesPanel }
+import ./outlook { problem_count }
 import ./plan_panel { PlanPanel }
 import ./project
 import ./report
@@ -18,6 +19,7 @@ pub var topic = Topic.plan
 
 pub view SidePanel() {
   live problems = report.problems(project.complex, project.plan)
+  live period_problems = project.outlook.map(it => problem_count(project.complex, project.plan, it)) else 0
 
   <aside class="side-panel">
     <Totals/>
@@ -31,8 +33,8 @@ pub view SidePanel() {
       view label(tab) {
         {tab.label}
         count = match tab {
-          :plan => report.count_of(@problems)
-          :period => project.outlook.map(outlook => report.count_of(outlook.problems)) else 0
+          :plan => @problems.size
+          :period => @period_problems
           else => 0
         }
         if count > 0 {

@@ -28,6 +28,9 @@ pub fn totals(tab: BrowserTab) -> List<Text> { tab.texts(css(".totals dd")) }
 
 pub fn notes(tab: BrowserTab) -> List<Text> { tab.texts(css(".verdict .note")) }
 
+// The dates and amounts that are given with the sites' charts.
+pub fn overflows(tab: BrowserTab) -> List<Text> { tab.texts(css(".site-card .overflow")) }
+
 // The page's own toasts, and the notices that Stet shows by itself.
 pub fn notices(tab: BrowserTab) -> List<Text> { tab.texts(css(".toast > :not(button), #notices")) }
 

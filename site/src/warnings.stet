@@ -103,7 +103,7 @@ pub proof fn every_overflow_is_reported(complex: Complex, plan: Plan, position: 
 }
 
 // Likewise, if a site and its extras would overflow on any day that has some of the period's waste,
-// a warning names that site and that date.
+// the warning with its chart names that site and that date.
 pub proof fn every_period_overflow_is_reported(
   complex: Complex,
   period: Period,
@@ -117,7 +117,8 @@ pub proof fn every_period_overflow_is_reported(
   claim if Outlook(complex, period, plan) returns outlook {
     bins = site.bins + outlook.sites[position].extras
     if spills(complex.settings, period, site.daily_grams, bins, day) {
-      names_day(outlook.problems, position, date_name(day))
+      outlook.sites[position].warning is some(text)
+        and is_about(text, position) and text.contains(date_name(day))
     }
   }
 
@@ -127,11 +128,6 @@ pub proof fn every_period_overflow_is_reported(
     spec bins = site.bins + outlook.sites[position].extras
     if spills(complex.settings, period, site.daily_grams, bins, day) {
       prove forecast.evenings[at].grams > forecast.capacity
-      prove every problem in outlook.problems {
-        if names_each_overflow(problem.text, forecast, date_name) {
-          problem.text.contains(date_name(day))
-        }
-      }
     }
   }
 }
