@@ -25,7 +25,7 @@ view Page() {
           <p class="note danger" role="alert">{trouble}</p>
         }
         <Toolbar/>
-        <MapView shows_period={side_panel.topic == :period}/>
+        <MapView shows_period={side_panel.topic == :periods}/>
         <p class="hint">{tools.tool.hint}</p>
         if selection.thing is some(thing) {
           <Inspector key={thing} thing={thing}/>

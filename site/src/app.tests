@@ -29,9 +29,9 @@ test "the sample's totals and its first site's chart match a count by hand" {
 test "every tab fits a phone" {
   tab = open_tab("/")
   tab.resize(360, 740)
-  tab.click("Kimchi season")
+  tab.click("Busy periods")
   tab.click("Plan the season")
-  for topic in ["Kimchi season", "Plan", "Entrances", "Settings"] {
+  for topic in ["Busy periods", "Plan", "Entrances", "Settings"] {
     tab.click(topic)
     expect not tab.overflows_horizontally(css("html"))
       and not tab.overflows_horizontally(css(".panel"))

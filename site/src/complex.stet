@@ -3,6 +3,8 @@ import json { Json }
 import time
 import ./calendar { Calendar, ExtraPercent, Pickups }
 import ./grid { Area, Spot }
+import ./older { ComplexV1, upgraded }
+import ./periods { Periods }
 import ./waste { is_true_calendar }
 
 pub type Households = Int where 0 <= it <= 2000, "Enter 0 to 2,000 households."
@@ -47,6 +49,7 @@ pub fn Settings.calendar(self) -> Calendar {
 
 // A busy period, such as the kimchi-making season, and the temporary bins that can be borrowed.
 pub data Period {
+  name: Text = "",
   start: PeriodStart,
   days: PeriodDays = 14,
   extra: ExtraPercent = 60,
@@ -66,14 +69,18 @@ pub data Complex {
   entrances: Map<Spot, Entrance> = Map(),
   pins: Map<Spot, Pin> = Map(),
   settings: Settings = Settings {},
-  season: Period? = none,
+  periods: Periods = Periods(),
   // The spots of earlier layouts that the manager asked to see past.
   passed_over: List<Spot> = [],
   // The layout that was showing when a pin was last added or taken off, for the search to try too.
   kept_layout: List<Spot> = [],
 }
 
-pub Complex is Json
+pub Complex is Json {
+  is_saved = true
+  version = 2
+  fn upgrade(take older: ComplexV1) -> Complex { upgraded(older) }
+}
 
 // What all of an entrance's households throw away on an ordinary weekday.
 pub fn Complex.daily_grams(self, entrance: Entrance) -> Int {

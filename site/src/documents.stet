@@ -10,7 +10,7 @@ import ./tools
 
 // This field has no default, so that some other JSON file isn't taken for an empty drawing.
 data Document { bin_sites_complex: Complex }
-Document is Json
+Document is Json { is_saved = true }
 
 pub action start_blank() {
   skip if running

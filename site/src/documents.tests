@@ -80,3 +80,13 @@ test "a file from the first version still opens" {
   expect tab.value("Name of the complex") == "은행마을"
   expect totals(tab) == ["1", "2", "15 m", "15 m"] and tab.is_visible("Unpin site A")
 }
+
+test "a file opens only if seven days lie between its periods" {
+  (start, opens) = each(("2027-09-23", false), ("2027-09-24", true))
+  text = `{"bin_sites_complex":{"stet_version":2,"name":"Two","periods":{"by_id":[[0,{"start":"2027-09-14","days":3}],[1,{"start":"START"}]]}}}`
+  tab = open_tab("/")
+  tab.add_file("two.json", "application/json", text.replace("START", start).bytes)
+  tab.type(css("[type=file]"), "two.json")
+  expect (tab.value("Name of the complex") == "Two") == opens
+  expect tab.is_visible("That isn't a drawing that this page saved.") != opens
+}

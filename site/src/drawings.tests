@@ -5,6 +5,7 @@ import time
 import ./calendar { Pickups, Weekday }
 import ./complex { Building, Complex, Entrance, Grams, Households, Pin, Period, Settings }
 import ./grid { Area, Spot, line }
+import ./periods { Periods }
 
 type Near = Int where 0 <= it <= 7
 type Few = Int where 1 <= it <= 4
@@ -28,7 +29,7 @@ pub fn drawn(sketch: Sketch) -> Complex {
   var complex = Complex {
     footpaths: Set.of(line(Spot(0, 5), Spot(7, 5)) + line(Spot(1, 0), Spot(1, 5))),
     settings: sketch.settings,
-    season: sketch.period,
+    periods: sketch.period.map(period => Periods.of_one(period)) else Periods(),
   }
 
   if sketch.has_main_road { complex.truck_roads.extend(line(Spot(0, 7), Spot(7, 7))) }

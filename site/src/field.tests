@@ -4,6 +4,7 @@ import time
 import ./complex { Pin, Period }
 import ./grid { Spot }
 import ./helpers { street }
+import ./periods { Periods }
 import ./steps { click_spot, enter, notices, open_with }
 
 with test_tabs
@@ -14,11 +15,11 @@ fn open_at(place: Place) -> BrowserTab {
   var complex = street()
   complex.entrances.retain((_, entrance) => entrance.name == "West")
   complex.pins[Spot(20, 10)] = Pin { bins: 2 }
-  complex.season = Period { start: time.Date { year: 2027, month: 11, day: 20 } }
+  complex.periods = Periods.of_one(Period { start: time.Date { year: 2027, month: 11, day: 20 } })
   tab = open_with(complex)
   match place {
     :settings => tab.click("Settings")
-    :period => tab.click("Kimchi season")
+    :period => tab.click("Busy periods")
     :entrances => tab.click("Entrances")
     :entrance => click_spot(tab, 10, 9)
     :pin => click_spot(tab, 20, 10)

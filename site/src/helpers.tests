@@ -1,4 +1,5 @@
 // Small complexes whose figures are easy to work out by hand.
+import time
 import ./complex { Complex, Entrance, Settings }
 import ./grid { Spot, line }
 
@@ -29,4 +30,8 @@ pub fn two_roads() -> Complex {
   complex.entrances[Spot(5, 9)] = Entrance { name: "West", households: 50 }
   complex.entrances[Spot(45, 9)] = Entrance { name: "East", households: 50 }
   complex
+}
+
+pub fn in_2027(month: Int, day: Int) -> time.Date {
+  time.Date.of(2027, month, day) else panic("no such date")
 }

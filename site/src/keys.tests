@@ -3,6 +3,7 @@ import test_tabs { BrowserTab, becomes_true, css, role, wait }
 import time
 import ./complex { Complex, Period }
 import ./helpers { street }
+import ./periods { Periods }
 import ./steps { click_spot, drawn, open_with, point }
 
 with test_tabs
@@ -94,10 +95,13 @@ test "Tab and the arrows reach everything that has a tooltip" {
   set_time_limit(120s)
   tab = open_with(Complex {
     ..street(),
-    season: Period { start: time.Date { year: 2027, month: 11, day: 20 }, days: 20 },
+    periods: Periods.of_one(Period {
+      start: time.Date { year: 2027, month: 11, day: 20 },
+      days: 20,
+    }),
   })
 
-  tab.click(each("Plan", "Kimchi season", "Entrances", "Settings"))
+  tab.click(each("Plan", "Busy periods", "Entrances", "Settings"))
   tab.focus("Name of the complex")
   var reached = 0
   for _ in 0..60 {

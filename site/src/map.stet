@@ -1,5 +1,6 @@
 // The map, which can be drawn on, panned and zoomed.
 import extra/zoomable { Zoom, Zoomable }
+import ./agenda
 import ./grid { Area, Spot, columns, line, rows, spacing }
 import ./grounds { AreaShape, Grounds }
 import ./keys
@@ -73,7 +74,7 @@ pub view MapView(shows_period: Bool) {
       <Markers
         complex={project.complex}
         plan={project.plan}
-        outlook={if shows_period { project.outlook } else { none }}
+        outlook={if shows_period { agenda.outlook } else { none }}
         selected={selection.thing}
       />
       <g class="scale" transform="translate(10 388)">

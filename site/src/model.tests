@@ -312,7 +312,7 @@ fn check_plan(complex: Complex) {
 }
 
 fn check_period(complex: Complex) {
-  period = complex.season else return
+  period = complex.periods.by_id.get(0) else return
   plan = best_plan(complex)
   outlook = Outlook(complex, period, plan)
   check_wheeling(complex, plan.sites, outlook.problems)

@@ -155,7 +155,10 @@ pub fn Outlook.has_danger(self) -> Bool { @problems.any(problem => problem.sever
 
 pub fn Outlook.overflowing_sites(self) -> Int { @sites.count(site => site.warning is not none) }
 
-// Each overflowing site is a problem of its own, though one line names them all.
-pub fn problem_count(complex: Complex, plan: Plan, outlook: Outlook) -> Int {
-  stranded(complex, plan).size + pins_to_wheel(complex, plan).size + outlook.overflowing_sites()
+// Each period's overflowing sites all count. The other problems are the same in every period, so
+// they count once.
+pub fn problem_count(complex: Complex, plan: Plan, outlooks: Map<Int, Outlook>) -> Int {
+  if outlooks.is_empty() { return 0 }
+  overflowing = outlooks.map((_, outlook) => outlook.overflowing_sites()).sum()
+  overflowing + stranded(complex, plan).size + pins_to_wheel(complex, plan).size
 }

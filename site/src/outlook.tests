@@ -30,7 +30,7 @@ test "the period's figures end every overflow that extras can, and one less of e
   seed: u32,
 ) {
   complex = busy(seed)
-  period = complex.season else panic("it has one")
+  period = complex.periods.by_id[0]
   plan = best_plan(complex)
   outlook = Outlook(complex, period, plan)
   figures = figures_in(outlook)

@@ -10,12 +10,14 @@ import ./roads { are_truck_stops, truck_stops }
 import ./sizing { has_room, may_grow }
 import ./waste { is_first_pickup_from, is_true_calendar, is_true_period, spills_in_period, waiting }
 
+pub const season_name = "Kimchi season"
+
 // The coming season is taken to start on the third Saturday of November.
 pub fn coming_season(today: time.Date) -> Period {
   year = if today.month == 12 { today.year + 1 } else { today.year }
   earliest = time.Date { year: year.clamp(2000, 2999), month: 11, day: 15 }
   saturday = earliest.with_day(15 + (5 - Int(calendar.weekday(earliest.day_number()))).floor_mod(7))
-  Period { start: PeriodStart.of(saturday) else panic("the year was clamped") }
+  Period { name: season_name, start: PeriodStart.of(saturday) else panic("the year was clamped") }
 }
 
 pub fn first_day(period: Period) -> Day { period.start.day_number() }

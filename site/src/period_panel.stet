@@ -2,6 +2,7 @@
 import icons { Icon }
 import locale
 import time
+import ./agenda
 import ./chart { FillChart }
 import ./complex { Period, PeriodStart }
 import ./field { Field, refuse }
@@ -15,13 +16,9 @@ import ./words { date_name, day_of_month, letter }
 // A chart with more days than this has no room for a number on each.
 const most_labeled_days = 18
 
-fn set(change: fn(edit Period)) {
-  project.change(it => if edit it.season is some(period) { change(edit period) })
-}
-
 pub view PeriodPanel() {
-  if project.complex.season is some(period) and project.outlook is some(outlook) {
-    <PeriodFields period={period}/>
+  if agenda.id is some(id) and agenda.period is some(period) and agenda.outlook is some(outlook) {
+    <PeriodFields key={id} id={id} period={period}/>
     <Verdict
       problems={outlook.problems}
       is_clear={not project.plan.sites.is_empty() and not outlook.has_danger()}
@@ -37,9 +34,7 @@ pub view PeriodPanel() {
     } else {
       <PeriodPlan period={period} outlook={outlook}/>
     }
-    <button class="ghost" on.click={project.change(it => it.season = none)}>
-      "Remove the season"
-    </button>
+    <button class="ghost" on.click={agenda.remove(id)}>"Remove the season"</button>
   } else {
     <Invitation/>
   }
@@ -48,8 +43,7 @@ pub view PeriodPanel() {
 view Invitation() {
   fn begin() {
     now = Clock.now()
-    period = coming_season(locale.local_date(now) else time.date(now))
-    project.change(it => it.season = period)
+    agenda.add(coming_season(locale.local_date(now) else time.date(now)))
   }
 
   <div class="invitation">
@@ -62,42 +56,42 @@ view Invitation() {
   </div>
 }
 
-view PeriodFields(period: Period) {
+view PeriodFields(id: Int, period: Period) {
   <section class="fields">
-    <StartField start={period.start}/>
+    <StartField id={id} start={period.start}/>
     <Field
       label="Length"
       unit="days"
       range={:period_days}
       figure={period.days}
-      on.enter={set(it => it.days = value)}
+      on.enter={agenda.change(id, it => it.days = value)}
     />
     <Field
       label="Extra waste each day"
       unit="%"
       range={:extra_percent}
       figure={period.extra}
-      on.enter={set(it => it.extra = value)}
+      on.enter={agenda.change(id, it => it.extra = value)}
     />
     <Field
       label="Spare bins to borrow"
       unit="bins"
       range={:spare_bins}
       figure={period.spare_bins}
-      on.enter={set(it => it.spare_bins = value)}
+      on.enter={agenda.change(id, it => it.spare_bins = value)}
     />
     <Field
       label="Most extras at one site"
       unit="bins"
       range={:bins}
       figure={period.most_at_a_site}
-      on.enter={set(it => it.most_at_a_site = value)}
+      on.enter={agenda.change(id, it => it.most_at_a_site = value)}
     />
   </section>
 }
 
 // A date field changes with each key, so its date is only taken after a pause, or when it's left.
-view StartField(start: time.Date) {
+view StartField(id: Int, start: time.Date) {
   var typed: time.Date? = start
 
   task follow_undo {
@@ -110,7 +104,7 @@ view StartField(start: time.Date) {
 
   fn save() {
     date = @allowed else return
-    set(it => it.start = date)
+    agenda.change(id, it => it.start = date)
   }
 
   action save_soon() {
@@ -124,7 +118,7 @@ view StartField(start: time.Date) {
     save_soon.stop()
     save()
     if @allowed is none { refuse("First day", "a date in the years 2000 to 2999") }
-    @typed = project.complex.season?.start
+    @typed = project.complex.periods.by_id.get(id)?.start
   }
 
   <label class="field">

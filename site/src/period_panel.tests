@@ -3,6 +3,7 @@ import time
 import ./complex { Complex, Pin, Period }
 import ./grid { Spot }
 import ./helpers { street }
+import ./periods { Periods }
 import ./sample { sample }
 import ./steps { enter, notes, open_with, overflows, site_position }
 
@@ -11,7 +12,7 @@ with test_tabs
 // Three times the usual waste, from Monday, November 22 to the Friday.
 fn open_season() -> BrowserTab {
   tab = open_with(street())
-  tab.click("Kimchi season")
+  tab.click("Busy periods")
   tab.click("Plan the season")
   tab.type("First day", "2027-11-22")
   enter(tab, "Length", "5")
@@ -21,7 +22,7 @@ fn open_season() -> BrowserTab {
 
 test "the sample gets through the coming season with six extra bins" {
   tab = open_tab("/")
-  tab.click("Kimchi season")
+  tab.click("Busy periods")
   tab.click("Plan the season")
   expect tab.texts(css(".schedule"))
     == ["Put out 6 extra bins on Sat Nov 20, until the pickup on Mon Dec 6."]
@@ -56,7 +57,7 @@ test "what still overflows is shown with its dates, and with the reason" {
     "Site A overflows on Tue Nov 23 (by 80 kg) and Thu Nov 25 (by 80 kg). It has as many extras as one site may.",
   ]
   tab.click("Plan")
-  expect tab.texts(css("[role=tab]"))[1] == "Kimchi season 1"
+  expect tab.texts(css("[role=tab]"))[1] == "Busy periods 1"
 }
 
 test "the first day follows Undo, ignores a stray year, and the period can be removed" {
@@ -79,7 +80,7 @@ test "the period says who is left out, even if there are no sites at all" {
   tab = open_with(complex)
   left_out = notes(tab)
   expect left_out[0].starts_with("This plan is incomplete.")
-  tab.click("Kimchi season")
+  tab.click("Busy periods")
   tab.click("Plan the season")
   expect notes(tab) == left_out
 }
@@ -87,7 +88,7 @@ test "the period says who is left out, even if there are no sites at all" {
 fn sample_in_season(extra: Int) -> Complex {
   Complex {
     ..sample(),
-    season: Period { start: time.Date { year: 2027, month: 11, day: 20 }, extra },
+    periods: Periods.of_one(Period { start: time.Date { year: 2027, month: 11, day: 20 }, extra }),
   }
 }
 
@@ -100,7 +101,7 @@ test "both tabs say that a pin beyond the truck's reach has to be wheeled out" {
   expect site_position(tab, "D") == "translate(500 210)"
   expect notes(tab)
     == ["Pinned site D is beyond the truck's reach. It stays, but gets no more bins. {condition}"]
-  tab.click(css("[role=tab]", showing: "Kimchi season"))
+  tab.click(css("[role=tab]", showing: "Busy periods"))
   expect notes(tab) == [
     "Pinned site D is beyond the truck's reach. {condition}",
     "With the extra bins, nothing overflows.",
@@ -111,7 +112,7 @@ test "the period gives the spares and the limit that end every overflow" {
   (extra, sites, spares, limit) =
     each((200, "A, B, C, D, E and F", 26, 7), (100, "B, C, E and F", 13, 4))
   tab = open_with(sample_in_season(extra))
-  tab.click(css("[role=tab]", showing: "Kimchi season"))
+  tab.click(css("[role=tab]", showing: "Busy periods"))
   expect notes(tab) == [
     "Sites {sites} overflow.",
     "To end every overflow, it takes {spares} spare bins in all, and a limit of {limit} for “Most extras at one site”.",

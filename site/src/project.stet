@@ -25,7 +25,10 @@ pub live storage_trouble: Text? = if @store.has_failed {
 
 // The plan is worked out again after every change, so it's never out of date.
 pub live plan = best_plan(@complex)
-pub live outlook = @complex.season.map(period => Outlook(@complex, period, @plan))
+
+pub live outlooks = Map.of(@complex.periods.by_id.keys(), id => {
+  (id, Outlook(@complex, @complex.periods.by_id[id], @plan))
+})
 
 pub live can_undo = @history.can_undo()
 pub live can_redo = @history.can_redo()

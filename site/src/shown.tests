@@ -18,7 +18,7 @@ fn troubled(count: Int) -> List<Complex> {
   while found.size < count {
     complex = busy(seed)
     seed += 1
-    period = complex.season else continue
+    period = complex.periods.by_id.get(0) else continue
     sites = best_plan(complex).sites
     if 2 <= week_warnings(complex, sites).size < sites.size
         and 2 <= period_warnings(complex, period, sites).size < sites.size
@@ -70,7 +70,7 @@ test "the Plan tab and the map show every site where it is, and every overflow" 
 test "the period's tab and the map show every extra, and every overflow" {
   set_time_limit(120s)
   complex = troubled(3)[each(0..3)]
-  period = complex.season else panic("it has one")
+  period = complex.periods.by_id[0]
   sites = best_plan(complex).sites
   extras = extras_at(complex, period, sites, period.spare_bins)
   tab = open_with(complex)
@@ -129,7 +129,7 @@ test "every warning is shown, whatever the drawing still lacks" {
     else => {}
   }
 
-  period = complex.season else panic("it has one")
+  period = complex.periods.by_id[0]
   plan = best_plan(complex)
   tab = open_with(complex)
   check_warnings(tab, 1, problems(complex, plan))

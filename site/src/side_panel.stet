@@ -10,7 +10,7 @@ import ./settings_panel { SettingsPanel }
 
 pub table Topic | label: Str {
   plan          | "Plan"
-  period        | "Kimchi season"
+  periods       | "Busy periods"
   entrances     | "Entrances"
   settings      | "Settings"
 }
@@ -19,7 +19,7 @@ pub var topic = Topic.plan
 
 pub view SidePanel() {
   live problems = report.problems(project.complex, project.plan)
-  live period_problems = project.outlook.map(it => problem_count(project.complex, project.plan, it)) else 0
+  live period_problems = problem_count(project.complex, project.plan, project.outlooks)
 
   <aside class="side-panel">
     <Totals/>
@@ -34,7 +34,7 @@ pub view SidePanel() {
         {tab.label}
         count = match tab {
           :plan => @problems.size
-          :period => @period_problems
+          :periods => @period_problems
           else => 0
         }
         if count > 0 {
@@ -46,7 +46,7 @@ pub view SidePanel() {
     <tabs.Panel id="topics" class="panel" key={@topic}>
       match @topic {
         :plan => <PlanPanel problems={@problems}/>
-        :period => <PeriodPanel/>
+        :periods => <PeriodPanel/>
         :entrances => <EntrancesPanel/>
         :settings => <SettingsPanel/>
       }

@@ -118,7 +118,8 @@ pub proof fn every_period_overflow_is_reported(
     bins = site.bins + outlook.sites[position].extras
     if spills(complex.settings, period, site.daily_grams, bins, day) {
       outlook.sites[position].warning is some(text)
-        and is_about(text, position) and text.contains(date_name(day))
+        and is_about(text, position)
+        and text.contains(date_name(day))
     }
   }
 

@@ -1,0 +1,44 @@
+import json
+import test_tabs { css, open_blank_tab }
+import ./helpers { in_2027 }
+import ./sample { sample }
+import ./steps { notes }
+
+test "an older drawing loses nothing, and its season becomes a period" (older: ComplexV1) {
+  written = json.encode(older)
+  complex = json.try_decode<Complex>(written) else panic("it doesn't open")
+  expect complex.periods.by_id.values().map(period => period.name)
+    == if older.season is none { [] } else { ["Kimchi season"] }
+  season = complex.periods.by_id.get(0).map(period => Season {
+    start: period.start,
+    days: period.days,
+    extra: period.extra,
+    spare_bins: period.spare_bins,
+    most_at_a_site: period.most_at_a_site,
+  })
+
+  expect with_season(complex, season) == older
+  expect json.try_decode<Complex>(json.encode(complex)) == complex
+}
+
+// Reads the fields that the two versions share by their names.
+fn with_season(complex: Complex, season: Season?) -> ComplexV1 {
+  shared = json.try_decode<ComplexV1>(json.encode(complex).replace(`"stet_version":2,`, ""))
+  ComplexV1 { ..(shared else panic("they differ")), season }
+}
+
+test "an older season has the same forecast, from the browser or from a file" with test_tabs {
+  older = json.encode(with_season(sample(), Season { start: in_2027(11, 20), extra: 100 }))
+  tab = open_blank_tab()
+  is_file = each(true, false)
+  if not is_file { tab.store(:local, "complex", older) }
+  tab.visit("/")
+  if is_file {
+    tab.add_file("older.json", "application/json", (`{"bin_sites_complex":` + older + "}").bytes)
+    tab.type(css("[type=file]"), "older.json")
+  }
+
+  tab.click(css("[role=tab]", showing: "Busy periods"))
+  expect tab.texts(css("#map .extras")) == ["+2", "+2", "+2", "+1", "+1"]
+  expect notes(tab)[0] == "Sites B, C, E and F overflow."
+}
