@@ -2,18 +2,39 @@
 import ./complex { Period }
 import ./project
 
-pub live id = project.complex.periods.ids_by_first_day().first()
+var chosen: Int? = none
+
+// Undo or another tab can take away the period that was chosen.
+pub live id = if @chosen is some(id) and project.complex.periods.by_id.has(id) {
+  id
+} else {
+  project.complex.periods.ids_by_first_day().first()
+}
+
 pub live period = copy project.complex.periods.by_id.get(try @id)
 pub live outlook = copy project.outlooks.get(try @id)
 
-pub fn add(new: Period) { project.change(it => _ = it.periods.add(new)) }
+pub fn choose(id: Int) { @chosen = id }
+
+pub fn add(new: Period) {
+  var added: Int? = none
+  project.change(it => added = it.periods.add(new))
+  @chosen = added
+}
 
 pub fn remove(removed: Int) { project.change(it => it.periods.remove(removed)) }
 
-pub fn change(changed_id: Int, make_change: fn(edit Period)) {
+// If the change would bring this period too close to another, it's refused, and that one is
+// returned.
+pub fn change(id: Int, make_change: fn(edit Period)) -> ignorable Period? {
+  // A period that's only shown for being the earliest has to stay shown when it moves.
+  @chosen = @id
+  var in_the_way: Period? = none
   project.change(it => {
-    var changed = copy it.periods.by_id.get(changed_id) else return
+    var changed = copy it.periods.by_id.get(id) else return
     make_change(edit changed)
-    _ = it.periods.replace(changed_id, changed)
+    in_the_way = it.periods.replace(id, changed)
   })
+
+  in_the_way
 }

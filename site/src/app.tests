@@ -30,7 +30,7 @@ test "every tab fits a phone" {
   tab = open_tab("/")
   tab.resize(360, 740)
   tab.click("Busy periods")
-  tab.click("Plan the season")
+  tab.click("Plan the kimchi season")
   for topic in ["Busy periods", "Plan", "Entrances", "Settings"] {
     tab.click(topic)
     expect not tab.overflows_horizontally(css("html"))

@@ -1,7 +1,8 @@
 // Small complexes whose figures are easy to work out by hand.
 import time
-import ./complex { Complex, Entrance, Settings }
+import ./complex { Complex, Entrance, Period, Settings }
 import ./grid { Spot, line }
+import ./sample { sample }
 
 // One footpath runs along row 10, from column 10 to column 40, with a truck road 10 m south of it.
 // Three entrances stand just north of it. A household throws away 1 kg on any day, and the truck
@@ -34,4 +35,18 @@ pub fn two_roads() -> Complex {
 
 pub fn in_2027(month: Int, day: Int) -> time.Date {
   time.Date.of(2027, month, day) else panic("no such date")
+}
+
+pub fn sample_with(periods: [Period]) -> Complex {
+  var complex = sample()
+  for period in periods { _ = complex.periods.add(period) }
+  complex
+}
+
+pub fn chuseok() -> Period {
+  Period { name: "Chuseok", start: in_2027(9, 14), days: 3, extra: 50, spare_bins: 0 }
+}
+
+pub fn kimchi_season(extra: Int) -> Period {
+  Period { name: "Kimchi season", start: in_2027(11, 20), extra }
 }

@@ -20,6 +20,10 @@ pub fn coming_season(today: time.Date) -> Period {
   Period { name: season_name, start: PeriodStart.of(saturday) else panic("the year was clamped") }
 }
 
+pub fn title_of(period: Period) -> Text {
+  if period.name.is_blank() { "Unnamed period" } else { period.name }
+}
+
 pub fn first_day(period: Period) -> Day { period.start.day_number() }
 
 pub fn last_day(period: Period) -> Day { first_day(period) + period.days - 1 }

@@ -1,16 +1,16 @@
 // A busy period: its figures, its extra bins and a chart for each site.
-import icons { Icon }
-import locale
 import time
+import widgets/toasts
 import ./agenda
 import ./chart { FillChart }
-import ./complex { Period, PeriodStart }
+import ./complex { Period, PeriodDays, PeriodStart }
 import ./field { Field, refuse }
 import ./markers { SiteLetter, color_of }
 import ./outlook { Outlook, SiteOutlook }
 import ./plan_panel { ChartKey, Verdict }
 import ./project
-import ./period { calendar_for, coming_season, first_day, removal_day }
+import ./period { calendar_for, first_day, last_day, removal_day, title_of }
+import ./period_list { Invitation, PeriodList }
 import ./words { date_name, day_of_month, letter }
 
 // A chart with more days than this has no room for a number on each.
@@ -18,6 +18,7 @@ const most_labeled_days = 18
 
 pub view PeriodPanel() {
   if agenda.id is some(id) and agenda.period is some(period) and agenda.outlook is some(outlook) {
+    <PeriodList/>
     <PeriodFields key={id} id={id} period={period}/>
     <Verdict
       problems={outlook.problems}
@@ -34,37 +35,33 @@ pub view PeriodPanel() {
     } else {
       <PeriodPlan period={period} outlook={outlook}/>
     }
-    <button class="ghost" on.click={agenda.remove(id)}>"Remove the season"</button>
+    <button class="ghost" on.click={agenda.remove(id)}>"Remove this period"</button>
   } else {
     <Invitation/>
   }
 }
 
-view Invitation() {
-  fn begin() {
-    now = Clock.now()
-    agenda.add(coming_season(locale.local_date(now) else time.date(now)))
+view PeriodFields(id: Int, period: Period) {
+  fn set_length(days: PeriodDays) {
+    if agenda.change(id, it => it.days = days) is some(other) { refuse_near("Length", other) }
   }
 
-  <div class="invitation">
-    <Icon name={icons.leafy_green}/>
-    <h3>"Ready for gimjang?"</h3>
-    <p>
-      "In late autumn, households salt a winter's worth of cabbage, and the trimmings fill the bins. See which sites would overflow, and where to put temporary bins."
-    </p>
-    <button class="primary" on.click={begin()}>"Plan the season"</button>
-  </div>
-}
-
-view PeriodFields(id: Int, period: Period) {
   <section class="fields">
+    <label class="field">
+      "Name"
+      <input
+        id="period-name"
+        value={period.name}
+        on.change={agenda.change(id, it => it.name = value)}
+      />
+    </label>
     <StartField id={id} start={period.start}/>
     <Field
       label="Length"
       unit="days"
       range={:period_days}
       figure={period.days}
-      on.enter={agenda.change(id, it => it.days = value)}
+      on.enter={set_length(value)}
     />
     <Field
       label="Extra waste each day"
@@ -90,9 +87,20 @@ view PeriodFields(id: Int, period: Period) {
   </section>
 }
 
+fn refuse_near(label: Str, other: Period) {
+  dates = "{date_name(first_day(other))} to {date_name(last_day(other))}"
+  toasts.show(
+    "{label}: That's too close to “{title_of(other)}” ({dates}). Leave at least seven days between periods.",
+    kind: :error,
+  )
+}
+
 // A date field changes with each key, so its date is only taken after a pause, or when it's left.
 view StartField(id: Int, start: time.Date) {
   var typed: time.Date? = start
+
+  // A date that's too close stays in the field until that's left, since it may be half typed.
+  var refused: time.Date? = none
 
   task follow_undo {
     restart on start
@@ -104,7 +112,9 @@ view StartField(id: Int, start: time.Date) {
 
   fn save() {
     date = @allowed else return
-    agenda.change(id, it => it.start = date)
+    other = agenda.change(id, it => it.start = date) else return
+    if @refused != date { refuse_near("First day", other) }
+    @refused = date
   }
 
   action save_soon() {
@@ -118,6 +128,7 @@ view StartField(id: Int, start: time.Date) {
     save_soon.stop()
     save()
     if @allowed is none { refuse("First day", "a date in the years 2000 to 2999") }
+    @refused = none
     @typed = project.complex.periods.by_id.get(id)?.start
   }
 
@@ -167,7 +178,7 @@ view PeriodCard(period: Period, site: SiteOutlook, position: Int) {
       <small>"Peaks at {site.forecast.percent_full(peak)}% on {date_name(peak.day)}"</small>
     </h3>
     <FillChart
-      aria-label="How full site {letter(position)} gets in the season"
+      aria-label="How full site {letter(position)} gets in this period"
       class.dense={site.forecast.evenings.size > most_labeled_days}
       forecast={site.forecast}
       calendar={calendar_for(project.complex, period)}

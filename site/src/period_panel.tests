@@ -1,10 +1,7 @@
 import test_tabs { BrowserTab, css, open_tab, wait }
-import time
 import ./complex { Complex, Pin, Period }
 import ./grid { Spot }
-import ./helpers { street }
-import ./periods { Periods }
-import ./sample { sample }
+import ./helpers { kimchi_season, sample_with, street }
 import ./steps { enter, notes, open_with, overflows, site_position }
 
 with test_tabs
@@ -13,7 +10,7 @@ with test_tabs
 fn open_season() -> BrowserTab {
   tab = open_with(street())
   tab.click("Busy periods")
-  tab.click("Plan the season")
+  tab.click("Plan the kimchi season")
   tab.type("First day", "2027-11-22")
   enter(tab, "Length", "5")
   enter(tab, "Extra waste each day", "200")
@@ -23,7 +20,7 @@ fn open_season() -> BrowserTab {
 test "the sample gets through the coming season with six extra bins" {
   tab = open_tab("/")
   tab.click("Busy periods")
-  tab.click("Plan the season")
+  tab.click("Plan the kimchi season")
   expect tab.texts(css(".schedule"))
     == ["Put out 6 extra bins on Sat Nov 20, until the pickup on Mon Dec 6."]
   expect notes(tab) == ["With the extra bins, nothing overflows."]
@@ -70,8 +67,8 @@ test "the first day follows Undo, ignores a stray year, and the period can be re
   tab.type("First day", "0002-11-22")
   tab.focus("Length")
   expect tab.value("First day") == "2027-11-22"
-  tab.click("Remove the season")
-  expect tab.is_visible("Plan the season")
+  tab.click("Remove this period")
+  expect tab.is_visible("Plan the kimchi season")
 }
 
 test "the period says who is left out, even if there are no sites at all" {
@@ -81,19 +78,12 @@ test "the period says who is left out, even if there are no sites at all" {
   left_out = notes(tab)
   expect left_out[0].starts_with("This plan is incomplete.")
   tab.click("Busy periods")
-  tab.click("Plan the season")
+  tab.click("Plan the kimchi season")
   expect notes(tab) == left_out
 }
 
-fn sample_in_season(extra: Int) -> Complex {
-  Complex {
-    ..sample(),
-    periods: Periods.of_one(Period { start: time.Date { year: 2027, month: 11, day: 20 }, extra }),
-  }
-}
-
 test "both tabs say that a pin beyond the truck's reach has to be wheeled out" {
-  var complex = sample_in_season(60)
+  var complex = sample_with([kimchi_season(60)])
   complex.settings.window_clearance = 5
   complex.pins[Spot(50, 21)] = Pin { bins: 5 }
   tab = open_with(complex)
@@ -111,7 +101,7 @@ test "both tabs say that a pin beyond the truck's reach has to be wheeled out" {
 test "the period gives the spares and the limit that end every overflow" {
   (extra, sites, spares, limit) =
     each((200, "A, B, C, D, E and F", 26, 7), (100, "B, C, E and F", 13, 4))
-  tab = open_with(sample_in_season(extra))
+  tab = open_with(sample_with([kimchi_season(extra)]))
   tab.click(css("[role=tab]", showing: "Busy periods"))
   expect notes(tab) == [
     "Sites {sites} overflow.",

@@ -44,3 +44,15 @@ pub fn enter(tab: BrowserTab, field: Str, text: Str) {
   tab.type(field, text)
   tab.press("enter")
 }
+
+pub fn open_periods(complex: Complex) -> BrowserTab {
+  tab = open_with(complex)
+  show_periods(tab)
+  tab
+}
+
+pub fn show_periods(tab: BrowserTab) { tab.click(css("[role=tab]", showing: "Busy periods")) }
+
+pub fn choose_period(tab: BrowserTab, name: Str) { tab.click(css(".periods strong", text: name)) }
+
+pub fn period_badge(tab: BrowserTab) -> List<Text> { tab.texts(css("[role=tab]:nth-child(2) .badge")) }

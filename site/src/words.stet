@@ -35,6 +35,8 @@ pub fn date_name(day: Int) -> Text {
   "{weekday(day).short} {months[date.month - 1]} {date.day}"
 }
 
+pub fn date_and_year(day: Int) -> Text { "{date_name(day)}, {time.Date.from_day_number(day).year}" }
+
 pub fn day_of_month(day: Int) -> Text { "{time.Date.from_day_number(day).day}" }
 
 // Names every day that overflows, and by how much.

@@ -69,7 +69,17 @@ input:invalid { color: var(--overflow) }
 .entrances :is(th, td) { padding: 0.2rem 0.4rem }
 .entrances input { width: 4rem; min-height: 0; padding: 0.2rem 0.4rem; text-align: right }
 
-/* The kimchi season */
+/* Busy periods */
+.periods { display: grid; gap: 3px; margin: 0; padding: 0; list-style: none }
+.periods li { margin: 0 }
+.periods button { display: flex; align-items: center; justify-content: start; gap: 0.5rem; width: 100%; padding: 0.3rem 0.6rem; border: 1px solid var(--border); border-radius: var(--radius); text-align: left }
+.periods button:hover { background: var(--muted) }
+.periods [aria-current="true"] { border-color: var(--primary); box-shadow: inset 4px 0 var(--primary) }
+.periods strong { min-width: 0; overflow-wrap: anywhere }
+.periods small { flex: none; color: var(--muted-foreground) }
+.periods .badge { flex: none; margin-left: auto }
+.adding { --gap: 0.25rem; margin-block: -0.4rem }
+#period-name { width: 14rem }
 .invitation { display: grid; justify-items: center; gap: 0.75rem; padding: 2.5rem 1.5rem; text-align: center }
 .invitation svg { width: 3.5rem; height: 3.5rem; color: var(--primary-text); stroke-width: 1.3 }
 .field [type="date"] { width: 10rem }

@@ -34,7 +34,8 @@
   .app, .app > main, .side-panel { display: block; height: auto; border: 0 }
   .board, .panel { overflow: visible }
   .commands, .tools, .hint, .inspector, .legend label, .next-steps, .stroke, .map-frame button,
-  .panel button:is(.primary, .ghost, .pinned), [role="tab"][aria-selected="false"] { display: none !important }
+  .panel button:is(.primary, .ghost, .pinned), [role="tab"][aria-selected="false"],
+  .adding, .periods li:not(:has([aria-current="true"])) { display: none !important }
   .map-frame .zoomable-picture { translate: none !important; scale: none !important; transition: none !important }
   #map .route.faded { opacity: 1 }
   .sites { grid-template-columns: 1fr 1fr }

@@ -1,0 +1,95 @@
+import test_tabs { BrowserTab, css, wait }
+import ./complex { Entrance, Pin }
+import ./grid { Spot }
+import ./helpers { chuseok, kimchi_season, sample_with }
+import ./steps { choose_period, enter, notes, notices, open_periods, period_badge }
+
+with test_tabs
+
+fn rows(tab: BrowserTab) -> List<Text> { tab.texts(css(".periods li")) }
+
+fn chosen(tab: BrowserTab) -> List<Text> { tab.texts(css(".periods [aria-current=true] strong")) }
+
+test "periods are listed by first day, and the panel, map and printout show the chosen one" {
+  tab = open_periods(sample_with([kimchi_season(100), chuseok()]))
+  expect rows(tab) == ["Chuseok Tue Sep 14, 2027", "Kimchi season Sat Nov 20, 2027 Overflows"]
+  expect tab.value("Name") == "Chuseok" and tab.count(css("#map .overflowing")) == 0
+  expect notes(tab) == ["Nothing overflows, even without extra bins."]
+  choose_period(tab, "Kimchi season")
+  expect tab.value("First day") == "2027-11-20" and tab.value("Spare bins to borrow") == "8"
+  expect tab.texts(css("#map .overflowing .letter")) == ["B", "C", "E", "F"]
+  tab.set_printing(true)
+  expect tab.is_visible("Kimchi season") and not tab.is_visible("Chuseok")
+}
+
+test "a period is added on free dates, named, removed and brought back" {
+  tab = open_periods(sample_with([]))
+  for _ in 0..2 { tab.click("Add a period") }
+  expect tab.is_focused("Name")
+  enter(tab, "Name", "설날")
+  tab.click("Plan the kimchi season")
+  expect rows(tab)
+    == ["New period Mon Mar 1, 2027", "설날 Thu Mar 11, 2027", "Kimchi season Sat Nov 20, 2027"]
+  expect chosen(tab) == ["Kimchi season"] and not tab.is_visible("Plan the kimchi season")
+  choose_period(tab, "New period")
+  enter(tab, "Name", " ")
+  expect chosen(tab) == ["Unnamed period"]
+  tab.click("Remove this period")
+  expect chosen(tab) == ["설날"] and rows(tab).size == 2
+  choose_period(tab, "Kimchi season")
+  tab.click("Undo")
+  expect chosen(tab) == ["Kimchi season"] and rows(tab).size == 3
+}
+
+test "there's no button for a ninth period" {
+  tab = open_periods(sample_with(List.filled(7, chuseok())))
+  tab.click("Add a period")
+  expect rows(tab).size == 8 and tab.is_visible("A drawing can have up to 8 periods.")
+  expect not tab.is_visible("Add a period") and not tab.is_visible("Plan the kimchi season")
+}
+
+test "a period that moves past another stays chosen" {
+  tab = open_periods(sample_with([chuseok(), kimchi_season(60)]))
+  enter(tab, "First day", "2028-10-02")
+  expect rows(tab)[1] == "Chuseok Mon Oct 2, 2028" and chosen(tab) == ["Chuseok"]
+  tab.click("Undo")
+  expect tab.value("First day") == "2027-09-14" and chosen(tab) == ["Chuseok"]
+}
+
+test "a date that's still being typed goes to its own period when another is chosen" {
+  tab = open_periods(sample_with([chuseok(), kimchi_season(60)]))
+  tab.type("First day", "2027-09-15")
+  choose_period(tab, "Kimchi season")
+  wait(1s)
+  expect rows(tab) == ["Chuseok Wed Sep 15, 2027", "Kimchi season Sat Nov 20, 2027"]
+}
+
+test "a first day or a length that comes too close is refused, naming the other period" {
+  (field, refused, taken) = each(("First day", "2027-11-11", "2027-11-10"), ("Length", "31", "30"))
+  tab = open_periods(sample_with([chuseok(), kimchi_season(60)]))
+  enter(tab, "First day", "2027-10-14")
+  (before, saved) = (tab.value(field), tab.stored(:local, "complex"))
+  enter(tab, field, refused)
+  expect notices(tab) == [
+    "{field}: That's too close to “Kimchi season” (Sat Nov 20 to Fri Dec 3). Leave at least seven days between periods.",
+  ]
+  expect tab.value(field) == before and tab.stored(:local, "complex") == saved
+  enter(tab, field, taken)
+  expect tab.value(field) == taken and tab.stored(:local, "complex") != saved
+}
+
+test "a picked date that's too close gets one notice, without waiting for the field to be left" {
+  tab = open_periods(sample_with([chuseok(), kimchi_season(60)]))
+  tab.type("First day", "2027-11-11")
+  wait(1s)
+  expect notices(tab).size == 1
+  tab.focus("Length")
+  expect notices(tab).size == 1 and tab.value("First day") == "2027-09-14"
+}
+
+test "the badge counts every period's overflowing sites, and each other problem once" {
+  var complex = sample_with([kimchi_season(200), kimchi_season(200)])
+  complex.entrances[Spot(0, 0)] = Entrance { name: "Lodge", households: 1 }
+  complex.pins[Spot(59, 0)] = Pin { bins: 1 }
+  expect period_badge(open_periods(complex)) == ["14"]
+}
