@@ -18,6 +18,9 @@ const last_day = 3_000_000
 
 pub type Day = Int where 0 <= it <= last_day
 
+// The truck has always come since this day, which is a week before the first.
+pub const long_ago = -7
+
 // Any Monday will do to start an ordinary week.
 pub const a_monday = 4
 
@@ -29,7 +32,20 @@ pub type ExtraPercent = Int where 0 <= it <= 1000, "Enter 0 to 1,000 percent."
 // A run of days with more waste than usual, such as the kimchi-making season.
 pub data Rush { first_day: Int, last_day: Int, extra: ExtraPercent }
 
-pub data Calendar { pickups: Pickups, weekend_extra: ExtraPercent, rush: Rush? = none }
+pub table Mark | label: Str {
+  no_truck | "No truck"
+  extra_pickup | "Extra pickup"
+}
+
+pub Mark is Json
+
+// `marks` has just the marks that count, by their days.
+pub data Calendar {
+  pickups: Pickups,
+  weekend_extra: ExtraPercent,
+  rush: Rush? = none,
+  marks: Map<Int, Mark> = Map(),
+}
 
 pub table weekday_at(days_after_monday: Int) -> Weekday {
   0    => :monday
@@ -43,7 +59,12 @@ pub table weekday_at(days_after_monday: Int) -> Weekday {
 
 pub fn weekday(day: Int) -> Weekday { weekday_at((day - a_monday).floor_mod(7)) }
 
-pub fn Calendar.is_pickup(self, day: Int) -> Bool { @pickups.has(weekday(day)) }
+pub fn Calendar.is_usual_pickup(self, day: Int) -> Bool { @pickups.has(weekday(day)) }
+
+// Whether the truck really comes on this day's morning.
+pub fn Calendar.is_pickup(self, day: Int) -> Bool {
+  if @marks.get(day) is some(mark) { mark == :extra_pickup } else { @is_usual_pickup(day) }
+}
 
 // The waste that's thrown away on this day, in percent of an ordinary weekday's.
 pub fn Calendar.share(self, day: Int) -> Int {
@@ -55,23 +76,31 @@ pub fn Calendar.share(self, day: Int) -> Int {
 // All the waste that's waiting on this day's evening, in percent of an ordinary weekday's. The
 // truck comes in the morning, and takes everything, including whatever has overflowed.
 pub fn Calendar.backlog(self, day: Day) -> Int {
-  claim result == @piled_up(day, 6) and 100 <= result <= 14_700
+  claim result == @piled_up(long_ago, day) and 100 <= result
+  claim if @marks.is_empty() { result <= 14_700 }
 
-  var total = @share(day), back = 0
-  while back < 6 and not @is_pickup(day - back) {
-    back += 1
-    total += @share(day - back)
+  @backlog_since(long_ago, day)
+}
+
+// What the backlog would be if the truck came on the morning of `from` too.
+pub fn Calendar.backlog_since(self, from: Int, day: Day) -> Int {
+  require long_ago <= from <= day
+  claim result == @piled_up(from, day)
+
+  var total = @share(day), earliest: Int = day
+  while earliest > from and not @is_pickup(earliest) {
+    earliest -= 1
+    total += @share(earliest)
   }
 
   total
 }
 
-// The backlog, looking no more than `days` days back for the last pickup.
-spec fn Calendar.piled_up(self, day: Int, days: Int) -> Int {
-  require 0 <= days <= 6 and -7 <= day - days and day <= last_day
-  decreases days
+pub spec fn Calendar.piled_up(self, from: Int, day: Int) -> Int {
+  require long_ago <= from <= day <= last_day
+  decreases day - from
 
-  @share(day) + if days == 0 or @is_pickup(day) { 0 } else { @piled_up(day - 1, days - 1) }
+  @share(day) + if day == from or @is_pickup(day) { 0 } else { @piled_up(from, day - 1) }
 }
 
 // Each evening has that day's waste, and the previous evening's too unless the truck came.
@@ -79,30 +108,29 @@ pub proof fn waste_stays_until_a_pickup(calendar: Calendar, day: Day) {
   require day > 0
   claim calendar.backlog(day)
     == calendar.share(day) + if calendar.is_pickup(day) { 0 } else { calendar.backlog(day - 1) }
-
-  prove any back in 0..7 { calendar.is_pickup(day - back) }
 }
 
-// Without a rush, every week is the same, so one week's forecast stands for them all.
+// Without a rush or marks, every week is the same, so one week's forecast stands for them all.
 pub proof fn weeks_repeat(calendar: Calendar, day: Day) {
-  require calendar.rush is none and day + 7 <= last_day
+  require calendar.rush is none and calendar.marks.is_empty() and day + 7 <= last_day
   claim calendar.backlog(day + 7) == calendar.backlog(day)
 }
 
-// Before a rush, and from the first pickup after it, the days are ordinary ones. So a forecast of
-// the days in between misses no overflow that the rush causes.
+// Before a rush, and from the first usual pickup after it, the days are ordinary ones. So a
+// forecast of the days in between misses no overflow that the rush or its marks cause.
 pub proof fn rush_ends_at_a_pickup(calendar: Calendar, rush: Rush, pickup: Day, day: Day) {
-  require calendar.rush == rush and pickup > rush.last_day and calendar.is_pickup(pickup)
+  require calendar.rush == rush and pickup > rush.last_day and calendar.is_usual_pickup(pickup)
+  require every marked, _ in calendar.marks { rush.first_day <= marked < pickup }
   require day < rush.first_day or day >= pickup
-  claim calendar.backlog(day) == Calendar { ..calendar, rush: none }.backlog(day)
+  claim calendar.backlog(day) == Calendar { ..calendar, rush: none, marks: Map() }.backlog(day)
 }
 
-// The first pickup after this day.
-pub fn Calendar.next_pickup(self, day: Int) -> Int {
-  claim result > day and @is_pickup(result)
-  claim every between in day + 1..result { not @is_pickup(between) }
+// The first usual pickup after this day.
+pub fn Calendar.next_usual_pickup(self, day: Int) -> Int {
+  claim result > day and @is_usual_pickup(result)
+  claim every between in day + 1..result { not @is_usual_pickup(between) }
 
   var next = day + 1
-  while not @is_pickup(next) { next += 1 }
+  while not @is_usual_pickup(next) { next += 1 }
   next
 }

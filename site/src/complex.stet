@@ -1,7 +1,7 @@
 // All that the manager draws and enters. The plan is worked out from this, and is never stored.
 import json { Json }
 import time
-import ./calendar { Calendar, ExtraPercent, Pickups }
+import ./calendar { Calendar, ExtraPercent, Mark, Pickups }
 import ./grid { Area, Spot }
 import ./older { ComplexV1, upgraded }
 import ./periods { Periods }
@@ -55,6 +55,12 @@ pub data Period {
   extra: ExtraPercent = 60,
   spare_bins: SpareBins = 8,
   most_at_a_site: Bins = 2,
+  // A mark stays with its date, and only counts while that's in the period's span.
+  marks: Map<time.Date, Mark> = Map(),
+}
+
+pub fn Period.mark_on(self, day: Int) -> Mark? {
+  @marks.get(time.Date.from_day_number(try time.DayNumber.of(day)))
 }
 
 pub data Complex {

@@ -68,7 +68,19 @@ pub fn busy(seed: u32) -> Complex {
   for _ in 0..dice.below(4) { marks.push(:kept(dice.below(8), 5)) }
   var complex = drawn(Sketch { marks, has_main_road, settings, period })
   complex.gates.extend(dice.sample(complex.truck_roads.keys(), dice.below(3)))
+  _ = complex.periods.replace(0, with_any_marks(edit dice, period))
   complex
+}
+
+// The marks fall on every kind of day, in the span and on both sides of it.
+pub fn with_any_marks(edit dice: Rng, period: Period) -> Period {
+  var marked = period
+  for _ in 0..dice.below(period.days + 4) {
+    date = period.start.plus_days(dice.between(-3, period.days + 8)) else continue
+    marked.marks[date] = if dice.chance(0.5) { :no_truck } else { :extra_pickup }
+  }
+
+  marked
 }
 
 fn any_mark(edit dice: Rng) -> Mark {

@@ -50,3 +50,9 @@ pub fn chuseok() -> Period {
 pub fn kimchi_season(extra: Int) -> Period {
   Period { name: "Kimchi season", start: in_2027(11, 20), extra }
 }
+
+pub fn without_truck(period: Period, month: Int, days: [Int]) -> Period {
+  var marked = period
+  for day in days { marked.marks[in_2027(month, day)] = :no_truck }
+  marked
+}

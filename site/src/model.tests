@@ -133,7 +133,12 @@ fn evenings(
 ) -> List<Int> {
   var hundredths = 0, seen = List<Int>()
   for date in later(dates[0], -14).through(dates[dates.size - 1]) {
-    if is_collected(settings, date) { hundredths = 0 }
+    // The dates are the period's span.
+    mark = if dates.has(date) { period?.marks.get(date) } else { none }
+    if mark == :extra_pickup or (is_collected(settings, date) and mark != :no_truck) {
+      hundredths = 0
+    }
+
     hundredths += daily_grams * 100
     if date.weekday() >= 6 { hundredths += daily_grams * settings.weekend_extra }
     if period is some(rush) and rush.start <= date < later(rush.start, rush.days) {
@@ -164,7 +169,7 @@ fn bins_at(complex: Complex, spot: Spot, daily_grams: Int) -> Int {
   bins
 }
 
-// From the period's first day until the truck has taken the last of its waste.
+// From the period's first day to the evening before the first usual pickup after its last.
 fn period_dates(settings: Settings, period: Period) -> List<time.Date> {
   var pickup = later(period.start, period.days)
   while not is_collected(settings, pickup) { pickup = later(pickup, 1) }

@@ -1,7 +1,7 @@
 // Temporary extra bins for a busy period. They stand at the sites that are already planned, so
 // nobody's walk changes.
 import time
-import ./calendar { Calendar, Day, Rush }
+import ./calendar { Calendar, Day, Mark, Rush }
 import ./complex { Complex, Period, PeriodStart }
 import ./forecast { Forecast }
 import ./grid { Spot }
@@ -32,14 +32,20 @@ pub fn calendar_for(complex: Complex, period: Period) -> Calendar {
   claim is_true_calendar(result, complex.settings, period)
 
   rush = Rush { first_day: first_day(period), last_day: last_day(period), extra: period.extra }
-  Calendar { ..complex.settings.calendar(), rush }
+  var marks = Map<Int, Mark>()
+  for day in first_day(period)..removal_day(complex, period) {
+    if period.mark_on(day) is some(mark) { marks[day] = mark }
+  }
+
+  Calendar { ..complex.settings.calendar(), rush, marks }
 }
 
-// The period's waste is still there after its last day, so the extras stay until the next pickup.
+// The period's waste is still there after its last day, so its span goes on, and the extras stay,
+// until the next usual pickup.
 pub fn removal_day(complex: Complex, period: Period) -> Day {
   claim is_first_pickup_from(complex.settings, period.start.day_number() + period.days, result)
 
-  calendar_for(complex, period).next_pickup(last_day(period))
+  complex.settings.calendar().next_usual_pickup(last_day(period))
 }
 
 pub fn forecast_with(complex: Complex, period: Period, site: Site, extras: Int) -> Forecast {

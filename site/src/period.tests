@@ -1,6 +1,6 @@
 import ./complex { Pin }
 import ./grid { Spot }
-import ./helpers { street }
+import ./helpers { in_2027, street, without_truck }
 import ./search { best_plan }
 
 fn date(year: Int, month: Int, day: Int) -> time.Date {
@@ -40,6 +40,37 @@ test "the weekend's extra is added to the period's, and earlier waste is still i
   forecast =
     forecast_with(complex, Period { ..rush_week, start: date(2027, 11, 20), days: 1 }, site, 0)
   expect forecast.evenings.map(evening => evening.grams / 1000) == [600, 720, 800]
+}
+
+// Site A's kilograms on each evening. It gets 240 on each of the rush's days, and 80 on the others.
+fn kilograms_in(period: Period) -> List<Int> {
+  site = best_plan(street()).sites[0]
+  forecast_with(street(), period, site, 0).evenings.map(evening => evening.grams / 1000)
+}
+
+test "with no truck the waste stays, from before the period too, and whatever has overflowed" {
+  expect kilograms_in(without_truck(rush_week, 11, [22, 24]))
+    == [480, 720, 960, 1200, 240, 320, 400]
+}
+
+test "an extra pickup empties the bins in the morning, and doesn't shorten the span" {
+  var period = copy rush_week
+  for day in [23, 24, 27] { period.marks[in_2027(11, day)] = :extra_pickup }
+  expect kilograms_in(period) == [240, 240, 240, 480, 240, 80, 160]
+}
+
+test "marks outside the span aren't counted, and don't move its end" {
+  period = without_truck(Period { ..rush_week, start: in_2027(11, 23), days: 4 }, 11, [22, 29])
+  expect kilograms_in(period) == [320, 240, 480, 240, 320, 400]
+}
+
+test "waste can wait for seven weeks" {
+  var complex = street()
+  complex.settings.pickups = [:monday]
+  var period = Period { start: in_2027(11, each(22, 23)), days: 42, extra: 0 }
+  for day in in_2027(11, 1).through(date(2028, 2, 1)) { period.marks[day] = :no_truck }
+  forecast = forecast_with(complex, period, best_plan(street()).sites[0], 0)
+  expect forecast.peak().grams == 49 * 80_000
 }
 
 test "scarce bins go first where the overflow would be worst" {

@@ -7,7 +7,7 @@ import ./plan { Plan }
 import ./report { Problem, problems }
 import ./roads { truck_gets_to }
 import ./siting { is_in_truck_reach, suits_a_site }
-import ./waste { days_after_monday, has_period_waste, same_weekday_is_alike, spills }
+import ./waste { days_after_monday, is_in_span, same_weekday_is_alike, spills }
 import ./words { date_name, letter, names_each_overflow, names_the_day, weekday_name }
 
 pub spec fn is_all_well(complex: Complex, plan: Plan) -> Bool {
@@ -89,7 +89,7 @@ pub proof fn every_overflow_is_reported(complex: Complex, plan: Plan, position: 
   claim if problems(complex, plan) returns shown { names_day(shown, position, weekday_name(day)) }
 
   spec evening = site.week.evenings[days_after_monday(day)]
-  same_weekday_is_alike(complex.settings, day, evening.day, 6)
+  same_weekday_is_alike(complex.settings, day, evening.day)
   prove evening.grams > site.week.capacity and weekday_name(evening.day) == weekday_name(day)
   if problems(complex, plan) returns shown {
     prove every problem in shown {
@@ -102,7 +102,7 @@ pub proof fn every_overflow_is_reported(complex: Complex, plan: Plan, position: 
   }
 }
 
-// Likewise, if a site and its extras would overflow on any day that has some of the period's waste,
+// Likewise, if a site and its extras would overflow on any day in a period's span,
 // the warning with its chart names that site and that date.
 pub proof fn every_period_overflow_is_reported(
   complex: Complex,
@@ -111,7 +111,7 @@ pub proof fn every_period_overflow_is_reported(
   position: Int,
   day: Day,
 ) {
-  require 0 <= position < plan.sites.size and has_period_waste(complex.settings, period, day)
+  require 0 <= position < plan.sites.size and is_in_span(complex.settings, period, day)
 
   spec site = plan.sites[position]
   claim if Outlook(complex, period, plan) returns outlook {

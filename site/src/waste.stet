@@ -1,14 +1,29 @@
 // What the manager's figures mean for the bins. The claims about forecasts are stated in these
 // terms, which use nothing of the calendar's code, so that they don't share a slip with it.
-import ./calendar { Calendar, Day }
+import ./calendar { Calendar, Day, long_ago }
 import ./complex { Period, Settings }
 import ./forecast { Forecast }
 
 // Day 0, January 1, 1970, was a Thursday.
 pub spec fn days_after_monday(day: Int) -> Int { (day + 3).floor_mod(7) }
 
-pub spec fn truck_comes(settings: Settings, day: Int) -> Bool {
+pub spec fn usually_comes(settings: Settings, day: Int) -> Bool {
   any pickup in settings.pickups { Int(pickup) == days_after_monday(day) }
+}
+
+// A period's span runs from its first day to the evening before the first usual pickup after its
+// last.
+pub spec fn is_in_span(settings: Settings, period: Period, day: Int) -> Bool {
+  start = period.start.day_number()
+  day >= start and every since in start + period.days..day + 1 { not usually_comes(settings, since) }
+}
+
+pub spec fn truck_comes(settings: Settings, period: Period?, day: Int) -> Bool {
+  if period is some(busy) and is_in_span(settings, busy, day) and busy.mark_on(day) is some(mark) {
+    return mark == :extra_pickup
+  }
+
+  usually_comes(settings, day)
 }
 
 // What's thrown away on this day, in percent of an ordinary weekday's waste.
@@ -19,30 +34,24 @@ pub spec fn thrown_away(settings: Settings, period: Period?, day: Int) -> Int {
   100 + weekend + if start <= day < start + busy.days { busy.extra } else { 0 }
 }
 
-// What's in the bins on this day's evening: all that's been thrown away since the truck last came,
-// which was at most six mornings ago.
+// What's in the bins on this day's evening: all that's been thrown away since the truck last came.
 pub spec fn waiting(settings: Settings, period: Period?, day: Int) -> Int {
-  waiting_within(settings, period, day, 6)
+  waiting_since(settings, period, long_ago, day)
 }
 
-pub spec fn waiting_within(settings: Settings, period: Period?, day: Int, days_back: Int) -> Int {
-  decreases days_back
+// The same, supposing that the truck came on the morning of `from` too.
+pub spec fn waiting_since(settings: Settings, period: Period?, from: Int, day: Int) -> Int {
+  decreases day - from
 
   today = thrown_away(settings, period, day)
-  if days_back <= 0 or truck_comes(settings, day) { return today }
-  today + waiting_within(settings, period, day - 1, days_back - 1)
+  if day <= from or truck_comes(settings, period, day) { return today }
+  today + waiting_since(settings, period, from, day - 1)
 }
 
 // Outside a period, all Mondays are alike, and so on.
-pub proof fn same_weekday_is_alike(settings: Settings, day: Int, other: Int, days_back: Int) {
+pub proof fn same_weekday_is_alike(settings: Settings, day: Day, other: Day) {
   require days_after_monday(day) == days_after_monday(other)
-  decreases days_back
-  claim waiting_within(settings, none, day, days_back)
-    == waiting_within(settings, none, other, days_back)
-
-  if days_back > 0 {
-    same_weekday_is_alike(settings, day - 1, other - 1, days_back - 1)
-  }
+  claim waiting(settings, none, day) == waiting(settings, none, other)
 }
 
 // More is waiting on this day's evening than this many bins hold.
@@ -56,12 +65,6 @@ pub spec fn spills(
   daily_grams * waiting(settings, period, day) > bins * settings.bin_kilograms * 1000 * 100
 }
 
-// Whether any of the period's waste is in the bins on this day's evening.
-pub spec fn has_period_waste(settings: Settings, period: Period, day: Int) -> Bool {
-  start = period.start.day_number()
-  day >= start and every since in start + period.days..day + 1 { not truck_comes(settings, since) }
-}
-
 pub spec fn spills_in_period(
   settings: Settings,
   period: Period,
@@ -69,7 +72,7 @@ pub spec fn spills_in_period(
   bins: Int,
 ) -> Bool {
   any day: Day {
-    has_period_waste(settings, period, day) and spills(settings, period, daily_grams, bins, day)
+    is_in_span(settings, period, day) and spills(settings, period, daily_grams, bins, day)
   }
 }
 
@@ -88,7 +91,7 @@ pub spec fn is_true_week(
   forecast.evenings.size == 7 and is_true_forecast(forecast, settings, none, 4, daily_grams, bins)
 }
 
-// A period's forecast runs from its first day to the eve of the first pickup after its last.
+// A period's forecast covers its span.
 pub spec fn is_true_period(
   forecast: Forecast,
   settings: Settings,
@@ -103,8 +106,8 @@ pub spec fn is_true_period(
 
 pub spec fn is_first_pickup_from(settings: Settings, from: Int, pickup: Int) -> Bool {
   pickup >= from
-    and truck_comes(settings, pickup)
-    and every day in from..pickup { not truck_comes(settings, day) }
+    and usually_comes(settings, pickup)
+    and every day in from..pickup { not usually_comes(settings, day) }
 }
 
 // The forecast is of this waste in this many bins, with an evening for each day from `from` on.
