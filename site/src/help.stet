@@ -37,7 +37,7 @@ pub view Help(on.close) {
     </ul>
     <h3>"Keys"</h3>
     <p>
-      "On the map, the arrows move a cursor, faster with Shift. Enter marks a spot, or each end of a line or a box. On a chart, the arrows go from day to day."
+      "On the map, the arrows move a cursor, faster with Shift. Enter marks a spot, or each end of a line or a box. On a chart or a period's calendar, the arrows go from day to day. On the calendar, Enter offers that date's marks."
     </p>
     <shortcuts.Sheet commands={commands}/>
     <button on.click={on.close()}>"Close"</button>

@@ -11,6 +11,7 @@ import ./plan_panel { ChartKey, Verdict }
 import ./project
 import ./period { calendar_for, first_day, last_day, removal_day, title_of }
 import ./period_list { Invitation, PeriodList }
+import ./truck_dates { TruckDates }
 import ./words { date_name, day_of_month, letter }
 
 // A chart with more days than this has no room for a number on each.
@@ -20,6 +21,7 @@ pub view PeriodPanel() {
   if agenda.id is some(id) and agenda.period is some(period) and agenda.outlook is some(outlook) {
     <PeriodList/>
     <PeriodFields key={id} id={id} period={period}/>
+    <TruckDates key={id} id={id} period={period}/>
     <Verdict
       problems={outlook.problems}
       is_clear={not project.plan.sites.is_empty() and not outlook.has_danger()}

@@ -2,6 +2,7 @@
 import json
 import test_tabs { BrowserTab, css, open_blank_tab }
 import ./complex { Complex }
+import ./helpers { in_2027 }
 
 pub fn open_with(complex: Complex) -> BrowserTab {
   tab = open_blank_tab()
@@ -56,3 +57,11 @@ pub fn show_periods(tab: BrowserTab) { tab.click(css("[role=tab]", showing: "Bus
 pub fn choose_period(tab: BrowserTab, name: Str) { tab.click(css(".periods strong", text: name)) }
 
 pub fn period_badge(tab: BrowserTab) -> List<Text> { tab.texts(css("[role=tab]:nth-child(2) .badge")) }
+
+// Opens the menu of a date in 2027, and picks this item.
+pub fn mark_date(tab: BrowserTab, month: Int, day: Int, item: Str) {
+  tab.click(css("#date-{in_2027(month, day).day_number()}"))
+  tab.click(css("[role=menu] button", text: item))
+}
+
+pub fn marks(tab: BrowserTab) -> List<Text> { tab.texts(css(".marks li")) }

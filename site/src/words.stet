@@ -30,10 +30,12 @@ pub fn weekday_name(day: Int) -> Text { weekday(day).label }
 
 const months = ["Jan", "Feb", "Mar", "Apr", "May", "Jun", "Jul", "Aug", "Sep", "Oct", "Nov", "Dec"]
 
-pub fn date_name(day: Int) -> Text {
+pub fn month_and_day(day: Int) -> Text {
   date = time.Date.from_day_number(day)
-  "{weekday(day).short} {months[date.month - 1]} {date.day}"
+  "{months[date.month - 1]} {date.day}"
 }
+
+pub fn date_name(day: Int) -> Text { "{weekday(day).short} {month_and_day(day)}" }
 
 pub fn date_and_year(day: Int) -> Text { "{date_name(day)}, {time.Date.from_day_number(day).year}" }
 

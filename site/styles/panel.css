@@ -80,6 +80,20 @@ input:invalid { color: var(--overflow) }
 .periods .badge { flex: none; margin-left: auto }
 .adding { --gap: 0.25rem; margin-block: -0.4rem }
 #period-name { width: 14rem }
+
+.truck-dates { display: grid; gap: 0.3rem }
+.truck-dates h3 { font-size: 0.95rem }
+.truck-dates h3 small { font-size: 0.78rem; font-weight: 400 }
+.span { display: grid; grid-template-columns: repeat(7, minmax(0, 1fr)); gap: 2px; font-size: 0.78rem; text-align: center }
+.span > span { color: var(--muted-foreground) }
+.span button { display: flex; flex-direction: column; align-items: center; justify-content: start; gap: 0; min-height: 2.6rem; padding: 0.15rem 0; border: 1px solid var(--border); border-radius: 4px; font-size: inherit; text-align: center; white-space: normal }
+.span button:is(:hover, [aria-expanded="true"]) { background: var(--muted) }
+.span small { font-size: 0.72rem; line-height: 1.05 }
+.span [data-mark="no_truck"] { border: 1px dashed; color: var(--overflow) }
+.span [data-mark="extra_pickup"] { border-color: currentColor; color: var(--primary-text) }
+.marks { margin: 0; padding: 0; font-size: 0.8rem; list-style: none; outline: none }
+.marks li { margin: 0 }
+.marks .uncounted { display: flex; align-items: center; justify-content: space-between; gap: 0.5rem; color: var(--muted-foreground) }
 .invitation { display: grid; justify-items: center; gap: 0.75rem; padding: 2.5rem 1.5rem; text-align: center }
 .invitation svg { width: 3.5rem; height: 3.5rem; color: var(--primary-text); stroke-width: 1.3 }
 .field [type="date"] { width: 10rem }

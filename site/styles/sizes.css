@@ -35,7 +35,7 @@
   .board, .panel { overflow: visible }
   .commands, .tools, .hint, .inspector, .legend label, .next-steps, .stroke, .map-frame button,
   .panel button:is(.primary, .ghost, .pinned), [role="tab"][aria-selected="false"],
-  .adding, .periods li:not(:has([aria-current="true"])) { display: none !important }
+  .adding, .span, .truck-dates h3, .periods li:not(:has([aria-current="true"])) { display: none !important }
   .map-frame .zoomable-picture { translate: none !important; scale: none !important; transition: none !important }
   #map .route.faded { opacity: 1 }
   .sites { grid-template-columns: 1fr 1fr }
