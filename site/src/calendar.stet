@@ -66,6 +66,21 @@ pub fn Calendar.is_pickup(self, day: Int) -> Bool {
   if @marks.get(day) is some(mark) { mark == :extra_pickup } else { @is_usual_pickup(day) }
 }
 
+pub type Pickup = usual | missed | extra
+
+// "No truck" on a day without a usual pickup misses none, and a usual day has no extra one.
+pub fn Calendar.pickup_on(self, day: Int) -> Pickup? {
+  claim (result == :usual or result == :extra) == @is_pickup(day)
+  claim (result == :usual or result == :missed) == @is_usual_pickup(day)
+
+  match (@is_usual_pickup(day), @is_pickup(day)) {
+    (true, true) => :usual
+    (true, false) => :missed
+    (false, true) => :extra
+    (false, false) => none
+  }
+}
+
 // The waste that's thrown away on this day, in percent of an ordinary weekday's.
 pub fn Calendar.share(self, day: Int) -> Int {
   weekend = if weekday(day) is :saturday | :sunday { @weekend_extra } else { 0 }

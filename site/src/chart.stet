@@ -32,13 +32,17 @@ pub view FillChart(
   <ol class="chart" ...>
     for position, evening in forecast.evenings {
       percent = forecast.percent_full(evening)
-      summary = "{name(evening.day)}: {kilograms(evening.grams)}, {percent}% full"
+      pickup = calendar.pickup_on(evening.day)
+      truck = if calendar.rush is not none and pickup is some(kind) { " ({kind.name} pickup)" } else { "" }
+      summary = "{name(evening.day)}{truck}: {kilograms(evening.grams)}, {percent}% full"
       <li
         id="bar-{@id}-{position}"
         tabindex={if position == tab_stop { 0 } else { -1 }}
         class.tight={fill_goal < percent <= 100}
         class.over={percent > 100}
-        class.pickup={calendar.is_pickup(evening.day)}
+        class.pickup={pickup == :usual}
+        class.missed={pickup == :missed}
+        class.extra={pickup == :extra}
         aria-label={summary}
         data-tip={summary}
         on.focus={@last_focused = position}

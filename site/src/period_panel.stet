@@ -158,7 +158,7 @@ view PeriodPlan(period: Period, outlook: Outlook) {
       " on {date_name(first_day(period))}, until the pickup on {date_name(removal_day(project.complex, period))}."
     </p>
   }
-  <ChartKey/>
+  <ChartKey is_of_period={true}/>
   <ul class="sites">
     for position, site in outlook.sites key position {
       <PeriodCard period={period} site={site} position={position}/>

@@ -2,7 +2,7 @@ import test_tabs { BrowserTab, css, open_tab, wait }
 import ./complex { Complex, Pin, Period }
 import ./grid { Spot }
 import ./helpers { kimchi_season, sample_with, street }
-import ./steps { enter, notes, open_with, overflows, site_position }
+import ./steps { enter, mark_date, notes, open_with, overflows, site_position }
 
 with test_tabs
 
@@ -37,6 +37,25 @@ test "each site's chart counts its extras, through to the pickup after the perio
     == ["48", "96", "48", "96", "48", "64", "80"]
   expect tab.texts(css(".site-card:first-child .tick"))
     == ["22", "23", "24", "25", "26", "27", "28"]
+}
+
+test "the charts tell usual, missed and extra pickups apart, by shape and in words" {
+  tab = open_season()
+  for day in [23, 24] { mark_date(tab, 11, day, "No truck") }
+  mark_date(tab, 11, 25, "Extra pickup")
+  chart = ".site-card:first-child .chart"
+  expect tab.texts(css("{chart} .pickup .tick")) == ["22", "26"]
+  expect tab.texts(css("{chart} .missed .tick")) == ["24"]
+  expect tab.texts(css("{chart} .extra .tick")) == ["25"]
+  expect [1, 2, 3, 4].map(
+    n => tab.attribute(css("{chart} li:nth-child({n})"), "aria-label") else ""
+  )
+    == [
+      "Mon Nov 22 (usual pickup): 240 kg, 48% full",
+      "Tue Nov 23: 480 kg, 96% full",
+      "Wed Nov 24 (missed pickup): 720 kg, 144% full",
+      "Thu Nov 25 (extra pickup): 240 kg, 48% full",
+    ]
 }
 
 test "what still overflows is shown with its dates, and with the reason" {

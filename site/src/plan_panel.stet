@@ -54,10 +54,16 @@ pub view Verdict(problems: [Problem], is_clear: Bool, children: view()) {
   </div>
 }
 
-pub view ChartKey() {
+pub view ChartKey(is_of_period: Bool = false) {
   <p class="chart-key">
     <span>"Percent full each evening"</span>
-    <span class="key-pickup">"morning pickup"</span>
+    if is_of_period {
+      <span class="key-pickup">"usual pickup"</span>
+      <span class="key-missed">"missed"</span>
+      <span class="key-extra">"extra"</span>
+    } else {
+      <span class="key-pickup">"morning pickup"</span>
+    }
     <span class="key-tight">"over {project.complex.settings.fill_goal}%"</span>
     <span class="key-over">"overflow"</span>
   </p>
