@@ -83,6 +83,16 @@ pub fn with_any_marks(edit dice: Rng, period: Period) -> Period {
   marked
 }
 
+// Most of the busy drawings overflow whatever the truck does. These sites are lighter, and their
+// period is short enough to try every set of pickups.
+pub fn bookable(seed: u32) -> Complex {
+  var dice = random.new(seed), complex = busy(seed)
+  complex.settings.most_bins = dice.between(4, 12)
+  period = Period { ..any_period(edit dice), days: dice.between(1, 7) }
+  _ = complex.periods.replace(0, with_any_marks(edit dice, period))
+  complex
+}
+
 fn any_mark(edit dice: Rng) -> Mark {
   (x, y, to_x, to_y) = (dice.below(8), dice.below(8), dice.below(8), dice.below(8))
   match dice.below(20) {

@@ -170,7 +170,7 @@ fn bins_at(complex: Complex, spot: Spot, daily_grams: Int) -> Int {
 }
 
 // From the period's first day to the evening before the first usual pickup after its last.
-fn period_dates(settings: Settings, period: Period) -> List<time.Date> {
+pub fn period_dates(settings: Settings, period: Period) -> List<time.Date> {
   var pickup = later(period.start, period.days)
   while not is_collected(settings, pickup) { pickup = later(pickup, 1) }
   period.start.through(later(pickup, -1))
@@ -198,6 +198,34 @@ pub fn extras_at(complex: Complex, period: Period, sites: [Site], spares: Int) -
   }
 
   extras
+}
+
+pub fn open_dates(settings: Settings, period: Period) -> List<time.Date> {
+  period_dates(settings, period).filter(date => not is_collected(settings, date) and not period.marks.has(date))
+}
+
+// The first date on which any site overflows, once these pickups are booked.
+pub fn first_overflow(complex: Complex, period: Period, sites: [Site], pickups: [time.Date]) -> time.Date? {
+  var booked = period, overflowing = List<time.Date>()
+  for date in pickups { booked.marks[date] = :extra_pickup }
+  extras = extras_at(complex, booked, sites, period.spare_bins)
+  dates = period_dates(complex.settings, period)
+  for i, site in sites {
+    capacity = (site.bins + extras[i]) * complex.settings.bin_kilograms * 1000
+    for at, grams in period_of(complex.settings, booked, site) {
+      if grams > capacity { overflowing.push(dates[at]) }
+    }
+  }
+
+  overflowing.min()
+}
+
+// Tries every set of open dates, the smallest first, and among those the latest first.
+pub fn best_pickups(complex: Complex, period: Period, sites: [Site]) -> List<time.Date>? {
+  var sets: List<List<time.Date>> = [[]]
+  for date in open_dates(complex.settings, period) { sets += sets.map(dates => dates + [date]) }
+  sets.sort_by(dates => (dates.size, dates.map(date => -date.day_number())))
+  sets.first_where(dates => first_overflow(complex, period, sites, dates) is none)
 }
 
 // Lists the days that overflow as a warning does, or is none if there aren't any.
