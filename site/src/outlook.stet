@@ -1,4 +1,6 @@
 // What the page says about the period: each site's extras, and what still overflows.
+import ./booking { fewest_pickups, first_overflow_despite_pickups }
+import ./calendar { Day }
 import ./complex { Complex, Period }
 import ./figures { Range }
 import ./forecast { Forecast }
@@ -16,8 +18,8 @@ import ./words { date_name, letter, listed, overflow_days }
 // A site that overflows has a `warning` with its dates and amounts, which goes with its chart.
 pub data SiteOutlook { extras: Int, forecast: Forecast, warning: Text? }
 
-// `sites` is in the same order as the plan's.
-pub data Outlook { sites: List<SiteOutlook>, problems: List<Problem> }
+// `sites` is in the same order as the plan's. `pickups` has the further ones that are suggested.
+pub data Outlook { sites: List<SiteOutlook>, problems: List<Problem>, pickups: List<Day> }
 
 pub fn Outlook.new(complex: Complex, period: Period, plan: Plan) -> Outlook {
   claim are_well_placed(complex, period, plan.sites, result.sites.map(site => site.extras))
@@ -65,14 +67,22 @@ pub fn Outlook.new(complex: Complex, period: Period, plan: Plan) -> Outlook {
   }
 
   problems += pins_to_wheel(complex, plan).map(text => Problem { severity: :warning, text })
-  if not overflowing.is_empty() {
-    without_room = overflowing.filter(i => not has_room(complex, stops, plan.sites[i].spot))
-    is_any_short = overflowing.any(i => has_room(complex, stops, plan.sites[i].spot))
-    remedy = if is_any_short { Remedy(complex, period, plan.sites) } else { none }
-    problems.push(Problem { severity: :advice, text: advice(remedy, without_room.map(letter)) })
+  if overflowing.is_empty() { return Outlook { sites, problems, pickups: [] } }
+
+  without_room = overflowing.filter(i => not has_room(complex, stops, plan.sites[i].spot))
+  is_any_short = overflowing.any(i => has_room(complex, stops, plan.sites[i].spot))
+  remedy = if is_any_short { Remedy(complex, period, plan.sites) } else { none }
+  problems.push(Problem { severity: :advice, text: advice(remedy, without_room.map(letter)) })
+
+  pickups = fewest_pickups(complex, period, plan.sites)
+  text = if pickups is some(days) {
+    suggestion(days)
+  } else {
+    no_suggestion(complex, period, plan.sites)
   }
 
-  Outlook { sites, problems }
+  problems.push(Problem { severity: :advice, text })
+  Outlook { sites, problems, pickups: pickups else [] }
 }
 
 fn SiteOutlook.new(
@@ -106,6 +116,17 @@ fn overflow_line(positions: [Int]) -> Text {
 
   letters = listed(positions.map(letter))
   if positions.size == 1 { "Site {letters} overflows." } else { "Sites {letters} overflow." }
+}
+
+fn suggestion(days: [Day]) -> Text {
+  dates = listed(days.map(day => date_name(day)))
+  "With the spares as they are, {days.size.with_noun("more pickup")} would end every overflow, on {dates}."
+}
+
+fn no_suggestion(complex: Complex, period: Period, sites: [Site]) -> Text {
+  day = first_overflow_despite_pickups(complex, period, sites)
+    else panic("no pickups end the overflows")
+  "With the spares as they are, pickups can't end every overflow. Even with one on every free date, {date_name(day)} would still overflow."
 }
 
 // What would end the overflows. `without_room` has the letters of the sites where extras can't.

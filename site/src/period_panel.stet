@@ -1,7 +1,9 @@
 // A busy period: its figures, its extra bins and a chart for each site.
+import icons { Icon }
 import time
 import widgets/toasts
 import ./agenda
+import ./booking { with_pickups }
 import ./chart { FillChart }
 import ./complex { Period, PeriodDays, PeriodStart }
 import ./field { Field, refuse }
@@ -32,6 +34,14 @@ pub view PeriodPanel() {
         "With the extra bins, nothing overflows."
       }
     </Verdict>
+    if not outlook.pickups.is_empty() {
+      <button
+        class="primary"
+        on.click={agenda.change(id, it => it = with_pickups(it, outlook.pickups))}
+      >
+        <Icon name={icons.truck}/>"Book {outlook.pickups.size.with_noun("pickup")}"
+      </button>
+    }
     if project.plan.sites.is_empty() {
       <p class="muted">"Once the plan has sites, their extra bins will be shown here."</p>
     } else {

@@ -61,14 +61,15 @@ test "the charts tell usual, missed and extra pickups apart, by shape and in wor
 test "what still overflows is shown with its dates, and with the reason" {
   tab = open_season()
   advice = "To end every overflow, it takes 3 spare bins in all, and a limit of 2 for “Most extras at one site”."
+  pickups = "With the spares as they are, 2 more pickups would end every overflow, on Tue Nov 23 and Thu Nov 25."
   enter(tab, "Spare bins to borrow", "2")
-  expect notes(tab) == ["Site B overflows.", advice]
+  expect notes(tab) == ["Site B overflows.", advice, pickups]
   expect overflows(tab) == [
     "Site B overflows on Tue Nov 23 (by 20 kg) and Thu Nov 25 (by 20 kg). The spare bins have run out.",
   ]
   expect tab.texts(css("#map .overflowing .letter")) == ["B"]
   enter(tab, "Most extras at one site", "1")
-  expect notes(tab) == ["Site A overflows.", advice]
+  expect notes(tab) == ["Site A overflows.", advice, pickups]
   expect overflows(tab) == [
     "Site A overflows on Tue Nov 23 (by 80 kg) and Thu Nov 25 (by 80 kg). It has as many extras as one site may.",
   ]
@@ -122,10 +123,11 @@ test "the period gives the spares and the limit that end every overflow" {
     each((200, "A, B, C, D, E and F", 26, 7), (100, "B, C, E and F", 13, 4))
   tab = open_with(sample_with([kimchi_season(extra)]))
   tab.click(css("[role=tab]", showing: "Busy periods"))
-  expect notes(tab) == [
-    "Sites {sites} overflow.",
-    "To end every overflow, it takes {spares} spare bins in all, and a limit of {limit} for “Most extras at one site”.",
-  ]
+  expect notes(tab).size == 3
+    and notes(tab)[..2] == [
+      "Sites {sites} overflow.",
+      "To end every overflow, it takes {spares} spare bins in all, and a limit of {limit} for “Most extras at one site”.",
+    ]
   expect overflows(tab).all(note => note.starts_with("Site ") and not note.contains("in all"))
   enter(tab, "Spare bins to borrow", "{spares}")
   enter(tab, "Most extras at one site", "{limit}")
