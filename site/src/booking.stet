@@ -21,7 +21,7 @@ fn open_days(complex: Complex, period: Period) -> List<Day> {
 
 // Marks each of these days "Extra pickup", unless it has a mark already.
 pub fn with_pickups(period: Period, days: [Day]) -> Period {
-  var booked = period
+  var booked = copy period
   for day in days {
     if period.mark_on(day) is none { booked.marks[time.Date.from_day_number(day)] = :extra_pickup }
   }

@@ -1,8 +1,10 @@
 // A complex that fills the map, to check that the page stays usable at that size.
 import test_tabs { css }
-import ./complex { Complex, Entrance, Settings }
+import time
+import ./complex { Complex, Entrance, Period, Settings }
 import ./grid { Spot, columns, line, rows }
-import ./steps { open_with }
+import ./helpers { in_2027 }
+import ./steps { open_periods, open_with }
 
 // Ten streets of twelve entrances each, joined by six lanes.
 fn crowded() -> Complex {
@@ -33,6 +35,34 @@ test "120 entrances all get a site, and none overflows" with test_tabs {
   expect tab.count(css("#map .route")) == 120 and tab.count(css("#map .overflowing")) == 0
   tab.click("Try another layout")
   expect tab.count(css("#map .route")) == 120 and tab.count(css("#map .overflowing")) == 0
+}
+
+// Eight of the longest periods, in which the weekly truck never comes.
+fn with_most_periods(complex: Complex) -> Complex {
+  var busy = complex
+  var period = Period {
+    start: in_2027(1, 5),
+    days: 42,
+    extra: 1000,
+    spare_bins: 500,
+    most_at_a_site: 20,
+  }
+
+  busy.settings.pickups = [:monday]
+  for day in in_2027(1, 1).through(time.Date { year: 2028, month: 3, day: 1 }) {
+    if day.weekday() == 1 { period.marks[day] = :no_truck }
+  }
+
+  for _ in 0..8 { _ = busy.periods.add(period) }
+  busy
+}
+
+test "eight of the longest periods can be marked and booked with 120 entrances" with test_tabs {
+  set_time_limit(120s)
+  tab = open_periods(with_most_periods(crowded()))
+  expect tab.count(css(".periods .badge")) == 8 and tab.count(css(".span button")) == 48
+  tab.click(css(".panel .primary"))
+  expect tab.count(css(".periods .badge")) == 7 and tab.count(css("#map .overflowing")) == 0
 }
 
 test "120 entrances whose footpaths aren't joined yet each get a site" with test_tabs {

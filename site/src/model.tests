@@ -1,9 +1,11 @@
 // Compares whole plans with a slow, plain model that shares none of their code but the letters.
+import random
 import time
 import ./complex { Complex, Period, Settings }
-import ./drawings { Sketch, busy, drawn }
+import ./drawings { Sketch, busy, drawn, with_any_marks }
 import ./grid { Area, Spot }
 import ./outlook { Outlook }
+import ./periods { Periods }
 import ./plan { Site }
 import ./report { Problem, problems }
 import ./search { best_plan }
@@ -201,11 +203,17 @@ pub fn extras_at(complex: Complex, period: Period, sites: [Site], spares: Int) -
 }
 
 pub fn open_dates(settings: Settings, period: Period) -> List<time.Date> {
-  period_dates(settings, period).filter(date => not is_collected(settings, date) and not period.marks.has(date))
+  period_dates(settings, period)
+    .filter(date => not is_collected(settings, date) and not period.marks.has(date))
 }
 
 // The first date on which any site overflows, once these pickups are booked.
-pub fn first_overflow(complex: Complex, period: Period, sites: [Site], pickups: [time.Date]) -> time.Date? {
+pub fn first_overflow(
+  complex: Complex,
+  period: Period,
+  sites: [Site],
+  pickups: [time.Date],
+) -> time.Date? {
   var booked = period, overflowing = List<time.Date>()
   for date in pickups { booked.marks[date] = :extra_pickup }
   extras = extras_at(complex, booked, sites, period.spare_bins)
@@ -371,3 +379,38 @@ test "a busy drawing's plan agrees with the model" (seed: u32) { check_plan(busy
 test "a period agrees with the model" (sketch: Sketch) { check_period(drawn(sketch)) }
 
 test "a busy drawing's period agrees with the model" (seed: u32) { check_period(busy(seed)) }
+
+// The truck's mornings and the waste of all the periods are put on one calendar, as they'd happen.
+test "periods that are as close as they may be leave each other and the plan alone" (seed: u32) {
+  var dice = random.new(seed), complex = busy(seed)
+  plan = best_plan(Complex { ..complex, periods: Periods() })
+  first = copy complex.periods.by_id[0]
+  for _ in 0..2 {
+    id = complex.periods.add(Period { ..first, days: dice.between(1, 9) })
+      else panic("there's room")
+    _ = complex.periods.replace(id, with_any_marks(edit dice, complex.periods.by_id[id]))
+  }
+
+  expect best_plan(complex) == plan
+  site = plan.sites.first() else return
+  settings = complex.settings
+  var hundredths = 0, grams = Map<time.Date, Int>()
+  for date in later(first.start, -14).through(later(first.start, 70)) {
+    var comes = is_collected(settings, date), percent = 100
+    if date.weekday() >= 6 { percent += settings.weekend_extra }
+    for _, period in complex.periods.by_id {
+      if period.start <= date < later(period.start, period.days) { percent += period.extra }
+      if period_dates(settings, period).has(date) and period.marks.get(date) is some(mark) {
+        comes = mark == :extra_pickup
+      }
+    }
+
+    hundredths = site.daily_grams * percent + if comes { 0 } else { hundredths }
+    grams[date] = (hundredths + 99) / 100
+  }
+
+  for _, period in complex.periods.by_id {
+    expect Outlook(complex, period, plan).sites[0].forecast.evenings.map(evening => evening.grams)
+      == period_dates(settings, period).map(date => grams[date])
+  }
+}
