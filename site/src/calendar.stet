@@ -14,7 +14,7 @@ pub table Weekday | label: Str  | short: Str {
 pub Weekday is Json
 
 // This is beyond the year 9999.
-const last_day = 3_000_000
+pub const last_day = 3_000_000
 
 pub type Day = Int where 0 <= it <= last_day
 
@@ -33,7 +33,7 @@ pub type ExtraPercent = Int where 0 <= it <= 1000, "Enter 0 to 1,000 percent."
 pub data Rush { first_day: Int, last_day: Int, extra: ExtraPercent }
 
 pub table Mark | label: Str {
-  no_truck | "No truck"
+  no_truck     | "No truck"
   extra_pickup | "Extra pickup"
 }
 
@@ -104,6 +104,9 @@ pub fn Calendar.backlog_since(self, from: Int, day: Day) -> Int {
 
   var total = @share(day), earliest: Int = day
   while earliest > from and not @is_pickup(earliest) {
+    invariant from <= earliest <= day
+    invariant total + @piled_up(from, earliest) - @share(earliest) == @piled_up(from, day)
+
     earliest -= 1
     total += @share(earliest)
   }
@@ -137,7 +140,23 @@ pub proof fn rush_ends_at_a_pickup(calendar: Calendar, rush: Rush, pickup: Day, 
   require calendar.rush == rush and pickup > rush.last_day and calendar.is_usual_pickup(pickup)
   require every marked, _ in calendar.marks { rush.first_day <= marked < pickup }
   require day < rush.first_day or day >= pickup
-  claim calendar.backlog(day) == Calendar { ..calendar, rush: none, marks: Map() }.backlog(day)
+
+  spec ordinary = Calendar { pickups: calendar.pickups, weekend_extra: calendar.weekend_extra }
+  claim calendar.backlog(day) == ordinary.backlog(day)
+
+  same_days_pile_up_alike(calendar, ordinary, if day >= pickup { pickup } else { long_ago }, day)
+}
+
+proof fn same_days_pile_up_alike(one: Calendar, other: Calendar, from: Int, day: Int) {
+  require long_ago <= from <= day <= last_day and (from == long_ago or one.is_pickup(from))
+  require every since in from..=day {
+    one.share(since) == other.share(since) and one.is_pickup(since) == other.is_pickup(since)
+  }
+
+  decreases day - from
+  claim one.piled_up(long_ago, day) == other.piled_up(long_ago, day)
+
+  if day > from { same_days_pile_up_alike(one, other, from, day - 1) }
 }
 
 // The first usual pickup after this day.

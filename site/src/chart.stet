@@ -33,7 +33,11 @@ pub view FillChart(
     for position, evening in forecast.evenings {
       percent = forecast.percent_full(evening)
       pickup = calendar.pickup_on(evening.day)
-      truck = if calendar.rush is not none and pickup is some(kind) { " ({kind.name} pickup)" } else { "" }
+      truck = if calendar.rush is not none and pickup is some(kind) {
+        " ({kind.name} pickup)"
+      } else {
+        ""
+      }
       summary = "{name(evening.day)}{truck}: {kilograms(evening.grams)}, {percent}% full"
       <li
         id="bar-{@id}-{position}"

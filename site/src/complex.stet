@@ -5,7 +5,7 @@ import ./calendar { Calendar, ExtraPercent, Mark, Pickups }
 import ./grid { Area, Spot }
 import ./older { ComplexV1, upgraded }
 import ./periods { Periods }
-import ./waste { is_true_calendar }
+import ./waste { calendar_is_true, is_true_calendar, marked }
 
 pub type Households = Int where 0 <= it <= 2000, "Enter 0 to 2,000 households."
 pub type Grams = Int where 0 <= it <= 20_000, "Enter 0 to 20,000 grams."
@@ -44,7 +44,9 @@ pub fn Settings.bin_grams(self) -> Int { @bin_kilograms * 1000 }
 pub fn Settings.calendar(self) -> Calendar {
   claim is_true_calendar(result, self, none)
 
-  Calendar { pickups: @pickups, weekend_extra: @weekend_extra }
+  calendar = Calendar { pickups: @pickups, weekend_extra: @weekend_extra }
+  proof calendar_is_true(calendar, self, none)
+  calendar
 }
 
 // A busy period, such as the kimchi-making season, and the temporary bins that can be borrowed.
@@ -60,6 +62,8 @@ pub data Period {
 }
 
 pub fn Period.mark_on(self, day: Int) -> Mark? {
+  claim result == marked(self, day)
+
   @marks.get(time.Date.from_day_number(try time.DayNumber.of(day)))
 }
 

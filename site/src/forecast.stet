@@ -1,5 +1,5 @@
 // How full one site gets, evening by evening, and when it overflows.
-import ./calendar { Calendar, Day }
+import ./calendar { Calendar, Day, long_ago }
 
 pub data Evening { key day: Day, grams: Int }
 
@@ -23,7 +23,7 @@ pub fn Forecast.new(
   claim result.capacity == capacity and result.evenings.size == until - from
   claim every i, evening in result.evenings {
     evening.day == from + i
-      and evening.grams == grams_waiting(daily_grams, calendar.backlog(from + i))
+      and evening.grams == grams_waiting(daily_grams, calendar.piled_up(long_ago, from + i))
   }
 
   var evenings = List<Evening>()

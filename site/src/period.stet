@@ -1,14 +1,17 @@
 // Temporary extra bins for a busy period. They stand at the sites that are already planned, so
 // nobody's walk changes.
 import time
-import ./calendar { Calendar, Day, Mark, Rush }
+import ./calendar { Calendar, Day, Mark, Rush, long_ago }
 import ./complex { Complex, Period, PeriodStart }
 import ./forecast { Forecast }
 import ./grid { Spot }
 import ./plan { Site }
 import ./roads { are_truck_stops, truck_stops }
 import ./sizing { has_room, may_grow }
-import ./waste { is_first_pickup_from, is_true_calendar, is_true_period, spills_in_period, waiting }
+import ./waste {
+  calendar_is_true, is_first_pickup_from, is_true_calendar, is_true_period, marked,
+  spills_in_period, waiting, waits_no_longer,
+}
 
 pub const season_name = "Kimchi season"
 
@@ -34,10 +37,17 @@ pub fn calendar_for(complex: Complex, period: Period) -> Calendar {
   rush = Rush { first_day: first_day(period), last_day: last_day(period), extra: period.extra }
   var marks = Map<Int, Mark>()
   for day in first_day(period)..removal_day(complex, period) {
+    invariant every other: Int {
+      marks.get(other)
+        == if first_day(period) <= other < day { marked(period, other) } else { none }
+    }
+
     if period.mark_on(day) is some(mark) { marks[day] = mark }
   }
 
-  Calendar { ..complex.settings.calendar(), rush, marks }
+  calendar = Calendar { ..complex.settings.calendar(), rush, marks }
+  proof calendar_is_true(calendar, complex.settings, period)
+  calendar
 }
 
 // The period's waste is still there after its last day, so its span goes on, and the extras stay,
@@ -126,8 +136,11 @@ pub proof fn remedy_is_exact(
   spec wanted = extras_wanted(complex, period, sites)
 
   // The two figures have no effect on the waste, so each site still wants as many extras.
-  prove every day: Int {
+  prove every day: Day {
     waiting(complex.settings, entered, day) == waiting(complex.settings, period, day)
+  } by {
+    waits_no_longer(complex.settings, entered, long_ago, period, long_ago, day)
+    waits_no_longer(complex.settings, period, long_ago, entered, long_ago, day)
   }
 
   prove every site in sites {

@@ -2,8 +2,10 @@
 // before the next begins, even if it only comes once a week.
 import json { Json }
 import time
-import ./complex { Period, PeriodStart }
+import ./calendar { Day }
+import ./complex { Period, PeriodStart, Settings }
 import ./period { first_day, last_day }
+import ./waste { comes_weekly, is_in_span, is_ordinary_outside_the_span, waiting }
 
 pub const most_periods = 8
 const days_between = 7
@@ -21,6 +23,19 @@ pub Periods is Json
 pub fn have_a_week_between(one: Period, other: Period) -> Bool {
   other.start.day_number() - one.start.day_number() >= one.days + 7
     or one.start.day_number() - other.start.day_number() >= other.days + 7
+}
+
+// A period's forecast starts from ordinary days. That's right, since on its eve and all through its
+// span, no other period's waste or marks have any effect.
+pub proof fn periods_never_meet(settings: Settings, one: Period, other: Period, day: Day) {
+  require have_a_week_between(one, other)
+  require is_in_span(settings, one, day) or day == first_day(one) - 1
+  claim not is_in_span(settings, other, day)
+  claim waiting(settings, other, day) == waiting(settings, none, day)
+
+  comes_weekly(settings, last_day(one) + 1)
+  comes_weekly(settings, last_day(other) + 1)
+  is_ordinary_outside_the_span(settings, other, day)
 }
 
 pub fn Periods.new() -> Periods { Periods {} }

@@ -56,7 +56,9 @@ pub fn show_periods(tab: BrowserTab) { tab.click(css("[role=tab]", showing: "Bus
 
 pub fn choose_period(tab: BrowserTab, name: Str) { tab.click(css(".periods strong", text: name)) }
 
-pub fn period_badge(tab: BrowserTab) -> List<Text> { tab.texts(css("[role=tab]:nth-child(2) .badge")) }
+pub fn period_badge(tab: BrowserTab) -> List<Text> {
+  tab.texts(css("[role=tab]:nth-child(2) .badge"))
+}
 
 // Opens the menu of a date in 2027, and picks this item.
 pub fn mark_date(tab: BrowserTab, month: Int, day: Int, item: Str) {

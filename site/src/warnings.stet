@@ -128,7 +128,10 @@ pub proof fn every_period_overflow_is_reported(
     spec at = day - period.start.day_number()
     spec bins = site.bins + outlook.sites[position].extras
     if spills(complex.settings, period, site.daily_grams, bins, day) {
-      prove forecast.evenings[at].grams > forecast.capacity
+      prove forecast.evenings[at].grams > forecast.capacity and forecast.evenings[at].day == day
+      if outlook.sites[position].warning is some(text) {
+        names_the_day(text, forecast, date_name, at)
+      }
     }
   }
 }

@@ -1,8 +1,11 @@
 // What the manager's figures mean for the bins. The claims about forecasts are stated in these
 // terms, which use nothing of the calendar's code, so that they don't share a slip with it.
-import ./calendar { Calendar, Day, long_ago }
+import time
+import ./calendar { Calendar, Day, Mark, last_day, long_ago }
 import ./complex { Period, Settings }
 import ./forecast { Forecast }
+
+part proofs/waste
 
 // Day 0, January 1, 1970, was a Thursday.
 pub spec fn days_after_monday(day: Int) -> Int { (day + 3).floor_mod(7) }
@@ -15,11 +18,16 @@ pub spec fn usually_comes(settings: Settings, day: Int) -> Bool {
 // last.
 pub spec fn is_in_span(settings: Settings, period: Period, day: Int) -> Bool {
   start = period.start.day_number()
-  day >= start and every since in start + period.days..day + 1 { not usually_comes(settings, since) }
+  day >= start
+    and every since in start + period.days..day + 1 { not usually_comes(settings, since) }
+}
+
+pub spec fn marked(period: Period, day: Int) -> Mark? {
+  if -719_528 <= day <= 2_932_896 { period.marks.get(time.Date.from_day_number(day)) } else { none }
 }
 
 pub spec fn truck_comes(settings: Settings, period: Period?, day: Int) -> Bool {
-  if period is some(busy) and is_in_span(settings, busy, day) and busy.mark_on(day) is some(mark) {
+  if period is some(busy) and is_in_span(settings, busy, day) and marked(busy, day) is some(mark) {
     return mark == :extra_pickup
   }
 
@@ -42,6 +50,7 @@ pub spec fn waiting(settings: Settings, period: Period?, day: Int) -> Int {
 // The same, supposing that the truck came on the morning of `from` too.
 pub spec fn waiting_since(settings: Settings, period: Period?, from: Int, day: Int) -> Int {
   decreases day - from
+  claim result >= thrown_away(settings, period, day)
 
   today = thrown_away(settings, period, day)
   if day <= from or truck_comes(settings, period, day) { return today }
@@ -52,6 +61,23 @@ pub spec fn waiting_since(settings: Settings, period: Period?, from: Int, day: I
 pub proof fn same_weekday_is_alike(settings: Settings, day: Day, other: Day) {
   require days_after_monday(day) == days_after_monday(other)
   claim waiting(settings, none, day) == waiting(settings, none, other)
+
+  comes_weekly(settings, day - 6)
+  prove every back in 0..7 {
+    if usually_comes(settings, day - back) {
+      waiting(settings, none, day) == waiting(settings, none, other)
+    }
+  } by {
+    alike_since_a_pickup(settings, day, other, back)
+  }
+}
+
+// Outside its span, a period and its marks change nothing.
+pub proof fn is_ordinary_outside_the_span(settings: Settings, period: Period, day: Day) {
+  require not is_in_span(settings, period, day)
+  claim waiting(settings, period, day) == waiting(settings, none, day)
+
+  ordinary_back_to_a_pickup(settings, period, day)
 }
 
 // More is waiting on this day's evening than this many bins hold.
@@ -76,9 +102,19 @@ pub spec fn spills_in_period(
   }
 }
 
-// The calendar gives the right backlog on every day.
+// The calendar has the right waste and the right pickups, and so the right backlog, on every day.
 pub spec fn is_true_calendar(calendar: Calendar, settings: Settings, period: Period?) -> Bool {
-  every day: Day { calendar.backlog(day) == waiting(settings, period, day) }
+  has_true_days(calendar, settings, period) and every day: Day {
+    calendar.piled_up(long_ago, day) == waiting(settings, period, day)
+  }
+}
+
+pub spec fn has_true_days(calendar: Calendar, settings: Settings, period: Period?) -> Bool {
+  every day in long_ago..=last_day {
+    calendar.share(day) == thrown_away(settings, period, day)
+      and calendar.is_pickup(day) == truck_comes(settings, period, day)
+      and calendar.is_usual_pickup(day) == usually_comes(settings, day)
+  }
 }
 
 // An ordinary week runs from a Monday to a Sunday. Day 4 was the first Monday.
