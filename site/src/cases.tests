@@ -22,7 +22,7 @@ fn suggests(count: Str, dates: Str) -> Text {
 }
 
 fn cannot(date: Str) -> Text {
-  "With the spares as they are, pickups can't end every overflow. Even with one on every free date, {date} would still overflow."
+  "Pickups can't end every overflow with the spares as they are. Even with one on every free date, {date} would still overflow."
 }
 
 // Each site's extras, as its card gives them.

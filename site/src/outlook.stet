@@ -48,6 +48,14 @@ pub fn Outlook.new(complex: Complex, period: Period, plan: Plan) -> Outlook {
     }
   }
 
+  // If anything overflows, the last note gives the suggested pickups, or says that there are none.
+  claim if any site in result.sites { not site.forecast.never_overflows() } {
+    result.problems.last() is some(note)
+      and says_what_to_book(note.text, result.pickups, fewest_pickups(complex, period, plan.sites))
+  } else {
+    result.pickups.is_empty()
+  }
+
   // With no dangers, the page says that nothing overflows.
   claim result.has_danger() == not is_clear(complex, plan, result.sites)
   claim result.problems.is_empty()
@@ -118,15 +126,29 @@ fn overflow_line(positions: [Int]) -> Text {
   if positions.size == 1 { "Site {letters} overflows." } else { "Sites {letters} overflow." }
 }
 
+spec fn says_what_to_book(text: [u8], offered: [Day], fewest: List<Day>?) -> Bool {
+  days = fewest else return offered.is_empty() and text.starts_with(pickups_wont_do)
+  offered == days
+    and not text.starts_with(pickups_wont_do)
+    and every day in days { text.contains(date_name(day)) }
+}
+
+const pickups_wont_do = "Pickups can't end every overflow"
+
 fn suggestion(days: [Day]) -> Text {
+  claim not result.starts_with(pickups_wont_do)
+  claim every day in days { result.contains(date_name(day)) }
+
   dates = listed(days.map(day => date_name(day)))
   "With the spares as they are, {days.size.with_noun("more pickup")} would end every overflow, on {dates}."
 }
 
 fn no_suggestion(complex: Complex, period: Period, sites: [Site]) -> Text {
+  claim result.starts_with(pickups_wont_do)
+
   day = first_overflow_despite_pickups(complex, period, sites)
     else panic("no pickups end the overflows")
-  "With the spares as they are, pickups can't end every overflow. Even with one on every free date, {date_name(day)} would still overflow."
+  "{pickups_wont_do} with the spares as they are. Even with one on every free date, {date_name(day)} would still overflow."
 }
 
 // What would end the overflows. `without_room` has the letters of the sites where extras can't.

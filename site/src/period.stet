@@ -66,7 +66,7 @@ pub fn forecast_with(complex: Complex, period: Period, site: Site, extras: Int) 
   Forecast(calendar_for(complex, period), first_day(period), until, site.daily_grams, capacity)
 }
 
-spec fn overflows_with(complex: Complex, period: Period, site: Site, extras: Int) -> Bool {
+pub spec fn overflows_with(complex: Complex, period: Period, site: Site, extras: Int) -> Bool {
   spills_in_period(complex.settings, period, site.daily_grams, site.bins + extras)
 }
 
@@ -157,7 +157,7 @@ pub proof fn remedy_is_exact(
   sums_differ_if_items_do(extras, wanted)
 }
 
-proof fn sums_differ_if_items_do(less: [Int], more: [Int]) {
+pub proof fn sums_differ_if_items_do(less: [Int], more: [Int]) {
   require less.size == more.size and every i in 0..less.size { less[i] <= more[i] }
   decreases less.size
   claim less.sum() <= more.sum()

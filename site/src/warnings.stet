@@ -1,4 +1,5 @@
 // What the page's warnings have to say. The claims in report and outlook are stated in these terms.
+import ./booking { suggestion_is_best, with_pickups }
 import ./calendar { Day }
 import ./complex { Complex, Period }
 import ./forecast { Forecast }
@@ -7,7 +8,9 @@ import ./plan { Plan }
 import ./report { Problem, problems }
 import ./roads { truck_gets_to }
 import ./siting { is_in_truck_reach, suits_a_site }
-import ./waste { days_after_monday, is_in_span, same_weekday_is_alike, spills }
+import ./waste {
+  days_after_monday, is_in_span, marked, same_weekday_is_alike, shows_no_false_overflow, spills,
+}
 import ./words { date_name, letter, names_each_overflow, names_the_day, weekday_name }
 
 pub spec fn is_all_well(complex: Complex, plan: Plan) -> Bool {
@@ -139,5 +142,40 @@ pub proof fn every_period_overflow_is_reported(
 spec fn names_day(shown: [Problem], position: Int, day: [u8]) -> Bool {
   any problem in shown {
     is_about(problem.text, position) and problem.text.contains(day)
+  }
+}
+
+// The harm would be to pay for the suggested trucks and still overflow, or to count on a truck that
+// isn't coming.
+pub proof fn booking_ends_every_overflow(complex: Complex, period: Period, plan: Plan) {
+  claim if Outlook(complex, period, plan) returns before and not before.pickups.is_empty() {
+    (every day in before.pickups { marked(period, day) != :no_truck })
+      and if with_pickups(period, before.pickups) returns booked
+          and Outlook(complex, booked, plan) returns after {
+            every site in after.sites { site.forecast.never_overflows() }
+          }
+  }
+
+  if Outlook(complex, period, plan) returns before and not before.pickups.is_empty() {
+    if with_pickups(period, before.pickups) returns booked
+        and Outlook(complex, booked, plan) returns after {
+      suggestion_is_best(
+        complex,
+        period,
+        plan.sites,
+        before.pickups,
+        booked,
+        after.sites.map(site => site.extras),
+      )
+      prove every i, site in after.sites { site.forecast.never_overflows() } by {
+        shows_no_false_overflow(
+          site.forecast,
+          complex.settings,
+          booked,
+          plan.sites[i].daily_grams,
+          plan.sites[i].bins + site.extras,
+        )
+      }
+    }
   }
 }

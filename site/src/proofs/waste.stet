@@ -78,3 +78,19 @@ proof fn ordinary_back_to_a_pickup(settings: Settings, period: Period, day: Int)
     ordinary_back_to_a_pickup(settings, period, day - 1)
   }
 }
+
+pub proof fn shows_no_false_overflow(
+  forecast: Forecast,
+  settings: Settings,
+  period: Period,
+  daily_grams: Int,
+  bins: Int,
+) {
+  require is_true_period(forecast, settings, period, daily_grams, bins)
+  claim forecast.never_overflows() or spills_in_period(settings, period, daily_grams, bins)
+
+  prove every evening in forecast.evenings { is_in_span(settings, period, evening.day) }
+  prove every evening in forecast.evenings {
+    evening.grams <= forecast.capacity or spills(settings, period, daily_grams, bins, evening.day)
+  }
+}
