@@ -192,6 +192,9 @@ fn site_at(complex: Complex, stops: Set<Spot>, trips: Map<Spot, Trip>, spot: Spo
   daily_grams = doors.sum(door => complex.daily_grams(complex.entrances[door]))
   bins = bins_for(complex, stops, spot, daily_grams)
   week = ordinary_week(complex.settings, daily_grams, bins)
+
+  // The proof is slow to find this by itself.
+  prove daily_grams == doors.sum(door => grams_from(complex, door))
   Site { spot, households, daily_grams, bins, week }
 }
 
