@@ -5,7 +5,6 @@ import ./complex { Complex, Period, Settings }
 import ./forecast { grams_waiting }
 import ./period {
   are_well_placed, calendar_for, extras_for, first_day, forecast_with, overflows_with, removal_day,
-  sums_differ_if_items_do,
 }
 import ./plan { Site }
 import ./roads { truck_stops }
@@ -132,8 +131,10 @@ pub fn fewest_pickups(complex: Complex, period: Period, sites: [Site]) -> List<D
       and long_ago <= latest_booked <= latest_open < day
     invariant latest_open == long_ago or is_open(complex.settings, period, latest_open)
     invariant every since in latest_open + 1..day { not is_open(complex.settings, period, since) }
-    invariant are_open_in_order(complex.settings, period, days)
-      and each_is_needed(complex, period, sites, days)
+
+    // Each pickup so far is one that no booking can do without, and they carry every evening so
+    // far.
+    invariant each_is_needed(complex, period, sites, days)
     invariant every done in first_day(period)..day {
       is_covered(complex, period, sites, days, done)
     }

@@ -157,7 +157,7 @@ pub proof fn remedy_is_exact(
   sums_differ_if_items_do(extras, wanted)
 }
 
-pub proof fn sums_differ_if_items_do(less: [Int], more: [Int]) {
+proof fn sums_differ_if_items_do(less: [Int], more: [Int]) {
   require less.size == more.size and every i in 0..less.size { less[i] <= more[i] }
   decreases less.size
   claim less.sum() <= more.sum()

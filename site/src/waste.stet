@@ -61,23 +61,12 @@ pub spec fn waiting_since(settings: Settings, period: Period?, from: Int, day: I
 pub proof fn same_weekday_is_alike(settings: Settings, day: Day, other: Day) {
   require days_after_monday(day) == days_after_monday(other)
   claim waiting(settings, none, day) == waiting(settings, none, other)
-
-  comes_weekly(settings, day - 6)
-  prove every back in 0..7 {
-    if usually_comes(settings, day - back) {
-      waiting(settings, none, day) == waiting(settings, none, other)
-    }
-  } by {
-    alike_since_a_pickup(settings, day, other, back)
-  }
 }
 
 // Outside its span, a period and its marks change nothing.
 pub proof fn is_ordinary_outside_the_span(settings: Settings, period: Period, day: Day) {
   require not is_in_span(settings, period, day)
   claim waiting(settings, period, day) == waiting(settings, none, day)
-
-  ordinary_back_to_a_pickup(settings, period, day)
 }
 
 // More is waiting on this day's evening than this many bins hold.

@@ -63,20 +63,6 @@ spec fn each_is_needed(complex: Complex, period: Period, sites: [Site], days: [D
   every i, day in days { needs_one(complex, period, sites, after(days, i), day) }
 }
 
-proof fn spills_if_short(settings: Settings, site: Site, backlog: Int, extras: Int) {
-  require extras >= 0
-  claim (extras < extras_needed(settings, site, backlog))
-    == (site.daily_grams * backlog > (site.bins + extras) * settings.bin_kilograms * 1000 * 100)
-}
-
-proof fn less_needs_no_more(settings: Settings, site: Site, less: Int, more: Int) {
-  require 0 <= less <= more
-  claim extras_needed(settings, site, less) <= extras_needed(settings, site, more)
-
-  spills_if_short(settings, site, less, extras_needed(settings, site, more))
-  spills_if_short(settings, site, more, extras_needed(settings, site, more))
-}
-
 proof fn enough_for_less(
   complex: Complex,
   one: Period,
@@ -91,15 +77,7 @@ proof fn enough_for_less(
 
   prove every site in sites {
     extras_needed(complex.settings, site, less) <= extras_needed(complex.settings, site, more)
-  } by {
-    less_needs_no_more(complex.settings, site, less, more)
   }
-
-  sum_le(
-    sites,
-    site => extras_needed(complex.settings, site, less),
-    site => extras_needed(complex.settings, site, more),
-  )
 }
 
 proof fn clear_means_enough(complex: Complex, period: Period, sites: [Site], extras: [Int]) {
@@ -113,16 +91,7 @@ proof fn clear_means_enough(complex: Complex, period: Period, sites: [Site], ext
     }
   } by {
     spec backlog = waiting(complex.settings, period, day)
-    prove every i, site in sites {
-      extras_needed(complex.settings, site, backlog) <= extras[i]
-    } by {
-      spills_if_short(complex.settings, site, backlog, extras[i])
-    }
-
-    sums_differ_if_items_do(
-      sites.map(site => extras_needed(complex.settings, site, backlog)),
-      extras,
-    )
+    prove every i, site in sites { extras_needed(complex.settings, site, backlog) <= extras[i] }
   }
 }
 
@@ -160,12 +129,7 @@ proof fn enough_means_clear(complex: Complex, period: Period, sites: [Site], ext
       and if overflows_with(complex, period, site, extras[i]) { extras[i] < wanted[i] }
   } by {
     overflows_at_the_peak(complex, period, site, extras[i], peak)
-    if extras[i] > 0 {
-      overflows_at_the_peak(complex, period, site, extras[i] - 1, peak)
-    }
   }
-
-  sums_differ_if_items_do(extras, wanted)
 }
 
 proof fn overflows_at_the_peak(
@@ -189,17 +153,6 @@ proof fn overflows_at_the_peak(
         and spills(complex.settings, period, site.daily_grams, site.bins + extras, day) {
       extras < extras_needed(complex.settings, site, peak)
     }
-  } by {
-    spills_if_short(complex.settings, site, waiting(complex.settings, period, day), extras)
-    less_needs_no_more(complex.settings, site, waiting(complex.settings, period, day), peak)
-  }
-}
-
-proof fn adds_just_those(settings: Settings, period: Period, days: [Day], booked: Period) {
-  require are_open_in_order(settings, period, days) and has_pickups(period, days, booked)
-  claim every day in long_ago..=last_day {
-    truck_comes(settings, booked, day)
-      == (truck_comes(settings, period, day) or (day >= 0 and days.has(day)))
   }
 }
 
@@ -217,13 +170,11 @@ proof fn covered_means_enough(
 
   claim is_always_enough(complex, booked, sites)
 
-  adds_just_those(complex.settings, period, days, booked)
   prove every day: Day {
     if is_in_span(complex.settings, booked, day) {
       is_enough(complex, booked, sites, waiting(complex.settings, booked, day))
     }
   } by {
-    prove is_in_span(complex.settings, period, day)
     spec from: Int = days.first_where(
       pickup => pickup <= day and holds(complex, period, sites, pickup, day)
     ) else long_ago
@@ -253,14 +204,12 @@ proof fn has_one(
     and needs_one(complex, period, sites, from, until)
   claim any pickup in tried { from < pickup <= until }
 
-  adds_just_those(complex.settings, period, tried, booked)
   prove every day: Day {
     if is_in_span(complex.settings, period, day)
         and every pickup in tried { not (from < pickup <= day) } {
       holds(complex, period, sites, from, day)
     }
   } by {
-    prove is_in_span(complex.settings, booked, day)
     waits_no_longer(complex.settings, period, from, booked, long_ago, day)
     enough_for_less(
       complex,

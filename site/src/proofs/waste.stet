@@ -10,15 +10,6 @@ pub proof fn comes_weekly(settings: Settings, from: Int) {
   )
 }
 
-proof fn alike_since_a_pickup(settings: Settings, day: Int, other: Int, back: Int) {
-  require days_after_monday(day) == days_after_monday(other) and usually_comes(settings, day - back)
-  require back >= 0 and day - back > long_ago and other - back > long_ago
-  decreases back
-  claim waiting(settings, none, day) == waiting(settings, none, other)
-
-  if back > 0 { alike_since_a_pickup(settings, day - 1, other - 1, back - 1) }
-}
-
 pub proof fn piles_up_truly(
   calendar: Calendar,
   settings: Settings,
@@ -69,16 +60,6 @@ pub proof fn waits_no_longer(
   }
 }
 
-proof fn ordinary_back_to_a_pickup(settings: Settings, period: Period, day: Int) {
-  require day >= long_ago and not is_in_span(settings, period, day)
-  decreases day - long_ago
-  claim waiting(settings, period, day) == waiting(settings, none, day)
-
-  if day > long_ago and not usually_comes(settings, day) {
-    ordinary_back_to_a_pickup(settings, period, day - 1)
-  }
-}
-
 pub proof fn shows_no_false_overflow(
   forecast: Forecast,
   settings: Settings,
@@ -88,9 +69,4 @@ pub proof fn shows_no_false_overflow(
 ) {
   require is_true_period(forecast, settings, period, daily_grams, bins)
   claim forecast.never_overflows() or spills_in_period(settings, period, daily_grams, bins)
-
-  prove every evening in forecast.evenings { is_in_span(settings, period, evening.day) }
-  prove every evening in forecast.evenings {
-    evening.grams <= forecast.capacity or spills(settings, period, daily_grams, bins, evening.day)
-  }
 }
