@@ -193,8 +193,10 @@ fn site_at(complex: Complex, stops: Set<Spot>, trips: Map<Spot, Trip>, spot: Spo
   bins = bins_for(complex, stops, spot, daily_grams)
   week = ordinary_week(complex.settings, daily_grams, bins)
 
-  // The proof is slow to find this by itself.
+  // The proof is slow to find these by itself.
+  prove households == doors.sum(door => complex.entrances[door].households)
   prove daily_grams == doors.sum(door => grams_from(complex, door))
+  prove bins == bins_for(complex, truck_stops(complex), spot, daily_grams)
   Site { spot, households, daily_grams, bins, week }
 }
 
