@@ -1,6 +1,7 @@
 import ./drawings { Sketch, bookable, drawn }
 import ./helpers { in_2027, street, without_truck }
 import ./model { best_pickups, first_overflow, open_dates }
+import ./outlook { Outlook }
 import ./search { best_plan }
 
 fn dates_of(days: [Day]) -> List<time.Date> { days.map(day => time.Date.from_day_number(day)) }
@@ -15,7 +16,12 @@ test "the suggestion is the best of all the sets of pickups, and is none only if
   set_time_limit(120s)
   complex = bookable(seed)
   period = complex.periods.by_id[0]
-  expect suggested(complex, period) == best_pickups(complex, period, best_plan(complex).sites)
+  plan = best_plan(complex)
+  best = best_pickups(complex, period, plan.sites)
+  expect suggested(complex, period) == best
+  outlook = Outlook(complex, period, plan)
+  expect dates_of(outlook.pickups) == (best else [])
+  expect outlook.problems.any(problem => problem.text.contains("Pickups can't")) == (best is none)
 }
 
 test "the first overflow with every pickup booked agrees with the model" (seed: u32) {

@@ -7,7 +7,7 @@ import ./model { extras_at, period_of, period_warnings, summary_of, week_of, wee
 import ./outlook { Outlook }
 import ./report { Problem, problems }
 import ./search { best_plan }
-import ./steps { notes, open_with, site_position }
+import ./steps { notes, open_periods, open_with, site_position }
 import ./words { letter }
 
 with test_tabs
@@ -141,4 +141,12 @@ test "every warning can still be seen on a phone, and on paper" {
   tab = open_with(complex)
   if each(true, false) { tab.resize(360, 740) } else { tab.set_printing(true) }
   expect week_warnings(complex, best_plan(complex).sites).all(warning => tab.is_visible(warning))
+}
+
+test "a period's dates and amounts can still be seen on a phone, and on paper" {
+  complex = troubled(1)[0]
+  tab = open_periods(complex)
+  if each(true, false) { tab.resize(360, 740) } else { tab.set_printing(true) }
+  warnings = period_warnings(complex, complex.periods.by_id[0], best_plan(complex).sites)
+  expect warnings.all(warning => tab.is_visible(warning))
 }

@@ -17,6 +17,13 @@ pub view TruckDates(id: Int, period: Period) {
   live first = first_day(period)
   live last = removal_day(project.complex, period) - 1
 
+  // Undo or another tab can move the span from under an open menu.
+  task close_menu {
+    restart on @first, @last
+
+    @menu_day = none
+  }
+
   fn press(event: KeyEvent, day: Int) {
     next = match event.key {
       "ArrowLeft" => day - 1

@@ -1,3 +1,4 @@
+import json
 import test_tabs { BrowserTab, css }
 import ./helpers { chuseok, in_2027, kimchi_season, sample_with, without_truck }
 import ./steps {
@@ -86,4 +87,35 @@ test "a printout lists the marks" {
     "Extra pickup: Thu Sep 16.",
     "Not counted: “No truck” on Mon Sep 20, 2027 is outside these dates.",
   ]
+}
+
+test "typing in a date's menu doesn't change the tool" {
+  tab = open_periods(sample_with([chuseok()]))
+  tab.click("Tue Sep 14: No usual pickup")
+  for key in ["e", "enter"] { tab.press(key) }
+  expect marks(tab) == ["Extra pickup: Tue Sep 14."]
+  expect tab.texts(css(".tools [aria-pressed=true]")) == ["Select"]
+}
+
+test "a date's menu closes when another tab moves its period away" {
+  tab = open_periods(sample_with([chuseok()]))
+  tab.click("Tue Sep 14: No usual pickup")
+  tab.store(:local, "complex", json.encode(sample_with([
+    Period { ..chuseok(), start: in_2027(9, 21) },
+  ])))
+  expect menu_items(tab).is_empty()
+}
+
+test "a long name and the longest calendar fit a phone" {
+  period = Period { ..chuseok(), name: "추석".repeat(40), days: 42, extra: 500 }
+  tab = open_periods(sample_with([without_truck(period, 9, [1, 15])]))
+  tab.resize(360, 740)
+  expect not tab.overflows_horizontally(css("html"))
+    and not tab.overflows_horizontally(css(".panel"))
+}
+
+test "clicking and typing at random among periods never breaks the page" {
+  set_time_limit(120s)
+  open_periods(sample_with([without_truck(chuseok(), 9, [1, 15]), kimchi_season(100)]))
+    .run_random_steps(40)
 }
