@@ -54,10 +54,10 @@ The brief leaves some things open, and this is how they're settled.
 
 ### Busy periods
 
-- **There are up to eight,** each with a name, its own figures and its own spares. An older drawing's season opens as "Kimchi season". They're listed by first day, and the panel, the map and the printout show the one that's chosen, which is the earliest until you choose. The tab's badge counts every period's overflowing sites, and each other problem once. Advice isn't a problem.
+- **There are up to eight,** each with a name, its own figures and its own spares. An older drawing's season opens as "Kimchi season". They're listed by first day, and the panel, the map and the printout show the one that's chosen, which is the earliest after a reload. The tab's badge counts every period's overflowing sites, and each other problem once. Advice isn't a problem.
 - **At least seven days lie between two periods.** A change that breaks this is refused, naming the other period, and a file that breaks it doesn't open.
 - **A new period** lasts three days, and starts on the first free date from today. The kimchi season starts on the third Saturday of November, or the first free date after it. Its button is there until a period has that name.
-- **A period's span** runs from its first day to the evening before the first usual pickup after its last day. Marks never change it.
+- **A period's span** runs from its first day to the evening before the first usual pickup after its last day. Marks never change it, so to mark the pickup that ends it, lengthen the period.
 - **A date in the span has one mark at most.** On "No truck", nothing is collected, and the waste stays, including what has overflowed. An "Extra pickup" goes on a date without a usual one, and empties every site in the morning. It adds nothing if that has become a usual day. A chart shows a pickup as missed only on a usual day.
 - **A mark stays with its date and its period.** Outside the span, it's listed as not counted and can be cleared, and it counts again if the span returns.
 - **Temporary bins** stand at the planned sites, only where those would overflow, and stay to the end of the span. Each spare in turn goes to the site that would overflow the most, and in a tie to the earlier letter.
@@ -73,27 +73,31 @@ These hold for every drawing, whatever the search proposes. They follow from the
 - **Which roads count** (roads, drawing). They're just the spots that the truck can drive to from a gate, or with no gate, those of the largest piece, with the tie as above. Marking a gate and erasing never leave a gate off the road.
 - **Where sites stand** (plan, siting, grid). Every site that isn't pinned is at least the clearance from every window, and within the reach of a road that counts, by a line that enters no building. It's on a footpath, and not in a building, a doorway, a truck road or a no-bin area. Every pin stays with its wired bins, and gets more only if it has room and a site could be proposed there.
 - **Bin counts** (plan, sizing). A site has the fewest bins that keep an ordinary week within the fill goal, between its wired bins and its limit.
-- **Forecasts** (waste, sizing, season). Each evening has all that was thrown away since the last pickup, by the figures that you entered, against what the site's bins and extras hold. A week runs from Monday to Sunday, and every ordinary week is the same. The season runs from its first day until the pickup after its last, and changes no other day.
-- **Overflow warnings** (report, outlook, warnings). Every site that would overflow has a warning with its letter, each day and each amount. That's a weekday for an ordinary week, and a date for the season.
-- **Other warnings** (report, outlook). Every entrance without a site is named, and so is every pin that breaks a rule. Both tabs' warnings name each pin beyond the truck's reach, and say that someone has to take its bins to the truck. The plan warns if any road is cut off. It has no warnings exactly when there's none of those, no overflow, no walk over the goal, and no more sites than the limit. The season is called clear exactly when every entrance has a site and nothing overflows in it, and it then has no warning unless a pin is beyond the truck's reach.
-- **Temporary bins** (season, outlook). They never exceed the spares or the limit on extras at one site, and only go where new bins may. A site would overflow with one fewer than it gets. One that still overflows can't take another, or else the spares have run out.
-- **The season's two figures** (season, outlook). They're given whenever a site that can take extras overflows. Entering them, where the fields allow it, ends every overflow at such sites, and entering less of either doesn't.
+- **Forecasts** (waste, sizing, period). Each evening has all that was thrown away since the truck really last came, by the figures and marks that you entered, against what the site's bins and extras hold. A week runs from Monday to Sunday, and every ordinary week is the same. A period's forecast covers just its span, and the period and its marks change no other day.
+- **Periods** (periods). A drawing never has more than eight, or two with under seven days between them, so one's waste and marks never reach another's span or its eve. A change to a period is refused exactly when it would break that gap. Adding, changing or removing one leaves the others as they were.
+- **Overflow warnings** (report, outlook, warnings). Every site that would overflow has a warning with its letter, each day and each amount. That's a weekday for an ordinary week, and a date for a period, where no other site has one.
+- **Other warnings** (report, outlook). Every entrance without a site is named, and so is every pin that breaks a rule. Both tabs' warnings name each pin beyond the truck's reach, and say that someone has to take its bins to the truck. The plan warns if any road is cut off. It has no warnings exactly when there's none of those, no overflow, no walk over the goal, and no more sites than the limit. A period is called clear exactly when every entrance has a site and nothing overflows in it, and it then has no warning unless a pin is beyond the truck's reach.
+- **Temporary bins** (period, outlook). They never exceed the spares or the limit on extras at one site, and only go where new bins may. A site would overflow with one fewer than it gets. One that still overflows can't take another, or else the spares have run out.
+- **A period's two figures** (period, outlook). They're given whenever a site that can take extras overflows. Entering them, where the fields allow it, ends every overflow at such sites, and entering less of either doesn't.
+- **Which trucks to book** (booking, outlook, warnings). The suggested dates are unmarked, in the span and without a usual pickup, and booking them ends every overflow at every site. Any set of such dates that does so has at least as many, and its first date is no later than the suggestion's, nor its second, and so on. An overflowing period's last note either gives every suggested date, or says that pickups can't do it, and then no such set would. The date that it gives then is only tested.
 - **Ranges** (figures). Each range that a notice can give for a number is exactly what a drawing can hold. That each field uses its own range is only tested.
 
 ## Where the proofs stop
 
 - **At the views.** No claim says that the page passes your current drawing to those functions, or draws what they return.
 - **At calls that return.** No claim rules out a panic or an endless search. Indexes and arithmetic that the compiler can't prove safe are checked at run time.
-- **At the definitions that the claims share with the code.** Those are which spots are linked and how far apart, a spot's place in reading order, whether a line passes between buildings that touch, and how a letter, a day, an amount and the season's two figures are spelled. A diagonal of four spots or more is proved to stay linked, whatever is beside it. A building is proved to block every line that enters it, but not to let every other line by.
+- **At the definitions that the claims share with the code.** Those are which spots are linked and how far apart, a spot's place in reading order, whether a line passes between buildings that touch, and how a letter, a day, an amount and a period's two figures are spelled. A diagonal of four spots or more is proved to stay linked, whatever is beside it. A building is proved to block every line that enters it, but not to let every other line by.
 - **At the search.** Its scorer's record of each entrance's site is proved to follow the nearest-site rule, with ties. Nothing else about it is, so a poor layout would meet every claim.
 
 ## What's only tested
 
-- Those shared definitions, which site gets a scarce spare, the reason that a warning gives, and that no site is wrongly warned about beside one that's rightly so. Plans, seasons and their overflow warnings are compared with a slow, plain model (model.tests), on generated drawings that have every kind of mark and setting. They cover about 40 by 40 m.
-- That the season's figures are said just once, that there are none if only sites without room overflow, and that those sites are named (outlook.tests).
+- Those shared definitions, which site gets a scarce spare, the reason that a warning gives, and that no site is wrongly warned about beside one that's rightly so. Plans, periods with marks and their overflow warnings are compared with a slow, plain model (model.tests), on generated drawings that have every kind of mark and setting. They cover about 40 by 40 m.
+- The line that names the overflowing sites, and the first date that would overflow with every pickup booked, against that model. Suggestions are also compared with trying every set of dates (booking.tests).
+- That periods and marks don't change the ordinary plan (model.tests), that an older drawing loses nothing and keeps its season's figures (older.tests), and which dates a new period gets (periods.tests).
+- That a period's figures are said just once, that there are none if only sites without room overflow, and that those sites are named (outlook.tests).
 - That a straight footpath is as long as it was drawn, unless it's a diagonal of under four spots (survey.tests), and that no site is allowed where buildings shut it off from the truck (siting.tests).
 - That the search scores a layout by the loads and walks that its plan will have, that moving or dropping one site doesn't improve a small drawing's plan, that a retry never overflows more or needs more sites, and that the limit on sites is only broken for a pin or to reach an entrance (scoring.tests). That a pin doesn't worsen the plan is tested on the sample, with varied figures (layouts.tests).
-- All that the page shows and does: the map, the charts, the totals, drawing, the notices, printing, the keyboard, undo, saving and files. For drawings in which several sites overflow, the warnings, charts and marks are read back and compared with the model (shown.tests).
+- All that the page shows and does: the map, the charts, the totals, the list of periods, the badge, the calendar, the list of marks, drawing, the notices, printing, the keyboard, undo, saving and files. For drawings in which several sites overflow, the warnings, charts and marks are read back and compared with the model (shown.tests). The owner's cases for periods are in cases.tests.
 
 ## How good the search is
 
@@ -109,7 +113,7 @@ It adds, moves and drops one site at a time, and then shakes up a few at a time,
 
 misses.tests repeats the first two rows. The others were measured once, and may be too low, since the longer search can miss too. Larger drawings get fewer shakes, and their misses haven't been measured.
 
-The page waits for the plan. A change takes about 0.02 s in the sample, 0.2 s with 120 entrances, and 1.4 s with 600.
+The page waits for the plan. A change takes about 0.02 s in the sample, 0.2 s with 120 entrances, and 1.4 s with 600. Eight of the longest periods, with no truck on any date, make that 0.03 s in the sample and 0.3 s with 120 entrances.
 
 ## The code
 
@@ -117,12 +121,12 @@ It's all in site/src, with the styles in site/styles.
 
 | Part | Files |
 |-|-|
-| What's drawn | grid, complex, drawing, sample |
-| The rules | roads, figures, siting, network, walks, survey, calendar, forecast, sizing, plan, season |
+| What's drawn | grid, complex, periods, drawing, sample, and older for drawings that had one season |
+| The rules | roads, figures, siting, network, walks, survey, calendar, forecast, sizing, plan, period, booking |
 | What the claims are stated in | waste, warnings, proofs/ |
 | The search, which only proposes | search, scoring |
 | What's said about a plan | report, outlook, words |
-| The page's state | project, tools, selection, layouts, documents, keys |
+| The page's state | project, tools, selection, agenda, layouts, documents, keys |
 | The views | app, and the rest |
 
-The page uses Stet's look, data table, zoomable frame, undo, tabs, menus, dialogs, toasts, tooltips, shortcuts, file button and icons. It leaves out extra/panes, since the map has a fixed shape, and the panel has to move under it on a phone. The charts are plain HTML, since there's no part for them.
+The page uses Stet's look, data table, zoomable frame, undo, tabs, menus, dialogs, toasts, tooltips, shortcuts, file button and icons. It leaves out extra/panes, since the map has a fixed shape, and the panel has to move under it on a phone. The charts and the calendar are plain HTML, since there's no part for them. The calendar isn't a data table, since it has no rows of records to sort or filter.
