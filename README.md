@@ -24,7 +24,8 @@ It's written in Stet, whose pages are experimental. It has only been tried in Ch
 1. Start from the sample, or choose **New**. Draw the buildings, entrances, footpaths, ground-floor windows and truck roads, and mark a **Truck gate** where the truck comes in. The plan follows every change.
 2. Enter the households under **Entrances**, and the waste, pickup days and limits under **Settings**. The figures that it starts with are guesses, so put in your own.
 3. **Pin** the bins that are already wired for power, and **Try another layout** around them.
-4. Under **Busy periods**, plan the kimchi season or add a holiday, and mark on its calendar when the truck stays away or comes extra. See where temporary bins should go, what would still overflow, and how many spares or which further pickups would end that.
+4. Once the residents have agreed to a layout, turn on **Keep these sites**, and it stays while you correct your figures.
+5. Under **Busy periods**, plan the kimchi season or add a holiday, and mark on its calendar when the truck stays away or comes extra. See where temporary bins should go, what would still overflow, and how many spares or which further pickups would end that.
 
 **Save** and **Open** keep a drawing in a file, and **Print** gives the map and the open tab. The ⓘ button lists the keys.
 
@@ -36,6 +37,7 @@ It's written in Stet, whose pages are experimental. It has only been tried in Ch
 - Each evening holds everything thrown away since the truck really last came.
 - Booking the suggested pickups ends every overflow in that period, no fewer would, and none falls on a "No truck" date. The page says that pickups can't do it only when that's so.
 - No period or mark changes the ordinary plan or another period's forecast, and an older drawing gets the same forecasts as before.
+- Turning on "Keep these sites" changes no site, bin count or forecast. While it's on, the page never trades them for a layout that it thinks is better. With it off, a drawing gets the plan that it got before there was a switch.
 
 The brief leaves some things open, and this is how they're settled.
 
@@ -51,6 +53,15 @@ The brief leaves some things open, and this is how they're settled.
 - **A layout is judged** by its overflow, then by walks over the goal, then by its number of sites, and then by the total walk. A retry puts being different ahead of the total walk.
 - **Pinning a proposed site** never brings more overflow, walks over the goal or sites, taken in that order. The other sites may still move.
 - **A figure that's refused** changes nothing, and gets a notice with its field's name and range.
+
+### Kept sites
+
+- **"Keep these sites" keeps all the sites that are showing,** pinned or not, on their spots, even if nobody uses one or there are more than "Most sites". It's saved and undone with the drawing, is off in older ones, and is noted on every printout.
+- **Unpinned ones are still proposals.** Their bins are worked out afresh, and they take temporary extras. Pinning or unpinning one leaves it in place. A pin elsewhere is one more site, and goes when it's unpinned.
+- **The rules on where a site stands outrank the switch.** If an edit puts an unpinned kept site too close to a window, beyond the truck's reach, or anywhere else that no site may be proposed, it's left out, and not moved. The map crosses it out, and the Plan tab says why. The others stay, though their letters close up. It comes back as soon as its spot is allowed again, or is pinned.
+- **So does counting every entrance.** One that can't walk to any kept site or pin gets a site at the nearest allowed spot, which others on those footpaths share. The Plan tab says that it isn't a kept one, and it goes when it's no longer needed.
+- **Turning it off** forgets the kept sites, and the page chooses again. Undo brings them back.
+- **While it's on,** there's no retry and no going back to the first layout, and advice only suggests more sites by saying to turn it off.
 
 ### Busy periods
 
