@@ -2,7 +2,7 @@ import test_tabs { BrowserTab, css, open_tab, wait }
 import ./complex { Complex, Pin, Period }
 import ./grid { Spot }
 import ./helpers { kimchi_season, sample_with, street }
-import ./steps { enter, mark_date, notes, open_with, overflows, site_position }
+import ./steps { enter, mark_date, notes, open_periods, open_with, overflows, site_position }
 
 with test_tabs
 
@@ -134,5 +134,19 @@ test "the period gives the spares and the limit that end every overflow" {
   expect notes(tab) == ["With the extra bins, nothing overflows."]
   if extra == 200 {
     expect tab.texts(css("#map .extras")) == ["+5", "+7", "+3", "+4", "+3", "+4"]
+  }
+}
+
+// B overflows and A doesn't, and it's the other way round for C and D. At some of these widths,
+// only one heading of a pair would fit on a line.
+test "on paper, each chart lines up with its neighbor's, with or without an overflow" {
+  set_time_limit(120s)
+  tab = open_periods(sample_with([kimchi_season(100)]))
+  expect overflows(tab).map(text => "{text[..6]}") == ["Site B", "Site C", "Site E", "Site F"]
+  tab.set_printing(true)
+  for width in [640, 718, 1050] {
+    tab.resize(width, 1000)
+    charts = tab.bounding_boxes(css(".chart")).map(box => (box.y, box.height))
+    expect charts.size == 6 and charts.chunks(2).all(pair => pair[0] == pair[1])
   }
 }

@@ -40,4 +40,8 @@
   #map .route.faded { opacity: 1 }
   .sites { grid-template-columns: 1fr 1fr }
   .site-card { grid-template-columns: minmax(0, 1fr) 10.5rem; break-inside: avoid }
+
+  /* A period's charts line up across the sheet, since every heading takes two lines and any room that's left goes at the foot. */
+  .site-card.in-period { align-content: start }
+  .site-card.in-period h3 { display: grid }
 }
