@@ -84,6 +84,8 @@ pub data Complex {
   passed_over: List<Spot> = [],
   // The layout that was showing when a pin was last added or taken off, for the search to try too.
   kept_layout: List<Spot> = [],
+  // While "Keep these sites" is on, the spots that were showing when it was turned on.
+  agreed_sites: Set<Spot>? = none,
 }
 
 pub Complex is Json {
@@ -91,6 +93,8 @@ pub Complex is Json {
   version = 2
   fn upgrade(take older: ComplexV1) -> Complex { upgraded(older) }
 }
+
+pub fn Complex.keeps_sites(self) -> Bool { @agreed_sites is not none }
 
 // What all of an entrance's households throw away on an ordinary weekday.
 pub fn Complex.daily_grams(self, entrance: Entrance) -> Int {

@@ -4,8 +4,11 @@ import random { Rng }
 import time
 import ./calendar { Pickups, Weekday }
 import ./complex { Building, Complex, Entrance, Grams, Households, Pin, Period, Settings }
+import ./drawing { erase_top }
 import ./grid { Area, Spot, line }
+import ./keeping { with_sites_kept }
 import ./periods { Periods }
+import ./search { best_plan }
 
 type Near = Int where 0 <= it <= 7
 type Few = Int where 1 <= it <= 4
@@ -90,6 +93,15 @@ pub fn bookable(seed: u32) -> Complex {
   complex.settings.most_bins = dice.between(4, 12)
   period = Period { ..any_period(edit dice), days: dice.between(1, 7) }
   _ = complex.periods.replace(0, with_any_marks(edit dice, period))
+  complex
+}
+
+// A busy drawing whose sites were kept, and which was then drawn on, erased and given new figures.
+pub fn edited_since_keeping(seed: u32) -> Complex {
+  var dice = random.new(seed +% 1), complex = with_sites_kept(busy(seed), best_plan(busy(seed)))
+  for _ in 0..dice.below(4) { add(edit complex, any_mark(edit dice)) }
+  for _ in 0..dice.below(6) { erase_top(edit complex, Spot(dice.below(8), dice.below(8))) }
+  if dice.chance(0.5) { complex.settings = any_settings(edit dice) }
   complex
 }
 

@@ -2,7 +2,7 @@
 import random
 import time
 import ./complex { Complex, Period, Settings }
-import ./drawings { Sketch, busy, drawn, with_any_marks }
+import ./drawings { Sketch, busy, drawn, edited_since_keeping, with_any_marks }
 import ./grid { Area, Spot }
 import ./outlook { Outlook }
 import ./periods { Periods }
@@ -309,6 +309,23 @@ fn check_wheeling(complex: Complex, sites: [Site], shown: [Problem]) {
   }
 }
 
+// The pins and the kept sites that keep the rules all stay. The only others are for entrances that
+// can't walk to any of those, at the nearest spot that suits.
+fn check_kept_sites(complex: Complex, agreed: Set<Spot>, spots: [Spot]) {
+  staying = complex.pins.keys() + agreed.keys().filter(spot => suits(complex, spot))
+  expect staying.all(spot => spots.has(spot))
+  var others = spots.filter(spot => not staying.has(spot)), reached = copy staying
+  for door, _ in complex.entrances {
+    meters = walks_from(complex, door)
+    if reached.any(spot => meters.has(spot)) { continue }
+    least = meters.filter((spot, _) => suits(complex, spot)).values().min() else continue
+    at = others.find_where(spot => meters.get(spot) == least) else panic("it has no site")
+    reached.push(others.remove(at))
+  }
+
+  expect others.is_empty()
+}
+
 fn check_plan(complex: Complex) {
   plan = best_plan(complex)
   spots = plan.sites.map(site => site.spot)
@@ -316,6 +333,7 @@ fn check_plan(complex: Complex) {
   expect Set.of(allowed_spots(complex)) == Set.of(suitable)
   expect spots.all(spot => complex.pins.has(spot) or suitable.has(spot))
   expect complex.pins.all((spot, _) => spots.has(spot))
+  if complex.agreed_sites is some(agreed) { check_kept_sites(complex, agreed, spots) }
 
   var households = Map<Spot, Int>(), grams = Map<Spot, Int>()
   for door, entrance in complex.entrances {
@@ -341,8 +359,9 @@ fn check_plan(complex: Complex) {
     expect site.week.overflows().map(evening => evening.grams)
       == expected.filter(waiting => waiting > site.bins * complex.settings.bin_kilograms * 1000)
 
-    // A proposed site is never left without anyone to use it.
-    expect complex.pins.has(site.spot) or households.has(site.spot)
+    // A proposed site is never left without anyone to use it, unless it's kept.
+    is_kept = complex.agreed_sites?.has(site.spot) == true
+    expect complex.pins.has(site.spot) or is_kept or households.has(site.spot)
   }
 
   shown = problems(complex, plan)
@@ -379,6 +398,21 @@ test "a busy drawing's plan agrees with the model" (seed: u32) { check_plan(busy
 test "a period agrees with the model" (sketch: Sketch) { check_period(drawn(sketch)) }
 
 test "a busy drawing's period agrees with the model" (seed: u32) { check_period(busy(seed)) }
+
+test "a drawing that's edited after its sites were kept agrees with the model" (seed: u32) {
+  complex = edited_since_keeping(seed)
+  check_plan(complex)
+  check_period(complex)
+}
+
+// A file may have been edited by hand.
+test "a plan agrees with the model whichever spots are kept" (
+  sketch: Sketch,
+  kept: List<(u8, u8)>,
+) {
+  agreed_sites = Set.of(kept.map(((x, y)) => Spot(x % 8, y % 8)))
+  check_plan(Complex { ..drawn(sketch), agreed_sites })
+}
 
 // The truck's mornings and the waste of all the periods are put on one calendar, as they'd happen.
 test "periods that are as close as they may be leave each other and the plan alone" (seed: u32) {

@@ -17,7 +17,7 @@ test "an older drawing loses nothing, and its season becomes a period" (older: C
     most_at_a_site: period.most_at_a_site,
   })
 
-  expect with_season(complex, season) == older
+  expect with_season(complex, season) == older and not complex.keeps_sites()
   expect json.try_decode<Complex>(json.encode(complex)) == complex
 }
 

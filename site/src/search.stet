@@ -20,10 +20,12 @@ const most_shakes = 50
 // A shake takes away up to this many sites.
 const most_removed = 3
 
+// Sites that are kept take the place of the search. Like any proposals, they have to keep the rules.
 pub fn best_plan(complex: Complex) -> Plan {
   claim result.keeps_rules(complex)
 
   survey = Survey(complex)
+  if complex.agreed_sites is some(agreed) { return Plan(complex, survey, agreed.keys()) }
   Plan(complex, survey, propose(complex, survey))
 }
 
