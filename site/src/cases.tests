@@ -4,8 +4,8 @@ import ./complex { Period, Pin }
 import ./grid { Spot }
 import ./helpers { chuseok, kimchi_season, sample_with, without_truck }
 import ./steps {
-  choose_period, enter, mark_date, marks, notes, notices, open_periods, overflows, period_badge,
-  show_periods,
+  choose_period, enter, extras, mark_date, marks, notes, notices, open_periods, overflows,
+  period_badge, show_periods,
 }
 
 with test_tabs
@@ -23,14 +23,6 @@ fn suggests(count: Str, dates: Str) -> Text {
 
 fn cannot(date: Str) -> Text {
   "Pickups can't end every overflow with the spares as they are. Even with one on every free date, {date} would still overflow."
-}
-
-// Each site's extras, as its card gives them.
-fn extras(tab: BrowserTab) -> List<Int> {
-  tab.texts(css(".site-card h3 > span")).map(heading => {
-    count = heading.cut_text(" + ").1 else return 0
-    count.replace(" extra", "").to_int() else panic("not a count")
-  })
 }
 
 fn can_book(tab: BrowserTab) -> Bool { tab.count(css(".panel .primary")) > 0 }

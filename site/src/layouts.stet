@@ -1,8 +1,9 @@
-// Pinning sites, and asking for another layout around the pins.
+// Pinning sites, asking for another layout around the pins, and keeping the one that's showing.
 import widgets/toasts
 import ./complex { Complex, Pin }
 import ./drawing
 import ./grid { Spot }
+import ./keeping { with_sites_kept }
 import ./plan { Plan, Site }
 import ./project
 import ./search { best_plan }
@@ -49,6 +50,13 @@ pub fn retry() {
 }
 
 pub fn back_to_first() { project.change(it => it.passed_over.clear()) }
+
+pub fn keep_sites() {
+  showing = copy project.plan
+  project.change(it => it = with_sites_kept(it, showing))
+}
+
+pub fn release_sites() { project.change(it => it.agreed_sites = none) }
 
 fn proposed_spots(complex: Complex, plan: Plan) -> List<Spot> {
   plan.sites.map(site => site.spot).filter(spot => not complex.pins.has(spot))

@@ -14,11 +14,14 @@ import ./words { kilograms, letter, overflow_days, weekday_name }
 pub view PlanPanel(problems: [Problem]) {
   households = project.plan.sites.sum(site => site.households)
   has_plan = not project.complex.entrances.is_empty() and not project.plan.sites.is_empty()
+  keeps_sites = project.complex.keeps_sites()
 
   <NextSteps complex={project.complex}/>
   <Verdict problems={problems} is_clear={has_plan and problems.is_empty()}>
     "All {households.with_noun("household")} can walk to a site within {project.complex.settings.walk_goal} m, and nothing overflows in an ordinary week."
   </Verdict>
+  // If an edit has left no plan, the switch can still be turned off.
+  if has_plan or keeps_sites { <KeepSwitch is_on={keeps_sites}/> }
   if not has_plan { return }
   if project.plan.sites.any(site => not site.week.overflows().is_empty()) {
     <p class="advice muted">
@@ -26,11 +29,13 @@ pub view PlanPanel(problems: [Problem]) {
     </p>
   }
   <div class="row">
-    <button class="primary" on.click={layouts.retry()}>
+    <button class="primary" disabled={keeps_sites} on.click={layouts.retry()}>
       <Icon name={icons.shuffle}/>"Try another layout"
     </button>
     if not project.complex.passed_over.is_empty() {
-      <button class="ghost" on.click={layouts.back_to_first()}>"Back to the first"</button>
+      <button class="ghost" disabled={keeps_sites} on.click={layouts.back_to_first()}>
+        "Back to the first"
+      </button>
     }
   </div>
   <ChartKey/>
@@ -39,6 +44,18 @@ pub view PlanPanel(problems: [Problem]) {
       <SiteCard site={site} position={position}/>
     }
   </ul>
+}
+
+view KeepSwitch(is_on: Bool) {
+  <label class="keep">
+    <input
+      type="checkbox"
+      role="switch"
+      checked={is_on}
+      on.change={if checked { layouts.keep_sites() } else { layouts.release_sites() }}
+    />
+    "Keep these sites"
+  </label>
 }
 
 // Lists the problems. Its children are the all-clear.

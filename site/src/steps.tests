@@ -32,6 +32,14 @@ pub fn notes(tab: BrowserTab) -> List<Text> { tab.texts(css(".verdict .note")) }
 // The dates and amounts that are given with the sites' charts.
 pub fn overflows(tab: BrowserTab) -> List<Text> { tab.texts(css(".site-card .overflow")) }
 
+// Each site's extras, as its card gives them.
+pub fn extras(tab: BrowserTab) -> List<Int> {
+  tab.texts(css(".site-card h3 > span")).map(heading => {
+    count = heading.cut_text(" + ").1 else return 0
+    count.replace(" extra", "").to_int() else panic("not a count")
+  })
+}
+
 // The page's own toasts, and the notices that Stet shows by itself.
 pub fn notices(tab: BrowserTab) -> List<Text> { tab.texts(css(".toast > :not(button), #notices")) }
 

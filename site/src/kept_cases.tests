@@ -1,0 +1,172 @@
+// The owner's cases for keeping the sites, on the sample, and the switch itself.
+import test_tabs { BrowserTab, css, open_tab }
+import ./complex { Complex }
+import ./helpers { street }
+import ./steps {
+  click_spot, drag, enter, extras, notes, open_with, overflows, show_periods, site_position, totals,
+}
+import ./words { letter }
+
+with test_tabs
+
+const switch = "Keep these sites"
+const six: List<Text> = ["150 80", "440 80", "170 210", "440 210", "150 340", "440 340"]
+
+fn open_kept() -> BrowserTab {
+  tab = open_tab("/")
+  tab.click(switch)
+  tab
+}
+
+// Where the map has each site, in the order of their letters.
+fn places(tab: BrowserTab) -> List<Text> {
+  List.filled_by(tab.count(css("#map .site")), i => {
+    (site_position(tab, letter(i)) else "").replace("translate(", "").replace(")", "")
+  })
+}
+
+fn bins(tab: BrowserTab) -> Text { tab.texts(css("#map .site .count")).join(" ") }
+
+fn set(tab: BrowserTab, field: Str, figure: Int) {
+  tab.click("Settings")
+  enter(tab, field, "{figure}")
+  tab.click(css("[role=tab]:first-child"))
+}
+
+fn set_grams(tab: BrowserTab, grams: Int) { set(tab, "Daily waste of a household", grams) }
+
+test "turning the switch on changes nothing that's shown, and is one step to undo" {
+  tab = open_tab("/")
+  before = tab.texts(css(".totals, .verdict, .site-card"))
+  expect not tab.is_checked(switch) and not tab.is_disabled("Try another layout")
+  tab.click(switch)
+  expect tab.is_checked(switch) and tab.is_disabled("Try another layout")
+  expect tab.texts(css(".totals, .verdict, .site-card")) == before
+  expect places(tab) == six and bins(tab) == "4 5 3 3 3 4"
+  tab.press("ctrl+z")
+  expect not tab.is_checked(switch) and tab.is_disabled("Undo")
+  tab.click("Redo")
+  expect tab.is_checked(switch)
+}
+
+test "the switch is there when there's a plan, and for as long as it's on" {
+  expect open_with(Complex {}).count(css(".keep")) == 0
+  tab = open_with(street())
+  tab.click(switch)
+  tab.click("Erase")
+  drag(tab, 5, 5, 45, 15)
+  expect totals(tab)[0] == "0" and tab.is_checked(switch)
+  tab.click(switch)
+  expect tab.count(css(".keep")) == 0
+}
+
+test "case 1: at 700 g the six stay and B overflows, until the switch is turned off" {
+  tab = open_kept()
+  set_grams(tab, 700)
+  expect places(tab) == six and bins(tab) == "5 5 3 4 4 4"
+  expect notes(tab) == ["Site B overflows every Sunday (by 47.4 kg)."]
+  tab.click(switch)
+  expect totals(tab)[..2] == ["7", "27"] and tab.count(css(".note.success")) == 1
+  tab.click("Undo")
+  expect places(tab) == six and tab.is_checked(switch)
+}
+
+test "case 2: at 400 g the six have fewer bins, and none is called wired" {
+  tab = open_kept()
+  set_grams(tab, 400)
+  expect places(tab) == six and bins(tab) == "3 4 2 2 2 3"
+  expect tab.count(css(".wired, #map .plug")) == 0
+}
+
+test "case 3: the six stay with a walking goal of 70 m, and the long walks are named" {
+  tab = open_kept()
+  set(tab, "Longest walk to aim for", 70)
+  expect places(tab) == six
+  expect notes(tab)
+    == ["The walk is over your 70 m goal from 102-2 (80 m), 104-1 (75 m) and 107-2 (80 m)."]
+}
+
+test "case 4: the six stay when a footpath is cut, and 102-1 walks to B" {
+  tab = open_kept()
+  tab.click("Erase")
+  click_spot(tab, 20, 8)
+  expect places(tab) == six and bins(tab) == "3 5 3 3 3 4"
+  expect tab.texts(css(".site-card .load"))[1].starts_with("280 households")
+  expect notes(tab)[0] == "Site B overflows every Sunday (by 23.6 kg)."
+  tab.click("Entrances")
+  expect tab.texts(css("tbody tr", showing: "102-1")) == ["102-1 B 100 m"]
+}
+
+test "case 5: pinning leaves a kept site in place, and a pin elsewhere comes and goes" {
+  tab = open_kept()
+  for button in ["Pin site B", "Unpin site B"] {
+    tab.click(button)
+    expect places(tab) == six and bins(tab) == "4 5 3 3 3 4"
+  }
+
+  tab.click("Pin")
+  click_spot(tab, 23, 8)
+  expect places(tab) == six[..1] + ["230 80"] + six[1..] and bins(tab) == "3 3 4 3 3 3 4"
+  expect tab.texts(css(".wired")) == ["1 wired, 2 new"]
+  tab.click("Unpin site B")
+  expect places(tab) == six and bins(tab) == "4 5 3 3 3 4"
+}
+
+test "a pin that was showing when the switch was turned on stays when it's unpinned" {
+  tab = open_with(street())
+  tab.click("Pin")
+  click_spot(tab, 25, 10)
+  showing = places(tab)
+  tab.click(switch)
+  tab.click("Unpin")
+  expect showing.has("250 100") and places(tab) == showing and tab.count(css("#map .plug")) == 0
+}
+
+test "case 6: kept sites take extras in the kimchi season" {
+  tab = open_kept()
+  set_grams(tab, 700)
+  show_periods(tab)
+  tab.click("Plan the kimchi season")
+  enter(tab, "First day", "2027-11-20")
+  expect places(tab) == six and extras(tab) == [2, 2, 1, 1, 0, 2]
+  expect overflows(tab) == [
+    "Site B overflows on Sun Nov 21 (by 40.6 kg) and Sun Nov 28 (by 137.2 kg). It has as many extras as one site may.",
+    "Site E overflows on Sun Nov 28 (by 15 kg). The spare bins have run out.",
+  ]
+  expect notes(tab) == [
+    "Sites B and E overflow.",
+    "To end every overflow, it takes 11 spare bins in all, and a limit of 4 for “Most extras at one site”.",
+    "With the spares as they are, 2 more pickups would end every overflow, on Sun Nov 21 and Sun Nov 28.",
+  ]
+}
+
+test "case 7: a retry's sites are kept, through an edit, a reload and a file" {
+  tab = open_tab("/")
+  tab.click("Try another layout")
+  retried = places(tab)
+  expect not tab.is_disabled("Back to the first")
+  tab.click(switch)
+  expect places(tab) == retried and retried[0] == "180 80" and totals(tab)[2] == "60 m"
+  expect tab.is_disabled("Try another layout") and tab.is_disabled("Back to the first")
+  set_grams(tab, 700)
+  expect places(tab) == retried
+  tab.reload()
+  expect places(tab) == retried and tab.is_checked(switch)
+
+  tab.click("Save")
+  file = tab.downloads()[0]
+  other = open_tab("/", browser: "office")
+  other.add_file(file.name, "application/json", file.body)
+  other.type(css("[type=file]"), file.name)
+  expect places(other) == retried and other.is_checked(switch)
+}
+
+test "turning the switch on and off again leaves a retry as it was" {
+  tab = open_tab("/")
+  tab.click("Try another layout")
+  retried = places(tab)
+  for _ in 0..2 { tab.click(switch) }
+  expect places(tab) == retried
+  tab.click("Back to the first")
+  expect places(tab) == six
+}
