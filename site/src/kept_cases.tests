@@ -78,6 +78,18 @@ test "case 2: at 400 g the six have fewer bins, and none is called wired" {
   expect tab.count(css(".wired, #map .plug")) == 0
 }
 
+test "case 3: the six stay with a limit of 4, and the warning says that it's because they're kept" {
+  tab = open_kept()
+  set(tab, "Most sites", 4)
+  expect places(tab) == six and bins(tab) == "4 5 3 3 3 4"
+  expect notes(tab) == ["These 6 sites stay because they're kept, which is over your limit of 4."]
+  tab.click("Pin")
+  click_spot(tab, 23, 8)
+  expect notes(tab) == [
+    "There are 7 sites, which is over your limit of 4, because you've kept 6. Any others are pinned, or needed to reach an entrance.",
+  ]
+}
+
 test "case 3: the six stay with a walking goal of 70 m, and the long walks are named" {
   tab = open_kept()
   set(tab, "Longest walk to aim for", 70)
@@ -169,4 +181,47 @@ test "turning the switch on and off again leaves a retry as it was" {
   expect places(tab) == retried
   tab.click("Back to the first")
   expect places(tab) == six
+}
+
+test "a kept site is left out while a window is too close, and the others stay" {
+  tab = open_kept()
+  set(tab, "Longest walk to aim for", 500)
+  set(tab, "Most bins at one site", 20)
+  tab.click("Windows")
+  click_spot(tab, 15, 9)
+  expect places(tab) == six[1..] and tab.count(css("#map .route")) == 24
+  expect notes(tab) == [
+    "The kept site at column 15, row 8 is left out, because it's too close to a window. It's crossed out on the map, and comes back once a site may go there.",
+  ]
+  expect tab.attribute(css("#map .left-out"), "transform") == "translate(150 80)"
+  expect tab.is_visible("Kept site that's left out")
+  tab.reload()
+  tab.click("Erase")
+  click_spot(tab, 15, 9)
+  expect places(tab) == six and tab.count(css(".left-out, .key-left-out")) == 0
+}
+
+test "a kept site that breaks a rule only stands while it's pinned" {
+  tab = open_kept()
+  tab.click("Pin site A")
+  tab.click("Windows")
+  click_spot(tab, 15, 9)
+  expect places(tab) == six
+  expect notes(tab) == ["Pinned site A is too close to a window. It stays, but gets no more bins."]
+  tab.click("Unpin site A")
+  expect places(tab) == six[1..]
+}
+
+test "an entrance that's cut off from the kept sites gets a new one, until it's joined again" {
+  tab = open_kept()
+  set(tab, "Distance from any window, at least", 10)
+  tab.click("Erase")
+  click_spot(tab, 53, 8)
+  expect places(tab) == six[..2] + ["540 80"] + six[2..] and tab.count(css("#map .route")) == 24
+  expect notes(tab) == [
+    "New site C isn't one that you kept. It's there because no footpath leads from 103-3 to any of the others.",
+  ]
+  tab.click("Footpath")
+  click_spot(tab, 53, 8)
+  expect places(tab) == six and tab.count(css(".note.success")) == 1
 }

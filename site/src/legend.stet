@@ -1,6 +1,7 @@
 // The key to the map, and the overlay that shows why sites go where they do.
 import ./complex { Complex }
 import ./grid { spacing }
+import ./keeping { left_out }
 import ./project
 import ./roads { cut_off_roads }
 import ./shapes { dots, unit }
@@ -24,6 +25,9 @@ pub view Legend() {
       <li class="key-window">"Window"</li>
       <li class="key-entrance">"Entrance and its households"</li>
       <li class="key-site">"Site and its bins"</li>
+      if not left_out(project.complex, project.plan).is_empty() {
+        <li class="key-left-out">"Kept site that's left out"</li>
+      }
       if @shows_overlay {
         <li class="key-clearance">"Too close to a window"</li>
         <li class="key-allowed">"A site may go here"</li>

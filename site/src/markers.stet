@@ -1,6 +1,7 @@
 // The plan as it's drawn on the map: the walks, the entrances and the sites.
 import ./complex { Complex, Entrance }
 import ./grid { Spot }
+import ./keeping { left_out }
 import ./outlook { Outlook }
 import ./plan { Plan, Site }
 import ./selection { Thing, involves }
@@ -21,6 +22,13 @@ pub view Markers(complex: Complex, plan: Plan, outlook: Outlook?, selected: Thin
       data-color={plan.position_for(door).map(color_of)}
       d={polyline(trip.route)}
     />
+  }
+  for spot in left_out(complex, plan) key spot.rank() {
+    <g class="left-out" transform="translate({spot.x * unit} {spot.y * unit})">
+      <title>"A kept site that's left out"</title>
+      <circle r="11"/>
+      <path d="M-5 -5l10 10m0 -10l-10 10"/>
+    </g>
   }
   for door, entrance in complex.entrances key door.rank() {
     <EntranceMarker

@@ -311,7 +311,7 @@ fn check_wheeling(complex: Complex, sites: [Site], shown: [Problem]) {
 
 // The pins and the kept sites that keep the rules all stay. The only others are for entrances that
 // can't walk to any of those, at the nearest spot that suits.
-fn check_kept_sites(complex: Complex, agreed: Set<Spot>, spots: [Spot]) {
+fn check_kept_sites(complex: Complex, agreed: Set<Spot>, spots: [Spot], shown: [Problem]) {
   staying = complex.pins.keys() + agreed.keys().filter(spot => suits(complex, spot))
   expect staying.all(spot => spots.has(spot))
   var others = spots.filter(spot => not staying.has(spot)), reached = copy staying
@@ -324,6 +324,19 @@ fn check_kept_sites(complex: Complex, agreed: Set<Spot>, spots: [Spot]) {
   }
 
   expect others.is_empty()
+
+  // Each difference from what was kept has one warning, and nothing else has.
+  said = shown.map(problem => problem.text)
+  expect said.filter_map(
+    text => "{(try text.strip_prefix("The kept site at ")).cut_text(" is ").0}"
+  )
+    == agreed.keys()
+      .filter(spot => not staying.has(spot))
+      .map(spot => "column {spot.x}, row {spot.y}")
+  expect said.filter_map(text => "{(try text.strip_prefix("New site ")).cut(' ').0}")
+    == List.filled_by(spots.size, i => i).filter(i => not staying.has(spots[i])).map(letter)
+  expect said.any(text => text.contains("kept") and text.contains("over your limit"))
+    == (spots.size > complex.settings.most_sites and spots.any(spot => agreed.has(spot)))
 }
 
 fn check_plan(complex: Complex) {
@@ -333,7 +346,6 @@ fn check_plan(complex: Complex) {
   expect Set.of(allowed_spots(complex)) == Set.of(suitable)
   expect spots.all(spot => complex.pins.has(spot) or suitable.has(spot))
   expect complex.pins.all((spot, _) => spots.has(spot))
-  if complex.agreed_sites is some(agreed) { check_kept_sites(complex, agreed, spots) }
 
   var households = Map<Spot, Int>(), grams = Map<Spot, Int>()
   for door, entrance in complex.entrances {
@@ -365,6 +377,7 @@ fn check_plan(complex: Complex) {
   }
 
   shown = problems(complex, plan)
+  if complex.agreed_sites is some(agreed) { check_kept_sites(complex, agreed, spots, shown) }
   check_wheeling(complex, plan.sites, shown)
   expect about_sites(shown) == week_warnings(complex, plan.sites)
   expect shown.any(problem => problem.text.starts_with("Some truck road is cut off"))

@@ -1,5 +1,6 @@
 // What the page says about a plan as a whole: its totals, and all that's wrong with it.
 import ./complex { Complex }
+import ./keeping
 import ./plan { Plan }
 import ./roads { cut_off_roads, truck_stops }
 import ./siting { Objection, is_in_truck_reach, objections, suits_a_site }
@@ -7,7 +8,7 @@ import ./warnings {
   has_cut_off_road, is_all_well, leaves_out, reports_overflows, reports_stranded, reports_wheeling,
   says_to_wheel, warns_of,
 }
-import ./words { letter, listed, overflow_days, weekday_name }
+import ./words { letter, listed, overflow_days, place_name, weekday_name }
 
 // The walks are none if nobody has a site to walk to.
 pub data Totals { bins: Int, average_walk: Int?, longest_walk: Int? }
@@ -55,6 +56,8 @@ pub fn problems(complex: Complex, plan: Plan) -> List<Problem> {
   dangers = stranded(complex, plan) + overflows(plan)
   warnings = stray_roads(complex)
     + misplaced_pins(complex, plan)
+    + sites_left_out(complex, plan)
+    + sites_added(complex, plan)
     + long_walks(complex, plan)
     + excess_sites(complex, plan)
   dangers.map(text => Problem { severity: :danger, text })
@@ -158,6 +161,30 @@ pub fn pins_to_wheel(complex: Complex, plan: Plan) -> List<Text> {
   found
 }
 
+fn sites_left_out(complex: Complex, plan: Plan) -> List<Text> {
+  spots = keeping.left_out(complex, plan)
+  if spots.is_empty() { return [] }
+  stops = truck_stops(complex)
+  spots.map(spot => {
+    reasons = listed(objections(complex, stops, spot).map(objection => "{objection.text}"))
+    "The kept site at {place_name(spot)} is left out, because it's {reasons}. It's crossed out on the map, and comes back once a site may go there."
+  })
+}
+
+fn sites_added(complex: Complex, plan: Plan) -> List<Text> {
+  var found = List<Text>()
+  for position, site in plan.sites {
+    if not keeping.is_added(complex, site.spot) { continue }
+    served = complex.entrances.filter((door, _) => plan.trips.get(door)?.site == site.spot)
+    names = listed(served.map((_, entrance) => entrance.name))
+    found.push(
+      "New site {letter(position)} isn't one that you kept. It's there because no footpath leads from {names} to any of the others."
+    )
+  }
+
+  found
+}
+
 fn long_walks(complex: Complex, plan: Plan) -> List<Text> {
   goal = complex.settings.walk_goal
   too_far = plan.trips.filter((_, trip) => trip.meters > goal)
@@ -169,6 +196,17 @@ fn long_walks(complex: Complex, plan: Plan) -> List<Text> {
 fn excess_sites(complex: Complex, plan: Plan) -> List<Text> {
   limit = complex.settings.most_sites
   if plan.sites.size <= limit { return [] }
+  kept = plan.sites.count(site => complex.agreed_sites?.has(site.spot) == true)
+  if kept == plan.sites.size {
+    return ["These {kept} sites stay because they're kept, which is over your limit of {limit}."]
+  }
+
+  if kept > 0 {
+    return [
+      "There are {plan.sites.size} sites, which is over your limit of {limit}, because you've kept {kept}. Any others are pinned, or needed to reach an entrance.",
+    ]
+  }
+
   [
     "Keeping every pin and reaching every entrance takes {plan.sites.size} sites, which is over your limit of {limit}.",
   ]

@@ -55,6 +55,8 @@
 #map .extras rect { fill: #c2410c; stroke: white; stroke-width: 1 }
 #map .extras text { fill: white; font-size: 7.5px }
 #map .site.overflowing .halo { fill: #ffe3e0; stroke: #c92a2a; stroke-width: 3 }
+#map .left-out { fill: none; stroke: var(--overflow); stroke-width: 1.8 }
+#map .left-out circle { stroke-dasharray: 4 2.5 }
 
 /* The stroke that's being made */
 #map.drawing { cursor: crosshair; touch-action: none }
@@ -89,5 +91,6 @@
 .legend .key-window::before { width: 0.45rem; height: 0.45rem; border-radius: 0; background: var(--window) }
 .legend .key-entrance::before { width: 1.1rem; border-radius: 4px; background: #1f74c4 }
 .legend .key-site::before { border: 2px solid #1f74c4; background: white }
+.legend .key-left-out::before { border: 2px dashed var(--overflow) }
 .legend .key-clearance::before { background: var(--window); opacity: 0.35 }
 .legend .key-allowed::before { width: 0.55rem; height: 0.55rem; background: var(--allowed) }
