@@ -34,6 +34,10 @@ pub view Help(on.close) {
         <strong>"Pinned bins never move."</strong>
         " If a pin breaks a rule, you're told, and it gets no more bins."
       </li>
+      <li>
+        <strong>"Kept sites stay as you edit."</strong>
+        " Their bins are still worked out afresh. If one breaks a rule and isn't pinned, you're told, and it's left out until that's put right."
+      </li>
     </ul>
     <h3>"Keys"</h3>
     <p>

@@ -10,6 +10,7 @@ import ./words { letter }
 with test_tabs
 
 const switch = "Keep these sites"
+const on_paper = "These sites are kept, and not chosen afresh."
 const six: List<Text> = ["150 80", "440 80", "170 210", "440 210", "150 340", "440 340"]
 
 fn open_kept() -> BrowserTab {
@@ -65,6 +66,9 @@ test "case 1: at 700 g the six stay and B overflows, until the switch is turned 
   set_grams(tab, 700)
   expect places(tab) == six and bins(tab) == "5 5 3 4 4 4"
   expect notes(tab) == ["Site B overflows every Sunday (by 47.4 kg)."]
+  expect tab.texts(css("p.advice")) == [
+    "More pickup days or more bins at a site may help. They're both in Settings. For more sites, turn off “Keep these sites”.",
+  ]
   tab.click(switch)
   expect totals(tab)[..2] == ["7", "27"] and tab.count(css(".note.success")) == 1
   tab.click("Undo")
@@ -171,6 +175,8 @@ test "case 7: a retry's sites are kept, through an edit, a reload and a file" {
   other.add_file(file.name, "application/json", file.body)
   other.type(css("[type=file]"), file.name)
   expect places(other) == retried and other.is_checked(switch)
+  other.set_printing(true)
+  expect other.is_visible(on_paper) and not other.is_visible(css(".keep"))
 }
 
 test "turning the switch on and off again leaves a retry as it was" {
@@ -224,4 +230,28 @@ test "an entrance that's cut off from the kept sites gets a new one, until it's 
   tab.click("Footpath")
   click_spot(tab, 53, 8)
   expect places(tab) == six and tab.count(css(".note.success")) == 1
+}
+
+test "every tab's printout says that the sites are kept, and only when they are" {
+  is_kept = each(true, false)
+  tab = if is_kept { open_kept() } else { open_tab("/") }
+  for topic in ["Plan", "Busy periods", "Entrances", "Settings"] {
+    tab.click(topic)
+    expect not tab.is_visible(on_paper)
+    tab.set_printing(true)
+    expect tab.is_visible(on_paper) == is_kept
+    tab.set_printing(false)
+  }
+}
+
+test "a printout doesn't pass off other sites as the kept ones" {
+  tab = open_kept()
+  set(tab, "Distance from any window, at least", 10)
+  (tool, x, y) = each(("Windows", 15, 9), ("Erase", 53, 8), ("Pin", 23, 8))
+  tab.click(tool)
+  click_spot(tab, x, y)
+  show_periods(tab)
+  tab.set_printing(true)
+  difference = if tool == "Windows" { "1 left out" } else { "1 added" }
+  expect tab.is_visible("These sites are kept, with {difference} since.")
 }

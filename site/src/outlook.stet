@@ -13,7 +13,7 @@ import ./siting { is_in_truck_reach }
 import ./sizing { has_room, may_grow }
 import ./warnings { reports_stranded, reports_wheeling, warns_of }
 import ./waste { is_true_period }
-import ./words { date_name, letter, listed, overflow_days }
+import ./words { date_name, for_more_sites, letter, listed, overflow_days }
 
 // A site that overflows has a `warning` with its dates and amounts, which goes with its chart.
 pub data SiteOutlook { extras: Int, forecast: Forecast, warning: Text? }
@@ -80,7 +80,10 @@ pub fn Outlook.new(complex: Complex, period: Period, plan: Plan) -> Outlook {
   without_room = overflowing.filter(i => not has_room(complex, stops, plan.sites[i].spot))
   is_any_short = overflowing.any(i => has_room(complex, stops, plan.sites[i].spot))
   remedy = if is_any_short { Remedy(complex, period, plan.sites) } else { none }
-  problems.push(Problem { severity: :advice, text: advice(remedy, without_room.map(letter)) })
+  problems.push(Problem {
+    severity: :advice,
+    text: advice(remedy, without_room.map(letter), complex.keeps_sites()),
+  })
 
   pickups = fewest_pickups(complex, period, plan.sites)
   text = if pickups is some(days) {
@@ -152,7 +155,7 @@ fn no_suggestion(complex: Complex, period: Period, sites: [Site]) -> Text {
 }
 
 // What would end the overflows. `without_room` has the letters of the sites where extras can't.
-fn advice(remedy: Remedy?, without_room: [Text]) -> Text {
+fn advice(remedy: Remedy?, without_room: [Text], keeps_sites: Bool) -> Text {
   claim if remedy is some(needed) { result.contains(figures_of(needed)) }
 
   var sentences = List<Text>()
@@ -161,7 +164,14 @@ fn advice(remedy: Remedy?, without_room: [Text]) -> Text {
     sentences.push("To end every overflow{scope}, it takes {figures_of(needed)}.")
     if not Range.spare_bins.has(needed.spare_bins) or not Range.bins.has(needed.most_at_a_site) {
       sentences.push(
-        "That's more than this page allows, which is {Range.spare_bins.most} spares and a limit of {Range.bins.most}. More pickup days, more sites or larger bins may help."
+        "That's more than this page allows, which is {Range.spare_bins.most} spares and a limit of {Range.bins.most}."
+      )
+      sentences.push(
+        if keeps_sites {
+          "More pickup days or larger bins may help. {for_more_sites}"
+        } else {
+          "More pickup days, more sites or larger bins may help."
+        }
       )
     }
   }

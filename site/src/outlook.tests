@@ -4,6 +4,7 @@ import ./complex { Bins, Pin, SpareBins }
 import ./drawings { busy }
 import ./grid { Spot }
 import ./helpers { street }
+import ./keeping { with_sites_kept }
 import ./model { can_grow }
 import ./search { best_plan }
 
@@ -76,4 +77,12 @@ test "figures that are too large to enter are given all the same, with a word ab
   // The one site has five bins, and 600 kg at its worst.
   expect advice_with(complex)
     == "To end every overflow, it takes 55 spare bins in all, and a limit of 55 for “Most extras at one site”. That's more than this page allows, which is 500 spares and a limit of 20. More pickup days, more sites or larger bins may help."
+}
+
+test "while the sites are kept, the advice says to turn that off for more of them" {
+  var complex = street()
+  (complex.settings.bin_kilograms, complex.settings.most_sites) = (10, 1)
+  expect advice_with(with_sites_kept(complex, best_plan(complex))).ends_with(
+    "a limit of 20. More pickup days or larger bins may help. For more sites, turn off “Keep these sites”."
+  )
 }

@@ -9,7 +9,7 @@ import ./plan { Site }
 import ./project
 import ./selection
 import ./report { Problem }
-import ./words { kilograms, letter, overflow_days, weekday_name }
+import ./words { for_more_sites, kilograms, letter, overflow_days, weekday_name }
 
 pub view PlanPanel(problems: [Problem]) {
   households = project.plan.sites.sum(site => site.households)
@@ -25,7 +25,11 @@ pub view PlanPanel(problems: [Problem]) {
   if not has_plan { return }
   if project.plan.sites.any(site => not site.week.overflows().is_empty()) {
     <p class="advice muted">
-      "More pickup days, more sites or more bins at a site may help. They're all in Settings."
+      if keeps_sites {
+        "More pickup days or more bins at a site may help. They're both in Settings. {for_more_sites}"
+      } else {
+        "More pickup days, more sites or more bins at a site may help. They're all in Settings."
+      }
     </p>
   }
   <div class="row">

@@ -23,6 +23,18 @@ pub fn totals(complex: Complex, plan: Plan) -> Totals {
   }
 }
 
+// What a printout says of the sites, if they're kept.
+pub fn kept_note(complex: Complex, plan: Plan) -> Text? {
+  agreed = try complex.agreed_sites
+  left_out = keeping.left_out(complex, plan).size
+  added = plan.sites.count(site => not agreed.has(site.spot))
+  var changes = List<Text>()
+  if left_out > 0 { changes.push("{left_out} left out") }
+  if added > 0 { changes.push("{added} added") }
+  ending = if changes.is_empty() { "and not chosen afresh" } else { "with {listed(changes)} since" }
+  "These sites are kept, {ending}."
+}
+
 // A pin beyond the truck's reach is forecast as emptied, since a caretaker wheels its bins out.
 const wheeling_condition =
   "Its forecast holds only if someone takes its bins to the truck on each pickup day."

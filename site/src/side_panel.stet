@@ -23,6 +23,9 @@ pub view SidePanel() {
 
   <aside class="side-panel">
     <Totals/>
+    if report.kept_note(project.complex, project.plan) is some(note) {
+      <p class="kept-note">{note}</p>
+    }
     <tabs.Tabs
       id="topics"
       aria-label="Topics"

@@ -4,6 +4,9 @@ import ./calendar { weekday }
 import ./forecast { Forecast }
 import ./grid { Spot }
 
+// While the sites are kept, a higher limit on them changes nothing.
+pub const for_more_sites = "For more sites, turn off “Keep these sites”."
+
 // Sites are lettered A to Z, and then AA, AB and so on.
 pub fn letter(position: Int) -> Text {
   last = "{Char(u8(65 + position % 26))}"

@@ -7,6 +7,9 @@
 .totals dt { color: var(--muted-foreground); font-size: 0.8rem; font-weight: 400 }
 .totals dd { margin: 0; font-size: 1.55rem; font-weight: 700; line-height: 1.2 }
 
+/* This is for paper. On the screen, the switch says it. */
+.kept-note { display: none; margin: 0; padding: 0 1rem 0.4rem; font-weight: 600 }
+
 .verdict { display: grid; gap: 0.4rem }
 .note {
   display: flex;

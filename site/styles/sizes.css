@@ -33,6 +33,7 @@
   :root { print-color-adjust: exact }
   .app, .app > main, .side-panel { display: block; height: auto; border: 0 }
   .board, .panel { overflow: visible }
+  .kept-note { display: block }
   .commands, .tools, .hint, .inspector, .legend label, .keep, .next-steps, .stroke, .map-frame button,
   .panel button:is(.primary, .ghost, .pinned), [role="tab"][aria-selected="false"],
   .adding, .span, .truck-dates h3, .periods li:not(:has([aria-current="true"])) { display: none !important }
