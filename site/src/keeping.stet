@@ -1,14 +1,49 @@
 // Keeping the sites that the residents agreed to.
 import ./complex { Complex }
 import ./grid { Spot }
-import ./plan { Plan }
+import ./network { ground_of }
+import ./plan { Plan, adds_only_for_need, same_proposals_same_sites }
+import ./search { best_plan }
+import ./siting { allowed_spots, suits_a_site }
 
-pub fn with_sites_kept(complex: Complex, plan: Plan) -> Complex {
+pub fn with_sites_kept(take complex: Complex, plan: Plan) -> Complex {
   Complex { ..complex, agreed_sites: Set.of(plan.sites.map(site => site.spot)) }
+}
+
+// A kept site stands exactly when it's pinned or keeps the rules, however good another layout is.
+pub spec fn honors_kept_sites(complex: Complex, plan: Plan) -> Bool {
+  agreed = complex.agreed_sites else return true
+  adds_only_for_need(complex, agreed.keys(), plan.spots()) and every spot in agreed {
+    plan.spots().has(spot) == (complex.pins.has(spot) or suits_a_site(complex, spot))
+  }
+}
+
+// The harm would be for the switch itself to change what the residents agreed to.
+pub proof fn keeping_changes_no_site(complex: Complex) {
+  claim if allowed_spots(complex) returns _
+      and ground_of(complex) returns _
+      and best_plan(complex) returns before
+      and with_sites_kept(complex, before) returns kept
+      and best_plan(kept) returns after {
+    after.sites == before.sites
+  }
+
+  if allowed_spots(complex) returns _
+      and ground_of(complex) returns _
+      and best_plan(complex) returns before
+      and with_sites_kept(complex, before) returns kept
+      and best_plan(kept) returns after {
+    same_proposals_same_sites(complex, before, kept, after)
+  }
 }
 
 // The kept spots where no site may stand for now.
 pub fn left_out(complex: Complex, plan: Plan) -> List<Spot> {
+  claim every spot: Spot {
+    result.has(spot)
+      == (complex.agreed_sites is some(kept) and kept.has(spot) and not plan.spots().has(spot))
+  }
+
   agreed = complex.agreed_sites else return []
   agreed.keys().filter(spot => plan.position_of(spot) is none)
 }

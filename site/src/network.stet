@@ -71,6 +71,12 @@ pub spec fn is_walk(ground: Set<Spot>, walk: [Spot]) -> Bool {
   walk.size > 0 and every i in 1..walk.size { are_linked(ground, walk[i - 1], walk[i]) }
 }
 
+pub spec fn can_walk(ground: Set<Spot>, door: Spot, spot: Spot) -> Bool {
+  any walk: List<Spot> {
+    is_walk(ground, walk) and walk[0] == spot and walk.last() == door
+  }
+}
+
 pub spec fn length(walk: [Spot]) -> Int {
   if walk.size < 2 { return 0 }
   length(walk[..walk.size - 1]) + stride(walk[walk.size - 2], walk[walk.size - 1])

@@ -2,11 +2,11 @@
 import ./complex { Bins, Complex }
 import ./forecast { Forecast }
 import ./grid { Spot, are_in_reading_order }
-import ./network { ground_of }
+import ./network { can_walk, ground_of }
 import ./roads { are_truck_stops, truck_stops }
 import ./siting { allowed_spots, suits_a_site }
 import ./sizing { bins_for, may_grow, ordinary_week }
-import ./survey { Survey, Trip, is_unbeaten, wins_ties }
+import ./survey { Survey, Trip, is_unbeaten, measures_every_walk, wins_ties }
 import ./waste { is_true_week }
 
 part proofs/plan
@@ -22,6 +22,7 @@ pub fn Plan.new(complex: Complex, survey: Survey, proposed: [Spot]) -> Plan {
 
   // A proposal is only dropped if it isn't allowed.
   claim every spot in proposed { result.spots().has(spot) or not suits_a_site(complex, spot) }
+  claim adds_only_for_need(complex, proposed, result.spots())
 
   chosen = spots_for(complex, survey, proposed)
   trips = trips_to(complex, survey, chosen)
@@ -80,6 +81,21 @@ spec fn Plan.counts_each_once(self, complex: Complex) -> Bool {
     and every site in @sites { adds_up(complex, @trips, site) }
 }
 
+// A site that's neither pinned nor proposed is there for an entrance that can walk to none of the
+// pins and proposals that stand.
+pub spec fn adds_only_for_need(complex: Complex, proposed: [Spot], spots: [Spot]) -> Bool {
+  given = spots.filter(spot => complex.pins.has(spot) or proposed.has(spot))
+  every spot in spots {
+    given.has(spot) or is_needed(complex, ground_of(complex), given, spot)
+  }
+}
+
+spec fn is_needed(complex: Complex, ground: Set<Spot>, given: [Spot], spot: Spot) -> Bool {
+  any door, _ in complex.entrances {
+    can_walk(ground, door, spot) and every other in given { not can_walk(ground, door, other) }
+  }
+}
+
 // However the entrances are shared among the sites, nobody's waste is lost or counted twice.
 pub proof fn no_waste_goes_missing(complex: Complex, plan: Plan) {
   require plan.keeps_rules(complex)
@@ -88,6 +104,38 @@ pub proof fn no_waste_goes_missing(complex: Complex, plan: Plan) {
   claim plan.sites.sum(site => site.daily_grams) == served.sum(door => grams_from(complex, door))
 
   loads_add_up(complex, plan)
+}
+
+// A plan that keeps just the spots of another has the same sites, with the same bins and forecasts.
+pub proof fn same_proposals_same_sites(complex: Complex, before: Plan, kept: Complex, after: Plan) {
+  require identical(kept, Complex { ..complex, agreed_sites: kept.agreed_sites })
+  require allowed_spots(complex) returns _ and ground_of(complex) returns _
+  require before.keeps_rules(complex) and after.keeps_rules(kept)
+  require adds_only_for_need(kept, before.spots(), after.spots())
+  require every spot in before.spots() { after.spots().has(spot) or not suits_a_site(kept, spot) }
+  claim after.sites == before.sites
+
+  prove every spot: Spot { suits_a_site(kept, spot) == suits_a_site(complex, spot) } by {
+    suits_alike(complex, kept, spot)
+  }
+
+  prove identical(ground_of(kept), ground_of(complex))
+  prove every spot in before.spots() { after.spots().has(spot) }
+  prove every spot in after.spots() { complex.pins.has(spot) or suits_a_site(complex, spot) }
+  prove every spot in after.spots() { before.spots().has(spot) } by {
+    none_is_added(complex, before, kept, after, spot)
+  }
+
+  same_members_sorted(before.spots(), after.spots(), (a, b) => a.rank() < b.rank())
+  prove every door, _ in complex.entrances {
+    after.trips.get(door)?.site == before.trips.get(door)?.site
+  } by {
+    nearest_is_unique(complex, door, before.spots(), before.trips.get(door), after.trips.get(door))
+  }
+
+  prove every i in 0..before.sites.size { after.sites[i] == before.sites[i] } by {
+    figures_agree(complex, before.trips, before.sites[i], kept, after.trips, after.sites[i])
+  }
 }
 
 spec fn grams_from(complex: Complex, door: Spot) -> Int {
@@ -127,6 +175,7 @@ fn spots_for(complex: Complex, survey: Survey, proposed: [Spot]) -> List<Spot> {
   claim every spot in result { complex.pins.has(spot) or suits_a_site(complex, spot) }
   claim every spot, _ in complex.pins { result.has(spot) }
   claim every spot in proposed { result.has(spot) or not suits_a_site(complex, spot) }
+  claim adds_only_for_need(complex, proposed, result)
   claim are_distinct(result) and are_in_reading_order(result)
   claim every door, _ in complex.entrances {
     can_reach(survey, door, result) or is_cut_off(complex, door)
@@ -134,20 +183,39 @@ fn spots_for(complex: Complex, survey: Survey, proposed: [Spot]) -> List<Spot> {
 
   allowed = allowed_spots(complex)
   var spots = complex.pins.keys() + proposed.filter(spot => allowed.has(spot))
+  spec given = spots
   doors = complex.entrances.keys()
   for at, door in doors {
+    invariant every spot in given { spots.has(spot) }
+    invariant every spot in spots {
+      given.has(spot)
+        or (suits_a_site(complex, spot) and is_needed(complex, survey.network.ground, given, spot))
+    }
+
     invariant every done in doors[..at] {
       can_reach(survey, done, spots) or is_cut_off(complex, done)
     }
 
     if can_reach(survey, door, spots) { continue }
-    if survey.nearest(door, allowed) is some(trip) { spots.push(trip.site) }
+    if survey.nearest(door, allowed) is some(trip) {
+      prove can_walk(survey.network.ground, door, trip.site)
+      prove every other in given { not can_walk(survey.network.ground, door, other) } by {
+        measures_every_walk(survey, door, other)
+      }
+
+      prove is_needed(complex, survey.network.ground, given, trip.site)
+      spots.push(trip.site)
+    }
   }
 
   // Putting them in order loses none, so it strands nobody.
   ordered = in_reading_order(spots)
   prove every door: Spot {
     can_reach(survey, door, ordered) == can_reach(survey, door, spots)
+  }
+
+  prove every spot in ordered {
+    given.has(spot) == (complex.pins.has(spot) or proposed.has(spot))
   }
 
   ordered

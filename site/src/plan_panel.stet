@@ -20,6 +20,7 @@ pub view PlanPanel(problems: [Problem]) {
   <Verdict problems={problems} is_clear={has_plan and problems.is_empty()}>
     "All {households.with_noun("household")} can walk to a site within {project.complex.settings.walk_goal} m, and nothing overflows in an ordinary week."
   </Verdict>
+
   // If an edit has left no plan, the switch can still be turned off.
   if has_plan or keeps_sites { <KeepSwitch is_on={keeps_sites}/> }
   if not has_plan { return }

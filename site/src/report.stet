@@ -1,14 +1,15 @@
 // What the page says about a plan as a whole: its totals, and all that's wrong with it.
 import ./complex { Complex }
+import ./grid { Spot }
 import ./keeping
 import ./plan { Plan }
 import ./roads { cut_off_roads, truck_stops }
 import ./siting { Objection, is_in_truck_reach, objections, suits_a_site }
 import ./warnings {
-  has_cut_off_road, is_all_well, leaves_out, reports_overflows, reports_stranded, reports_wheeling,
-  says_to_wheel, warns_of,
+  has_cut_off_road, is_all_well, leaves_out, reports_changes_to_kept, reports_overflows,
+  reports_stranded, reports_wheeling, says_added, says_left_out, says_to_wheel, warns_of,
 }
-import ./words { letter, listed, overflow_days, place_name, weekday_name }
+import ./words { letter, listed, overflow_days, weekday_name }
 
 // The walks are none if nobody has a site to walk to.
 pub data Totals { bins: Int, average_walk: Int?, longest_walk: Int? }
@@ -61,6 +62,7 @@ pub fn problems(complex: Complex, plan: Plan) -> List<Problem> {
   }
 
   claim reports_wheeling(result, complex, plan)
+  claim reports_changes_to_kept(result, complex, plan)
 
   // With no problems, the page says that all is well.
   claim result.is_empty() == is_all_well(complex, plan)
@@ -174,16 +176,36 @@ pub fn pins_to_wheel(complex: Complex, plan: Plan) -> List<Text> {
 }
 
 fn sites_left_out(complex: Complex, plan: Plan) -> List<Text> {
+  claim result.is_empty()
+    == if complex.agreed_sites is some(agreed) {
+      every spot in agreed { plan.spots().has(spot) }
+    }
+
+  claim if complex.agreed_sites is some(agreed) {
+    every spot in agreed {
+      plan.spots().has(spot) or any text in result { says_left_out(text, spot) }
+    }
+  }
+
   spots = keeping.left_out(complex, plan)
   if spots.is_empty() { return [] }
   stops = truck_stops(complex)
-  spots.map(spot => {
-    reasons = listed(objections(complex, stops, spot).map(objection => "{objection.text}"))
-    "The kept site at {place_name(spot)} is left out, because it's {reasons}. It's crossed out on the map, and comes back once a site may go there."
-  })
+  spots.map(spot => why_left_out(spot, objections(complex, stops, spot)))
+}
+
+fn why_left_out(spot: Spot, broken: [Objection]) -> Text {
+  claim says_left_out(result, spot)
+
+  reasons = listed(broken.map(objection => "{objection.text}"))
+  "The kept site at column {spot.x}, row {spot.y} is left out, because it's {reasons}. It's crossed out on the map, and comes back once a site may go there."
 }
 
 fn sites_added(complex: Complex, plan: Plan) -> List<Text> {
+  claim result.is_empty() == every site in plan.sites { not keeping.is_added(complex, site.spot) }
+  claim every position, site in plan.sites {
+    not keeping.is_added(complex, site.spot) or any text in result { says_added(text, position) }
+  }
+
   var found = List<Text>()
   for position, site in plan.sites {
     if not keeping.is_added(complex, site.spot) { continue }
@@ -206,6 +228,8 @@ fn long_walks(complex: Complex, plan: Plan) -> List<Text> {
 }
 
 fn excess_sites(complex: Complex, plan: Plan) -> List<Text> {
+  claim result.is_empty() == (plan.sites.size <= complex.settings.most_sites)
+
   limit = complex.settings.most_sites
   if plan.sites.size <= limit { return [] }
   kept = plan.sites.count(site => complex.agreed_sites?.has(site.spot) == true)

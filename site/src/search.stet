@@ -3,6 +3,7 @@
 import random { Rng }
 import ./complex { Complex }
 import ./grid { Spot }
+import ./keeping { honors_kept_sites }
 import ./plan { Plan }
 import ./scoring { Scorer }
 import ./siting { allowed_spots }
@@ -20,9 +21,11 @@ const most_shakes = 50
 // A shake takes away up to this many sites.
 const most_removed = 3
 
-// Sites that are kept take the place of the search. Like any proposals, they have to keep the rules.
+// Sites that are kept take the place of the search. Like any proposals, they have to keep the
+// rules.
 pub fn best_plan(complex: Complex) -> Plan {
   claim result.keeps_rules(complex)
+  claim honors_kept_sites(complex, result)
 
   survey = Survey(complex)
   if complex.agreed_sites is some(agreed) { return Plan(complex, survey, agreed.keys()) }

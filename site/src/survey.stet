@@ -1,7 +1,7 @@
 // Measures a complex once, and says which site each entrance will use.
 import ./complex { Complex }
 import ./grid { Spot, are_in_reading_order }
-import ./network { Network, ground_of, is_walk, length }
+import ./network { Network, can_walk, ground_of, is_walk, length }
 import ./walks { Walks, no_walk_is_shorter }
 
 // The route begins at the site and ends at the entrance.
@@ -27,6 +27,19 @@ pub spec fn Survey.is_of(self, complex: Complex) -> Bool {
 // The shortest walk between an entrance and a spot, if a footpath joins them.
 pub fn Survey.meters(self, door: Spot, spot: Spot) -> Int? {
   (try @walks.get(door)).meters_from(spot)
+}
+
+pub proof fn measures_every_walk(survey: Survey, door: Spot, spot: Spot) {
+  require survey.has_door(door)
+  claim if can_walk(survey.network.ground, door, spot) { survey.meters(door, spot) is not none }
+
+  prove every walk: List<Spot> {
+    if is_walk(survey.network.ground, walk) and walk.last() == door {
+      survey.meters(door, walk[0]) is not none
+    }
+  } by {
+    no_walk_is_shorter(survey.walks[door], survey.network.ground, walk)
+  }
 }
 
 // The trip to the site that's nearest by footpath. How full a site is plays no part. In a tie, the

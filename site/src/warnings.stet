@@ -3,6 +3,7 @@ import ./booking { suggestion_is_best, with_pickups }
 import ./calendar { Day }
 import ./complex { Complex, Period }
 import ./forecast { Forecast }
+import ./grid { Spot }
 import ./outlook { Outlook }
 import ./plan { Plan }
 import ./report { Problem, problems }
@@ -21,6 +22,34 @@ pub spec fn is_all_well(complex: Complex, plan: Plan) -> Bool {
     })
     and plan.sites.size <= complex.settings.most_sites
     and not has_cut_off_road(complex)
+    and is_as_kept(complex, plan)
+}
+
+spec fn is_as_kept(complex: Complex, plan: Plan) -> Bool {
+  agreed = complex.agreed_sites else return true
+  (every spot in agreed { plan.spots().has(spot) })
+    and every site in plan.sites { agreed.has(site.spot) or complex.pins.has(site.spot) }
+}
+
+// No kept site goes, and no other but a pin comes, without a warning that names it.
+pub spec fn reports_changes_to_kept(shown: [Problem], complex: Complex, plan: Plan) -> Bool {
+  agreed = complex.agreed_sites else return true
+  (every spot in agreed {
+    plan.spots().has(spot) or any problem in shown { says_left_out(problem.text, spot) }
+  })
+    and every position, site in plan.sites {
+      agreed.has(site.spot)
+        or complex.pins.has(site.spot)
+        or any problem in shown { says_added(problem.text, position) }
+    }
+}
+
+pub spec fn says_left_out(text: [u8], spot: Spot) -> Bool {
+  text.starts_with("The kept site at column {spot.x}, row {spot.y} is left out")
+}
+
+pub spec fn says_added(text: [u8], position: Int) -> Bool {
+  text.starts_with("New site {letter(position)} isn't one that you kept.")
 }
 
 pub spec fn has_cut_off_road(complex: Complex) -> Bool {

@@ -2,7 +2,6 @@
 import time
 import ./calendar { weekday }
 import ./forecast { Forecast }
-import ./grid { Spot }
 
 // While the sites are kept, a higher limit on them changes nothing.
 pub const for_more_sites = "For more sites, turn off “Keep these sites”."
@@ -12,8 +11,6 @@ pub fn letter(position: Int) -> Text {
   last = "{Char(u8(65 + position % 26))}"
   if position < 26 { last } else { letter(position / 26 - 1) + last }
 }
-
-pub fn place_name(spot: Spot) -> Text { "column {spot.x}, row {spot.y}" }
 
 // This rounds up to a tenth, so that a small overflow isn't written as nothing.
 pub fn kilograms(grams: Int) -> Text {
