@@ -119,7 +119,6 @@ pub proof fn same_proposals_same_sites(complex: Complex, before: Plan, kept: Com
     suits_alike(complex, kept, spot)
   }
 
-  prove identical(ground_of(kept), ground_of(complex))
   prove every spot in before.spots() { after.spots().has(spot) }
   prove every spot in after.spots() { complex.pins.has(spot) or suits_a_site(complex, spot) }
   prove every spot in after.spots() { before.spots().has(spot) } by {
@@ -129,8 +128,6 @@ pub proof fn same_proposals_same_sites(complex: Complex, before: Plan, kept: Com
   same_members_sorted(before.spots(), after.spots(), (a, b) => a.rank() < b.rank())
   prove every door, _ in complex.entrances {
     after.trips.get(door)?.site == before.trips.get(door)?.site
-  } by {
-    nearest_is_unique(complex, door, before.spots(), before.trips.get(door), after.trips.get(door))
   }
 
   prove every i in 0..before.sites.size { after.sites[i] == before.sites[i] } by {

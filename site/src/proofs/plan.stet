@@ -63,14 +63,6 @@ proof fn none_is_added(complex: Complex, before: Plan, kept: Complex, after: Pla
   }
 }
 
-proof fn nearest_is_unique(complex: Complex, door: Spot, spots: [Spot], one: Trip?, other: Trip?) {
-  require goes_to_nearest(complex, door, spots, one)
-    and goes_to_nearest(complex, door, spots, other)
-  require if one is some(trip) { wins_ties(trip, ground_of(complex), door, spots) }
-  require if other is some(trip) { wins_ties(trip, ground_of(complex), door, spots) }
-  claim one?.site == other?.site
-}
-
 proof fn figures_agree(
   complex: Complex,
   trips: Map<Spot, Trip>,
@@ -85,12 +77,7 @@ proof fn figures_agree(
   require every door, _ in complex.entrances { kept_trips.get(door)?.site == trips.get(door)?.site }
   claim kept_site == site
 
-  suits_alike(complex, kept, site.spot)
   same_doors(complex.entrances.keys(), trips, kept_trips, site.spot)
-  prove kept_site.households == site.households
-  prove kept_site.daily_grams == site.daily_grams
-  prove kept_site.bins == site.bins
-  prove every i in 0..7 { kept_site.week.evenings[i] == site.week.evenings[i] }
 }
 
 proof fn same_doors(doors: [Spot], trips: Map<Spot, Trip>, others: Map<Spot, Trip>, spot: Spot) {
