@@ -61,6 +61,15 @@ test "the switch is there when there's a plan, and for as long as it's on" {
   expect tab.count(css(".keep")) == 0
 }
 
+test "sites that are kept in one tab stay through an edit in another" {
+  (first, second) = (open_tab("/"), open_tab("/"))
+  first.click(switch)
+  set_grams(second, 700)
+  for tab in [first, second] {
+    expect tab.is_checked(switch) and places(tab) == six and bins(tab) == "5 5 3 4 4 4"
+  }
+}
+
 test "case 1: at 700 g the six stay and B overflows, until the switch is turned off" {
   tab = open_kept()
   set_grams(tab, 700)

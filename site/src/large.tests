@@ -4,7 +4,7 @@ import time
 import ./complex { Complex, Entrance, Period, Settings }
 import ./grid { Spot, columns, line, rows }
 import ./helpers { in_2027 }
-import ./steps { open_periods, open_with }
+import ./steps { enter, notes, open_periods, open_with }
 
 // Ten streets of twelve entrances each, joined by six lanes.
 fn crowded() -> Complex {
@@ -70,4 +70,19 @@ test "120 entrances whose footpaths aren't joined yet each get a site" with test
   var complex = crowded()
   complex.footpaths = Set.of(complex.entrances.keys().map(door => Spot(door.x - 1, door.y + 1)))
   expect open_with(complex).count(css("#map .site")) == 120
+}
+
+test "120 sites can be kept, all left out, and brought back" with test_tabs {
+  set_time_limit(120s)
+  var complex = crowded()
+  complex.footpaths = Set.of(complex.entrances.keys().map(door => Spot(door.x - 1, door.y + 1)))
+  tab = open_with(complex)
+  tab.click("Keep these sites")
+  expect notes(tab)
+    == ["These 120 sites stay because they're kept, which is over your limit of 26."]
+  tab.click("Settings")
+  enter(tab, "Distance from a truck road, at most", "1")
+  expect tab.count(css("#map .site")) == 0 and tab.count(css("#map .left-out")) == 120
+  enter(tab, "Distance from a truck road, at most", "15")
+  expect tab.count(css("#map .site")) == 120 and tab.count(css("#map .left-out")) == 0
 }
