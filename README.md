@@ -56,11 +56,11 @@ The brief leaves some things open, and this is how they're settled.
 
 ### Kept sites
 
-- **"Keep these sites" keeps all the sites that are showing,** pinned or not, on their spots, even if nobody uses one or there are more than "Most sites". It's saved and undone with the drawing, is off in older ones, and is noted on every printout.
+- **"Keep these sites" keeps all the sites that are showing,** pinned or not, on their spots, even if nobody uses one or there are more than "Most sites". It's saved and undone with the drawing, is off in older ones, and is noted on every printout, with how many sites have since been left out or added.
 - **Unpinned ones are still proposals.** Their bins are worked out afresh, and they take temporary extras. Pinning or unpinning one leaves it in place. A pin elsewhere is one more site, and goes when it's unpinned.
 - **The rules on where a site stands outrank the switch.** If an edit puts an unpinned kept site too close to a window, beyond the truck's reach, or anywhere else that no site may be proposed, it's left out, and not moved. The map crosses it out, and the Plan tab says why. The others stay, though their letters close up. It comes back as soon as its spot is allowed again, or is pinned.
 - **So does counting every entrance.** One that can't walk to any kept site or pin gets a site at the nearest allowed spot, which others on those footpaths share. The Plan tab says that it isn't a kept one, and it goes when it's no longer needed.
-- **Turning it off** forgets the kept sites, and the page chooses again. Undo brings them back.
+- **Turning it off** forgets the kept sites, and the page chooses again. Undo brings them back. The switch is there whenever there's a plan, and for as long as it's on.
 - **While it's on,** there's no retry and no going back to the first layout, and advice only suggests more sites by saying to turn it off.
 
 ### Busy periods
@@ -83,11 +83,12 @@ These hold for every drawing, whatever the search proposes. They follow from the
 - **Counted once** (plan). No site is listed twice, and a site's households and waste are the sums over just the entrances that go to it. The sites' waste adds up to that of all the entrances that have a site.
 - **Which roads count** (roads, drawing). They're just the spots that the truck can drive to from a gate, or with no gate, those of the largest piece, with the tie as above. Marking a gate and erasing never leave a gate off the road.
 - **Where sites stand** (plan, siting, grid). Every site that isn't pinned is at least the clearance from every window, and within the reach of a road that counts, by a line that enters no building. It's on a footpath, and not in a building, a doorway, a truck road or a no-bin area. Every pin stays with its wired bins, and gets more only if it has room and a site could be proposed there.
+- **Kept sites** (keeping, plan). Keeping the sites that are showing gives the same sites, with the same households, waste, bins and ordinary week. From then on, whatever is edited, a kept site stands exactly when it's pinned or a site may be proposed there. Any other site is a pin, or can be reached by an entrance that can walk to no kept site or pin. Each kept site that's left out, and each site that's added, has a warning that names it.
 - **Bin counts** (plan, sizing). A site has the fewest bins that keep an ordinary week within the fill goal, between its wired bins and its limit.
 - **Forecasts** (waste, sizing, period). Each evening has all that was thrown away since the truck really last came, by the figures and marks that you entered, against what the site's bins and extras hold. A week runs from Monday to Sunday, and every ordinary week is the same. A period's forecast covers just its span, and the period and its marks change no other day.
 - **Periods** (periods). A drawing never has more than eight, or two with under seven days between them, so one's waste and marks never reach another's span or its eve. A change to a period is refused exactly when it would break that gap. Adding, changing or removing one leaves the others as they were.
 - **Overflow warnings** (report, outlook, warnings). Every site that would overflow has a warning with its letter, each day and each amount. That's a weekday for an ordinary week, and a date for a period, where no other site has one.
-- **Other warnings** (report, outlook). Every entrance without a site is named, and so is every pin that breaks a rule. Both tabs' warnings name each pin beyond the truck's reach, and say that someone has to take its bins to the truck. The plan warns if any road is cut off. It has no warnings exactly when there's none of those, no overflow, no walk over the goal, and no more sites than the limit. A period is called clear exactly when every entrance has a site and nothing overflows in it, and it then has no warning unless a pin is beyond the truck's reach.
+- **Other warnings** (report, outlook). Every entrance without a site is named, and so is every pin that breaks a rule. Both tabs' warnings name each pin beyond the truck's reach, and say that someone has to take its bins to the truck. The plan warns if any road is cut off. It has no warnings exactly when there's none of those, no kept site left out or other added, no overflow, no walk over the goal, and no more sites than the limit. A period is called clear exactly when every entrance has a site and nothing overflows in it, and it then has no warning unless a pin is beyond the truck's reach.
 - **Temporary bins** (period, outlook). They never exceed the spares or the limit on extras at one site, and only go where new bins may. A site would overflow with one fewer than it gets. One that still overflows can't take another, or else the spares have run out.
 - **A period's two figures** (period, outlook). They're given whenever a site that can take extras overflows. Entering them, where the fields allow it, ends every overflow at such sites, and entering less of either doesn't.
 - **Which trucks to book** (booking, outlook, warnings). The suggested dates are unmarked, in the span and without a usual pickup, and booking them ends every overflow at every site. Any set of such dates that does so has at least as many, and its first date is no later than the suggestion's, nor its second, and so on. An overflowing period's last note either gives every suggested date, or says that pickups can't do it, and then no such set would. The date that it gives then is only tested.
@@ -105,10 +106,11 @@ These hold for every drawing, whatever the search proposes. They follow from the
 - Those shared definitions, which site gets a scarce spare, the reason that a warning gives, and that no site is wrongly warned about beside one that's rightly so. Plans, periods with marks and their overflow warnings are compared with a slow, plain model (model.tests), on generated drawings that have every kind of mark and setting. They cover about 40 by 40 m.
 - The line that names the overflowing sites, and the first date that would overflow with every pickup booked, against that model. Suggestions are also compared with trying every set of dates (booking.tests).
 - That periods and marks don't change the ordinary plan (model.tests), that an older drawing loses nothing and keeps its season's figures (older.tests), and which dates a new period gets (periods.tests).
+- That keeping the sites changes no route and no period's forecast (keeping.tests). That an added site is at the nearest allowed spot, that one is shared by all on its footpaths, and that the warning about the limit says when sites are kept (model.tests). That the plan with the switch off is as it was before: three of the sample's are recorded in keeping.tests, and 400 generated drawings were compared once.
 - That a period's figures are said just once, that there are none if only sites without room overflow, and that those sites are named (outlook.tests).
 - That a straight footpath is as long as it was drawn, unless it's a diagonal of under four spots (survey.tests), and that no site is allowed where buildings shut it off from the truck (siting.tests).
 - That the search scores a layout by the loads and walks that its plan will have, that moving or dropping one site doesn't improve a small drawing's plan, that a retry never overflows more or needs more sites, and that the limit on sites is only broken for a pin or to reach an entrance (scoring.tests). That a pin doesn't worsen the plan is tested on the sample, with varied figures (layouts.tests).
-- All that the page shows and does: the map, the charts, the totals, the list of periods, the badge, the calendar, the list of marks, drawing, the notices, printing, the keyboard, undo, saving and files. For drawings in which several sites overflow, the warnings, charts and marks are read back and compared with the model (shown.tests). The owner's cases for periods are in cases.tests.
+- All that the page shows and does: the map, the charts, the totals, the list of periods, the badge, the calendar, the list of marks, drawing, the notices, printing, the keyboard, undo, saving and files. For drawings in which several sites overflow, the warnings, charts and marks are read back and compared with the model (shown.tests). The owner's cases for periods are in cases.tests, and those for the switch, with its advice and printout, in kept_cases.tests.
 
 ## How good the search is
 
@@ -124,7 +126,7 @@ It adds, moves and drops one site at a time, and then shakes up a few at a time,
 
 misses.tests repeats the first two rows. The others were measured once, and may be too low, since the longer search can miss too. Larger drawings get fewer shakes, and their misses haven't been measured.
 
-The page waits for the plan. A change takes about 0.02 s in the sample, 0.2 s with 120 entrances, and 1.4 s with 600. Eight of the longest periods, with no truck on any date, make that 0.03 s in the sample and 0.3 s with 120 entrances.
+The page waits for the plan. A change takes about 0.02 s in the sample, 0.2 s with 120 entrances, and 1.4 s with 600. Eight of the longest periods, with no truck on any date, make that 0.03 s in the sample and 0.3 s with 120 entrances. While the sites are kept there's no search, so a change is quicker.
 
 ## The code
 
@@ -133,7 +135,7 @@ It's all in site/src, with the styles in site/styles.
 | Part | Files |
 |-|-|
 | What's drawn | grid, complex, periods, drawing, sample, and older for drawings that had one season |
-| The rules | roads, figures, siting, network, walks, survey, calendar, forecast, sizing, plan, period, booking |
+| The rules | roads, figures, siting, network, walks, survey, calendar, forecast, sizing, plan, keeping, period, booking |
 | What the claims are stated in | waste, warnings, proofs/ |
 | The search, which only proposes | search, scoring |
 | What's said about a plan | report, outlook, words |
