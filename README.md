@@ -77,37 +77,40 @@ The brief leaves some things open, and this is how they're settled.
 
 ## What's proved
 
-These hold for every drawing, whatever the search proposes. They follow from the claims on `best_plan`, `problems`, `Outlook.new` and the others that the page calls.
+These hold for every drawing, whatever the search proposes. They follow from the claims on `best_plan`, `problems`, `Outlook.new` and the others that the page calls. The names in brackets are the files that have those claims.
 
 - **Nearest site** (plan, survey, walks). An entrance's route runs along the footpaths to a site of the plan, and is as long as it says. No walk to any site is shorter, and a tie goes to the earlier letter. An entrance has no site only if no walk leads to a site or to a spot where one is allowed.
 - **Counted once** (plan). No site is listed twice, and a site's households and waste are the sums over just the entrances that go to it. The sites' waste adds up to that of all the entrances that have a site.
 - **Which roads count** (roads, drawing). They're just the spots that the truck can drive to from a gate, or with no gate, those of the largest piece, with the tie as above. Marking a gate and erasing never leave a gate off the road.
 - **Where sites stand** (plan, siting, grid). Every site that isn't pinned is at least the clearance from every window, and within the reach of a road that counts, by a line that enters no building. It's on a footpath, and not in a building, a doorway, a truck road or a no-bin area. Every pin stays with its wired bins, and gets more only if it has room and a site could be proposed there.
-- **Kept sites** (keeping, plan). Keeping the sites that are showing gives the same sites, with the same households, waste, bins and ordinary week. From then on, whatever is edited, a kept site stands exactly when it's pinned or a site may be proposed there. Any other site is a pin, or can be reached by an entrance that can walk to no kept site or pin. Each kept site that's left out, and each site that's added, has a warning that names it.
-- **Bin counts** (plan, sizing). A site has the fewest bins that keep an ordinary week within the fill goal, between its wired bins and its limit.
+- **Kept sites** (keeping, plan, report). Turning the switch on changes no site, and no site's households, waste, bins or ordinary week. A spot that the drawing lists as kept has a site exactly when it's pinned or a site may be proposed there. Any other site is a pin, or is joined by footpath to an entrance that can't walk to any pin or remaining kept site. The Plan tab's warnings name each kept site that's left out, and each new site but a pin. That the switch lists the sites that were showing is only tested.
+- **Bin counts** (plan, sizing). A site has the fewest bins that keep an ordinary week within the fill goal, and never fewer than its wired ones. If that's more than it may have, it has as many as it may.
 - **Forecasts** (waste, sizing, period). Each evening has all that was thrown away since the truck really last came, by the figures and marks that you entered, against what the site's bins and extras hold. A week runs from Monday to Sunday, and every ordinary week is the same. A period's forecast covers just its span, and the period and its marks change no other day.
-- **Periods** (periods). A drawing never has more than eight, or two with under seven days between them, so one's waste and marks never reach another's span or its eve. A change to a period is refused exactly when it would break that gap. Adding, changing or removing one leaves the others as they were.
-- **Overflow warnings** (report, outlook, warnings). Every site that would overflow has a warning with its letter, each day and each amount. That's a weekday for an ordinary week, and a date for a period, where no other site has one.
-- **Other warnings** (report, outlook). Every entrance without a site is named, and so is every pin that breaks a rule. Both tabs' warnings name each pin beyond the truck's reach, and say that someone has to take its bins to the truck. The plan warns if any road is cut off. It has no warnings exactly when there's none of those, no kept site left out or other added, no overflow, no walk over the goal, and no more sites than the limit. A period is called clear exactly when every entrance has a site and nothing overflows in it, and it then has no warning unless a pin is beyond the truck's reach.
+- **Periods** (periods). A drawing never has more than eight, or two with under seven days between them, so one's waste and marks never affect another's forecast. A change to a period is refused exactly when it would break that gap. Adding, changing or removing one leaves the others as they were.
+- **Overflow warnings** (report, outlook, warnings). Every site that would overflow has a warning with its letter, and each day and amount. An ordinary week's gives weekdays, and a period's gives dates. In a period, a site that doesn't overflow has no such warning with its chart.
+- **Other warnings** (report, outlook). The Plan and Busy periods tabs both name every entrance without a site. Both name each pin beyond the truck's reach, and say that someone has to take its bins to the truck. The Plan tab also names every pin that breaks another rule, and warns if any road is cut off.
+- **The all-clear** (report, outlook). The Plan tab has no warnings exactly when none of the warnings above is due, no walk is over the goal, and there are no more sites than the limit. A period is called clear exactly when every entrance has a site and nothing overflows in it. Its only warnings then are of pins beyond the truck's reach.
 - **Temporary bins** (period, outlook). They never exceed the spares or the limit on extras at one site, and only go where new bins may. A site would overflow with one fewer than it gets. One that still overflows can't take another, or else the spares have run out.
-- **A period's two figures** (period, outlook). They're given whenever a site that can take extras overflows. Entering them, where the fields allow it, ends every overflow at such sites, and entering less of either doesn't.
-- **Which trucks to book** (booking, outlook, warnings). The suggested dates are unmarked, in the span and without a usual pickup, and booking them ends every overflow at every site. Any set of such dates that does so has at least as many, and its first date is no later than the suggestion's, nor its second, and so on. An overflowing period's last note either gives every suggested date, or says that pickups can't do it, and then no such set would. The date that it gives then is only tested.
+- **How many spares it takes** (period, outlook). If a site that can take extras overflows, the period gives a number of spares and a limit on extras at one site. Entering both, where the fields allow it, ends every overflow at such sites, and entering less of either doesn't.
+- **Which trucks to book** (booking, outlook, warnings). A period that overflows either suggests pickups, or says that they can't end it. They're chosen from the unmarked dates in its span that have no usual pickup, with the spares as entered. Booking them ends every overflow at every site, no fewer would, and each is as late as it can be. If it says that pickups can't, then no choice of those dates would. The date that it gives then is only tested.
 - **Ranges** (figures). Each range that a notice can give for a number is exactly what a drawing can hold. That each field uses its own range is only tested.
 
 ## Where the proofs stop
 
 - **At the views.** No claim says that the page passes your current drawing to those functions, or draws what they return.
+- **At your edits.** The proofs take the drawing as it stands. Apart from the rules above on gates and periods, no claim says what an edit, Undo, Save or Open does to it. So it's only tested that they don't lose a pin or a kept site.
 - **At calls that return.** No claim rules out a panic or an endless search. Indexes and arithmetic that the compiler can't prove safe are checked at run time.
-- **At the definitions that the claims share with the code.** Those are which spots are linked and how far apart, a spot's place in reading order, whether a line passes between buildings that touch, and how a letter, a day, an amount and a period's two figures are spelled. A diagonal of four spots or more is proved to stay linked, whatever is beside it. A building is proved to block every line that enters it, but not to let every other line by.
-- **At the search.** Its scorer's record of each entrance's site is proved to follow the nearest-site rule, with ties. Nothing else about it is, so a poor layout would meet every claim.
+- **At the definitions that the claims share with the code,** where one slip would change both. Those are which spots are linked and how far apart, which of two sites has the earlier letter, and whether a line passes between buildings that touch. A diagonal of four spots or more is proved to stay linked, whatever is beside it. A building is proved to block every line that enters it, but not to let every other line by.
+- **At the wording.** The claims also share the code that writes out a site's letter, a day, an amount, and the spares and limit that a period needs. If that wrote the wrong date or figure, only the tests would catch it.
+- **At the search.** When it compares layouts, it's proved to send each entrance to the nearest site, with the same rule for ties. Nothing else about it is, so a poor layout would meet every claim.
 
 ## What's only tested
 
-- Those shared definitions, which site gets a scarce spare, the reason that a warning gives, and that no site is wrongly warned about beside one that's rightly so. Plans, periods with marks and their overflow warnings are compared with a slow, plain model (model.tests), on generated drawings that have every kind of mark and setting. They cover about 40 by 40 m.
+- Those shared definitions and the wording, which site gets a scarce spare, which long walks a warning names, the reason that a warning gives, and that no site is wrongly warned about beside one that's rightly so. Plans, periods with marks and their overflow warnings are compared with a slow, plain model (model.tests), on generated drawings that have every kind of mark and setting. They cover about 40 by 40 m.
 - The line that names the overflowing sites, and the first date that would overflow with every pickup booked, against that model. Suggestions are also compared with trying every set of dates (booking.tests).
 - That periods and marks don't change the ordinary plan (model.tests), that an older drawing loses nothing and keeps its season's figures (older.tests), and which dates a new period gets (periods.tests).
 - That keeping the sites changes no route and no period's forecast (keeping.tests). That an added site is at the nearest allowed spot, that one is shared by all on its footpaths, and that the warning about the limit says when sites are kept (model.tests). That the plan with the switch off is as it was before: three of the sample's are recorded in keeping.tests, and 400 generated drawings were compared once.
-- That a period's figures are said just once, that there are none if only sites without room overflow, and that those sites are named (outlook.tests).
+- That the spares and limit that a period needs are said just once, that there are none if only sites without room overflow, and that those sites are named (outlook.tests).
 - That a straight footpath is as long as it was drawn, unless it's a diagonal of under four spots (survey.tests), and that no site is allowed where buildings shut it off from the truck (siting.tests).
 - That the search scores a layout by the loads and walks that its plan will have, that moving or dropping one site doesn't improve a small drawing's plan, that a retry never overflows more or needs more sites, and that the limit on sites is only broken for a pin or to reach an entrance (scoring.tests). That a pin doesn't worsen the plan is tested on the sample, with varied figures (layouts.tests).
 - All that the page shows and does: the map, the charts, the totals, the list of periods, the badge, the calendar, the list of marks, drawing, the notices, printing, the keyboard, undo, saving and files. For drawings in which several sites overflow, the warnings, charts and marks are read back and compared with the model (shown.tests). The owner's cases for periods are in cases.tests, and those for the switch, with its advice and printout, in kept_cases.tests.
