@@ -3,36 +3,14 @@ import test_tabs { BrowserTab, css, open_tab }
 import ./complex { Complex }
 import ./helpers { street }
 import ./steps {
-  click_spot, drag, enter, extras, notes, open_with, overflows, show_periods, site_position, totals,
+  bins, click_spot, drag, enter, extras, notes, open_kept, open_with, overflows, places, set,
+  show_periods, six, totals,
 }
-import ./words { letter }
 
 with test_tabs
 
 const switch = "Keep these sites"
 const on_paper = "These sites are kept, and not chosen afresh."
-const six: List<Text> = ["150 80", "440 80", "170 210", "440 210", "150 340", "440 340"]
-
-fn open_kept() -> BrowserTab {
-  tab = open_tab("/")
-  tab.click(switch)
-  tab
-}
-
-// Where the map has each site, in the order of their letters.
-fn places(tab: BrowserTab) -> List<Text> {
-  List.filled_by(tab.count(css("#map .site")), i => {
-    (site_position(tab, letter(i)) else "").replace("translate(", "").replace(")", "")
-  })
-}
-
-fn bins(tab: BrowserTab) -> Text { tab.texts(css("#map .site .count")).join(" ") }
-
-fn set(tab: BrowserTab, field: Str, figure: Int) {
-  tab.click("Settings")
-  enter(tab, field, "{figure}")
-  tab.click(css("[role=tab]:first-child"))
-}
 
 fn set_grams(tab: BrowserTab, grams: Int) { set(tab, "Daily waste of a household", grams) }
 

@@ -1,13 +1,20 @@
 // What a person does on the page, for the page tests to share.
 import json
-import test_tabs { BrowserTab, css, open_blank_tab }
+import test_tabs { BrowserTab, css, open_blank_tab, open_tab }
 import ./complex { Complex }
 import ./helpers { in_2027 }
+import ./words { letter }
 
 pub fn open_with(complex: Complex) -> BrowserTab {
   tab = open_blank_tab()
   tab.store(:local, "complex", json.encode(complex))
   tab.visit("/")
+  tab
+}
+
+pub fn open_kept() -> BrowserTab {
+  tab = open_tab("/")
+  tab.click("Keep these sites")
   tab
 }
 
@@ -53,6 +60,24 @@ pub fn enter(tab: BrowserTab, field: Str, text: Str) {
   tab.type(field, text)
   tab.press("enter")
 }
+
+// Where the map has each site, in the order of their letters.
+pub fn places(tab: BrowserTab) -> List<Text> {
+  List.filled_by(tab.count(css("#map .site")), i => {
+    (site_position(tab, letter(i)) else "").replace("translate(", "").replace(")", "")
+  })
+}
+
+pub fn bins(tab: BrowserTab) -> Text { tab.texts(css("#map .site .count")).join(" ") }
+
+pub fn set(tab: BrowserTab, field: Str, figure: Int) {
+  tab.click("Settings")
+  enter(tab, field, "{figure}")
+  tab.click(css("[role=tab]:first-child"))
+}
+
+// The places of the sample's sites.
+pub const six: List<Text> = ["150 80", "440 80", "170 210", "440 210", "150 340", "440 340"]
 
 pub fn open_periods(complex: Complex) -> BrowserTab {
   tab = open_with(complex)
