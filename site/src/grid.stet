@@ -53,6 +53,11 @@ pub fn Area.has(self, spot: Spot) -> Bool {
   @west <= spot.x <= @east and @north <= spot.y <= @south
 }
 
+// The claims have their own test of this, so that they don't share a slip with the code.
+pub spec fn is_outside(area: Area, spot: Spot) -> Bool {
+  spot.x < area.west or spot.x > area.east or spot.y < area.north or spot.y > area.south
+}
+
 pub fn Area.touches(self, other: Area) -> Bool {
   @west <= other.east and other.west <= @east and @north <= other.south and other.north <= @south
 }

@@ -76,10 +76,15 @@ fn is_under(roof: Area, point: (F64, F64)) -> Bool {
   F64(roof.west) < point.0 < F64(roof.east) and F64(roof.north) < point.1 < F64(roof.south)
 }
 
+fn outdoor_roads(complex: Complex) -> List<Spot> {
+  complex.truck_roads.keys()
+    .filter(spot => complex.buildings.all(building => not holds(building.area, spot)))
+}
+
 // Each spot of road takes the earliest name among those that it touches, until none changes. So a
 // piece ends up named after its first spot in reading order.
 fn usable_roads(complex: Complex) -> List<Spot> {
-  roads = complex.truck_roads.keys()
+  roads = outdoor_roads(complex)
   var names = Map.of(roads, spot => (spot, (spot.y, spot.x)))
   loop {
     before = copy names
@@ -381,7 +386,7 @@ fn check_plan(complex: Complex) {
   check_wheeling(complex, plan.sites, shown)
   expect about_sites(shown) == week_warnings(complex, plan.sites)
   expect shown.any(problem => problem.text.starts_with("Some truck road is cut off"))
-    == (usable_roads(complex).size < complex.truck_roads.size)
+    == (usable_roads(complex).size < outdoor_roads(complex).size)
 }
 
 fn check_period(complex: Complex) {

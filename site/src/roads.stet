@@ -1,12 +1,25 @@
 // Which of the truck roads the truck can get to. The rest are cut off.
 import ./complex { Complex }
-import ./grid { Column, Row, Spot }
+import ./grid { Column, Row, Spot, is_outside }
 
 part proofs/roads
 
+// The road that isn't under a building or one of its walls. The rest counts as erased.
+pub fn open_roads(complex: Complex) -> Set<Spot> {
+  claim every spot: Spot {
+    result.has(spot) == (complex.truck_roads.has(spot) and is_outdoors(complex, spot))
+  }
+
+  complex.truck_roads.filter(spot => not complex.buildings.any(building => building.area.has(spot)))
+}
+
+pub spec fn is_outdoors(complex: Complex, spot: Spot) -> Bool {
+  every building in complex.buildings { is_outside(building.area, spot) }
+}
+
 // The truck can drive to this spot from where it comes in.
 pub spec fn truck_gets_to(complex: Complex, stop: Spot) -> Bool {
-  roads = complex.truck_roads
+  roads = open_roads(complex)
   if any gate in complex.gates { roads.has(gate) } {
     return any gate in complex.gates { are_joined(roads, gate, stop) }
   }
@@ -59,6 +72,16 @@ pub spec fn are_truck_stops(complex: Complex, stops: Set<Spot>) -> Bool {
 pub fn truck_stops(complex: Complex) -> Set<Spot> {
   claim are_truck_stops(complex, result)
 
+  // The harm would be for the truck to be in a building, or to cut through one between two spots.
+  claim every stop in result { is_outdoors(complex, stop) }
+  claim every stop in result {
+    every next in result {
+      every building in complex.buildings {
+        not (are_adjacent(stop, next) and building.area.blocks(stop, next))
+      }
+    }
+  }
+
   // Only a file that was edited by hand can have a gate that's off the road.
   gates = complex.gates.keys().filter(gate => complex.truck_roads.has(gate))
   if gates.is_empty() { return largest_piece(complex.truck_roads) }
@@ -67,7 +90,10 @@ pub fn truck_stops(complex: Complex) -> Set<Spot> {
 
 pub fn cut_off_roads(complex: Complex) -> Set<Spot> {
   claim every spot: Spot {
-    result.has(spot) == (complex.truck_roads.has(spot) and not truck_gets_to(complex, spot))
+    result.has(spot)
+      == (complex.truck_roads.has(spot)
+        and is_outdoors(complex, spot)
+        and not truck_gets_to(complex, spot))
   }
 
   stops = truck_stops(complex)

@@ -1,4 +1,5 @@
 import ./complex { Pin }
+import ./drawings { busy }
 import ./grid { line }
 import ./helpers { two_roads }
 import ./report { problems }
@@ -51,4 +52,16 @@ test "once there's a gate, just the pieces with one count" {
 
   // A gate that's off the road lets no truck in, even if it touches one.
   expect plan_with([Spot(48, 13)]) == plan_with([])
+}
+
+test "erasing the road and the gates under the buildings changes no plan or warning" (seed: u32) {
+  complex = busy(seed)
+  var erased = copy complex
+  for building in complex.buildings {
+    erased.truck_roads.retain(spot => not building.area.has(spot))
+    erased.gates.retain(spot => not building.area.has(spot))
+  }
+
+  plan = best_plan(complex)
+  expect plan == best_plan(erased) and problems(complex, plan) == problems(erased, plan)
 }

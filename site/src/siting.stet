@@ -1,7 +1,7 @@
 // Where a site may be proposed.
 import ./complex { Complex }
-import ./grid { Area, Spot }
-import ./roads { are_truck_stops, truck_gets_to, truck_stops }
+import ./grid { Area, Spot, is_outside }
+import ./roads { are_truck_stops, is_outdoors, truck_gets_to, truck_stops }
 
 pub table Objection | text: Str {
   near_window       | "too close to a window"
@@ -44,12 +44,8 @@ spec fn is_free_footpath(complex: Complex, spot: Spot) -> Bool {
   complex.footpaths.has(spot)
     and not complex.truck_roads.has(spot)
     and not complex.entrances.has(spot)
-    and (every building in complex.buildings { is_outside(building.area, spot) })
+    and is_outdoors(complex, spot)
     and every area in complex.no_bin_areas { is_outside(area, spot) }
-}
-
-spec fn is_outside(area: Area, spot: Spot) -> Bool {
-  spot.x < area.west or spot.x > area.east or spot.y < area.north or spot.y > area.south
 }
 
 // The claims measure for themselves, so that they don't share a slip with the code.

@@ -7,7 +7,7 @@ import ./grid { Spot }
 import ./outlook { Outlook }
 import ./plan { Plan }
 import ./report { Problem, problems }
-import ./roads { truck_gets_to }
+import ./roads { is_outdoors, truck_gets_to }
 import ./siting { is_in_truck_reach, suits_a_site }
 import ./waste {
   days_after_monday, is_in_span, marked, same_weekday_is_alike, shows_no_false_overflow, spills,
@@ -53,7 +53,7 @@ pub spec fn says_added(text: [u8], position: Int) -> Bool {
 }
 
 pub spec fn has_cut_off_road(complex: Complex) -> Bool {
-  any spot in complex.truck_roads { not truck_gets_to(complex, spot) }
+  any spot in complex.truck_roads { is_outdoors(complex, spot) and not truck_gets_to(complex, spot) }
 }
 
 // Each entrance that has no site is named in a danger.
