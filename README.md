@@ -32,7 +32,7 @@ It's written in Stet, whose pages are experimental. It has only been tried in Ch
 ## The rules that it keeps
 
 - Every entrance is counted at exactly one site, the nearest by footpath, even when another has more room.
-- No proposed site is too close to a window, or beyond the truck's reach.
+- No proposed site is too close to a window, or beyond the truck's reach. None depends on the truck passing through a building.
 - Any expected overflow is shown with its day, and in a busy period with its date and amount.
 - Each evening holds everything thrown away since the truck really last came.
 - Booking the suggested pickups ends every overflow in that period, no fewer would, and none falls on a "No truck" date. The page says that pickups can't do it only when that's so.
@@ -47,6 +47,7 @@ The brief leaves some things open, and this is how they're settled.
 - **The map** is about 300 by 200 m, with spots 5 m apart, and a diagonal step counts as 7 m. People walk on footpaths and through entrances, and not on truck roads. They go round a square corner, unless a diagonal of four spots or more runs across it. A footpath that's drawn through a building is a passage.
 - **Windows and the truck** are measured in a straight line, and exactly the set distance is allowed. The truck doesn't reach through a building, or between two that share a wall or a corner. It may graze an outer wall or a corner.
 - **Spots of truck road that touch** at a side or a corner make one piece, and only the pieces with a gate count for the truck's reach. With no gate at all, only the piece with the most spots counts, and in a tie the one that starts first in reading order. The rest is cut off: it's marked on the map, the Plan tab warns of it, and no site stands on it.
+- **Road under a building,** its walls included, counts as erased, and so does a gate there. Both stay in the drawing, and count again when the building goes. Such road is striped on the map, but the warning is only for road that's cut off outside buildings.
 - **A gate** is on a spot of truck road, and goes when that spot does. A click of the eraser takes the gate first. One that's off the road, in a file that was edited by hand, isn't counted.
 - **A site stands on a footpath,** and not in a building, a doorway, a truck road or a no-bin area.
 - **The truck comes in the morning** and takes everything, even what has overflowed. It only misses a pickup day that's marked "No truck". The weekend's and a period's extra percentages are added together.
@@ -81,14 +82,14 @@ These hold for every drawing, whatever the search proposes. They follow from the
 
 - **Nearest site** (plan, survey, walks). An entrance's route runs along the footpaths to a site of the plan, and is as long as it says. No walk to any site is shorter, and a tie goes to the earlier letter. An entrance has no site only if no walk leads to a site or to a spot where one is allowed.
 - **Counted once** (plan). No site is listed twice, and a site's households and waste are the sums over just the entrances that go to it. The sites' waste adds up to that of all the entrances that have a site.
-- **Which roads count** (roads, drawing). They're just the spots that the truck can drive to from a gate, or with no gate, those of the largest piece, with the tie as above. Marking a gate and erasing never leave a gate off the road.
+- **Which roads count** (roads, drawing). They're just the spots that the truck can drive to from a gate, or with no gate, those of the largest piece, with the tie as above. Road and gates under a building or its walls are left out first, so no drive enters one or cuts its corner. Marking a gate and erasing never leave a gate off the road.
 - **Where sites stand** (plan, siting, grid). Every site that isn't pinned is at least the clearance from every window, and within the reach of a road that counts, by a line that enters no building. It's on a footpath, and not in a building, a doorway, a truck road or a no-bin area. Every pin stays with its wired bins, and gets more only if it has room and a site could be proposed there.
 - **Kept sites** (keeping, plan, report). Turning the switch on changes no site, and no site's households, waste, bins or ordinary week. A spot that the drawing lists as kept has a site exactly when it's pinned or a site may be proposed there. Any other site is a pin, or is joined by footpath to an entrance that can't walk to any pin or remaining kept site. The Plan tab's warnings name each kept site that's left out, and each new site but a pin. That the switch lists the sites that were showing is only tested.
 - **Bin counts** (plan, sizing). A site has the fewest bins that keep an ordinary week within the fill goal, and never fewer than its wired ones. If that's more than it may have, it has as many as it may.
 - **Forecasts** (waste, sizing, period). Each evening has all that was thrown away since the truck really last came, by the figures and marks that you entered, against what the site's bins and extras hold. A week runs from Monday to Sunday, and every ordinary week is the same. A period's forecast covers just its span, and the period and its marks change no other day.
 - **Periods** (periods). A drawing never has more than eight, or two with under seven days between them, so one's waste and marks never affect another's forecast. A change to a period is refused exactly when it would break that gap. Adding, changing or removing one leaves the others as they were.
 - **Overflow warnings** (report, outlook, warnings). Every site that would overflow has a warning with its letter, and each day and amount. An ordinary week's gives weekdays, and a period's gives dates. In a period, a site that doesn't overflow has no such warning with its chart.
-- **Other warnings** (report, outlook). The Plan and Busy periods tabs both name every entrance without a site. Both name each pin beyond the truck's reach, and say that someone has to take its bins to the truck. The Plan tab also names every pin that breaks another rule, and warns if any road is cut off.
+- **Other warnings** (report, outlook). The Plan and Busy periods tabs both name every entrance without a site. Both name each pin beyond the truck's reach, and say that someone has to take its bins to the truck. The Plan tab also names every pin that breaks another rule, and warns if any road outside the buildings is cut off.
 - **The all-clear** (report, outlook). The Plan tab has no warnings exactly when none of the warnings above is due, no walk is over the goal, and there are no more sites than the limit. A period is called clear exactly when every entrance has a site and nothing overflows in it. Its only warnings then are of pins beyond the truck's reach.
 - **Temporary bins** (period, outlook). They never exceed the spares or the limit on extras at one site, and only go where new bins may. A site would overflow with one fewer than it gets. One that still overflows can't take another, or else the spares have run out.
 - **How many spares it takes** (period, outlook). If a site that can take extras overflows, the period gives a number of spares and a limit on extras at one site. Entering both, where the fields allow it, ends every overflow at such sites, and entering less of either doesn't.
@@ -121,7 +122,7 @@ It adds, moves and drops one site at a time, and then shakes up a few at a time,
 
 | Drawings | Compared with | A better layout exists | It would avoid an overflow |
 |-|-|-|-|
-| 3,000 small, generated ones | Every layout | 2 | 0 |
+| 3,000 small, generated ones | Every layout | 1 | 0 |
 | 1,000 small ones with a large pin down a lane | Every layout | 0 | 0 |
 | The sample, from 400 to 1,500 g in 111 steps | 2,000 shakes | 0 | 0 |
 | The sample, with 500 mixes of waste, clearance, walking goal and limit | 2,000 shakes | 14 | 3 |

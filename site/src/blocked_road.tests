@@ -19,7 +19,7 @@ test "a building across the road leaves out the kept sites beyond it, until it's
     == ["386 households", "512 households"]
   expect notes(tab)[..2] == [
     "Site A overflows every Sunday (by 221.9 kg).",
-    "Site B overflows every Sunday (by 457.5 kg).",
+    "Site B overflows every Tuesday (by 63.2 kg), Thursday (by 63.2 kg), Saturday (by 119.6 kg) and Sunday (by 457.5 kg).",
   ]
   expect notes(tab)[2].starts_with("Some truck road is cut off")
   expect notes(tab)[3..7] == [(15, 8), (44, 8), (17, 21), (44, 21)].map(((x, y)) => {
@@ -37,7 +37,8 @@ test "a building across the road gives the plan that erasing that road does" {
   tab.click("Building")
   drag(tab, 18, 23, 22, 27)
   (sites, said) = (places(tab), tab.texts(css(".totals, .verdict, .site-card")))
-  expect not sites.is_empty() and sites.all(place => place.ends_with(" 340"))
+  expect not sites.is_empty()
+    and sites.all(place => place.cut(' ').1?.to_int() is some(y) and y >= 280)
   tab.click("Erase")
   drag(tab, 20, 23, 20, 27)
   expect places(tab) == sites and tab.texts(css(".totals, .verdict, .site-card")) == said
@@ -49,7 +50,8 @@ test "with a building over the gate, the rest of the road counts, and there's no
   drag(tab, 0, 36, 2, 38)
   expect places(tab) == six and is_all_well(tab)
   expect drawn(tab, ".cut-off") == "M0 370L10 370M10 370L20 370"
-  expect (drawn(tab, ".road") else "").starts_with("M30 370L40 370")
+  road = drawn(tab, ".road") else ""
+  expect road.contains("M30 370L40 370") and not road.contains("M20 370")
   expect tab.is_visible("Road under a building") and not tab.is_visible("Road that's cut off")
 }
 

@@ -2,12 +2,13 @@
 import ./complex { Complex }
 import ./grid { Area }
 import ./network { ground_of }
-import ./roads { cut_off_roads, truck_stops }
+import ./roads { truck_stops }
 import ./shapes { links, unit }
 
 pub view Grounds(complex: Complex) {
-  live joined = links(truck_stops(complex))
-  live cut_off = links(cut_off_roads(complex))
+  live stops = truck_stops(complex)
+  live joined = links(@stops)
+  live unused = links(complex.truck_roads.difference(@stops))
   live footpaths = links(ground_of(complex))
 
   <defs>
@@ -48,8 +49,8 @@ pub view Grounds(complex: Complex) {
     </g>
   }
 
-  // This goes over the buildings, so that a stray spot under one can be found.
-  <path class="cut-off" d={@cut_off} stroke="url(#stripes)"/>
+  // This goes over the buildings, so that the road under one can be found.
+  <path class="cut-off" d={@unused} stroke="url(#stripes)"/>
   <path class="footpath-edge" d={@footpaths}/>
   <path class="footpath" d={@footpaths}/>
   <path class="window" d={shapes.dots(complex.windows.keys())}/>

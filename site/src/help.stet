@@ -20,7 +20,7 @@ pub view Help(on.close) {
       </li>
       <li>
         <strong>"The truck only uses roads that join a gate."</strong>
-        " If you've marked no gate, it uses the largest piece of road."
+        " If you've marked no gate, it uses the largest piece of road. A road or a gate under a building doesn't count."
       </li>
       <li>
         <strong>"The truck empties everything in the morning."</strong>

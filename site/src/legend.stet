@@ -3,7 +3,7 @@ import ./complex { Complex }
 import ./grid { spacing }
 import ./keeping { left_out }
 import ./project
-import ./roads { cut_off_roads }
+import ./roads { cut_off_roads, open_roads }
 import ./shapes { dots, unit }
 import ./siting { allowed_spots }
 import ./tools
@@ -15,12 +15,17 @@ pub live shows_overlay = @is_overlay_on or tools.tool == :pin
 
 pub view Legend() {
   live has_cut_off_road = not cut_off_roads(project.complex).is_empty()
+  live has_covered_road = open_roads(project.complex) != project.complex.truck_roads
 
   <div class="legend">
     <ul aria-label="Key to the map">
       <li class="key-footpath">"Footpath"</li>
       <li class="key-road">"Truck road"</li>
-      if @has_cut_off_road { <li class="key-cut-off">"Road that's cut off"</li> }
+      if @has_cut_off_road {
+        <li class="key-cut-off">"Road that's cut off"</li>
+      } else if @has_covered_road {
+        <li class="key-cut-off">"Road under a building"</li>
+      }
       <li class="key-gate">"Truck gate"</li>
       <li class="key-window">"Window"</li>
       <li class="key-entrance">"Entrance and its households"</li>

@@ -1,5 +1,6 @@
 // Says what the drawing still lacks, and hands over the tool for it.
 import ./complex { Complex }
+import ./roads { open_roads }
 import ./tools { Tool }
 import ./toolbar { ToolIcon }
 
@@ -14,7 +15,7 @@ fn has_lack(complex: Complex, lack: Lack) -> Bool {
   match lack {
     :entrances => complex.entrances.is_empty()
     :footpaths => complex.footpaths.is_empty()
-    :truck_road => complex.truck_roads.is_empty()
+    :truck_road => open_roads(complex).is_empty()
     :windows => complex.windows.is_empty()
   }
 }

@@ -1,4 +1,4 @@
-// Which of the truck roads the truck can get to. The rest are cut off.
+// Which of the truck roads the truck can get to. The rest are under a building, or cut off.
 import ./complex { Complex }
 import ./grid { Column, Row, Spot, is_outside }
 
@@ -82,10 +82,11 @@ pub fn truck_stops(complex: Complex) -> Set<Spot> {
     }
   }
 
-  // Only a file that was edited by hand can have a gate that's off the road.
-  gates = complex.gates.keys().filter(gate => complex.truck_roads.has(gate))
-  if gates.is_empty() { return largest_piece(complex.truck_roads) }
-  pieces_at(complex.truck_roads, gates)
+  // A gate may be under a building, or off the road in a file that was edited by hand.
+  roads = open_roads(complex)
+  gates = complex.gates.keys().filter(gate => roads.has(gate))
+  if gates.is_empty() { return largest_piece(roads) }
+  pieces_at(roads, gates)
 }
 
 pub fn cut_off_roads(complex: Complex) -> Set<Spot> {
@@ -97,7 +98,7 @@ pub fn cut_off_roads(complex: Complex) -> Set<Spot> {
   }
 
   stops = truck_stops(complex)
-  var cut_off = copy complex.truck_roads
+  var cut_off = open_roads(complex)
   cut_off.retain(spot => not stops.has(spot))
   cut_off
 }
