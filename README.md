@@ -37,13 +37,15 @@ It's written in Stet, whose pages are experimental. It has only been tried in Ch
 - Each evening holds everything thrown away since the truck really last came.
 - Booking the suggested pickups ends every overflow in that period, no fewer would, and none falls on a "No truck" date. The page says that pickups can't do it only when that's so.
 - No period or mark changes the ordinary plan or another period's forecast, and an older drawing gets the same forecasts as before.
-- Turning on "Keep these sites" changes no site, bin count or forecast. While it's on, the page never trades them for a layout that it thinks is better. With it off, a drawing gets the plan that it got before there was a switch.
+- Turning on "Keep these sites" changes no site, bin count or forecast. While it's on, the page never trades them for a layout that it thinks is better. With it off, the sample gets the plans that it got before there was a switch.
+- The same drawing gets the same plan, in whatever order it was drawn, and whatever was open before. So a file opens with the plan that it was saved with. Only retries and pinning remember earlier layouts, on purpose, and that's saved too.
 
 The brief leaves some things open, and this is how they're settled.
 
 - **An entrance with no footpath to any allowed spot or pin** can't be counted anywhere. It's marked, and the plan is called incomplete. If one can be served by going over the limit on sites, the page does that and says so.
 - **A pin that breaks a rule** stays, since its bins exist and people will use them. It's reported, and gets no new or temporary bins.
 - **In a tie,** an entrance goes to the site with the earlier letter.
+- **Entrances are taken in reading order,** by the search and in every warning. A drawing from a version that took them as they were drawn may get other sites once, unless they're kept.
 - **The map** is about 300 by 200 m, with spots 5 m apart, and a diagonal step counts as 7 m. People walk on footpaths and through entrances, and not on truck roads. They go round a square corner, unless a diagonal of four spots or more runs across it. A footpath that's drawn through a building is a passage.
 - **Windows and the truck** are measured in a straight line, and exactly the set distance is allowed. The truck doesn't reach through a building, or between two that share a wall or a corner. It may graze an outer wall or a corner.
 - **Spots of truck road that touch** at a side or a corner make one piece, and only the pieces with a gate count for the truck's reach. With no gate at all, only the piece with the most spots counts, and in a tie the one that starts first in reading order. The rest is cut off: it's marked on the map, the Plan tab warns of it, and no site stands on it.
@@ -60,7 +62,7 @@ The brief leaves some things open, and this is how they're settled.
 - **"Keep these sites" keeps all the sites that are showing,** pinned or not, on their spots, even if nobody uses one or there are more than "Most sites". It's saved and undone with the drawing, is off in older ones, and is noted on every printout, with how many sites have since been left out or added.
 - **Unpinned ones are still proposals.** Their bins are worked out afresh, and they take temporary extras. Pinning or unpinning one leaves it in place. A pin elsewhere is one more site, and goes when it's unpinned.
 - **The rules on where a site stands outrank the switch.** If an edit puts an unpinned kept site too close to a window, beyond the truck's reach, or anywhere else that no site may be proposed, it's left out, and not moved. The map crosses it out, and the Plan tab says why. The others stay, though their letters close up. It comes back as soon as its spot is allowed again, or is pinned.
-- **So does counting every entrance.** One that can't walk to any kept site or pin gets a site at the nearest allowed spot, which others on those footpaths share. The Plan tab says that it isn't a kept one, and it goes when it's no longer needed.
+- **So does counting every entrance.** One that can't walk to any kept site or pin gets a site at the nearest allowed spot, which others on those footpaths share. Reading order decides which entrance that is, and any tie. The Plan tab says that it isn't a kept one, and it goes when it's no longer needed.
 - **Turning it off** forgets the kept sites, and the page chooses again. Undo brings them back. The switch is there whenever there's a plan, and for as long as it's on.
 - **While it's on,** there's no retry and no going back to the first layout, and advice only suggests more sites by saying to turn it off.
 
@@ -110,7 +112,8 @@ These hold for every drawing, whatever the search proposes. They follow from the
 - Those shared definitions and the wording, which site gets a scarce spare, which long walks a warning names, the reason that a warning gives, and that no site is wrongly warned about beside one that's rightly so. Plans, periods with marks and their overflow warnings are compared with a slow, plain model (model.tests), on generated drawings that have every kind of mark and setting. They cover about 40 by 40 m.
 - The line that names the overflowing sites, and the first date that would overflow with every pickup booked, against that model. Suggestions are also compared with trying every set of dates (booking.tests).
 - That periods and marks don't change the ordinary plan (model.tests), that an older drawing loses nothing and keeps its season's figures (older.tests), and which dates a new period gets (periods.tests).
-- That keeping the sites changes no route and no period's forecast (keeping.tests). That an added site is at the nearest allowed spot, that one is shared by all on its footpaths, and that the warning about the limit says when sites are kept (model.tests). That the plan with the switch off is as it was before: three of the sample's are recorded in keeping.tests, and 400 generated drawings were compared once.
+- That keeping the sites changes no route and no period's forecast (keeping.tests). That an added site is at the nearest allowed spot, that one is shared by all on its footpaths, and that the warning about the limit says when sites are kept (model.tests). That the sample's plans with the switch off are as they were before: three are recorded in keeping.tests.
+- That the order of drawing changes no plan, warning or forecast, by shuffling generated drawings and variations of the sample (order.tests).
 - That the spares and limit that a period needs are said just once, that there are none if only sites without room overflow, and that those sites are named (outlook.tests).
 - That a straight footpath is as long as it was drawn, unless it's a diagonal of under four spots (survey.tests), and that no site is allowed where buildings shut it off from the truck (siting.tests).
 - That the search scores a layout by the loads and walks that its plan will have, that moving or dropping one site doesn't improve a small drawing's plan, that a retry never overflows more or needs more sites, and that the limit on sites is only broken for a pin or to reach an entrance (scoring.tests). That a pin doesn't worsen the plan is tested on the sample, with varied figures (layouts.tests).
@@ -118,11 +121,11 @@ These hold for every drawing, whatever the search proposes. They follow from the
 
 ## How good the search is
 
-It adds, moves and drops one site at a time, and then shakes up a few at a time, up to 50 times. The same drawing always gets the same plan. It can miss the best layout, and whatever is then wrong is still shown. Here, a better layout has less overflow, less walking over the goal, or fewer sites.
+It adds, moves and drops one site at a time, and then shakes up a few at a time, up to 50 times. It can miss the best layout, and whatever is then wrong is still shown. Here, a better layout has less overflow, less walking over the goal, or fewer sites.
 
 | Drawings | Compared with | A better layout exists | It would avoid an overflow |
 |-|-|-|-|
-| 3,000 small, generated ones | Every layout | 1 | 0 |
+| 3,000 small, generated ones | Every layout | 2 | 0 |
 | 1,000 small ones with a large pin down a lane | Every layout | 0 | 0 |
 | The sample, from 400 to 1,500 g in 111 steps | 2,000 shakes | 0 | 0 |
 | The sample, with 500 mixes of waste, clearance, walking goal and limit | 2,000 shakes | 14 | 3 |

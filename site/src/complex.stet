@@ -2,7 +2,7 @@
 import json { Json }
 import time
 import ./calendar { Calendar, ExtraPercent, Mark, Pickups }
-import ./grid { Area, Spot }
+import ./grid { Area, Spot, are_in_reading_order, in_reading_order }
 import ./older { ComplexV1, upgraded }
 import ./periods { Periods }
 import ./waste { calendar_is_true, is_true_calendar, marked }
@@ -95,6 +95,14 @@ pub Complex is Json {
 }
 
 pub fn Complex.keeps_sites(self) -> Bool { @agreed_sites is not none }
+
+// Whatever searches or lists the entrances takes them in this order.
+pub fn Complex.doors(self) -> List<Spot> {
+  claim every spot: Spot { result.has(spot) == @entrances.has(spot) }
+  claim are_in_reading_order(result)
+
+  in_reading_order(@entrances.keys())
+}
 
 // What all of an entrance's households throw away on an ordinary weekday.
 pub fn Complex.daily_grams(self, entrance: Entrance) -> Int {

@@ -20,13 +20,16 @@ const columns = [
 ]
 
 pub view EntrancesPanel() {
-  live rows = project.complex.entrances.map((door, entrance) => Row {
-    rank: door.rank(),
-    name: entrance.name,
-    households: entrance.households,
-    grams: entrance.grams else project.complex.settings.household_grams,
-    site: project.plan.position_for(door),
-    meters: project.plan.trips.get(door)?.meters,
+  live rows = project.complex.doors().map(door => {
+    entrance = project.complex.entrances[door]
+    Row {
+      rank: door.rank(),
+      name: entrance.name,
+      households: entrance.households,
+      grams: entrance.grams else project.complex.settings.household_grams,
+      site: project.plan.position_for(door),
+      meters: project.plan.trips.get(door)?.meters,
+    }
   })
 
   live table =

@@ -26,6 +26,20 @@ pub spec fn are_in_reading_order(spots: [Spot]) -> Bool {
   }
 }
 
+pub spec fn are_distinct(spots: [Spot]) -> Bool {
+  every later in 0..spots.size {
+    every earlier in 0..later { spots[earlier] != spots[later] }
+  }
+}
+
+// A Set or a Map keeps the order in which things were drawn, which must never decide anything.
+pub fn in_reading_order(spots: [Spot]) -> List<Spot> {
+  claim every spot: Spot { result.has(spot) == spots.has(spot) }
+  claim are_distinct(result) and are_in_reading_order(result)
+
+  Set.of(spots).keys().sorted_by(spot => spot.rank())
+}
+
 // The straight-line distance in meters, squared so that comparisons are exact.
 pub fn Spot.squared_meters_to(self, other: Spot) -> Int {
   east = (other.x - @x) * spacing

@@ -82,14 +82,14 @@ view NameField(label: Str, name: Str, on.rename: Text) {
 
 view SiteDetails(site: Site, position: Int) {
   complex = project.complex
-  served = complex.entrances.filter((door, _) => project.plan.position_for(door) == position)
+  served = complex.doors().filter(door => project.plan.position_for(door) == position)
 
   <p class="about">
     <strong>"Site {letter(position)}"</strong>
     if served.is_empty() {
       " is nobody's nearest site."
     } else {
-      " serves {listed(served.map((_, entrance) => entrance.name))}."
+      " serves {listed(served.map(door => complex.entrances[door].name))}."
     }
     if nearest_meters(site.spot, complex.windows) is some(meters) {
       " The nearest window is {meters} m away."

@@ -1,6 +1,6 @@
 // Keeping the sites that the residents agreed to.
 import ./complex { Complex }
-import ./grid { Spot }
+import ./grid { Spot, in_reading_order }
 import ./network { ground_of }
 import ./plan { Plan, adds_only_for_need, same_proposals_same_sites }
 import ./search { best_plan }
@@ -45,7 +45,7 @@ pub fn left_out(complex: Complex, plan: Plan) -> List<Spot> {
   }
 
   agreed = complex.agreed_sites else return []
-  agreed.keys().filter(spot => plan.position_of(spot) is none)
+  in_reading_order(agreed.keys()).filter(spot => plan.position_of(spot) is none)
 }
 
 // Whether this site is only there for an entrance that can't walk to any kept site or pin.

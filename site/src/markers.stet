@@ -30,10 +30,10 @@ pub view Markers(complex: Complex, plan: Plan, outlook: Outlook?, selected: Thin
       <path d="M-5 -5l10 10m0 -10l-10 10"/>
     </g>
   }
-  for door, entrance in complex.entrances key door.rank() {
+  for door in complex.doors() key door.rank() {
     <EntranceMarker
       door={door}
-      entrance={entrance}
+      entrance={complex.entrances[door]}
       site={plan.position_for(door)}
       is_selected={selected == :entrance(door)}
     />

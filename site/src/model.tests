@@ -315,16 +315,16 @@ fn check_wheeling(complex: Complex, sites: [Site], shown: [Problem]) {
 }
 
 // The pins and the kept sites that keep the rules all stay. The only others are for entrances that
-// can't walk to any of those, at the nearest spot that suits.
+// can't walk to any of those, at the nearest spot that suits. Both go by reading order.
 fn check_kept_sites(complex: Complex, agreed: Set<Spot>, spots: [Spot], shown: [Problem]) {
   staying = complex.pins.keys() + agreed.keys().filter(spot => suits(complex, spot))
   expect staying.all(spot => spots.has(spot))
   var others = spots.filter(spot => not staying.has(spot)), reached = copy staying
-  for door, _ in complex.entrances {
+  for door in complex.entrances.keys().sorted_by(it => (it.y, it.x)) {
     meters = walks_from(complex, door)
     if reached.any(spot => meters.has(spot)) { continue }
-    least = meters.filter((spot, _) => suits(complex, spot)).values().min() else continue
-    at = others.find_where(spot => meters.get(spot) == least) else panic("it has no site")
+    nearest = meters.keys().filter(spot => suits(complex, spot)).min_by(spot => (meters[spot], spot.y, spot.x)) else continue
+    at = others.find(nearest) else panic("it has no site")
     reached.push(others.remove(at))
   }
 
@@ -337,6 +337,7 @@ fn check_kept_sites(complex: Complex, agreed: Set<Spot>, spots: [Spot], shown: [
   )
     == agreed.keys()
       .filter(spot => not staying.has(spot))
+      .sorted_by(spot => (spot.y, spot.x))
       .map(spot => "column {spot.x}, row {spot.y}")
   expect said.filter_map(text => "{(try text.strip_prefix("New site ")).cut(' ').0}")
     == List.filled_by(spots.size, i => i).filter(i => not staying.has(spots[i])).map(letter)

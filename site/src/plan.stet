@@ -1,7 +1,7 @@
 // Turns proposed spots into a plan that keeps the rules, whatever was proposed.
 import ./complex { Bins, Complex }
 import ./forecast { Forecast }
-import ./grid { Spot, are_in_reading_order }
+import ./grid { Spot, are_distinct, are_in_reading_order, in_reading_order }
 import ./network { can_walk, ground_of }
 import ./roads { are_truck_stops, truck_stops }
 import ./siting { allowed_spots, suits_a_site }
@@ -147,12 +147,6 @@ spec fn goes_to_nearest(complex: Complex, door: Spot, spots: [Spot], trip: Trip?
     }
 }
 
-spec fn are_distinct(spots: [Spot]) -> Bool {
-  every later in 0..spots.size {
-    every earlier in 0..later { spots[earlier] != spots[later] }
-  }
-}
-
 spec fn is_cut_off(complex: Complex, door: Spot) -> Bool {
   is_unbeaten(none, ground_of(complex), door, allowed_spots(complex))
 }
@@ -178,10 +172,10 @@ fn spots_for(complex: Complex, survey: Survey, proposed: [Spot]) -> List<Spot> {
     can_reach(survey, door, result) or is_cut_off(complex, door)
   }
 
-  allowed = allowed_spots(complex)
+  allowed = in_reading_order(allowed_spots(complex))
   var spots = complex.pins.keys() + proposed.filter(spot => allowed.has(spot))
   spec given = spots
-  doors = complex.entrances.keys()
+  doors = complex.doors()
   for at, door in doors {
     invariant every spot in given { spots.has(spot) }
     invariant every spot in spots {
@@ -215,18 +209,17 @@ fn spots_for(complex: Complex, survey: Survey, proposed: [Spot]) -> List<Spot> {
     given.has(spot) == (complex.pins.has(spot) or proposed.has(spot))
   }
 
+  spec standing = ordered.filter(spot => complex.pins.has(spot) or proposed.has(spot))
+  prove every spot: Spot { standing.has(spot) == given.has(spot) }
+  prove every spot in ordered {
+    standing.has(spot) or is_needed(complex, survey.network.ground, standing, spot)
+  }
+
   ordered
 }
 
 fn can_reach(survey: Survey, door: Spot, spots: [Spot]) -> Bool {
   spots.any(spot => survey.meters(door, spot) is not none)
-}
-
-fn in_reading_order(spots: [Spot]) -> List<Spot> {
-  claim every spot: Spot { result.has(spot) == spots.has(spot) }
-  claim are_distinct(result) and are_in_reading_order(result)
-
-  Set.of(spots).keys().sorted_by(spot => spot.rank())
 }
 
 fn trips_to(complex: Complex, survey: Survey, spots: [Spot]) -> Map<Spot, Trip> {

@@ -1,6 +1,6 @@
 // What the page says about a plan as a whole: its totals, and all that's wrong with it.
 import ./complex { Complex }
-import ./grid { Spot }
+import ./grid { Spot, in_reading_order }
 import ./keeping
 import ./plan { Plan }
 import ./roads { cut_off_roads, truck_stops }
@@ -89,7 +89,8 @@ pub fn stranded(complex: Complex, plan: Plan) -> List<Text> {
     every objection in Objection.all { text.contains(objection.text) }
   }
 
-  left_out = complex.entrances.filter((door, _) => not plan.trips.has(door)).values()
+  left_out =
+    complex.doors().filter(door => not plan.trips.has(door)).map(door => complex.entrances[door])
   if left_out.is_empty() { return [] }
   names = listed(left_out.map(entrance => entrance.name))
   prove every door, entrance in complex.entrances {
@@ -209,8 +210,8 @@ fn sites_added(complex: Complex, plan: Plan) -> List<Text> {
   var found = List<Text>()
   for position, site in plan.sites {
     if not keeping.is_added(complex, site.spot) { continue }
-    served = complex.entrances.filter((door, _) => plan.trips.get(door)?.site == site.spot)
-    names = listed(served.map((_, entrance) => entrance.name))
+    served = complex.doors().filter(door => plan.trips.get(door)?.site == site.spot)
+    names = listed(served.map(door => complex.entrances[door].name))
     found.push(
       "New site {letter(position)} isn't one that you kept. It's there because no footpath leads from {names} to any of the others."
     )
@@ -223,7 +224,8 @@ fn long_walks(complex: Complex, plan: Plan) -> List<Text> {
   goal = complex.settings.walk_goal
   too_far = plan.trips.filter((_, trip) => trip.meters > goal)
   if too_far.is_empty() { return [] }
-  walks = too_far.map((door, trip) => "{complex.entrances[door].name} ({trip.meters} m)")
+  walks = in_reading_order(too_far.keys())
+    .map(door => "{complex.entrances[door].name} ({too_far[door].meters} m)")
   ["The walk is over your {goal} m goal from {listed(walks)}."]
 }
 

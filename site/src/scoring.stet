@@ -36,22 +36,23 @@ pub fn Scorer.new(complex: Complex, survey: Survey, spots: [Spot]) -> Scorer {
   claim result.candidates.size == spots.size and every site, spot in spots {
     result.candidates[site].rank == spot.rank()
       and result.candidates[site].meters
-        == complex.entrances.map((door, _) => survey.meters(door, spot) else out_of_reach)
+        == complex.doors().map(door => survey.meters(door, spot) else out_of_reach)
   }
 
   stops = truck_stops(complex)
+  doors = complex.doors()
   candidates = spots.map(spot => Candidate {
     rank: spot.rank(),
     capacity: most_bins(complex, stops, spot) * complex.settings.bin_grams() * 100,
     repeats: complex.passed_over.count(
       other => spot.squared_meters_to(other) <= repeat_radius.pow(2)
     ),
-    meters: complex.entrances.map((door, _) => survey.meters(door, spot) else out_of_reach),
+    meters: doors.map(door => survey.meters(door, spot) else out_of_reach),
   })
 
   // An empty entrance counts as one household, so that its walk isn't ignored.
   backlog = worst_backlog(complex.settings)
-  entrances = complex.entrances.values()
+  entrances = doors.map(door => complex.entrances[door])
   demands = List.filled_by(entrances.size, i => Demand {
     households: max(entrances[i].households, 1),
     peak_waste: complex.daily_grams(entrances[i]) * backlog,

@@ -2,7 +2,7 @@
 // time. It may miss the very best one.
 import random { Rng }
 import ./complex { Complex }
-import ./grid { Spot }
+import ./grid { Spot, in_reading_order }
 import ./keeping { honors_kept_sites }
 import ./plan { Plan }
 import ./scoring { Scorer }
@@ -33,7 +33,7 @@ pub fn best_plan(complex: Complex) -> Plan {
 }
 
 fn propose(complex: Complex, survey: Survey) -> List<Spot> {
-  spots = complex.pins.keys() + free_spots(complex, survey)
+  spots = in_reading_order(complex.pins.keys()) + free_spots(complex, survey)
   var search = Search {
     scorer: Scorer(Complex { ..complex, passed_over: [] }, survey, spots),
     pinned: complex.pins.size,
@@ -67,7 +67,7 @@ fn free_spots(complex: Complex, survey: Survey) -> List<Spot> {
   if allowed.size <= most_candidates { return allowed }
 
   var kept = Set.of(allowed.chunks(allowed.size.ceil_div(most_candidates)).map(chunk => chunk[0]))
-  for door, _ in complex.entrances {
+  for door in complex.doors() {
     if survey.nearest(door, allowed) is some(trip) { kept.add(trip.site) }
   }
 
