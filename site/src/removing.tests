@@ -1,0 +1,50 @@
+// Removing a period, and what a double-click may take.
+import test_tabs { BrowserTab, css }
+import ./helpers { sample_with }
+import ./steps { choose_period, enter, marks, open_periods }
+
+with test_tabs
+
+fn names(tab: BrowserTab) -> List<Text> { tab.texts(css(".periods strong")) }
+
+// The kimchi season has two spares and two booked pickups, and a new period is showing.
+fn open_two() -> BrowserTab {
+  tab = open_periods(sample_with([]))
+  tab.click("Plan the kimchi season")
+  enter(tab, "Spare bins to borrow", "2")
+  tab.click("Book 2 pickups")
+  tab.click("Add a period")
+  tab
+}
+
+fn check_season(tab: BrowserTab) {
+  choose_period(tab, "Kimchi season")
+  expect tab.value("First day") == "2027-11-20" and tab.value("Spare bins to borrow") == "2"
+  expect marks(tab) == ["Extra pickup: Sun Nov 21 and Sun Nov 28."]
+}
+
+test "a double-click on “Remove this period” leaves the kimchi season" {
+  tab = open_two()
+  tab.resize(1280, 800)
+  _ = tab.bounding_box("Remove this period")  // It takes a real browser's layout.
+  tab.double_click("Remove this period")
+  tab.press("escape")
+  expect names(tab) == ["New period", "Kimchi season"]
+  check_season(tab)
+}
+
+test "a period is removed only after asking, and one Undo brings it back" {
+  tab = open_two()
+  saved = tab.stored(:local, "complex")
+  tab.click("Remove this period")
+  expect tab.has_text(css("dialog"), "Remove “New period”?")
+  if each(true, false) { tab.click("Cancel") } else { tab.press("escape") }
+  expect tab.stored(:local, "complex") == saved and tab.value("Name") == "New period"
+
+  tab.click("Remove this period")
+  tab.click("Remove")
+  expect names(tab) == ["Kimchi season"]
+  check_season(tab)
+  tab.click("Undo")
+  expect names(tab) == ["New period", "Kimchi season"]
+}
