@@ -2,10 +2,12 @@
 import widgets/dialog
 import widgets/toasts
 import widgets/tooltips
+import ./agenda
 import ./inspector { Inspector }
 import ./keys
 import ./legend { Legend }
 import ./map { MapView }
+import ./periods { Periods }
 import ./project
 import ./sample { sample }
 import ./selection
@@ -13,6 +15,9 @@ import ./side_panel { SidePanel }
 import ./toolbar { Toolbar }
 import ./tools
 import ./top_bar { TopBar }
+
+// A period's figures and marks go with it, so it's only removed in the place that asks first.
+claim never uses Periods.remove except [agenda.remove]
 
 view Page() {
   live is_sample = project.complex == sample()

@@ -1,7 +1,7 @@
 // Removing a period, and what a double-click may take.
 import test_tabs { BrowserTab, css }
-import ./helpers { sample_with }
-import ./steps { choose_period, enter, marks, open_periods }
+import ./helpers { chuseok, kimchi_season, sample_with, without_truck }
+import ./steps { choose_period, click_spot, enter, marks, open_periods, open_with, show_periods }
 
 with test_tabs
 
@@ -47,4 +47,24 @@ test "a period is removed only after asking, and one Undo brings it back" {
   check_season(tab)
   tab.click("Undo")
   expect names(tab) == ["New period", "Kimchi season"]
+}
+
+// Three periods, with marks to clear in the first, and a building that's selected.
+fn open_crowded(browser: Str) -> BrowserTab {
+  first = without_truck(chuseok(), 8, [2, 3, 4])
+  tab = open_with(sample_with([first, kimchi_season(60), kimchi_season(100)]), browser: browser)
+  show_periods(tab)
+  click_spot(tab, 8, 4)
+  tab
+}
+
+test "a double-click never takes away more than a click does" {
+  set_time_limit(120s)
+  button = each("Remove this period", "Clear Mon Aug 2, 2027", "Remove")
+  (width, height) = each((1280, 800), (390, 800))
+  (once, twice) = (open_crowded("once"), open_crowded("twice"))
+  for tab in [once, twice] { tab.resize(width, height) }
+  once.click(button)
+  twice.double_click(button)
+  expect twice.stored(:local, "complex") == once.stored(:local, "complex")
 }

@@ -5,8 +5,8 @@ import ./complex { Complex }
 import ./helpers { in_2027 }
 import ./words { letter }
 
-pub fn open_with(complex: Complex) -> BrowserTab {
-  tab = open_blank_tab()
+pub fn open_with(complex: Complex, browser: Str = "tab") -> BrowserTab {
+  tab = open_blank_tab(browser: browser)
   tab.store(:local, "complex", json.encode(complex))
   tab.visit("/")
   tab
