@@ -71,6 +71,7 @@ The brief leaves some things open, and this is how they're settled.
 - **There are up to eight,** each with a name, its own figures and its own spares. An older drawing's season opens as "Kimchi season". They're listed by first day, and the panel, the map and the printout show the one that's chosen, which is the earliest after a reload. The tab's badge counts every period's overflowing sites, and each other problem once. Advice isn't a problem.
 - **At least seven days lie between two periods.** A change that breaks this is refused, naming the other period, and a file that breaks it doesn't open.
 - **A new period** lasts three days, and starts on the first free date from today. The kimchi season starts on the third Saturday of November, or the first free date after it. Its button is there until a period has that name.
+- **Removing a period** asks first, with its name and dates. Declining changes nothing, and one Undo brings it back. If another tab changes that period before you answer, nothing is removed, and a notice says so.
 - **A period's span** runs from its first day to the evening before the first usual pickup after its last day. Marks never change it, so to mark the pickup that ends it, lengthen the period.
 - **A date in the span has one mark at most.** On "No truck", nothing is collected, and the waste stays, including what has overflowed. An "Extra pickup" goes on a date without a usual one, and empties every site in the morning. It adds nothing if that has become a usual day. A chart shows a pickup as missed only on a usual day.
 - **A mark stays with its date and its period.** Outside the span, it's listed as not counted and can be cleared, and it counts again if the span returns.

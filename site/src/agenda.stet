@@ -1,5 +1,8 @@
 // The busy period that's being looked at, and the changes that are made to periods.
+import widgets/dialog
+import widgets/toasts
 import ./complex { Period }
+import ./period { dates_of, title_of }
 import ./project
 
 var chosen: Int? = none
@@ -22,7 +25,21 @@ pub fn add(new: Period) {
   @chosen = added
 }
 
-pub fn remove(removed: Int) { project.change(it => it.periods.remove(removed)) }
+pub action remove(removed: Int) {
+  skip if running
+
+  asked = copy project.complex.periods.by_id.get(removed) else return
+  title = title_of(asked)
+  detail = "It runs from {dates_of(asked)}. Its figures and marks go with it."
+  if not await dialog.confirm("Remove “{title}”?", detail: detail, accept: "Remove", is_destructive: true) { return }
+
+  // Meanwhile, another tab may have changed this period, or given its id to a new one.
+  if project.complex.periods.by_id.get(removed) != asked {
+    return toasts.show("“{title}” was changed in another tab, so nothing was removed.")
+  }
+
+  project.change(it => it.periods.remove(removed))
+}
 
 // If the change would bring this period too close to another, it's refused, and that one is
 // returned.

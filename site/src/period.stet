@@ -12,6 +12,7 @@ import ./waste {
   calendar_is_true, is_first_pickup_from, is_true_calendar, is_true_period, marked,
   spills_in_period, waiting, waits_no_longer,
 }
+import ./words { date_name }
 
 pub const season_name = "Kimchi season"
 
@@ -26,6 +27,8 @@ pub fn coming_season(today: time.Date) -> Period {
 pub fn title_of(period: Period) -> Text {
   if period.name.is_blank() { "Unnamed period" } else { period.name }
 }
+
+pub fn dates_of(period: Period) -> Text { "{date_name(first_day(period))} to {date_name(last_day(period))}" }
 
 pub fn first_day(period: Period) -> Day { period.start.day_number() }
 

@@ -35,6 +35,8 @@ test "a period is added on free dates, named, removed and brought back" {
   enter(tab, "Name", " ")
   expect chosen(tab) == ["Unnamed period"]
   tab.click("Remove this period")
+  expect tab.has_text(css("dialog"), "Remove “Unnamed period”?")
+  tab.click("Remove")
   expect chosen(tab) == ["설날"] and rows(tab).size == 2
   choose_period(tab, "Kimchi season")
   tab.click("Undo")

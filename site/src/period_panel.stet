@@ -11,7 +11,7 @@ import ./markers { SiteLetter, color_of }
 import ./outlook { Outlook, SiteOutlook }
 import ./plan_panel { ChartKey, Verdict }
 import ./project
-import ./period { calendar_for, first_day, last_day, removal_day, title_of }
+import ./period { calendar_for, dates_of, first_day, removal_day, title_of }
 import ./period_list { Invitation, PeriodList }
 import ./truck_dates { TruckDates }
 import ./words { date_name, day_of_month, letter }
@@ -100,9 +100,8 @@ view PeriodFields(id: Int, period: Period) {
 }
 
 fn refuse_near(label: Str, other: Period) {
-  dates = "{date_name(first_day(other))} to {date_name(last_day(other))}"
   toasts.show(
-    "{label}: That's too close to “{title_of(other)}” ({dates}). Leave at least seven days between periods.",
+    "{label}: That's too close to “{title_of(other)}” ({dates_of(other)}). Leave at least seven days between periods.",
     kind: :error,
   )
 }

@@ -88,6 +88,7 @@ test "the first day follows Undo, ignores a stray year, and the period can be re
   tab.focus("Length")
   expect tab.value("First day") == "2027-11-22"
   tab.click("Remove this period")
+  tab.click("Remove")
   expect tab.is_visible("Plan the kimchi season")
 }
 

@@ -1,7 +1,9 @@
 // Removing a period, and what a double-click may take.
-import test_tabs { BrowserTab, css }
+import test_tabs { BrowserTab, css, open_tab }
 import ./helpers { chuseok, kimchi_season, sample_with, without_truck }
-import ./steps { choose_period, click_spot, enter, marks, open_periods, open_with, show_periods }
+import ./steps {
+  choose_period, click_spot, enter, marks, notices, open_periods, open_with, show_periods,
+}
 
 with test_tabs
 
@@ -47,6 +49,17 @@ test "a period is removed only after asking, and one Undo brings it back" {
   check_season(tab)
   tab.click("Undo")
   expect names(tab) == ["New period", "Kimchi season"]
+}
+
+test "a yes doesn't remove a period that another tab has put in that one's place" {
+  tab = open_periods(sample_with([chuseok()]))
+  tab.click("Remove this period")
+  other = open_tab("/")
+  show_periods(other)
+  for button in ["Remove this period", "Remove", "Plan the kimchi season"] { other.click(button) }
+  tab.click("Remove")
+  expect names(tab) == ["Kimchi season"]
+  expect notices(tab) == ["“Chuseok” was changed in another tab, so nothing was removed."]
 }
 
 // Three periods, with marks to clear in the first, and a building that's selected.
