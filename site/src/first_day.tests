@@ -1,8 +1,12 @@
 // Typing and picking a period's first day, with a real browser's keys and pop-up calendar.
 import clock { FakeClock }
+import random { Rng }
 import test_tabs { BrowserTab, css, wait }
-import ./helpers { in_2027, sample_with }
-import ./steps { notices, open_periods, show_periods }
+import time
+import ./complex { Period }
+import ./helpers { in_2027, kimchi_season, sample_with, street }
+import ./steps { enter, notices, open_periods, show_periods }
+import ./words { date_and_year }
 
 with test_tabs, Clock = FakeClock { ms: (in_2027(1, 9).start_of_day() + 9h).ms() }
 
@@ -47,4 +51,80 @@ test "a first day that's typed with a pause is one step to undo" {
   expect listed_day(tab) == ["Mon Oct 18, 2027"]
   tab.click("Undo")
   expect tab.value("First day") == "2027-01-09" and listed_day(tab) == ["Sat Jan 9, 2027"]
+}
+
+// Types a date with pauses, and gives it if there is such a date. Nothing counts until it's
+// entered.
+fn type_any_date(tab: BrowserTab, edit dice: Rng) -> time.Date? {
+  (year, month) = (if dice.chance(0.9) { 2027 } else { 1999 }, dice.between(10, 12))
+  day = if dice.chance(0.2) { 31 } else { dice.between(1, 30) }
+  saved = tab.stored(:local, "complex")
+  for digit in "{month}{day.zero_pad(2)}{year}".chars {
+    tab.press("{digit}")
+    if dice.chance(0.4) { wait(1s) }
+    expect tab.stored(:local, "complex") == saved
+  }
+
+  if dice.chance(0.5) { tab.press("enter") } else { tab.focus("Length") }
+  time.Date.of(year, month, day)
+}
+
+// Wanders about the pop-up calendar with pauses, and gives the date that's picked at the end. Some
+// browsers report a change at each step, as `type` does, and this one only reports the last.
+fn pick_any_date(
+  tab: BrowserTab,
+  edit dice: Rng,
+  from: time.Date,
+  reports_steps: Bool,
+) -> time.Date? {
+  var date = from
+  if not reports_steps { tab.press("space") }
+  for _ in 0..dice.between(2, 4) {
+    (key, days) = if dice.chance(0.5) { ("down", 7) } else { ("left", -1) }
+    date = try date.plus_days(days)
+    if reports_steps { tab.type("First day", "{date}") } else { tab.press(key) }
+    wait(1s)
+  }
+
+  if not reports_steps { tab.press("enter") }
+  wait(1s)
+  date
+}
+
+type Way = typed | picked | picked_in_steps
+
+// Three days that start on this date leave a week on either side of the kimchi season.
+fn is_free(date: time.Date) -> Bool {
+  date.year == 2027 and (date <= in_2027(11, 10) or date >= in_2027(12, 11))
+}
+
+test "however a date is typed or picked, it's one step to undo, or else it changes nothing" {
+  set_time_limit(120s)
+  way = each(Way.all)
+  var dice = random.new(1), complex = street()
+  start = in_2027(11, 1)
+  for period in [Period { start, days: 3 }, kimchi_season(60)] { _ = complex.periods.add(period) }
+  tab = open_periods(complex)
+  _ = tab.bounding_box("First day")  // This moves the test to Chromium.
+  for _ in 0..10 {
+    // This leaves a step to redo and none to undo.
+    enter(tab, "Name", "Undone")
+    tab.click("Undo")
+    saved = tab.stored(:local, "complex")
+    tab.focus("Name")
+    tab.press("tab")
+    entry = if way == :typed {
+      type_any_date(tab, edit dice)
+    } else {
+      pick_any_date(tab, edit dice, start, way == :picked_in_steps)
+    }
+
+    if entry is some(date) and is_free(date) and date != start {
+      expect listed_day(tab) == [date_and_year(date.day_number())] and tab.is_disabled("Redo")
+      tab.click("Undo")
+    }
+
+    expect tab.stored(:local, "complex") == saved and tab.value("First day") == "{start}"
+    expect tab.is_disabled("Undo") and not tab.is_disabled("Redo")
+  }
 }
