@@ -17,7 +17,7 @@ It's written in Stet, whose pages are experimental. It has only been tried in Ch
 - **Temporary bins may take a site past "Most bins at one site",** since they have a limit of their own.
 - **The ranges stay at 500 spares and 20 extras at one site.** If a period takes more, the page gives the true figures, and says that they're more than it allows.
 - **A printout always has the whole map,** and leaves the screen's zoom as it was.
-- **The page doesn't ask before it's closed in the middle of an entry.** A figure or a name counts once you press Enter or leave its field.
+- **The page doesn't ask before it's closed in the middle of an entry.** A figure, a name or a typed date counts once you press Enter or leave its field.
 
 ## Using it
 
@@ -39,6 +39,7 @@ It's written in Stet, whose pages are experimental. It has only been tried in Ch
 - No period or mark changes the ordinary plan or another period's forecast, and an older drawing gets the same forecasts as before.
 - Turning on "Keep these sites" changes no site, bin count or forecast. While it's on, the page never trades them for a layout that it thinks is better. With it off, the sample gets the plans that it got before there was a switch.
 - The same drawing gets the same plan, in whatever order it was drawn, and whatever was open before. So a file opens with the plan that it was saved with. Only retries and pinning remember earlier layouts, on purpose, and that's saved too.
+- An entry that's refused changes nothing.
 
 The brief leaves some things open, and this is how they're settled.
 
@@ -55,7 +56,7 @@ The brief leaves some things open, and this is how they're settled.
 - **The truck comes in the morning** and takes everything, even what has overflowed. It only misses a pickup day that's marked "No truck". The weekend's and a period's extra percentages are added together.
 - **A layout is judged** by its overflow, then by walks over the goal, then by its number of sites, and then by the total walk. A retry puts being different ahead of the total walk.
 - **Pinning a proposed site** never brings more overflow, walks over the goal or sites, taken in that order. The other sites may still move.
-- **A figure that's refused** changes nothing, and gets a notice with its field's name and range.
+- **A figure that's refused** gets a notice with its field's name and range.
 
 ### Kept sites
 
@@ -71,6 +72,7 @@ The brief leaves some things open, and this is how they're settled.
 - **There are up to eight,** each with a name, its own figures and its own spares. An older drawing's season opens as "Kimchi season". They're listed by first day, and the panel, the map and the printout show the one that's chosen, which is the earliest after a reload. The tab's badge counts every period's overflowing sites, and each other problem once. Advice isn't a problem.
 - **At least seven days lie between two periods.** A change that breaks this is refused, naming the other period, and a file that breaks it doesn't open.
 - **A new period** lasts three days, and starts on the first free date from today. The kimchi season starts on the third Saturday of November, or the first free date after it. Its button is there until a period has that name.
+- **A first day** that's typed counts on Enter or on leaving the field, and one that's picked from the pop-up calendar counts at once. Either is one step to undo. If it ends up refused, the period is where it was before you began to type, or opened the calendar.
 - **Removing a period** asks first, with its name and dates. Declining changes nothing, and one Undo brings it back. If another tab changes that period before you answer, nothing is removed, and a notice says so.
 - **A period's span** runs from its first day to the evening before the first usual pickup after its last day. Marks never change it, so to mark the pickup that ends it, lengthen the period.
 - **A date in the span has one mark at most.** On "No truck", nothing is collected, and the waste stays, including what has overflowed. An "Extra pickup" goes on a date without a usual one, and empties every site in the morning. It adds nothing if that has become a usual day. A chart shows a pickup as missed only on a usual day.

@@ -1,7 +1,7 @@
 // The busy period that's being looked at, and the changes that are made to periods.
 import widgets/dialog
 import widgets/toasts
-import ./complex { Period }
+import ./complex { Complex, Period }
 import ./period { dates_of, title_of }
 import ./project
 
@@ -47,11 +47,20 @@ pub fn change(id: Int, make_change: fn(edit Period)) -> ignorable Period? {
   // A period that's only shown for being the earliest has to stay shown when it moves.
   @chosen = @id
   var in_the_way: Period? = none
-  project.change(it => {
-    var changed = copy it.periods.by_id.get(id) else return
-    make_change(edit changed)
-    in_the_way = it.periods.replace(id, changed)
-  })
-
+  project.change(it => in_the_way = change_in(edit it, id, make_change))
   in_the_way
+}
+
+// The same, in place of the last change that was tried.
+pub fn try_change(id: Int, make_change: fn(edit Period)) -> Period? {
+  @chosen = @id
+  var in_the_way: Period? = none
+  project.try_change(it => in_the_way = change_in(edit it, id, make_change))
+  in_the_way
+}
+
+fn change_in(edit complex: Complex, id: Int, make_change: fn(edit Period)) -> Period? {
+  var changed = copy try complex.periods.by_id.get(id)
+  make_change(edit changed)
+  complex.periods.replace(id, changed)
 }

@@ -1,10 +1,11 @@
 // Typing and picking a period's first day, with a real browser's keys and pop-up calendar.
 import clock { FakeClock }
+import json
 import random { Rng }
-import test_tabs { BrowserTab, css, wait }
+import test_tabs { BrowserTab, becomes_true, css, wait }
 import time
 import ./complex { Period }
-import ./helpers { in_2027, kimchi_season, sample_with, street }
+import ./helpers { chuseok, in_2027, kimchi_season, sample_with, street }
 import ./steps { enter, notices, open_periods, show_periods }
 import ./words { date_and_year }
 
@@ -53,6 +54,43 @@ test "a first day that's typed with a pause is one step to undo" {
   expect tab.value("First day") == "2027-01-09" and listed_day(tab) == ["Sat Jan 9, 2027"]
 }
 
+test "a half-typed first day isn't kept by a reload, or by a pick that's refused" {
+  tab = open_new_period()
+  type_keys(tab, "11")
+  wait(1s)
+  if each(true, false) {
+    tab.reload()
+    show_periods(tab)
+  } else {
+    for key in ["space", "down", "enter"] { tab.press(key) }
+    expect becomes_true(1s, () => notices(tab).size == 1)
+  }
+
+  expect listed_day(tab) == ["Sat Jan 9, 2027"]
+}
+
+test "each pick is a step of its own, which a later refusal leaves alone" {
+  tab = open_new_period()
+  for day in ["Sat Jan 16, 2027", "Sat Jan 23, 2027"] {
+    for key in ["space", "down", "enter"] { tab.press(key) }
+    expect becomes_true(1s, () => listed_day(tab) == [day])
+  }
+
+  enter(tab, "First day", "2027-11-18")
+  expect notices(tab).size == 1 and tab.value("First day") == "2027-01-23"
+  tab.click("Undo")
+  expect tab.value("First day") == "2027-01-16"
+}
+
+test "a pick that's still on trial can't undo another tab's work" {
+  tab = open_new_period()
+  for key in ["space", "down", "enter"] { tab.press(key) }
+  expect becomes_true(1s, () => listed_day(tab) == ["Sat Jan 16, 2027"])
+  tab.store(:local, "complex", json.encode(sample_with([chuseok()])))
+  tab.focus("Length")
+  expect listed_day(tab) == ["Tue Sep 14, 2027"] and tab.is_disabled("Undo")
+}
+
 // Types a date with pauses, and gives it if there is such a date. Nothing counts until it's
 // entered.
 fn type_any_date(tab: BrowserTab, edit dice: Rng) -> time.Date? {
@@ -70,7 +108,7 @@ fn type_any_date(tab: BrowserTab, edit dice: Rng) -> time.Date? {
 }
 
 // Wanders about the pop-up calendar with pauses, and gives the date that's picked at the end. Some
-// browsers report a change at each step, as `type` does, and this one only reports the last.
+// browsers report a change at each step, and the tests' own only reports the last.
 fn pick_any_date(
   tab: BrowserTab,
   edit dice: Rng,
@@ -78,15 +116,16 @@ fn pick_any_date(
   reports_steps: Bool,
 ) -> time.Date? {
   var date = from
-  if not reports_steps { tab.press("space") }
+  tab.press("space")
   for _ in 0..dice.between(2, 4) {
     (key, days) = if dice.chance(0.5) { ("down", 7) } else { ("left", -1) }
     date = try date.plus_days(days)
-    if reports_steps { tab.type("First day", "{date}") } else { tab.press(key) }
+    tab.press(key)
+    if reports_steps { tab.fire_event("First day", "change") }
     wait(1s)
   }
 
-  if not reports_steps { tab.press("enter") }
+  tab.press("enter")
   wait(1s)
   date
 }
@@ -124,7 +163,9 @@ test "however a date is typed or picked, it's one step to undo, or else it chang
       tab.click("Undo")
     }
 
-    expect tab.stored(:local, "complex") == saved and tab.value("First day") == "{start}"
+    expect tab.stored(:local, "complex") == saved
     expect tab.is_disabled("Undo") and not tab.is_disabled("Redo")
+    tab.focus("Length")
+    expect tab.value("First day") == "{start}" and tab.stored(:local, "complex") == saved
   }
 }

@@ -83,7 +83,9 @@ test "a first day or a length that comes too close is refused, naming the other 
 test "a picked date that's too close gets one notice, without waiting for the field to be left" {
   tab = open_periods(sample_with([chuseok(), kimchi_season(60)]))
   tab.type("First day", "2027-11-11")
-  wait(1s)
+
+  // A change that comes without a key is a pick.
+  tab.fire_event("First day", "change")
   expect notices(tab).size == 1
   tab.focus("Length")
   expect notices(tab).size == 1 and tab.value("First day") == "2027-09-14"

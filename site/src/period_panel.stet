@@ -106,41 +106,42 @@ fn refuse_near(label: Str, other: Period) {
   )
 }
 
-// A date field changes with each key, so its date is only taken after a pause, or when it's left.
+// A date field changes with each key, so a typed date waits for Enter, or for the field to be left.
+// A picked one counts at once. But some browsers report each date that's passed in the pop-up
+// calendar, so a pick is on trial until the field is next pressed or left.
 view StartField(id: Int, start: time.Date) {
-  var typed: time.Date? = start
+  var shown: time.Date? = start
+  var is_typing = false
 
-  // A date that's too close stays in the field until that's left, since it may be half typed.
+  // A date that's too close stays in the field until that's left, since the calendar may be open.
   var refused: time.Date? = none
 
   task follow_undo {
     restart on start
 
-    @typed = start
+    if @refused is none { @shown = start }
   }
 
-  live allowed = if @typed is some(date) { PeriodStart.of(date) } else { none }
+  live allowed = if @shown is some(date) { PeriodStart.of(date) } else { none }
 
-  fn save() {
-    date = @allowed else return
-    other = agenda.change(id, it => it.start = date) else return
-    if @refused != date { refuse_near("First day", other) }
-    @refused = date
-  }
-
-  action save_soon() {
-    restart if running
-
-    await sleep(700ms)
-    save()
+  fn try_date() {
+    date = copy @allowed
+    in_the_way = agenda.try_change(id, it => it.start = date else it.start)
+    if in_the_way is some(other) and @refused != @shown { refuse_near("First day", other) }
+    @refused = if in_the_way is none { none } else { @shown }
   }
 
   fn leave() {
-    save_soon.stop()
-    save()
+    try_date()
+    project.end_trial()
     if @allowed is none { refuse("First day", "a date in the years 2000 to 2999") }
     @refused = none
-    @typed = project.complex.periods.by_id.get(id)?.start
+    @shown = project.complex.periods.by_id.get(id)?.start
+  }
+
+  fn press(is_typed: Bool) {
+    project.end_trial()
+    @is_typing = is_typed
   }
 
   <label class="field">
@@ -149,13 +150,19 @@ view StartField(id: Int, start: time.Date) {
       type="date"
       min="2000-01-01"
       max="2999-12-31"
-      value={edit @typed}
-      on.change={save_soon()}
+      value={edit @shown}
+      on.pointerdown={press(false)}
+      on.keydown={press(not may_open_calendar(event))}
+      on.keyup={@is_typing = false}
+      on.change={if not @is_typing { try_date() }}
       on.blur={leave()}
       on.keydown.enter={leave()}
     />
   </label>
 }
+
+// The field doesn't hear such a key's release, which goes to the calendar.
+fn may_open_calendar(event: KeyEvent) -> Bool { event.alt or event.key is " " | "Enter" | "F4" }
 
 view PeriodPlan(period: Period, outlook: Outlook) {
   extras = outlook.extras()

@@ -79,8 +79,7 @@ test "what still overflows is shown with its dates, and with the reason" {
 
 test "the first day follows Undo, ignores a stray year, and the period can be removed" {
   tab = open_season()
-  tab.type("First day", "2027-12-01")
-  wait(1s)
+  enter(tab, "First day", "2027-12-01")
   expect tab.has_text(css(".schedule"), "on Wed Dec 1, until the pickup on Mon Dec 6.")
   tab.click("Undo")
   expect tab.value("First day") == "2027-11-22"

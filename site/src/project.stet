@@ -9,9 +9,12 @@ import ./search { best_plan }
 
 var history = undo.History<Complex>.new(max_steps: 200)
 
+// The drawing as it was before the change that's being tried, if there is one.
+var before_trial: Complex? = none
+
 // Undo would erase another tab's work, so it starts over when one saves.
 live store =
-  storage.slot("complex", sample(), shows_notice: false, on.outside_change: @history.clear())
+  storage.slot("complex", sample(), shows_notice: false, on.outside_change: forget_history())
 
 pub live complex = @store.value
 
@@ -30,25 +33,46 @@ pub live outlooks = Map.of(@complex.periods.by_id.keys(), id => {
   (id, Outlook(@complex, @complex.periods.by_id[id], @plan))
 })
 
-pub live can_undo = @history.can_undo()
-pub live can_redo = @history.can_redo()
+pub live can_undo = @history.can_undo() or @before_trial is not none
+pub live can_redo = @history.can_redo() and @before_trial is none
 
 // Makes a change as one step that can be undone.
 pub fn change(make_change: fn(edit Complex)) {
-  @store.read_again()
+  end_trial()
   var changed = copy @complex
   @history.change(edit changed, make_change)
   if changed != @complex { @store.set(changed) }
 }
 
-pub fn undo_change() {
+// Makes a change in place of the last one that was tried. It's shown and saved, but only becomes a
+// step when the trial ends. So a trial that ends as it began leaves no trace.
+pub fn try_change(make_change: fn(edit Complex)) {
   @store.read_again()
+  before = copy (@before_trial else @complex)
+  var changed = copy before
+  make_change(edit changed)
+  @before_trial = if changed == before { none } else { before }
+  if changed != @complex { @store.set(changed) }
+}
+
+pub fn end_trial() {
+  @store.read_again()
+  if @before_trial.take() is some(before) { @history.record(before) }
+}
+
+pub fn undo_change() {
+  end_trial()
   var changed = copy @complex
   if @history.undo(edit changed) { @store.set(changed) }
 }
 
 pub fn redo_change() {
-  @store.read_again()
+  end_trial()
   var changed = copy @complex
   if @history.redo(edit changed) { @store.set(changed) }
+}
+
+fn forget_history() {
+  @history.clear()
+  @before_trial = none
 }
