@@ -1,7 +1,12 @@
 // Clicks on the edge of a marker, which is wider than its spot.
+import json
 import test_tabs { BrowserTab, css, open_tab }
-import ./complex { Complex }
-import ./steps { click_spot, drag, drawn, notices, open_kept, open_with, places, six, totals }
+import ./complex { Building, Complex, Entrance, Pin }
+import ./grid { Area, Spot, line }
+import ./helpers { kimchi_season }
+import ./steps {
+  click_spot, drag, drawn, notices, open_kept, open_with, places, show_periods, six, totals,
+}
 
 with test_tabs
 
@@ -63,4 +68,104 @@ test "a left-out site that has no footpath can't be pinned, and nor is the spot 
   tab.click("Footpath")
   click_spot(tab, 17, 21)
   expect places(tab) == six
+}
+
+const door = Spot(26, 16)
+const kept = Spot(26, 22)
+const pinned = Spot(30, 22)
+const crossed = Spot(34, 22)
+
+// Every spot round each marker has something else that a stray click could erase or pin.
+fn yard() -> Complex {
+  var complex = Complex {
+    buildings: [Building { name: "101", area: Area.between(Spot(22, 14), Spot(30, 18)) }],
+    footpaths: Set.of(
+      [20, 21, 22, 23, 24].flat_map(y => line(Spot(22, y), Spot(38, y))) + line(door, kept)
+    ),
+    truck_roads: Set.of(line(Spot(22, 25), Spot(38, 25))),
+    no_bin_areas: [Area.between(crossed, crossed)],
+    agreed_sites: Set.of([kept, crossed]),
+  }
+
+  complex.entrances[door] = Entrance { name: "101-1", households: 200 }
+  complex.pins[pinned] = Pin { bins: 3 }
+  _ = complex.periods.add(kimchi_season(100))
+  complex
+}
+
+fn saved_in(tab: BrowserTab) -> Complex {
+  complex =
+    json.try_decode<Complex>(tab.stored(:local, "complex") else "") else panic("nothing is saved")
+  Complex { ..complex, kept_layout: [] }
+}
+
+// Eight points round an ellipse, from its middle.
+fn rim(width: F64, height: F64) -> List<(F64, F64)> {
+  List.filled_by(
+    8,
+    eighth => (width * (F64(eighth) * 0.7854).cos(), height * (F64(eighth) * 0.7854).sin()),
+  )
+}
+
+// Each of these clicks has to give this drawing, and is then undone.
+fn check_clicks(tab: BrowserTab, spot: Spot, offsets: [(F64, F64)], expected: Complex) {
+  for (east, south) in offsets {
+    click_at(tab, F64(spot.x * 10) + east, F64(spot.y * 10) + south)
+    expect saved_in(tab) == expected
+    if expected != yard() { tab.press("ctrl+z") }
+  }
+}
+
+fn with_pin(spot: Spot) -> Complex {
+  var complex = yard()
+  complex.pins[spot] = Pin { bins: 1 }
+  complex
+}
+
+type Screen = desktop | zoomed | phone
+
+test "a click anywhere on a marker acts on just that marker, and one beside it doesn't" {
+  set_time_limit(120s)
+  tab = open_with(yard())
+  match each(Screen.all) {
+    :desktop => {}
+    :zoomed => tab.click("Zoom in")
+    :phone => tab.resize(390, 800)
+  }
+
+  // A site's marker then has its extras too.
+  show_periods(tab)
+  expect tab.count(css("#map .extras")) == 1
+  tab.click("Erase")
+  corners = [(-6.0, -4.0), (6.0, -4.0), (-6.0, 4.0), (6.0, 4.0)]
+  check_clicks(tab, door, rim(7.0, 5.2) + corners, Complex { ..yard(), entrances: Map() })
+  check_clicks(tab, door, [(-11.0, 0.0), (11.0, 0.0)], Complex { ..yard(), buildings: [] })
+
+  tab.click("Pin")
+  count = (14.5, 11.5)
+  extras = (19.0, -9.0)
+  plug = (-14.5, 11.5)
+  check_clicks(tab, kept, rim(14.0, 14.0) + [count, extras], with_pin(kept))
+  check_clicks(tab, pinned, rim(14.0, 14.0) + [count, plug], yard())
+  check_clicks(tab, crossed, rim(10.0, 10.0) + rim(7.0, 7.0), with_pin(crossed))
+  check_clicks(tab, kept, [(-19.0, 0.0)], with_pin(Spot(24, 22)))
+  check_clicks(tab, crossed, [(12.0, 12.0)], with_pin(Spot(35, 23)))
+}
+
+test "a drag from a marker's edge, and the keyboard, go by the spot" {
+  tab = open_with(yard())
+  tab.click("Erase")
+  tab.point_at(css("#map"), 267.0, 160.0)
+  tab.pointer_down()
+  tab.point_at(css("#map"), 290.0, 170.0)
+  tab.pointer_up()
+  expect saved_in(tab) == yard()
+
+  tab.click("Pin")
+  drag(tab, 27, 22, 25, 22)
+  expect saved_in(tab) == with_pin(Spot(25, 22))
+  tab.click("Undo")
+  tab.point_at(css("#map"), 250.0, 220.0)
+  tab.press_in("The complex", "enter")
+  expect saved_in(tab) == with_pin(Spot(25, 22))
 }
