@@ -56,13 +56,14 @@ The brief leaves some things open, and this is how they're settled.
 - **The truck comes in the morning** and takes everything, even what has overflowed. It only misses a pickup day that's marked "No truck". The weekend's and a period's extra percentages are added together.
 - **A layout is judged** by its overflow, then by walks over the goal, then by its number of sites, and then by the total walk. A retry puts being different ahead of the total walk.
 - **Pinning a proposed site** never brings more overflow, walks over the goal or sites, taken in that order. The other sites may still move.
+- **A click anywhere on a marker** means that marker, for Erase on an entrance, and for Pin on a pinned or kept site or a left-out site's cross. The cursor's ring shows it, and a pin is refused if that very spot has no footpath. Where markers overlap, it's the top one, though Erase goes through an unpinned site, and Pin through an entrance. Other clicks, drags and the keyboard go by the spot that they're on.
 - **A figure that's refused** gets a notice with its field's name and range.
 
 ### Kept sites
 
 - **"Keep these sites" keeps all the sites that are showing,** pinned or not, on their spots, even if nobody uses one or there are more than "Most sites". It's saved and undone with the drawing, is off in older ones, and is noted on every printout, with how many sites have since been left out or added.
 - **Unpinned ones are still proposals.** Their bins are worked out afresh, and they take temporary extras. Pinning or unpinning one leaves it in place. A pin elsewhere is one more site, and goes when it's unpinned.
-- **The rules on where a site stands outrank the switch.** If an edit puts an unpinned kept site too close to a window, beyond the truck's reach, or anywhere else that no site may be proposed, it's left out, and not moved. The map crosses it out, and the Plan tab says why. The others stay, though their letters close up. It comes back as soon as its spot is allowed again, or is pinned.
+- **The rules on where a site stands outrank the switch.** If an edit puts an unpinned kept site too close to a window, beyond the truck's reach, or anywhere else that no site may be proposed, it's left out, and not moved. The map crosses it out, and the Plan tab says why. The others stay, though their letters close up. It comes back as soon as its spot is allowed again, or is pinned, which takes a footpath.
 - **So does counting every entrance.** One that can't walk to any kept site or pin gets a site at the nearest allowed spot, which others on those footpaths share. Reading order decides which entrance that is, and any tie. The Plan tab says that it isn't a kept one, and it goes when it's no longer needed.
 - **Turning it off** forgets the kept sites, and the page chooses again. Undo brings them back. The switch is there whenever there's a plan, and for as long as it's on.
 - **While it's on,** there's no retry and no going back to the first layout, and advice only suggests more sites by saying to turn it off.

@@ -53,7 +53,22 @@ spec fn has_gates_on_roads(complex: Complex) -> Bool {
 // Pins a bin on the footpath at or beside this spot, and returns where. It's none if there isn't
 // one.
 pub fn add_pin(edit complex: Complex, near: Spot) -> Spot? {
-  spot = try nearest_touching(complex.footpaths.keys(), near)
+  add_pin_at(edit complex, try nearest_touching(complex.footpaths.keys(), near))
+}
+
+// The same, for this very spot.
+pub fn add_pin_at(edit complex: Complex, spot: Spot) -> Spot? {
+  claim if complex.footpaths.has(spot) {
+    result == spot and complex.pins.has(spot)
+  } else {
+    result is none and identical(complex, old complex)
+  }
+
+  claim every other: Spot {
+    other == spot or complex.pins.get(other) == (old complex).pins.get(other)
+  }
+
+  if not complex.footpaths.has(spot) { return none }
   if not complex.pins.has(spot) { complex.pins[spot] = Pin { bins: 1 } }
   spot
 }

@@ -50,7 +50,7 @@ pub view EntrancesPanel() {
 }
 
 view Cell(row: Row, field: Str) {
-  door = Spot(row.rank % grid.columns, row.rank / grid.columns)
+  door = Spot.from_rank(row.rank)
   entrance = project.complex.entrances.get(door) else return
 
   match field {

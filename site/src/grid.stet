@@ -20,6 +20,8 @@ pub fn Spot.new(x: Int, y: Int) -> Spot {
 // A spot's place in reading order, from the north-west corner.
 pub fn Spot.rank(self) -> Int { @y * columns + @x }
 
+pub fn Spot.from_rank(rank: Int) -> Spot { Spot(rank % columns, rank / columns) }
+
 pub spec fn are_in_reading_order(spots: [Spot]) -> Bool {
   every later in 0..spots.size {
     every earlier in 0..later { spots[earlier].rank() < spots[later].rank() }

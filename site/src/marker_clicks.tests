@@ -169,3 +169,36 @@ test "a drag from a marker's edge, and the keyboard, go by the spot" {
   tab.press_in("The complex", "enter")
   expect saved_in(tab) == with_pin(Spot(25, 22))
 }
+
+test "the ring shows the marker that a click means, even if the hand slips into the next spot" {
+  tab = open_with(yard())
+  tab.click("Erase")
+  tab.point_at(css("#map"), 265.7, 160.0)
+  expect tab.attribute(css(".stroke circle"), "cx") == "260"
+  tab.pointer_down()
+  tab.point_at(css("#map"), 264.3, 160.0)
+  is_canceled = each(false, true)
+  if is_canceled { tab.press("escape") }
+  tab.pointer_up()
+  expect saved_in(tab) == if is_canceled { yard() } else { Complex { ..yard(), entrances: Map() } }
+}
+
+test "a finger's tap means a marker too" {
+  tab = open_with(yard())
+  tab.click("Erase")
+  tab.finger_down(css("#map"), 267.0, 160.0)
+  tab.finger_up()
+  expect saved_in(tab) == Complex { ..yard(), entrances: Map() }
+}
+
+test "where markers overlap, a click means the top one that its tool has a use for" {
+  var complex = yard()
+  next_door = Spot(27, 16)
+  complex.entrances[next_door] = Entrance { name: "101-2", households: 1 }
+  complex.entrances[Spot(30, 21)] = Entrance { name: "Under the pin", households: 1 }
+  complex.entrances[Spot(26, 21)] = Entrance { name: "Under a site", households: 1 }
+  tab = open_with(complex)
+  tab.click("Erase")
+  for (x, y) in [(264.0, 160.0), (306.0, 213.0), (266.0, 213.0)] { click_at(tab, x, y) }
+  expect saved_in(tab).entrances.keys() == [door, Spot(30, 21)] and saved_in(tab).pins.is_empty()
+}

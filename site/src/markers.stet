@@ -1,4 +1,5 @@
 // The plan as it's drawn on the map: the walks, the entrances and the sites.
+import browser
 import ./complex { Complex, Entrance }
 import ./grid { Spot }
 import ./keeping { left_out }
@@ -13,6 +14,16 @@ const colors = 8
 
 pub fn color_of(position: Int) -> Int { position % colors }
 
+// What the markers under the pointer stand for, from the top one down. The browser is asked, so
+// that this goes by just what's drawn.
+pub fn markers_under(event: PointerEvent) -> List<Thing> {
+  document.elements_from_point(event.client_x, event.client_y).filter_map(element => {
+    marker = try element.closest("[data-spot]")
+    spot = Spot.from_rank(try marker.get_attribute("data-spot")?.to_int())
+    if marker.matches(".entrance") { Thing.entrance(spot) } else { Thing.site(spot) }
+  })
+}
+
 // With an outlook, the sites are shown as they'll be in the period.
 pub view Markers(complex: Complex, plan: Plan, outlook: Outlook?, selected: Thing?) {
   for door, trip in plan.trips key door.rank() {
@@ -24,7 +35,7 @@ pub view Markers(complex: Complex, plan: Plan, outlook: Outlook?, selected: Thin
     />
   }
   for spot in left_out(complex, plan) key spot.rank() {
-    <g class="left-out" transform="translate({spot.x * unit} {spot.y * unit})">
+    <g class="left-out" data-spot={spot.rank()} transform="translate({spot.x * unit} {spot.y * unit})">
       <title>"A kept site that's left out"</title>
       <circle r="11"/>
       <path d="M-5 -5l10 10m0 -10l-10 10"/>
@@ -59,6 +70,7 @@ view EntranceMarker(door: Spot, entrance: Entrance, site: Int?, is_selected: Boo
     class.selected={is_selected}
     class.stranded={site is none}
     data-color={site.map(color_of)}
+    data-spot={door.rank()}
     transform="translate({door.x * unit} {door.y * unit})"
   >
     <title>"Entrance {entrance.name}, to {goes_to}"</title>
@@ -80,6 +92,7 @@ view SiteMarker(
     class.selected={is_selected}
     class.overflowing={overflows}
     data-color={color_of(position)}
+    data-spot={site.spot.rank()}
     transform="translate({site.spot.x * unit} {site.spot.y * unit})"
   >
     <title>"Site {letter(position)}, {site.bins.with_noun("bin")}"</title>

@@ -1,5 +1,6 @@
 // The tool that's in hand, and the stroke that's being made with it.
 import widgets/toasts
+import ./complex { Complex }
 import ./drawing
 import ./grid { Area, Spot, line }
 import ./layouts
@@ -52,11 +53,41 @@ pub fn finish_stroke() {
     :truck_road => project.change(it => it.truck_roads.extend(line(from, to)))
     :gate => place_gate(to)
     :no_bin_area => project.change(it => it.no_bin_areas.push_unique(area))
-    :pin => place_pin(to)
-    :erase if from == to => layouts.change_keeping_layout(it => drawing.erase_top(edit it, to))
+    :pin => place_pin(it => drawing.add_pin(edit it, to))
+    :erase if from == to => erase_top(to)
     :erase => project.change(it => drawing.erase_inside(edit it, area))
   }
 }
+
+// Whether a click on a marker can mean the marker, and not the spot under the pointer.
+pub live aims_at_markers = @tool is :erase | :pin
+
+// The spot that a click on these markers means, with the top one first. A marker that the tool has
+// no use for lets the click through.
+pub fn aim_among(markers: [Thing]) -> Spot? {
+  complex = project.complex
+  for marker in markers {
+    match (@tool, marker) {
+      (:erase, :entrance(door)) => return door
+      (:erase, :site(spot)) if complex.pins.has(spot) => return none
+      (:pin, :site(spot)) => {
+        is_fixed = complex.pins.has(spot) or complex.agreed_sites?.has(spot) == true
+        return if is_fixed { spot } else { none }
+      }
+      else => {}
+    }
+  }
+
+  none
+}
+
+// Ends the stroke as a click on the marker at this spot.
+pub fn finish_on_marker(spot: Spot) {
+  if @anchor.take() is none { return }
+  if @tool == :pin { place_pin(it => drawing.add_pin_at(edit it, spot)) } else { erase_top(spot) }
+}
+
+fn erase_top(spot: Spot) { layouts.change_keeping_layout(it => drawing.erase_top(edit it, spot)) }
 
 fn draw_building(area: Area) {
   var is_drawn = false
@@ -77,9 +108,9 @@ fn place_gate(spot: Spot) {
   }
 }
 
-fn place_pin(near: Spot) {
+fn place_pin(add: fn(edit Complex) -> Spot?) {
   var pinned: Spot? = none
-  layouts.change_keeping_layout(it => pinned = drawing.add_pin(edit it, near))
+  layouts.change_keeping_layout(it => pinned = add(edit it))
   selection.select(pinned.map(spot => Thing.site(spot)))
   if pinned is none {
     toasts.show("A pin has to be on a footpath, so that people can reach it.")

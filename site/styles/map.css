@@ -56,7 +56,7 @@
 #map .extras text { fill: white; font-size: 7.5px }
 #map .site.overflowing .halo { fill: #ffe3e0; stroke: #c92a2a; stroke-width: 3 }
 #map .left-out { fill: none; stroke: var(--overflow); stroke-width: 1.8 }
-#map .left-out circle { stroke-dasharray: 4 2.5 }
+#map .left-out circle { stroke-dasharray: 4 2.5; pointer-events: all }
 
 /* The stroke that's being made */
 #map.drawing { cursor: crosshair; touch-action: none }
