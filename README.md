@@ -13,7 +13,11 @@ It's written in Stet, whose pages are experimental. It has only been tried in Ch
 
 - **The truck comes in at a gate,** and only uses the road that's joined to one.
 - **A pin beyond the truck's reach is forecast as emptied,** since a caretaker wheels its bins out. The Plan tab and the Busy periods tab both name it, and say that the forecast depends on that.
-- **There's one quick search,** and no "search harder" button. It needn't always find the best layout, and how often it misses is given below.
+- **There's one quick search,** and no "search harder" button. That's enough even for a large complex. It needn't always find the best layout, and how often it misses is given below.
+- **A retry is never worse in overflow or sites than the first layout,** though it may be worse than the retry before it.
+- **Layouts are compared by the meters over the walking goal, times the households,** and not by the number of long walks. So a better layout may have more of those.
+- **A kept site that breaks a rule is left out,** and the letters close up. It's the Plan tab that warns of it, and not Busy periods.
+- **A footpath through a building is a passage,** with no warning.
 - **Temporary bins may take a site past "Most bins at one site",** since they have a limit of their own.
 - **The ranges stay at 500 spares and 20 extras at one site.** If a period takes more, the page gives the true figures, and says that they're more than it allows.
 - **A printout always has the whole map,** and leaves the screen's zoom as it was.
@@ -47,15 +51,15 @@ The brief leaves some things open, and this is how they're settled.
 - **A pin that breaks a rule** stays, since its bins exist and people will use them. It's reported, and gets no new or temporary bins.
 - **In a tie,** an entrance goes to the site with the earlier letter.
 - **Entrances are taken in reading order,** by the search and in every warning. A drawing from a version that took them as they were drawn may get other sites once, unless they're kept.
-- **The map** is about 300 by 200 m, with spots 5 m apart, and a diagonal step counts as 7 m. People walk on footpaths and through entrances, and not on truck roads. They go round a square corner, unless a diagonal of four spots or more runs across it. A footpath that's drawn through a building is a passage.
+- **The map** is about 300 by 200 m, with spots 5 m apart, and a diagonal step counts as 7 m. People walk on footpaths and through entrances, and not on truck roads. They go round a square corner, unless a diagonal of four spots or more runs across it.
 - **Windows and the truck** are measured in a straight line, and exactly the set distance is allowed. The truck doesn't reach through a building, or between two that share a wall or a corner. It may graze an outer wall or a corner.
 - **Spots of truck road that touch** at a side or a corner make one piece, and only the pieces with a gate count for the truck's reach. With no gate at all, only the piece with the most spots counts, and in a tie the one that starts first in reading order. The rest is cut off: it's marked on the map, the Plan tab warns of it, and no site stands on it.
 - **Road under a building,** its walls included, counts as erased, and so does a gate there. Both stay in the drawing, and count again when the building goes. Such road is striped on the map, but the warning is only for road that's cut off outside buildings.
 - **A gate** is on a spot of truck road, and goes when that spot does. A click of the eraser takes the gate first. One that's off the road, in a file that was edited by hand, isn't counted.
 - **A site stands on a footpath,** and not in a building, a doorway, a truck road or a no-bin area.
 - **The truck comes in the morning** and takes everything, even what has overflowed. It only misses a pickup day that's marked "No truck". The weekend's and a period's extra percentages are added together.
-- **A layout is judged** by its overflow, then by walks over the goal, then by its number of sites, and then by the total walk. A retry puts being different ahead of the total walk.
-- **Pinning a proposed site** never brings more overflow, walks over the goal or sites, taken in that order. The other sites may still move.
+- **A layout is judged** by its overflow, then by the meters over the walking goal times the households, then by its number of sites, and then by the total walk. A retry puts being different ahead of the total walk.
+- **Pinning a proposed site** never makes the layout worse by the first three of those, taken in that order. The other sites may still move, and one more walk may go over the goal while others get shorter.
 - **A click anywhere on a marker** means that marker, for Erase on an entrance, and for Pin on a pinned or kept site or a left-out site's cross. The cursor's ring shows it, and a pin is refused if that very spot has no footpath. Where markers overlap, it's the top one, though Erase goes through an unpinned site, and Pin through an entrance. Other clicks, drags and the keyboard go by the spot that they're on.
 - **A figure that's refused** gets a notice with its field's name and range.
 
@@ -100,12 +104,13 @@ These hold for every drawing, whatever the search proposes. They follow from the
 - **Temporary bins** (period, outlook). They never exceed the spares or the limit on extras at one site, and only go where new bins may. A site would overflow with one fewer than it gets. One that still overflows can't take another, or else the spares have run out.
 - **How many spares it takes** (period, outlook). If a site that can take extras overflows, the period gives a number of spares and a limit on extras at one site. Entering both, where the fields allow it, ends every overflow at such sites, and entering less of either doesn't.
 - **Which trucks to book** (booking, outlook, warnings). A period that overflows either suggests pickups, or says that they can't end it. They're chosen from the unmarked dates in its span that have no usual pickup, with the spares as entered. Booking them ends every overflow at every site, no fewer would, and each is as late as it can be. If it says that pickups can't, then no choice of those dates would. The date that it gives then is only tested.
+- **Pinning a marker** (drawing). The pin goes on the very spot that it's given, and no other pin changes. If that has no footpath, the drawing is unchanged. Which marker a click means is only tested.
 - **Ranges** (figures). Each range that a notice can give for a number is exactly what a drawing can hold. That each field uses its own range is only tested.
 
 ## Where the proofs stop
 
 - **At the views.** No claim says that the page passes your current drawing to those functions, or draws what they return.
-- **At your edits.** The proofs take the drawing as it stands. Apart from the rules above on gates and periods, no claim says what an edit, Undo, Save or Open does to it. So it's only tested that they don't lose a pin or a kept site.
+- **At your edits.** The proofs take the drawing as it stands. Apart from the rules above on gates, pins and periods, no claim says what an edit, Undo, Save or Open does to it. So it's only tested that they don't lose a pin or a kept site.
 - **At calls that return.** No claim rules out a panic or an endless search. Indexes and arithmetic that the compiler can't prove safe are checked at run time.
 - **At the definitions that the claims share with the code,** where one slip would change both. Those are which spots are linked and how far apart, which of two sites has the earlier letter, and whether a line passes between buildings that touch. A diagonal of four spots or more is proved to stay linked, whatever is beside it. A building is proved to block every line that enters it, but not to let every other line by.
 - **At the wording.** The claims also share the code that writes out a site's letter, a day, an amount, and the spares and limit that a period needs. If that wrote the wrong date or figure, only the tests would catch it.
@@ -120,8 +125,9 @@ These hold for every drawing, whatever the search proposes. They follow from the
 - That the order of drawing changes no plan, warning or forecast, by shuffling generated drawings and variations of the sample (order.tests).
 - That the spares and limit that a period needs are said just once, that there are none if only sites without room overflow, and that those sites are named (outlook.tests).
 - That a straight footpath is as long as it was drawn, unless it's a diagonal of under four spots (survey.tests), and that no site is allowed where buildings shut it off from the truck (siting.tests).
-- That the search scores a layout by the loads and walks that its plan will have, that moving or dropping one site doesn't improve a small drawing's plan, that a retry never overflows more or needs more sites, and that the limit on sites is only broken for a pin or to reach an entrance (scoring.tests). That a pin doesn't worsen the plan is tested on the sample, with varied figures (layouts.tests).
+- That the search scores a layout by the loads and walks that its plan will have, that moving or dropping one site doesn't improve a small drawing's plan, that a retry never overflows more or needs more sites than the first layout, and that the limit on sites is only broken for a pin or to reach an entrance (scoring.tests). That a pin doesn't worsen the plan is tested on the sample, with varied figures (layouts.tests).
 - All that the page shows and does: the map, the charts, the totals, the list of periods, the badge, the calendar, the list of marks, drawing, the notices, printing, the keyboard, undo, saving and files. For drawings in which several sites overflow, the warnings, charts and marks are read back and compared with the model (shown.tests). The owner's cases for periods are in cases.tests, and those for the switch, with its advice and printout, in kept_cases.tests.
+- With a real browser's pointer and keys: buildings over the road (blocked_road.tests), double-clicks and the question before a period goes (removing.tests), typing and picking a first day (first_day.tests), and clicks round each kind of marker (marker_clicks.tests).
 
 ## How good the search is
 
@@ -135,7 +141,9 @@ It adds, moves and drops one site at a time, and then shakes up a few at a time,
 | The sample, with 500 mixes of waste, clearance, walking goal and limit | 2,000 shakes | 14 | 3 |
 | The sample, with 300 mixes of fewer bins at a site, more sites and pins | 2,000 shakes | 25 | 0 |
 
-misses.tests repeats the first two rows. The others were measured once, and may be too low, since the longer search can miss too. Larger drawings get fewer shakes, and their misses haven't been measured.
+misses.tests repeats the first two rows. The others were measured once, and may be too low, since the longer search can miss too.
+
+Larger drawings get fewer shakes, and it misses more often. Of 175 drawings with 60 entrances, 31 overflowed. In at least 11 of those 31, a layout with less overflow existed, which pinning one of the proposed sites found. In two, it had none, down from 34.5 kg and 3.9 kg. Five retries found none of these layouts. That was measured once, while the search still took entrances in the order that they were drawn.
 
 The page waits for the plan. A change takes about 0.02 s in the sample, 0.2 s with 120 entrances, and 1.4 s with 600. Eight of the longest periods, with no truck on any date, make that 0.03 s in the sample and 0.3 s with 120 entrances. While the sites are kept there's no search, so a change is quicker.
 

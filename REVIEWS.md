@@ -1,5 +1,7 @@
 # Reviews
 
+The owner has since settled what these two reviews found, but for question 5. README.md has the rules as they now stand.
+
 ## 2027-01-09, at c752ba0
 
 Two bugs, and five things for the owner to decide.

@@ -31,7 +31,14 @@ pub action remove(removed: Int) {
   asked = copy project.complex.periods.by_id.get(removed) else return
   title = title_of(asked)
   detail = "It runs from {dates_of(asked)}. Its figures and marks go with it."
-  if not await dialog.confirm("Remove “{title}”?", detail: detail, accept: "Remove", is_destructive: true) { return }
+  if not await dialog.confirm(
+    "Remove “{title}”?",
+    detail: detail,
+    accept: "Remove",
+    is_destructive: true,
+  ) {
+    return
+  }
 
   // Meanwhile, another tab may have changed this period, or given its id to a new one.
   if project.complex.periods.by_id.get(removed) != asked {

@@ -35,7 +35,11 @@ pub view Markers(complex: Complex, plan: Plan, outlook: Outlook?, selected: Thin
     />
   }
   for spot in left_out(complex, plan) key spot.rank() {
-    <g class="left-out" data-spot={spot.rank()} transform="translate({spot.x * unit} {spot.y * unit})">
+    <g
+      class="left-out"
+      data-spot={spot.rank()}
+      transform="translate({spot.x * unit} {spot.y * unit})"
+    >
       <title>"A kept site that's left out"</title>
       <circle r="11"/>
       <path d="M-5 -5l10 10m0 -10l-10 10"/>

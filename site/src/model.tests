@@ -323,7 +323,10 @@ fn check_kept_sites(complex: Complex, agreed: Set<Spot>, spots: [Spot], shown: [
   for door in complex.entrances.keys().sorted_by(it => (it.y, it.x)) {
     meters = walks_from(complex, door)
     if reached.any(spot => meters.has(spot)) { continue }
-    nearest = meters.keys().filter(spot => suits(complex, spot)).min_by(spot => (meters[spot], spot.y, spot.x)) else continue
+    nearest = meters.keys()
+        .filter(spot => suits(complex, spot))
+        .min_by(spot => (meters[spot], spot.y, spot.x))
+      else continue
     at = others.find(nearest) else panic("it has no site")
     reached.push(others.remove(at))
   }

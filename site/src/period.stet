@@ -28,7 +28,9 @@ pub fn title_of(period: Period) -> Text {
   if period.name.is_blank() { "Unnamed period" } else { period.name }
 }
 
-pub fn dates_of(period: Period) -> Text { "{date_name(first_day(period))} to {date_name(last_day(period))}" }
+pub fn dates_of(period: Period) -> Text {
+  "{date_name(first_day(period))} to {date_name(last_day(period))}"
+}
 
 pub fn first_day(period: Period) -> Day { period.start.day_number() }
 

@@ -52,7 +52,7 @@ fn propose(complex: Complex, survey: Survey) -> List<Spot> {
     if kept.size <= max(most_sites, layout.size) { layout = search.better_of(layout, kept) }
   }
 
-  // A retry starts from the first layout, so it never overflows more or needs more sites.
+  // A retry starts from the first layout, so it never overflows more or needs more sites than that.
   if not complex.passed_over.is_empty() {
     search.scorer = Scorer(complex, survey, spots)
     layout = search.settled(layout)

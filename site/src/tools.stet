@@ -87,7 +87,9 @@ pub fn finish_on_marker(spot: Spot) {
   if @tool == :pin { place_pin(it => drawing.add_pin_at(edit it, spot)) } else { erase_top(spot) }
 }
 
-fn erase_top(spot: Spot) { layouts.change_keeping_layout(it => drawing.erase_top(edit it, spot)) }
+fn erase_top(spot: Spot) {
+  layouts.change_keeping_layout(it => drawing.erase_top(edit it, spot))
+}
 
 fn draw_building(area: Area) {
   var is_drawn = false

@@ -53,7 +53,9 @@ pub spec fn says_added(text: [u8], position: Int) -> Bool {
 }
 
 pub spec fn has_cut_off_road(complex: Complex) -> Bool {
-  any spot in complex.truck_roads { is_outdoors(complex, spot) and not truck_gets_to(complex, spot) }
+  any spot in complex.truck_roads {
+    is_outdoors(complex, spot) and not truck_gets_to(complex, spot)
+  }
 }
 
 // Each entrance that has no site is named in a danger.
