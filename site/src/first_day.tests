@@ -69,6 +69,13 @@ test "a half-typed first day isn't kept by a reload, or by a pick that's refused
   expect listed_day(tab) == ["Sat Jan 9, 2027"]
 }
 
+test "an arrow in the field is typing too" {
+  tab = open_new_period()
+  tab.press(each("up", "alt+up"))
+  wait(1s)
+  expect tab.value("First day") == "2027-02-09" and listed_day(tab) == ["Sat Jan 9, 2027"]
+}
+
 test "each pick is a step of its own, which a later refusal leaves alone" {
   tab = open_new_period()
   for day in ["Sat Jan 16, 2027", "Sat Jan 23, 2027"] {
