@@ -162,7 +162,9 @@ view StartField(id: Int, start: time.Date) {
 }
 
 // The field doesn't hear such a key's release, which goes to the calendar.
-fn may_open_calendar(event: KeyEvent) -> Bool { event.key is " " | "Enter" | "F4" or (event.alt and event.key == "ArrowDown") }
+fn may_open_calendar(event: KeyEvent) -> Bool {
+  event.key is " " | "Enter" | "F4" or (event.alt and event.key == "ArrowDown")
+}
 
 view PeriodPlan(period: Period, outlook: Outlook) {
   extras = outlook.extras()

@@ -177,6 +177,7 @@ fn spots_for(complex: Complex, survey: Survey, proposed: [Spot]) -> List<Spot> {
   spec given = spots
   doors = complex.doors()
   for at, door in doors {
+    // Spots are only added, so a door that can reach none so far can reach none that was given.
     invariant every spot in given { spots.has(spot) }
     invariant every spot in spots {
       given.has(spot)
@@ -194,6 +195,7 @@ fn spots_for(complex: Complex, survey: Survey, proposed: [Spot]) -> List<Spot> {
         measures_every_walk(survey, door, other)
       }
 
+      // This door is the one that the new site is needed for.
       prove is_needed(complex, survey.network.ground, given, trip.site)
       spots.push(trip.site)
     }
