@@ -64,3 +64,19 @@ test "a road that's all under a building is still to be drawn" {
   drag(tab, 10, 10, 14, 12)
   expect tab.is_visible("Draw the truck's roads")
 }
+
+test "a gate that's put under a building only counts once the building is removed" {
+  tab = open_kept()
+  tab.click("Building")
+  drag(tab, 40, 21, 42, 23)
+  tab.click("Erase")
+  drag(tab, 20, 24, 20, 25)
+  tab.click("Truck gate")
+  click_spot(tab, 41, 22)
+  expect tab.count(css("#map .gate")) == 2 and places(tab) == ["150 340", "440 340"]
+  expect notes(tab).any(note => note.starts_with("Some truck road is cut off"))
+  tab.click("Select")
+  click_spot(tab, 41, 22)
+  tab.click("Remove")
+  expect places(tab) == six and totals(tab)[1] == "22" and is_all_well(tab)
+}

@@ -111,6 +111,22 @@ test "case 6: pickups help a pin that can take no extras" {
   expect extras(tab) == [0, 0, 1, 0, 0, 0, 0] and notes(tab) == clear_with_extras
 }
 
+test "a missed truck on New Year's Eve takes 17 spares, or one pickup in the new year" {
+  tab = open_periods(sample_with([]))
+  tab.click("Add a period")
+  enter(tab, "First day", "2027-12-30")
+  mark_date(tab, 12, 31, "No truck")
+  expect extras(tab) == [2, 2, 0, 2, 1, 1]
+  expect tab.texts(css(".schedule"))
+    == ["Put out 8 extra bins on Thu Dec 30, until the pickup on Mon Jan 3."]
+  expect overflows(tab)[1]
+    == "Site B overflows on Sat Jan 1 (by 59 kg) and Sun Jan 2 (by 210.8 kg). It has as many extras as one site may."
+  expect notes(tab)
+    == ["Sites A, B, C, D, E and F overflow.", takes(17, 5), suggests("1 more pickup", "Sat Jan 1")]
+  tab.click("Book 1 pickup")
+  expect extras(tab) == [0, 1, 0, 1, 0, 0] and notes(tab) == clear_with_extras
+}
+
 // All that the tab shows for each of the three periods, and then the Plan tab.
 fn everything(tab: BrowserTab) -> List<Text> {
   show_periods(tab)

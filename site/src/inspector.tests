@@ -1,6 +1,6 @@
 import test_tabs { css, open_tab, wait }
 import ./helpers { street }
-import ./steps { click_spot, drag, enter, open_with, totals }
+import ./steps { click_spot, drag, enter, notes, open_with, totals }
 
 with test_tabs
 
@@ -39,6 +39,19 @@ test "a new entrance is selected, until it's undone" {
   expect tab.texts(css(".about")) == ["Can't walk to any site"]
   tab.click("Undo")
   expect tab.count(css(".inspector")) == 0
+}
+
+test "a new entrance is named after its building, and has as many households as the last one" {
+  tab = open_tab("/")
+  tab.click("Entrance")
+  click_spot(tab, 3, 19)
+  expect tab.value("Entrance name") == "104-4" and tab.value("Households") == "24"
+  expect tab.texts(css(".about")) == ["Walks 80 m to C"]
+  expect tab.texts(css(".site-card .load"))[2] == "126 households, 69.3 kg a weekday"
+  expect tab.texts(css(".site-card h3 .plain"))[2] == "C 3 bins"
+  expect notes(tab) == [
+    "All 922 households can walk to a site within 90 m, and nothing overflows in an ordinary week.",
+  ]
 }
 
 test "a site says whom it serves, and a building can be renamed" {

@@ -242,3 +242,37 @@ test "a printout doesn't pass off other sites as the kept ones" {
   difference = if tool == "Windows" { "1 left out" } else { "1 added" }
   expect tab.is_visible("These sites are kept, with {difference} since.")
 }
+
+test "with a kept site left out, a pin elsewhere takes its letter, and the printout counts both" {
+  tab = open_kept()
+  tab.click("Windows")
+  click_spot(tab, 15, 9)
+  tab.click("Pin")
+  click_spot(tab, 23, 8)
+  expect places(tab) == ["230 80"] + six[1..] and bins(tab) == "5 4 3 3 3 4"
+  expect tab.texts(css(".site-card .load"))[0].starts_with("220 households")
+  expect tab.texts(css(".wired")) == ["1 wired, 4 new"]
+  expect notes(tab) == [
+    "The kept site at column 15, row 8 is left out, because it's too close to a window. It's crossed out on the map, and comes back once a site may go there.",
+    "The walk is over your 90 m goal from 101-1 (105 m).",
+  ]
+  tab.set_printing(true)
+  expect tab.is_visible("These sites are kept, with 1 left out and 1 added since.")
+}
+
+test "pinning a left-out site's cross brings it back, with only its wired bins" {
+  tab = open_kept()
+  tab.click("Windows")
+  click_spot(tab, 15, 9)
+  tab.click("Pin")
+  click_spot(tab, 15, 8)
+  expect places(tab) == six and tab.texts(css(".wired")) == ["1 wired, 0 new"]
+  expect tab.texts(css(".site-card .load"))[0].starts_with("170 households")
+  by_window = "Pinned site A is too close to a window. It stays, but gets no more bins."
+  expect notes(tab) == [
+    "Site A overflows every Tuesday (by 87 kg), Thursday (by 87 kg), Saturday (by 105.7 kg) and Sunday (by 217.9 kg).",
+    by_window,
+  ]
+  enter(tab, "Wired bins", "4")
+  expect notes(tab) == [by_window]
+}

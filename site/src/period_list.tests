@@ -2,7 +2,7 @@ import test_tabs { BrowserTab, css, wait }
 import ./complex { Entrance, Pin }
 import ./grid { Spot }
 import ./helpers { chuseok, kimchi_season, sample_with }
-import ./steps { choose_period, enter, notes, notices, open_periods, period_badge }
+import ./steps { choose_period, enter, extras, notes, notices, open_periods, period_badge }
 
 with test_tabs
 
@@ -41,6 +41,19 @@ test "a period is added on free dates, named, removed and brought back" {
   choose_period(tab, "Kimchi season")
   tab.click("Undo")
   expect chosen(tab) == ["Kimchi season"] and rows(tab).size == 3
+}
+
+// The tests' clock starts on March 1, 2027.
+test "the kimchi season starts on the first free date if another period is in its way" {
+  tab = open_periods(sample_with([]))
+  tab.click("Add a period")
+  enter(tab, "First day", "2027-11-15")
+  tab.click("Plan the kimchi season")
+  expect rows(tab) == ["New period Mon Nov 15, 2027", "Kimchi season Thu Nov 25, 2027"]
+  expect extras(tab) == [1, 2, 0, 1, 1, 1]
+  expect notes(tab) == ["With the extra bins, nothing overflows."]
+  expect tab.texts(css(".schedule"))
+    == ["Put out 6 extra bins on Thu Nov 25, until the pickup on Fri Dec 10."]
 }
 
 test "there's no button for a ninth period" {
