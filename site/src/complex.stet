@@ -83,18 +83,21 @@ pub data Complex {
   // The spots of earlier layouts that the manager asked to see past.
   passed_over: List<Spot> = [],
   // The layout that was showing when a pin was last added or taken off, for the search to try too.
-  kept_layout: List<Spot> = [],
+  remembered_layout: List<Spot> = [],
   // While "Keep these sites" is on, the spots that were showing when it was turned on.
-  agreed_sites: Set<Spot>? = none,
+  kept_sites: Set<Spot>? = none,
 }
 
 pub Complex is Json {
   is_saved = true
   version = 2
+  // These two are saved under the names that they first had.
+  remembered_layout as "kept_layout"
+  kept_sites as "agreed_sites"
   fn upgrade(take older: ComplexV1) -> Complex { upgraded(older) }
 }
 
-pub fn Complex.keeps_sites(self) -> Bool { @agreed_sites is not none }
+pub fn Complex.keeps_sites(self) -> Bool { @kept_sites is not none }
 
 // Whatever searches or lists the entrances takes them in this order.
 pub fn Complex.doors(self) -> List<Spot> {

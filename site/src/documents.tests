@@ -70,7 +70,7 @@ test "drawing goes on when the browser's storage is full" {
   )
 }
 
-// The first version saved this, so it has no `kept_layout`.
+// The first version saved this, so it has no remembered layout.
 const first_file = `{"bin_sites_complex":{"name":"은행마을","buildings":[{"name":"101","area":{"west":1,"north":1,"east":5,"south":3}}],"no_bin_areas":[],"footpaths":[{"x":2,"y":4},{"x":3,"y":4},{"x":4,"y":4}],"truck_roads":[{"x":4,"y":6}],"windows":[{"x":1,"y":3}],"entrances":[[{"x":2,"y":3},{"name":"101-1","households":30}]],"pins":[[{"x":4,"y":4},{"bins":2,"has_room":true}]],"settings":{"household_grams":550,"weekend_extra":20,"pickups":["monday","wednesday","friday"],"window_clearance":12,"truck_reach":15,"bin_kilograms":100,"fill_goal":90,"most_bins":5,"most_sites":8,"walk_goal":90},"season":{"start":"2027-11-20","days":14,"extra":60,"spare_bins":8,"most_at_a_site":2},"passed_over":[]}}`
 
 test "a file from the first version still opens" {

@@ -23,7 +23,7 @@ pub type Mark =
   | entrance(Near, Near, Households, Grams?)
   | pin(Near, Near, Few, Bool)
   | passed_over(Near, Near)
-  | kept(Near, Near)
+  | remembered(Near, Near)
 
 // Stet generates these, so they have extreme figures, and a failure is shrunk.
 pub data Sketch { marks: List<Mark>, has_main_road: Bool, settings: Settings, period: Period? }
@@ -57,7 +57,7 @@ fn add(edit complex: Complex, mark: Mark) {
     }
     :pin(x, y, bins, has_room) => complex.pins[Spot(x, y)] = Pin { bins, has_room }
     :passed_over(x, y) => complex.passed_over.push(Spot(x, y))
-    :kept(x, y) => complex.kept_layout.push(Spot(x, y))
+    :remembered(x, y) => complex.remembered_layout.push(Spot(x, y))
   }
 }
 
@@ -68,7 +68,7 @@ pub fn busy(seed: u32) -> Complex {
   for _ in 0..dice.between(12, 24) { marks.push(any_mark(edit dice)) }
   (settings, period) = (any_settings(edit dice), any_period(edit dice))
   has_main_road = dice.chance(0.7)
-  for _ in 0..dice.below(4) { marks.push(:kept(dice.below(8), 5)) }
+  for _ in 0..dice.below(4) { marks.push(:remembered(dice.below(8), 5)) }
   var complex = drawn(Sketch { marks, has_main_road, settings, period })
   complex.gates.extend(dice.sample(complex.truck_roads.keys(), dice.below(3)))
   _ = complex.periods.replace(0, with_any_marks(edit dice, period))

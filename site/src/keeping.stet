@@ -7,13 +7,13 @@ import ./search { best_plan }
 import ./siting { allowed_spots, suits_a_site }
 
 pub fn with_sites_kept(take complex: Complex, plan: Plan) -> Complex {
-  Complex { ..complex, agreed_sites: Set.of(plan.sites.map(site => site.spot)) }
+  Complex { ..complex, kept_sites: Set.of(plan.sites.map(site => site.spot)) }
 }
 
 // A kept site stands exactly when it's pinned or keeps the rules, however good another layout is.
 pub spec fn honors_kept_sites(complex: Complex, plan: Plan) -> Bool {
-  agreed = complex.agreed_sites else return true
-  adds_only_for_need(complex, agreed.keys(), plan.spots()) and every spot in agreed {
+  kept = complex.kept_sites else return true
+  adds_only_for_need(complex, kept.keys(), plan.spots()) and every spot in kept {
     plan.spots().has(spot) == (complex.pins.has(spot) or suits_a_site(complex, spot))
   }
 }
@@ -41,14 +41,14 @@ pub proof fn keeping_changes_no_site(complex: Complex) {
 pub fn left_out(complex: Complex, plan: Plan) -> List<Spot> {
   claim every spot: Spot {
     result.has(spot)
-      == (complex.agreed_sites is some(kept) and kept.has(spot) and not plan.spots().has(spot))
+      == (complex.kept_sites is some(kept) and kept.has(spot) and not plan.spots().has(spot))
   }
 
-  agreed = complex.agreed_sites else return []
-  in_reading_order(agreed.keys()).filter(spot => plan.position_of(spot) is none)
+  kept = complex.kept_sites else return []
+  in_reading_order(kept.keys()).filter(spot => plan.position_of(spot) is none)
 }
 
 // Whether this site is only there for an entrance that can't walk to any kept site or pin.
 pub fn is_added(complex: Complex, spot: Spot) -> Bool {
-  complex.agreed_sites is some(agreed) and not agreed.has(spot) and not complex.pins.has(spot)
+  complex.kept_sites is some(kept) and not kept.has(spot) and not complex.pins.has(spot)
 }

@@ -12,22 +12,25 @@ import ./selection
 // Older spots are forgotten, so that a long run of retries comes round to them again.
 const most_passed_over = 60
 
-// If this change adds or removes a pin, the layout that's showing is kept for the search to try.
-pub fn change_keeping_layout(change: fn(edit Complex)) {
+// If this change adds or removes a pin, the layout that's showing is remembered for the search to
+// try.
+pub fn change_remembering_layout(change: fn(edit Complex)) {
   showing = project.plan.sites.map(site => site.spot)
   project.change(it => {
     pinned = it.pins.size
     change(edit it)
-    if it.pins.size != pinned { it.kept_layout = copy showing }
+    if it.pins.size != pinned { it.remembered_layout = copy showing }
   })
 }
 
 pub fn pin(site: Site) {
-  change_keeping_layout(it => it.pins[site.spot] = Pin { bins: site.bins })
+  change_remembering_layout(it => it.pins[site.spot] = Pin { bins: site.bins })
   selection.select(:site(site.spot))
 }
 
-pub fn unpin(spot: Spot) { change_keeping_layout(it => drawing.unpin(edit it, spot)) }
+pub fn unpin(spot: Spot) {
+  change_remembering_layout(it => drawing.unpin(edit it, spot))
+}
 
 pub fn change_pin(spot: Spot, change: fn(edit Pin)) {
   project.change(it => if edit it.pins.get(spot) is some(pinned) { change(edit pinned) })
@@ -56,7 +59,7 @@ pub fn keep_sites() {
   project.change(it => it = with_sites_kept(it, showing))
 }
 
-pub fn release_sites() { project.change(it => it.agreed_sites = none) }
+pub fn release_sites() { project.change(it => it.kept_sites = none) }
 
 fn proposed_spots(complex: Complex, plan: Plan) -> List<Spot> {
   plan.sites.map(site => site.spot).filter(spot => not complex.pins.has(spot))

@@ -84,7 +84,7 @@ fn yard() -> Complex {
     ),
     truck_roads: Set.of(line(Spot(22, 25), Spot(38, 25))),
     no_bin_areas: [Area.between(crossed, crossed)],
-    agreed_sites: Set.of([kept, crossed]),
+    kept_sites: Set.of([kept, crossed]),
   }
 
   complex.entrances[door] = Entrance { name: "101-1", households: 200 }
@@ -96,7 +96,7 @@ fn yard() -> Complex {
 fn saved_in(tab: BrowserTab) -> Complex {
   complex =
     json.try_decode<Complex>(tab.stored(:local, "complex") else "") else panic("nothing is saved")
-  Complex { ..complex, kept_layout: [] }
+  Complex { ..complex, remembered_layout: [] }
 }
 
 // Eight points round an ellipse, from its middle.

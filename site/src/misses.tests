@@ -43,7 +43,7 @@ fn miss_in(complex: Complex) -> Miss? {
 fn misses(drawing: fn(u32) -> Complex, count: u32) -> List<(u32, Miss)> {
   var found = List<(u32, Miss)>()
   for seed in 0..count {
-    complex = Complex { ..drawing(seed), passed_over: [], kept_layout: [] }
+    complex = Complex { ..drawing(seed), passed_over: [], remembered_layout: [] }
     if miss_in(complex) is some(miss) { found.push((seed, miss)) }
   }
 

@@ -316,8 +316,8 @@ fn check_wheeling(complex: Complex, sites: [Site], shown: [Problem]) {
 
 // The pins and the kept sites that keep the rules all stay. The only others are for entrances that
 // can't walk to any of those, at the nearest spot that suits. Both go by reading order.
-fn check_kept_sites(complex: Complex, agreed: Set<Spot>, spots: [Spot], shown: [Problem]) {
-  staying = complex.pins.keys() + agreed.keys().filter(spot => suits(complex, spot))
+fn check_kept_sites(complex: Complex, kept: Set<Spot>, spots: [Spot], shown: [Problem]) {
+  staying = complex.pins.keys() + kept.keys().filter(spot => suits(complex, spot))
   expect staying.all(spot => spots.has(spot))
   var others = spots.filter(spot => not staying.has(spot)), reached = copy staying
   for door in complex.entrances.keys().sorted_by(it => (it.y, it.x)) {
@@ -338,14 +338,14 @@ fn check_kept_sites(complex: Complex, agreed: Set<Spot>, spots: [Spot], shown: [
   expect said.filter_map(
     text => "{(try text.strip_prefix("The kept site at ")).cut_text(" is ").0}"
   )
-    == agreed.keys()
+    == kept.keys()
       .filter(spot => not staying.has(spot))
       .sorted_by(spot => (spot.y, spot.x))
       .map(spot => "column {spot.x}, row {spot.y}")
   expect said.filter_map(text => "{(try text.strip_prefix("New site ")).cut(' ').0}")
     == List.filled_by(spots.size, i => i).filter(i => not staying.has(spots[i])).map(letter)
   expect said.any(text => text.contains("kept") and text.contains("over your limit"))
-    == (spots.size > complex.settings.most_sites and spots.any(spot => agreed.has(spot)))
+    == (spots.size > complex.settings.most_sites and spots.any(spot => kept.has(spot)))
 }
 
 fn check_plan(complex: Complex) {
@@ -381,12 +381,12 @@ fn check_plan(complex: Complex) {
       == expected.filter(waiting => waiting > site.bins * complex.settings.bin_kilograms * 1000)
 
     // A proposed site is never left without anyone to use it, unless it's kept.
-    is_kept = complex.agreed_sites?.has(site.spot) == true
+    is_kept = complex.kept_sites?.has(site.spot) == true
     expect complex.pins.has(site.spot) or is_kept or households.has(site.spot)
   }
 
   shown = problems(complex, plan)
-  if complex.agreed_sites is some(agreed) { check_kept_sites(complex, agreed, spots, shown) }
+  if complex.kept_sites is some(kept) { check_kept_sites(complex, kept, spots, shown) }
   check_wheeling(complex, plan.sites, shown)
   expect about_sites(shown) == week_warnings(complex, plan.sites)
   expect shown.any(problem => problem.text.starts_with("Some truck road is cut off"))
@@ -430,10 +430,10 @@ test "a drawing that's edited after its sites were kept agrees with the model" (
 // A file may have been edited by hand.
 test "a plan agrees with the model whichever spots are kept" (
   sketch: Sketch,
-  kept: List<(u8, u8)>,
+  places: List<(u8, u8)>,
 ) {
-  agreed_sites = Set.of(kept.map(((x, y)) => Spot(x % 8, y % 8)))
-  check_plan(Complex { ..drawn(sketch), agreed_sites })
+  kept_sites = Set.of(places.map(((x, y)) => Spot(x % 8, y % 8)))
+  check_plan(Complex { ..drawn(sketch), kept_sites })
 }
 
 // The truck's mornings and the waste of all the periods are put on one calendar, as they'd happen.

@@ -29,10 +29,10 @@ pub data ComplexV1 {
   settings: Settings = Settings {},
   season: Season? = none,
   passed_over: List<Spot> = [],
-  kept_layout: List<Spot> = [],
+  remembered_layout: List<Spot> = [],
 }
 
-pub ComplexV1 is Json
+pub ComplexV1 is Json { remembered_layout as "kept_layout" }
 
 pub fn upgraded(older: ComplexV1) -> Complex {
   Complex {
@@ -48,7 +48,7 @@ pub fn upgraded(older: ComplexV1) -> Complex {
     settings: older.settings,
     periods: older.season.map(season => Periods.of_one(period_of(season))) else Periods(),
     passed_over: older.passed_over,
-    kept_layout: older.kept_layout,
+    remembered_layout: older.remembered_layout,
   }
 }
 

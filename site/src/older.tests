@@ -27,6 +27,15 @@ fn with_season(complex: Complex, season: Season?) -> ComplexV1 {
   ComplexV1 { ..(shared else panic("they differ")), season }
 }
 
+test "the remembered layout and the kept sites are read and saved under their first names" {
+  fields = `"kept_layout":[{"x":1,"y":2}],"agreed_sites":[{"x":3,"y":4}]}`
+  complex = Complex { remembered_layout: [Spot(1, 2)], kept_sites: Set.of([Spot(3, 4)]) }
+  expect json.encode(complex).ends_with(fields)
+  expect json.try_decode<Complex>(`{"stet_version":2,` + fields) == complex
+  expect json.try_decode<Complex>(`{"kept_layout":[{"x":1,"y":2}]}`)
+    == Complex { remembered_layout: [Spot(1, 2)] }
+}
+
 test "an older season has the same forecast, from the browser or from a file" with test_tabs {
   older = json.encode(with_season(sample(), Season { start: in_2027(11, 20), extra: 100 }))
   tab = open_blank_tab()

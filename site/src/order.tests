@@ -78,8 +78,8 @@ fn redrawn(complex: Complex, seed: u32) -> Complex {
     settings,
     periods,
     passed_over,
-    kept_layout,
-    agreed_sites,
+    remembered_layout,
+    kept_sites,
   } = complex
 
   Complex {
@@ -95,8 +95,8 @@ fn redrawn(complex: Complex, seed: u32) -> Complex {
     settings,
     periods,
     passed_over,
-    kept_layout,
-    agreed_sites: agreed_sites.map(spots => Set.of(mixed(edit dice, spots.keys()))),
+    remembered_layout,
+    kept_sites: kept_sites.map(spots => Set.of(mixed(edit dice, spots.keys()))),
   }
 }
 
@@ -121,7 +121,7 @@ test "so does one that's edited after its sites were kept" (seed: u32) {
 }
 
 test "so does one whose kept sites are all gone, so that each has to be added" (seed: u32) {
-  check_any_order(Complex { ..busy(seed), pins: Map(), agreed_sites: Set() }, seed)
+  check_any_order(Complex { ..busy(seed), pins: Map(), kept_sites: Set() }, seed)
 }
 
 test "so does the sample, with figures that make the search work hard" {

@@ -108,7 +108,7 @@ pub proof fn no_waste_goes_missing(complex: Complex, plan: Plan) {
 
 // A plan that keeps just the spots of another has the same sites, with the same bins and forecasts.
 pub proof fn same_proposals_same_sites(complex: Complex, before: Plan, kept: Complex, after: Plan) {
-  require identical(kept, Complex { ..complex, agreed_sites: kept.agreed_sites })
+  require identical(kept, Complex { ..complex, kept_sites: kept.kept_sites })
   require allowed_spots(complex) returns _ and ground_of(complex) returns _
   require before.keeps_rules(complex) and after.keeps_rules(kept)
   require adds_only_for_need(kept, before.spots(), after.spots())

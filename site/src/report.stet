@@ -26,9 +26,9 @@ pub fn totals(complex: Complex, plan: Plan) -> Totals {
 
 // What a printout says of the sites, if they're kept.
 pub fn kept_note(complex: Complex, plan: Plan) -> Text? {
-  agreed = try complex.agreed_sites
+  kept = try complex.kept_sites
   left_out = keeping.left_out(complex, plan).size
-  added = plan.sites.count(site => not agreed.has(site.spot))
+  added = plan.sites.count(site => not kept.has(site.spot))
   var changes = List<Text>()
   if left_out > 0 { changes.push("{left_out} left out") }
   if added > 0 { changes.push("{added} added") }
@@ -178,12 +178,12 @@ pub fn pins_to_wheel(complex: Complex, plan: Plan) -> List<Text> {
 
 fn sites_left_out(complex: Complex, plan: Plan) -> List<Text> {
   claim result.is_empty()
-    == if complex.agreed_sites is some(agreed) {
-      every spot in agreed { plan.spots().has(spot) }
+    == if complex.kept_sites is some(kept) {
+      every spot in kept { plan.spots().has(spot) }
     }
 
-  claim if complex.agreed_sites is some(agreed) {
-    every spot in agreed {
+  claim if complex.kept_sites is some(kept) {
+    every spot in kept {
       plan.spots().has(spot) or any text in result { says_left_out(text, spot) }
     }
   }
@@ -234,7 +234,7 @@ fn excess_sites(complex: Complex, plan: Plan) -> List<Text> {
 
   limit = complex.settings.most_sites
   if plan.sites.size <= limit { return [] }
-  kept = plan.sites.count(site => complex.agreed_sites?.has(site.spot) == true)
+  kept = plan.sites.count(site => complex.kept_sites?.has(site.spot) == true)
   if kept == plan.sites.size {
     return ["These {kept} sites stay because they're kept, which is over your limit of {limit}."]
   }

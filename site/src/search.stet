@@ -28,7 +28,7 @@ pub fn best_plan(complex: Complex) -> Plan {
   claim honors_kept_sites(complex, result)
 
   survey = Survey(complex)
-  if complex.agreed_sites is some(agreed) { return Plan(complex, survey, agreed.keys()) }
+  if complex.kept_sites is some(kept) { return Plan(complex, survey, kept.keys()) }
   Plan(complex, survey, propose(complex, survey))
 }
 
@@ -45,11 +45,13 @@ fn propose(complex: Complex, survey: Survey) -> List<Spot> {
   var layout = search.explored(search.pruned(search.grown(most_sites)), most_sites, shakes)
 
   // A pin changes the path that the search takes, so it may not find the last layout again.
-  if not complex.kept_layout.is_empty() {
-    kept = List
+  if not complex.remembered_layout.is_empty() {
+    remembered = List
       .filled_by(spots.size, i => i)
-      .filter(site => site < search.pinned or complex.kept_layout.has(spots[site]))
-    if kept.size <= max(most_sites, layout.size) { layout = search.better_of(layout, kept) }
+      .filter(site => site < search.pinned or complex.remembered_layout.has(spots[site]))
+    if remembered.size <= max(most_sites, layout.size) {
+      layout = search.better_of(layout, remembered)
+    }
   }
 
   // A retry starts from the first layout, so it never overflows more or needs more sites than that.
@@ -66,13 +68,14 @@ fn free_spots(complex: Complex, survey: Survey) -> List<Spot> {
     allowed_spots(complex).filter(spot => not complex.pins.has(spot)).sorted_by(spot => spot.rank())
   if allowed.size <= most_candidates { return allowed }
 
-  var kept = Set.of(allowed.chunks(allowed.size.ceil_div(most_candidates)).map(chunk => chunk[0]))
+  var thinned =
+    Set.of(allowed.chunks(allowed.size.ceil_div(most_candidates)).map(chunk => chunk[0]))
   for door in complex.doors() {
-    if survey.nearest(door, allowed) is some(trip) { kept.add(trip.site) }
+    if survey.nearest(door, allowed) is some(trip) { thinned.add(trip.site) }
   }
 
-  kept.extend(complex.kept_layout.filter(spot => allowed.has(spot)))
-  kept.keys()
+  thinned.extend(complex.remembered_layout.filter(spot => allowed.has(spot)))
+  thinned.keys()
 }
 
 // The first `pinned` candidates are the pins. Every layout begins with those, and they never move.

@@ -71,7 +71,7 @@ pub fn aim_among(markers: [Thing]) -> Spot? {
       (:erase, :entrance(door)) => return door
       (:erase, :site(spot)) if complex.pins.has(spot) => return none
       (:pin, :site(spot)) => {
-        is_fixed = complex.pins.has(spot) or complex.agreed_sites?.has(spot) == true
+        is_fixed = complex.pins.has(spot) or complex.kept_sites?.has(spot) == true
         return if is_fixed { spot } else { none }
       }
       else => {}
@@ -88,7 +88,7 @@ pub fn finish_on_marker(spot: Spot) {
 }
 
 fn erase_top(spot: Spot) {
-  layouts.change_keeping_layout(it => drawing.erase_top(edit it, spot))
+  layouts.change_remembering_layout(it => drawing.erase_top(edit it, spot))
 }
 
 fn draw_building(area: Area) {
@@ -112,7 +112,7 @@ fn place_gate(spot: Spot) {
 
 fn place_pin(add: fn(edit Complex) -> Spot?) {
   var pinned: Spot? = none
-  layouts.change_keeping_layout(it => pinned = add(edit it))
+  layouts.change_remembering_layout(it => pinned = add(edit it))
   selection.select(pinned.map(spot => Thing.site(spot)))
   if pinned is none {
     toasts.show("A pin has to be on a footpath, so that people can reach it.")

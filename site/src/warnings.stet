@@ -26,19 +26,19 @@ pub spec fn is_all_well(complex: Complex, plan: Plan) -> Bool {
 }
 
 spec fn is_as_kept(complex: Complex, plan: Plan) -> Bool {
-  agreed = complex.agreed_sites else return true
-  (every spot in agreed { plan.spots().has(spot) })
-    and every site in plan.sites { agreed.has(site.spot) or complex.pins.has(site.spot) }
+  kept = complex.kept_sites else return true
+  (every spot in kept { plan.spots().has(spot) })
+    and every site in plan.sites { kept.has(site.spot) or complex.pins.has(site.spot) }
 }
 
 // No kept site goes, and no other but a pin comes, without a warning that names it.
 pub spec fn reports_changes_to_kept(shown: [Problem], complex: Complex, plan: Plan) -> Bool {
-  agreed = complex.agreed_sites else return true
-  (every spot in agreed {
+  kept = complex.kept_sites else return true
+  (every spot in kept {
     plan.spots().has(spot) or any problem in shown { says_left_out(problem.text, spot) }
   })
     and every position, site in plan.sites {
-      agreed.has(site.spot)
+      kept.has(site.spot)
         or complex.pins.has(site.spot)
         or any problem in shown { says_added(problem.text, position) }
     }

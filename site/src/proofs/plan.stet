@@ -31,13 +31,13 @@ spec fn grams_to(complex: Complex, plan: Plan, door: Spot, spot: Spot) -> Int {
 // The rest is for `same_proposals_same_sites`, where `kept` differs from `complex` only in which
 // sites it keeps.
 proof fn suits_alike(complex: Complex, kept: Complex, spot: Spot) {
-  require identical(kept, Complex { ..complex, agreed_sites: kept.agreed_sites })
+  require identical(kept, Complex { ..complex, kept_sites: kept.kept_sites })
   claim suits_a_site(kept, spot) == suits_a_site(complex, spot)
 }
 
 // An entrance that can walk to an allowed spot had a site before, and that one still stands.
 proof fn none_is_added(complex: Complex, before: Plan, kept: Complex, after: Plan, spot: Spot) {
-  require identical(kept, Complex { ..complex, agreed_sites: kept.agreed_sites })
+  require identical(kept, Complex { ..complex, kept_sites: kept.kept_sites })
   require identical(ground_of(kept), ground_of(complex))
   require allowed_spots(complex) returns _ and ground_of(complex) returns _
   require before.sends_each_to_nearest(complex)
@@ -71,7 +71,7 @@ proof fn figures_agree(
   kept_trips: Map<Spot, Trip>,
   kept_site: Site,
 ) {
-  require identical(kept, Complex { ..complex, agreed_sites: kept.agreed_sites })
+  require identical(kept, Complex { ..complex, kept_sites: kept.kept_sites })
   require adds_up(complex, trips, site) and adds_up(kept, kept_trips, kept_site)
   require site.spot == kept_site.spot
   require every door, _ in complex.entrances { kept_trips.get(door)?.site == trips.get(door)?.site }
