@@ -2,7 +2,7 @@
 import ./complex { Complex }
 import ./grid { Spot, in_reading_order }
 import ./network { ground_of }
-import ./plan { Plan, adds_only_for_need, same_proposals_same_sites }
+import ./plan { Plan, Site, adds_only_for_need, same_proposals_same_sites }
 import ./search { best_plan }
 import ./siting { allowed_spots, suits_a_site }
 
@@ -48,7 +48,17 @@ pub fn left_out(complex: Complex, plan: Plan) -> List<Spot> {
   in_reading_order(kept.keys()).filter(spot => plan.position_of(spot) is none)
 }
 
-// Whether this site is only there for an entrance that can't walk to any kept site or pin.
-pub fn is_added(complex: Complex, spot: Spot) -> Bool {
-  complex.kept_sites is some(kept) and not kept.has(spot) and not complex.pins.has(spot)
+// No spot is kept while the switch is off. One that's kept may still be left out.
+pub fn is_kept(complex: Complex, spot: Spot) -> Bool { complex.kept_sites?.has(spot) == true }
+
+// Whether this site has come since the switch was turned on, as a new pin or as a stopgap. A
+// printout counts both, since the residents agreed to neither.
+pub fn is_added(complex: Complex, site: Site) -> Bool {
+  complex.keeps_sites() and not is_kept(complex, site.spot)
+}
+
+// Whether the page added this site, for an entrance that can't walk to any kept site or pin. That
+// gets a warning, which a new pin doesn't, since the manager put it there herself.
+pub fn is_stopgap(complex: Complex, site: Site) -> Bool {
+  is_added(complex, site) and not complex.pins.has(site.spot)
 }

@@ -1,13 +1,13 @@
 // What the page says about a plan as a whole: its totals, and all that's wrong with it.
 import ./complex { Complex }
 import ./grid { Spot, in_reading_order }
-import ./keeping
+import ./keeping { is_added, is_kept, is_stopgap }
 import ./plan { Plan }
 import ./roads { cut_off_roads, truck_stops }
 import ./siting { Objection, is_in_truck_reach, objections, suits_a_site }
 import ./warnings {
   has_cut_off_road, is_all_well, leaves_out, reports_changes_to_kept, reports_overflows,
-  reports_stranded, reports_wheeling, says_added, says_left_out, says_to_wheel, warns_of,
+  reports_stranded, reports_wheeling, says_stopgap, says_left_out, says_to_wheel, warns_of,
 }
 import ./words { letter, listed, overflow_days, weekday_name }
 
@@ -26,9 +26,9 @@ pub fn totals(complex: Complex, plan: Plan) -> Totals {
 
 // What a printout says of the sites, if they're kept.
 pub fn kept_note(complex: Complex, plan: Plan) -> Text? {
-  kept = try complex.kept_sites
+  if not complex.keeps_sites() { return none }
   left_out = keeping.left_out(complex, plan).size
-  added = plan.sites.count(site => not kept.has(site.spot))
+  added = plan.sites.count(site => is_added(complex, site))
   var changes = List<Text>()
   if left_out > 0 { changes.push("{left_out} left out") }
   if added > 0 { changes.push("{added} added") }
@@ -71,7 +71,7 @@ pub fn problems(complex: Complex, plan: Plan) -> List<Problem> {
   warnings = stray_roads(complex)
     + misplaced_pins(complex, plan)
     + sites_left_out(complex, plan)
-    + sites_added(complex, plan)
+    + stopgaps(complex, plan)
     + long_walks(complex, plan)
     + excess_sites(complex, plan)
   dangers.map(text => Problem { severity: :danger, text })
@@ -201,15 +201,15 @@ fn why_left_out(spot: Spot, broken: [Objection]) -> Text {
   "The kept site at column {spot.x}, row {spot.y} is left out, because it's {reasons}. It's crossed out on the map, and comes back once a site may go there."
 }
 
-fn sites_added(complex: Complex, plan: Plan) -> List<Text> {
-  claim result.is_empty() == every site in plan.sites { not keeping.is_added(complex, site.spot) }
+fn stopgaps(complex: Complex, plan: Plan) -> List<Text> {
+  claim result.is_empty() == every site in plan.sites { not is_stopgap(complex, site) }
   claim every position, site in plan.sites {
-    not keeping.is_added(complex, site.spot) or any text in result { says_added(text, position) }
+    not is_stopgap(complex, site) or any text in result { says_stopgap(text, position) }
   }
 
   var found = List<Text>()
   for position, site in plan.sites {
-    if not keeping.is_added(complex, site.spot) { continue }
+    if not is_stopgap(complex, site) { continue }
     served = complex.doors().filter(door => plan.trips.get(door)?.site == site.spot)
     names = listed(served.map(door => complex.entrances[door].name))
     found.push(
@@ -234,7 +234,7 @@ fn excess_sites(complex: Complex, plan: Plan) -> List<Text> {
 
   limit = complex.settings.most_sites
   if plan.sites.size <= limit { return [] }
-  kept = plan.sites.count(site => complex.kept_sites?.has(site.spot) == true)
+  kept = plan.sites.count(site => is_kept(complex, site.spot))
   if kept == plan.sites.size {
     return ["These {kept} sites stay because they're kept, which is over your limit of {limit}."]
   }

@@ -3,6 +3,7 @@ import widgets/toasts
 import ./complex { Complex }
 import ./drawing
 import ./grid { Area, Spot, line }
+import ./keeping { is_kept }
 import ./layouts
 import ./project
 import ./selection { Thing }
@@ -71,7 +72,7 @@ pub fn aim_among(markers: [Thing]) -> Spot? {
       (:erase, :entrance(door)) => return door
       (:erase, :site(spot)) if complex.pins.has(spot) => return none
       (:pin, :site(spot)) => {
-        is_fixed = complex.pins.has(spot) or complex.kept_sites?.has(spot) == true
+        is_fixed = complex.pins.has(spot) or is_kept(complex, spot)
         return if is_fixed { spot } else { none }
       }
       else => {}

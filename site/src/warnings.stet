@@ -40,7 +40,7 @@ pub spec fn reports_changes_to_kept(shown: [Problem], complex: Complex, plan: Pl
     and every position, site in plan.sites {
       kept.has(site.spot)
         or complex.pins.has(site.spot)
-        or any problem in shown { says_added(problem.text, position) }
+        or any problem in shown { says_stopgap(problem.text, position) }
     }
 }
 
@@ -48,7 +48,7 @@ pub spec fn says_left_out(text: [u8], spot: Spot) -> Bool {
   text.starts_with("The kept site at column {spot.x}, row {spot.y} is left out")
 }
 
-pub spec fn says_added(text: [u8], position: Int) -> Bool {
+pub spec fn says_stopgap(text: [u8], position: Int) -> Bool {
   text.starts_with("New site {letter(position)} isn't one that you kept.")
 }
 
