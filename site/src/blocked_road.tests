@@ -1,7 +1,9 @@
 // Buildings that are drawn over the sample's truck road.
 import test_tabs { BrowserTab, css, open_tab }
 import ./complex { Complex }
-import ./steps { bins, click_spot, drag, drawn, notes, open_kept, open_with, places, six, totals }
+import ./page_steps {
+  bins, click_spot, drag, drawn, notes, open_kept, open_with, places, six, totals,
+}
 
 with test_tabs
 

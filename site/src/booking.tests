@@ -1,5 +1,5 @@
-import ./drawings { Sketch, bookable, drawn }
-import ./helpers { in_2027, street, without_truck }
+import ./generated_complexes { Sketch, bookable, drawn }
+import ./example_complexes { in_2027, street, without_truck }
 import ./model { best_pickups, first_overflow, open_dates }
 import ./outlook { Outlook }
 import ./search { best_plan }

@@ -2,8 +2,8 @@
 import test_tabs { BrowserTab, css, open_tab }
 import ./complex { Period, Pin }
 import ./grid { Spot }
-import ./helpers { chuseok, kimchi_season, sample_with, without_truck }
-import ./steps {
+import ./example_complexes { chuseok, kimchi_season, sample_with, without_truck }
+import ./page_steps {
   choose_period, enter, extras, mark_date, marks, notes, notices, open_periods, overflows,
   period_badge, show_periods,
 }

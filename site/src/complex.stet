@@ -91,6 +91,7 @@ pub data Complex {
 pub Complex is Json {
   is_saved = true
   version = 2
+
   // These two are saved under the names that they first had.
   remembered_layout as "kept_layout"
   kept_sites as "agreed_sites"

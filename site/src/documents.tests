@@ -1,6 +1,6 @@
 import test_tabs { css, open_blank_tab, open_tab }
-import ./helpers { street }
-import ./steps { click_spot, enter, notes, open_with, totals }
+import ./example_complexes { street }
+import ./page_steps { click_spot, enter, notes, open_with, totals }
 
 with test_tabs
 

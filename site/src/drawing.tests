@@ -1,4 +1,5 @@
-import ./helpers { street }
+// What each drawing tool does to a complex. map.tests tries the tools on the page.
+import ./example_complexes { street }
 
 const block = Area.between(Spot(20, 5), Spot(30, 9))
 

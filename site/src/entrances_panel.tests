@@ -1,8 +1,8 @@
 import test_tabs { css }
 import ./complex { Complex, Entrance }
 import ./grid { Spot }
-import ./helpers { street }
-import ./steps { enter, open_with, totals }
+import ./example_complexes { street }
+import ./page_steps { enter, open_with, totals }
 
 with test_tabs
 

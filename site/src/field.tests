@@ -3,9 +3,9 @@ import test_tabs { BrowserTab, css, wait }
 import time
 import ./complex { Pin, Period }
 import ./grid { Spot }
-import ./helpers { street }
+import ./example_complexes { street }
 import ./periods { Periods }
-import ./steps { click_spot, enter, notices, open_with }
+import ./page_steps { click_spot, enter, notices, open_with }
 
 with test_tabs
 

@@ -5,8 +5,8 @@ import random { Rng }
 import test_tabs { BrowserTab, becomes_true, css, wait }
 import time
 import ./complex { Period }
-import ./helpers { chuseok, in_2027, kimchi_season, sample_with, street }
-import ./steps { enter, notices, open_periods, show_periods }
+import ./example_complexes { chuseok, in_2027, kimchi_season, sample_with, street }
+import ./page_steps { enter, notices, open_periods, show_periods }
 import ./words { date_and_year }
 
 with test_tabs, Clock = FakeClock { ms: (in_2027(1, 9).start_of_day() + 9h).ms() }

@@ -1,6 +1,6 @@
 import test_tabs { css, open_tab, wait }
-import ./helpers { street }
-import ./steps { click_spot, drag, enter, notes, open_with, totals }
+import ./example_complexes { street }
+import ./page_steps { click_spot, drag, enter, notes, open_with, totals }
 
 with test_tabs
 

@@ -1,6 +1,6 @@
 import json
 import ./complex { Settings }
-import ./drawings { Sketch, busy, drawn }
+import ./generated_complexes { Sketch, busy, drawn }
 import ./outlook { Outlook }
 import ./sample { sample }
 import ./search { best_plan }

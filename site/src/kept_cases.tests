@@ -1,8 +1,8 @@
 // The owner's cases for keeping the sites, on the sample, and the switch itself.
 import test_tabs { BrowserTab, css, open_tab }
 import ./complex { Complex }
-import ./helpers { street }
-import ./steps {
+import ./example_complexes { street }
+import ./page_steps {
   bins, click_spot, drag, enter, extras, notes, open_kept, open_with, overflows, places, set,
   show_periods, six, totals,
 }

@@ -2,9 +2,9 @@ import random
 import test_tabs { BrowserTab, becomes_true, css, role, wait }
 import time
 import ./complex { Complex, Period }
-import ./helpers { street }
+import ./example_complexes { street }
 import ./periods { Periods }
-import ./steps { click_spot, drawn, open_with, point }
+import ./page_steps { click_spot, drawn, open_with, point }
 
 with test_tabs
 

@@ -3,8 +3,8 @@ import test_tabs { css }
 import time
 import ./complex { Complex, Entrance, Period, Settings }
 import ./grid { Spot, columns, line, rows }
-import ./helpers { in_2027 }
-import ./steps { enter, notes, open_periods, open_with }
+import ./example_complexes { in_2027 }
+import ./page_steps { enter, notes, open_periods, open_with }
 
 // Ten streets of twelve entrances each, joined by six lanes.
 fn crowded() -> Complex {

@@ -1,10 +1,10 @@
 import json
 import random
 import test_tabs { BrowserTab, css }
-import ./helpers { street }
+import ./example_complexes { street }
 import ./sample { sample }
 import ./scoring { Cost, cost_of }
-import ./steps { click_spot, enter, notes, open_with, site_position, totals }
+import ./page_steps { click_spot, enter, notes, open_with, site_position, totals }
 import ./words { letter }
 
 with test_tabs

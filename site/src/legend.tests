@@ -1,7 +1,7 @@
 import test_tabs { css }
 import ./grid { Spot, line }
-import ./helpers { street }
-import ./steps { drawn, open_with }
+import ./example_complexes { street }
+import ./page_steps { drawn, open_with }
 
 with test_tabs
 

@@ -1,8 +1,8 @@
 import test_tabs { BrowserTab, css, open_tab }
 import ./complex { Complex }
-import ./helpers { street, two_roads }
+import ./example_complexes { street, two_roads }
 import ./roads { with_stray_road }
-import ./steps { click_spot, drag, drawn, notes, open_with, point, site_position, totals }
+import ./page_steps { click_spot, drag, drawn, notes, open_with, point, site_position, totals }
 
 with test_tabs
 

@@ -3,8 +3,8 @@ import json
 import test_tabs { BrowserTab, css, open_tab }
 import ./complex { Building, Complex, Entrance, Pin }
 import ./grid { Area, Spot, line }
-import ./helpers { kimchi_season }
-import ./steps {
+import ./example_complexes { kimchi_season }
+import ./page_steps {
   click_spot, drag, drawn, notices, open_kept, open_with, places, show_periods, six, totals,
 }
 

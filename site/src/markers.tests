@@ -1,8 +1,8 @@
 import test_tabs { css }
 import ./complex { Building, Complex }
 import ./grid { Area, Spot }
-import ./helpers { street }
-import ./steps { drawn, open_with, point }
+import ./example_complexes { street }
+import ./page_steps { drawn, open_with, point }
 
 with test_tabs
 

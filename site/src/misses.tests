@@ -1,6 +1,6 @@
 // Compares the search with trying every layout. README.md gives these figures.
 import ./complex { Complex }
-import ./drawings { busy, pinned_lane }
+import ./generated_complexes { busy, pinned_lane }
 import ./scoring { Cost, Scorer, cost_of }
 import ./search { best_plan }
 import ./siting { allowed_spots }

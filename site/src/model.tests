@@ -2,7 +2,7 @@
 import random
 import time
 import ./complex { Complex, Period, Settings }
-import ./drawings { Sketch, busy, drawn, edited_since_keeping, with_any_marks }
+import ./generated_complexes { Sketch, busy, drawn, edited_since_keeping, with_any_marks }
 import ./grid { Area, Spot }
 import ./outlook { Outlook }
 import ./periods { Periods }

@@ -1,8 +1,8 @@
 import json
 import test_tabs { css, open_blank_tab }
-import ./helpers { in_2027 }
+import ./example_complexes { in_2027 }
 import ./sample { sample }
-import ./steps { notes }
+import ./page_steps { notes }
 
 test "an older drawing loses nothing, and its season becomes a period" (older: ComplexV1) {
   written = json.encode(older)

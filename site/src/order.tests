@@ -3,14 +3,14 @@ import json
 import random { Rng }
 import test_tabs { BrowserTab, css, open_tab }
 import ./complex { Complex, Pin, Settings }
-import ./drawings { Sketch, busy, drawn, edited_since_keeping }
+import ./generated_complexes { Sketch, busy, drawn, edited_since_keeping }
 import ./grid { Spot, line }
 import ./outlook { Outlook }
 import ./report { problems }
 import ./sample { sample }
 import ./search { best_plan }
 import ./siting { allowed_spots }
-import ./steps { click_spot, enter, open_with, places, totals }
+import ./page_steps { click_spot, enter, open_with, places, totals }
 
 // The sample, with figures for which the search has a hard time.
 fn heavy_sample() -> Complex {

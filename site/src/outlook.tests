@@ -1,9 +1,9 @@
 // These follow the period's advice as the manager would, by the figures in its words.
 import time
 import ./complex { Bins, Pin, SpareBins }
-import ./drawings { busy }
+import ./generated_complexes { busy }
 import ./grid { Spot }
-import ./helpers { street }
+import ./example_complexes { street }
 import ./keeping { with_sites_kept }
 import ./model { can_grow }
 import ./search { best_plan }

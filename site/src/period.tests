@@ -1,6 +1,6 @@
 import ./complex { Pin }
 import ./grid { Spot }
-import ./helpers { in_2027, street, without_truck }
+import ./example_complexes { in_2027, street, without_truck }
 import ./search { best_plan }
 
 fn date(year: Int, month: Int, day: Int) -> time.Date {

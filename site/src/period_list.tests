@@ -1,8 +1,8 @@
 import test_tabs { BrowserTab, css, wait }
 import ./complex { Entrance, Pin }
 import ./grid { Spot }
-import ./helpers { chuseok, kimchi_season, sample_with }
-import ./steps { choose_period, enter, extras, notes, notices, open_periods, period_badge }
+import ./example_complexes { chuseok, kimchi_season, sample_with }
+import ./page_steps { choose_period, enter, extras, notes, notices, open_periods, period_badge }
 
 with test_tabs
 

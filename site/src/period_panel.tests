@@ -1,8 +1,8 @@
 import test_tabs { BrowserTab, css, open_tab, wait }
 import ./complex { Complex, Pin, Period }
 import ./grid { Spot }
-import ./helpers { kimchi_season, sample_with, street }
-import ./steps { enter, mark_date, notes, open_periods, open_with, overflows, site_position }
+import ./example_complexes { kimchi_season, sample_with, street }
+import ./page_steps { enter, mark_date, notes, open_periods, open_with, overflows, site_position }
 
 with test_tabs
 

@@ -1,5 +1,5 @@
 import json
-import ./helpers { in_2027 }
+import ./example_complexes { in_2027 }
 
 fn three_days(name: Str, month: Int, day: Int) -> Period {
   Period { name, start: in_2027(month, day), days: 3 }

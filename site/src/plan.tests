@@ -1,7 +1,7 @@
 import ./calendar { weekday }
 import ./complex { Entrance, Pin }
 import ./grid { line }
-import ./helpers { street }
+import ./example_complexes { street }
 
 fn plan_with(complex: Complex, proposed: [Spot]) -> Plan {
   Plan(complex, Survey(complex), proposed)

@@ -1,7 +1,7 @@
 // Removing a period, and what a double-click may take.
 import test_tabs { BrowserTab, css, open_tab }
-import ./helpers { chuseok, kimchi_season, sample_with, without_truck }
-import ./steps {
+import ./example_complexes { chuseok, kimchi_season, sample_with, without_truck }
+import ./page_steps {
   choose_period, click_spot, enter, marks, notices, open_periods, open_with, show_periods,
 }
 

@@ -1,6 +1,6 @@
 import ./complex { Entrance, Pin }
 import ./grid { Spot }
-import ./helpers { street }
+import ./example_complexes { street }
 import ./search { best_plan }
 
 fn said_of(complex: Complex) -> List<Text> {

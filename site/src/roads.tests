@@ -1,7 +1,7 @@
 import ./complex { Pin }
-import ./drawings { busy }
+import ./generated_complexes { busy }
 import ./grid { line }
-import ./helpers { two_roads }
+import ./example_complexes { two_roads }
 import ./report { problems }
 import ./sample { sample }
 import ./search { best_plan }

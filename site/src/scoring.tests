@@ -1,8 +1,8 @@
 // The scorer has its own quick way to share out the entrances, which has to agree with the plan's.
 import random
 import ./complex { Pin }
-import ./drawings { busy }
-import ./helpers { street }
+import ./generated_complexes { busy }
+import ./example_complexes { street }
 import ./plan { Plan }
 import ./search { best_plan }
 import ./siting { allowed_spots }

@@ -1,6 +1,6 @@
 import ./complex { Entrance, Pin, Settings }
 import ./grid { line }
-import ./helpers { street }
+import ./example_complexes { street }
 import ./report { problems }
 import ./sample { sample }
 

@@ -1,7 +1,7 @@
 import test_tabs { css, open_tab }
 import ./grid { Spot }
-import ./helpers { street }
-import ./steps { enter, notes, notices, open_with, site_position, totals }
+import ./example_complexes { street }
+import ./page_steps { enter, notes, notices, open_with, site_position, totals }
 
 with test_tabs
 

@@ -1,13 +1,13 @@
 // No claim covers a view, so these read the plan back from the page, and compare it with the model.
 import test_tabs { BrowserTab, css }
 import ./complex { Complex, Pin }
-import ./drawings { busy }
+import ./generated_complexes { busy }
 import ./grid { Spot }
 import ./model { extras_at, period_of, period_warnings, summary_of, week_of, week_warnings }
 import ./outlook { Outlook }
 import ./report { Problem, problems }
 import ./search { best_plan }
-import ./steps { notes, open_periods, open_with, site_position }
+import ./page_steps { notes, open_periods, open_with, site_position }
 import ./words { letter }
 
 with test_tabs

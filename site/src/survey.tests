@@ -1,6 +1,6 @@
 import random
 import ./complex { Entrance }
-import ./drawings { busy }
+import ./generated_complexes { busy }
 import ./grid { line }
 
 // A U of footpath, with an entrance at the top of its western arm.

@@ -1,7 +1,7 @@
 import json
 import test_tabs { BrowserTab, css }
-import ./helpers { chuseok, in_2027, kimchi_season, sample_with, without_truck }
-import ./steps {
+import ./example_complexes { chuseok, in_2027, kimchi_season, sample_with, without_truck }
+import ./page_steps {
   choose_period, enter, mark_date, marks, notes, open_periods, overflows, show_periods,
 }
 

@@ -2,7 +2,7 @@
 import json
 import test_tabs { BrowserTab, css, open_blank_tab, open_tab }
 import ./complex { Complex }
-import ./helpers { in_2027 }
+import ./example_complexes { in_2027 }
 import ./words { letter }
 
 pub fn open_with(complex: Complex, browser: Str = "tab") -> BrowserTab {

@@ -1,4 +1,4 @@
-// Small complexes whose figures are easy to work out by hand.
+// Complexes and periods for the tests to share, whose figures are easy to work out by hand.
 import time
 import ./complex { Complex, Entrance, Period, Settings }
 import ./grid { Spot, line }

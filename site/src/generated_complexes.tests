@@ -1,4 +1,4 @@
-// Generated drawings, for the tests that compare with a model. Everything is drawn in one small
+// Generated complexes, for the tests that compare with a model. Everything is drawn in one small
 // corner, so that things often touch.
 import random { Rng }
 import time
