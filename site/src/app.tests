@@ -1,4 +1,5 @@
-import test_tabs { BoundingBox, css, open_tab, wait }
+import test_tabs { css, open_tab, wait }
+import ./page_steps { is_inside, show_periods }
 
 with test_tabs
 
@@ -29,7 +30,7 @@ test "the sample's totals and its first site's chart match a count by hand" {
 test "every tab fits a phone" {
   tab = open_tab("/")
   tab.resize(360, 740)
-  tab.click("Busy periods")
+  show_periods(tab)
   tab.click("Plan the kimchi season")
   for topic in ["Busy periods", "Plan", "Entrances", "Settings"] {
     tab.click(topic)
@@ -58,13 +59,6 @@ test "a printout has the map and every site, and no tools" {
   tab.set_printing(true)
   expect tab.is_visible(css("#map")) and not tab.is_visible(css(".tools"))
   expect tab.texts(css(".site-card .load")).size == 6
-}
-
-fn is_inside(inner: BoundingBox, outer: BoundingBox) -> Bool {
-  outer.x <= inner.x
-    and inner.x + inner.width <= outer.x + outer.width
-    and outer.y <= inner.y
-    and inner.y + inner.height <= outer.y + outer.height
 }
 
 test "a printout of a zoomed map has all eight buildings and every site" {

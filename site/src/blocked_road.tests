@@ -2,7 +2,7 @@
 import test_tabs { BrowserTab, css, open_tab }
 import ./complex { Complex }
 import ./page_steps {
-  bins, click_spot, drag, drawn, notes, open_kept, open_with, places, six, totals,
+  bins, click_spot, drag, notes, open_kept, open_with, path_of, places, six, totals,
 }
 
 with test_tabs
@@ -51,8 +51,8 @@ test "with a building over the gate, the rest of the road counts, and there's no
   tab.click("Building")
   drag(tab, 0, 36, 2, 38)
   expect places(tab) == six and is_all_well(tab)
-  expect drawn(tab, ".cut-off") == "M0 370L10 370M10 370L20 370"
-  road = drawn(tab, ".road") else ""
+  expect path_of(tab, ".cut-off") == "M0 370L10 370M10 370L20 370"
+  road = path_of(tab, ".road") else ""
   expect road.contains("M30 370L40 370") and not road.contains("M20 370")
   expect tab.is_visible("Road under a building") and not tab.is_visible("Road that's cut off")
 }

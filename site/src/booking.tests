@@ -4,10 +4,10 @@ import ./model { best_pickups, first_overflow, open_dates }
 import ./outlook { Outlook }
 import ./search { best_plan }
 
-fn dates_of(days: [Day]) -> List<time.Date> { days.map(day => time.Date.from_day_number(day)) }
+fn as_dates(days: [Day]) -> List<time.Date> { days.map(day => time.Date.from_day_number(day)) }
 
 fn suggested(complex: Complex, period: Period) -> List<time.Date>? {
-  dates_of(try fewest_pickups(complex, period, best_plan(complex).sites))
+  as_dates(try fewest_pickups(complex, period, best_plan(complex).sites))
 }
 
 test "the suggestion is the best of all the sets of pickups, and is none only if none works" (
@@ -20,7 +20,7 @@ test "the suggestion is the best of all the sets of pickups, and is none only if
   best = best_pickups(complex, period, plan.sites)
   expect suggested(complex, period) == best
   outlook = Outlook(complex, period, plan)
-  expect dates_of(outlook.pickups) == (best else [])
+  expect as_dates(outlook.pickups) == (best else [])
   expect outlook.problems.any(problem => problem.text.contains("Pickups can't")) == (best is none)
 }
 

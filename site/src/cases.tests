@@ -5,7 +5,7 @@ import ./grid { Spot }
 import ./example_complexes { chuseok, kimchi_season, sample_with, without_truck }
 import ./page_steps {
   choose_period, enter, extras, mark_date, marks, notes, notices, open_periods, overflows,
-  period_badge, show_periods,
+  period_badge, save_and_open_elsewhere, show_periods,
 }
 
 with test_tabs
@@ -157,15 +157,11 @@ test "case 7: three periods leave each other and the plan alone, and are kept" {
   expect overflows(tab) == in_chuseok
 
   shown = everything(tab)
-  other = open_tab("/", browser: "office")
   expect shown[..4] == ["16", "Seollal", "Chuseok", "Kimchi season"]
-  expect shown.last() == other.texts(css(".panel"))[0]
+  expect shown.last() == open_tab("/", browser: "home").texts(css(".panel"))[0]
   tab.reload()
   expect everything(tab) == shown
-  tab.click("Save")
-  other.add_file("saved.json", "application/json", tab.downloads()[0].body)
-  other.type(css("[type=file]"), "saved.json")
-  expect everything(other) == shown
+  expect everything(save_and_open_elsewhere(tab)) == shown
 
   show_periods(tab)
   enter(tab, "First day", "2027-09-23")

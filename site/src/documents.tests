@@ -1,6 +1,8 @@
 import test_tabs { css, open_blank_tab, open_tab }
 import ./example_complexes { street }
-import ./page_steps { click_spot, enter, notes, open_with, totals }
+import ./page_steps {
+  click_spot, enter, notes, open_file, open_with, save_and_open_elsewhere, totals,
+}
 
 with test_tabs
 
@@ -34,21 +36,15 @@ test "a saved file opens in another browser, with its pins" {
   tab = open_with(street())
   enter(tab, "Name of the complex", "Maple Court")
   tab.click("Pin site B")
-  tab.click("Save")
-  file = tab.downloads()[0]
-  expect file.name == "Maple Court.json"
-
-  other = open_tab("/", browser: "office")
-  other.add_file(file.name, "application/json", file.body)
-  other.type(css("[type=file]"), file.name)
+  other = save_and_open_elsewhere(tab)
+  expect tab.downloads()[0].name == "Maple Court.json"
   expect totals(other) == ["2", "4", "15 m", "35 m"] and other.is_visible("Unpin site B")
 }
 
 test "a file that isn't a drawing changes nothing" {
   text = each("", "\{}", `{"bin_sites_complex": {"windows": [{"x": 60, "y": 0}]}}`)
   tab = open_tab("/")
-  tab.add_file("other.json", "application/json", text.bytes)
-  tab.type(css("[type=file]"), "other.json")
+  open_file(tab, text.bytes)
   expect tab.is_visible("That isn't a drawing that this page saved.") and tab.is_disabled("Undo")
 }
 
@@ -75,8 +71,7 @@ const first_file = `{"bin_sites_complex":{"name":"은행마을","buildings":[{"n
 
 test "a file from the first version still opens" {
   tab = open_tab("/")
-  tab.add_file("first.json", "application/json", first_file.bytes)
-  tab.type(css("[type=file]"), "first.json")
+  open_file(tab, first_file.bytes)
   expect tab.value("Name of the complex") == "은행마을"
   expect totals(tab) == ["1", "2", "15 m", "15 m"] and tab.is_visible("Unpin site A")
 }
@@ -85,8 +80,7 @@ test "a file opens only if seven days lie between its periods" {
   (start, opens) = each(("2027-09-23", false), ("2027-09-24", true))
   text = `{"bin_sites_complex":{"stet_version":2,"name":"Two","periods":{"by_id":[[0,{"start":"2027-09-14","days":3}],[1,{"start":"START"}]]}}}`
   tab = open_tab("/")
-  tab.add_file("two.json", "application/json", text.replace("START", start).bytes)
-  tab.type(css("[type=file]"), "two.json")
+  open_file(tab, text.replace("START", start).bytes)
   expect (tab.value("Name of the complex") == "Two") == opens
   expect tab.is_visible("That isn't a drawing that this page saved.") != opens
 }

@@ -33,6 +33,14 @@ pub fn two_roads() -> Complex {
   complex
 }
 
+// The sample, with one stray click of road behind block 104.
+pub fn with_stray_road() -> Complex {
+  var complex = sample()
+  (complex.settings.window_clearance, complex.settings.walk_goal) = (10, 60)
+  complex.truck_roads.add(Spot(8, 23))
+  complex
+}
+
 pub fn in_2027(month: Int, day: Int) -> time.Date {
   time.Date.of(2027, month, day) else panic("no such date")
 }

@@ -5,7 +5,7 @@ import ./complex { Pin, Period }
 import ./grid { Spot }
 import ./example_complexes { street }
 import ./periods { Periods }
-import ./page_steps { click_spot, enter, notices, open_with }
+import ./page_steps { click_spot, enter, notices, open_with, show_periods }
 
 with test_tabs
 
@@ -19,7 +19,7 @@ fn open_at(place: Place) -> BrowserTab {
   tab = open_with(complex)
   match place {
     :settings => tab.click("Settings")
-    :period => tab.click("Busy periods")
+    :period => show_periods(tab)
     :entrances => tab.click("Entrances")
     :entrance => click_spot(tab, 10, 9)
     :pin => click_spot(tab, 20, 10)

@@ -13,7 +13,7 @@ import ./search { best_plan }
 type Near = Int where 0 <= it <= 7
 type Few = Int where 1 <= it <= 4
 
-pub type Mark =
+pub type Feature =
   | footpath(Near, Near, Near, Near)
   | truck_road(Near, Near, Near, Near)
   | gate(Near, Near)
@@ -26,7 +26,12 @@ pub type Mark =
   | remembered(Near, Near)
 
 // Stet generates these, so they have extreme figures, and a failure is shrunk.
-pub data Sketch { marks: List<Mark>, has_main_road: Bool, settings: Settings, period: Period? }
+pub data Sketch {
+  features: List<Feature>,
+  has_main_road: Bool,
+  settings: Settings,
+  period: Period?,
+}
 
 pub fn drawn(sketch: Sketch) -> Complex {
   var complex = Complex {
@@ -36,12 +41,12 @@ pub fn drawn(sketch: Sketch) -> Complex {
   }
 
   if sketch.has_main_road { complex.truck_roads.extend(line(Spot(0, 7), Spot(7, 7))) }
-  for mark in sketch.marks { add(edit complex, mark) }
+  for feature in sketch.features { add(edit complex, feature) }
   complex
 }
 
-fn add(edit complex: Complex, mark: Mark) {
-  match mark {
+fn add(edit complex: Complex, feature: Feature) {
+  match feature {
     :footpath(x, y, to_x, to_y) => complex.footpaths.extend(line(Spot(x, y), Spot(to_x, to_y)))
     :truck_road(x, y, to_x, to_y) => complex.truck_roads.extend(line(Spot(x, y), Spot(to_x, to_y)))
     :gate(x, y) => complex.gates.add(Spot(x, y))
@@ -64,12 +69,12 @@ fn add(edit complex: Complex, mark: Mark) {
 // A Sketch is mostly too bare for two sites to overflow at once, or to compete for a spare bin.
 // These have many entrances and likely figures.
 pub fn busy(seed: u32) -> Complex {
-  var dice = random.new(seed), marks = List<Mark>()
-  for _ in 0..dice.between(12, 24) { marks.push(any_mark(edit dice)) }
+  var dice = random.new(seed), features = List<Feature>()
+  for _ in 0..dice.between(12, 24) { features.push(any_feature(edit dice)) }
   (settings, period) = (any_settings(edit dice), any_period(edit dice))
   has_main_road = dice.chance(0.7)
-  for _ in 0..dice.below(4) { marks.push(:remembered(dice.below(8), 5)) }
-  var complex = drawn(Sketch { marks, has_main_road, settings, period })
+  for _ in 0..dice.below(4) { features.push(:remembered(dice.below(8), 5)) }
+  var complex = drawn(Sketch { features, has_main_road, settings, period })
   complex.gates.extend(dice.sample(complex.truck_roads.keys(), dice.below(3)))
   _ = complex.periods.replace(0, with_any_marks(edit dice, period))
   complex
@@ -99,13 +104,13 @@ pub fn bookable(seed: u32) -> Complex {
 // A busy drawing whose sites were kept, and which was then drawn on, erased and given new figures.
 pub fn edited_since_keeping(seed: u32) -> Complex {
   var dice = random.new(seed +% 1), complex = with_sites_kept(busy(seed), best_plan(busy(seed)))
-  for _ in 0..dice.below(4) { add(edit complex, any_mark(edit dice)) }
+  for _ in 0..dice.below(4) { add(edit complex, any_feature(edit dice)) }
   for _ in 0..dice.below(6) { erase_top(edit complex, Spot(dice.below(8), dice.below(8))) }
   if dice.chance(0.5) { complex.settings = any_settings(edit dice) }
   complex
 }
 
-fn any_mark(edit dice: Rng) -> Mark {
+fn any_feature(edit dice: Rng) -> Feature {
   (x, y, to_x, to_y) = (dice.below(8), dice.below(8), dice.below(8), dice.below(8))
   match dice.below(20) {
     0..=4 => :footpath(x, y, to_x, to_y)

@@ -3,8 +3,8 @@ import test_tabs { BrowserTab, css, open_tab }
 import ./complex { Complex }
 import ./example_complexes { street }
 import ./page_steps {
-  bins, click_spot, drag, enter, extras, notes, open_kept, open_with, overflows, places, set,
-  show_periods, six, totals,
+  bins, click_spot, drag, enter, extras, notes, open_kept, open_with, overflows, places,
+  save_and_open_elsewhere, set, show_periods, six, totals,
 }
 
 with test_tabs
@@ -156,11 +156,7 @@ test "case 7: a retry's sites are kept, through an edit, a reload and a file" {
   tab.reload()
   expect places(tab) == retried and tab.is_checked(switch)
 
-  tab.click("Save")
-  file = tab.downloads()[0]
-  other = open_tab("/", browser: "office")
-  other.add_file(file.name, "application/json", file.body)
-  other.type(css("[type=file]"), file.name)
+  other = save_and_open_elsewhere(tab)
   expect places(other) == retried and other.is_checked(switch)
   other.set_printing(true)
   expect other.is_visible(on_paper) and not other.is_visible(css(".keep"))

@@ -4,7 +4,7 @@ import time
 import ./complex { Complex, Period }
 import ./example_complexes { street }
 import ./periods { Periods }
-import ./page_steps { click_spot, drawn, open_with, point }
+import ./page_steps { click_spot, is_inside, open_with, path_of, point }
 
 with test_tabs
 
@@ -13,19 +13,15 @@ test "windows can be drawn, undone and redone with the keys alone" {
   tab.press("w")
   tab.focus("The complex")
   for key in ["up", "enter", "shift+right", "left", "left", "left", "enter"] { tab.press(key) }
-  expect drawn(tab, ".window") == "M300 190h0M310 190h0M320 190h0"
+  expect path_of(tab, ".window") == "M300 190h0M310 190h0M320 190h0"
   tab.press("ctrl+z")
-  expect drawn(tab, ".window") == ""
+  expect path_of(tab, ".window") == ""
   tab.press("ctrl+shift+z")
-  expect drawn(tab, ".window") == "M300 190h0M310 190h0M320 190h0"
+  expect path_of(tab, ".window") == "M300 190h0M310 190h0M320 190h0"
 }
 
 fn shows_cursor(tab: BrowserTab) -> Bool {
-  (cursor, frame) = (tab.bounding_box(css(".stroke circle")), tab.bounding_box(css(".map-frame")))
-  frame.x <= cursor.x
-    and cursor.x + cursor.width <= frame.x + frame.width
-    and frame.y <= cursor.y
-    and cursor.y + cursor.height <= frame.y + frame.height
+  is_inside(tab.bounding_box(css(".stroke circle")), tab.bounding_box(css(".map-frame")))
 }
 
 test "a zoomed map follows the keyboard's cursor" {

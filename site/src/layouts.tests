@@ -1,10 +1,9 @@
-import json
 import random
 import test_tabs { BrowserTab, css }
 import ./example_complexes { street }
 import ./sample { sample }
 import ./scoring { Cost, cost_of }
-import ./page_steps { click_spot, enter, notes, open_with, site_position, totals }
+import ./page_steps { click_spot, enter, notes, open_with, saved_in, site_position, totals }
 import ./words { letter }
 
 with test_tabs
@@ -41,10 +40,6 @@ test "pinning a site of a good plan leaves it a good plan" {
   expect notes(tab) == all_well
   tab.reload()
   expect notes(tab) == all_well and tab.count(css("#map .plug")) == 1
-}
-
-fn saved_in(tab: BrowserTab) -> Complex {
-  json.try_decode<Complex>(tab.stored(:local, "complex") else "") else panic("nothing is saved")
 }
 
 // A retry may trade the total walk for being different, so this leaves those two out.

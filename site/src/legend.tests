@@ -1,7 +1,7 @@
 import test_tabs { css }
 import ./grid { Spot, line }
 import ./example_complexes { street }
-import ./page_steps { drawn, open_with }
+import ./page_steps { open_with, path_of }
 
 with test_tabs
 
@@ -13,6 +13,6 @@ test "the overlay shows the clearance round each window, and the spots that are 
   tab = open_with(complex)
   expect tab.count(css("#map .allowed")) == 0
   tab.click("Show where sites may go")
-  expect drawn(tab, ".allowed") == "M120 100h0M310 100h0M320 100h0"
+  expect path_of(tab, ".allowed") == "M120 100h0M310 100h0M320 100h0"
   expect tab.attribute(css("#map .clearance"), "stroke-width") == "48"
 }

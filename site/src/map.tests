@@ -1,8 +1,10 @@
 import test_tabs { BrowserTab, css, open_tab }
 import ./complex { Complex }
-import ./example_complexes { street, two_roads }
-import ./roads { with_stray_road }
-import ./page_steps { click_spot, drag, drawn, notes, open_with, point, site_position, totals }
+import ./example_complexes { street, two_roads, with_stray_road }
+import ./page_steps {
+  click_spot, drag, notes, open_with, path_of, point, save_and_open_elsewhere, site_position,
+  totals,
+}
 
 with test_tabs
 
@@ -22,9 +24,9 @@ test "a complex that's drawn from nothing gets a site, which a window then pushe
   // Column 18 is the first that's 12 m from the window at column 15.
   tab.click("Windows")
   drag(tab, 13, 9, 15, 9)
-  expect drawn(tab, ".window") == "M130 90h0M140 90h0M150 90h0"
+  expect path_of(tab, ".window") == "M130 90h0M140 90h0M150 90h0"
   expect site_position(tab, "A") == "translate(180 100)" and totals(tab)[3] == "35 m"
-  expect drawn(tab, ".route") == "M180 100L170 100L160 100L150 100L140 100L130 100L120 100L120 90"
+  expect path_of(tab, ".route") == "M180 100L170 100L160 100L150 100L140 100L130 100L120 100L120 90"
 
   tab.click("No-bin area")
   drag(tab, 17, 8, 21, 11)
@@ -82,7 +84,7 @@ test "drawing lands on the right spot after zooming in" {
   click_spot(tab, 33, 22)
   click_spot(tab, 33, 22)
   click_spot(tab, 20, 15)
-  expect drawn(tab, ".window") == "M330 220h0M200 150h0"
+  expect path_of(tab, ".window") == "M330 220h0M200 150h0"
 }
 
 test "two tabs add to the same drawing, and neither can undo the other's work" {
@@ -94,9 +96,9 @@ test "two tabs add to the same drawing, and neither can undo the other's work" {
   first.pointer_down()
   click_spot(second, 2, 2)
   first.pointer_up()
-  expect drawn(second, ".window") == "M20 20h0M10 10h0" and second.is_disabled("Undo")
+  expect path_of(second, ".window") == "M20 20h0M10 10h0" and second.is_disabled("Undo")
   first.click("Undo")
-  expect drawn(first, ".window") == "M20 20h0" and first.is_disabled("Undo")
+  expect path_of(first, ".window") == "M20 20h0" and first.is_disabled("Undo")
 }
 
 fn check_both_gates(tab: BrowserTab) {
@@ -124,12 +126,7 @@ test "gates are marked, erased, undone, kept and saved like any other mark" {
   tab.click("Undo")
   check_both_gates(tab)
 
-  tab.click("Save")
-  file = tab.downloads()[0]
-  other = open_tab("/", browser: "office")
-  other.add_file(file.name, "application/json", file.body)
-  other.type(css("[type=file]"), file.name)
-  check_both_gates(other)
+  check_both_gates(save_and_open_elsewhere(tab))
 }
 
 const cut_off_warning = "Some truck road is cut off, so the truck can't use it. It's striped on the map. Join it to the rest with the Truck road tool, or put a Truck gate on each piece where the truck comes in. If it's a stray mark, erase it."
@@ -138,21 +135,21 @@ test "road that's cut off is striped and warned of, until it's joined" {
   var complex = with_stray_road()
   if each(true, false) { complex.gates.clear() }
   tab = open_with(complex)
-  expect drawn(tab, ".cut-off") == "M80 230h0" and tab.is_visible("Road that's cut off")
+  expect path_of(tab, ".cut-off") == "M80 230h0" and tab.is_visible("Road that's cut off")
   expect notes(tab).has(cut_off_warning)
   tab.click("Truck road")
   drag(tab, 9, 24, 19, 24)
-  expect drawn(tab, ".cut-off") == "" and not tab.is_visible("Road that's cut off")
+  expect path_of(tab, ".cut-off") == "" and not tab.is_visible("Road that's cut off")
   expect not notes(tab).has(cut_off_warning)
 }
 
 test "a gate on the shorter road cuts off the longer" {
   tab = open_with(two_roads())
-  (west, east) = (drawn(tab, ".road") else "", drawn(tab, ".cut-off") else "")
+  (west, east) = (path_of(tab, ".road") else "", path_of(tab, ".cut-off") else "")
   expect west.starts_with("M0 130L10 130") and east.starts_with("M430 130L440 130")
   expect notes(tab) == [cut_off_warning, "The walk is over your 90 m goal from East (180 m)."]
   tab.click("Truck gate")
   click_spot(tab, 47, 13)
-  expect drawn(tab, ".cut-off") == west and site_position(tab, "A") == "translate(430 100)"
+  expect path_of(tab, ".cut-off") == west and site_position(tab, "A") == "translate(430 100)"
   expect notes(tab) == [cut_off_warning, "The walk is over your 90 m goal from West (195 m)."]
 }

@@ -1,11 +1,11 @@
 // Clicks on the edge of a marker, which is wider than its spot.
-import json
 import test_tabs { BrowserTab, css, open_tab }
 import ./complex { Building, Complex, Entrance, Pin }
 import ./grid { Area, Spot, line }
 import ./example_complexes { kimchi_season }
 import ./page_steps {
-  click_spot, drag, drawn, notices, open_kept, open_with, places, show_periods, six, totals,
+  click_spot, drag, notices, open_kept, open_with, path_of, places, saved_in, show_periods, six,
+  totals,
 }
 
 with test_tabs
@@ -23,12 +23,12 @@ fn pinned_place(tab: BrowserTab) -> Text? {
 
 test "erasing at the end of an entrance's marker takes the entrance, and no window" {
   tab = open_tab("/")
-  windows = drawn(tab, ".window")
+  windows = path_of(tab, ".window")
   tab.click("Erase")
   click_at(tab, 47.0, 60.0)
   expect tab.count(css("#map .entrance")) == 23
   expect tab.count(css(`#map .entrance[transform="translate(40 60)"]`)) == 0
-  expect drawn(tab, ".window") == windows and tab.count(css("#map .building")) == 8
+  expect path_of(tab, ".window") == windows and tab.count(css("#map .building")) == 8
 }
 
 test "nor does it take the building" {
@@ -93,11 +93,8 @@ fn yard() -> Complex {
   complex
 }
 
-fn saved_in(tab: BrowserTab) -> Complex {
-  complex =
-    json.try_decode<Complex>(tab.stored(:local, "complex") else "") else panic("nothing is saved")
-  Complex { ..complex, remembered_layout: [] }
-}
+// This leaves out the layout that a pin remembers, which isn't something that's drawn.
+fn drawing_in(tab: BrowserTab) -> Complex { Complex { ..saved_in(tab), remembered_layout: [] } }
 
 // Eight points round an ellipse, from its middle.
 fn rim(width: F64, height: F64) -> List<(F64, F64)> {
@@ -111,7 +108,7 @@ fn rim(width: F64, height: F64) -> List<(F64, F64)> {
 fn check_clicks(tab: BrowserTab, spot: Spot, offsets: [(F64, F64)], expected: Complex) {
   for (east, south) in offsets {
     click_at(tab, F64(spot.x * 10) + east, F64(spot.y * 10) + south)
-    expect saved_in(tab) == expected
+    expect drawing_in(tab) == expected
     if expected != yard() { tab.press("ctrl+z") }
   }
 }
@@ -159,15 +156,15 @@ test "a drag from a marker's edge, and the keyboard, go by the spot" {
   tab.pointer_down()
   tab.point_at(css("#map"), 290.0, 170.0)
   tab.pointer_up()
-  expect saved_in(tab) == yard()
+  expect drawing_in(tab) == yard()
 
   tab.click("Pin")
   drag(tab, 27, 22, 25, 22)
-  expect saved_in(tab) == with_pin(Spot(25, 22))
+  expect drawing_in(tab) == with_pin(Spot(25, 22))
   tab.click("Undo")
   tab.point_at(css("#map"), 250.0, 220.0)
   tab.press_in("The complex", "enter")
-  expect saved_in(tab) == with_pin(Spot(25, 22))
+  expect drawing_in(tab) == with_pin(Spot(25, 22))
 }
 
 test "the ring shows the marker that a click means, even if the hand slips into the next spot" {
@@ -180,7 +177,8 @@ test "the ring shows the marker that a click means, even if the hand slips into 
   is_canceled = each(false, true)
   if is_canceled { tab.press("escape") }
   tab.pointer_up()
-  expect saved_in(tab) == if is_canceled { yard() } else { Complex { ..yard(), entrances: Map() } }
+  expect drawing_in(tab)
+    == if is_canceled { yard() } else { Complex { ..yard(), entrances: Map() } }
 }
 
 test "a finger's tap means a marker too" {
@@ -188,7 +186,7 @@ test "a finger's tap means a marker too" {
   tab.click("Erase")
   tab.finger_down(css("#map"), 267.0, 160.0)
   tab.finger_up()
-  expect saved_in(tab) == Complex { ..yard(), entrances: Map() }
+  expect drawing_in(tab) == Complex { ..yard(), entrances: Map() }
 }
 
 test "where markers overlap, a click means the top one that its tool has a use for" {
@@ -200,5 +198,6 @@ test "where markers overlap, a click means the top one that its tool has a use f
   tab = open_with(complex)
   tab.click("Erase")
   for (x, y) in [(264.0, 160.0), (306.0, 213.0), (266.0, 213.0)] { click_at(tab, x, y) }
-  expect saved_in(tab).entrances.keys() == [door, Spot(30, 21)] and saved_in(tab).pins.is_empty()
+  expect drawing_in(tab).entrances.keys() == [door, Spot(30, 21)]
+    and drawing_in(tab).pins.is_empty()
 }

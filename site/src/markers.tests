@@ -2,7 +2,7 @@ import test_tabs { css }
 import ./complex { Building, Complex }
 import ./grid { Area, Spot }
 import ./example_complexes { street }
-import ./page_steps { drawn, open_with, point }
+import ./page_steps { open_with, path_of, point }
 
 with test_tabs
 
@@ -12,7 +12,7 @@ test "each site shows its bins, and its entrances and their walks have its color
   expect tab.texts(css(`#map .site[data-color="1"] .letter`)) == ["B"]
   expect tab.texts(css(`#map .entrance[data-color="0"] text`)) == ["50", "30"]
   expect tab.texts(css(`#map .entrance[data-color="1"] text`)) == ["10"]
-  expect drawn(tab, `.route[data-color="1"]`) == "M400 100L400 90"
+  expect path_of(tab, `.route[data-color="1"]`) == "M400 100L400 90"
   expect tab.attribute(css(".site-card:first-child .chart li:last-child"), "aria-label")
     == "Sunday: 240 kg, 80% full"
 }
@@ -24,7 +24,7 @@ test "each layer of the grounds is drawn where it was put" {
     buildings: [Building { name: "101", area: Area.between(Spot(10, 20), Spot(14, 23)) }],
   })
 
-  expect drawn(tab, ".footpath") == "M10 10L20 20" and drawn(tab, ".road") == "M50 10L60 10"
+  expect path_of(tab, ".footpath") == "M10 10L20 20" and path_of(tab, ".road") == "M50 10L60 10"
   roof = ["x", "y", "width", "height"].map(name => tab.attribute(css("#map .roof"), name) else "")
   expect roof == ["99", "199", "42", "32"]
 }

@@ -2,7 +2,7 @@ import json
 import test_tabs { css, open_blank_tab }
 import ./example_complexes { in_2027 }
 import ./sample { sample }
-import ./page_steps { notes }
+import ./page_steps { notes, open_file, show_periods }
 
 test "an older drawing loses nothing, and its season becomes a period" (older: ComplexV1) {
   written = json.encode(older)
@@ -43,11 +43,10 @@ test "an older season has the same forecast, from the browser or from a file" wi
   if not is_file { tab.store(:local, "complex", older) }
   tab.visit("/")
   if is_file {
-    tab.add_file("older.json", "application/json", (`{"bin_sites_complex":` + older + "}").bytes)
-    tab.type(css("[type=file]"), "older.json")
+    open_file(tab, (`{"bin_sites_complex":` + older + "}").bytes)
   }
 
-  tab.click(css("[role=tab]", showing: "Busy periods"))
+  show_periods(tab)
   expect tab.texts(css("#map .extras")) == ["+2", "+2", "+2", "+1", "+1"]
   expect notes(tab)[0] == "Sites B, C, E and F overflow."
 }

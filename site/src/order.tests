@@ -10,7 +10,7 @@ import ./report { problems }
 import ./sample { sample }
 import ./search { best_plan }
 import ./siting { allowed_spots }
-import ./page_steps { click_spot, enter, open_with, places, totals }
+import ./page_steps { click_spot, enter, open_file, open_with, places, totals }
 
 // The sample, with figures for which the search has a hard time.
 fn heavy_sample() -> Complex {
@@ -19,12 +19,6 @@ fn heavy_sample() -> Complex {
 
 fn shown(tab: BrowserTab) -> List<Text> {
   places(tab) + tab.texts(css(".totals, .verdict, .site-card"))
-}
-
-fn open_file(tab: BrowserTab, body: [u8]) {
-  tab.add_file("drawing.json", "application/json", body)
-  tab.type(css("[type=file]"), "drawing.json")
-  if tab.is_visible("Replace") { tab.click("Replace") }
 }
 
 test "an entrance that's erased and put back leaves the plan as it was saved" with test_tabs {
@@ -42,6 +36,7 @@ test "an entrance that's erased and put back leaves the plan as it was saved" wi
   enter(tab, "Households", "40")
   expect shown(tab) == saved
   open_file(tab, tab.downloads()[0].body)
+  tab.click("Replace")
   expect shown(tab) == saved
   tab.reload()
   expect shown(tab) == saved

@@ -1,6 +1,6 @@
 // What a person does on the page, for the page tests to share.
 import json
-import test_tabs { BrowserTab, css, open_blank_tab, open_tab }
+import test_tabs { BoundingBox, BrowserTab, css, open_blank_tab, open_tab }
 import ./complex { Complex }
 import ./example_complexes { in_2027 }
 import ./words { letter }
@@ -16,6 +16,25 @@ pub fn open_kept() -> BrowserTab {
   tab = open_tab("/")
   tab.click("Keep these sites")
   tab
+}
+
+// Chooses a file with these contents under "Open".
+pub fn open_file(tab: BrowserTab, contents: [u8]) {
+  tab.add_file("drawing.json", "application/json", contents)
+  tab.type(css("[type=file]"), "drawing.json")
+}
+
+// Saves the drawing to a file, and opens that in another browser.
+pub fn save_and_open_elsewhere(tab: BrowserTab) -> BrowserTab {
+  tab.click("Save")
+  other = open_tab("/", browser: "office")
+  open_file(other, tab.downloads()[0].body)
+  other
+}
+
+// The drawing that's in the browser's storage.
+pub fn saved_in(tab: BrowserTab) -> Complex {
+  json.try_decode<Complex>(tab.stored(:local, "complex") else "") else panic("nothing is saved")
 }
 
 pub fn point(tab: BrowserTab, x: Int, y: Int) {
@@ -50,7 +69,10 @@ pub fn extras(tab: BrowserTab) -> List<Int> {
 // The page's own toasts, and the notices that Stet shows by itself.
 pub fn notices(tab: BrowserTab) -> List<Text> { tab.texts(css(".toast > :not(button), #notices")) }
 
-pub fn drawn(tab: BrowserTab, selector: Str) -> Text? { tab.attribute(css("#map {selector}"), "d") }
+// The SVG path of one of the map's layers.
+pub fn path_of(tab: BrowserTab, selector: Str) -> Text? {
+  tab.attribute(css("#map {selector}"), "d")
+}
 
 pub fn site_position(tab: BrowserTab, letter: Str) -> Text? {
   tab.attribute(css("#map .site", showing: letter), "transform")
@@ -100,3 +122,10 @@ pub fn mark_date(tab: BrowserTab, month: Int, day: Int, item: Str) {
 }
 
 pub fn marks(tab: BrowserTab) -> List<Text> { tab.texts(css(".marks li")) }
+
+pub fn is_inside(inner: BoundingBox, outer: BoundingBox) -> Bool {
+  outer.x <= inner.x
+    and inner.x + inner.width <= outer.x + outer.width
+    and outer.y <= inner.y
+    and inner.y + inner.height <= outer.y + outer.height
+}

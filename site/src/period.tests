@@ -15,7 +15,7 @@ const rush_week = Period {
   most_at_a_site: 3,
 }
 
-fn extras(complex: Complex, period: Period) -> List<Int> {
+fn extras_given(complex: Complex, period: Period) -> List<Int> {
   extras_for(complex, period, best_plan(complex).sites)
 }
 
@@ -75,18 +75,18 @@ test "waste can wait for seven weeks" {
 
 test "scarce bins go first where the overflow would be worst" {
   // Site A would be 180 kg over, and site B 20 kg.
-  expect extras(street(), rush_week) == [2, 1]
-  expect extras(street(), Period { ..rush_week, spare_bins: 2 }) == [2, 0]
-  expect extras(street(), Period { ..rush_week, spare_bins: 0 }) == [0, 0]
-  expect extras(street(), Period { ..rush_week, spare_bins: 2, most_at_a_site: 1 }) == [1, 1]
+  expect extras_given(street(), rush_week) == [2, 1]
+  expect extras_given(street(), Period { ..rush_week, spare_bins: 2 }) == [2, 0]
+  expect extras_given(street(), Period { ..rush_week, spare_bins: 0 }) == [0, 0]
+  expect extras_given(street(), Period { ..rush_week, spare_bins: 2, most_at_a_site: 1 }) == [1, 1]
 }
 
 test "the last spare goes to the earlier of two sites that need it equally" {
   var complex = street()
   complex.entrances.retain((_, entrance) => entrance.name != "Middle")
   complex.entrances[Spot(10, 9)].households = 20
-  expect extras(complex, rush_week) == [1, 1]
-  expect extras(complex, Period { ..rush_week, spare_bins: 1 }) == [1, 0]
+  expect extras_given(complex, rush_week) == [1, 1]
+  expect extras_given(complex, Period { ..rush_week, spare_bins: 1 }) == [1, 0]
 }
 
 test "no extra goes to a pin that has no room, or that's by a window" {
@@ -94,7 +94,7 @@ test "no extra goes to a pin that has no room, or that's by a window" {
   complex.pins[Spot(10, 10)] = Pin { bins: 3, has_room: false }
   complex.pins[Spot(40, 10)] = Pin { bins: 1 }
   complex.windows.add(Spot(41, 9))
-  expect extras(complex, rush_week) == [0, 0]
+  expect extras_given(complex, rush_week) == [0, 0]
 }
 
 test "a site only overflows if it can't have another bin, and never has one too many" (

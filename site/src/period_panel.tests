@@ -2,14 +2,15 @@ import test_tabs { BrowserTab, css, open_tab, wait }
 import ./complex { Complex, Pin, Period }
 import ./grid { Spot }
 import ./example_complexes { kimchi_season, sample_with, street }
-import ./page_steps { enter, mark_date, notes, open_periods, open_with, overflows, site_position }
+import ./page_steps {
+  enter, mark_date, notes, open_periods, open_with, overflows, show_periods, site_position,
+}
 
 with test_tabs
 
 // Three times the usual waste, from Monday, November 22 to the Friday.
 fn open_season() -> BrowserTab {
-  tab = open_with(street())
-  tab.click("Busy periods")
+  tab = open_periods(street())
   tab.click("Plan the kimchi season")
   tab.type("First day", "2027-11-22")
   enter(tab, "Length", "5")
@@ -19,7 +20,7 @@ fn open_season() -> BrowserTab {
 
 test "the sample gets through the coming season with six extra bins" {
   tab = open_tab("/")
-  tab.click("Busy periods")
+  show_periods(tab)
   tab.click("Plan the kimchi season")
   expect tab.texts(css(".schedule"))
     == ["Put out 6 extra bins on Sat Nov 20, until the pickup on Mon Dec 6."]
@@ -97,7 +98,7 @@ test "the period says who is left out, even if there are no sites at all" {
   tab = open_with(complex)
   left_out = notes(tab)
   expect left_out[0].starts_with("This plan is incomplete.")
-  tab.click("Busy periods")
+  show_periods(tab)
   tab.click("Plan the kimchi season")
   expect notes(tab) == left_out
 }
@@ -111,7 +112,7 @@ test "both tabs say that a pin beyond the truck's reach has to be wheeled out" {
   expect site_position(tab, "D") == "translate(500 210)"
   expect notes(tab)
     == ["Pinned site D is beyond the truck's reach. It stays, but gets no more bins. {condition}"]
-  tab.click(css("[role=tab]", showing: "Busy periods"))
+  show_periods(tab)
   expect notes(tab) == [
     "Pinned site D is beyond the truck's reach. {condition}",
     "With the extra bins, nothing overflows.",
@@ -121,8 +122,7 @@ test "both tabs say that a pin beyond the truck's reach has to be wheeled out" {
 test "the period gives the spares and the limit that end every overflow" {
   (extra, sites, spares, limit) =
     each((200, "A, B, C, D, E and F", 26, 7), (100, "B, C, E and F", 13, 4))
-  tab = open_with(sample_with([kimchi_season(extra)]))
-  tab.click(css("[role=tab]", showing: "Busy periods"))
+  tab = open_periods(sample_with([kimchi_season(extra)]))
   expect notes(tab).size == 3
     and notes(tab)[..2] == [
       "Sites {sites} overflow.",

@@ -1,18 +1,9 @@
 import ./complex { Pin }
 import ./generated_complexes { busy }
 import ./grid { line }
-import ./example_complexes { two_roads }
+import ./example_complexes { two_roads, with_stray_road }
 import ./report { problems }
-import ./sample { sample }
 import ./search { best_plan }
-
-// The sample, with one stray click of road behind block 104.
-pub fn with_stray_road() -> Complex {
-  var complex = sample()
-  (complex.settings.window_clearance, complex.settings.walk_goal) = (10, 60)
-  complex.truck_roads.add(Spot(8, 23))
-  complex
-}
 
 test "a stray click of road doesn't bring a site to it, with the sample's gate or without" {
   var complex = with_stray_road()
@@ -39,19 +30,19 @@ test "the largest piece counts, corners join, and a tie goes to the first in rea
 }
 
 // The sites' columns, and West's and East's walks.
-fn plan_with(gates: [Spot]) -> (List<Int>, List<Int>) {
+fn sites_and_walks(gates: [Spot]) -> (List<Int>, List<Int>) {
   plan = best_plan(Complex { ..two_roads(), gates: Set.of(gates) })
   expect plan.sites.all(site => site.spot.y == 10)
   (plan.sites.map(site => Int(site.spot.x)), plan.trips.values().map(trip => trip.meters))
 }
 
 test "once there's a gate, just the pieces with one count" {
-  expect plan_with([]) == ([10], [30, 180])
-  expect plan_with([Spot(47, 13)]) == ([43], [195, 15])
-  expect plan_with([Spot(0, 13), Spot(47, 13)]) == ([5, 45], [5, 5])
+  expect sites_and_walks([]) == ([10], [30, 180])
+  expect sites_and_walks([Spot(47, 13)]) == ([43], [195, 15])
+  expect sites_and_walks([Spot(0, 13), Spot(47, 13)]) == ([5, 45], [5, 5])
 
   // A gate that's off the road lets no truck in, even if it touches one.
-  expect plan_with([Spot(48, 13)]) == plan_with([])
+  expect sites_and_walks([Spot(48, 13)]) == sites_and_walks([])
 }
 
 test "erasing the road and the gates under the buildings changes no plan or warning" (seed: u32) {

@@ -73,8 +73,7 @@ test "the period's tab and the map show every extra, and every overflow" {
   period = complex.periods.by_id[0]
   sites = best_plan(complex).sites
   extras = extras_at(complex, period, sites, period.spare_bins)
-  tab = open_with(complex)
-  tab.click(css("[role=tab]:nth-child(2)"))
+  tab = open_periods(complex)
   warnings = period_warnings(complex, period, sites)
   expect overflow_notes(tab) == summary_of(warnings)
   expect tab.texts(css("#map .extras")) == extras.filter(n => n > 0).map(n => "+{n}")

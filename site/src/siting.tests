@@ -3,7 +3,7 @@ import ./complex { Building, Entrance }
 import ./grid { line }
 
 // A footpath along row 5, with a truck road ten meters south of its western end.
-fn street() -> Complex {
+fn short_lane() -> Complex {
   Complex {
     footpaths: Set.of(line(Spot(0, 5), Spot(9, 5))),
     truck_roads: Set.of(line(Spot(0, 7), Spot(3, 7))),
@@ -11,7 +11,7 @@ fn street() -> Complex {
 }
 
 test "the truck reaches exactly as far as its setting" {
-  var complex = street()
+  var complex = short_lane()
   expect allowed_spots(complex) == line(Spot(0, 5), Spot(5, 5))
   complex.settings.truck_reach = 10
   expect allowed_spots(complex) == line(Spot(0, 5), Spot(3, 5))
@@ -20,7 +20,7 @@ test "the truck reaches exactly as far as its setting" {
 }
 
 test "a site may be exactly the clearance from a window, and no nearer" {
-  var complex = street()
+  var complex = short_lane()
   complex.windows.add(Spot(2, 3))
   complex.settings.window_clearance = 10
   expect is_allowed(complex, truck_stops(complex), Spot(2, 5))
@@ -29,7 +29,7 @@ test "a site may be exactly the clearance from a window, and no nearer" {
 }
 
 test "the truck doesn't reach through a building" {
-  var complex = street()
+  var complex = short_lane()
   complex.settings.truck_reach = 30
   complex.truck_roads = Set.of([Spot(2, 9)])
   expect is_allowed(complex, truck_stops(complex), Spot(2, 5))
@@ -117,7 +117,7 @@ test "no site is allowed where buildings shut it off from the truck" (seed: u32)
 }
 
 test "a site needs a free piece of footpath" {
-  var complex = street()
+  var complex = short_lane()
   complex.truck_roads.add(Spot(0, 5))
   complex.entrances[Spot(1, 5)] = Entrance { name: "A", households: 1 }
   complex.buildings.push(Building { name: "101", area: Area.between(Spot(2, 2), Spot(3, 5)) })
@@ -128,7 +128,7 @@ test "a site needs a free piece of footpath" {
 }
 
 test "no site stands on road that's cut off" {
-  var complex = street()
+  var complex = short_lane()
   complex.truck_roads.add(Spot(2, 5))
   expect objections(complex, truck_stops(complex), Spot(2, 5)) == [:in_the_way]
 }
