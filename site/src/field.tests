@@ -80,7 +80,7 @@ test "every figure takes the range that its notice gives, and nothing else" {
   }
 }
 
-test "the first day gets a notice too, once it's entered or left" {
+test "a first day that's blank or out of range gets a notice, once it's entered or left" {
   tab = open_at(:period)
   tab.type("First day", each("", "1999-12-31", "3000-01-01"))
   wait(1s)

@@ -20,12 +20,12 @@ test "keeping the sites changes no site, walk, bin count or forecast" (sketch: S
   check_turning_on(drawn(sketch))
 }
 
-test "keeping a busy drawing's sites changes nothing either" (seed: u32) {
+test "keeping a busy drawing's sites changes no site, walk, bin count or forecast" (seed: u32) {
   check_turning_on(busy(seed))
 }
 
 // These columns, rows and bins were recorded before sites could be kept.
-test "a drawing whose sites aren't kept gets the plan that it always did" {
+test "with its sites not kept, the sample gets its recorded plans at 550, 650 and 700 g" {
   plans = [550, 650, 700].map(household_grams => {
     plan = best_plan(Complex { ..sample(), settings: Settings { household_grams } })
     plan.sites.map(site => "{site.spot.x},{site.spot.y}:{site.bins}").join(" ")

@@ -109,7 +109,7 @@ fn check_both_gates(tab: BrowserTab) {
   expect tab.count(css(".note")) == 1 and tab.count(css(".note.success")) == 1
 }
 
-test "gates are marked, erased, undone, kept and saved like any other mark" {
+test "gates are marked, erased, undone, reloaded and saved like anything else that's drawn" {
   tab = open_with(two_roads())
   tab.click("Truck gate")
   click_spot(tab, 47, 13)

@@ -31,7 +31,7 @@ test "erasing at the end of an entrance's marker takes the entrance, and no wind
   expect path_of(tab, ".window") == windows and tab.count(css("#map .building")) == 8
 }
 
-test "nor does it take the building" {
+test "erasing at the end of an entrance's marker leaves its building" {
   tab = open_with(Complex {})
   tab.click("Building")
   drag(tab, 2, 2, 14, 6)
@@ -49,7 +49,7 @@ test "pinning the side of a kept site's marker pins that site" {
   expect pinned_place(tab) == "translate(440 80)" and places(tab) == six and totals(tab)[1] == "22"
 }
 
-test "the same click pins its own spot if the site is only proposed" {
+test "pinning the side of a site that's only proposed pins the spot that's clicked" {
   tab = open_tab("/")
   tab.click("Pin")
   click_spot(tab, 43, 8)
@@ -181,7 +181,7 @@ test "the ring shows the marker that a click means, even if the hand slips into 
     == if is_canceled { yard() } else { Complex { ..yard(), entrances: Map() } }
 }
 
-test "a finger's tap means a marker too" {
+test "a finger's tap on a marker's edge means that marker" {
   tab = open_with(yard())
   tab.click("Erase")
   tab.finger_down(css("#map"), 267.0, 160.0)

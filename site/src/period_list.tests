@@ -1,8 +1,11 @@
-import test_tabs { BrowserTab, css, wait }
+import test_tabs { BrowserTab, css, open_tab }
 import ./complex { Entrance, Pin }
 import ./grid { Spot }
-import ./example_complexes { chuseok, kimchi_season, sample_with }
-import ./page_steps { choose_period, enter, extras, notes, notices, open_periods, period_badge }
+import ./example_complexes { chuseok, kimchi_season, sample_with, without_truck }
+import ./page_steps {
+  choose_period, enter, extras, mark_date, notes, notices, open_periods, overflows, period_badge,
+  save_and_open_elsewhere, show_periods,
+}
 
 with test_tabs
 
@@ -71,14 +74,6 @@ test "a period that moves past another stays chosen" {
   expect tab.value("First day") == "2027-09-14" and chosen(tab) == ["Chuseok"]
 }
 
-test "a date that's still being typed goes to its own period when another is chosen" {
-  tab = open_periods(sample_with([chuseok(), kimchi_season(60)]))
-  tab.type("First day", "2027-09-15")
-  choose_period(tab, "Kimchi season")
-  wait(1s)
-  expect rows(tab) == ["Chuseok Wed Sep 15, 2027", "Kimchi season Sat Nov 20, 2027"]
-}
-
 test "a first day or a length that comes too close is refused, naming the other period" {
   (field, refused, taken) = each(("First day", "2027-11-11", "2027-11-10"), ("Length", "31", "30"))
   tab = open_periods(sample_with([chuseok(), kimchi_season(60)]))
@@ -93,20 +88,55 @@ test "a first day or a length that comes too close is refused, naming the other 
   expect tab.value(field) == taken and tab.stored(:local, "complex") != saved
 }
 
-test "a picked date that's too close gets one notice, without waiting for the field to be left" {
-  tab = open_periods(sample_with([chuseok(), kimchi_season(60)]))
-  tab.type("First day", "2027-11-11")
-
-  // A change that comes without a key is a pick.
-  tab.fire_event("First day", "change")
-  expect notices(tab).size == 1
-  tab.focus("Length")
-  expect notices(tab).size == 1 and tab.value("First day") == "2027-09-14"
-}
-
 test "the badge counts every period's overflowing sites, and each other problem once" {
   var complex = sample_with([kimchi_season(200), kimchi_season(200)])
   complex.entrances[Spot(0, 0)] = Entrance { name: "Lodge", households: 1 }
   complex.pins[Spot(59, 0)] = Pin { bins: 1 }
   expect period_badge(open_periods(complex)) == ["14"]
+}
+
+// All that the tab shows for each of the three periods, and then the Plan tab.
+fn everything(tab: BrowserTab) -> List<Text> {
+  show_periods(tab)
+  var shown = period_badge(tab) + tab.texts(css(".periods strong"))
+  for name in ["Seollal", "Chuseok", "Kimchi season"] {
+    choose_period(tab, name)
+    shown += tab.texts(css(".panel"))
+  }
+
+  tab.click("Plan")
+  shown + tab.texts(css(".panel"))
+}
+
+test "three periods leave each other and the plan alone, and are saved" {
+  set_time_limit(120s)
+  tab = open_periods(sample_with([without_truck(chuseok(), 9, [14, 15, 16]), kimchi_season(100)]))
+  in_chuseok = overflows(tab)
+  tab.click("Add a period")
+  enter(tab, "Name", "Seollal")
+  enter(tab, "First day", "2027-02-06")
+  enter(tab, "Length", "4")
+  enter(tab, "Extra waste each day", "50")
+  enter(tab, "Spare bins to borrow", "0")
+  for day in [6, 7, 8] { mark_date(tab, 2, day, "No truck") }
+  expect notes(tab)[..2] == [
+    "Sites A, B, C, D, E and F overflow.",
+    "To end every overflow, it takes 18 spare bins in all, and a limit of 5 for “Most extras at one site”.",
+  ]
+  expect overflows(tab)[1].contains("Tue Feb 9 (by 436.1 kg)")
+  choose_period(tab, "Chuseok")
+  expect overflows(tab) == in_chuseok
+
+  shown = everything(tab)
+  expect shown[..4] == ["16", "Seollal", "Chuseok", "Kimchi season"]
+  expect shown.last() == open_tab("/", browser: "home").texts(css(".panel"))[0]
+  tab.reload()
+  expect everything(tab) == shown
+  expect everything(save_and_open_elsewhere(tab)) == shown
+
+  show_periods(tab)
+  enter(tab, "First day", "2027-09-23")
+  expect notices(tab)[0].contains("“Chuseok”") and tab.value("First day") == "2027-11-20"
+  enter(tab, "First day", "2027-09-24")
+  expect tab.texts(css(".periods small"))[2] == "Fri Sep 24, 2027"
 }

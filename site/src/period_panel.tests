@@ -1,4 +1,4 @@
-import test_tabs { BrowserTab, css, open_tab, wait }
+import test_tabs { BrowserTab, css, open_tab }
 import ./complex { Complex, Pin, Period }
 import ./grid { Spot }
 import ./example_complexes { kimchi_season, sample_with, street }

@@ -34,7 +34,7 @@ test "new periods take the first free dates, and there's no ninth" {
     == [(2, 6), (9, 1), (9, 14), (9, 24), (10, 4), (10, 14), (10, 24), (11, 3)]
 }
 
-test "a new period finds free dates at the very end of the calendar too" {
+test "a new period finds free dates at the very end of the calendar" {
   last = Period { start: time.Date { year: 2999, month: 12, day: 31 } }
   var periods = Periods.of_one(last)
   expect periods.add(last) == 1 and periods.by_id[1].start.year == 2000

@@ -83,7 +83,9 @@ test "no plan is better for moving or dropping one site" (seed: u32) {
   check_moves(Complex { ..busy(seed), passed_over: [] })
 }
 
-test "nor is one that a gap in the footpaths takes over the limit" (seed: u32) {
+test "no plan that a gap takes over the limit is better for moving or dropping one site" (
+  seed: u32,
+) {
   var complex = Complex { ..busy(seed), passed_over: [] }
   complex.footpaths.retain(spot => spot.x != 3)
   complex.settings.most_sites = 1

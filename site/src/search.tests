@@ -8,7 +8,7 @@ fn columns_chosen(complex: Complex) -> List<Int> {
   best_plan(complex).sites.map(site => Int(site.spot.x))
 }
 
-test "it takes the fewest sites that meet the walking goal, and then the least walking" {
+test "the search takes the fewest sites that meet the walking goal, and then the least walking" {
   var complex = street()
   complex.settings.walk_goal = 200
   expect columns_chosen(complex) == [10]
@@ -20,7 +20,7 @@ test "it takes the fewest sites that meet the walking goal, and then the least w
   expect columns_chosen(complex) == [10, 16, 40]
 }
 
-test "it adds a site rather than let one overflow, but keeps to the limit on sites" {
+test "the search adds a site rather than let one overflow, but keeps to the limit on sites" {
   var complex = street()
   (complex.settings.walk_goal, complex.settings.most_bins) = (200, 2)
   expect columns_chosen(complex) == [10, 16]
@@ -28,7 +28,7 @@ test "it adds a site rather than let one overflow, but keeps to the limit on sit
   expect columns_chosen(complex) == [10]
 }
 
-test "it drops a site that later ones have made needless" {
+test "the search drops a site that later ones have made needless" {
   var complex = Complex { ..street(), entrances: Map() }
   for x in [36, 26, 14, 22] {
     complex.entrances[Spot(x, 9)] = Entrance { name: "{x}", households: 10 }
@@ -40,7 +40,7 @@ test "it drops a site that later ones have made needless" {
   expect 17 <= west <= 19 and east == 31
 }
 
-test "it plans around a pin" {
+test "the search plans around a pin" {
   var complex = street()
   complex.pins[Spot(13, 10)] = Pin { bins: 1 }
   expect columns_chosen(complex) == [13, 40]
@@ -62,12 +62,12 @@ test "a retry moves away from the spots that were passed over, and still meets t
     == [13, 37]
 }
 
-test "it proposes nothing without entrances, or without a truck road" {
+test "the search proposes nothing without entrances, or without a truck road" {
   expect columns_chosen(Complex { ..street(), entrances: Map() }).is_empty()
   expect columns_chosen(Complex { ..street(), truck_roads: Set() }).is_empty()
 }
 
-test "it adds three sites at once, where one or two would only overflow more" {
+test "the search adds three sites at once, where one or two would only overflow more" {
   var complex = Complex {
     footpaths: Set.of(line(Spot(10, 10), Spot(18, 10)) + line(Spot(14, 10), Spot(14, 22))),
     truck_roads: Set.of(line(Spot(0, 12), Spot(20, 12)) + line(Spot(16, 12), Spot(16, 22))),
@@ -86,7 +86,7 @@ test "it adds three sites at once, where one or two would only overflow more" {
   expect problems(complex, plan).is_empty()
 }
 
-test "it moves several sites at once, where that saves a long walk" {
+test "the search moves several sites at once, where that saves a long walk" {
   var complex = sample()
   complex.settings.household_grams = 850
   plan = best_plan(complex)

@@ -49,7 +49,7 @@ test "dates can be marked with the keys alone" {
   expect marks(tab) == ["Extra pickup: Sun Nov 28."] and tab.count(css(".span :focus")) == 0
 }
 
-test "marks that a move leaves outside the span aren't counted until it returns (case 8)" {
+test "marks that a move leaves outside the span aren't counted until it returns" {
   tab = open_periods(sample_with([without_truck(chuseok(), 9, [14, 15, 16])]))
   before = overflows(tab)
   enter(tab, "First day", "2027-09-21")

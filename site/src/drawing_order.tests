@@ -109,17 +109,21 @@ test "a drawing gets the same plan and warnings in any order" (sketch: Sketch, s
   check_any_order(drawn(sketch), seed)
 }
 
-test "so does a busy one" (seed: u32) { check_any_order(busy(seed), seed) }
+test "a busy drawing gets the same plan and warnings in any order" (seed: u32) {
+  check_any_order(busy(seed), seed)
+}
 
-test "so does one that's edited after its sites were kept" (seed: u32) {
+test "a drawing that's edited after its sites were kept gets the same plan in any order" (
+  seed: u32,
+) {
   check_any_order(edited_since_keeping(seed), seed)
 }
 
-test "so does one whose kept sites are all gone, so that each has to be added" (seed: u32) {
+test "a drawing whose kept sites are all gone gets the same stopgaps in any order" (seed: u32) {
   check_any_order(Complex { ..busy(seed), pins: Map(), kept_sites: Set() }, seed)
 }
 
-test "so does the sample, with figures that make the search work hard" {
+test "the sample gets the same plan in any order, with figures that make the search work hard" {
   set_time_limit(120s)
   seed = u32(each(0..20))
   var dice = random.new(seed), complex = heavy_sample()
@@ -133,7 +137,7 @@ test "so does the sample, with figures that make the search work hard" {
   check_any_order(complex, seed)
 }
 
-test "so does one that allows more spots than the search tries" {
+test "a drawing with more allowed spots than the search tries gets the same plan in any order" {
   set_time_limit(120s)
   var complex = heavy_sample()
   (complex.settings.window_clearance, complex.settings.truck_reach) = (5, 100)

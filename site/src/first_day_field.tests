@@ -6,7 +6,7 @@ import test_tabs { BrowserTab, becomes_true, css, wait }
 import time
 import ./complex { Period }
 import ./example_complexes { chuseok, in_2027, kimchi_season, sample_with, street }
-import ./page_steps { enter, notices, open_periods, show_periods }
+import ./page_steps { choose_period, enter, notices, open_periods, show_periods }
 import ./words { date_and_year }
 
 with test_tabs, Clock = FakeClock { ms: (in_2027(1, 9).start_of_day() + 9h).ms() }
@@ -69,7 +69,7 @@ test "a half-typed first day isn't kept by a reload, or by a pick that's refused
   expect listed_day(tab) == ["Sat Jan 9, 2027"]
 }
 
-test "an arrow in the field is typing too" {
+test "an arrow in the first day's field counts as typing, and doesn't move the period" {
   tab = open_new_period()
   tab.press(each("up", "alt+up"))
   wait(1s)
@@ -96,6 +96,26 @@ test "a pick that's still on trial can't undo another tab's work" {
   tab.store(:local, "complex", json.encode(sample_with([chuseok()])))
   tab.focus("Length")
   expect listed_day(tab) == ["Tue Sep 14, 2027"] and tab.is_disabled("Undo")
+}
+
+test "a date that's still being typed goes to its own period when another is chosen" {
+  tab = open_periods(sample_with([chuseok(), kimchi_season(60)]))
+  tab.type("First day", "2027-09-15")
+  choose_period(tab, "Kimchi season")
+  wait(1s)
+  expect tab.texts(css(".periods li"))
+    == ["Chuseok Wed Sep 15, 2027", "Kimchi season Sat Nov 20, 2027"]
+}
+
+test "a picked date that's too close gets one notice, without waiting for the field to be left" {
+  tab = open_periods(sample_with([chuseok(), kimchi_season(60)]))
+  tab.type("First day", "2027-11-11")
+
+  // A change that comes without a key is a pick.
+  tab.fire_event("First day", "change")
+  expect notices(tab).size == 1
+  tab.focus("Length")
+  expect notices(tab).size == 1 and tab.value("First day") == "2027-09-14"
 }
 
 // Types a date with pauses, and gives it if there is such a date. Nothing counts until it's

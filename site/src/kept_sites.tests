@@ -1,4 +1,4 @@
-// The owner's cases for keeping the sites, on the sample, and the switch itself.
+// “Keep these sites” on the page: the switch, what edits do to kept sites, and the printout.
 import test_tabs { BrowserTab, css, open_tab }
 import ./complex { Complex }
 import ./example_complexes { street }
@@ -14,7 +14,7 @@ const on_paper = "These sites are kept, and not chosen afresh."
 
 fn set_grams(tab: BrowserTab, grams: Int) { set(tab, "Daily waste of a household", grams) }
 
-test "turning the switch on changes nothing that's shown, and is one step to undo" {
+test "turning on “Keep these sites” changes nothing that's shown, and is one step to undo" {
   tab = open_tab("/")
   before = tab.texts(css(".totals, .verdict, .site-card"))
   expect not tab.is_checked(switch) and not tab.is_disabled("Try another layout")
@@ -28,7 +28,7 @@ test "turning the switch on changes nothing that's shown, and is one step to und
   expect tab.is_checked(switch)
 }
 
-test "the switch is there when there's a plan, and for as long as it's on" {
+test "“Keep these sites” is there when there's a plan, and for as long as it's on" {
   expect open_with(Complex {}).count(css(".keep")) == 0
   tab = open_with(street())
   tab.click(switch)
@@ -48,7 +48,7 @@ test "sites that are kept in one tab stay through an edit in another" {
   }
 }
 
-test "case 1: at 700 g the six stay and B overflows, until the switch is turned off" {
+test "at 700 g the six kept sites stay and B overflows, until the switch is turned off" {
   tab = open_kept()
   set_grams(tab, 700)
   expect places(tab) == six and bins(tab) == "5 5 3 4 4 4"
@@ -62,14 +62,14 @@ test "case 1: at 700 g the six stay and B overflows, until the switch is turned 
   expect places(tab) == six and tab.is_checked(switch)
 }
 
-test "case 2: at 400 g the six have fewer bins, and none is called wired" {
+test "at 400 g the six kept sites have fewer bins, and none is called wired" {
   tab = open_kept()
   set_grams(tab, 400)
   expect places(tab) == six and bins(tab) == "3 4 2 2 2 3"
   expect tab.count(css(".wired, #map .plug")) == 0
 }
 
-test "case 3: the six stay with a limit of 4, and the warning says that it's because they're kept" {
+test "six kept sites stay with a limit of 4, and the warning says that it's because they're kept" {
   tab = open_kept()
   set(tab, "Most sites", 4)
   expect places(tab) == six and bins(tab) == "4 5 3 3 3 4"
@@ -81,7 +81,7 @@ test "case 3: the six stay with a limit of 4, and the warning says that it's bec
   ]
 }
 
-test "case 3: the six stay with a walking goal of 70 m, and the long walks are named" {
+test "kept sites stay with a walking goal of 70 m, and the long walks are named" {
   tab = open_kept()
   set(tab, "Longest walk to aim for", 70)
   expect places(tab) == six
@@ -89,7 +89,7 @@ test "case 3: the six stay with a walking goal of 70 m, and the long walks are n
     == ["The walk is over your 70 m goal from 102-2 (80 m), 104-1 (75 m) and 107-2 (80 m)."]
 }
 
-test "case 4: the six stay when a footpath is cut, and 102-1 walks to B" {
+test "kept sites stay when a footpath is cut, and 102-1 walks to B" {
   tab = open_kept()
   tab.click("Erase")
   click_spot(tab, 20, 8)
@@ -100,7 +100,7 @@ test "case 4: the six stay when a footpath is cut, and 102-1 walks to B" {
   expect tab.texts(css("tbody tr", showing: "102-1")) == ["102-1 B 100 m"]
 }
 
-test "case 5: pinning leaves a kept site in place, and a pin elsewhere comes and goes" {
+test "pinning leaves a kept site in place, and a pin elsewhere comes and goes" {
   tab = open_kept()
   for button in ["Pin site B", "Unpin site B"] {
     tab.click(button)
@@ -125,7 +125,7 @@ test "a pin that was showing when the switch was turned on stays when it's unpin
   expect showing.has("250 100") and places(tab) == showing and tab.count(css("#map .plug")) == 0
 }
 
-test "case 6: kept sites take extras in the kimchi season" {
+test "kept sites take extras in the kimchi season" {
   tab = open_kept()
   set_grams(tab, 700)
   show_periods(tab)
@@ -143,7 +143,7 @@ test "case 6: kept sites take extras in the kimchi season" {
   ]
 }
 
-test "case 7: a retry's sites are kept, through an edit, a reload and a file" {
+test "a retry's sites are kept, through an edit, a reload and a file" {
   tab = open_tab("/")
   tab.click("Try another layout")
   retried = places(tab)
@@ -162,7 +162,7 @@ test "case 7: a retry's sites are kept, through an edit, a reload and a file" {
   expect other.is_visible(on_paper) and not other.is_visible(css(".keep"))
 }
 
-test "turning the switch on and off again leaves a retry as it was" {
+test "turning “Keep these sites” on and off again leaves a retry as it was" {
   tab = open_tab("/")
   tab.click("Try another layout")
   retried = places(tab)

@@ -56,7 +56,7 @@ test "a better layout exists for just 2 of 3,000 busy drawings, and it overflows
   expect misses(busy, 3000) == [(1126, :more_overflow), (1803, :more_overflow)]
 }
 
-test "none exists for 1,000 drawings whose pin is at the end of a lane" {
+test "no better layout exists for 1,000 drawings whose pin is at the end of a lane" {
   set_time_limit(120s)
   expect misses(pinned_lane, 1000) == []
 }
