@@ -49,20 +49,17 @@ pub action remove(removed: Int) {
 }
 
 // If the change would bring this period too close to another, it's refused, and that one is
-// returned.
-pub fn change(id: Int, make_change: fn(edit Period)) -> ignorable Period? {
+// returned. It's a step to undo, unless it's only `on_trial` (see project.try_change).
+pub fn change(id: Int, make_change: fn(edit Period), on_trial: Bool = false) -> ignorable Period? {
   // A period that's only shown for being the earliest has to stay shown when it moves.
   @chosen = @id
   var in_the_way: Period? = none
-  project.change(it => in_the_way = change_in(edit it, id, make_change))
-  in_the_way
-}
+  if on_trial {
+    project.try_change(it => in_the_way = change_in(edit it, id, make_change))
+  } else {
+    project.change(it => in_the_way = change_in(edit it, id, make_change))
+  }
 
-// The same, in place of the last change that was tried.
-pub fn try_change(id: Int, make_change: fn(edit Period)) -> Period? {
-  @chosen = @id
-  var in_the_way: Period? = none
-  project.try_change(it => in_the_way = change_in(edit it, id, make_change))
   in_the_way
 }
 

@@ -1,7 +1,9 @@
 // The fields for figures. They act on `change` and not on each key, so a half-typed number never
 // moves the plan.
 import widgets/toasts
+import ./complex { Period }
 import ./figures { Range, whole_number }
+import ./period { dates_of, title_of }
 
 // A row of a form: its words, then its input, then a unit.
 pub view Field(label: Str, unit: Str, range: Range, figure: Int, on.enter: Int) {
@@ -41,3 +43,10 @@ pub view FigureInput(
 }
 
 pub fn refuse(label: Str, wanted: Str) { toasts.show("{label}: Enter {wanted}.", kind: :error) }
+
+pub fn refuse_near(label: Str, other: Period) {
+  toasts.show(
+    "{label}: That's too close to “{title_of(other)}” ({dates_of(other)}). Leave at least seven days between periods.",
+    kind: :error,
+  )
+}

@@ -3,7 +3,6 @@ import clock { FakeClock }
 import json
 import random { Rng }
 import test_tabs { BrowserTab, becomes_true, css, wait }
-import time
 import ./complex { Period }
 import ./example_complexes { chuseok, in_2027, kimchi_season, sample_with, street }
 import ./page_steps { choose_period, enter, notices, open_periods, show_periods }

@@ -1,17 +1,16 @@
 // A busy period: its figures, its extra bins and a chart for each site.
 import icons { Icon }
-import time
-import widgets/toasts
 import ./agenda
 import ./booking { with_pickups }
 import ./chart { FillChart }
-import ./complex { Period, PeriodDays, PeriodStart }
-import ./field { Field, refuse }
+import ./complex { Period, PeriodDays }
+import ./field { Field, refuse_near }
+import ./first_day_field { FirstDayField }
 import ./markers { SiteLetter, color_of }
 import ./outlook { Outlook, SiteOutlook }
 import ./plan_panel { ChartKey, Verdict }
 import ./project
-import ./period { calendar_for, dates_of, first_day, removal_day, title_of }
+import ./period { calendar_for, first_day, removal_day }
 import ./period_list { Invitation, PeriodList }
 import ./truck_dates { TruckDates }
 import ./words { date_name, day_of_month, letter }
@@ -67,7 +66,7 @@ view PeriodFields(id: Int, period: Period) {
         on.change={agenda.change(id, it => it.name = value)}
       />
     </label>
-    <StartField id={id} start={period.start}/>
+    <FirstDayField id={id} start={period.start}/>
     <Field
       label="Length"
       unit="days"
@@ -97,73 +96,6 @@ view PeriodFields(id: Int, period: Period) {
       on.enter={agenda.change(id, it => it.most_at_a_site = value)}
     />
   </section>
-}
-
-fn refuse_near(label: Str, other: Period) {
-  toasts.show(
-    "{label}: That's too close to “{title_of(other)}” ({dates_of(other)}). Leave at least seven days between periods.",
-    kind: :error,
-  )
-}
-
-// A date field changes with each key, so a typed date waits for Enter, or for the field to be left.
-// A picked one counts at once. But some browsers report each date that's passed in the pop-up
-// calendar, so a pick is on trial until the field is next pressed or left.
-view StartField(id: Int, start: time.Date) {
-  var shown: time.Date? = start
-  var is_typing = false
-
-  // A date that's too close stays in the field until that's left, since the calendar may be open.
-  var refused: time.Date? = none
-
-  task follow_undo {
-    restart on start
-
-    if @refused is none { @shown = start }
-  }
-
-  live allowed = if @shown is some(date) { PeriodStart.of(date) } else { none }
-
-  fn try_date() {
-    date = copy @allowed
-    in_the_way = agenda.try_change(id, it => it.start = date else it.start)
-    if in_the_way is some(other) and @refused != @shown { refuse_near("First day", other) }
-    @refused = if in_the_way is none { none } else { @shown }
-  }
-
-  fn leave() {
-    try_date()
-    project.end_trial()
-    if @allowed is none { refuse("First day", "a date in the years 2000 to 2999") }
-    @refused = none
-    @shown = project.complex.periods.by_id.get(id)?.start
-  }
-
-  fn press(is_typed: Bool) {
-    project.end_trial()
-    @is_typing = is_typed
-  }
-
-  <label class="field">
-    "First day"
-    <input
-      type="date"
-      min="2000-01-01"
-      max="2999-12-31"
-      value={edit @shown}
-      on.pointerdown={press(false)}
-      on.keydown={press(not may_open_calendar(event))}
-      on.keyup={@is_typing = false}
-      on.change={if not @is_typing { try_date() }}
-      on.blur={leave()}
-      on.keydown.enter={leave()}
-    />
-  </label>
-}
-
-// The field doesn't hear such a key's release, which goes to the calendar.
-fn may_open_calendar(event: KeyEvent) -> Bool {
-  event.key is " " | "Enter" | "F4" or (event.alt and event.key == "ArrowDown")
 }
 
 view PeriodPlan(period: Period, outlook: Outlook) {

@@ -9,7 +9,7 @@ import ./search { best_plan }
 
 var history = undo.History<Complex>.new(max_steps: 200)
 
-// The drawing as it was before the change that's being tried, if there is one.
+// The drawing as it was before the change that's on trial, if there is one.
 var before_trial: Complex? = none
 
 // Undo would erase another tab's work, so it starts over when one saves.
@@ -38,16 +38,33 @@ pub live can_redo = @history.can_redo() and @before_trial is none
 
 // Makes a change as one step that can be undone.
 pub fn change(make_change: fn(edit Complex)) {
-  end_trial()
-  var changed = copy @complex
+  var changed = start_step()
   @history.change(edit changed, make_change)
   if changed != @complex { @store.set(changed) }
 }
 
-// Makes a change in place of the last one that was tried. It's shown and saved, but only becomes a
-// step when the trial ends. So a trial that ends as it began leaves no trace.
+pub fn undo_change() {
+  var changed = start_step()
+  if @history.undo(edit changed) { @store.set(changed) }
+}
+
+pub fn redo_change() {
+  var changed = start_step()
+  if @history.redo(edit changed) { @store.set(changed) }
+}
+
+// Gives the drawing that an edit, Undo or Redo starts from. A change that's still on trial came
+// before it, and so becomes a step first.
+fn start_step() -> Complex {
+  catch_up_with_other_tabs()
+  end_trial()
+  copy @complex
+}
+
+// Puts a change on trial, in place of any that already is. It's shown and saved at once, but only
+// becomes a step to undo when the trial ends. So a trial that ends as it began leaves no trace.
 pub fn try_change(make_change: fn(edit Complex)) {
-  @store.read_again()
+  catch_up_with_other_tabs()
   before = copy (@before_trial else @complex)
   var changed = copy before
   make_change(edit changed)
@@ -55,22 +72,14 @@ pub fn try_change(make_change: fn(edit Complex)) {
   if changed != @complex { @store.set(changed) }
 }
 
+// Makes the change that's on trial, if there is one, a step to undo.
 pub fn end_trial() {
-  @store.read_again()
   if @before_trial.take() is some(before) { @history.record(before) }
 }
 
-pub fn undo_change() {
-  end_trial()
-  var changed = copy @complex
-  if @history.undo(edit changed) { @store.set(changed) }
-}
-
-pub fn redo_change() {
-  end_trial()
-  var changed = copy @complex
-  if @history.redo(edit changed) { @store.set(changed) }
-}
+// This tab may not have heard of another's save, as when it was frozen. Whatever saves has to read
+// that first, or it would save over it.
+pub fn catch_up_with_other_tabs() { @store.read_again() }
 
 fn forget_history() {
   @history.clear()
