@@ -83,7 +83,8 @@ pub fn erase_top(edit complex: Complex, spot: Spot) {
 
   if complex.entrances.has(spot) { return remove_entrance(edit complex, spot) }
 
-  // A pin's marker also covers the spots around it.
+  // A pin's marker also covers the spots around it. An entrance's only covers part of them, which
+  // aiming.stet allows for.
   if nearest_touching(complex.pins.keys(), spot) is some(pinned) {
     return unpin(edit complex, pinned)
   }

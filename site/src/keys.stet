@@ -1,7 +1,7 @@
 // The keyboard: the page's shortcuts, and drawing without a pointer.
 import widgets/shortcuts { Command, Keys }
-import ./grid { Spot, columns, rows }
 import ./project
+import ./stroke { move_cursor }
 import ./tools { Tool }
 
 pub type Shortcut = tool(Tool) | undo | redo | back_out
@@ -29,33 +29,22 @@ pub fn press_on_page(event: KeyEvent) {
     :tool(tool) => tools.choose(tool)
     :undo => project.undo_change()
     :redo => project.redo_change()
-    :back_out => if tools.anchor is none { tools.choose(:select) } else { tools.cancel_stroke() }
+    :back_out => if stroke.is_under_way { stroke.cancel() } else { tools.choose(:select) }
   }
 }
 
 pub fn press_on_map(event: KeyEvent) {
+  stroke.turn_to_keys()
   stride = if event.shift { 5 } else { 1 }
   match event.key {
     "ArrowLeft" => move_cursor(-stride, 0)
     "ArrowRight" => move_cursor(stride, 0)
     "ArrowUp" => move_cursor(0, -stride)
     "ArrowDown" => move_cursor(0, stride)
-    "Enter" | " " => if not event.repeat { mark() }
+    "Enter" | " " => if not event.repeat { stroke.mark() }
     else => return
   }
 
   event.prevent_default()
   event.stop_propagation()
-}
-
-fn move_cursor(east: Int, south: Int) {
-  from = tools.cursor else Spot(columns / 2, rows / 2)
-  tools.point_at(Spot(from.x + east, from.y + south))
-}
-
-// A line or a box takes one press at each end.
-fn mark() {
-  if tools.anchor is not none { return tools.finish_stroke() }
-  tools.begin_stroke()
-  if tools.tool.gesture == :click { tools.finish_stroke() }
 }

@@ -5,31 +5,22 @@ import ./grid { Area, Spot, columns, line, rows, spacing }
 import ./grounds { AreaShape, Grounds }
 import ./keys
 import ./legend { Overlay }
-import ./markers { Markers, markers_under }
+import ./markers { Markers }
 import ./network { stride }
 import ./project
 import ./selection
 import ./shapes { polyline, unit, view_box }
+import ./stroke { spot_under }
 import ./tools
 
-// A hand may slip this many pixels in a click.
-const most_slip = 3.0
-
 pub view MapView(shows_period: Bool) {
-  // The pointer that's making the stroke.
-  var pointer: Int? = none
-  var pressed_at = (0.0, 0.0)
   var zoom = Zoom.new()
-
-  // The spot of the marker that a click would mean.
-  var aim: Spot? = none
 
   // The arrows move the cursor and don't pan, so the frame has to follow it.
   fn press_key(event: KeyEvent) {
-    before = copy tools.cursor
-    if @pointer is none { @aim = none }
+    before = copy stroke.cursor
     keys.press_on_map(event)
-    if tools.cursor is some(cursor) and cursor != before { @zoom = panned_to(@zoom, cursor) }
+    if stroke.cursor is some(cursor) and cursor != before { @zoom = panned_to(@zoom, cursor) }
   }
 
   fn press(event: PointerEvent) {
@@ -41,36 +32,7 @@ pub view MapView(shows_period: Bool) {
     // With the Select tool, the frame around the map takes the rest of the gesture for panning.
     if tools.tool == :select { return select_at(spot_under(event)) }
     event.stop_propagation()
-
-    // A second finger is an attempt to pinch, and not to draw.
-    if @pointer is some(other) and other != event.id { return give_up() }
-    (@pointer, @pressed_at) = (event.id, (event.client_x, event.client_y))
-    hover(event)
-    tools.begin_stroke()
-  }
-
-  fn hover(event: PointerEvent) {
-    tools.point_at(spot_under(event))
-    @aim = if tools.aims_at_markers { tools.aim_among(markers_under(event)) } else { none }
-  }
-
-  // Once a press has become a drag, it no longer means a marker.
-  fn drag(event: PointerEvent) {
-    tools.point_at(spot_under(event))
-    slip = max((event.client_x - @pressed_at.0).abs(), (event.client_y - @pressed_at.1).abs())
-    if tools.cursor != tools.anchor and slip > most_slip { @aim = none }
-  }
-
-  fn lift(event: PointerEvent) {
-    if @pointer != event.id { return }
-    @pointer = none
-    drag(event)
-    if @aim.take() is some(spot) { tools.finish_on_marker(spot) } else { tools.finish_stroke() }
-  }
-
-  fn give_up() {
-    (@pointer, @aim) = (none, none)
-    tools.cancel_stroke()
+    stroke.pointer_down(event)
   }
 
   <Zoomable label="Map" class="map-frame" most={4.0} zoom={edit @zoom}>
@@ -83,10 +45,10 @@ pub view MapView(shows_period: Bool) {
       aria-label="The complex"
       on.keydown={press_key(event)}
       on.pointerdown={press(event)}
-      on.pointermove={if tools.anchor is none { hover(event) } else { drag(event) }}
-      on.pointerup={lift(event)}
-      on.pointercancel={give_up()}
-      on.pointerleave={if tools.anchor is none { tools.point_at(none) }}
+      on.pointermove={stroke.pointer_move(event)}
+      on.pointerup={stroke.pointer_up(event)}
+      on.pointercancel={stroke.give_up()}
+      on.pointerleave={stroke.pointer_leave()}
     >
       <Grounds complex={project.complex}/>
       if legend.shows_overlay { <Overlay complex={project.complex}/> }
@@ -101,9 +63,7 @@ pub view MapView(shows_period: Bool) {
         <path d="M0 -2v3h100v-3"/>
         <text x="113">"50 m"</text>
       </g>
-      if tools.cursor is some(cursor) {
-        <Stroke from={@aim else tools.anchor else cursor} to={@aim else cursor}/>
-      }
+      if stroke.ends is some((from, to)) { <StrokePreview from={from} to={to}/> }
     </svg>
   </Zoomable>
 }
@@ -127,15 +87,8 @@ fn panned_to(zoom: Zoom, spot: Spot) -> Zoom {
   )
 }
 
-fn spot_under(event: PointerEvent) -> Spot {
-  Spot(
-    (event.x / event.width * F64(columns)).to_int_clamped(0, columns),
-    (event.y / event.height * F64(rows)).to_int_clamped(0, rows),
-  )
-}
-
 // Shows what letting go would draw, and how large it is.
-view Stroke(from: Spot, to: Spot) {
+view StrokePreview(from: Spot, to: Spot) {
   <g class="stroke" class.erasing={tools.tool == :erase}>
     if from != to and tools.tool.gesture == :line {
       spots = line(from, to)

@@ -20,7 +20,8 @@ pub fn select(thing: Thing?) { @chosen = thing }
 
 pub fn select_at(spot: Spot) { @chosen = thing_at(spot, project.complex, project.plan) }
 
-// A marker is larger than its spot, so a click beside one counts.
+// A marker is larger than its spot, so a click beside one counts. aiming.stet says why Erase and
+// Pin find markers another way.
 fn thing_at(spot: Spot, complex: Complex, plan: Plan) -> Thing? {
   markers = plan.sites.map(site => site.spot) + complex.entrances.keys()
   marker =

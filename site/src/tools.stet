@@ -1,12 +1,11 @@
-// The tool that's in hand, and the stroke that's being made with it.
+// The tool that's in hand, and what each tool does with a stroke.
 import widgets/toasts
-import ./complex { Complex }
 import ./drawing
 import ./grid { Area, Spot, line }
-import ./keeping { is_kept }
 import ./layouts
 import ./project
 import ./selection { Thing }
+import ./stroke
 
 // How a tool is used: by a click, by dragging a line, or by dragging a box.
 pub type Gesture = click | line | box
@@ -26,24 +25,14 @@ pub table Tool | label: Str    | shortcut: Str | gesture: Gesture | hint: Str {
 
 pub var tool = Tool.select
 
-// The spot that the pointer or the keyboard is on, and where the stroke began if there is one.
-pub var cursor: Spot? = none
-pub var anchor: Spot? = none
-
 pub fn choose(chosen: Tool) {
-  (@tool, @anchor) = (chosen, none)
+  @tool = chosen
+  stroke.cancel()
   selection.select(none)
 }
 
-pub fn point_at(spot: Spot?) { @cursor = spot }
-
-pub fn begin_stroke() { @anchor = @cursor }
-
-pub fn cancel_stroke() { @anchor = none }
-
-pub fn finish_stroke() {
-  from = replace(edit @anchor, none) else return
-  to = @cursor else return
+// Uses the tool on a finished stroke. For a click on a marker, both ends are that marker's spot.
+pub fn apply(from: Spot, to: Spot, is_on_marker: Bool) {
   area = Area.between(from, to)
   match @tool {
     :select => selection.select_at(to)
@@ -54,42 +43,10 @@ pub fn finish_stroke() {
     :truck_road => project.change(it => it.truck_roads.extend(line(from, to)))
     :gate => place_gate(to)
     :no_bin_area => project.change(it => it.no_bin_areas.push_unique(area))
-    :pin => place_pin(it => drawing.add_pin(edit it, to))
-    :erase if from == to => erase_top(to)
+    :pin => place_pin(to, is_on_marker)
+    :erase if from == to => layouts.change_remembering_layout(it => drawing.erase_top(edit it, to))
     :erase => project.change(it => drawing.erase_inside(edit it, area))
   }
-}
-
-// Whether a click on a marker can mean the marker, and not the spot under the pointer.
-pub live aims_at_markers = @tool is :erase | :pin
-
-// The spot that a click on these markers means, with the top one first. A marker that the tool has
-// no use for lets the click through.
-pub fn aim_among(markers: [Thing]) -> Spot? {
-  complex = project.complex
-  for marker in markers {
-    match (@tool, marker) {
-      (:erase, :entrance(door)) => return door
-      (:erase, :site(spot)) if complex.pins.has(spot) => return none
-      (:pin, :site(spot)) => {
-        is_fixed = complex.pins.has(spot) or is_kept(complex, spot)
-        return if is_fixed { spot } else { none }
-      }
-      else => {}
-    }
-  }
-
-  none
-}
-
-// Ends the stroke as a click on the marker at this spot.
-pub fn finish_on_marker(spot: Spot) {
-  if @anchor.take() is none { return }
-  if @tool == :pin { place_pin(it => drawing.add_pin_at(edit it, spot)) } else { erase_top(spot) }
-}
-
-fn erase_top(spot: Spot) {
-  layouts.change_remembering_layout(it => drawing.erase_top(edit it, spot))
 }
 
 fn draw_building(area: Area) {
@@ -111,9 +68,17 @@ fn place_gate(spot: Spot) {
   }
 }
 
-fn place_pin(add: fn(edit Complex) -> Spot?) {
+// A pin snaps to a footpath beside the click, unless a marker has said just which spot is meant.
+fn place_pin(clicked: Spot, is_on_marker: Bool) {
   var pinned: Spot? = none
-  layouts.change_remembering_layout(it => pinned = add(edit it))
+  layouts.change_remembering_layout(it => {
+    pinned = if is_on_marker {
+      drawing.add_pin_at(edit it, clicked)
+    } else {
+      drawing.add_pin(edit it, clicked)
+    }
+  })
+
   selection.select(pinned.map(spot => Thing.site(spot)))
   if pinned is none {
     toasts.show("A pin has to be on a footpath, so that people can reach it.")
