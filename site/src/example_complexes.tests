@@ -33,8 +33,8 @@ pub fn two_roads() -> Complex {
   complex
 }
 
-// The sample, with one stray click of road behind block 104.
-pub fn with_stray_road() -> Complex {
+// The sample, with one spot of road behind block 104 that's cut off from the rest.
+pub fn with_cut_off_road() -> Complex {
   var complex = sample()
   (complex.settings.window_clearance, complex.settings.walk_goal) = (10, 60)
   complex.truck_roads.add(Spot(8, 23))

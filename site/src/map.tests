@@ -1,6 +1,6 @@
 import test_tabs { BrowserTab, css, open_tab }
 import ./complex { Complex }
-import ./example_complexes { street, two_roads, with_stray_road }
+import ./example_complexes { street, two_roads, with_cut_off_road }
 import ./page_steps {
   click_spot, drag, notes, open_with, path_of, point, save_and_open_elsewhere, site_position,
   totals,
@@ -132,7 +132,7 @@ test "gates are marked, erased, undone, reloaded and saved like anything else th
 const cut_off_warning = "Some truck road is cut off, so the truck can't use it. It's striped on the map. Join it to the rest with the Truck road tool, or put a Truck gate on each piece where the truck comes in. If it's a stray mark, erase it."
 
 test "road that's cut off is striped and warned of, until it's joined" {
-  var complex = with_stray_road()
+  var complex = with_cut_off_road()
   if each(true, false) { complex.gates.clear() }
   tab = open_with(complex)
   expect path_of(tab, ".cut-off") == "M80 230h0" and tab.is_visible("Road that's cut off")

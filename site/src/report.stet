@@ -68,12 +68,18 @@ pub fn problems(complex: Complex, plan: Plan) -> List<Problem> {
   claim result.is_empty() == is_all_well(complex, plan)
 
   dangers = stranded(complex, plan) + overflows(plan)
-  warnings = stray_roads(complex)
-    + misplaced_pins(complex, plan)
+  warnings = cut_off_road_warning(complex)
+    + pin_warnings(complex, plan)
     + sites_left_out(complex, plan)
     + stopgaps(complex, plan)
     + long_walks(complex, plan)
     + excess_sites(complex, plan)
+
+  // The proof is slow to find this by itself.
+  prove every position, site in plan.sites {
+    is_in_truck_reach(complex, site.spot) or any text in warnings { says_to_wheel(text, position) }
+  }
+
   dangers.map(text => Problem { severity: :danger, text })
     + warnings.map(text => Problem { severity: :warning, text })
 }
@@ -125,7 +131,7 @@ fn overflows(plan: Plan) -> List<Text> {
   found
 }
 
-fn stray_roads(complex: Complex) -> List<Text> {
+fn cut_off_road_warning(complex: Complex) -> List<Text> {
   claim result.is_empty() == not has_cut_off_road(complex)
   claim every text in result { text.starts_with("Some truck road is cut off") }
 
@@ -135,7 +141,34 @@ fn stray_roads(complex: Complex) -> List<Text> {
   ]
 }
 
-fn misplaced_pins(complex: Complex, plan: Plan) -> List<Text> {
+// A site that breaks these rules, as only a pin can.
+data MisplacedPin { position: Int, broken: List<Objection> }
+
+fn misplaced_pins(complex: Complex, plan: Plan) -> List<MisplacedPin> {
+  claim every pin in result { pin.is_of(complex, plan) }
+  claim every position, site in plan.sites {
+    suits_a_site(complex, site.spot) or any pin in result { pin.position == position }
+  }
+
+  stops = truck_stops(complex)
+  var found = List<MisplacedPin>()
+  for position, site in plan.sites {
+    broken = objections(complex, stops, site.spot)
+    if not broken.is_empty() { found.push(MisplacedPin { position, broken }) }
+  }
+
+  found
+}
+
+spec fn MisplacedPin.is_of(self, complex: Complex, plan: Plan) -> Bool {
+  site = plan.sites.get(@position) else return false
+  not suits_a_site(complex, site.spot)
+    and @needs_wheeling() == not is_in_truck_reach(complex, site.spot)
+}
+
+fn MisplacedPin.needs_wheeling(self) -> Bool { @broken.has(:beyond_truck) }
+
+fn pin_warnings(complex: Complex, plan: Plan) -> List<Text> {
   claim result.is_empty() == every site in plan.sites { suits_a_site(complex, site.spot) }
   claim every position, site in plan.sites {
     suits_a_site(complex, site.spot)
@@ -146,35 +179,27 @@ fn misplaced_pins(complex: Complex, plan: Plan) -> List<Text> {
     is_in_truck_reach(complex, site.spot) or any text in result { says_to_wheel(text, position) }
   }
 
-  stops = truck_stops(complex)
-  var found = List<Text>()
-  for position, site in plan.sites {
-    broken = objections(complex, stops, site.spot)
-    if broken.is_empty() { continue }
-    reasons = listed(broken.map(objection => "{objection.text}"))
-    text = "Pinned site {letter(position)} is {reasons}. It stays, but gets no more bins."
-    found.push(if broken.has(:beyond_truck) { "{text} {wheeling_condition}" } else { text })
-  }
-
-  found
+  misplaced_pins(complex, plan).map(pin => {
+    text = "Pinned site {letter(pin.position)} is {reasons(pin.broken)}. It stays, but gets no more bins."
+    if pin.needs_wheeling() { "{text} {wheeling_condition}" } else { text }
+  })
 }
 
-// The period's tab leaves a pin's other faults to the Plan tab, since they don't affect a forecast.
+// A period's tab leaves a pin's other faults to the Plan tab, since they don't affect a forecast.
 pub fn pins_to_wheel(complex: Complex, plan: Plan) -> List<Text> {
   claim result.is_empty() == every site in plan.sites { is_in_truck_reach(complex, site.spot) }
   claim every position, site in plan.sites {
     is_in_truck_reach(complex, site.spot) or any text in result { says_to_wheel(text, position) }
   }
 
-  stops = truck_stops(complex)
-  var found = List<Text>()
-  for position, site in plan.sites {
-    if not objections(complex, stops, site.spot).has(:beyond_truck) { continue }
-    found.push("Pinned site {letter(position)} is beyond the truck's reach. {wheeling_condition}")
-  }
-
-  found
+  misplaced_pins(complex, plan)
+    .filter(pin => pin.needs_wheeling())
+    .map(
+      pin => "Pinned site {letter(pin.position)} is beyond the truck's reach. {wheeling_condition}"
+    )
 }
+
+fn reasons(broken: [Objection]) -> Text { listed(broken.map(objection => "{objection.text}")) }
 
 fn sites_left_out(complex: Complex, plan: Plan) -> List<Text> {
   claim result.is_empty()
@@ -197,8 +222,7 @@ fn sites_left_out(complex: Complex, plan: Plan) -> List<Text> {
 fn why_left_out(spot: Spot, broken: [Objection]) -> Text {
   claim says_left_out(result, spot)
 
-  reasons = listed(broken.map(objection => "{objection.text}"))
-  "The kept site at column {spot.x}, row {spot.y} is left out, because it's {reasons}. It's crossed out on the map, and comes back once a site may go there."
+  "The kept site at column {spot.x}, row {spot.y} is left out, because it's {reasons(broken)}. It's crossed out on the map, and comes back once a site may go there."
 }
 
 fn stopgaps(complex: Complex, plan: Plan) -> List<Text> {

@@ -1,18 +1,18 @@
 import ./complex { Pin }
 import ./generated_complexes { busy }
 import ./grid { line }
-import ./example_complexes { two_roads, with_stray_road }
+import ./example_complexes { two_roads, with_cut_off_road }
 import ./report { problems }
 import ./search { best_plan }
 
-test "a stray click of road doesn't bring a site to it, with the sample's gate or without" {
-  var complex = with_stray_road()
+test "a spot of cut-off road doesn't bring a site to it, with the sample's gate or without" {
+  var complex = with_cut_off_road()
   if each(true, false) { complex.gates.clear() }
   expect best_plan(complex).position_of(Spot(8, 21)) is none
 }
 
-test "a pin that only the stray road reaches is beyond the truck's reach, and gets no bins" {
-  var complex = with_stray_road()
+test "a pin that only cut-off road reaches is beyond the truck's reach, and gets no bins" {
+  var complex = with_cut_off_road()
   complex.pins[Spot(8, 21)] = Pin { bins: 1 }
   plan = best_plan(complex)
   expect plan.sites[plan.position_of(Spot(8, 21)) else panic("a pin stays")].bins == 1
