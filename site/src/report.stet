@@ -44,7 +44,23 @@ const wheeling_condition =
 pub type Severity = danger | warning | advice
 pub data Problem { severity: Severity, text: Text }
 
-// The worst kinds come first.
+pub fn worst_first(dangers: [Text], warnings: [Text], advice: [Text] = []) -> List<Problem> {
+  claim result.size == dangers.size + warnings.size + advice.size
+  claim result.any(problem => problem.severity == :danger) == not dangers.is_empty()
+  claim advice.is_empty() or result.last()?.text == advice.last()
+  claim every text in dangers { is_among(result, :danger, text) }
+  claim every text in warnings { is_among(result, :warning, text) }
+  claim every text in advice { is_among(result, :advice, text) }
+
+  dangers.map(text => Problem { severity: :danger, text })
+    + warnings.map(text => Problem { severity: :warning, text })
+    + advice.map(text => Problem { severity: :advice, text })
+}
+
+spec fn is_among(shown: [Problem], severity: Severity, text: Text) -> Bool {
+  any problem in shown { problem.severity == severity and problem.text == text }
+}
+
 pub fn problems(complex: Complex, plan: Plan) -> List<Problem> {
   claim every position, site in plan.sites {
     reports_overflows(result, position, site.week, weekday_name)
@@ -80,8 +96,7 @@ pub fn problems(complex: Complex, plan: Plan) -> List<Problem> {
     is_in_truck_reach(complex, site.spot) or any text in warnings { says_to_wheel(text, position) }
   }
 
-  dangers.map(text => Problem { severity: :danger, text })
-    + warnings.map(text => Problem { severity: :warning, text })
+  worst_first(dangers, warnings)
 }
 
 pub fn stranded(complex: Complex, plan: Plan) -> List<Text> {
@@ -245,6 +260,9 @@ fn stopgaps(complex: Complex, plan: Plan) -> List<Text> {
 }
 
 fn long_walks(complex: Complex, plan: Plan) -> List<Text> {
+  claim result.is_empty()
+    == every _, trip in plan.trips { trip.meters <= complex.settings.walk_goal }
+
   goal = complex.settings.walk_goal
   too_far = plan.trips.filter((_, trip) => trip.meters > goal)
   if too_far.is_empty() { return [] }

@@ -19,7 +19,7 @@ pub var topic = Topic.plan
 
 pub view SidePanel() {
   live problems = report.problems(project.complex, project.plan)
-  live period_problems = problem_count(project.complex, project.plan, project.outlooks)
+  live period_problems = problem_count(project.outlooks)
 
   <aside class="side-panel">
     <Totals/>

@@ -2,10 +2,11 @@
 import time
 import ./complex { Bins, Pin, SpareBins }
 import ./generated_complexes { busy }
-import ./grid { Spot }
 import ./example_complexes { street }
 import ./keeping { with_sites_kept }
 import ./model { can_grow }
+import ./outlook { Outlook }
+import ./plan { Plan }
 import ./search { best_plan }
 
 // The spares and the limit, from each note that gives a number of spare bins.
