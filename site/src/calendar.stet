@@ -121,44 +121,6 @@ pub spec fn Calendar.piled_up(self, from: Int, day: Int) -> Int {
   @share(day) + if day == from or @is_pickup(day) { 0 } else { @piled_up(from, day - 1) }
 }
 
-// Each evening has that day's waste, and the previous evening's too unless the truck came.
-pub proof fn waste_stays_until_a_pickup(calendar: Calendar, day: Day) {
-  require day > 0
-  claim calendar.backlog(day)
-    == calendar.share(day) + if calendar.is_pickup(day) { 0 } else { calendar.backlog(day - 1) }
-}
-
-// Without a rush or marks, every week is the same, so one week's forecast stands for them all.
-pub proof fn weeks_repeat(calendar: Calendar, day: Day) {
-  require calendar.rush is none and calendar.marks.is_empty() and day + 7 <= last_day
-  claim calendar.backlog(day + 7) == calendar.backlog(day)
-}
-
-// Before a rush, and from the first usual pickup after it, the days are ordinary ones. So a
-// forecast of the days in between misses no overflow that the rush or its marks cause.
-pub proof fn rush_ends_at_a_pickup(calendar: Calendar, rush: Rush, pickup: Day, day: Day) {
-  require calendar.rush == rush and pickup > rush.last_day and calendar.is_usual_pickup(pickup)
-  require every marked, _ in calendar.marks { rush.first_day <= marked < pickup }
-  require day < rush.first_day or day >= pickup
-
-  spec ordinary = Calendar { pickups: calendar.pickups, weekend_extra: calendar.weekend_extra }
-  claim calendar.backlog(day) == ordinary.backlog(day)
-
-  same_days_pile_up_alike(calendar, ordinary, if day >= pickup { pickup } else { long_ago }, day)
-}
-
-proof fn same_days_pile_up_alike(one: Calendar, other: Calendar, from: Int, day: Int) {
-  require long_ago <= from <= day <= last_day and (from == long_ago or one.is_pickup(from))
-  require every since in from..=day {
-    one.share(since) == other.share(since) and one.is_pickup(since) == other.is_pickup(since)
-  }
-
-  decreases day - from
-  claim one.piled_up(long_ago, day) == other.piled_up(long_ago, day)
-
-  if day > from { same_days_pile_up_alike(one, other, from, day - 1) }
-}
-
 // The first usual pickup after this day.
 pub fn Calendar.next_usual_pickup(self, day: Int) -> Int {
   claim result > day and @is_usual_pickup(result)

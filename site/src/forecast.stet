@@ -59,7 +59,8 @@ pub fn Forecast.percent_full(self, evening: Evening) -> Int {
   (evening.grams * 100).ceil_div(@capacity)
 }
 
-// The days that are listed are exactly those with more waste waiting than the bins hold.
+// The days that are listed are exactly those with more waste waiting than the bins hold. The
+// claims in warnings.stet say that none is missing, but only this says that no other is listed.
 pub proof fn no_overflow_is_hidden(
   calendar: Calendar,
   from: Day,
