@@ -1,10 +1,10 @@
 // Which further pickups would end a period's overflows, with its spares as they're entered.
 import time
-import ./calendar { Day, Mark, last_day, long_ago }
+import ./calendar { Day, Mark, end_of_time, long_ago }
 import ./complex { Complex, Period, Settings }
 import ./forecast { grams_waiting }
 import ./period {
-  are_well_placed, calendar_for, extras_for, first_day, forecast_with, overflows_with, removal_day,
+  are_well_placed, calendar_for, extras_for, first_day, forecast_with, overflows_with, span_end,
 }
 import ./plan { Site }
 import ./roads { truck_stops }
@@ -28,7 +28,7 @@ fn open_days(complex: Complex, period: Period) -> List<Day> {
 
   usual = complex.settings.calendar()
   var days = List<Day>()
-  for day in first_day(period)..removal_day(complex, period) {
+  for day in first_day(period)..span_end(complex, period) {
     if period.mark_on(day) is none and not usual.is_usual_pickup(day) { days.push(day) }
   }
 
@@ -126,7 +126,7 @@ pub fn fewest_pickups(complex: Complex, period: Period, sites: [Site]) -> List<D
   stops = truck_stops(complex)
   can_grow = sites.map(site => has_room(complex, stops, site.spot))
   var days = List<Day>(), latest_booked = long_ago, latest_open = long_ago
-  for day in first_day(period)..removal_day(complex, period) {
+  for day in first_day(period)..span_end(complex, period) {
     invariant latest_booked == after(days, days.size)
       and long_ago <= latest_booked <= latest_open < day
     invariant latest_open == long_ago or is_open(complex.settings, period, latest_open)

@@ -14,9 +14,9 @@ pub table Weekday | label: Str  | short: Str {
 pub Weekday is Json
 
 // This is beyond the year 9999.
-pub const last_day = 3_000_000
+pub const end_of_time = 3_000_000
 
-pub type Day = Int where 0 <= it <= last_day
+pub type Day = Int where 0 <= it <= end_of_time
 
 // The truck has always come since this day, which is a week before the first.
 pub const long_ago = -7
@@ -29,8 +29,8 @@ pub type Pickups = List<Weekday>
 
 pub type ExtraPercent = Int where 0 <= it <= 1000, "Enter 0 to 1,000 percent."
 
-// A run of days with more waste than usual, such as the kimchi-making season.
-pub data Rush { first_day: Int, last_day: Int, extra: ExtraPercent }
+// What a busy period adds to the waste, on each day from its first to its last.
+pub data PeriodExtra { percent: ExtraPercent, first_day: Int, last_day: Int }
 
 pub table Mark | label: Str {
   no_truck     | "No truck"
@@ -43,7 +43,7 @@ pub Mark is Json
 pub data Calendar {
   pickups: Pickups,
   weekend_extra: ExtraPercent,
-  rush: Rush? = none,
+  period_extra: PeriodExtra? = none,
   marks: Map<Int, Mark> = Map(),
 }
 
@@ -81,18 +81,23 @@ pub fn Calendar.pickup_on(self, day: Int) -> Pickup? {
   }
 }
 
+// An ordinary day's waste, with the most that a weekend and a period can each add.
+const largest_share = 100 + 1000 + 1000
+
 // The waste that's thrown away on this day, in percent of an ordinary weekday's.
 pub fn Calendar.share(self, day: Int) -> Int {
   weekend = if weekday(day) is :saturday | :sunday { @weekend_extra } else { 0 }
-  rush = if @rush is some(rush) and rush.first_day <= day <= rush.last_day { rush.extra } else { 0 }
-  100 + weekend + rush
+  period = if @period_extra is some(extra) and extra.first_day <= day <= extra.last_day { extra.percent } else { 0 }
+  100 + weekend + period
 }
 
 // All the waste that's waiting on this day's evening, in percent of an ordinary weekday's. The
 // truck comes in the morning, and takes everything, including whatever has overflowed.
 pub fn Calendar.backlog(self, day: Day) -> Int {
   claim result == @piled_up(long_ago, day) and 100 <= result
-  claim if @marks.is_empty() { result <= 14_700 }
+
+  // Without marks the truck comes every week, so no more than seven days' waste is ever waiting.
+  claim if @marks.is_empty() { result <= 7 * largest_share }
 
   @backlog_since(long_ago, day)
 }
@@ -115,7 +120,7 @@ pub fn Calendar.backlog_since(self, from: Int, day: Day) -> Int {
 }
 
 pub spec fn Calendar.piled_up(self, from: Int, day: Int) -> Int {
-  require long_ago <= from <= day <= last_day
+  require long_ago <= from <= day <= end_of_time
   decreases day - from
 
   @share(day) + if day == from or @is_pickup(day) { 0 } else { @piled_up(from, day - 1) }

@@ -5,14 +5,16 @@ import ./calendar { Calendar }
 import ./forecast { Forecast }
 import ./words { kilograms }
 
-// A day's `name` is for its tooltip, and its `tick` goes under its bar. A chart is one stop for
-// Tab, and the arrows go from bar to bar, which shows their tooltips.
+// A day's `name` is for its tooltip, and its `tick` goes under its bar. With `names_pickups`, the
+// tooltip also says whether a pickup is usual, missed or extra. A chart is one stop for Tab, and
+// the arrows go from bar to bar, which shows their tooltips.
 pub view FillChart(
   forecast: Forecast,
   calendar: Calendar,
   fill_goal: Int,
   name: fn(Int) -> Text,
   tick: fn(Int) -> Text,
+  names_pickups: Bool = false,
   ...ol,
 ) {
   var id = page.uuid()
@@ -33,7 +35,7 @@ pub view FillChart(
     for position, evening in forecast.evenings {
       percent = forecast.percent_full(evening)
       pickup = calendar.pickup_on(evening.day)
-      truck = if calendar.rush is not none and pickup is some(kind) {
+      truck = if names_pickups and pickup is some(kind) {
         " ({kind.name} pickup)"
       } else {
         ""

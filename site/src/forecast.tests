@@ -1,5 +1,5 @@
 import time
-import ./calendar { Rush, Weekday, a_monday, weekday }
+import ./calendar { PeriodExtra, Weekday, a_monday, weekday }
 
 const three_a_week = Calendar { pickups: [:monday, :wednesday, :friday], weekend_extra: 20 }
 
@@ -28,8 +28,9 @@ test "a site that's exactly full doesn't overflow, and one gram more does" {
   expect forecast.percent_full(forecast.peak()) == 101
 }
 
-test "a rush adds to its own days, and its waste waits for a pickup" {
-  rush = Rush { first_day: a_monday + 1, last_day: a_monday + 4, extra: 50 }
-  grams = week(Calendar { ..three_a_week, rush }, 5000).evenings.map(evening => evening.grams)
+test "a period adds to its own days, and its waste waits for a pickup" {
+  period_extra = PeriodExtra { percent: 50, first_day: a_monday + 1, last_day: a_monday + 4 }
+  grams =
+    week(Calendar { ..three_a_week, period_extra }, 5000).evenings.map(evening => evening.grams)
   expect grams == [1000, 2500, 1500, 3000, 1500, 2700, 3900]
 }

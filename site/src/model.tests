@@ -148,8 +148,8 @@ fn evenings(
 
     hundredths += daily_grams * 100
     if date.weekday() >= 6 { hundredths += daily_grams * settings.weekend_extra }
-    if period is some(rush) and rush.start <= date < later(rush.start, rush.days) {
-      hundredths += daily_grams * rush.extra
+    if period is some(current) and current.start <= date < later(current.start, current.days) {
+      hundredths += daily_grams * current.extra
     }
 
     if dates.has(date) { seen.push((hundredths + 99) / 100) }

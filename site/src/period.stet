@@ -1,7 +1,7 @@
 // Temporary extra bins for a busy period. They stand at the sites that are already planned, so
 // nobody's walk changes.
 import time
-import ./calendar { Calendar, Day, Mark, Rush, long_ago }
+import ./calendar { Calendar, Day, Mark, PeriodExtra, long_ago }
 import ./complex { Complex, Period, PeriodStart }
 import ./forecast { Forecast }
 import ./grid { Spot }
@@ -39,9 +39,14 @@ pub fn last_day(period: Period) -> Day { first_day(period) + period.days - 1 }
 pub fn calendar_for(complex: Complex, period: Period) -> Calendar {
   claim is_true_calendar(result, complex.settings, period)
 
-  rush = Rush { first_day: first_day(period), last_day: last_day(period), extra: period.extra }
+  period_extra = PeriodExtra {
+    percent: period.extra,
+    first_day: first_day(period),
+    last_day: last_day(period),
+  }
+
   var marks = Map<Int, Mark>()
-  for day in first_day(period)..removal_day(complex, period) {
+  for day in first_day(period)..span_end(complex, period) {
     invariant every other: Int {
       marks.get(other)
         == if first_day(period) <= other < day { marked(period, other) } else { none }
@@ -50,14 +55,14 @@ pub fn calendar_for(complex: Complex, period: Period) -> Calendar {
     if period.mark_on(day) is some(mark) { marks[day] = mark }
   }
 
-  calendar = Calendar { ..complex.settings.calendar(), rush, marks }
+  calendar = Calendar { ..complex.settings.calendar(), period_extra, marks }
   proof calendar_is_true(calendar, complex.settings, period)
   calendar
 }
 
 // The period's waste is still there after its last day, so its span goes on, and the extras stay,
-// until the next usual pickup.
-pub fn removal_day(complex: Complex, period: Period) -> Day {
+// until the next usual pickup. This is that pickup's day, which isn't itself in the span.
+pub fn span_end(complex: Complex, period: Period) -> Day {
   claim is_first_pickup_from(complex.settings, period.start.day_number() + period.days, result)
 
   complex.settings.calendar().next_usual_pickup(last_day(period))
@@ -67,7 +72,7 @@ pub fn forecast_with(complex: Complex, period: Period, site: Site, extras: Int) 
   claim is_true_period(result, complex.settings, period, site.daily_grams, site.bins + extras)
 
   capacity = (site.bins + extras) * complex.settings.bin_grams()
-  until = removal_day(complex, period)
+  until = span_end(complex, period)
   Forecast(calendar_for(complex, period), first_day(period), until, site.daily_grams, capacity)
 }
 

@@ -10,7 +10,7 @@ import ./markers { SiteLetter, color_of }
 import ./outlook { Outlook, SiteOutlook }
 import ./plan_panel { ChartKey, Verdict }
 import ./project
-import ./period { calendar_for, first_day, removal_day }
+import ./period { calendar_for, first_day, span_end }
 import ./period_list { Invitation, PeriodList }
 import ./truck_dates { TruckDates }
 import ./words { date_name, day_of_month, letter }
@@ -105,7 +105,7 @@ view PeriodPlan(period: Period, outlook: Outlook) {
     <p class="schedule">
       "Put out "
       <strong>{extras.with_noun("extra bin")}</strong>
-      " on {date_name(first_day(period))}, until the pickup on {date_name(removal_day(project.complex, period))}."
+      " on {date_name(first_day(period))}, until the pickup on {date_name(span_end(project.complex, period))}."
     </p>
   }
   <ChartKey is_of_period={true}/>
@@ -137,6 +137,7 @@ view PeriodCard(period: Period, site: SiteOutlook, position: Int) {
       fill_goal={project.complex.settings.fill_goal}
       name={date_name}
       tick={day_of_month}
+      names_pickups={true}
     />
     if site.warning is some(warning) { <p class="overflow">{warning}</p> }
   </li>

@@ -4,7 +4,7 @@ import widgets/menus
 import ./agenda
 import ./calendar { Calendar, Mark, Weekday, weekday }
 import ./complex { Period }
-import ./period { calendar_for, first_day, removal_day }
+import ./period { calendar_for, first_day, span_end }
 import ./project
 import ./words { date_and_year, date_name, day_of_month, listed, month_and_day }
 
@@ -15,7 +15,7 @@ pub view TruckDates(id: Int, period: Period) {
 
   live calendar = calendar_for(project.complex, period)
   live first = first_day(period)
-  live last = removal_day(project.complex, period) - 1
+  live last = span_end(project.complex, period) - 1
 
   // Undo or another tab can move the span from under an open menu.
   task close_menu {

@@ -1,7 +1,7 @@
 // What the manager's figures mean for the bins. The claims about forecasts are stated in these
 // terms, which use nothing of the calendar's code, so that they don't share a slip with it.
 import time
-import ./calendar { Calendar, Day, Mark, last_day, long_ago }
+import ./calendar { Calendar, Day, Mark, end_of_time, long_ago }
 import ./complex { Period, Settings }
 import ./forecast { Forecast }
 
@@ -99,7 +99,7 @@ pub spec fn is_true_calendar(calendar: Calendar, settings: Settings, period: Per
 }
 
 pub spec fn has_true_days(calendar: Calendar, settings: Settings, period: Period?) -> Bool {
-  every day in long_ago..=last_day {
+  every day in long_ago..=end_of_time {
     calendar.share(day) == thrown_away(settings, period, day)
       and calendar.is_pickup(day) == truck_comes(settings, period, day)
       and calendar.is_usual_pickup(day) == usually_comes(settings, day)

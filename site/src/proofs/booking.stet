@@ -120,7 +120,7 @@ proof fn enough_means_clear(complex: Complex, period: Period, sites: [Site], ext
     and is_always_enough(complex, period, sites)
   claim every i, site in sites { not overflows_with(complex, period, site, extras[i]) }
 
-  spec peak_day = fullest(complex.settings, period, last_day)
+  spec peak_day = fullest(complex.settings, period, end_of_time)
   spec peak = waiting(complex.settings, period, peak_day)
   spec wanted = sites.map(site => extras_needed(complex.settings, site, peak))
   prove is_enough(complex, period, sites, peak)

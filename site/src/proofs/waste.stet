@@ -17,7 +17,7 @@ pub proof fn piles_up_truly(
   from: Int,
   day: Int,
 ) {
-  require has_true_days(calendar, settings, period) and long_ago <= from <= day <= last_day
+  require has_true_days(calendar, settings, period) and long_ago <= from <= day <= end_of_time
   decreases day - from
   claim calendar.piled_up(from, day) == waiting_since(settings, period, from, day)
 
