@@ -87,7 +87,12 @@ const largest_share = 100 + 1000 + 1000
 // The waste that's thrown away on this day, in percent of an ordinary weekday's.
 pub fn Calendar.share(self, day: Int) -> Int {
   weekend = if weekday(day) is :saturday | :sunday { @weekend_extra } else { 0 }
-  period = if @period_extra is some(extra) and extra.first_day <= day <= extra.last_day { extra.percent } else { 0 }
+  period = if @period_extra is some(extra) and extra.first_day <= day <= extra.last_day {
+    extra.percent
+  } else {
+    0
+  }
+
   100 + weekend + period
 }
 

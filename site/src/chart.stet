@@ -35,11 +35,7 @@ pub view FillChart(
     for position, evening in forecast.evenings {
       percent = forecast.percent_full(evening)
       pickup = calendar.pickup_on(evening.day)
-      truck = if names_pickups and pickup is some(kind) {
-        " ({kind.name} pickup)"
-      } else {
-        ""
-      }
+      truck = if names_pickups and pickup is some(kind) { " ({kind.name} pickup)" } else { "" }
       summary = "{name(evening.day)}{truck}: {kilograms(evening.grams)}, {percent}% full"
       <li
         id="bar-{@id}-{position}"

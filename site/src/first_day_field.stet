@@ -2,11 +2,11 @@
 //
 // 1. It's entered. The field changes with each key, so a typed date waits for Enter, or for the
 //    field to be left. One that's picked from the pop-up calendar goes on at once.
-// 2. It's tried. The period moves there, which is shown and saved, or else the date is refused.
-//    Some browsers report each date that's passed in the calendar, so each try replaces the last,
-//    and a refusal puts the period back where it was before any of them.
-// 3. The trial ends, and the move becomes one step to undo. That's at Enter, on leaving the field
-//    or pressing in it again, or at the next edit, Undo or Redo.
+// 2. It's tried (`try_date`, and then project.try_change). The period moves there, which is shown
+//    and saved, or else the date is refused. Some browsers report each date that's passed in the
+//    calendar, so each try replaces the last, and a refusal takes them all back.
+// 3. The trial ends (project.end_trial), and the move becomes one step to undo. That's at Enter, on
+//    leaving the field or pressing in it again, or at the next edit, Undo or Redo.
 import time
 import ./agenda
 import ./complex { PeriodStart }
